@@ -1,0 +1,13 @@
+// The kinds of text that people type. A form shows the message that follows each `where`.
+
+// A page names a fact between braces, so the name can't have any of its own.
+pub type FactName = Text
+  where is_one_line(it, 60) and not it.has('{') and not it.has('}'),
+    "Enter a name of up to 60 characters, without curly braces."
+
+pub type FactValue = Text where is_one_line(it, 200), "Enter a value of up to 200 characters."
+pub type FactNote = Text where it.char_count() <= 300, "Keep the note to 300 characters."
+
+pub fn is_one_line(text: Str, max_characters: Int) -> Bool {
+  not text.is_blank() and not text.has_controls() and text.char_count() <= max_characters
+}
