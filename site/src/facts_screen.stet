@@ -1,13 +1,12 @@
 // The list of every fact.
 import ../../src/facts
-import ./layout { Layout }
+import ./layout { Shell }
 
-view FactsScreen() at "/" in Layout {
+view FactsScreen() at "/" in Shell {
   live listed = await Server.facts.list()
 
   <header>
     <h1>"Facts"</h1>
-    <button on.click={Server.sign_out("/")}>"Sign out"</button>
   </header>
   <ul class="list">
     for fact in @listed { <li>"{fact.name}: {fact.value}"</li> }

@@ -1,4 +1,11 @@
-// What the screens share.
+// The frames that go around the screens.
+import avatar { Avatar }
+import icons { Icon }
+import router
+import widgets/dialog
+import widgets/toasts
+import widgets/tooltips
+import ../../src/account
 import ./sign_in { SignInAgain }
 
 // Goes around every screen.
@@ -6,13 +13,66 @@ pub view Layout(children: view()) {
   <title>"Handbook"</title>
   if Server.session_ended { <SignInAgain/> }
 
-  // Put any header in here too. An invisible screen keeps its typing and its scroll position.
-  <div class.signed-out={Server.session_ended}>
-    <main class="flow narrow">children()</main>
-  </div>
+  // An invisible screen keeps its typing and its scroll position.
+  <div class.signed-out={Server.session_ended}>children()</div>
 
   // The last title wins, and the screen's may be private.
   if Server.session_ended { <title>"Sign in again"</title> }
+}
+
+// Goes around the screens that a visitor may see.
+pub view Lobby(children: view()) in Layout {
+  <main class="lobby stack">
+    <Icon name={icons.book_open_check} class="emblem"/>
+    children()
+  </main>
+}
+
+// Goes around the screens that need an account.
+pub view Shell(children: view()) in Layout {
+  live me = await Server.account.me()
+
+  // This is what shows a fact's new value to someone who already has the page open.
+  task live { await Server.follow_changes() }
+
+  <div class="shell side">
+    <header>
+      <a class="brand" href="/"><Icon name={icons.book_open_check}/>"Handbook"</a>
+      <nav aria-label="Main">
+        <NavLink area="facts" href="/"><Icon name={icons.tags}/>"Facts"</NavLink>
+        if @me.is_admin {
+          <NavLink area="people" href="/people"><Icon name={icons.users}/>"People"</NavLink>
+        }
+      </nav>
+      <div class="row whoami">
+        <a href="/account" aria-label="Your account">
+          <Avatar name={@me.name}/>
+          <span class="wide-only">{@me.name} <small>{@me.role.name}</small></span>
+        </a>
+        <button
+          class="ghost icon"
+          aria-label="Sign out"
+          data-tip="Sign out"
+          on.click={Server.sign_out("/")}
+        >
+          <Icon name={icons.log_out}/>
+        </button>
+      </div>
+    </header>
+    <main class="flow">children()</main>
+  </div>
+  <dialog.ConfirmDialog/>
+  <toasts.ToastList/>
+  <tooltips.Tooltips/>
+}
+
+// `area` is the first part of the addresses for which the link is marked as current.
+view NavLink(area: Str, children: view(), ...a) {
+  live is_current = (router.segments().first() else "pages") == area
+
+  <a aria-current={if @is_current { "page" }} ...>
+    children()
+  </a>
 }
 
 // An input and its label. If what's typed is refused, Stet puts the reason after the label, inside

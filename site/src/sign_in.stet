@@ -3,7 +3,7 @@ import ../../src/account
 import ./layout { Field }
 
 pub view SignInForm() {
-  <div class="card stack sign-in">
+  <div class="card stack">
     <hgroup>
       <h1>"Office handbook"</h1>
       <p>"Sign in to read it. If you're new, ask an admin to invite you."</p>
