@@ -1,4 +1,5 @@
 // The kinds of text that people type. A form shows the message that follows each `where`.
+import unicode
 
 // A page names a fact between braces, so the name can't have any of its own.
 pub type FactName = Text
@@ -11,3 +12,9 @@ pub type FactNote = Text where it.char_count() <= 300, "Keep the note to 300 cha
 pub fn is_one_line(text: Str, max_characters: Int) -> Bool {
   not text.is_blank() and not text.has_controls() and text.char_count() <= max_characters
 }
+
+// Removes the spaces that a screen wouldn't show: those at the ends, and all but one of a run.
+pub fn tidy(name: Str) -> Text { unicode.words(name).join(" ") }
+
+// Two names are the same if they have the same key.
+pub fn name_key(name: Str) -> Text { unicode.name_key(tidy(name)) }

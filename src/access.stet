@@ -5,5 +5,41 @@ part of state
 pub fn is_admin(user: User) -> Bool { user.role >= Role.admin.rank() }
 pub fn may_write(user: User) -> Bool { user.role >= Role.writer.rank() }
 
+pub fn may_change(user: User, fact: Fact) -> Bool { is_admin(user) or fact.owner_id == user.id }
+
+pub fn check_may_write(user: User) {
+  if not may_write(user) {
+    fail calls.forbidden("Only a writer can do that. An admin can make you one.")
+  }
+}
+
+// ## Facts
+
 // Every fact, by id.
 pub fn State.all_facts(self, _user: User) -> Map<Text, Fact> { @facts.all().to_map() }
+
+pub fn State.fact(self, _user: User, id: Str) -> Fact {
+  @facts.get(id) else fail calls.not_found("There's no such fact. It may have been deleted.")
+}
+
+pub fn State.fact_id_named(self, _user: User, name: Str) -> Text? {
+  (id, _) = try @facts.find(it => it.name, texts.name_key(name))
+  id
+}
+
+pub fn State.fact_to_change(self, user: User, id: Str) -> Fact {
+  fact = @fact(user, id)
+  if not may_change(user, fact) {
+    owner = @names.get(fact.owner_id) else ""
+    fail calls.forbidden("Only this fact's owner, {owner}, or an admin can change it.")
+  }
+
+  fact
+}
+
+// An account can only be removed once this has passed.
+pub fn State.check_owns_no_fact(self, _admin: Staff, person_id: Str) {
+  if @fact_owned_by(person_id) is some(fact) {
+    fail calls.invalid("They own “{fact.name}”. Give that to someone else first.")
+  }
+}

@@ -2,6 +2,7 @@ import server/access_test { Customer }
 import server/scenarios { anonymous }
 import server/two_worlds
 import ./account { signed_in }
+import ./facts { add_fact }
 import ./main { play }
 import ./people { invited }
 
@@ -28,8 +29,11 @@ test "only an admin can tell what someone's email address is" with scenarios {
 }
 
 const for_visitors = "/_calls/account/sign_in /_calls/reset/* /_calls/session /_calls/sign_out"
-const for_readers = "{for_visitors} /_calls/account/* /_calls/facts/list"
-const for_writers = "{for_readers}"
+const for_owners = "/_calls/facts/set_value /_calls/facts/set_details /_calls/facts/delete"
+const for_readers = """
+  {for_visitors} {for_owners} /_calls/account/* /_calls/facts/list /_calls/facts/sheet
+  """
+const for_writers = "{for_readers} /_calls/facts/add"
 
 // This is called twice on one server, with a different name each time.
 fn set_up_users(name: Str) -> Customer {
@@ -37,6 +41,7 @@ fn set_up_users(name: Str) -> Customer {
   ((writer, _), (reader, _)) = (invited(name, :writer), invited("reader-{name}"))
   (leaver, leaver_id) = invited("left-{name}", :writer)
   admin.send(Server.people.set_disabled(leaver_id, true))
+  _ = add_fact(writer, "Fee of {name}", "25")
   Customer {
     people: [copy writer, copy reader],
     staff: [admin],

@@ -1,15 +1,129 @@
 // The facts: what each is called, what it says and who looks after it.
-import server/backend { User }
+import calls { Edit, Seen }
+import fields
+import unicode
+import server/backend { Tx, User }
+import ../share/texts { FactName, FactNote, FactValue }
 import ./account
-import ./state { State }
+import ./state { Fact, State, Wording }
 
-pub data ListedFact { key id: Text, name: Text, value: Text, owner: Text }
+pub data ListedFact { key id: Text, name: Text, value: Text, owner: Text, changed: Moment }
+
+pub ListedFact is fields.Fields
+
+// All that an owner can change about a fact, apart from its value.
+pub data Details { name: FactName, note: FactNote, owner_id: Text }
+
+pub data DatedValue { value: Text, set_by: Text, set_at: Moment }
+
+// `history` has the newest value first, which is the present one.
+pub data FactSheet {
+  fact: ListedFact,
+  value: FactValue,
+  details: Details,
+  history: List<DatedValue>,
+  may_change: Bool,
+}
 
 export query list(user: User, db: State) -> List<ListedFact> {
-  db.all_facts(user).map((id, fact) => ListedFact {
+  db.all_facts(user).map((id, fact) => listed(db, id, fact))
+}
+
+export query sheet(user: User, db: State, id: Text) -> FactSheet {
+  fact = db.fact(user, id)
+  FactSheet {
+    fact: listed(db, id, fact),
+    value: fact.current.value,
+    details: details_of(fact),
+    history: ([fact.current] + fact.former.reversed()).map(wording => DatedValue {
+      value: wording.value,
+      set_by: account.name_of(db, wording.author_id),
+      set_at: wording.since,
+    }),
+    may_change: state.may_change(user, fact),
+  }
+}
+
+export mutation add(
+  user: User,
+  edit db: State,
+  edit tx: Tx,
+  details: Details,
+  value: FactValue,
+) -> Text {
+  state.check_may_write(user)
+  id = tx.new_id()
+  check_name_is_free(user, db, id, details.name)
+  check_can_own(db, tx, details.owner_id)
+  db.add_fact(id, Fact {
+    name: texts.tidy(details.name),
+    note: details.note,
+    owner_id: details.owner_id,
+    current: Wording { value: unicode.trim(value), author_id: user.id, since: tx.now },
+  })
+
+  id
+}
+
+export mutation set_value(
+  user: User,
+  edit db: State,
+  edit tx: Tx,
+  id: Text,
+  change: Edit<FactValue>,
+) -> FactValue {
+  var fact = db.fact_to_change(user, id)
+  typed = change.over(fact.current.value)
+  fact.reword(Wording { value: unicode.trim(typed), author_id: user.id, since: tx.now })
+  db.put_fact(id, fact)
+  fact.current.value
+}
+
+export mutation set_details(
+  user: User,
+  edit db: State,
+  edit tx: Tx,
+  id: Text,
+  change: Edit<Details>,
+) -> Details {
+  saved = db.fact_to_change(user, id)
+  Details { name, note, owner_id } = change.over(details_of(saved))
+  check_name_is_free(user, db, id, name)
+  if owner_id != saved.owner_id { check_can_own(db, tx, owner_id) }
+  changed = Fact { ..saved, name: texts.tidy(name), note, owner_id }
+  db.put_fact(id, changed)
+  details_of(changed)
+}
+
+export mutation delete(user: User, edit db: State, seen: Seen<ListedFact>) {
+  id = seen.value.id
+  fact = db.fact_to_change(user, id)
+  seen.check_unchanged(listed(db, id, fact))
+  db.remove_fact(id)
+}
+
+fn listed(db: State, id: Str, fact: Fact) -> ListedFact {
+  ListedFact {
     id,
     name: fact.name,
-    value: fact.value,
+    value: fact.current.value,
     owner: account.name_of(db, fact.owner_id),
-  })
+    changed: fact.current.since,
+  }
+}
+
+fn details_of(fact: Fact) -> Details {
+  Details { name: fact.name, note: fact.note, owner_id: fact.owner_id }
+}
+
+fn check_name_is_free(user: User, db: State, id: Str, name: Str) {
+  if db.fact_id_named(user, name) is some(holder) and holder != id {
+    fail calls.invalid("Another fact already has that name.", field: "name")
+  }
+}
+
+fn check_can_own(db: State, tx: Tx, owner_id: Str) {
+  if not db.names.has(owner_id) or tx.members.get(owner_id)?.disabled != false {
+    fail calls.invalid("Choose an owner who still has an account.", field: "owner_id")
+  }
 }

@@ -1,10 +1,128 @@
-import server/scenarios { anonymous }
+import tasks
+import server/scenarios { TestClient, anonymous, kill, start }
 import ./account { signed_in }
 import ./main { play }
+import ./people { id_of, invited }
 
-test "a new handbook has no facts, and a visitor can't ask for them" with scenarios {
+with scenarios
+
+// Adds a fact, which is the writer's own unless another owner is named, and returns its id.
+pub fn add_fact(writer: TestClient, name: FactName, value: FactValue, owner: Text? = none) -> Text {
+  owner_id = owner else writer.send(Server.account.me()).id
+  writer.send(Server.facts.add(Details { name, note: "", owner_id }, value))
+}
+
+pub fn change_value(person: TestClient, id: Str, value: FactValue) {
+  _ = person.send(Server.facts.set_value(id, Edit.of(sheet_of(person, id).value, value)))
+}
+
+pub fn rename_fact(person: TestClient, id: Str, name: FactName) {
+  seen = sheet_of(person, id).details
+  _ = person.send(Server.facts.set_details(id, Edit.of(seen, Details { ..seen, name })))
+}
+
+pub fn hand_over(person: TestClient, id: Str, owner_id: Str) {
+  seen = sheet_of(person, id).details
+  _ = person.send(Server.facts.set_details(id, Edit.of(seen, Details { ..seen, owner_id })))
+}
+
+pub fn delete_fact(person: TestClient, id: Str) {
+  person.send(Server.facts.delete(Seen.of(sheet_of(person, id).fact)))
+}
+
+fn sheet_of(person: TestClient, id: Str) -> FactSheet { person.send(Server.facts.sheet(id)) }
+
+test "a new handbook has no facts, and a visitor can't ask for them" {
   play(() => {
     expect signed_in("admin").send(Server.facts.list()).is_empty()
     expect anonymous().send(Server.facts.list()) fails e and e.kind is :signed_out
+  })
+}
+
+test "a fact's owner and an admin can change it, and the writer who added it can't" {
+  play(() => {
+    ((ann, ann_id), (bo, bo_id)) = (invited("ann", :writer), invited("bo"))
+    fee = add_fact(ann, "Fee", "25", owner: bo_id)
+    refusal = "Only this fact's owner, bo, or an admin can change it."
+    expect change_value(ann, fee, "1") fails e and e.message == refusal
+    expect rename_fact(ann, fee, "Charge") fails e and e.message == refusal
+    expect hand_over(ann, fee, ann_id) fails e and e.message == refusal
+    expect delete_fact(ann, fee) fails e and e.message == refusal
+
+    change_value(bo, fee, "30")
+    change_value(bo, fee, " 30 ")
+    change_value(signed_in("admin"), fee, "35")
+    history = sheet_of(ann, fee).history.map(entry => "{entry.value} by {entry.set_by}")
+    expect history == ["35 by Admin", "30 by bo", "25 by ann"]
+
+    hand_over(bo, fee, ann_id)
+    expect change_value(bo, fee, "1") fails e and e.kind is :forbidden
+    delete_fact(ann, fee)
+    expect sheet_of(ann, fee) fails e and e.kind is :not_found
+  })
+}
+
+test "a reader can't add a fact" {
+  play(() => {
+    expect add_fact(invited("bo").0, "Fee", "25") fails e and e.kind is :forbidden
+  })
+}
+
+test "a name is taken, whatever its capitals and spaces" {
+  play(() => {
+    admin = signed_in("admin")
+    (desk, fee) = (add_fact(admin, "Front desk", "100"), add_fact(admin, "Fee", "25"))
+    expect add_fact(admin, " FRONT  desk", "200") fails e and e.field == "name"
+    expect rename_fact(admin, fee, "front desk") fails e and e.field == "name"
+    rename_fact(admin, desk, "Front Desk")
+  })
+}
+
+test "a fact can't be given to a stranger or to someone who has left" {
+  play(() => {
+    (admin, (_, bo_id)) = (signed_in("admin"), invited("bo"))
+    (fee, desk) = (add_fact(admin, "Fee", "25"), add_fact(admin, "Desk", "100", owner: bo_id))
+    admin.send(Server.people.set_disabled(bo_id, true))
+    expect hand_over(admin, fee, bo_id) fails e and e.field == "owner_id"
+    expect add_fact(admin, "Code", "7", owner: "nobody") fails e and e.field == "owner_id"
+    rename_fact(admin, desk, "Front desk")
+  })
+}
+
+test "an invitation can't be withdrawn from someone who owns a fact" {
+  play(() => {
+    admin = signed_in("admin")
+    admin.send(Server.people.invite("cy", "cy@example.com", :reader))
+    cy_id = id_of(admin, "cy")
+    fee = add_fact(admin, "Fee", "25", owner: cy_id)
+    expect admin.send(Server.people.withdraw(cy_id)) fails e and e.message.contains("“Fee”")
+    delete_fact(admin, fee)
+    admin.send(Server.people.withdraw(cy_id))
+  })
+}
+
+test "of two people who change a value at once, one is refused" {
+  play(() => {
+    people = [invited("ann", :writer).0, signed_in("admin")]
+    fee = add_fact(people[0], "Fee", "25")
+    replies = tasks.map_index(2, i => {
+      people[i].post_call(Server.facts.set_value(fee, Edit.of("25", "3{i}")))
+    })
+
+    expect replies.count(reply => reply.status() == 200) == 1
+    expect sheet_of(people[0], fee).history.size == 2
+  })
+}
+
+test "a change that's sent again after the server is killed is made once" {
+  play(() => {
+    admin = signed_in("admin")
+    fee = add_fact(admin, "Fee", "25")
+    same_call = admin.with_header("idempotency-key", "k1")
+    _ = same_call.send(Server.facts.set_value(fee, Edit.of("25", "30")))
+    kill()
+    start([])
+    _ = same_call.send(Server.facts.set_value(fee, Edit.of("25", "30")))
+    expect sheet_of(admin, fee).history.map(entry => entry.value) == ["30", "25"]
   })
 }

@@ -71,6 +71,7 @@ Invitation is backend.Change {
 
 // Removes someone who hasn't accepted, which ends their link and frees their address.
 export mutation withdraw(staff: Staff, edit db: State, edit tx: Tx, id: Text) {
+  db.check_owns_no_fact(staff, id)
   members.withdraw_invitation(edit tx, id, members.as_staff(staff), database)
   db.names.remove(id)
 }

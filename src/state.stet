@@ -2,7 +2,8 @@
 // synced to a log on disk before the reply is sent.
 part access
 
-import server/backend { User }
+import calls
+import server/backend { Staff, User }
 import server/members
 import server/saved_state
 import server/store
@@ -13,16 +14,39 @@ import ./roles { Role }
 pub type UserName = Text
   where not it.is_blank() and it.char_count() <= 100, "Enter a name of up to 100 characters."
 
-pub data Fact { name: FactName, value: FactValue, note: FactNote, owner_id: Text }
+// One of the values that a fact has had.
+pub data Wording { value: FactValue, author_id: Text, since: Moment }
+
+pub data Fact {
+  name: FactName,
+  note: FactNote,
+  owner_id: Text,
+  current: Wording,
+  former: List<Wording> = [],  // oldest first
+}
+
+pub fn Fact.reword(edit self, take wording: Wording) {
+  if wording.value != @current.value { @former.push(replace(edit @current, wording)) }
+}
+
+pub data FactIndexes { name: store.Index<Text> }
+
+pub FactIndexes is store.Indexes<Text, Fact> {
+  fn add_keys(edit self, _id: Text, fact: Fact) { @name.add_unique(texts.name_key(fact.name)) }
+}
 
 // The handbook's tables are private, so other modules have to get their rows from access.stet.
 pub type State {
   // By user id. Show these to others, and not email addresses.
   pub names: store.Table<Text, UserName> = store.Table(),
-  facts: store.Table<Text, Fact> = store.Table(),  // by id
+  facts: store.Table<Text, Fact, store.InMemory, FactIndexes> = store.Table(),  // by id
 }
 
 pub State is store.Tables
+
+pub fn State.add_fact(edit self, id: Str, take fact: Fact) { @facts.insert(id, fact) }
+pub fn State.put_fact(edit self, id: Str, take fact: Fact) { @facts.put(id, fact) }
+pub fn State.remove_fact(edit self, id: Str) { @facts.remove(id) }
 
 pub const database = saved_state.Database<State>.new()
 
@@ -44,12 +68,53 @@ pub State is saved_state.Stored {
   // This runs after every change, whichever mutation, job or sign-up made it. If a rule is broken,
   // nothing is saved.
   fn rules(before: State, after: State, edit tx: saved_state.Tx) {
-    State { names, facts: _ } = after
+    State { names, facts } = after
+    by_admin = tx.role >= Role.admin.rank()
+    by_writer = tx.role >= Role.writer.rank()
 
     only_own_name = names.all_changes(before.names, (member_id, _, _) => member_id == tx.user_id)
-    tx.guard_rule(
-      "only an admin can set someone else's name",
-      only_own_name or tx.role >= Role.admin.rank(),
-    )
+    tx.guard_rule("only an admin can set someone else's name", only_own_name or by_admin)
+
+    only_own_facts =
+      facts.all_old_rows(before.facts, fact => by_admin or fact.owner_id == tx.user_id)
+    kept_owners = tx.keeps_rule("only its owner or an admin can change a fact", only_own_facts)
+    proved require kept_owners
+
+    writers_add_facts =
+      facts.all_changes(before.facts, (_, old_fact, _) => by_writer or old_fact is not none)
+    kept_adders = tx.keeps_rule("only a writer can add a fact", writers_add_facts)
+    proved require kept_adders
+
+    values_are_kept = facts.all_changes(before.facts, (_, old_fact, new_fact) => {
+      (some(earlier), some(later)) = (old_fact, new_fact) else return true
+      later.remembers(earlier)
+    })
+
+    kept_values = tx.keeps_rule("a fact never forgets a value", values_are_kept)
+    proved require kept_values
   }
+
+  // These hold for all the rows, and a release tests them on those that it starts with.
+  fn invariants(before: State, after: State, edit checks: saved_state.Checks) {
+    State { names, facts } = after
+
+    owners_exist = facts.all_new_values(before.facts, fact => fact.owner_id, id => names.has(id))
+      and names.all_changes(
+        before.names,
+        (id, _, _) => names.has(id) or after.fact_owned_by(id) is none,
+      )
+    checks.guard_rule("a fact's owner has an account", owners_exist)
+  }
+}
+
+fn Fact.remembers(self, earlier: Fact) -> Bool {
+  if @current == earlier.current {
+    @former == earlier.former
+  } else {
+    @former == earlier.former + [earlier.current]
+  }
+}
+
+fn State.fact_owned_by(self, person_id: Str) -> Fact? {
+  @facts.all().values().first_where(fact => fact.owner_id == person_id)
 }

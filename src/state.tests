@@ -1,17 +1,57 @@
 // These tests break each rule in `State.rules` on purpose. The mutations never do, so nothing else
 // would notice if a rule were weakened or removed.
 
-// Returns whether the rules let `user_id` make this edit.
-fn is_allowed(user_id: Str, role: Int = 0, make_edit: fn(edit State)) -> Bool {
-  before = State {}
-  var after = copy before, tx = saved_state.fake_tx(user_id, Moment.epoch(), role)
+// Returns whether the rules allow this edit to a handbook in which Ann owns the fact "fee".
+fn is_allowed(user_id: Str, role: Role, make_edit: fn(edit State)) -> Bool {
+  var before = State {}
+  for id in ["ann", "bo"] { before.names.insert(id, id) }
+  before.put_fact("fee", fact_of("ann", "Fee"))
+  var after = copy before, tx = saved_state.fake_tx(user_id, Moment.epoch(), role.rank())
   make_edit(edit after)
   saved_state.run_rules(before, after, edit tx)
-  tx.broken_rule is none  // It's an Error, whose text() is the rule's message, or else its name.
+  tx.broken_rule is none
+}
+
+fn wording_of(value: FactValue) -> Wording {
+  Wording { value, author_id: "ann", since: Moment.epoch() }
+}
+
+// It's 25, and used to be 20.
+fn fact_of(owner_id: Str, name: FactName) -> Fact {
+  Fact { name, note: "", owner_id, current: wording_of("25"), former: [wording_of("20")] }
+}
+
+fn raise_fee(edit db: State) {
+  _ = db.facts.update("fee", fact => fact.reword(wording_of("30")))
 }
 
 test "only an admin can set someone else's name" {
-  expect is_allowed("ann", current => current.names.put("ann", "Ann"))
-  expect not is_allowed("bo", current => current.names.put("ann", "Ann"))
-  expect is_allowed("bo", Role.admin.rank(), current => current.names.put("ann", "Ann"))
+  expect is_allowed("ann", :reader, db => db.names.put("ann", "Ann"))
+  expect not is_allowed("bo", :writer, db => db.names.put("ann", "Ann"))
+  expect is_allowed("bo", :admin, db => db.names.put("ann", "Ann"))
+}
+
+test "only its owner or an admin can change a fact" {
+  expect is_allowed("ann", :reader, raise_fee) and is_allowed("bo", :admin, raise_fee)
+  expect not is_allowed("bo", :writer, raise_fee)
+  expect not is_allowed("bo", :writer, db => db.put_fact("fee", fact_of("bo", "Fee")))
+  expect not is_allowed("bo", :writer, db => db.remove_fact("fee"))
+}
+
+test "only a writer can add a fact" {
+  expect is_allowed("bo", :writer, db => db.put_fact("toll", fact_of("bo", "Toll")))
+  expect not is_allowed("bo", :reader, db => db.put_fact("toll", fact_of("bo", "Toll")))
+}
+
+test "a fact never forgets a value" {
+  fee = fact_of("ann", "Fee")
+  expect not is_allowed("ann", :admin, db => db.put_fact("fee", Fact { ..fee, former: [] }))
+  overwritten = Fact { ..fee, current: wording_of("30") }
+  expect not is_allowed("ann", :admin, db => db.put_fact("fee", overwritten))
+}
+
+test "a fact's owner has an account" {
+  expect not is_allowed("ann", :admin, db => db.put_fact("fee", fact_of("nobody", "Fee")))
+  expect not is_allowed("bo", :admin, db => db.names.remove("ann"))
+  expect is_allowed("ann", :admin, db => db.names.remove("bo"))
 }
