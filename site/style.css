@@ -22,3 +22,11 @@ h1 { font-size: 1.875rem; overflow-wrap: anywhere }
 .whoami { flex-wrap: nowrap; justify-content: space-between }
 .whoami a { display: flex; align-items: center; gap: .6rem; color: inherit; text-decoration: none; line-height: 1.25 }
 .whoami small { display: block; color: var(--muted-foreground); text-transform: capitalize }
+
+/* A fact's value looks the same wherever it's shown. */
+.fact {
+  padding: .05em .25em; border-radius: .25em; box-decoration-break: clone;
+  background: var(--selected); color: var(--primary-text); font-weight: 500; text-decoration: none;
+}
+a.fact:hover { text-decoration: underline }
+.present-value { font: 600 2.25rem/1.2 var(--font-heading); color: var(--primary-text); overflow-wrap: anywhere }

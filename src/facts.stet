@@ -2,10 +2,11 @@
 import calls { Edit, Seen }
 import fields
 import unicode
+import extra/text_order
 import server/backend { Tx, User }
 import ../share/texts { FactName, FactNote, FactValue }
 import ./account
-import ./state { Fact, State, Wording }
+import ./state { database, Fact, State, Wording }
 
 pub data ListedFact { key id: Text, name: Text, value: Text, owner: Text, changed: Moment }
 
@@ -42,6 +43,20 @@ export query sheet(user: User, db: State, id: Text) -> FactSheet {
     }),
     may_change: state.may_change(user, fact),
   }
+}
+
+pub data Colleague { key id: Text, name: Text }
+
+export query possible_owners(_user: User) -> List<Colleague> {
+  var colleagues = database.members()
+    .list().items
+    .filter(member => not member.disabled)
+    .map(member => {
+      Colleague { id: member.id, name: account.name_of(database.state(), member.id) }
+    })
+
+  text_order.sort_by(edit colleagues, colleague => colleague.name)
+  colleagues
 }
 
 export mutation add(

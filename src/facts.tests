@@ -1,5 +1,6 @@
 import tasks
-import server/scenarios { TestClient, anonymous, kill, start }
+import test_tabs { css }
+import server/scenarios { TestClient, anonymous, kill, start, wait }
 import ./account { signed_in }
 import ./main { play }
 import ./people { id_of, invited }
@@ -124,5 +125,70 @@ test "a change that's sent again after the server is killed is made once" {
     start([])
     _ = same_call.send(Server.facts.set_value(fee, Edit.of("25", "30")))
     expect sheet_of(admin, fee).history.map(entry => entry.value) == ["30", "25"]
+  })
+}
+
+// ## Through the page
+
+test "a writer adds a fact for a colleague, and then isn't offered a way to change it"
+    with test_tabs {
+  play(() => {
+    (tab, (_, bo_id)) = (invited("ann", :writer).0.open_tab("/"), invited("bo"))
+    tab.click("New fact")
+    tab.type("Fact name", "Fee \{old}")
+    tab.type("Value", "$25")
+    tab.type("Owner", bo_id)
+    tab.click("Add fact")
+    expect tab.is_visible("Enter a name of up to 60 characters, without curly braces.")
+    tab.type("Fact name", "Fee")
+    tab.click("Add fact")
+    expect tab.texts(css("tbody td"))[..3] == ["Fee", "$25", "bo"]
+
+    tab.click("Fee")
+    expect tab.is_visible("If this is wrong, ask bo or an admin to change it.")
+    expect not tab.is_visible("Change value") and not tab.is_visible("Delete")
+  })
+}
+
+test "a reader changes the fact that they own, and hands it over" with test_tabs {
+  play(() => {
+    (admin, (bo, bo_id)) = (signed_in("admin"), invited("bo"))
+    tab = bo.open_tab("/facts/{add_fact(admin, "Fee", "$25", owner: bo_id)}")
+    tab.click("Change value")
+    tab.type("New value", "$30")
+    tab.click("Save")
+    expect tab.texts(css(".present-value")) == ["$30"]
+    expect tab.texts(css(".values .value")) == ["$30", "$25"]
+    expect tab.texts(css(".values .badge")) == ["Present", "Former"]
+
+    tab.click("Edit details")
+    tab.type("Owner", id_of(admin, "admin"))
+    tab.click("Save")
+    expect tab.is_visible("Owned by Admin") and not tab.is_visible("Change value")
+  })
+}
+
+test "a value that's being typed doesn't overwrite one that was saved meanwhile" with test_tabs {
+  play(() => {
+    (ann, _) = invited("ann", :writer)
+    fee = add_fact(ann, "Fee", "25")
+    tab = ann.open_tab("/facts/{fee}")
+    tab.click("Change value")
+    tab.type("New value", "30")
+    change_value(signed_in("admin"), fee, "40")
+    wait(5s)
+    tab.click("Save")
+    expect tab.has_text(css("body"), "This changed to “40” while you were editing")
+    expect sheet_of(ann, fee).value == "40"
+  })
+}
+
+test "a fact is deleted once its owner confirms that" with test_tabs {
+  play(() => {
+    admin = signed_in("admin")
+    tab = admin.open_tab("/facts/{add_fact(admin, "Fee", "25")}")
+    tab.click("Delete")
+    tab.click("Delete fact")
+    expect tab.has_text(css(".empty"), "There are no facts yet.")
   })
 }

@@ -6,7 +6,7 @@ import widgets/menus
 import widgets/toasts
 import ../../src/people { Person }
 import ../../src/roles { Role }
-import ./layout { Field, Shell }
+import ./layout { DialogButtons, Field, Shell }
 
 view PeopleScreen() at "/people" in Shell {
   live everyone = await Server.people.list()
@@ -91,10 +91,7 @@ view InviteDialog(on.close) {
           for role in Role.all key role { <option value={role}>{describe(role)}</option> }
         </select>
       </label>
-      <footer>
-        <button type="button" on.click={on.close()}>"Cancel"</button>
-        <button class="primary">"Invite"</button>
-      </footer>
+      <DialogButtons accept="Invite" on.cancel={on.close()}/>
     </form>
   </dialog.Dialog>
 }

@@ -1,0 +1,83 @@
+// One fact, with the values that it has had.
+import calls
+import locale
+import router
+import widgets/dialog
+import ../../src/facts { DatedValue, FactSheet }
+import ./fact_forms { DetailsDialog, ValueDialog }
+import ./layout { Shell }
+
+view FactScreen(id: Text) at "/facts/{id}" in Shell {
+  live sheet = await Server.facts.sheet(id)
+
+  <title>{@sheet.fact.name}</title>
+  <hgroup>
+    <h1>{@sheet.fact.name}</h1>
+    <p>"Owned by {@sheet.fact.owner}"</p>
+  </hgroup>
+  <div class="card stack fact-card">
+    <p class="present-value">{@sheet.value}</p>
+    if not @sheet.details.note.is_blank() { <p class="muted">{@sheet.details.note}</p> }
+    if @sheet.may_change {
+      <OwnerButtons sheet={@sheet}/>
+    } else {
+      <small class="muted">
+        "If this is wrong, ask {@sheet.fact.owner} or an admin to change it."
+      </small>
+    }
+  </div>
+  <div class="columns">
+    <History history={@sheet.history}/>
+  </div>
+}
+
+type OpenDialog = value | details
+
+view OwnerButtons(sheet: FactSheet) {
+  live decision = calls.deciding_on(sheet.fact)
+  var open: OpenDialog? = none
+
+  <div class="row">
+    <button class="primary" on.click={@open = :value}>"Change value"</button>
+    <button on.click={@open = :details}>"Edit details"</button>
+    <button
+      class="ghost end"
+      on.click={
+        if await dialog.confirm(
+          "Delete “{sheet.fact.name}”?",
+          detail: "The finder will stop looking for its values. This can't be undone.",
+          accept: "Delete fact",
+          is_destructive: true,
+        ) {
+          await Server.facts.delete(@decision.seen)
+          router.push("/")
+        }
+      }
+    >
+      "Delete"
+    </button>
+  </div>
+  if @open == :value { <ValueDialog sheet={sheet} on.close={@open = none}/> }
+  if @open == :details { <DetailsDialog sheet={sheet} on.close={@open = none}/> }
+}
+
+view History(history: [DatedValue]) {
+  <section>
+    <h2>"Values it has had"</h2>
+    <ul class="list values">
+      for age, entry in history key age {
+        <li>
+          <div>
+            <span class="value">{entry.value}</span>
+            <small>"Set by {entry.set_by}, {locale.date_time(entry.set_at)}"</small>
+          </div>
+          if age == 0 {
+            <span class="badge success">"Present"</span>
+          } else {
+            <span class="badge">"Former"</span>
+          }
+        </li>
+      }
+    </ul>
+  </section>
+}
