@@ -1,0 +1,21 @@
+// The facts, as a page's text needs them.
+import ./texts
+
+pub data KnownFact { key id: Text, name: Text, value: Text, former_values: List<Text> = [] }
+
+pub type Catalog { pub readonly facts: Map<Text, KnownFact>, ids_by_name: Map<Text, Text> }
+
+pub fn Catalog.new(facts: [KnownFact]) -> Catalog {
+  Catalog {
+    facts: Map.of(facts, fact => (fact.id, fact)),
+    ids_by_name: Map.of(facts, fact => (texts.name_key(fact.name), fact.id)),
+  }
+}
+
+pub fn Catalog.fact(self, id: Str) -> read KnownFact {
+  from self
+
+  @facts.get(id) else panic("a page only refers to facts that exist")
+}
+
+pub fn Catalog.id_of(self, name: Str) -> Text? { @ids_by_name.get(texts.name_key(name)) }
