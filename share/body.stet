@@ -1,5 +1,6 @@
 // The body of a page, as it's saved. A reference holds only its fact's id, so it has no value to go
 // stale, and it outlasts a change of name.
+import ./catalog { Catalog }
 
 pub type Style = paragraph | heading | bullet | step(number: Int) | callout
 
@@ -19,3 +20,13 @@ pub fn Piece.fact_id(self) -> Text? {
 pub fn references(lines: [Line]) -> List<Text> {
   lines.flat_map(line => line.pieces.filter_map(piece => piece.fact_id()))
 }
+
+pub fn Piece.text(self, facts: Catalog) -> Text {
+  match self {
+    :typed(typed) => typed.text
+    :reference(id) => facts.fact(id).value
+  }
+}
+
+// What the line says to a reader today.
+pub fn Line.text(self, facts: Catalog) -> Text { @pieces.map(piece => piece.text(facts)).join("") }

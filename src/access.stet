@@ -18,6 +18,15 @@ pub fn check_may_write(user: User) {
 // Every fact, by id.
 pub fn State.all_facts(self, _user: User) -> Map<Text, Fact> { @facts.all().to_map() }
 
+pub fn State.catalog(self, user: User) -> Catalog {
+  Catalog(@all_facts(user).map((id, fact) => KnownFact {
+    id,
+    name: fact.name,
+    value: fact.current.value,
+    former_values: fact.former.map(wording => wording.value),
+  }))
+}
+
 pub fn State.fact(self, _user: User, id: Str) -> Fact {
   @facts.get(id) else fail calls.not_found("There's no such fact. It may have been deleted.")
 }
@@ -42,4 +51,19 @@ pub fn State.check_owns_no_fact(self, _admin: Staff, person_id: Str) {
   if @fact_owned_by(person_id) is some(fact) {
     fail calls.invalid("They own “{fact.name}”. Give that to someone else first.")
   }
+}
+
+// ## Pages
+
+pub fn State.page(self, _user: User, id: Str) -> Page {
+  @pages.get(id) else fail calls.not_found("There's no such page. It may have been deleted.")
+}
+
+pub fn State.page_to_change(self, user: User, id: Str) -> Page {
+  check_may_write(user)
+  @page(user, id)
+}
+
+pub fn State.count_pages_using(self, _user: User, fact_id: Str) -> Int {
+  @pages.count_by(it => it.fact, fact_id)
 }

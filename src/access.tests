@@ -4,6 +4,7 @@ import server/two_worlds
 import ./account { signed_in }
 import ./facts { add_fact }
 import ./main { play }
+import ./pages { add_page }
 import ./people { invited }
 
 // The whole office shares one handbook, so this tests the roles. It finds each export by itself, so
@@ -18,13 +19,15 @@ test "each route refuses the roles that it isn't for" with scenarios {
 test "only an admin can tell what someone's email address is" with scenarios {
   set_time_limit(5m)
   two_worlds.run(play, worlds => {
-    (admin, (bo, _)) = (signed_in("admin"), invited("bo", :writer))
+    (admin, (bo, bo_id)) = (signed_in("admin"), invited("bo", :writer))
     _ = worlds.secretly_either(
       owner: admin,
       outsiders: [bo, anonymous()],
       () => admin.post_call(Server.people.invite("Ann", "ann@example.com", :reader)),
       () => admin.post_call(Server.people.invite("Ann", "amy@example.com", :reader)),
     )
+
+    for outsider in [copy bo, anonymous()] { _ = outsider.post_call(Server.people.withdraw(bo_id)) }
   })
 }
 
@@ -32,9 +35,9 @@ const for_visitors = "/_calls/account/sign_in /_calls/reset/* /_calls/session /_
 const for_owners = "/_calls/facts/set_value /_calls/facts/set_details /_calls/facts/delete"
 const for_readers = """
   {for_visitors} {for_owners} /_calls/account/* /_calls/facts/list /_calls/facts/sheet
-  /_calls/facts/possible_owners
+  /_calls/facts/possible_owners /_calls/pages/article
   """
-const for_writers = "{for_readers} /_calls/facts/add"
+const for_writers = "{for_readers} /_calls/facts/add /_calls/pages/*"
 
 // This is called twice on one server, with a different name each time.
 fn set_up_users(name: Str) -> Customer {
@@ -43,6 +46,7 @@ fn set_up_users(name: Str) -> Customer {
   (leaver, leaver_id) = invited("left-{name}", :writer)
   admin.send(Server.people.set_disabled(leaver_id, true))
   _ = add_fact(writer, "Fee of {name}", "25")
+  _ = add_page(writer, "Parking for {name}", "It costs 25.")
   Customer {
     people: [copy writer, copy reader],
     staff: [admin],

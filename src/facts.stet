@@ -113,6 +113,13 @@ export mutation set_details(
 export mutation delete(user: User, edit db: State, seen: Seen<ListedFact>) {
   id = seen.value.id
   fact = db.fact_to_change(user, id)
+  uses = db.count_pages_using(user, id)
+  if uses > 0 {
+    fail calls.invalid(
+      "This fact can't be deleted while it's used on {uses.with_noun("page", "pages")}."
+    )
+  }
+
   seen.check_unchanged(listed(db, id, fact))
   db.remove_fact(id)
 }

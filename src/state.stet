@@ -7,7 +7,9 @@ import server/backend { Staff, User }
 import server/members
 import server/saved_state
 import server/store
-import ../share/texts { FactName, FactNote, FactValue }
+import ../share/body { Line }
+import ../share/catalog { Catalog, KnownFact }
+import ../share/texts { Chapter, FactName, FactNote, FactValue, Title }
 import ./roles { Role }
 
 // A form shows the message that follows each `where`.
@@ -35,11 +37,30 @@ pub FactIndexes is store.Indexes<Text, Fact> {
   fn add_keys(edit self, _id: Text, fact: Fact) { @name.add_unique(texts.name_key(fact.name)) }
 }
 
+pub data Page {
+  title: Title,
+  chapter: Chapter,
+  lines: List<Line>,
+  revision: Int = 1,
+  editor_id: Text,
+  edited_at: Moment,
+}
+
+// A page is listed under each fact that it refers to.
+pub data PageIndexes { fact: store.Index<Text> }
+
+pub PageIndexes is store.Indexes<Text, Page> {
+  fn add_keys(edit self, _id: Text, page: Page) {
+    for fact_id in body.references(page.lines) { @fact.add(fact_id) }
+  }
+}
+
 // The handbook's tables are private, so other modules have to get their rows from access.stet.
 pub type State {
   // By user id. Show these to others, and not email addresses.
   pub names: store.Table<Text, UserName> = store.Table(),
   facts: store.Table<Text, Fact, store.InMemory, FactIndexes> = store.Table(),  // by id
+  pages: store.Table<Text, Page, store.InMemory, PageIndexes> = store.Table(),  // by id
 }
 
 pub State is store.Tables
@@ -47,6 +68,17 @@ pub State is store.Tables
 pub fn State.add_fact(edit self, id: Str, take fact: Fact) { @facts.insert(id, fact) }
 pub fn State.put_fact(edit self, id: Str, take fact: Fact) { @facts.put(id, fact) }
 pub fn State.remove_fact(edit self, id: Str) { @facts.remove(id) }
+pub fn State.add_page(edit self, id: Str, take page: Page) { @pages.insert(id, page) }
+pub fn State.remove_page(edit self, id: Str) { @pages.remove(id) }
+
+pub fn State.revise_page(edit self, tx: saved_state.Tx, id: Str, page: Page) {
+  @pages.put(id, Page {
+    ..page,
+    revision: page.revision + 1,
+    editor_id: tx.user_id,
+    edited_at: tx.now,
+  })
+}
 
 pub const database = saved_state.Database<State>.new()
 
@@ -68,7 +100,7 @@ pub State is saved_state.Stored {
   // This runs after every change, whichever mutation, job or sign-up made it. If a rule is broken,
   // nothing is saved.
   fn rules(before: State, after: State, edit tx: saved_state.Tx) {
-    State { names, facts } = after
+    State { names, facts, pages } = after
     by_admin = tx.role >= Role.admin.rank()
     by_writer = tx.role >= Role.writer.rank()
 
@@ -92,11 +124,15 @@ pub State is saved_state.Stored {
 
     kept_values = tx.keeps_rule("a fact never forgets a value", values_are_kept)
     proved require kept_values
+
+    writers_write = pages.all_changes(before.pages, (_, _, _) => by_writer)
+    kept_writers = tx.keeps_rule("only a writer can add, change or delete a page", writers_write)
+    proved require kept_writers
   }
 
   // These hold for all the rows, and a release tests them on those that it starts with.
   fn invariants(before: State, after: State, edit checks: saved_state.Checks) {
-    State { names, facts } = after
+    State { names, facts, pages } = after
 
     owners_exist = facts.all_new_values(before.facts, fact => fact.owner_id, id => names.has(id))
       and names.all_changes(
@@ -104,6 +140,21 @@ pub State is saved_state.Stored {
         (id, _, _) => names.has(id) or after.fact_owned_by(id) is none,
       )
     checks.guard_rule("a fact's owner has an account", owners_exist)
+
+    used_facts_stay = facts.all_changes(
+      before.facts,
+      (id, _, _) => facts.has(id) or pages.count_by(it => it.fact, id) == 0,
+    )
+    kept_used_facts =
+      checks.keeps_rule("a fact isn't deleted while a page uses it", used_facts_stay)
+    proved require kept_used_facts
+
+    facts_exist = pages.all_new_values(
+      before.pages,
+      page => body.references(page.lines),
+      ids => ids.all(id => facts.has(id)),
+    )
+    checks.guard_rule("a page only refers to facts that exist", facts_exist)
   }
 }
 

@@ -1,11 +1,14 @@
 // These tests break each rule in `State.rules` on purpose. The mutations never do, so nothing else
 // would notice if a rule were weakened or removed.
 
-// Returns whether the rules allow this edit to a handbook in which Ann owns the fact "fee".
+// Returns whether the rules allow this edit to a handbook in which Ann owns two facts. A page uses
+// "fee", and none uses "spare".
 fn is_allowed(user_id: Str, role: Role, make_edit: fn(edit State)) -> Bool {
   var before = State {}
   for id in ["ann", "bo"] { before.names.insert(id, id) }
   before.put_fact("fee", fact_of("ann", "Fee"))
+  before.put_fact("spare", fact_of("ann", "Spare"))
+  before.add_page("parking", page_using("fee"))
   var after = copy before, tx = saved_state.fake_tx(user_id, Moment.epoch(), role.rank())
   make_edit(edit after)
   saved_state.run_rules(before, after, edit tx)
@@ -19,6 +22,17 @@ fn wording_of(value: FactValue) -> Wording {
 // It's 25, and used to be 20.
 fn fact_of(owner_id: Str, name: FactName) -> Fact {
   Fact { name, note: "", owner_id, current: wording_of("25"), former: [wording_of("20")] }
+}
+
+fn page_using(fact_id: Str) -> Page {
+  line = Line { style: :paragraph, pieces: [:reference(fact_id)] }
+  Page {
+    title: "Parking",
+    chapter: "Office",
+    lines: [line],
+    editor_id: "ann",
+    edited_at: Moment.epoch(),
+  }
 }
 
 fn raise_fee(edit db: State) {
@@ -35,7 +49,7 @@ test "only its owner or an admin can change a fact" {
   expect is_allowed("ann", :reader, raise_fee) and is_allowed("bo", :admin, raise_fee)
   expect not is_allowed("bo", :writer, raise_fee)
   expect not is_allowed("bo", :writer, db => db.put_fact("fee", fact_of("bo", "Fee")))
-  expect not is_allowed("bo", :writer, db => db.remove_fact("fee"))
+  expect not is_allowed("bo", :writer, db => db.remove_fact("spare"))
 }
 
 test "only a writer can add a fact" {
@@ -54,4 +68,25 @@ test "a fact's owner has an account" {
   expect not is_allowed("ann", :admin, db => db.put_fact("fee", fact_of("nobody", "Fee")))
   expect not is_allowed("bo", :admin, db => db.names.remove("ann"))
   expect is_allowed("ann", :admin, db => db.names.remove("bo"))
+}
+
+test "only a writer can add, change or delete a page" {
+  role = each(Role.reader, Role.writer)
+  is_writer = role == :writer
+  expect is_allowed("bo", role, db => db.add_page("more", page_using("fee"))) == is_writer
+  expect is_allowed("bo", role, db => db.pages.put("parking", page_using("spare"))) == is_writer
+  expect is_allowed("bo", role, db => db.remove_page("parking")) == is_writer
+}
+
+test "a fact isn't deleted while a page uses it" {
+  expect is_allowed("ann", :admin, db => db.remove_fact("spare"))
+  expect not is_allowed("ann", :admin, db => db.remove_fact("fee"))
+}
+
+test "a page only refers to facts that exist" {
+  expect not is_allowed(
+    "ann",
+    :admin,
+    db => db.pages.put(each("parking", "more"), page_using("toll")),
+  )
 }

@@ -12,6 +12,7 @@ pub view NewFactDialog(my_id: Text, on.close) {
     <hgroup>
       <h2>"Add a fact"</h2><p>"Only its owner and admins will be able to change it."</p>
     </hgroup>
+    // allow(unchecked-edit): This only adds a fact, and suggests the writer as its owner.
     <form
       on.submit={
         _ = await Server.facts.add(form)

@@ -1,0 +1,108 @@
+// Reading a page of the handbook, and writing one.
+import calls { Edit, Seen }
+import server/backend { Tx, User }
+import ../share/body { Line }
+import ../share/catalog { Catalog }
+import ../share/markup
+import ../share/reading { ShownLine }
+import ../share/texts { Chapter, Title }
+import ./account
+import ./state { Page, State }
+
+const max_page_characters = 20_000
+
+// A page as a writer edits it. The limit on `text` isn't in its type, since renaming a fact can
+// take a saved page past it.
+pub data Source { title: Title, chapter: Chapter, text: Text }
+
+pub data Edition { id: Text, revision: Int }
+
+pub data Article {
+  edition: Edition,
+  title: Text,
+  chapter: Text,
+  lines: List<ShownLine>,
+  editor: Text,
+  edited_at: Moment,
+}
+
+export query article(user: User, db: State, id: Text) -> Article {
+  page = db.page(user, id)
+  Article {
+    edition: Edition { id, revision: page.revision },
+    title: page.title,
+    chapter: page.chapter,
+    lines: reading.show(page.lines, db.catalog(user)),
+    editor: account.name_of(db, page.editor_id),
+    edited_at: page.edited_at,
+  }
+}
+
+export query source(user: User, db: State, id: Text) -> Source {
+  source_of(db.page_to_change(user, id), db.catalog(user))
+}
+
+export mutation add(user: User, edit db: State, edit tx: Tx, typed: Source) -> Text {
+  state.check_may_write(user)
+  id = tx.new_id()
+  db.add_page(id, Page {
+    title: texts.tidy(typed.title),
+    chapter: texts.tidy(typed.chapter),
+    lines: parse(typed.text, db.catalog(user)),
+    editor_id: user.id,
+    edited_at: tx.now,
+  })
+
+  id
+}
+
+export mutation update(
+  user: User,
+  edit db: State,
+  edit tx: Tx,
+  id: Text,
+  change: Edit<Source>,
+) -> Source {
+  (saved, facts) = (db.page_to_change(user, id), db.catalog(user))
+  typed = change.over(source_of(saved, facts))
+  edited = Page {
+    ..saved,
+    title: texts.tidy(typed.title),
+    chapter: texts.tidy(typed.chapter),
+    lines: parse(typed.text, facts),
+  }
+
+  if edited != saved { db.revise_page(tx, id, edited) }
+  source_of(edited, facts)
+}
+
+export mutation delete(user: User, edit db: State, seen: Seen<Edition>) {
+  id = seen.value.id
+  seen.check_unchanged(Edition { id, revision: db.page_to_change(user, id).revision })
+  db.remove_page(id)
+}
+
+fn source_of(page: Page, facts: Catalog) -> Source {
+  Source { title: page.title, chapter: page.chapter, text: markup.write(page.lines, facts) }
+}
+
+fn parse(text: Str, facts: Catalog) -> List<Line> {
+  content = text.trim_end()
+  if content.char_count() > max_page_characters {
+    limit = max_page_characters.with_commas()
+    fail calls.invalid(
+      "A page can have up to {limit} characters. Split this one in two.",
+      field: "text",
+    )
+  }
+
+  parsed = markup.parse(content, facts)
+  if parsed.unknown_names.first() is some(name) {
+    fail calls.invalid(
+      "There's no fact called “{name}”. It may have been renamed or deleted.",
+      field: "text",
+    )
+  }
+
+  parsed.lines
+}
