@@ -30,3 +30,8 @@ h1 { font-size: 1.875rem; overflow-wrap: anywhere }
 }
 a.fact:hover { text-decoration: underline }
 .present-value { font: 600 2.25rem/1.2 var(--font-heading); color: var(--primary-text); overflow-wrap: anywhere }
+
+/* A main column, with notes beside it if there's room. */
+.with-margin { display: flex; flex-wrap: wrap; align-items: start; gap: 2rem 3rem }
+.with-margin > :first-child { flex: 99 1 26rem; min-width: 0 }
+.with-margin > aside { flex: 1 1 19rem; min-width: 0 }

@@ -55,6 +55,13 @@ pub fn State.check_owns_no_fact(self, _admin: Staff, person_id: Str) {
 
 // ## Pages
 
+// Every page with its id, in the order of their titles.
+pub fn State.all_pages(self, _user: User) -> List<(Text, Page)> {
+  var pages = @pages.all().to_list()
+  text_order.sort_by(edit pages, ((_, page)) => page.title)
+  pages
+}
+
 pub fn State.page(self, _user: User, id: Str) -> Page {
   @pages.get(id) else fail calls.not_found("There's no such page. It may have been deleted.")
 }

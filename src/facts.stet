@@ -8,7 +8,14 @@ import ../share/texts { FactName, FactNote, FactValue }
 import ./account
 import ./state { database, Fact, State, Wording }
 
-pub data ListedFact { key id: Text, name: Text, value: Text, owner: Text, changed: Moment }
+pub data ListedFact {
+  key id: Text,
+  name: Text,
+  value: Text,
+  owner: Text,
+  page_count: Int,
+  changed: Moment,
+}
 
 pub ListedFact is fields.Fields
 
@@ -27,13 +34,13 @@ pub data FactSheet {
 }
 
 export query list(user: User, db: State) -> List<ListedFact> {
-  db.all_facts(user).map((id, fact) => listed(db, id, fact))
+  db.all_facts(user).map((id, fact) => listed(user, db, id, fact))
 }
 
 export query sheet(user: User, db: State, id: Text) -> FactSheet {
   fact = db.fact(user, id)
   FactSheet {
-    fact: listed(db, id, fact),
+    fact: listed(user, db, id, fact),
     value: fact.current.value,
     details: details_of(fact),
     history: ([fact.current] + fact.former.reversed()).map(wording => DatedValue {
@@ -120,16 +127,17 @@ export mutation delete(user: User, edit db: State, seen: Seen<ListedFact>) {
     )
   }
 
-  seen.check_unchanged(listed(db, id, fact))
+  seen.check_unchanged(listed(user, db, id, fact))
   db.remove_fact(id)
 }
 
-fn listed(db: State, id: Str, fact: Fact) -> ListedFact {
+fn listed(user: User, db: State, id: Str, fact: Fact) -> ListedFact {
   ListedFact {
     id,
     name: fact.name,
     value: fact.current.value,
     owner: account.name_of(db, fact.owner_id),
+    page_count: db.count_pages_using(user, id),
     changed: fact.current.since,
   }
 }

@@ -133,7 +133,7 @@ test "a change that's sent again after the server is killed is made once" {
 test "a writer adds a fact for a colleague, and then isn't offered a way to change it"
     with test_tabs {
   play(() => {
-    (tab, (_, bo_id)) = (invited("ann", :writer).0.open_tab("/"), invited("bo"))
+    (tab, (_, bo_id)) = (invited("ann", :writer).0.open_tab("/facts"), invited("bo"))
     tab.click("New fact")
     tab.type("Fact name", "Fee \{old}")
     tab.type("Value", "$25")

@@ -1,5 +1,6 @@
 import tasks
-import server/scenarios { TestClient }
+import test_tabs { css }
+import server/scenarios { TestClient, becomes_true }
 import ./account { signed_in }
 import ./facts { add_fact, change_value, delete_fact, rename_fact }
 import ./main { play }
@@ -97,5 +98,42 @@ test "a page isn't overwritten or deleted by someone who hasn't seen its last ed
     expect ann.send(Server.pages.update(page, Edit.of(seen, Source { ..seen, text: "" }))) fails e
       and e.code == "changed_elsewhere"
     expect ann.send(Server.pages.delete(Seen.of(edition))) fails e and e.code == "changed_elsewhere"
+  })
+}
+
+// ## Through the page
+
+test "a reader who has a page open sees a fact's new value without reloading" with test_tabs {
+  play(() => {
+    admin = signed_in("admin")
+    (fee, _) = (add_fact(admin, "Fee", "$25"), add_fact(admin, "Manager", "Ann"))
+    page = add_page(admin, "Parking", `Pay {{Fee}} to {{Manager}}.`)
+    tab = invited("bo").0.open_tab("/pages/{page}")
+    expect tab.texts(css(".prose p")) == ["Pay $25 to Ann."] and not tab.is_visible("Delete")
+    change_value(admin, fee, "$30")
+    expect becomes_true(15s, () => tab.texts(css(".prose p")) == ["Pay $30 to Ann."])
+  })
+}
+
+test "a value is shown as it is, even if it looks like a marker or a reference" with test_tabs {
+  play(() => {
+    admin = signed_in("admin")
+    _ = add_fact(admin, "Code", `# {{Code}} <b>`)
+    tab = admin.open_tab("/pages/{add_page(admin, "Door", `{{Code}}`)}")
+    expect tab.texts(css(".prose p")) == [`# {{Code}} <b>`]
+  })
+}
+
+test "a page has headings, lists and callouts, and a writer can delete it" with test_tabs {
+  play(() => {
+    admin = signed_in("admin")
+    page = add_page(admin, "Fire", "# Exits\n- North\n- South\n1. Leave\n2. Wait\n> Walk.")
+    tab = admin.open_tab("/pages/{page}")
+    expect tab.texts(css(".prose h2, .prose blockquote")) == ["Exits", "Walk."]
+    expect tab.texts(css(".prose ul li")) == ["North", "South"]
+    expect tab.texts(css(".prose ol li")) == ["Leave", "Wait"] and tab.count(css(".prose ol")) == 1
+    tab.click("Delete")
+    tab.click("Delete page")
+    expect tab.is_visible("Nobody has written a page yet.")
   })
 }

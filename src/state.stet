@@ -3,6 +3,7 @@
 part access
 
 import calls
+import extra/text_order
 import server/backend { Staff, User }
 import server/members
 import server/saved_state

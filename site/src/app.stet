@@ -6,6 +6,8 @@ import ./layout { Lobby }
 import ./account_screen
 import ./fact_screen
 import ./facts_screen
+import ./home_screen
+import ./page_screen
 import ./people_screen
 import ./reset_screens
 import ./sign_in { SignInForm }

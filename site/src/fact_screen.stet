@@ -1,14 +1,16 @@
-// One fact, with the values that it has had.
+// One fact, with the pages that use it and the values that it has had.
 import calls
 import locale
 import router
 import widgets/dialog
+import ../../src/contents { Entry }
 import ../../src/facts { DatedValue, FactSheet }
 import ./fact_forms { DetailsDialog, ValueDialog }
 import ./layout { Shell }
 
 view FactScreen(id: Text) at "/facts/{id}" in Shell {
   live sheet = await Server.facts.sheet(id)
+  live uses = await Server.contents.using(id)
 
   <title>{@sheet.fact.name}</title>
   <hgroup>
@@ -27,6 +29,7 @@ view FactScreen(id: Text) at "/facts/{id}" in Shell {
     }
   </div>
   <div class="columns">
+    <Uses entries={@uses}/>
     <History history={@sheet.history}/>
   </div>
 }
@@ -42,6 +45,7 @@ view OwnerButtons(sheet: FactSheet) {
     <button on.click={@open = :details}>"Edit details"</button>
     <button
       class="ghost end"
+      disabled={sheet.fact.page_count > 0}
       on.click={
         if await dialog.confirm(
           "Delete “{sheet.fact.name}”?",
@@ -50,7 +54,7 @@ view OwnerButtons(sheet: FactSheet) {
           is_destructive: true,
         ) {
           await Server.facts.delete(@decision.seen)
-          router.push("/")
+          router.push("/facts")
         }
       }
     >
@@ -59,6 +63,24 @@ view OwnerButtons(sheet: FactSheet) {
   </div>
   if @open == :value { <ValueDialog sheet={sheet} on.close={@open = none}/> }
   if @open == :details { <DetailsDialog sheet={sheet} on.close={@open = none}/> }
+}
+
+view Uses(entries: [Entry]) {
+  <section>
+    <h2>"Pages that use it"</h2>
+    if entries.is_empty() {
+      <p class="muted">"No page uses this fact yet."</p>
+    } else {
+      <ul class="list uses">
+        for entry in entries {
+          <li>
+            <div><a href="/pages/{entry.id}">{entry.title}</a><small>{entry.excerpt}</small></div>
+          </li>
+        }
+      </ul>
+      <small class="muted">"A fact can't be deleted while a page uses it."</small>
+    }
+  </section>
 }
 
 view History(history: [DatedValue]) {

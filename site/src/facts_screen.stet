@@ -6,7 +6,7 @@ import ../../src/facts { ListedFact }
 import ./fact_forms { NewFactDialog }
 import ./layout { Shell }
 
-view FactsScreen() at "/" in Shell {
+view FactsScreen() at "/facts" in Shell {
   live me = await Server.account.me()
   live listed = await Server.facts.list()
   var is_adding = false
@@ -38,6 +38,7 @@ view FactTable(listed: List<ListedFact>) {
     data_table.column("name", "Name"),
     data_table.column("value", "Present value"),
     data_table.column("owner", "Owned by", filter: true),
+    data_table.column("page_count", "Pages", numeric: true, searchable: false),
     data_table.column("changed", "Last set", searchable: false),
   ]
   live table = data_table.table(listed, fact => fact.id, @columns, default_sort: "name")

@@ -39,7 +39,8 @@ pub view Shell(children: view()) in Layout {
     <header>
       <a class="brand" href="/"><Icon name={icons.book_open_check}/>"Handbook"</a>
       <nav aria-label="Main">
-        <NavLink area="facts" href="/"><Icon name={icons.tags}/>"Facts"</NavLink>
+        <NavLink area="pages" href="/"><Icon name={icons.book_text}/>"Pages"</NavLink>
+        <NavLink area="facts" href="/facts"><Icon name={icons.tags}/>"Facts"</NavLink>
         if @me.is_admin {
           <NavLink area="people" href="/people"><Icon name={icons.users}/>"People"</NavLink>
         }

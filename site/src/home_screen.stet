@@ -1,0 +1,49 @@
+// The handbook's contents, and its search.
+import icons { Icon }
+import ../../src/contents { Search, Shelf }
+import ./layout { Shell }
+
+view HomeScreen(edit search: Search = "") at "/" in Shell {
+  live shelves = await Server.contents.shelves(@search)
+
+  <header>
+    <hgroup>
+      <h1>"Office handbook"</h1>
+      <p>"How things work here, with today's prices, names and numbers."</p>
+    </hgroup>
+  </header>
+  <div class="input">
+    <Icon name={icons.search}/>
+    <input
+      type="search"
+      aria-label="Search"
+      placeholder="Search the handbook"
+      maxlength="200"
+      value={edit @search}
+    />
+  </div>
+  for shelf in @shelves { <ChapterShelf shelf={shelf}/> }
+  if @shelves.is_empty() {
+    <p class="empty">
+      if @search.is_blank() {
+        "Nobody has written a page yet."
+      } else {
+        "No page mentions “{@search}”."
+      }
+    </p>
+  }
+}
+
+view ChapterShelf(shelf: Shelf) {
+  <div class="shelf">
+    <h2>{shelf.chapter}</h2>
+    <ul>
+      for entry in shelf.entries {
+        <li class="card">
+          <a href="/pages/{entry.id}">{entry.title}</a>
+          <p class="muted">{entry.excerpt}</p>
+        </li>
+      }
+    </ul>
+  </div>
+}

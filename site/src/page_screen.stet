@@ -1,0 +1,55 @@
+// One page of the handbook, as it's read.
+import calls
+import router
+import widgets/dialog
+import widgets/relative_time { RelativeTime }
+import ../../src/account
+import ../../src/pages { Article }
+import ./layout { Shell }
+import ./prose { Prose }
+
+view PageScreen(id: Text) at "/pages/{id}" in Shell {
+  live me = await Server.account.me()
+  live article = await Server.pages.article(id)
+
+  <title>{@article.title}</title>
+  <header>
+    <hgroup>
+      <h1>{@article.title}</h1>
+      <p>
+        "{@article.chapter} · Edited by {@article.editor} "
+        <RelativeTime at={@article.edited_at} is_past={true}/>
+      </p>
+    </hgroup>
+    if @me.may_write { <WriterButtons article={@article}/> }
+  </header>
+  <div class="with-margin">
+    <article>
+      <Prose lines={@article.lines}/>
+      if @article.lines.is_empty() { <p class="empty">"This page is still blank."</p> }
+    </article>
+  </div>
+}
+
+view WriterButtons(article: Article) {
+  live decision = calls.deciding_on(article.edition)
+
+  <div class="row">
+    <button
+      class="ghost"
+      on.click={
+        if await dialog.confirm(
+          "Delete “{article.title}”?",
+          detail: "This can't be undone.",
+          accept: "Delete page",
+          is_destructive: true,
+        ) {
+          await Server.pages.delete(@decision.seen)
+          router.push("/")
+        }
+      }
+    >
+      "Delete"
+    </button>
+  </div>
+}

@@ -1,0 +1,9 @@
+.prose { max-width: 42rem; font-size: 1rem; line-height: 1.7; overflow-wrap: anywhere }
+.prose > * { margin: 0 0 .8em }
+.prose > h2 { margin: 1.4em 0 .4em; font-size: 1.3rem }
+.prose > :first-child { margin-top: 0 }
+.prose ul, .prose ol { padding-inline-start: 1.5em }
+.prose blockquote {
+  padding: .6em 1em; border-inline-start: 3px solid var(--ring); border-radius: 0 var(--radius) var(--radius) 0;
+  background: var(--muted); color: inherit;
+}
