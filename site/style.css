@@ -35,3 +35,9 @@ a.fact:hover { text-decoration: underline }
 .with-margin { display: flex; flex-wrap: wrap; align-items: start; gap: 2rem 3rem }
 .with-margin > :first-child { flex: 99 1 26rem; min-width: 0 }
 .with-margin > aside { flex: 1 1 19rem; min-width: 0 }
+
+/* The editor */
+.editor { max-width: none }
+.editor .columns { --gap: 1.5rem; --column-width: 20rem }
+.text-field { --gap: .5rem }
+.text-field textarea { min-height: 14rem; max-height: 55vh; font-size: .95rem; line-height: 1.6 }

@@ -1,8 +1,9 @@
 // Reading a page of the handbook, and writing one.
 import calls { Edit, Seen }
+import extra/text_order
 import server/backend { Tx, User }
 import ../share/body { Line }
-import ../share/catalog { Catalog }
+import ../share/catalog { Catalog, KnownFact }
 import ../share/markup
 import ../share/reading { ShownLine }
 import ../share/texts { Chapter, Title }
@@ -40,6 +41,19 @@ export query article(user: User, db: State, id: Text) -> Article {
 
 export query source(user: User, db: State, id: Text) -> Source {
   source_of(db.page_to_change(user, id), db.catalog(user))
+}
+
+// What the editor offers a writer.
+pub data Supplies { facts: List<KnownFact>, chapters: List<Text> }
+
+export query supplies(user: User, db: State) -> Supplies {
+  state.check_may_write(user)
+  chapters =
+    Map.of(db.all_pages(user), ((_, page)) => (texts.name_key(page.chapter), Text(page.chapter)))
+  Supplies {
+    facts: db.catalog(user).facts.values().sorted_by(fact => text_order.sort_key(fact.name)),
+    chapters: chapters.values().sorted(),
+  }
 }
 
 export mutation add(user: User, edit db: State, edit tx: Tx, typed: Source) -> Text {

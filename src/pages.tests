@@ -1,10 +1,11 @@
 import tasks
 import test_tabs { css }
-import server/scenarios { TestClient, becomes_true }
+import server/scenarios { TestClient, becomes_true, wait }
 import ./account { signed_in }
 import ./facts { add_fact, change_value, delete_fact, rename_fact }
 import ./main { play }
 import ./people { invited }
+import ./contents
 
 with scenarios
 
@@ -135,5 +136,78 @@ test "a page has headings, lists and callouts, and a writer can delete it" with 
     tab.click("Delete")
     tab.click("Delete page")
     expect tab.is_visible("Nobody has written a page yet.")
+  })
+}
+
+test "a writer drops facts into a new page, by typing @ and with the button" with test_tabs {
+  play(() => {
+    (ann, _) = invited("ann", :writer)
+    _ = (add_fact(ann, "Manager", "Zoë"), add_fact(ann, "Parking fee", "$25"))
+    tab = ann.open_tab("/")
+    tab.click("New page")
+    tab.type("Title", "Parking")
+    tab.type("Chapter", "Travel")
+    tab.type("Text", "Café parking is @park")
+    tab.press_in("Text", "enter")
+    expect tab.value("Text") == `Café parking is {{Parking fee}}`
+
+    tab.type("Text", "{tab.value("Text")}, says ")
+    tab.click("Insert a fact")
+    tab.type("Find a fact", "nobody")
+    tab.press_in("Find a fact", "enter")
+    expect tab.address() == "/pages/new"
+    tab.type("Find a fact", "zoe")
+    tab.press_in("Find a fact", "enter")
+    expect tab.texts(css(".preview .prose p")) == ["Café parking is $25, says Zoë"]
+    tab.click("Save page")
+    expect tab.texts(css("article .fact")) == ["$25", "Zoë"]
+    tab.visit("/pages/new")
+    expect tab.value("Text") == ""
+  })
+}
+
+test "a misspelled fact is pointed out, and what was typed stays, even after a reload"
+    with test_tabs {
+  play(() => {
+    admin = signed_in("admin")
+    tab = admin.open_tab("/pages/{add_page(admin, "Parking", "It's free.")}")
+    tab.click("Edit")
+    tab.type("Text", `It's {{Fea}}.`)
+    expect tab.is_visible("There's no fact called “Fea”.")
+    tab.click("Save page")
+    expect tab.is_visible("There's no fact called “Fea”. It may have been renamed or deleted.")
+    tab.reload()
+    expect tab.value("Text") == `It's {{Fea}}.`
+    tab.click("Cancel")
+    expect tab.texts(css(".prose p")) == ["It's free."]
+  })
+}
+
+test "the second of two writers is asked before their text replaces the first's" with test_tabs {
+  play(() => {
+    (admin, (ann, _)) = (signed_in("admin"), invited("ann", :writer))
+    page = add_page(admin, "Parking", "It's free.")
+    tab = ann.open_tab("/pages/{page}/edit")
+    tab.type("Text", "It's cheap.")
+    rewrite(admin, page, "It's full.")
+    tab.click("Save page")
+    expect text_of(admin, page) == "It's full."
+    tab.click("Keep mine")
+    tab.click("Save page")
+    expect text_of(admin, page) == "It's cheap."
+  })
+}
+
+test "a new page is added once, whatever the network does" with test_tabs {
+  play(() => {
+    admin = signed_in("admin")
+    tab = admin.open_tab("/pages/new")
+    tab.type("Title", "Parking")
+    tab.type("Chapter", "Travel")
+    tab.set_network(each(:lost_request(1), :lost_reply(1)))
+    tab.click("Save page")
+    wait(45s)
+    expect admin.send(Server.contents.shelves(""))[0].entries.size == 1
+    expect tab.is_visible("This page is still blank.")
   })
 }

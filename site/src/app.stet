@@ -4,6 +4,7 @@ import calls { CallError }
 import site
 import ./layout { Lobby }
 import ./account_screen
+import ./editor_screens
 import ./fact_screen
 import ./facts_screen
 import ./home_screen

@@ -1,9 +1,11 @@
 // The handbook's contents, and its search.
 import icons { Icon }
+import ../../src/account
 import ../../src/contents { Search, Shelf }
 import ./layout { Shell }
 
 view HomeScreen(edit search: Search = "") at "/" in Shell {
+  live me = await Server.account.me()
   live shelves = await Server.contents.shelves(@search)
 
   <header>
@@ -11,6 +13,7 @@ view HomeScreen(edit search: Search = "") at "/" in Shell {
       <h1>"Office handbook"</h1>
       <p>"How things work here, with today's prices, names and numbers."</p>
     </hgroup>
+    if @me.may_write { <a class="button primary" href="/pages/new">"New page"</a> }
   </header>
   <div class="input">
     <Icon name={icons.search}/>

@@ -51,5 +51,6 @@ view WriterButtons(article: Article) {
     >
       "Delete"
     </button>
+    <a class="button primary" href="/pages/{article.edition.id}/edit">"Edit"</a>
   </div>
 }

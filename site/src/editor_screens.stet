@@ -1,0 +1,108 @@
+// Writing a new page and editing a saved one, beside a preview.
+import drafts
+import editing { Draft }
+import router
+import ../../share/catalog { Catalog }
+import ../../share/markup
+import ../../share/reading
+import ../../src/pages { Source, Supplies }
+import ./layout { Field, Shell }
+import ./prose { Prose }
+import ./text_field { TextField }
+
+view NewPageScreen() at "/pages/new" in Shell {
+  live supplies = await Server.pages.supplies()
+  var draft = Draft<Source>.blank()
+
+  <title>"New page"</title>
+  <form
+    class="editor"
+    edits={edit @draft}
+    key="new"
+    on.submit={
+      id = await Server.pages.add(form)
+      router.push("/pages/{id}")
+    }
+  >
+    <EditorBar
+      heading="New page"
+      on.click={
+        form.reset()
+        router.push("/")
+      }
+    />
+    <drafts.Autosave name="page"/>
+    <PageFields source={edit @draft} supplies={@supplies}/>
+  </form>
+}
+
+view EditPageScreen(id: Text) at "/pages/{id}/edit" in Shell {
+  live supplies = await Server.pages.supplies()
+  live saved = await Server.pages.source(id)
+  var draft = Draft.of(@saved)
+
+  <title>"Editing {@saved.title}"</title>
+  <form
+    class="editor"
+    edits={edit @draft}
+    key={id}
+    on.submit={
+      await Server.pages.update(id, form)
+      router.push("/pages/{id}")
+    }
+  >
+    <EditorBar
+      heading="Edit page"
+      on.click={
+        form.reset()
+        router.push("/pages/{id}")
+      }
+    />
+    <drafts.Autosave name="page"/>
+    <PageFields source={edit @draft} supplies={@supplies}/>
+  </form>
+}
+
+// The caller handles a click on Cancel.
+view EditorBar(heading: Str, ...button) {
+  <div class="row">
+    <h1>{heading}</h1>
+    <button type="button" class="ghost end" ...>"Cancel"</button>
+    <button class="primary">"Save page"</button>
+  </div>
+}
+
+view PageFields(edit source: Draft<Source>, supplies: Supplies) {
+  live facts = Catalog(supplies.facts)
+
+  <div class="columns">
+    <Field label="Title" value={edit @source.title} required autocomplete="off"/>
+    <Field
+      label="Chapter"
+      value={edit @source.chapter}
+      list="chapters"
+      placeholder="Pick one, or start another"
+      required
+      autocomplete="off"
+    />
+  </div>
+  <datalist id="chapters">
+    for chapter in supplies.chapters { <option value={chapter}></option> }
+  </datalist>
+  <div class="columns">
+    <TextField text={edit @source.text} facts={supplies.facts}/>
+    <Preview text={@source.text.text()} facts={@facts}/>
+  </div>
+}
+
+view Preview(text: Str, facts: Catalog) {
+  live parsed = markup.parse(text, facts)
+
+  <div class="card stack preview" role="region" aria-label="Preview">
+    <small class="muted">"Preview"</small>
+    if @parsed.unknown_names.first() is some(name) {
+      <p class="alert warning">"There's no fact called “{name}”."</p>
+    }
+    <Prose lines={reading.show(@parsed.lines, facts)}/>
+  </div>
+}
