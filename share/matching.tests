@@ -1,0 +1,80 @@
+fn matches_of(value: Str, text: Str) -> List<Match> {
+  Matcher([KnownFact { id: "f", name: "Fact", value }]).find(text.char_list())
+}
+
+// The parts of `text` that are found as `value`.
+fn found(value: Str, text: Str) -> List<Text> {
+  matches_of(value, text)
+    .map(it => Text(text.first_chars(it.end).trim_prefix(text.first_chars(it.start))))
+}
+
+test "25 isn't found in a longer number or word" {
+  expect found("25", each("250", "125", "025", "25.50", "3.25", "25,000", "1,25", "$.25"))
+    .is_empty()
+  expect found("25", each("10:25", "-25", "25th", "B25", "25é", "room_25", "25٠", "25'000"))
+    .is_empty()
+}
+
+test "25 is found beside a space, a sign or the end of a sentence" {
+  expect found("25", each("25", "$25", "25%", "(25)", "It's 25.", "25, or 30", "No.25")) == ["25"]
+  expect found("25", each("20-25", "25/day", "“25”", "'25'", "€\u{a0}25", "fee - 25")) == ["25"]
+}
+
+test "a name is found whole, in any capitals" {
+  expect found("Ann", "Anna, Joann, ANN and Ann’s desk") == ["ANN", "Ann"]
+  expect found("Don", "Don't").is_empty() and found("Shea", "O'Shea").is_empty()
+  expect found("O'Shea", "O’Shea") == ["O’Shea"]
+  expect found("Zoë", "Zoe, ZOË or Zoe\u{308}") == ["ZOË", "Zoe\u{308}"]
+  expect found("Priya Nair", "Priya  Nair, Priya Nairn, PriyaNair") == ["Priya  Nair"]
+}
+
+test "a phone number is found with dashes or spaces" {
+  text = "555-0142, 555 0142, 555–0142, 555-01423 or 1555-0142"
+  expect found(each("555-0142", "555 0142"), text) == ["555-0142", "555 0142", "555–0142"]
+}
+
+test "a value's own signs have to be there" {
+  expect found("$25", "25, €25, $250, $25.50, $-25 or $ 25") == ["$ 25"]
+  expect found("-5", "5, 9-5 or −5") == ["−5"]
+  expect found("25.--", "25. or 25.--") == ["25.--"]
+}
+
+test "a value that a fact has gone back to isn't a former one" {
+  fact = KnownFact { id: "f", name: "Fee", value: "25", former_values: ["25", "30", "30"] }
+  expect Matcher([fact]).find("25 or 30".char_list()).map(it => it.is_former) == [false, true]
+}
+
+table Scrap | source: Str {
+  value     | "25"
+  digit     | "0"
+  letter    | "a"
+  point     | "."
+  comma     | ","
+  space     | " "
+  slash     | "/"
+}
+
+// This knows nothing of words, and just looks at two characters on each side.
+fn is_whole_25_at(text: Str, at: Int) -> Bool {
+  text[at..at + 2] == "25"
+    and text[at - 1] is '.' | ',' | ' ' | '/'
+    and text[at + 2] is '.' | ',' | ' ' | '/'
+    and not (text[at - 1] is '.' | ',' and text[at - 2].is_digit())
+    and not (text[at + 2] is '.' | ',' and text[at + 3].is_digit())
+    and text[at - 2..at] != " ."
+}
+
+test "it finds 25 just where a plain search does" (scraps: List<Scrap>) {
+  text = "  {scraps.map(scrap => Text(scrap.source)).join("")}  "
+  var expected = List<Int>()
+  for at in 2..text.size - 3 {
+    if is_whole_25_at(text, at) { expected.push(at) }
+  }
+
+  expect matches_of("25", text).map(it => Int(it.start)) == expected
+}
+
+test "any value is found when it stands by itself" (value: Text) {
+  if value.is_blank() { return }
+  expect not found(value, "It is {value} today.").is_empty()
+}

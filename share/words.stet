@@ -1,0 +1,88 @@
+// Splits text into whole words, whole numbers and single signs. The finder only ever compares
+// these, which is why it can't find 25 inside 250.
+import unicode
+
+// `start` and `end` count characters. Words that count as the same have the same `key`.
+pub data Word { start: Size, end: Size, key: Text }
+
+pub fn split(chars: [Char]) -> List<Word> {
+  claim every word in result {
+    word.start < word.end <= chars.size and is_edge(chars, word.start) and is_edge(chars, word.end)
+  }
+
+  var words = List<Word>(), start = 0
+  for end in 1..=chars.size {
+    if is_joined(chars, end) { continue }
+    if not chars[start].is_space() {
+      words.push(Word { start, end, key: key_of(chars[start..end]) })
+    }
+
+    start = end
+  }
+
+  words
+}
+
+// What the claims promise about the place before `chars[at]`. It isn't between two of the English
+// letters or digits, as in 250, or beside the point or comma in a number such as 25.50 or 1,025.
+pub spec fn is_edge(chars: [Char], at: Int) -> Bool {
+  not (is_alphanumeric(chars.get(at - 1)) and is_alphanumeric(chars.get(at)))
+    and not is_decimal_mark(chars, at)
+    and not is_decimal_mark(chars, at - 1)
+}
+
+spec fn is_alphanumeric(char: Char?) -> Bool { char is some('0'..='9' | 'a'..='z' | 'A'..='Z') }
+
+spec fn is_decimal_mark(chars: [Char], at: Int) -> Bool {
+  chars.get(at - 1) is some('0'..='9')
+    and chars.get(at) is some('.' | ',')
+    and chars.get(at + 1) is some('0'..='9')
+}
+
+// Whether the characters on both sides of the place before `chars[at]` are in one word.
+fn is_joined(chars: [Char], at: Int) -> Bool {
+  claim if not result { is_edge(chars, at) }
+
+  0 < at < chars.size and is_in_word(chars, at - 1) and is_in_word(chars, at)
+}
+
+fn is_in_word(chars: [Char], at: Size) -> Bool {
+  (before, after) = (char_at(chars, at - 1), char_at(chars, at + 1))
+  match plain(char_at(chars, at)) {
+    '.' => after.is_digit() and (before.is_digit() or may_precede_number(before))  // 25.50 and $.25
+    ',' | ':' => before.is_digit() and after.is_digit()  // 1,025 and 10:25
+    '-' => may_precede_number(before) and after.is_digit()  // -25
+    '\'' =>
+      is_letter_or_digit(before) and is_letter_or_digit(after) and not is_possessive(chars, at)
+    else => is_letter_or_digit(char_at(chars, at))
+  }
+}
+
+// "Ann's" has the name Ann in it, though "O'Neil" doesn't have Neil.
+fn is_possessive(chars: [Char], apostrophe: Size) -> Bool {
+  char_at(chars, apostrophe + 1) is 's' | 'S'
+    and not is_letter_or_digit(char_at(chars, apostrophe + 2))
+}
+
+fn may_precede_number(char: Char) -> Bool { char.is_space() or char is '(' | '$' | '£' | '€' }
+
+fn is_letter_or_digit(char: Char) -> Bool {
+  char is '0'..='9' | 'a'..='z' | 'A'..='Z' | '_' or unicode.is_word_char(char)
+}
+
+// Beyond its ends, a text is taken to be blank.
+fn char_at(chars: [Char], at: Int) -> Char { chars.get(at) else ' ' }
+
+fn key_of(chars: [Char]) -> Text {
+  var key = ""
+  for char in chars { key.push_char(unicode.fold_char(plain(char))) }
+  unicode.nfc(key)
+}
+
+// Text that's pasted from a word processor has its dashes and quotes in place of a keyboard's.
+table plain(char: Char) -> Char {
+  '\u{2010}'..='\u{2014}' or '\u{2212}' => '-'
+  '‘' or '’'                            => '\''
+  '“' or '”'                            => '"'
+  else                                  => char
+}
