@@ -4,8 +4,14 @@ import ./catalog { Catalog }
 
 pub type Style = paragraph | heading | bullet | step(number: Int) | callout
 
+// The characters of a text from `start` up to but not including `end`.
+pub data Span { start: Int, end: Int }
+
+// A writer's word that some text only happens to look like this fact.
+pub data Coincidence { fact_id: Text, span: Span }
+
 // Words that a writer typed by hand.
-pub data Typed { text: Text }
+pub data Typed { text: Text, coincidences: List<Coincidence> = [] }
 
 pub type Piece = typed(Typed) | reference(fact_id: Text)
 
@@ -30,3 +36,24 @@ pub fn Piece.text(self, facts: Catalog) -> Text {
 
 // What the line says to a reader today.
 pub fn Line.text(self, facts: Catalog) -> Text { @pieces.map(piece => piece.text(facts)).join("") }
+
+// Where each piece is in the line's text.
+pub fn Line.piece_spans(self, facts: Catalog) -> List<Span> {
+  var spans = List<Span>()
+  for piece in @pieces {
+    start = spans.last()?.end else 0
+    spans.push(Span { start, end: start + piece.text(facts).char_count() })
+  }
+
+  spans
+}
+
+pub fn Span.moved(self, distance: Int) -> Span {
+  Span { start: @start + distance, end: @end + distance }
+}
+
+pub fn Span.text_in(self, chars: [Char]) -> Text {
+  var text = ""
+  for char in chars[@start..@end] { text.push_char(char) }
+  text
+}
