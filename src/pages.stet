@@ -6,6 +6,7 @@ import ../share/body { Line }
 import ../share/catalog { Catalog, KnownFact }
 import ../share/markup
 import ../share/reading { ShownLine }
+import ../share/repairs
 import ../share/texts { Chapter, Title }
 import ./account
 import ./state { Page, State }
@@ -83,7 +84,7 @@ export mutation update(
     ..saved,
     title: texts.tidy(typed.title),
     chapter: texts.tidy(typed.chapter),
-    lines: parse(typed.text, facts),
+    lines: repairs.keep_coincidences(saved.lines, parse(typed.text, facts), facts),
   }
 
   if edited != saved { db.revise_page(tx, id, edited) }

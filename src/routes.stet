@@ -4,6 +4,7 @@ import server/http
 import ./account
 import ./account_mail
 import ./contents
+import ./copies
 import ./facts
 import ./pages
 import ./people
@@ -21,6 +22,7 @@ pub fn config() -> http.Config {
 pub fn add(edit router: backend.Router) {
   account.add_routes(edit router)
   contents.add_routes(edit router)
+  copies.add_routes(edit router)
   facts.add_routes(edit router)
   pages.add_routes(edit router)
   people.add_routes(edit router)

@@ -70,6 +70,7 @@ pub fn State.add_fact(edit self, id: Str, take fact: Fact) { @facts.insert(id, f
 pub fn State.put_fact(edit self, id: Str, take fact: Fact) { @facts.put(id, fact) }
 pub fn State.remove_fact(edit self, id: Str) { @facts.remove(id) }
 pub fn State.add_page(edit self, id: Str, take page: Page) { @pages.insert(id, page) }
+pub fn State.put_page(edit self, id: Str, take page: Page) { @pages.put(id, page) }
 pub fn State.remove_page(edit self, id: Str) { @pages.remove(id) }
 
 pub fn State.revise_page(edit self, tx: saved_state.Tx, id: Str, page: Page) {
