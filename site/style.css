@@ -41,3 +41,14 @@ a.fact:hover { text-decoration: underline }
 .editor .columns { --gap: 1.5rem; --column-width: 20rem }
 .text-field { --gap: .5rem }
 .text-field textarea { min-height: 14rem; max-height: 55vh; font-size: .95rem; line-height: 1.6 }
+
+/* A hand-typed copy is amber while it's right, and red once it's out of date. */
+mark {
+  padding: .05em .2em; border-radius: .25em; box-decoration-break: clone;
+  background: var(--warning-soft); color: var(--warning); font-weight: 500;
+  text-decoration: underline dotted; text-underline-offset: .25em;
+}
+mark.outdated { background: var(--destructive-soft); color: var(--destructive); text-decoration-style: wavy }
+mark.dismissed { background: var(--secondary); color: inherit; text-decoration: none }
+.fact-group h2 .fact { font: 500 .9rem var(--font-sans); padding: .15em .4em; overflow-wrap: anywhere }
+nav .count { margin-inline-start: auto }

@@ -1,5 +1,6 @@
 import tasks
-import server/scenarios { TestClient, kill, start }
+import test_tabs { css }
+import server/scenarios { TestClient, becomes_true, kill, start, wait }
 import ./account { signed_in }
 import ./facts { add_fact, change_value, delete_fact }
 import ./main { play }
@@ -119,5 +120,80 @@ test "a long list is cut short, but says so, and keeps what's out of date" {
     report = admin.send(Server.copies.list(:handbook, false))
     expect report.copies.size == 200 and report.unlisted == 6 and report.copies[0].is_outdated
     expect admin.send(Server.copies.tally()) == Tally { outdated: 1, current: 205, pages: 1 }
+  })
+}
+
+// ## Through the page
+
+test "the finder counts and quotes each copy, under its fact" with test_tabs {
+  play(() => {
+    admin = signed_in("admin")
+    _ = (add_fact(admin, "Manager", "Ann"), add_fact(admin, "Seats", "20"))
+    change_value(admin, add_fact(admin, "Fee", "20"), "25")
+    _ = add_page(admin, "Chairs", "25 chairs, 25 desks, 25 lamps, 25 bins.")
+    for _ in 0..4 { dismiss(admin, sightings(admin)[0]) }
+    _ = add_page(admin, "Keys", "Ask Ann, not Anna.")
+    _ = add_page(admin, "Parking", "Cars pay 25.\nBikes pay 20.\nThe fine is 250.")
+
+    tab = admin.open_tab("/finder")
+    expect tab.texts(css(".stats dd")) == ["1", "3", "2", "4"]
+      and tab.texts(css("nav .count")) == ["4"]
+    expect tab.texts(css(".fact-group h2 a")) == ["25", "Ann", "20"]
+    expect tab.texts(css(".quote"))
+      == ["Bikes pay 20.", "Cars pay 25.", "Ask Ann, not Anna.", "Bikes pay 20."]
+    expect tab.texts(css(".where a")) == ["Parking", "Parking", "Keys", "Parking"]
+    expect tab.texts(css(".where .badge")) == ["Now 25"]
+    expect tab.texts(css(".finding small")) == ["Also matches Seats.", "Also matches Fee."]
+
+    tab.click("Ann")
+    expect tab.is_visible("1 hand-typed copy")
+      and tab.texts(css(".quote")) == ["Ask Ann, not Anna."]
+  })
+}
+
+test "one press turns an old value into a live reference, even if the reply is lost"
+    with test_tabs {
+  play(() => {
+    admin = signed_in("admin")
+    (fee, page) = (add_fact(admin, "Fee", "$20"), add_page(admin, "Parking", "Pay $20."))
+    _ = add_page(admin, "Visitors", "They pay $20 too.")
+    change_value(admin, fee, "$25")
+    tab = invited("ann", :writer).0.open_tab("/pages/{page}")
+    tab.set_network(each(:ok, :lost_reply(1)))
+    tab.click("Use the fact")
+    wait(45s)
+    expect tab.texts(css(".prose p")) == ["Pay $25."] and tab.count(css(".quote")) == 0
+    change_value(admin, fee, "$30")
+    expect becomes_true(15s, () => tab.texts(css(".prose p")) == ["Pay $30."])
+  })
+}
+
+test "a coincidence leaves the list, and can be put back" with test_tabs {
+  play(() => {
+    admin = signed_in("admin")
+    _ = (add_fact(admin, "Fee", "25"), add_page(admin, "Hall", "It has 25 chairs."))
+    tab = admin.open_tab("/finder")
+    tab.click("Coincidence")
+    expect tab.has_text(css(".empty"), "Every fact is written once.")
+      and tab.count(css("nav .count")) == 0
+    tab.click("Coincidences")
+    tab.click("List it again")
+    expect tab.is_visible("Nothing has been marked as a coincidence.")
+    tab.click("To repair")
+    expect tab.texts(css(".quote")) == ["It has 25 chairs."]
+  })
+}
+
+test "a writer whose repair is overtaken by an edit is told so" with test_tabs {
+  play(() => {
+    admin = signed_in("admin")
+    (_, page) = (add_fact(admin, "Fee", "25"), add_page(admin, "Parking", "Pay 25."))
+    tab = invited("ann", :writer).0.open_tab("/finder")
+    tab.set_network(:late_request(2s))
+    tab.click("Use the fact")
+    rewrite(admin, page, "Pay 250.")
+    message = "That copy has just been repaired, or its page has been edited."
+    expect becomes_true(15s, () => tab.is_visible(message))
+    expect text_of(admin, page) == "Pay 250."
   })
 }

@@ -7,6 +7,7 @@ import ./account_screen
 import ./editor_screens
 import ./fact_screen
 import ./facts_screen
+import ./finder_screen
 import ./home_screen
 import ./page_screen
 import ./people_screen

@@ -3,12 +3,15 @@ import calls
 import locale
 import router
 import widgets/dialog
+import ../../src/account
 import ../../src/contents { Entry }
 import ../../src/facts { DatedValue, FactSheet }
+import ./copy_list { CopiesToRepair }
 import ./fact_forms { DetailsDialog, ValueDialog }
 import ./layout { Shell }
 
 view FactScreen(id: Text) at "/facts/{id}" in Shell {
+  live me = await Server.account.me()
   live sheet = await Server.facts.sheet(id)
   live uses = await Server.contents.using(id)
 
@@ -28,6 +31,7 @@ view FactScreen(id: Text) at "/facts/{id}" in Shell {
       </small>
     }
   </div>
+  if @me.may_write { <CopiesToRepair scope={:fact(id)} caption={:page}/> }
   <div class="columns">
     <Uses entries={@uses}/>
     <History history={@sheet.history}/>

@@ -7,6 +7,7 @@ import widgets/dialog
 import widgets/toasts
 import widgets/tooltips
 import ../../src/account
+import ../../src/copies
 import ./sign_in { SignInAgain }
 
 // Goes around every screen.
@@ -45,6 +46,11 @@ pub view Shell(children: view()) in Layout {
       <nav aria-label="Main">
         <NavLink area="pages" href="/"><Icon name={icons.book_text}/>"Pages"</NavLink>
         <NavLink area="facts" href="/facts"><Icon name={icons.tags}/>"Facts"</NavLink>
+        if @me.may_write {
+          <NavLink area="finder" href="/finder">
+            <Icon name={icons.scan_search}/>"Finder"<CopyCount/>
+          </NavLink>
+        }
         if @me.is_admin {
           <NavLink area="people" href="/people"><Icon name={icons.users}/>"People"</NavLink>
         }
@@ -78,6 +84,16 @@ view NavLink(area: Str, children: view(), ...a) {
   <a aria-current={if @is_current { "page" }} ...>
     children()
   </a>
+}
+
+view CopyCount() {
+  live tally = Server.copies.tally()
+
+  if @tally is some(tally) and tally.pages > 0 {
+    <span class="badge count" class.danger={tally.outdated > 0}>
+      "{tally.outdated + tally.current}"
+    </span>
+  }
 }
 
 // An input and its label. If what's typed is refused, Stet puts the reason after the label, inside

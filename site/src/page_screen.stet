@@ -5,6 +5,7 @@ import widgets/dialog
 import widgets/relative_time { RelativeTime }
 import ../../src/account
 import ../../src/pages { Article }
+import ./copy_list { CopiesToRepair }
 import ./layout { Shell }
 import ./prose { Prose }
 
@@ -28,6 +29,7 @@ view PageScreen(id: Text) at "/pages/{id}" in Shell {
       <Prose lines={@article.lines}/>
       if @article.lines.is_empty() { <p class="empty">"This page is still blank."</p> }
     </article>
+    if @me.may_write { <CopiesToRepair scope={:page(id)} caption={:fact}/> }
   </div>
 }
 

@@ -1,0 +1,97 @@
+// A list of hand-typed copies, each with the buttons that settle it.
+import calls
+import icons { Icon }
+import widgets/toasts
+import ../../src/copies { ListedCopy, Scope }
+
+// What a row is headed with, which is whichever the screen around it doesn't already say.
+pub type Caption = page | fact
+
+pub view CopyList(listed: [ListedCopy], caption: Caption) {
+  <ul class="copies" tabindex="-1">
+    for entry in listed { <CopyRow entry={entry} caption={caption}/> }
+  </ul>
+}
+
+// The copies on one page or of one fact, if there are any. Only a writer may ask for them.
+pub view CopiesToRepair(scope: Scope, caption: Caption) {
+  live report = Server.copies.list(scope, false)
+
+  if @report is some(report) and not report.copies.is_empty() {
+    <aside class="card stack">
+      <h2>
+        {(report.copies.size + report.unlisted).with_noun("hand-typed copy", "hand-typed copies")}
+      </h2>
+      <CopyList listed={report.copies} caption={caption}/>
+      <Unlisted count={report.unlisted}/>
+    </aside>
+  }
+}
+
+pub view Unlisted(count: Int) {
+  if count > 0 {
+    <p class="muted">"{count.with_commas()} more will be listed as these are settled."</p>
+  }
+}
+
+view CopyRow(entry: ListedCopy, caption: Caption) {
+  live sighting = entry.sighting
+  live decision = calls.deciding_on(@sighting)
+
+  <li>
+    <div class="finding">
+      <Where entry={entry} caption={caption}/>
+      <p class="quote">
+        {@sighting.before}
+        <mark class.outdated={entry.is_outdated} class.dismissed={@sighting.is_coincidence}>
+          {@sighting.text}
+        </mark>
+        {@sighting.after}
+      </p>
+      if not entry.rivals.is_empty() {
+        <small class="muted">"Also matches {entry.rivals.join(" and ")}."</small>
+      }
+    </div>
+    <div class="row">
+      if @sighting.is_coincidence {
+        <button class="small" on.click={await Server.copies.set_coincidence(@decision.seen, false)}>
+          "List it again"
+        </button>
+      } else {
+        <button
+          class="small"
+          on.click={
+            await Server.copies.link(@decision.seen)
+            toasts.show("“{entry.page_title}” now uses {entry.fact_name}.", kind: :success)
+          }
+        >
+          <Icon name={icons.link}/>
+          "Use the fact"
+        </button>
+        <button
+          class="small ghost"
+          on.click={await Server.copies.set_coincidence(@decision.seen, true)}
+        >
+          "Coincidence"
+        </button>
+      }
+    </div>
+  </li>
+}
+
+view Where(entry: ListedCopy, caption: Caption) {
+  live sighting = entry.sighting
+
+  <p class="where">
+    match caption {
+      :page => <a href="/pages/{@sighting.page_id}">{entry.page_title}</a>
+      :fact => <a href="/facts/{@sighting.fact_id}">{entry.fact_name}</a>
+    }
+    if caption == :page and @sighting.heading is some(heading) {
+      <span class="muted">{heading}</span>
+    }
+    if entry.is_outdated and not @sighting.is_coincidence {
+      <span class="badge danger">"Now {@sighting.value}"</span>
+    }
+  </p>
+}
