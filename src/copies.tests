@@ -197,3 +197,21 @@ test "a writer whose repair is overtaken by an edit is told so" with test_tabs {
     expect text_of(admin, page) == "Pay 250."
   })
 }
+
+test "copies are marked in a page and its preview for a writer, but not for a reader"
+    with test_tabs {
+  play(() => {
+    admin = signed_in("admin")
+    change_value(admin, add_fact(admin, "Fee", "20"), "25")
+    page = add_page(admin, "Parking", "Pay 20.\nThere are 25 bays.")
+    dismiss(admin, sightings(admin)[1])
+    expect invited("bo").0.open_tab("/pages/{page}").count(css("mark")) == 0
+
+    tab = admin.open_tab("/pages/{page}")
+    expect tab.texts(css(".prose mark")) == ["20"]
+    tab.click("Edit")
+    tab.type("Text", "Pay 20.\nVans pay 25, and trucks 250.\nThere are 25 bays.")
+    expect tab.texts(css(".preview mark")) == ["20", "25"]
+    expect tab.texts(css(".preview mark.outdated")) == ["20"]
+  })
+}

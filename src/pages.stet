@@ -4,6 +4,7 @@ import extra/text_order
 import server/backend { Tx, User }
 import ../share/body { Line }
 import ../share/catalog { Catalog, KnownFact }
+import ../share/finder { Finder }
 import ../share/markup
 import ../share/reading { ShownLine }
 import ../share/repairs
@@ -29,12 +30,13 @@ pub data Article {
 }
 
 export query article(user: User, db: State, id: Text) -> Article {
-  page = db.page(user, id)
+  (page, facts) = (db.page(user, id), db.catalog(user))
+  copies = if state.may_write(user) { Finder(facts).search(page.lines) } else { [] }
   Article {
     edition: Edition { id, revision: page.revision },
     title: page.title,
     chapter: page.chapter,
-    lines: reading.show(page.lines, db.catalog(user)),
+    lines: reading.show(page.lines, facts, copies),
     editor: account.name_of(db, page.editor_id),
     edited_at: page.edited_at,
   }
@@ -44,16 +46,18 @@ export query source(user: User, db: State, id: Text) -> Source {
   source_of(db.page_to_change(user, id), db.catalog(user))
 }
 
-// What the editor offers a writer.
-pub data Supplies { facts: List<KnownFact>, chapters: List<Text> }
+// What the editor needs beside a page's text. `saved_lines` tells its preview which copies are
+// coincidences, and is empty for a new page.
+pub data Supplies { facts: List<KnownFact>, chapters: List<Text>, saved_lines: List<Line> }
 
-export query supplies(user: User, db: State) -> Supplies {
+export query supplies(user: User, db: State, page_id: Text?) -> Supplies {
   state.check_may_write(user)
   chapters =
     Map.of(db.all_pages(user), ((_, page)) => (texts.name_key(page.chapter), Text(page.chapter)))
   Supplies {
     facts: db.catalog(user).facts.values().sorted_by(fact => text_order.sort_key(fact.name)),
     chapters: chapters.values().sorted(),
+    saved_lines: if page_id is some(id) { db.page(user, id).lines } else { [] },
   }
 }
 

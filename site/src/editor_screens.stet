@@ -3,15 +3,17 @@ import drafts
 import editing { Draft }
 import router
 import ../../share/catalog { Catalog }
+import ../../share/finder { Finder }
 import ../../share/markup
 import ../../share/reading
+import ../../share/repairs
 import ../../src/pages { Source, Supplies }
 import ./layout { Field, Shell }
 import ./prose { Prose }
 import ./text_field { TextField }
 
 view NewPageScreen() at "/pages/new" in Shell {
-  live supplies = await Server.pages.supplies()
+  live supplies = await Server.pages.supplies(none)
   var draft = Draft<Source>.blank()
 
   <title>"New page"</title>
@@ -37,7 +39,7 @@ view NewPageScreen() at "/pages/new" in Shell {
 }
 
 view EditPageScreen(id: Text) at "/pages/{id}/edit" in Shell {
-  live supplies = await Server.pages.supplies()
+  live supplies = await Server.pages.supplies(id)
   live saved = await Server.pages.source(id)
   var draft = Draft.of(@saved)
 
@@ -73,8 +75,6 @@ view EditorBar(heading: Str, ...button) {
 }
 
 view PageFields(edit source: Draft<Source>, supplies: Supplies) {
-  live facts = Catalog(supplies.facts)
-
   <div class="columns">
     <Field label="Title" value={edit @source.title} required autocomplete="off"/>
     <Field
@@ -91,18 +91,27 @@ view PageFields(edit source: Draft<Source>, supplies: Supplies) {
   </datalist>
   <div class="columns">
     <TextField text={edit @source.text} facts={supplies.facts}/>
-    <Preview text={@source.text.text()} facts={@facts}/>
+    <Preview text={@source.text.text()} supplies={supplies}/>
   </div>
 }
 
-view Preview(text: Str, facts: Catalog) {
-  live parsed = markup.parse(text, facts)
+// It marks a hand-typed copy as soon as it's typed, which is the cheapest time to catch one.
+view Preview(text: Str, supplies: Supplies) {
+  live searcher = Finder(Catalog(supplies.facts))
+  live parsed = markup.parse(text, @searcher.facts)
+  live lines = repairs.keep_coincidences(supplies.saved_lines, @parsed.lines, @searcher.facts)
+  live copies = @searcher.search(@lines)
 
   <div class="card stack preview" role="region" aria-label="Preview">
     <small class="muted">"Preview"</small>
     if @parsed.unknown_names.first() is some(name) {
       <p class="alert warning">"There's no fact called “{name}”."</p>
     }
-    <Prose lines={reading.show(@parsed.lines, facts)}/>
+    <Prose lines={reading.show(@lines, @searcher.facts, @copies)}/>
+    if @copies.any(found => not found.is_coincidence) {
+      <small class="muted">
+        "The underlined words look like facts. Insert the fact instead, and they'll stay right."
+      </small>
+    }
   </div>
 }

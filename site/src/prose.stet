@@ -1,5 +1,5 @@
 // Draws the body of a page.
-import ../../share/reading { Run, ShownLine }
+import ../../share/reading { Mention, Run, ShownLine }
 
 pub view Prose(lines: [ShownLine]) {
   <div class="prose">
@@ -40,6 +40,7 @@ view Runs(runs: [Run]) {
   for i, run in runs key i {
     match run {
       :plain(text) => "{text}"
+      :hand_typed(mention) => <HandTyped mention={mention}/>
       :fact(mention) => <a
         class="fact"
         href="/facts/{mention.fact_id}"
@@ -49,4 +50,12 @@ view Runs(runs: [Run]) {
       </a>
     }
   }
+}
+
+view HandTyped(mention: Mention) {
+  live kind = if mention.is_outdated { "A former value" } else { "A hand-typed copy" }
+
+  <mark class.outdated={mention.is_outdated} data-tip="{@kind} of {mention.fact_name}">
+    {mention.text}
+  </mark>
 }
