@@ -13,6 +13,8 @@ pub fn check_may_write(user: User) {
   }
 }
 
+pub fn State.is_empty(self, _user: User) -> Bool { @facts.size() == 0 and @pages.size() == 0 }
+
 // ## Facts
 
 // Every fact, by id.

@@ -50,7 +50,7 @@ fn set_up_users(name: Str) -> Customer {
   Customer {
     people: [copy writer, copy reader],
     staff: [admin],
-    staff_only: ["/_calls/people/*"],
+    staff_only: ["/_calls/people/*", "/_calls/sample/*"],
     refused: [
       (leaver, "/_calls/* except {for_visitors}"),
       (reader, "/_calls/* except {for_readers}"),

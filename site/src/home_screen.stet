@@ -2,6 +2,7 @@
 import icons { Icon }
 import ../../src/account
 import ../../src/contents { Search, Shelf }
+import ../../src/sample
 import ./layout { Shell }
 
 view HomeScreen(edit search: Search = "") at "/" in Shell {
@@ -27,13 +28,16 @@ view HomeScreen(edit search: Search = "") at "/" in Shell {
   </div>
   for shelf in @shelves { <ChapterShelf shelf={shelf}/> }
   if @shelves.is_empty() {
-    <p class="empty">
+    <div class="empty">
       if @search.is_blank() {
-        "Nobody has written a page yet."
+        <p>"Nobody has written a page yet."</p>
+        if @me.is_admin {
+          <button on.click={await Server.sample.load()}>"Load a sample handbook"</button>
+        }
       } else {
-        "No page mentions “{@search}”."
+        <p>"No page mentions “{@search}”."</p>
       }
-    </p>
+    </div>
   }
 }
 
