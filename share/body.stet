@@ -2,7 +2,8 @@
 // stale, and it outlasts a change of name.
 import ./catalog { Catalog }
 
-pub type Style = paragraph | heading | bullet | step(number: Int) | callout
+// The title is a page's first line, so that it can use facts and be searched like any other.
+pub type Style = title | paragraph | heading | bullet | step(number: Int) | callout
 
 // The characters of a text from `start` up to but not including `end`.
 pub data Span { start: Int, end: Int }
@@ -36,6 +37,8 @@ pub fn Piece.text(self, facts: Catalog) -> Text {
 
 // What the line says to a reader today.
 pub fn Line.text(self, facts: Catalog) -> Text { @pieces.map(piece => piece.text(facts)).join("") }
+
+pub fn title(lines: [Line], facts: Catalog) -> Text { lines[0].text(facts) }
 
 // Where each piece is in the line's text.
 pub fn Line.piece_spans(self, facts: Catalog) -> List<Span> {

@@ -6,6 +6,13 @@ import ./catalog { Catalog }
 // A name that no fact has is left in the lines as typed text, so that a preview can still be drawn.
 pub data Parsed { lines: List<Line> = [], unknown_names: List<Text> = [] }
 
+pub fn parse_page(title: Str, text: Str, facts: Catalog) -> Parsed {
+  var parsed = parse(text.trim_end(), facts)
+  pieces = parse_pieces(title.trim(), facts, edit parsed.unknown_names)
+  parsed.lines.insert(0, Line { style: :title, pieces })
+  parsed
+}
+
 pub fn parse(source: Str, facts: Catalog) -> Parsed {
   var parsed = Parsed {}
   for line in source.lines() {
@@ -36,11 +43,11 @@ pub fn write_line(line: Line, facts: Catalog) -> Text {
 pub fn reference_to(name: Str) -> Text { `{{` + name + `}}` }
 
 table marker(style: Style) -> Text {
-  :paragraph    => ""
-  :heading      => "# "
-  :bullet       => "- "
-  :step(number) => "{number}. "
-  :callout      => "> "
+  :title or :paragraph => ""
+  :heading             => "# "
+  :bullet              => "- "
+  :step(number)        => "{number}. "
+  :callout             => "> "
 }
 
 fn style_of(line: Str) -> Style {

@@ -8,7 +8,7 @@ pub type FactName = Text
 
 pub type FactValue = Text where is_one_line(it, 200), "Enter a value of up to 200 characters."
 pub type FactNote = Text where it.char_count() <= 300, "Keep the note to 300 characters."
-pub type Title = Text where is_one_line(it, 100), "Enter a title of up to 100 characters."
+pub type Title = Text where not it.is_blank() and not it.has_controls(), "Enter a title."
 pub type Chapter = Text where is_one_line(it, 40), "Enter a chapter of up to 40 characters."
 
 pub fn is_one_line(text: Str, max_characters: Int) -> Bool {

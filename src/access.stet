@@ -58,9 +58,10 @@ pub fn State.check_owns_no_fact(self, _admin: Staff, person_id: Str) {
 // ## Pages
 
 // Every page with its id, in the order of their titles.
-pub fn State.all_pages(self, _user: User) -> List<(Text, Page)> {
+pub fn State.all_pages(self, user: User) -> List<(Text, Page)> {
+  facts = @catalog(user)
   var pages = @pages.all().to_list()
-  text_order.sort_by(edit pages, ((_, page)) => page.title)
+  text_order.sort_by(edit pages, ((_, page)) => body.title(page.lines, facts))
   pages
 }
 

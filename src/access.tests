@@ -6,6 +6,7 @@ import ./facts { add_fact }
 import ./main { play }
 import ./pages { add_page }
 import ./people { invited }
+import ./sample
 
 // The whole office shares one handbook, so this tests the roles. It finds each export by itself, so
 // a new one is taken to be for admins until it's listed below.
@@ -27,7 +28,10 @@ test "only an admin can tell what someone's email address is" with scenarios {
       () => admin.post_call(Server.people.invite("Ann", "amy@example.com", :reader)),
     )
 
-    for outsider in [copy bo, anonymous()] { _ = outsider.post_call(Server.people.withdraw(bo_id)) }
+    for outsider in [copy bo, anonymous()] {
+      _ = outsider.post_call(Server.people.withdraw(bo_id))
+      _ = outsider.post_call(Server.sample.load())
+    }
   })
 }
 

@@ -3,6 +3,7 @@ import text_search
 import unicode
 import extra/text_order
 import server/backend { User }
+import ../share/body
 import ../share/catalog { Catalog }
 import ./state { Page, State }
 
@@ -22,7 +23,11 @@ export query shelves(user: User, db: State, search: Search) -> List<Shelf> {
     if not has_words(page, words, facts) { continue }
     edit shelf =
       by_chapter.get_or_insert(unicode.name_key(page.chapter), Shelf { chapter: page.chapter })
-    shelf.entries.push(Entry { id, title: page.title, excerpt: excerpt(page, words, facts) })
+    shelf.entries.push(Entry {
+      id,
+      title: body.title(page.lines, facts),
+      excerpt: excerpt(page, words, facts),
+    })
   }
 
   by_chapter.values().sorted_by(shelf => text_order.sort_key(shelf.chapter))
@@ -33,20 +38,25 @@ export query using(user: User, db: State, fact_id: Text) -> List<Entry> {
   facts = db.catalog(user)
   db.all_pages(user).filter_map(((id, page)) => {
     line = try page.lines.first_where(it => it.pieces.has(:reference(fact_id)))
-    Entry { id, title: page.title, excerpt: unicode.truncate(line.text(facts), excerpt_width) }
+    Entry {
+      id,
+      title: body.title(page.lines, facts),
+      excerpt: unicode.truncate(line.text(facts), excerpt_width),
+    }
   })
 }
 
 fn has_words(page: Page, words: [Text], facts: Catalog) -> Bool {
   if words.is_empty() { return true }
   lines = page.lines.map(line => line.text(facts)).join("\n")
-  whole = text_search.fold("{page.chapter}\n{page.title}\n{lines}")
+  whole = text_search.fold("{page.chapter}\n{lines}")
   words.all(word => whole.contains(word))
 }
 
 // The first line that has one of the words, or else the page's opening.
 fn excerpt(page: Page, words: [Text], facts: Catalog) -> Text {
-  prose = page.lines.filter(line => line.style != :heading).map(line => line.text(facts))
+  prose =
+    page.lines.filter(line => line.style is not :title | :heading).map(line => line.text(facts))
   matching = prose.first_where(text => words.any(word => text_search.contains(text, word)))
   quoted = matching else prose.first_where(text => not text.is_blank()) else return ""
   unicode.truncate(quoted, excerpt_width)

@@ -123,7 +123,7 @@ fn listed(searched: SearchedPage, found: Found, facts: Catalog) -> ListedCopy {
   ListedCopy {
     id: "{searched.id} {found.line} {found.in_line.start} {found.fact_id}",
     sighting: sighting_of(searched.id, searched.page, found, facts),
-    page_title: searched.page.title,
+    page_title: body.title(searched.page.lines, facts),
     fact_name: facts.fact(found.fact_id).name,
     is_outdated: found.is_outdated,
     rivals: rivals.map(it => facts.fact(it.fact_id).name),

@@ -43,6 +43,18 @@ test "a repaired copy is a use, which keeps its fact from being deleted" {
   })
 }
 
+test "a copy in a title is found and repaired like any other" {
+  play(() => {
+    admin = signed_in("admin")
+    (manager, page) = (add_fact(admin, "Manager", "Ann"), add_page(admin, "Ask Ann", ""))
+    repair(admin, sightings(admin)[0])
+    change_value(admin, manager, "Bo")
+    expect admin.send(Server.pages.source(page)).title == `Ask {{Manager}}`
+    expect admin.send(Server.contents.shelves(""))[0].entries[0].title == "Ask Bo"
+    expect delete_fact(admin, manager) fails e and e.message.contains("1 page")
+  })
+}
+
 test "a coincidence outlasts an edit, a new value and a restart, and hides no other copy" {
   play(() => {
     admin = signed_in("admin")

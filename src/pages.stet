@@ -12,10 +12,11 @@ import ../share/texts { Chapter, Title }
 import ./account
 import ./state { Page, State }
 
+const max_title_characters = 200
 const max_page_characters = 20_000
 
-// A page as a writer edits it. The limit on `text` isn't in its type, since renaming a fact can
-// take a saved page past it.
+// A page as a writer edits it. The limits above aren't in its type, since a repair or a fact's new
+// name can take a saved page past them.
 pub data Source { title: Title, chapter: Chapter, text: Text }
 
 pub data Edition { id: Text, revision: Int }
@@ -34,7 +35,7 @@ export query article(user: User, db: State, id: Text) -> Article {
   copies = if state.may_write(user) { Finder(facts).search(page.lines) } else { [] }
   Article {
     edition: Edition { id, revision: page.revision },
-    title: page.title,
+    title: body.title(page.lines, facts),
     chapter: page.chapter,
     lines: reading.show(page.lines, facts, copies),
     editor: account.name_of(db, page.editor_id),
@@ -65,9 +66,8 @@ export mutation add(user: User, edit db: State, edit tx: Tx, typed: Source) -> T
   state.check_may_write(user)
   id = tx.new_id()
   db.add_page(id, Page {
-    title: texts.tidy(typed.title),
     chapter: texts.tidy(typed.chapter),
-    lines: parse(typed.text, db.catalog(user)),
+    lines: parse(typed, db.catalog(user)),
     editor_id: user.id,
     edited_at: tx.now,
   })
@@ -86,9 +86,8 @@ export mutation update(
   typed = change.over(source_of(saved, facts))
   edited = Page {
     ..saved,
-    title: texts.tidy(typed.title),
     chapter: texts.tidy(typed.chapter),
-    lines: repairs.keep_coincidences(saved.lines, parse(typed.text, facts), facts),
+    lines: repairs.keep_coincidences(saved.lines, parse(typed, facts), facts),
   }
 
   if edited != saved { db.revise_page(tx, id, edited) }
@@ -102,12 +101,19 @@ export mutation delete(user: User, edit db: State, seen: Seen<Edition>) {
 }
 
 fn source_of(page: Page, facts: Catalog) -> Source {
-  Source { title: page.title, chapter: page.chapter, text: markup.write(page.lines, facts) }
+  Source {
+    title: markup.write_line(page.lines[0], facts),
+    chapter: page.chapter,
+    text: markup.write(page.lines[1..], facts),
+  }
 }
 
-fn parse(text: Str, facts: Catalog) -> List<Line> {
-  content = text.trim_end()
-  if content.char_count() > max_page_characters {
+fn parse(typed: Source, facts: Catalog) -> List<Line> {
+  if typed.title.char_count() > max_title_characters {
+    fail calls.invalid("Keep the title to {max_title_characters} characters.", field: "title")
+  }
+
+  if typed.text.trim_end().char_count() > max_page_characters {
     limit = max_page_characters.with_commas()
     fail calls.invalid(
       "A page can have up to {limit} characters. Split this one in two.",
@@ -115,7 +121,7 @@ fn parse(text: Str, facts: Catalog) -> List<Line> {
     )
   }
 
-  parsed = markup.parse(content, facts)
+  parsed = markup.parse_page(typed.title, typed.text, facts)
   if parsed.unknown_names.first() is some(name) {
     fail calls.invalid(
       "There's no fact called “{name}”. It may have been renamed or deleted.",

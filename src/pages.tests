@@ -41,6 +41,7 @@ test "a page is refused if it names an unknown fact, or is too long" {
   play(() => {
     admin = signed_in("admin")
     expect add_page(admin, "Parking", `Pay {{Toll}}.`) fails e and e.message.contains("“Toll”")
+    expect add_page(admin, "é".repeat(201), "") fails e and e.field == "title"
     page = add_page(admin, "Parking", "é".repeat(20_000))
     expect rewrite(admin, page, "é".repeat(20_001)) fails e and e.message.contains("20,000")
   })

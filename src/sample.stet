@@ -36,8 +36,8 @@ export mutation load(admin: Staff, edit db: State, edit tx: Tx) {
   for section in sample_pages.split_text("== ") {
     (heading, some(text)) = section.cut('\n') else continue
     (chapter, some(title)) = heading.cut_text(" / ") else panic("a sample page has a chapter")
-    lines = markup.parse(text, facts).lines
-    db.add_page(tx.new_id(), Page { title, chapter, lines, editor_id: user.id, edited_at: tx.now })
+    lines = markup.parse_page(title, text, facts).lines
+    db.add_page(tx.new_id(), Page { chapter, lines, editor_id: user.id, edited_at: tx.now })
   }
 }
 

@@ -10,7 +10,7 @@ import server/saved_state
 import server/store
 import ../share/body { Line }
 import ../share/catalog { Catalog, KnownFact }
-import ../share/texts { Chapter, FactName, FactNote, FactValue, Title }
+import ../share/texts { Chapter, FactName, FactNote, FactValue }
 import ./roles { Role }
 
 // A form shows the message that follows each `where`.
@@ -39,9 +39,8 @@ pub FactIndexes is store.Indexes<Text, Fact> {
 }
 
 pub data Page {
-  title: Title,
   chapter: Chapter,
-  lines: List<Line>,
+  lines: List<Line>,  // The first is the title.
   revision: Int = 1,
   editor_id: Text,
   edited_at: Moment,

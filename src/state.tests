@@ -25,14 +25,8 @@ fn fact_of(owner_id: Str, name: FactName) -> Fact {
 }
 
 fn page_using(fact_id: Str) -> Page {
-  line = Line { style: :paragraph, pieces: [:reference(fact_id)] }
-  Page {
-    title: "Parking",
-    chapter: "Office",
-    lines: [line],
-    editor_id: "ann",
-    edited_at: Moment.epoch(),
-  }
+  line = Line { style: :title, pieces: [:reference(fact_id)] }
+  Page { chapter: "Office", lines: [line], editor_id: "ann", edited_at: Moment.epoch() }
 }
 
 fn raise_fee(edit db: State) {

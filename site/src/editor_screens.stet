@@ -9,7 +9,7 @@ import ../../share/reading
 import ../../share/repairs
 import ../../src/pages { Source, Supplies }
 import ./layout { Field, Shell }
-import ./prose { Prose }
+import ./prose { PageTitle, Prose }
 import ./text_field { TextField }
 
 view NewPageScreen() at "/pages/new" in Shell {
@@ -91,23 +91,25 @@ view PageFields(edit source: Draft<Source>, supplies: Supplies) {
   </datalist>
   <div class="columns">
     <TextField text={edit @source.text} facts={supplies.facts}/>
-    <Preview text={@source.text.text()} supplies={supplies}/>
+    <Preview title={@source.title.text()} text={@source.text.text()} supplies={supplies}/>
   </div>
 }
 
 // It marks a hand-typed copy as soon as it's typed, which is the cheapest time to catch one.
-view Preview(text: Str, supplies: Supplies) {
+view Preview(title: Str, text: Str, supplies: Supplies) {
   live searcher = Finder(Catalog(supplies.facts))
-  live parsed = markup.parse(text, @searcher.facts)
+  live parsed = markup.parse_page(title, text, @searcher.facts)
   live lines = repairs.keep_coincidences(supplies.saved_lines, @parsed.lines, @searcher.facts)
   live copies = @searcher.search(@lines)
+  live shown = reading.show(@lines, @searcher.facts, @copies)
 
   <div class="card stack preview" role="region" aria-label="Preview">
     <small class="muted">"Preview"</small>
     if @parsed.unknown_names.first() is some(name) {
       <p class="alert warning">"There's no fact called “{name}”."</p>
     }
-    <Prose lines={reading.show(@lines, @searcher.facts, @copies)}/>
+    <PageTitle lines={@shown}/>
+    <Prose lines={@shown}/>
     if @copies.any(found => not found.is_coincidence) {
       <small class="muted">
         "The underlined words look like facts. Insert the fact instead, and they'll stay right."

@@ -7,7 +7,7 @@ import ../../src/account
 import ../../src/pages { Article }
 import ./copy_list { CopiesToRepair }
 import ./layout { Shell }
-import ./prose { Prose }
+import ./prose { PageTitle, Prose }
 
 view PageScreen(id: Text) at "/pages/{id}" in Shell {
   live me = await Server.account.me()
@@ -16,7 +16,7 @@ view PageScreen(id: Text) at "/pages/{id}" in Shell {
   <title>{@article.title}</title>
   <header>
     <hgroup>
-      <h1>{@article.title}</h1>
+      <PageTitle lines={@article.lines}/>
       <p>
         "{@article.chapter} · Edited by {@article.editor} "
         <RelativeTime at={@article.edited_at} is_past={true}/>
@@ -27,7 +27,9 @@ view PageScreen(id: Text) at "/pages/{id}" in Shell {
   <div class="with-margin">
     <article>
       <Prose lines={@article.lines}/>
-      if @article.lines.is_empty() { <p class="empty">"This page is still blank."</p> }
+      if @article.lines.all(line => line.style == :title) {
+        <p class="empty">"This page is still blank."</p>
+      }
     </article>
     if @me.may_write { <CopiesToRepair scope={:page(id)} caption={:fact}/> }
   </div>

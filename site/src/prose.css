@@ -7,3 +7,4 @@
   padding: .6em 1em; border-inline-start: 3px solid var(--ring); border-radius: 0 var(--radius) var(--radius) 0;
   background: var(--muted); color: inherit;
 }
+h1 .fact, h2 .fact, h1 mark, h2 mark { font-weight: inherit }

@@ -1,11 +1,16 @@
-// Draws the body of a page.
+// Draws the title and the body of a page.
 import ../../share/reading { Mention, Run, ShownLine }
+
+pub view PageTitle(lines: [ShownLine]) {
+  if lines.first() is some(line) and line.style == :title { <h1><Runs runs={line.runs}/></h1> }
+}
 
 pub view Prose(lines: [ShownLine]) {
   <div class="prose">
     for i, block in blocks(lines) key i {
       first = block.first() else continue
       match first.style {
+        :title => continue
         :paragraph => <p><Runs runs={first.runs}/></p>
         :heading => <h2><Runs runs={first.runs}/></h2>
         :callout => <blockquote><Runs runs={first.runs}/></blockquote>
