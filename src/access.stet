@@ -77,3 +77,16 @@ pub fn State.page_to_change(self, user: User, id: Str) -> Page {
 pub fn State.count_pages_using(self, _user: User, fact_id: Str) -> Int {
   @pages.count_by(it => it.fact, fact_id)
 }
+
+// ## Earlier versions
+// Only writers see these, since an edit may have taken out something that shouldn't be read.
+
+// The newest comes first, and is the page as it is now.
+pub fn State.all_versions(self, user: User, id: Str) -> List<Page> {
+  [@page_to_change(user, id)] + @earlier_pages.all().under(id).reversed().values()
+}
+
+pub fn State.version(self, user: User, id: Str, revision: Int) -> Page? {
+  page = @page_to_change(user, id)
+  if page.revision == revision { page } else { @earlier_pages.get((id, revision)) }
+}

@@ -41,7 +41,9 @@ const for_readers = """
   {for_visitors} {for_owners} /_calls/account/* /_calls/facts/list /_calls/facts/sheet
   /_calls/facts/possible_owners /_calls/pages/article /_calls/contents/*
   """
-const for_writers = "{for_readers} /_calls/facts/add /_calls/pages/* /_calls/copies/*"
+const for_writers = """
+  {for_readers} /_calls/facts/add /_calls/pages/* /_calls/copies/* /_calls/history/*
+  """
 
 // This is called twice on one server, with a different name each time.
 fn set_up_users(name: Str) -> Customer {

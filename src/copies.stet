@@ -6,6 +6,7 @@ import ../share/body { Span }
 import ../share/catalog { Catalog }
 import ../share/finder { Finder, Found }
 import ../share/repairs
+import ./pages { Edition }
 import ./state { Page, State }
 
 const max_listed = 200
@@ -76,12 +77,14 @@ export query list(user: User, db: State, scope: Scope, are_coincidences: Bool) -
   Report { copies: wanted.map(((index, found)) => listed(pages[index], found, facts)), unlisted }
 }
 
-export mutation link(user: User, edit db: State, edit tx: Tx, seen: Seen<Sighting>) {
+// Returns the version that it made, so that the writer can undo it.
+export mutation link(user: User, edit db: State, edit tx: Tx, seen: Seen<Sighting>) -> Edition {
   id = seen.value.page_id
   var page = db.page_to_change(user, id)
   found = find_again(seen, page, db.catalog(user))
   repairs.link(edit page.lines, found)
   db.revise_page(tx, id, page)
+  Edition { id, revision: db.page(user, id).revision }
 }
 
 // This changes nothing that a reader sees, so it doesn't count as an edit of the page.

@@ -15,7 +15,7 @@ pub fn sightings(writer: TestClient) -> List<Sighting> {
 }
 
 pub fn repair(writer: TestClient, sighting: Sighting) {
-  writer.send(Server.copies.link(Seen.of(sighting)))
+  _ = writer.send(Server.copies.link(Seen.of(sighting)))
 }
 
 pub fn dismiss(writer: TestClient, sighting: Sighting) {

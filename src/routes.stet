@@ -6,6 +6,7 @@ import ./account_mail
 import ./contents
 import ./copies
 import ./facts
+import ./history
 import ./pages
 import ./people
 import ./reset
@@ -25,6 +26,7 @@ pub fn add(edit router: backend.Router) {
   contents.add_routes(edit router)
   copies.add_routes(edit router)
   facts.add_routes(edit router)
+  history.add_routes(edit router)
   pages.add_routes(edit router)
   people.add_routes(edit router)
   reset.add_routes(edit router)

@@ -61,6 +61,7 @@ pub type State {
   pub names: store.Table<Text, UserName> = store.Table(),
   facts: store.Table<Text, Fact, store.InMemory, FactIndexes> = store.Table(),  // by id
   pages: store.Table<Text, Page, store.InMemory, PageIndexes> = store.Table(),  // by id
+  earlier_pages: store.Table<(Text, Int), Page> = store.Table(),  // by id and revision
 }
 
 pub State is store.Tables
@@ -70,12 +71,22 @@ pub fn State.put_fact(edit self, id: Str, take fact: Fact) { @facts.put(id, fact
 pub fn State.remove_fact(edit self, id: Str) { @facts.remove(id) }
 pub fn State.add_page(edit self, id: Str, take page: Page) { @pages.insert(id, page) }
 pub fn State.put_page(edit self, id: Str, take page: Page) { @pages.put(id, page) }
-pub fn State.remove_page(edit self, id: Str) { @pages.remove(id) }
 
+pub fn State.remove_page(edit self, id: Str) {
+  @pages.remove(id)
+  for key in @earlier_pages.all().under(id).keys() { @earlier_pages.remove(key) }
+}
+
+const kept_versions = 100
+
+// Saves `page` as the next version of the one that it replaces.
 pub fn State.revise_page(edit self, tx: saved_state.Tx, id: Str, page: Page) {
+  replaced = @pages.get(id) else panic("only a saved page is revised")
+  @earlier_pages.remove((id, replaced.revision - kept_versions))
+  @earlier_pages.put((id, replaced.revision), replaced)
   @pages.put(id, Page {
     ..page,
-    revision: page.revision + 1,
+    revision: replaced.revision + 1,
     editor_id: tx.user_id,
     edited_at: tx.now,
   })
@@ -101,7 +112,7 @@ pub State is saved_state.Stored {
   // This runs after every change, whichever mutation, job or sign-up made it. If a rule is broken,
   // nothing is saved.
   fn rules(before: State, after: State, edit tx: saved_state.Tx) {
-    State { names, facts, pages } = after
+    State { names, facts, pages, earlier_pages } = after
     by_admin = tx.role >= Role.admin.rank()
     by_writer = tx.role >= Role.writer.rank()
 
@@ -127,13 +138,14 @@ pub State is saved_state.Stored {
     proved require kept_values
 
     writers_write = pages.all_changes(before.pages, (_, _, _) => by_writer)
+      and earlier_pages.all_changes(before.earlier_pages, (_, _, _) => by_writer)
     kept_writers = tx.keeps_rule("only a writer can add, change or delete a page", writers_write)
     proved require kept_writers
   }
 
   // These hold for all the rows, and a release tests them on those that it starts with.
   fn invariants(before: State, after: State, edit checks: saved_state.Checks) {
-    State { names, facts, pages } = after
+    State { names, facts, pages, .. } = after
 
     owners_exist = facts.all_new_values(before.facts, fact => fact.owner_id, id => names.has(id))
       and names.all_changes(

@@ -84,3 +84,14 @@ test "a page only refers to facts that exist" {
     db => db.pages.put(each("parking", "more"), page_using("toll")),
   )
 }
+
+test "a page's earlier versions are removed with it" {
+  var db = State {}
+  for id in ["parking", "visitors"] {
+    db.add_page(id, page_using("fee"))
+    db.revise_page(saved_state.fake_tx("ann", Moment.epoch()), id, page_using("spare"))
+  }
+
+  db.remove_page("parking")
+  expect db.earlier_pages.all().keys() == [("visitors", 1)]
+}

@@ -8,6 +8,7 @@ import ./editor_screens
 import ./fact_screen
 import ./facts_screen
 import ./finder_screen
+import ./history_screen
 import ./home_screen
 import ./page_screen
 import ./people_screen

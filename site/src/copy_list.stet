@@ -1,8 +1,10 @@
 // A list of hand-typed copies, each with the buttons that settle it.
-import calls
+import calls { Seen }
 import icons { Icon }
 import widgets/toasts
 import ../../src/copies { ListedCopy, Scope }
+import ../../src/history
+import ../../src/pages { Edition }
 
 // What a row is headed with, which is whichever the screen around it doesn't already say.
 pub type Caption = page | fact
@@ -61,8 +63,8 @@ view CopyRow(entry: ListedCopy, caption: Caption) {
         <button
           class="small"
           on.click={
-            await Server.copies.link(@decision.seen)
-            toasts.show("“{entry.page_title}” now uses {entry.fact_name}.", kind: :success)
+            repaired = await Server.copies.link(@decision.seen)
+            offer_undo("“{entry.page_title}” now uses {entry.fact_name}.", repaired)
           }
         >
           <Icon name={icons.link}/>
@@ -77,6 +79,15 @@ view CopyRow(entry: ListedCopy, caption: Caption) {
       }
     </div>
   </li>
+}
+
+// This isn't in the row, which has gone by the time that Undo is pressed.
+action offer_undo(message: Text, repaired: Edition) {
+  overlap if running
+
+  if await toasts.show_with_button(message, "Undo", kind: :success) {
+    await Server.history.restore(Seen.of(repaired), repaired.revision - 1)
+  }
 }
 
 view Where(entry: ListedCopy, caption: Caption) {

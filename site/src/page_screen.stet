@@ -44,7 +44,7 @@ view WriterButtons(article: Article) {
       on.click={
         if await dialog.confirm(
           "Delete “{article.title}”?",
-          detail: "This can't be undone.",
+          detail: "Its history goes too. This can't be undone.",
           accept: "Delete page",
           is_destructive: true,
         ) {
@@ -55,6 +55,7 @@ view WriterButtons(article: Article) {
     >
       "Delete"
     </button>
+    <a class="button ghost" href="/pages/{article.edition.id}/history">"History"</a>
     <a class="button primary" href="/pages/{article.edition.id}/edit">"Edit"</a>
   </div>
 }
