@@ -1,4 +1,5 @@
 // Signing in, and a user's own account. People only join by invitation (people.stet).
+import calls { Edit }
 import server/backend { Password, Session, User }
 import ./roles { Role }
 import ./state { database, State }
@@ -7,7 +8,7 @@ pub type UserName = state.UserName
 
 pub fn name_of(db: State, user_id: Str) -> Text { db.names.get(user_id) else "" }
 
-pub data Me { id: Text, name: Text, role: Role, may_write: Bool, is_admin: Bool }
+pub data Me { id: Text, name: UserName, role: Role, may_write: Bool, is_admin: Bool }
 
 export query me(user: User, db: State) -> Me {
   Me {
@@ -17,6 +18,13 @@ export query me(user: User, db: State) -> Me {
     may_write: state.may_write(user),
     is_admin: state.is_admin(user),
   }
+}
+
+// The first admin starts out as "Admin", which says little as the owner of a fact.
+export mutation set_name(user: User, edit db: State, change: Edit<UserName>) -> UserName {
+  name = change.over(name_of(db, user.id))
+  db.names.put(user.id, name)
+  name
 }
 
 export mutation sign_in(edit session: Session, email: Text, password: Password) by anyone {

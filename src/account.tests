@@ -1,6 +1,7 @@
 // Scenes get their users from `signed_in`, and from `invited` in people.tests.
 import test_tabs { BrowserTab, open_tab }
 import server/scenarios { Checkpoint, TestClient, anonymous, as_user, becomes_true, last_as_reply }
+import ./facts { add_fact }
 import ./main { play }
 import ./people { invited }
 
@@ -35,5 +36,16 @@ test "signing in takes the right password, which its owner can change" with scen
     tab.type("New password", "another-password")
     tab.click("Change password")
     expect tab.is_visible("Your password has been changed.")
+  })
+}
+
+test "someone who changes their name is shown by it as a fact's owner" with scenarios, test_tabs {
+  play(() => {
+    admin = signed_in("admin")
+    (fee, tab) = (add_fact(admin, "Fee", "25"), admin.open_tab("/account"))
+    tab.type("Your name", "Ines")
+    tab.click("Change name")
+    tab.visit("/facts/{fee}")
+    expect tab.is_visible("Owned by Ines")
   })
 }

@@ -1,16 +1,38 @@
 // A user's own account.
+import editing { Draft }
 import ../../src/account
 import ./layout { Field, Shell }
 
 view AccountScreen() at "/account" in Shell {
   live me = await Server.account.me()
-  var is_changed = false
 
   <title>"Your account"</title>
-  <hgroup><h1>"Your account"</h1><p>"You're signed in as {@me.name}."</p></hgroup>
+  <header><h1>"Your account"</h1></header>
+  <div class="stack" style.max-width="28rem">
+    <NameForm me={@me}/>
+    <PasswordForm/>
+  </div>
+}
+
+view NameForm(me: account.Me) {
+  var draft = Draft.of(me.name)
+
   <form
     class="card"
-    style.max-width="28rem"
+    edits={edit @draft}
+    key={me.id}
+    on.submit={await Server.account.set_name(form)}
+  >
+    <Field label="Your name" value={edit @draft} required autocomplete="name"/>
+    <button>"Change name"</button>
+  </form>
+}
+
+view PasswordForm() {
+  var is_changed = false
+
+  <form
+    class="card"
     on.submit={
       @is_changed = false
       await Server.account.change_password(form)
@@ -32,7 +54,7 @@ view AccountScreen() at "/account" in Shell {
       required
       autocomplete="new-password"
     />
-    <button class="primary">"Change password"</button>
+    <button>"Change password"</button>
     <p role="status">
       if @is_changed { "Your password has been changed." }
     </p>
