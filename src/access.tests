@@ -39,7 +39,7 @@ const for_visitors = "/_calls/account/sign_in /_calls/reset/* /_calls/session /_
 const for_owners = "/_calls/facts/set_value /_calls/facts/set_details /_calls/facts/delete"
 const for_readers = """
   {for_visitors} {for_owners} /_calls/account/* /_calls/facts/list /_calls/facts/sheet
-  /_calls/facts/possible_owners /_calls/pages/article /_calls/contents/*
+  /_calls/facts/on_page /_calls/facts/possible_owners /_calls/pages/article /_calls/contents/*
   """
 const for_writers = """
   {for_readers} /_calls/facts/add /_calls/pages/* /_calls/copies/* /_calls/history/*

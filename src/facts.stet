@@ -4,6 +4,7 @@ import fields
 import unicode
 import extra/text_order
 import server/backend { Tx, User }
+import ../share/body
 import ../share/texts { FactName, FactNote, FactValue }
 import ./account
 import ./state { database, Fact, State, Wording }
@@ -35,6 +36,16 @@ pub data FactSheet {
 
 export query list(user: User, db: State) -> List<ListedFact> {
   db.all_facts(user).map((id, fact) => listed(user, db, id, fact))
+}
+
+// The facts that a page uses, in the order that it first does.
+export query on_page(user: User, db: State, page_id: Text) -> List<ListedFact> {
+  var used = List<ListedFact>()
+  for id in Set.of(body.references(db.page(user, page_id).lines)) {
+    used.push(listed(user, db, id, db.fact(user, id)))
+  }
+
+  used
 }
 
 export query sheet(user: User, db: State, id: Text) -> FactSheet {

@@ -117,6 +117,17 @@ test "a reader who has a page open sees a fact's new value without reloading" wi
   })
 }
 
+test "a page lists each fact that it uses once, with its owner" with test_tabs {
+  play(() => {
+    (admin, (bo, bo_id)) = (signed_in("admin"), invited("bo"))
+    _ = (add_fact(admin, "Fee", "$25"), add_fact(admin, "Desk", "100", owner: bo_id))
+    _ = add_fact(admin, "Unused", "7")
+    tab = bo.open_tab("/pages/{add_page(admin, "Parking", `{{Desk}}, {{Fee}}, {{Desk}}, 7`)}")
+    expect tab.texts(css(".facts-used small, .facts-used a"))
+      == ["Owned by bo", "100", "Owned by Admin", "$25"]
+  })
+}
+
 test "a value is shown as it is, even if it looks like a marker or a reference" with test_tabs {
   play(() => {
     admin = signed_in("admin")

@@ -20,13 +20,13 @@ pub view CopiesToRepair(scope: Scope, caption: Caption) {
   live report = Server.copies.list(scope, false)
 
   if @report is some(report) and not report.copies.is_empty() {
-    <aside class="card stack">
+    <div class="card stack">
       <h2>
         {(report.copies.size + report.unlisted).with_noun("hand-typed copy", "hand-typed copies")}
       </h2>
       <CopyList listed={report.copies} caption={caption}/>
       <Unlisted count={report.unlisted}/>
-    </aside>
+    </div>
   }
 }
 

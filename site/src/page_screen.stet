@@ -4,6 +4,7 @@ import router
 import widgets/dialog
 import widgets/relative_time { RelativeTime }
 import ../../src/account
+import ../../src/facts { ListedFact }
 import ../../src/pages { Article }
 import ./copy_list { CopiesToRepair }
 import ./layout { Shell }
@@ -12,6 +13,7 @@ import ./prose { PageTitle, Prose }
 view PageScreen(id: Text) at "/pages/{id}" in Shell {
   live me = await Server.account.me()
   live article = await Server.pages.article(id)
+  live used = await Server.facts.on_page(id)
 
   <title>{@article.title}</title>
   <header>
@@ -31,7 +33,24 @@ view PageScreen(id: Text) at "/pages/{id}" in Shell {
         <p class="empty">"This page is still blank."</p>
       }
     </article>
-    if @me.may_write { <CopiesToRepair scope={:page(id)} caption={:fact}/> }
+    <aside class="stack">
+      if @me.may_write { <CopiesToRepair scope={:page(id)} caption={:fact}/> }
+      if not @used.is_empty() { <FactsUsed used={@used}/> }
+    </aside>
+  </div>
+}
+
+view FactsUsed(used: [ListedFact]) {
+  <div class="card stack facts-used">
+    <h2>"Facts on this page"</h2>
+    <ul class="list">
+      for fact in used {
+        <li>
+          <div>{fact.name}<small>"Owned by {fact.owner}"</small></div>
+          <a class="fact" href="/facts/{fact.id}">{fact.value}</a>
+        </li>
+      }
+    </ul>
   </div>
 }
 
