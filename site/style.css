@@ -38,9 +38,14 @@ a.fact:hover { text-decoration: underline }
 
 /* The editor */
 .editor { max-width: none }
-.editor .columns { --gap: 1.5rem; --column-width: 20rem }
+.editor .columns { display: grid; grid-template-columns: repeat(auto-fit, minmax(min(20rem, 100%), 1fr)); gap: 1rem 1.5rem }
+.preview { max-height: 75vh; overflow: auto }
+.preview h1 { font-size: 1.6rem }
 .text-field { --gap: .5rem }
 .text-field textarea { min-height: 14rem; max-height: 55vh; font-size: .95rem; line-height: 1.6 }
+.text-field [role=combobox] { width: 100% }
+.text-field [role=listbox] { max-height: 18rem; overflow: auto }
+.text-field [aria-selected=true] { background: var(--secondary) }
 
 /* A hand-typed copy is amber while it's right, and red once it's out of date. */
 mark {
@@ -51,4 +56,6 @@ mark {
 mark.outdated { background: var(--destructive-soft); color: var(--destructive); text-decoration-style: wavy }
 mark.dismissed { background: var(--secondary); color: inherit; text-decoration: none }
 .fact-group h2 .fact { font: 500 .9rem var(--font-sans); padding: .15em .4em; overflow-wrap: anywhere }
-nav .count { margin-inline-start: auto }
+nav .count.danger { background: var(--destructive-soft); color: var(--destructive) }
+.fact-group, aside .card { --gap: .75rem }
+.facts-used .fact { max-width: 55%; overflow-wrap: anywhere }

@@ -16,10 +16,12 @@ view FactScreen(id: Text) at "/facts/{id}" in Shell {
   live uses = await Server.contents.using(id)
 
   <title>{@sheet.fact.name}</title>
-  <hgroup>
-    <h1>{@sheet.fact.name}</h1>
-    <p>"Owned by {@sheet.fact.owner}"</p>
-  </hgroup>
+  <header>
+    <hgroup>
+      <h1>{@sheet.fact.name}</h1>
+      <p>"Owned by {@sheet.fact.owner}"</p>
+    </hgroup>
+  </header>
   <div class="card stack fact-card">
     <p class="present-value">{@sheet.value}</p>
     if not @sheet.details.note.is_blank() { <p class="muted">{@sheet.details.note}</p> }

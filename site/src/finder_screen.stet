@@ -14,10 +14,12 @@ view FinderScreen(edit pile: Pile = :to_repair) at "/finder" in Shell {
   live report = await Server.copies.list(:handbook, @pile == :coincidences)
 
   <title>"Finder"</title>
-  <hgroup>
-    <h1>"Finder"</h1>
-    <p>"These pages spell out a fact by hand, so they won't follow it when it changes."</p>
-  </hgroup>
+  <header>
+    <hgroup>
+      <h1>"Finder"</h1>
+      <p>"These pages spell out a fact by hand, so they won't follow it when it changes."</p>
+    </hgroup>
+  </header>
   <Figures tally={@tally}/>
   <tabs.Tabs
     id="piles"

@@ -13,7 +13,9 @@ view HistoryScreen(id: Text, revision: Int? = none) at "/pages/{id}/history" in 
 
   <title>"History of {@timeline.title}"</title>
   <header>
-    <hgroup><h1>{@timeline.title}</h1><p>"Every edit and repair of this page."</p></hgroup>
+    <hgroup>
+      <h1>{@timeline.title}</h1><p>"Its edits and repairs. Only writers can see these."</p>
+    </hgroup>
     <a class="button" href="/pages/{id}">"Back to the page"</a>
   </header>
   <div class="with-margin">

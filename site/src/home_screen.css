@@ -1,4 +1,6 @@
-.shelf h2 { margin-bottom: .75rem; font-size: 1.25rem }
+input[type=search] { width: 100%; min-height: 2.5rem }
+.shelf { padding-top: .75rem }
+.shelf h2 { margin-bottom: .75rem; font: 600 1.35rem var(--font-heading) }
 .shelf ul {
   display: grid; grid-template-columns: repeat(auto-fill, minmax(16rem, 1fr)); gap: .75rem;
   margin: 0; padding: 0; list-style: none;

@@ -1,5 +1,4 @@
 // The handbook's contents, and its search.
-import icons { Icon }
 import ../../src/account
 import ../../src/contents { Search, Shelf }
 import ../../src/sample
@@ -16,16 +15,13 @@ view HomeScreen(edit search: Search = "") at "/" in Shell {
     </hgroup>
     if @me.may_write { <a class="button primary" href="/pages/new">"New page"</a> }
   </header>
-  <div class="input">
-    <Icon name={icons.search}/>
-    <input
-      type="search"
-      aria-label="Search"
-      placeholder="Search the handbook"
-      maxlength="200"
-      value={edit @search}
-    />
-  </div>
+  <input
+    type="search"
+    aria-label="Search"
+    placeholder="Search the handbook"
+    maxlength="200"
+    value={edit @search}
+  />
   for shelf in @shelves { <ChapterShelf shelf={shelf}/> }
   if @shelves.is_empty() {
     <div class="empty">

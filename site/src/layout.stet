@@ -26,7 +26,10 @@ pub view Layout(children: view()) {
 }
 
 // Goes around the screens that a visitor may see.
-pub view Lobby(children: view()) in Layout {
+pub view Lobby(children: view()) in Layout { <LobbyFrame>children()</LobbyFrame> }
+
+// The error page draws this itself, since it's put in the layouts of the screen that it replaces.
+pub view LobbyFrame(children: view()) {
   <main class="lobby stack">
     <Icon name={icons.book_open_check} class="emblem"/>
     children()

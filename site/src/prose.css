@@ -1,6 +1,6 @@
 .prose { max-width: 42rem; font-size: 1rem; line-height: 1.7; overflow-wrap: anywhere }
 .prose > * { margin: 0 0 .8em }
-.prose > h2 { margin: 1.4em 0 .4em; font-size: 1.3rem }
+.prose > h2 { margin: 1.4em 0 .4em; font: 600 1.35rem/1.3 var(--font-heading) }
 .prose > :first-child { margin-top: 0 }
 .prose ul, .prose ol { padding-inline-start: 1.5em }
 .prose blockquote {

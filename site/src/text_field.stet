@@ -8,8 +8,6 @@ import widgets/dialog { Dialog }
 import ../../share/catalog { KnownFact }
 import ../../share/markup
 
-const max_offered = 8
-
 pub view TextField(edit text: Draft<Text>, facts: [KnownFact]) {
   var caret = 0
   var is_picking = false
@@ -101,7 +99,5 @@ view Offer(fact: KnownFact) {
 }
 
 fn matching(facts: [KnownFact], search: Str) -> List<KnownFact> {
-  var found = facts.filter(fact => text_search.contains("{fact.name} {fact.value}", search))
-  found.truncate(max_offered)
-  found
+  facts.filter(fact => text_search.contains("{fact.name} {fact.value}", search))
 }
