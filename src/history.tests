@@ -46,6 +46,18 @@ test "Undo puts back the words that a repair replaced, unless someone has edited
   })
 }
 
+test "leaving while Undo is offered isn't taken for losing a change" with test_tabs {
+  play(() => {
+    admin = signed_in("admin")
+    _ = (add_fact(admin, "Fee", "25"), add_page(admin, "Parking", "Pay 25."))
+    tab = admin.open_tab("/finder")
+    tab.click("Use the fact")
+    expect tab.is_visible("Undo")
+    tab.reload()
+    expect not tab.has_text(css("body"), "may not have been saved")
+  })
+}
+
 test "a reader can't see or restore an earlier version" {
   play(() => {
     (admin, (bo, _)) = (signed_in("admin"), invited("bo"))

@@ -63,8 +63,11 @@ view CopyRow(entry: ListedCopy, caption: Caption) {
         <button
           class="small"
           on.click={
-            repaired = await Server.copies.link(@decision.seen)
-            offer_undo("“{entry.page_title}” now uses {entry.fact_name}.", repaired)
+            edition = await Server.copies.link(@decision.seen)
+            @last_repair = Repair {
+              message: "“{entry.page_title}” now uses {entry.fact_name}.",
+              edition,
+            }
           }
         >
           <Icon name={icons.link}/>
@@ -81,12 +84,21 @@ view CopyRow(entry: ListedCopy, caption: Caption) {
   </li>
 }
 
-// This isn't in the row, which has gone by the time that Undo is pressed.
-action offer_undo(message: Text, repaired: Edition) {
-  overlap if running
+data Repair { message: Text, edition: Edition }
 
+var last_repair: Repair? = none
+
+// This isn't in the row, which has gone by the time that Undo is pressed. If it were an action, the
+// page would warn of an unsaved change for as long as the toast showed.
+task offer_undo {
+  restart on @last_repair
+
+  Repair { message, edition } = @last_repair else return
   if await toasts.show_with_button(message, "Undo", kind: :success) {
-    await Server.history.restore(Seen.of(repaired), repaired.revision - 1)
+    // allow(unchecked-edit): This is the version that the repair made, which no refresh changes.
+    await Server.history.restore(Seen.of(edition), edition.revision - 1) catch error {
+      toasts.show(error.message, kind: :error)
+    }
   }
 }
 
