@@ -25,6 +25,13 @@ pub fn Piece.fact_id(self) -> Text? {
 
 // The fact of each reference, in reading order.
 pub fn references(lines: [Line]) -> List<Text> {
+  // One that was missed wouldn't keep its fact from being deleted.
+  claim every line in lines {
+    every piece in line.pieces {
+      if piece is :reference(id) { result.has(id) }
+    }
+  }
+
   lines.flat_map(line => line.pieces.filter_map(piece => piece.fact_id()))
 }
 

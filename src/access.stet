@@ -39,6 +39,11 @@ pub fn State.fact_id_named(self, _user: User, name: Str) -> Text? {
 }
 
 pub fn State.fact_to_change(self, user: User, id: Str) -> Fact {
+  // The rules would all hold if nobody could change a fact, so this claims exactly who is let in.
+  claim succeeds
+    == (@facts.row(id) is some(saved)
+      and (saved.owner_id == user.id or user.role >= Role.admin.rank()))
+
   fact = @fact(user, id)
   if not may_change(user, fact) {
     owner = @names.get(fact.owner_id) else ""

@@ -1,12 +1,13 @@
 import server/access_test { Customer }
-import server/scenarios { anonymous }
+import server/scenarios { TestClient, anonymous }
 import server/two_worlds
 import ./account { signed_in }
 import ./facts { add_fact }
 import ./main { play }
-import ./pages { add_page }
+import ./pages { add_page, rewrite, Source }
 import ./people { invited }
 import ./sample
+import ./contents
 
 // The whole office shares one handbook, so this tests the roles. It finds each export by itself, so
 // a new one is taken to be for admins until it's listed below.
@@ -28,11 +29,33 @@ test "only an admin can tell what someone's email address is" with scenarios {
       () => admin.post_call(Server.people.invite("Ann", "amy@example.com", :reader)),
     )
 
-    for outsider in [copy bo, anonymous()] {
-      _ = outsider.post_call(Server.people.withdraw(bo_id))
-      _ = outsider.post_call(Server.sample.load())
-    }
+    try_admin_calls(bo, bo_id)
   })
+}
+
+test "a reader can't tell what an edit took out of a page" with scenarios {
+  set_time_limit(5m)
+  two_worlds.run(play, worlds => {
+    (admin, (bo, bo_id)) = (signed_in("admin"), invited("bo"))
+    door = Source { title: "Door", chapter: "Office", text: "The code is 1234." }
+    _ = worlds.secretly_either(
+      owner: admin,
+      outsiders: [bo, anonymous()],
+      () => admin.post_call(Server.pages.add(door)),
+      () => admin.post_call(Server.pages.add(Source { ..door, text: "The code is 5678." })),
+    )
+
+    rewrite(admin, admin.send(Server.contents.shelves(""))[0].entries[0].id, "Ask for the code.")
+    try_admin_calls(bo, bo_id)
+  })
+}
+
+// `two_worlds` can't make these calls up by itself.
+fn try_admin_calls(person: TestClient, their_id: Str) {
+  for outsider in [copy person, anonymous()] {
+    _ = outsider.post_call(Server.people.withdraw(their_id))
+    _ = outsider.post_call(Server.sample.load())
+  }
 }
 
 const for_visitors = "/_calls/account/sign_in /_calls/reset/* /_calls/session /_calls/sign_out"

@@ -51,6 +51,8 @@ pub data PageIndexes { fact: store.Index<Text> }
 
 pub PageIndexes is store.Indexes<Text, Page> {
   fn add_keys(edit self, _id: Text, page: Page) {
+    claim every used in body.references(page.lines) { @fact.has(used) }
+
     for fact_id in body.references(page.lines) { @fact.add(fact_id) }
   }
 }
