@@ -1,8 +1,11 @@
 import server/access_test { Customer }
+import server/request_search
 import server/scenarios { TestClient, anonymous }
 import server/two_worlds
 import ./account { signed_in }
+import ./copies { dismiss, repair, sightings }
 import ./facts { add_fact }
+import ./history { go_back }
 import ./main { play }
 import ./pages { add_page, rewrite, Source }
 import ./people { invited }
@@ -14,6 +17,11 @@ import ./contents
 test "each route refuses the roles that it isn't for" with scenarios {
   set_time_limit(5m)
   access_test.run(play, set_up_users, [:shared("/*")])
+}
+
+test "no request breaks a rule or gets a 500" (seed: request_search.Seed) with scenarios {
+  set_time_limit(5m)
+  request_search.run(play, seed, set_up_users)
 }
 
 // This plays a scene twice, changing only a secret, and fails if any route then sends an outsider
@@ -75,7 +83,10 @@ fn set_up_users(name: Str) -> Customer {
   (leaver, leaver_id) = invited("left-{name}", :writer)
   admin.send(Server.people.set_disabled(leaver_id, true))
   _ = add_fact(writer, "Fee of {name}", "25")
-  _ = add_page(writer, "Parking for {name}", "It costs 25.")
+  page = add_page(writer, "Parking for {name}", "25 bays at 25 for 25 hours")
+  dismiss(writer, sightings(writer)[0])
+  repair(writer, sightings(writer)[0])
+  go_back(writer, page, 1)
   Customer {
     people: [copy writer, copy reader],
     staff: [admin],

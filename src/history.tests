@@ -9,7 +9,7 @@ import ./people { invited }
 
 with scenarios
 
-fn go_back(writer: TestClient, id: Str, revision: Int) {
+pub fn go_back(writer: TestClient, id: Str, revision: Int) {
   seen = Seen.of(writer.send(Server.pages.article(id)).edition)
   writer.send(Server.history.restore(seen, revision))
 }

@@ -178,6 +178,31 @@ test "a writer drops facts into a new page, by typing @ and with the button" wit
   })
 }
 
+test "a fact goes in at the caret, and the text after it stays" with test_tabs {
+  play(() => {
+    admin = signed_in("admin")
+    _ = add_fact(admin, "Fee", "25")
+    tab = admin.open_tab("/pages/new")
+    tab.type("Text", "Café .")
+    for key in ["left", "@", "enter"] { tab.press(key) }
+    expect tab.value("Text") == `Café {{Fee}}.`
+    tab.click("Insert a fact")
+    tab.press("enter")
+    expect tab.value("Text") == `Café {{Fee}}{{Fee}}.` and tab.is_focused("Text")
+  })
+}
+
+test "a reader isn't offered a writer's screens, and is told why if they go to one" with test_tabs {
+  play(() => {
+    tab = invited("bo").0.open_tab("/")
+    expect tab.texts(css("nav a")) == ["Pages", "Facts"] and not tab.is_visible("New page")
+    tab.click("Facts")
+    expect not tab.is_visible("New fact")
+    tab.visit(each("/pages/new", "/finder"))
+    expect tab.is_visible("Only a writer can do that. An admin can make you one.")
+  })
+}
+
 test "a misspelled fact is pointed out, and what was typed stays, even after a reload"
     with test_tabs {
   play(() => {
