@@ -8,3 +8,6 @@
   background: var(--muted); color: inherit;
 }
 h1 .fact, h2 .fact, h1 mark, h2 mark { font-weight: inherit }
+
+/* A phone number isn't split across two lines, unless it can't fit on one. */
+.prose .fact { display: inline-block; max-width: 100%; line-height: 1.3 }
