@@ -4,7 +4,7 @@ import server/scenarios { TestClient, anonymous }
 import server/two_worlds
 import ./account { signed_in }
 import ./copies { dismiss, repair, sightings }
-import ./facts { add_fact }
+import ./facts { add_fact, delete_fact }
 import ./history { go_back }
 import ./main { play }
 import ./pages { add_page, rewrite, Source }
@@ -87,6 +87,7 @@ fn set_up_users(name: Str) -> Customer {
   dismiss(writer, sightings(writer)[0])
   repair(writer, sightings(writer)[0])
   go_back(writer, page, 1)
+  delete_fact(writer, add_fact(writer, "Toll of {name}", "7"))
   Customer {
     people: [copy writer, copy reader],
     staff: [admin],
