@@ -5,7 +5,8 @@
 - **Who may read?** Only people whom an admin has invited, since a handbook holds door codes.
 - **Who may rename, hand over or delete a fact?** The spec only names who changes its value. The same people do these.
 - **Does a page "use" a fact if it only has a hand-typed copy?** Taken as no. Only a live reference stops a deletion.
-- **How long does a coincidence last?** Until its line of the page is reworded, since the words may then mean the fact after all.
+- **How long does a coincidence last?** Until its line of the page is reworded or moved, since the words may then mean the fact after all.
+- **Should readers be warned of an out-of-date copy?** Taken as no, since it may be a coincidence. Only writers see the marks and the finder.
 
 ## Rules that always hold
 1. Nobody who isn't signed in sees a page or a fact.
@@ -19,3 +20,28 @@
 9. A repair changes the copy that the writer saw, and nothing else on the page.
 10. No two facts have the same name, and every fact's owner has an account.
 11. Only an admin can invite people, give roles or see email addresses.
+12. Only a writer or an admin can see a page's earlier versions.
+
+## Other rules
+**Matching**
+- Capitals, the amount of space, and the kind of dash or quote make no difference. Accents do.
+- A dash between a value's words is optional, so 555-0142 finds 555 0142. Other signs have to match, so it doesn't find 555.0142, and $25 doesn't find $25.00.
+- 25.50, 1,025, 10:25, -25 and 25th are each one word, so 25 isn't in them. It is in $25, 25% and 20-25.
+- Ann is in "Ann's", but Don isn't in "don't". In a language written without spaces, a run of letters is one word.
+- A copy that's inside a longer one, as 25 is in "Room 25", is only listed if the longer is marked as a coincidence.
+- Words that match two facts are listed under both, and a coincidence is marked for one fact at a time.
+- Titles can use facts, and are searched. Chapter names can't and aren't, and nor is the number of a step in a list.
+- The finder lists 200 copies at a time, with the out-of-date ones first.
+
+**Pages**
+- Each line is a paragraph. A page that names a fact which doesn't exist can't be saved.
+- A page has up to 20,000 characters and a title up to 200, as typed in the editor.
+- A repair is an edit. It can be undone at once, or later from the history, which keeps 100 earlier versions.
+- An earlier version doesn't keep a fact from being deleted, and can't be restored once a fact that it uses has gone.
+- Deleting a page deletes its history.
+
+**Facts and people**
+- Names that differ only in capitals or spaces are the same. Pages follow a fact that's renamed.
+- Everyone who is signed in can see a fact's former values.
+- Someone who is disabled keeps their facts until an admin hands them on, and can't be given more. An invitation can't be withdrawn from someone who owns a fact.
+- The sample can only be loaded into a handbook with no pages or facts.
