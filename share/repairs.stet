@@ -34,8 +34,9 @@ pub fn set_coincidence(edit lines: List<Line>, found: Found, is_coincidence: Boo
 // The text that a writer edits doesn't show coincidences. So each line that an edit has left alone
 // is taken from the saved page, which has them.
 pub fn keep_coincidences(saved: [Line], take edited: List<Line>, facts: Catalog) -> List<Line> {
-  old_texts = saved.map(line => markup.write_line(line, facts))
-  new_texts = edited.map(line => markup.write_line(line, facts))
+  // A title is written just as a paragraph is, so the style has to be compared too.
+  old_texts = saved.map(line => (line.style, markup.write_line(line, facts)))
+  new_texts = edited.map(line => (line.style, markup.write_line(line, facts)))
   var lines = edited
   for change in diff.items(old_texts, new_texts) {
     if change is :same(old_index, new_index) { lines[new_index] = saved[old_index] }

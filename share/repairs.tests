@@ -36,6 +36,13 @@ test "a coincidence outlasts edits to other lines, but not to its own" {
   expect marks(keep_coincidences(saved, lines_of("Hall\n25 dollars"), office())) == [false]
 }
 
+test "a title isn't taken for a paragraph that has the same words" {
+  as_title = markup.parse_page("Parking", "", office()).lines
+  as_paragraph = markup.parse_page("Cars", "Parking", office()).lines
+  expect keep_coincidences(as_title, as_paragraph, office()) == as_paragraph
+  expect keep_coincidences(as_paragraph, as_title, office()) == as_title
+}
+
 table Scrap | source: Str {
   present   | "25"
   former    | "20"

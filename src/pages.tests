@@ -117,6 +117,17 @@ test "a reader who has a page open sees a fact's new value without reloading" wi
   })
 }
 
+test "a title that's moved into the text is still shown" with test_tabs {
+  play(() => {
+    admin = signed_in("admin")
+    page = add_page(admin, "Lock the door", "")
+    seen = admin.send(Server.pages.source(page))
+    moved = Source { ..seen, title: "Leaving", text: "Lock the door" }
+    _ = admin.send(Server.pages.update(page, Edit.of(seen, moved)))
+    expect admin.open_tab("/pages/{page}").texts(css(".prose p")) == ["Lock the door"]
+  })
+}
+
 test "a page lists each fact that it uses once, with its owner" with test_tabs {
   play(() => {
     (admin, (bo, bo_id)) = (signed_in("admin"), invited("bo"))
