@@ -29,6 +29,7 @@
 - 25.50, 1,025, 10:25, -25 and 25th are each one word, so 25 isn't in them. It is in $25, 25% and 20-25.
 - Ann is in "Ann's", but Don isn't in "don't". In a language written without spaces, a run of letters is one word.
 - A copy that's inside a longer one, as 25 is in "Room 25", is only listed if the longer is marked as a coincidence.
+- Of two overlapping copies of one fact, only the first is listed. If that's marked as a coincidence, the second is listed too, unless it's all inside the first.
 - Words that match two facts are listed under both, and a coincidence is marked for one fact at a time.
 - Titles can use facts, and are searched. Chapter names can't and aren't, and nor is the number of a step in a list.
 - The finder lists 200 copies at a time, with the out-of-date ones first.

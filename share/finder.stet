@@ -65,15 +65,20 @@ fn Finder.is_outdated(self, hit: Match, text: Str) -> Bool {
 // a coincidence. Nor are the same words listed twice for one fact.
 fn without_overlaps(take copies: List<Found>) -> List<Found> {
   var kept = List<Found>(), furthest = Span { start: 0, end: 0 }
-  var ends_by_fact = Map<Text, Int>()
+  var last_by_fact = Map<Text, Size>()
   for found in copies.sorted_by(it => (it.in_line.start, -it.in_line.end)) {
     span = found.in_line
     if span.end <= furthest.end and span != furthest { continue }
-    if span.start < (ends_by_fact.get(found.fact_id) else 0) { continue }
-    ends_by_fact[found.fact_id] = span.end
+    if last_by_fact.get(found.fact_id) is some(last) and kept[last].stands_for(span) { continue }
+    last_by_fact[found.fact_id] = kept.size
     if not found.is_coincidence { furthest = span }
     kept.push(found)
   }
 
   kept
+}
+
+// A coincidence only says that its own words aren't the fact, so a copy that goes past them may be.
+fn Found.stands_for(self, later: Span) -> Bool {
+  if @is_coincidence { later.end <= @in_line.end } else { later.start < @in_line.end }
 }

@@ -1,5 +1,6 @@
 import ./catalog { KnownFact }
 import ./markup
+import ./repairs
 
 pub fn office() -> Catalog {
   Catalog([
@@ -40,4 +41,135 @@ test "a copy inside a longer one isn't listed too" {
 
 test "a value that has changed only in its capitals is out of date" {
   expect listed("tulip Tulip") == ["tulip was wifi", "Tulip is wifi"]
+}
+
+test "a coincidence doesn't hide a copy of the same fact that goes on past it" {
+  boss = KnownFact { id: "boss", name: "Boss", value: "Ann Lee", former_values: ["Mary Ann"] }
+  searcher = Finder(Catalog([boss]))
+  var lines = lines_of("Tell Mary Ann Lee is away.")
+  expect searcher.search(lines).map(it => it.text) == ["Mary Ann"]
+  repairs.set_coincidence(edit lines, searcher.search(lines)[0], true)
+  expect searcher.search(lines).map(it => it.text) == ["Mary Ann", "Ann Lee"]
+}
+
+// ## Against a model
+// The model follows NOTES.md. It's given a line's words, so it shares no code with the finder.
+
+// With so few terms, the values often overlap, or are shared by two facts.
+table Term | written: Str | in_capitals: Str {
+  name     | "Zoë"        | "ZOË"
+  number   | "25"         | "25"
+  longer   | "250"        | "250"
+}
+
+type Value = List<Term> where 1 <= it.size <= 3
+type Values = List<Value> where 1 <= it.size <= 3  // The first is the present one.
+type Scrap = term(Term) | shouted(Term) | dash | reference
+
+// A line is drawn as phrases, so that it has many copies of longer values too.
+type Phrase = scrap(Scrap) | value(fact: u8, age: u8)
+
+data Listing { line: Int, span: Span, fact_id: Text, is_outdated: Bool, is_coincidence: Bool }
+
+fn written(value: Value) -> Text { value.map(term => Text(term.written)).join(" ") }
+
+fn scraps_of(phrase: Phrase, facts: [Values]) -> List<Scrap> {
+  match phrase {
+    :scrap(scrap) => [scrap]
+    :value(fact, age) => {
+      values = facts[Int(fact) % facts.size]
+      values[Int(age) % values.size].map(term => Scrap.term(term))
+    }
+  }
+}
+
+fn joined(scraps: [Scrap], reference: Str) -> Text {
+  parts = scraps.map(scrap => match scrap {
+    :term(term) => Text(term.written)
+    :shouted(term) => Text(term.in_capitals)
+    :dash => Text("–")
+    :reference => Text(reference)
+  })
+
+  parts.join(" ")
+}
+
+// This is none unless the scraps are all typed, with no dash but a single one between terms.
+fn terms_of(scraps: [Scrap]) -> List<Term>? {
+  var terms = List<Term>()
+  for i, scrap in scraps {
+    match scrap {
+      :term(term) | :shouted(term) => terms.push(term)
+      :dash if 0 < i < scraps.size - 1 and scraps[i - 1] != :dash => continue
+      else => return none
+    }
+  }
+
+  terms
+}
+
+fn keeps_out(listed: Listing, other: Listing) -> Bool {
+  (a, b) = (listed.span, other.span)
+  is_inside = a.start <= b.start and b.end <= a.end
+  if listed.fact_id == other.fact_id {
+    is_inside or (not listed.is_coincidence and b.start < a.end)
+  } else {
+    is_inside and a != b and not listed.is_coincidence
+  }
+}
+
+fn model(line: Int, scraps: [Scrap], facts: [Values], marks: [(Int, Span, Text)]) -> List<Listing> {
+  reference = written(facts[0][0])
+  var listings = List<Listing>()
+  for first in 0..scraps.size {
+    for last in reverse first..scraps.size {
+      terms = terms_of(scraps[first..=last]) else continue
+      end = joined(scraps[..=last], reference).char_count()
+      span = Span { start: end - joined(scraps[first..=last], reference).char_count(), end }
+      for id, values in facts {
+        age = values.find_where(value => value == terms) else continue
+        is_coincidence = marks.has((line, span, "{id}"))
+        listing = Listing { line, span, fact_id: "{id}", is_outdated: age > 0, is_coincidence }
+        if not listings.any(it => keeps_out(it, listing)) { listings.push(listing) }
+      }
+    }
+  }
+
+  listings
+}
+
+// Each press marks one of the listed copies as a coincidence, or takes its mark off.
+test "it lists what the model does, as coincidences are marked and taken back" (
+  facts: [Values; 3],
+  phrases: [List<Phrase>; 2],
+  presses: List<u8>,
+) {
+  known = Catalog(List.filled_by(facts.size, id => KnownFact {
+    id: "{id}",
+    name: "Fact {id}",
+    value: written(facts[id][0]),
+    former_values: facts[id][1..].map(written),
+  }))
+
+  page = phrases.map(line => line.flat_map(phrase => scraps_of(phrase, facts)))
+  source = page.map(scraps => joined(scraps, `{{Fact 0}}`)).join("\n")
+  var lines = markup.parse(source, known).lines, marks = List<(Int, Span, Text)>()
+  for press in presses + [0] {
+    var expected = List<Listing>()
+    for line, scraps in page { expected.append(model(line, scraps, facts, marks)) }
+    copies = Finder(known).search(lines)
+    expect expected == copies.map(it => Listing {
+      line: it.line,
+      span: it.in_line,
+      fact_id: it.fact_id,
+      is_outdated: it.is_outdated,
+      is_coincidence: it.is_coincidence,
+    })
+
+    if copies.is_empty() { return }
+    found = copies[Int(press) % copies.size]
+    repairs.set_coincidence(edit lines, found, not found.is_coincidence)
+    mark = (Int(found.line), found.in_line, found.fact_id)
+    if found.is_coincidence { marks.retain(it => it != mark) } else { marks.push(mark) }
+  }
 }
