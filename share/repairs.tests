@@ -53,23 +53,101 @@ table Scrap | source: Str {
   space     | " "
   comma     | ", "
   new_line  | "\n"
+  bullet    | "\n- "
+}
+
+// Each press marks one of the listed copies as a coincidence.
+fn marked_page(scraps: [Scrap], presses: [u8]) -> List<Line> {
+  var lines = lines_of(scraps.map(scrap => Text(scrap.source)).join(""))
+  for press in presses {
+    copies = copies_in(lines)
+    if not copies.is_empty() {
+      set_coincidence(edit lines, copies[Int(press) % copies.size], true)
+    }
+  }
+
+  lines
+}
+
+// Each coincidence's line, its start and end in that line, and its fact.
+fn placed_marks(lines: [Line]) -> List<(Int, Int, Int, Text)> {
+  var placed = List<(Int, Int, Int, Text)>()
+  for index, line in lines {
+    var offset = 0
+    for piece in line.pieces {
+      if piece is :typed(typed) {
+        for mark in typed.coincidences {
+          placed.push((index, offset + mark.span.start, offset + mark.span.end, mark.fact_id))
+        }
+      }
+
+      offset += piece.text(office()).char_count()
+    }
+  }
+
+  placed.sorted()
+}
+
+fn without_marks(take lines: List<Line>) -> List<Line> {
+  for edit line in lines {
+    for edit piece in line.pieces {
+      if edit piece is :typed(typed) { typed.coincidences.clear() }
+    }
+  }
+
+  lines
 }
 
 test "a repair puts the present value in the copy's place, and changes nothing else" (
   scraps: List<Scrap>,
+  presses: List<u8>,
 ) {
-  saved = lines_of(scraps.map(scrap => Text(scrap.source)).join(""))
+  saved = marked_page(scraps, presses)
   for found in copies_in(saved) {
     var lines = copy saved
     link(edit lines, found)
 
     var expected = saved.map(line => line.text(office()))
+    value = office().fact(found.fact_id).value
     before = Text(expected[found.line].first_chars(found.in_line.start))
     after =
       expected[found.line].strip_prefix(before + found.text) else panic("the copy isn't there")
-    expected[found.line] = before + office().fact(found.fact_id).value + after
+    expected[found.line] = before + value + after
     expect lines.map(line => line.text(office())) == expected
+    expect lines.map(line => line.style) == saved.map(line => line.style)
     expect body.references(lines).size == body.references(saved).size + 1
-    expect lines_of(markup.write(lines, office())) == lines
+    expect lines_of(markup.write(lines, office())) == without_marks(lines)
+
+    // Each coincidence stays on its words, unless some of those were replaced.
+    growth = value.char_count() - found.text.char_count()
+    expect placed_marks(lines) == placed_marks(saved).filter_map(((line, start, end, fact_id)) => {
+      if line != found.line or end <= found.in_line.start {
+        return some((line, start, end, fact_id))
+      }
+
+      if start < found.in_line.end {
+        none
+      } else {
+        some((line, start + growth, end + growth, fact_id))
+      }
+    })
+  }
+}
+
+test "marking a coincidence, or taking it back, changes nothing else" (
+  scraps: List<Scrap>,
+  presses: List<u8>,
+  is_coincidence: Bool,
+) {
+  saved = marked_page(scraps, presses)
+  for found in copies_in(saved) {
+    var lines = copy saved
+    set_coincidence(edit lines, found, is_coincidence)
+    expect without_marks(lines) == marked_page(scraps, [])
+
+    mark = (Int(found.line), found.in_line.start, found.in_line.end, found.fact_id)
+    var expected = placed_marks(saved).filter(it => it != mark)
+    if is_coincidence { expected.push(mark) }
+    expect placed_marks(lines) == expected.sorted()
   }
 }
