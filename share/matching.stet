@@ -7,23 +7,64 @@ pub data Match { start: Size, end: Size, fact_id: Text, is_former: Bool }
 
 data Pattern { keys: List<Text>, fact_id: Text, is_former: Bool }
 
-pub type Matcher { by_first_key: Map<Text, List<Pattern>> = Map() }
-
-pub fn Matcher.new(facts: [KnownFact]) -> Matcher {
-  var matcher = Matcher {}
-  for fact in facts {
-    // A fact may have gone back to an old value, which then counts only as its present one.
-    var added = Set<List<Text>>()
-    for i, value in [fact.value] + fact.former_values {
-      keys = keys_of(value)
-      first = keys.first() else continue
-      if not added.add(keys) { continue }
-      matcher.by_first_key.get_or_insert(first, [])
-        .push(Pattern { keys, fact_id: fact.id, is_former: i > 0 })
-    }
+pub type Matcher {
+  by_first_key: Map<Text, List<Pattern>>,
+  pub readonly facts: ProofOnly<List<KnownFact>>,
+}
+  claim every pattern: Pattern {
+    is_filed(@by_first_key, pattern) == any fact in @facts { pattern.is_of(fact) }
+  }
+  claim every key, patterns in @by_first_key {
+    every pattern in patterns { pattern.keys.first() == key }
   }
 
-  matcher
+pub fn Matcher.new(facts: [KnownFact]) -> Matcher {
+  claim result.facts == facts
+
+  var by_first_key = Map<Text, List<Pattern>>()
+  patterns = facts.flat_map(patterns_of)
+  prove every pattern: Pattern {
+    patterns.has(pattern) == any fact in facts { pattern.is_of(fact) }
+  }
+
+  for done, pattern in patterns {
+    invariant every other: Pattern { is_filed(by_first_key, other) == patterns[..done].has(other) }
+    invariant every key, filed in by_first_key {
+      every other in filed { other.keys.first() == key }
+    }
+
+    by_first_key.get_or_insert(pattern.keys[0], []).push(pattern)
+  }
+
+  Matcher { by_first_key, facts: proof_only(facts) }
+}
+
+// A fact may have gone back to an old value, which then counts only as its present one.
+fn patterns_of(fact: KnownFact) -> List<Pattern> {
+  claim every pattern: Pattern { result.has(pattern) == pattern.is_of(fact) }
+
+  (present, values) = (keys_of(fact.value), [fact.value] + fact.former_values)
+  var patterns = Set<Pattern>()
+  for done, value in values {
+    invariant every pattern: Pattern {
+      patterns.has(pattern)
+        == (pattern.fact_id == fact.id
+          and not pattern.keys.is_empty()
+          and pattern.is_former == (pattern.keys != present)
+          and are_keys_of_any(pattern.keys, values[..done]))
+    }
+
+    keys = keys_of(value)
+    prove every other: List<Text> {
+      are_keys_of_any(other, values[..done + 1])
+        == (other == keys or are_keys_of_any(other, values[..done]))
+    }
+
+    if keys.is_empty() { continue }
+    _ = patterns.add(Pattern { is_former: keys != present, keys, fact_id: fact.id })
+  }
+
+  patterns.into_list()
 }
 
 // The matches may overlap.
@@ -33,26 +74,74 @@ pub fn Matcher.find(self, chars: [Char]) -> List<Match> {
     words.is_edge(chars, found.start) and words.is_edge(chars, found.end)
   }
 
+  claim every found in result { found.start < found.end <= chars.size }
+
+  // It finds every value of every fact, and nothing else.
+  claim every found: Match {
+    result.has(found) == any fact in @facts { found.is_of(fact, words.split(chars)) }
+  }
+
   line = words.split(chars)
   var matches = List<Match>()
   for first, word in line {
-    patterns = @by_first_key.get(word.key) else continue
-    for pattern in patterns {
-      last = last_word_of(pattern, line, first) else continue
-      Pattern { fact_id, is_former, .. } = pattern
-      matches.push(Match { start: word.start, end: line[last].end, fact_id, is_former })
+    invariant every found: Match {
+      matches.has(found) == any earlier in 0..first { @gives(found, line, earlier) }
     }
+
+    patterns = @by_first_key.get(word.key) else continue
+    add_matches(edit matches, patterns, line, first)
+  }
+
+  prove every found: Match {
+    matches.has(found) == any pattern: Pattern {
+      is_filed(@by_first_key, pattern) and found.is_in(line, pattern)
+    }
+  }
+
+  prove every found: Match {
+    matches.has(found) == any fact in @facts { found.is_of(fact, line) }
   }
 
   matches
 }
 
+fn add_matches(edit matches: List<Match>, patterns: [Pattern], line: [Word], first: Size) {
+  require first < line.size
+  proved require every pattern in patterns { pattern.keys.first() == line[first].key }
+  claim every found: Match {
+    matches.has(found)
+      == ((old matches).has(found) or any pattern in patterns { found.is_at(line, first, pattern) })
+  }
+
+  for done, pattern in patterns {
+    invariant every found: Match {
+      matches.has(found)
+        == ((old matches).has(found)
+          or any earlier in patterns[..done] { found.is_at(line, first, earlier) })
+    }
+
+    last = last_word_of(pattern, line, first) else continue
+    Pattern { fact_id, is_former, .. } = pattern
+    hit = Match { start: line[first].start, end: line[last].end, fact_id, is_former }
+    prove every found: Match { found.is_at(line, first, pattern) == (found == hit) }
+    matches.push(hit)
+  }
+}
+
 // A single dash inside a value is optional, so that 555-0142 and 555 0142 find each other. It's
 // dropped here, and skipped in the text.
 fn keys_of(value: Str) -> List<Text> {
+  // Nothing else is dropped.
+  spec whole = words.split(value.char_list()).map(word => word.key)
+  claim result.filter(key => key != "-") == whole.filter(key => key != "-")
+  claim result.first() == whole.first()
+
   all = words.split(value.char_list())
   var keys = List<Text>()
   for i, word in all {
+    invariant keys.filter(key => key != "-") == whole[..i].filter(key => key != "-")
+    invariant keys.first() == whole[..i].first()
+
     is_between_words = 0 < i < all.size - 1 and not is_dash(all[i - 1]) and not is_dash(all[i + 1])
     if not (is_dash(word) and is_between_words) { keys.push(word.key) }
   }
@@ -62,8 +151,17 @@ fn keys_of(value: Str) -> List<Text> {
 
 // Where the pattern ends, if the line has it from the word `first` on.
 fn last_word_of(pattern: Pattern, line: [Word], first: Size) -> Int? {
+  claim every last: Int { (result == last) == spells(line, first, last, pattern.keys) }
+  claim if result is some(last) { first + pattern.keys.size - 1 <= last }
+  claim if result is some(last) and not pattern.keys.is_empty() { last < line.size }
+
   var next: Int = first
-  for key in pattern.keys {
+  for done, key in pattern.keys {
+    invariant first + done <= next and (done == 0 or next <= line.size)
+    invariant every last: Int {
+      spells(line, first, last, pattern.keys) == spells(line, next, last, pattern.keys[done..])
+    }
+
     if key != "-" and is_dash(try line.get(next)) { next += 1 }
     if (try line.get(next)).key != key { return none }
     next += 1
@@ -73,3 +171,61 @@ fn last_word_of(pattern: Pattern, line: [Word], first: Size) -> Int? {
 }
 
 fn is_dash(word: Word) -> Bool { word.key == "-" }
+
+// ## What the claims mean by a match
+
+// Whether it's a run of the line's whole words that spells a value of this fact.
+pub spec fn Match.is_of(self, fact: KnownFact, line: [Word]) -> Bool {
+  any pattern: Pattern { pattern.is_of(fact) and @is_in(line, pattern) }
+}
+
+spec fn Pattern.is_of(self, fact: KnownFact) -> Bool {
+  opaque
+
+  @fact_id == fact.id
+    and not @keys.is_empty()
+    and @is_former == (@keys != keys_of(fact.value))
+    and are_keys_of_any(@keys, [fact.value] + fact.former_values)
+}
+
+spec fn are_keys_of_any(keys: [Text], values: [Text]) -> Bool {
+  any value in values { keys == keys_of(value) }
+}
+
+spec fn Match.is_in(self, line: [Word], pattern: Pattern) -> Bool {
+  opaque
+
+  any first in 0..line.size { @is_at(line, first, pattern) }
+}
+
+spec fn Match.is_at(self, line: [Word], first: Size, pattern: Pattern) -> Bool {
+  require first < line.size
+
+  @fact_id == pattern.fact_id
+    and @is_former == pattern.is_former
+    and @start == line[first].start
+    and pattern.keys.first() == line[first].key
+    and any last in first..line.size {
+      @end == line[last].end and spells(line, first, last, pattern.keys)
+    }
+}
+
+// Whether the words from `at` to `last` have just these keys, with at most a dash before each.
+spec fn spells(line: [Word], at: Int, last: Int, keys: [Text]) -> Bool {
+  key = keys.first() else return at == last + 1
+  if line.get(at)?.key == key { return spells(line, at + 1, last, keys[1..]) }
+  line.get(at)?.key == "-"
+    and line.get(at + 1)?.key == key
+    and spells(line, at + 2, last, keys[1..])
+}
+
+spec fn is_filed(by_first_key: Map<Text, List<Pattern>>, pattern: Pattern) -> Bool {
+  pattern.keys.first() is some(key) and by_first_key.get(key) is some(filed) and filed.has(pattern)
+}
+
+spec fn Matcher.gives(self, found: Match, line: [Word], first: Size) -> Bool {
+  require first < line.size
+
+  @by_first_key.get(line[first].key) is some(patterns)
+    and any pattern in patterns { found.is_at(line, first, pattern) }
+}

@@ -10,8 +10,24 @@ pub fn split(chars: [Char]) -> List<Word> {
     word.start < word.end <= chars.size and is_edge(chars, word.start) and is_edge(chars, word.end)
   }
 
+  claim every word in result { word.key == key_of(chars[word.start..word.end]) }
+  claim every later, word in result {
+    every earlier in 0..later { result[earlier].end <= word.start }
+  }
+
+  // Only spaces are left out.
+  claim every at, char in chars {
+    char.is_space() or any word in result { word.start <= at < word.end }
+  }
+
   var words = List<Word>(), start = 0
-  for end in 1..=chars.size {
+  for end in 1..chars.size + 1 {
+    invariant every at in 0..start {
+      chars[at].is_space() or any word in words { word.start <= at < word.end }
+    }
+
+    invariant start == end - 1 or (end <= chars.size and not chars[start].is_space())
+
     if is_joined(chars, end) { continue }
     if not chars[start].is_space() {
       words.push(Word { start, end, key: key_of(chars[start..end]) })
