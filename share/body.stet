@@ -35,7 +35,31 @@ pub fn references(lines: [Line]) -> List<Text> {
   lines.flat_map(line => line.pieces.filter_map(piece => piece.fact_id()))
 }
 
+// What the claims mean by the text that a reader should see: the typed words, with the present
+// value of each reference's fact in its place.
+pub spec fn as_read(pieces: [Piece], facts: Catalog) -> [u8] {
+  pieces.flat_map(piece => piece.as_read(facts))
+}
+
+pub spec fn Piece.as_read(self, facts: Catalog) -> [u8] {
+  claim is_utf8(result)
+
+  match self {
+    :typed(typed) => typed.text.bytes
+    :reference(id) => if facts.facts.get(id) is some(fact) { fact.value.bytes } else { [] }
+  }
+}
+
+// How many characters a reader sees before this piece.
+pub spec fn Line.start_of(self, piece: Int, facts: Catalog) -> Int {
+  require 0 <= piece <= @pieces.size
+
+  @pieces[..piece].sum(it => utf8_chars(it.as_read(facts)).size)
+}
+
 pub fn Piece.text(self, facts: Catalog) -> Text {
+  claim result == @as_read(facts)
+
   match self {
     :typed(typed) => typed.text
     :reference(id) => facts.fact(id).value
@@ -43,19 +67,78 @@ pub fn Piece.text(self, facts: Catalog) -> Text {
 }
 
 // What the line says to a reader today.
-pub fn Line.text(self, facts: Catalog) -> Text { @pieces.map(piece => piece.text(facts)).join("") }
+pub fn Line.text(self, facts: Catalog) -> Text {
+  claim result == as_read(@pieces, facts)
+
+  var text = ""
+  for piece in @pieces { text.add(piece.text(facts)) }
+  text
+}
 
 pub fn title(lines: [Line], facts: Catalog) -> Text { lines[0].text(facts) }
 
 // Where each piece is in the line's text.
 pub fn Line.piece_spans(self, facts: Catalog) -> List<Span> {
+  claim @has_spans(result, facts)
+
   var spans = List<Span>()
-  for piece in @pieces {
+  for done, piece in @pieces {
+    invariant spans.size == done
+    invariant every i, span in spans {
+      span.start == @start_of(i, facts) and span.end == @start_of(i + 1, facts)
+    }
+
     start = spans.last()?.end else 0
+    proof utf8_chars_size(piece.as_read(facts))
     spans.push(Span { start, end: start + piece.text(facts).char_count() })
   }
 
   spans
+}
+
+pub spec fn Line.has_spans(self, spans: [Span], facts: Catalog) -> Bool {
+  spans.size == @pieces.size and every i, span in spans {
+    span.start == @start_of(i, facts) and span.end == @start_of(i + 1, facts)
+  }
+}
+
+pub proof fn pieces_are_in_order(line: Line, facts: Catalog, earlier: Int, later: Int) {
+  require 0 <= earlier <= later <= line.pieces.size
+  claim line.start_of(earlier, facts) <= line.start_of(later, facts)
+}
+
+// The line's text has each piece's characters just where `start_of` says.
+pub proof fn piece_is_in_place(line: Line, piece: Int, facts: Catalog) {
+  require 0 <= piece < line.pieces.size
+
+  spec chars = utf8_chars(as_read(line.pieces, facts))
+  spec start = line.start_of(piece, facts)
+  spec end = line.start_of(piece + 1, facts)
+  claim 0 <= start <= end <= chars.size
+    and chars[start..end] == utf8_chars(line.pieces[piece].as_read(facts))
+
+  (before, after) = (line.pieces[..piece], line.pieces[piece + 1..])
+  chars_are_the_pieces(line.pieces, facts)
+  chars_are_the_pieces(before, facts)
+  prove line.pieces == before + [line.pieces[piece]] + after
+  prove chars
+    == chars_of(before, facts)
+      + utf8_chars(line.pieces[piece].as_read(facts))
+      + chars_of(after, facts)
+}
+
+spec fn chars_of(pieces: [Piece], facts: Catalog) -> [Int] {
+  pieces.flat_map(piece => utf8_chars(piece.as_read(facts)))
+}
+
+proof fn chars_are_the_pieces(pieces: [Piece], facts: Catalog) {
+  claim utf8_chars(as_read(pieces, facts)) == chars_of(pieces, facts)
+  claim chars_of(pieces, facts).size == pieces.sum(it => utf8_chars(it.as_read(facts)).size)
+
+  if pieces.size > 0 {
+    chars_are_the_pieces(pieces[1..], facts)
+    utf8_chars_join(pieces[0].as_read(facts), as_read(pieces[1..], facts))
+  }
 }
 
 pub fn Span.moved(self, distance: Int) -> Span {
@@ -63,7 +146,17 @@ pub fn Span.moved(self, distance: Int) -> Span {
 }
 
 pub fn Span.text_in(self, chars: [Char]) -> Text {
+  claim 0 <= @start <= @end <= chars.size and utf8_chars(result) == codes(chars)[@start..@end]
+
   var text = ""
-  for char in chars[@start..@end] { text.push_char(char) }
+  for done, char in chars[@start..@end] {
+    invariant utf8_chars(text) == codes(chars)[@start..@start + done]
+
+    proof utf8_push(text, Int(u32(char)))
+    text.push_char(char)
+  }
+
   text
 }
+
+pub spec fn codes(chars: [Char]) -> [Int] { chars.map(char => Int(u32(char))) }

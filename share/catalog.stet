@@ -4,6 +4,7 @@ import ./texts
 pub data KnownFact { key id: Text, name: Text, value: Text, former_values: List<Text> = [] }
 
 pub type Catalog { pub readonly facts: Map<Text, KnownFact>, ids_by_name: Map<Text, Text> }
+  claim every id, fact in @facts { fact.id == id }
 
 pub fn Catalog.new(facts: [KnownFact]) -> Catalog {
   Catalog {

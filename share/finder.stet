@@ -1,7 +1,8 @@
 // Finds the hand-typed copies of facts in a page.
-import ./body { Line, Span }
+import ./body { Coincidence, Line, Span }
 import ./catalog { Catalog }
 import ./matching { Match, Matcher }
+import ./words
 
 pub data Found {
   line: Size,
@@ -15,44 +16,113 @@ pub data Found {
 }
 
 pub type Finder { pub readonly facts: Catalog, matcher: Matcher }
+  claim @matcher.facts == @facts.facts.values()
 
 pub fn Finder.new(facts: Catalog) -> Finder {
+  claim identical(result.facts, facts)
+
   Finder { matcher: Matcher(facts.facts.values()), facts }
 }
 
 // In reading order, and including those that were marked as coincidences.
 pub fn Finder.search(self, lines: [Line]) -> List<Found> {
+  // Each is a value of its fact, typed by hand as whole words or numbers.
+  claim every found in result {
+    found.line < lines.size and found.is_copy_in(lines[found.line], @facts)
+  }
+
+  claim every index, line in lines { misses_none(result, index, line, @facts) }
+
   var copies = List<Found>()
-  for index, line in lines { copies.append(without_overlaps(@search_line(index, line))) }
+  for index, line in lines {
+    invariant every found in copies {
+      found.line < index and found.is_copy_in(lines[found.line], @facts)
+    }
+
+    invariant every earlier in 0..index { misses_none(copies, earlier, lines[earlier], @facts) }
+
+    copies.append(@search_line(index, line))
+  }
+
   copies
 }
 
 // The line is searched as a reader sees it, since a reference may go on with a word that was begun
-// by hand. A match is only a copy if all of it was typed.
+// by hand.
 fn Finder.search_line(self, index: Size, line: Line) -> List<Found> {
+  claim every found in result { found.line == index and found.is_copy_in(line, @facts) }
+  claim misses_none(result, index, line, @facts)
+
   chars = line.text(@facts).char_list()
   piece_spans = line.piece_spans(@facts)
-  @matcher.find(chars).filter_map(hit => {
-    piece = piece_spans.partition_point(span => span.end <= hit.start)
-    :typed(typed) = line.pieces[piece] else return none
-    if hit.end > piece_spans[piece].end { return none }
-
-    in_line = Span { start: hit.start, end: hit.end }
-    in_piece = in_line.moved(-piece_spans[piece].start)
-    text = in_line.text_in(chars)
-    Found {
-      line: index,
-      piece,
-      in_piece,
-      in_line,
-      text,
-      fact_id: hit.fact_id,
-      is_outdated: @is_outdated(hit, text),
-      is_coincidence: typed.coincidences.any(
-        it => it.span == in_piece and it.fact_id == hit.fact_id
-      ),
+  hits = @matcher.find(chars)
+  prove every hit: Match { hits.has(hit) == is_value(hit, line, @facts) }
+  var copies = List<Found>()
+  for done, hit in hits {
+    invariant every found in copies { found.line == index and found.is_copy_in(line, @facts) }
+    invariant every found in copies { 0 <= found.in_line.start < found.in_line.end }
+    invariant every earlier in hits[..done] {
+      if is_typed(earlier, line, @facts) {
+        any found in copies { found.is_at(earlier) }
+      }
     }
-  })
+
+    found = @copy_at(hit, index, line, chars, piece_spans) else continue
+    prove is_value(hit, line, @facts)
+    prove found.is_whole_in(line, @facts)
+    prove found.is_copy_in(line, @facts)
+    copies.push(found)
+  }
+
+  without_overlaps(copies)
+}
+
+// A match is only a copy if all of it was typed.
+fn Finder.copy_at(
+  self,
+  hit: Match,
+  index: Size,
+  line: Line,
+  chars: [Char],
+  piece_spans: [Span],
+) -> Found? {
+  proved require hit.start < hit.end and line.has_spans(piece_spans, @facts)
+  proved require body.codes(chars) == utf8_chars(body.as_read(line.pieces, @facts))
+  claim if result is some(found) {
+    found.line == index
+      and found.is_at(hit)
+      and found.is_typed_in(line, @facts)
+      and found.is_dated_by(hit, @facts)
+  } else {
+    not is_typed(hit, line, @facts)
+  }
+
+  piece = piece_spans.partition_point(span => span.end <= hit.start)
+  prove every other in 0..piece { line.start_of(other + 1, @facts) <= hit.start } by {
+    body.pieces_are_in_order(line, @facts, other + 1, piece)
+  }
+
+  prove every other in piece + 1..line.pieces.size { hit.start < line.start_of(other, @facts) } by {
+    body.pieces_are_in_order(line, @facts, piece + 1, other)
+  }
+
+  :typed(typed) = line.pieces[piece] else return none
+  if hit.end > piece_spans[piece].end { return none }
+
+  proof body.piece_is_in_place(line, piece, @facts)
+  in_line = Span { start: hit.start, end: hit.end }
+  in_piece = in_line.moved(-piece_spans[piece].start)
+  text = in_line.text_in(chars)
+  Found {
+    line: index,
+    piece,
+    in_piece,
+    in_line,
+    text,
+    fact_id: hit.fact_id,
+    is_outdated: @is_outdated(hit, text),
+    is_coincidence: typed.coincidences.any(it => it.span == in_piece and it.fact_id == hit.fact_id),
+  }
 }
 
 // The matcher ignores capitals, but a password that has changed only in those has still changed.
@@ -63,10 +133,29 @@ fn Finder.is_outdated(self, hit: Match, text: Str) -> Bool {
 
 // Leaves out a copy that's part of a longer one, such as the 25 in "Room 25", unless the longer is
 // a coincidence. Nor are the same words listed twice for one fact.
-fn without_overlaps(take copies: List<Found>) -> List<Found> {
+fn without_overlaps(copies: [Found]) -> List<Found> {
+  proved require every found in copies { 0 <= found.in_line.start < found.in_line.end }
+  claim every found in result { copies.has(found) }
+  claim every found in copies {
+    any listed in result { listed.covers(found.in_line, found.fact_id) }
+  }
+
   var kept = List<Found>(), furthest = Span { start: 0, end: 0 }
   var last_by_fact = Map<Text, Size>()
-  for found in copies.sorted_by(it => (it.in_line.start, -it.in_line.end)) {
+  sorted = copies.sorted_by(it => (it.in_line.start, -it.in_line.end))
+  for done, found in sorted {
+    invariant every listed in kept { copies.has(listed) }
+    invariant every listed in kept {
+      every later in sorted[done..] { listed.in_line.start <= later.in_line.start }
+    }
+
+    invariant furthest.end == 0
+      or any listed in kept { listed.in_line == furthest and not listed.is_coincidence }
+    invariant every id, last in last_by_fact { last < kept.size and kept[last].fact_id == id }
+    invariant every earlier in sorted[..done] {
+      any listed in kept { listed.covers(earlier.in_line, earlier.fact_id) }
+    }
+
     span = found.in_line
     if span.end <= furthest.end and span != furthest { continue }
     if last_by_fact.get(found.fact_id) is some(last) and kept[last].stands_for(span) { continue }
@@ -81,4 +170,79 @@ fn without_overlaps(take copies: List<Found>) -> List<Found> {
 // A coincidence only says that its own words aren't the fact, so a copy that goes past them may be.
 fn Found.stands_for(self, later: Span) -> Bool {
   if @is_coincidence { later.end <= @in_line.end } else { later.start < @in_line.end }
+}
+
+// ## What the claims mean by a copy
+
+pub spec fn Found.is_copy_in(self, line: Line, facts: Catalog) -> Bool {
+  opaque
+
+  @is_typed_in(line, facts) and @is_whole_in(line, facts) and any hit: Match {
+    @is_at(hit) and is_value(hit, line, facts) and @is_dated_by(hit, facts)
+  }
+}
+
+// Its text was typed just where it says, and it's a coincidence only if it was marked as one there.
+pub spec fn Found.is_typed_in(self, line: Line, facts: Catalog) -> Bool {
+  some(:typed(typed)) = line.pieces.get(@piece) else return false
+  (chars, offset) = (utf8_chars(typed.text), line.start_of(@piece, facts))
+  Span { start, end } = @in_piece
+  0 <= start < end <= chars.size
+    and utf8_chars(@text) == chars[start..end]
+    and @in_line.start == offset + start
+    and @in_line.end == offset + end
+    and @is_coincidence
+      == typed.coincidences.has(Coincidence { fact_id: @fact_id, span: @in_piece })
+}
+
+// It isn't part of a longer word or number, in the line as a reader sees it.
+pub spec fn Found.is_whole_in(self, line: Line, facts: Catalog) -> Bool {
+  chars = line.text(facts).char_list()
+  words.is_edge(chars, @in_line.start) and words.is_edge(chars, @in_line.end)
+}
+
+// A former value is always out of date, and the present one only if it's typed as a former one was.
+spec fn Found.is_dated_by(self, hit: Match, facts: Catalog) -> Bool {
+  fact = facts.facts.get(@fact_id) else return false
+  @is_outdated == (hit.is_former or (@text != fact.value and fact.former_values.has(@text)))
+}
+
+spec fn Found.is_at(self, hit: Match) -> Bool {
+  @fact_id == hit.fact_id and @in_line.start == hit.start and @in_line.end == hit.end
+}
+
+spec fn is_value(hit: Match, line: Line, facts: Catalog) -> Bool {
+  opaque
+
+  any fact in facts.facts.values() { hit.is_of(fact, words.split(line.text(facts).char_list())) }
+}
+
+spec fn is_typed(hit: Match, line: Line, facts: Catalog) -> Bool {
+  opaque
+
+  any i, piece in line.pieces {
+    piece is :typed(_)
+      and line.start_of(i, facts) <= hit.start
+      and hit.end <= line.start_of(i + 1, facts)
+  }
+}
+
+// Each value that's typed in the line is listed, or else a copy that covers it is.
+pub spec fn misses_none(listed: [Found], index: Int, line: Line, facts: Catalog) -> Bool {
+  every hit: Match {
+    if is_value(hit, line, facts) and is_typed(hit, line, facts) {
+      any found in listed {
+        found.line == index and found.covers(Span { start: hit.start, end: hit.end }, hit.fact_id)
+      }
+    }
+  }
+}
+
+// A coincidence only covers its own words, for its own fact. A copy that's still to be settled also
+// covers a shorter one inside it, and one of the same fact that overlaps it.
+spec fn Found.covers(self, span: Span, fact_id: Text) -> Bool {
+  is_inside = @in_line.start <= span.start and span.end <= @in_line.end
+  if @is_coincidence { return is_inside and @fact_id == fact_id }
+  (is_inside and span != @in_line)
+    or (@fact_id == fact_id and @in_line.start <= span.start < @in_line.end)
 }
