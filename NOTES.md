@@ -17,7 +17,7 @@
 6. A fact never forgets a value that it has had.
 7. The finder lists hand-typed copies of each fact's present and former values.
 8. A copy is whole words or numbers: 25 is never found in 250.
-9. A repair changes the copy that the writer saw, and nothing else on the page.
+9. A repair changes the copy that the writer saw, and nothing else on the page. Marking a coincidence changes no word or reference, and whatever does change those saves a version.
 10. No two facts have the same name, and every fact's owner has an account.
 11. Only an admin can invite people, give roles or see email addresses.
 12. Only a writer or an admin can see a page's earlier versions.

@@ -23,6 +23,21 @@ pub fn Piece.fact_id(self) -> Text? {
   if self is :reference(id) { id } else { none }
 }
 
+// Whether two pages differ in nothing but their coincidences.
+pub fn are_worded_alike(a: [Line], b: [Line]) -> Bool {
+  a.size == b.size and every i in 0..a.size { a[i].is_worded_like(b[i]) }
+}
+
+pub fn Line.is_worded_like(self, other: Line) -> Bool {
+  @style == other.style
+    and @pieces.size == other.pieces.size
+    and every i in 0..@pieces.size { @pieces[i].is_worded_like(other.pieces[i]) }
+}
+
+fn Piece.is_worded_like(self, other: Piece) -> Bool {
+  if self is :typed(a) and other is :typed(b) { a.text == b.text } else { self == other }
+}
+
 // The fact of each reference, in reading order.
 pub fn references(lines: [Line]) -> List<Text> {
   // One that was missed wouldn't keep its fact from being deleted.

@@ -7,8 +7,11 @@ import ./markup
 
 // Puts a reference in the copy's place. Only the copies that come after it have to be found again.
 pub fn link(edit lines: List<Line>, found: Found) {
+  claim is_linked(old lines, lines, found)
+
   edit pieces = lines[found.line].pieces
   :typed(typed) = pieces[found.piece] else panic("a copy is in typed text")
+  proof utf8_chars_size(typed.text)
   before = part_of(typed, Span { start: 0, end: found.in_piece.start })
   after = part_of(typed, Span { start: found.in_piece.end, end: typed.text.char_count() })
   reference = Piece.reference(found.fact_id)
@@ -17,6 +20,13 @@ pub fn link(edit lines: List<Line>, found: Found) {
 
 // That part of the text with its coincidences, as one piece, or as none if it's empty.
 fn part_of(typed: Typed, part: Span) -> List<Piece> {
+  spec text = characters(typed.text)
+  claim if part.start == part.end {
+    result.is_empty()
+  } else {
+    0 <= part.start <= part.end <= text.size and symbols(result) == text[part.start..part.end]
+  }
+
   if part.start == part.end { return [] }
   inside = typed.coincidences.filter(it => part.start <= it.span.start and it.span.end <= part.end)
   coincidences = inside.map(it => Coincidence { ..it, span: it.span.moved(-part.start) })
@@ -24,6 +34,9 @@ fn part_of(typed: Typed, part: Span) -> List<Piece> {
 }
 
 pub fn set_coincidence(edit lines: List<Line>, found: Found, is_coincidence: Bool) {
+  claim body.are_worded_alike(old lines, lines)
+  claim is_marked(old lines, lines, found, is_coincidence)
+
   if edit lines[found.line].pieces[found.piece] is :typed(typed) {
     mark = Coincidence { fact_id: found.fact_id, span: found.in_piece }
     typed.coincidences.retain(it => it != mark)
@@ -34,13 +47,71 @@ pub fn set_coincidence(edit lines: List<Line>, found: Found, is_coincidence: Boo
 // The text that a writer edits doesn't show coincidences. So each line that an edit has left alone
 // is taken from the saved page, which has them.
 pub fn keep_coincidences(saved: [Line], take edited: List<Line>, facts: Catalog) -> List<Line> {
+  // What's saved is what the writer typed, whichever lines are matched up.
+  claim body.are_worded_alike(result, edited)
+
   // A title is written just as a paragraph is, so the style has to be compared too.
   old_texts = saved.map(line => (line.style, markup.write_line(line, facts)))
   new_texts = edited.map(line => (line.style, markup.write_line(line, facts)))
+  spec typed = edited
   var lines = edited
   for change in diff.items(old_texts, new_texts) {
-    if change is :same(old_index, new_index) { lines[new_index] = saved[old_index] }
+    invariant body.are_worded_alike(lines, typed)
+
+    :same(old_index, new_index) = change else continue
+    if saved[old_index].is_worded_like(lines[new_index]) { lines[new_index] = saved[old_index] }
   }
 
   lines
+}
+
+// ## What the claims mean by a repair
+
+// A line is a row of these, however it's cut into pieces.
+spec type Symbol = character(Int) | reference(Text)
+
+spec fn characters(text: Text) -> [Symbol] { utf8_chars(text).map(code => Symbol.character(code)) }
+
+spec fn symbols(pieces: [Piece]) -> [Symbol] {
+  pieces.flat_map(piece => match piece {
+    :typed(typed) => characters(typed.text)
+    :reference(id) => [Symbol.reference(id)]
+  })
+}
+
+// The copy's characters have become a reference to its fact. Every other character, reference,
+// style and line is as it was.
+pub spec fn is_linked(before: [Line], after: [Line], found: Found) -> Bool {
+  (some(line), some(linked)) = (before.get(found.line), after.get(found.line)) else return false
+  some(:typed(typed)) = line.pieces.get(found.piece) else return false
+  (text, Span { start, end }) = (characters(typed.text), found.in_piece)
+  after == before.with_item_at(found.line, linked)
+    and linked.style == line.style
+    and 0 <= start <= text.size
+    and 0 <= end <= text.size
+    and symbols(linked.pieces)
+      == symbols(line.pieces[..found.piece])
+        + text[..start]
+        + [Symbol.reference(found.fact_id)]
+        + text[end..]
+        + symbols(line.pieces[found.piece + 1..])
+}
+
+// The copy has the mark that was asked for, and no other coincidence has come or gone.
+pub spec fn is_marked(before: [Line], after: [Line], found: Found, is_coincidence: Bool) -> Bool {
+  own = Coincidence { fact_id: found.fact_id, span: found.in_piece }
+  every i, line in before {
+    every j, piece in line.pieces {
+      if piece is :typed(typed) {
+        after.get(i)?.pieces.get(j) is some(:typed(marked)) and every mark: Coincidence {
+          marked.coincidences.has(mark)
+            == if i == found.line and j == found.piece and mark == own {
+              is_coincidence
+            } else {
+              typed.coincidences.has(mark)
+            }
+        }
+      }
+    }
+  }
 }

@@ -143,6 +143,19 @@ pub State is saved_state.Stored {
       and earlier_pages.all_changes(before.earlier_pages, (_, _, _) => by_writer)
     kept_writers = tx.keeps_rule("only a writer can add, change or delete a page", writers_write)
     proved require kept_writers
+
+    // Marking a coincidence saves no version, so nobody could see or undo what else it changed.
+    edits_are_versions = pages.all_changes(before.pages, (id, old_page, new_page) => {
+      (some(earlier), some(later)) = (old_page, new_page) else return true
+      if later.revision == earlier.revision {
+        later.chapter == earlier.chapter and body.are_worded_alike(earlier.lines, later.lines)
+      } else {
+        later.revision > earlier.revision and earlier_pages.get((id, earlier.revision)) == earlier
+      }
+    })
+
+    kept_edits = tx.keeps_rule("a page's wording only changes in a new version", edits_are_versions)
+    proved require kept_edits
   }
 
   // These hold for all the rows, and a release tests them on those that it starts with.

@@ -25,8 +25,23 @@ fn fact_of(owner_id: Str, name: FactName) -> Fact {
 }
 
 fn page_using(fact_id: Str) -> Page {
-  line = Line { style: :title, pieces: [:reference(fact_id)] }
+  line = Line {
+    style: :title,
+    pieces: [:reference(fact_id), :typed(body.Typed { text: " for 25" })],
+  }
+
   Page { chapter: "Office", lines: [line], editor_id: "ann", edited_at: Moment.epoch() }
+}
+
+fn revise_parking(edit db: State, page: Page) {
+  db.revise_page(saved_state.fake_tx("ann", Moment.epoch()), "parking", page)
+}
+
+fn mark_coincidence(edit db: State) {
+  mark = body.Coincidence { fact_id: "fee", span: body.Span { start: 5, end: 7 } }
+  _ = db.pages.update("parking", page => {
+    if edit page.lines[0].pieces[1] is :typed(typed) { typed.coincidences.push(mark) }
+  })
 }
 
 fn raise_fee(edit db: State) {
@@ -68,7 +83,8 @@ test "only a writer can add, change or delete a page" {
   role = each(Role.reader, Role.writer)
   is_writer = role == :writer
   expect is_allowed("bo", role, db => db.add_page("more", page_using("fee"))) == is_writer
-  expect is_allowed("bo", role, db => db.pages.put("parking", page_using("spare"))) == is_writer
+  expect is_allowed("bo", role, db => revise_parking(edit db, page_using("spare"))) == is_writer
+  expect is_allowed("bo", role, mark_coincidence) == is_writer
   expect is_allowed("bo", role, db => db.remove_page("parking")) == is_writer
 }
 
@@ -78,11 +94,23 @@ test "a fact isn't deleted while a page uses it" {
 }
 
 test "a page only refers to facts that exist" {
-  expect not is_allowed(
-    "ann",
-    :admin,
-    db => db.pages.put(each("parking", "more"), page_using("toll")),
-  )
+  expect not is_allowed("ann", :admin, db => db.add_page("more", page_using("toll")))
+  expect not is_allowed("ann", :admin, db => revise_parking(edit db, page_using("toll")))
+}
+
+test "a page's wording only changes in a new version, which keeps the one before" {
+  var page = page_using("fee")
+  match each(0..6) {
+    0 => page.chapter = "Travel"
+    1 => page.lines[0].pieces[0] = :reference("spare")
+    2 => page.lines[0].pieces[1] = :typed(body.Typed { text: " for 30" })
+    3 => page.lines[0].style = :heading
+    4 => page.lines.push(Line { style: :paragraph, pieces: [] })
+    else => page.revision += 1
+  }
+
+  expect not is_allowed("ann", :admin, db => db.put_page("parking", page))
+  expect is_allowed("ann", :admin, db => revise_parking(edit db, page))
 }
 
 test "a page's earlier versions are removed with it" {
