@@ -7,6 +7,9 @@ pub type Catalog { pub readonly facts: Map<Text, KnownFact>, ids_by_name: Map<Te
   claim every id, fact in @facts { fact.id == id }
 
 pub fn Catalog.new(facts: [KnownFact]) -> Catalog {
+  claim every fact in facts { result.facts.has(fact.id) }
+  claim every _, fact in result.facts { facts.has(fact) }
+
   Catalog {
     facts: Map.of(facts, fact => (fact.id, fact)),
     ids_by_name: Map.of(facts, fact => (texts.name_key(fact.name), fact.id)),

@@ -15,12 +15,30 @@ pub fn check_may_write(user: User) {
 
 pub fn State.is_empty(self, _user: User) -> Bool { @facts.size() == 0 and @pages.size() == 0 }
 
+// Claims read the tables through these, which no code can call.
+pub spec fn State.saved_fact(self, id: Str) -> Fact? { @facts.row(id) }
+pub spec fn State.saved_page(self, id: Str) -> Page? { @pages.row(id) }
+
+// Whether it has just the saved facts, with their present and former values.
+pub spec fn State.is_catalog(self, known: Catalog) -> Bool {
+  every id: Text {
+    match (@facts.row(id), known.facts.get(id)) {
+      (some(saved), some(fact)) => fact.value == saved.current.value
+        and fact.former_values == saved.former.map(wording => wording.value)
+      (none, none) => true
+      else => false
+    }
+  }
+}
+
 // ## Facts
 
 // Every fact, by id.
 pub fn State.all_facts(self, _user: User) -> Map<Text, Fact> { @facts.all().to_map() }
 
 pub fn State.catalog(self, user: User) -> Catalog {
+  claim @is_catalog(result)
+
   Catalog(@all_facts(user).map((id, fact) => KnownFact {
     id,
     name: fact.name,

@@ -31,6 +31,14 @@ pub data Article {
 }
 
 export query article(user: User, db: State, id: Text) -> Article {
+  // Anyone who is signed in is sent the whole page, with the value that each fact has now.
+  claim succeeds == (db.saved_page(id) is not none)
+  claim if succeeds and db.saved_page(id) is some(saved) {
+    reading.shows(result.lines, saved.lines, db.catalog(user))
+      and saved.lines.first() is some(title)
+      and result.title == body.as_read(title.pieces, db.catalog(user))
+  }
+
   (page, facts) = (db.page(user, id), db.catalog(user))
   copies = if state.may_write(user) { Finder(facts).search(page.lines) } else { [] }
   Article {
