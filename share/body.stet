@@ -47,7 +47,16 @@ pub fn references(lines: [Line]) -> List<Text> {
     }
   }
 
+  // Any other would keep an unused fact from being deleted.
+  claim every id in result { refers_to(lines, id) }
+
   lines.flat_map(line => line.pieces.filter_map(piece => piece.fact_id()))
+}
+
+pub spec fn refers_to(lines: [Line], fact_id: Text) -> Bool {
+  any line in lines {
+    any piece in line.pieces { piece is :reference(id) and id == fact_id }
+  }
 }
 
 // What the claims mean by the text that a reader should see: the typed words, with the present

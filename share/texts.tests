@@ -8,3 +8,12 @@ test "a name of nothing but spaces is refused, whichever they are" {
     if tidy(name).is_blank() { expect FactName.of(name) is none }
   }
 }
+
+// Otherwise saving it would panic, which the claims on `set_value` don't cover.
+test "a value that's accepted is still one once it's trimmed" (typed: Text) {
+  for space in ["", " ", "\u{a0}", "\u{200b}", "\u{3000}", "\u{feff}"] {
+    if FactValue.of("{space}{typed}{space}") is some(value) {
+      expect FactValue.of(unicode.trim(value)) is not none
+    }
+  }
+}

@@ -19,6 +19,16 @@ pub fn State.is_empty(self, _user: User) -> Bool { @facts.size() == 0 and @pages
 pub spec fn State.saved_fact(self, id: Str) -> Fact? { @facts.row(id) }
 pub spec fn State.saved_page(self, id: Str) -> Page? { @pages.row(id) }
 
+pub spec fn State.differs_only_in_fact(self, before: State, id: Text) -> Bool {
+  @facts.differs_only_at(before.facts, id) and identical(@pages, before.pages)
+}
+
+pub spec fn State.is_used(self, fact_id: Text) -> Bool {
+  any id: Text {
+    @pages.row(id) is some(page) and body.refers_to(page.lines, fact_id)
+  }
+}
+
 // Whether it has just the saved facts, with their present and former values.
 pub spec fn State.is_catalog(self, known: Catalog) -> Bool {
   every id: Text {
@@ -98,6 +108,8 @@ pub fn State.page_to_change(self, user: User, id: Str) -> Page {
 }
 
 pub fn State.count_pages_using(self, _user: User, fact_id: Str) -> Int {
+  claim (result > 0) == @is_used(fact_id)
+
   @pages.count_by(it => it.fact, fact_id)
 }
 

@@ -7,6 +7,7 @@ import server/backend { Tx, User }
 import ../share/body
 import ../share/texts { FactName, FactNote, FactValue }
 import ./account
+import ./roles { Role }
 import ./state { database, Fact, State, Wording }
 
 pub data ListedFact {
@@ -105,6 +106,23 @@ export mutation set_value(
   id: Text,
   change: Edit<FactValue>,
 ) -> FactValue {
+  // The owner or an admin is only refused if the value has changed since they saw it.
+  spec before = (old db).saved_fact(id)
+  claim succeeds
+    == (before is some(saved)
+      and is_in_charge(user, saved)
+      and change.over(saved.current.value) succeeds)
+
+  // What they typed is then the fact's value, and the rest of the handbook is as it was.
+  claim if succeeds and before is some(saved) and change.over(saved.current.value) returns wanted {
+    db.saved_fact(id) is some(changed)
+      and changed.current.value == unicode.trim(wanted)
+      and result == changed.current.value
+      and details_of(changed) == details_of(saved)
+  }
+
+  claim db.differs_only_in_fact(old db, id)
+
   var fact = db.fact_to_change(user, id)
   typed = change.over(fact.current.value)
   fact.reword(Wording { value: unicode.trim(typed), author_id: user.id, since: tx.now })
@@ -129,6 +147,16 @@ export mutation set_details(
 }
 
 export mutation delete(user: User, edit db: State, seen: Seen<ListedFact>) {
+  // The owner or an admin can always delete a fact that no page uses, if it's still as they saw it.
+  spec fact_id = seen.value.id
+  claim succeeds
+    == ((old db).saved_fact(fact_id) is some(saved)
+      and is_in_charge(user, saved)
+      and not (old db).is_used(fact_id)
+      and seen.check_unchanged(listed(user, old db, fact_id, saved)) succeeds)
+  claim if succeeds { db.saved_fact(fact_id) is none }
+  claim db.differs_only_in_fact(old db, fact_id)
+
   id = seen.value.id
   fact = db.fact_to_change(user, id)
   uses = db.count_pages_using(user, id)
@@ -140,6 +168,11 @@ export mutation delete(user: User, edit db: State, seen: Seen<ListedFact>) {
 
   seen.check_unchanged(listed(user, db, id, fact))
   db.remove_fact(id)
+}
+
+// This doesn't call `may_change`, or a mistake there would change the claims too.
+spec fn is_in_charge(user: User, fact: Fact) -> Bool {
+  fact.owner_id == user.id or user.role >= Role.admin.rank()
 }
 
 fn listed(user: User, db: State, id: Str, fact: Fact) -> ListedFact {
@@ -163,7 +196,7 @@ fn check_name_is_free(user: User, db: State, id: Str, name: Str) {
   }
 }
 
-fn check_can_own(db: State, tx: Tx, owner_id: Str) {
+pub fn check_can_own(db: State, tx: Tx, owner_id: Str) {
   if not db.names.has(owner_id) or tx.members.get(owner_id)?.disabled != false {
     fail calls.invalid("Choose an owner who still has an account.", field: "owner_id")
   }

@@ -2,6 +2,7 @@
 import calls
 import server/backend { Staff, Tx, User }
 import ../share/markup
+import ./facts { check_can_own }
 import ./state { Fact, Page, State, Wording }
 
 // `values` has the oldest first.
@@ -31,6 +32,7 @@ export mutation load(admin: Staff, edit db: State, edit tx: Tx) {
     fail calls.invalid("The sample can only go in a handbook with no pages or facts.")
   }
 
+  check_can_own(db, tx, tx.user_id)
   for sample in sample_facts { db.add_fact(tx.new_id(), fact_from(sample, tx)) }
   facts = db.catalog(user)
   for section in sample_pages.split_text("== ") {

@@ -52,6 +52,9 @@ pub data PageIndexes { fact: store.Index<Text> }
 pub PageIndexes is store.Indexes<Text, Page> {
   fn add_keys(edit self, _id: Text, page: Page) {
     claim every used in body.references(page.lines) { @fact.has(used) }
+    claim every id: Text {
+      @fact.has(id) == ((old @fact).has(id) or body.refers_to(page.lines, id))
+    }
 
     for fact_id in body.references(page.lines) { @fact.add(fact_id) }
   }
@@ -119,7 +122,9 @@ pub State is saved_state.Stored {
     by_writer = tx.role >= Role.writer.rank()
 
     only_own_name = names.all_changes(before.names, (member_id, _, _) => member_id == tx.user_id)
-    tx.guard_rule("only an admin can set someone else's name", only_own_name or by_admin)
+    kept_names =
+      tx.keeps_rule("only an admin can set someone else's name", only_own_name or by_admin)
+    proved require kept_names
 
     only_own_facts =
       facts.all_old_rows(before.facts, fact => by_admin or fact.owner_id == tx.user_id)
@@ -167,7 +172,8 @@ pub State is saved_state.Stored {
         before.names,
         (id, _, _) => names.has(id) or after.fact_owned_by(id) is none,
       )
-    checks.guard_rule("a fact's owner has an account", owners_exist)
+    kept_accounts = checks.keeps_rule("a fact's owner has an account", owners_exist)
+    proved require kept_accounts
 
     used_facts_stay = facts.all_changes(
       before.facts,
