@@ -53,6 +53,12 @@ pub fn references(lines: [Line]) -> List<Text> {
   lines.flat_map(line => line.pieces.filter_map(piece => piece.fact_id()))
 }
 
+pub spec fn are_known(pieces: [Piece], facts: Catalog) -> Bool {
+  every piece in pieces {
+    if piece is :reference(id) { facts.facts.has(id) }
+  }
+}
+
 pub spec fn refers_to(lines: [Line], fact_id: Text) -> Bool {
   any line in lines {
     any piece in line.pieces { piece is :reference(id) and id == fact_id }

@@ -5,6 +5,7 @@ pub data KnownFact { key id: Text, name: Text, value: Text, former_values: List<
 
 pub type Catalog { pub readonly facts: Map<Text, KnownFact>, ids_by_name: Map<Text, Text> }
   claim every id, fact in @facts { fact.id == id }
+  claim every _, id in @ids_by_name { @facts.has(id) }
 
 pub fn Catalog.new(facts: [KnownFact]) -> Catalog {
   claim every fact in facts { result.facts.has(fact.id) }

@@ -7,6 +7,8 @@ import ./catalog { Catalog }
 pub data Parsed { lines: List<Line> = [], unknown_names: List<Text> = [] }
 
 pub fn parse_page(title: Str, text: Str, facts: Catalog) -> Parsed {
+  claim every line in result.lines { body.are_known(line.pieces, facts) }
+
   var parsed = parse(text.trim_end(), facts)
   pieces = parse_pieces(title.trim(), facts, edit parsed.unknown_names)
   parsed.lines.insert(0, Line { style: :title, pieces })
@@ -14,6 +16,8 @@ pub fn parse_page(title: Str, text: Str, facts: Catalog) -> Parsed {
 }
 
 pub fn parse(source: Str, facts: Catalog) -> Parsed {
+  claim every line in result.lines { body.are_known(line.pieces, facts) }
+
   var parsed = Parsed {}
   for line in source.lines() {
     style = style_of(line)
@@ -59,6 +63,8 @@ fn style_of(line: Str) -> Style {
 }
 
 fn parse_pieces(text: Str, facts: Catalog, edit unknown_names: List<Text>) -> List<Piece> {
+  claim body.are_known(result, facts)
+
   var pieces = List<Piece>(), typed = ""
   var rest = text
   while rest.cut_text(`}}`) is (closed, some(after)) {

@@ -161,6 +161,11 @@ pub State is saved_state.Stored {
 
     kept_edits = tx.keeps_rule("a page's wording only changes in a new version", edits_are_versions)
     proved require kept_edits
+
+    // So no mutation ever trips the invariant on references, which would give its caller a 500.
+    if not tx.skips_proof {
+      proved require if before.is_valid() { after.is_valid() }
+    }
   }
 
   // These hold for all the rows, and a release tests them on those that it starts with.
@@ -183,12 +188,38 @@ pub State is saved_state.Stored {
       checks.keeps_rule("a fact isn't deleted while a page uses it", used_facts_stay)
     proved require kept_used_facts
 
-    facts_exist = pages.all_new_values(
-      before.pages,
-      page => body.references(page.lines),
-      ids => ids.all(id => facts.has(id)),
-    )
+    facts_exist = pages.all_changes(before.pages, (_, _, new_page) => {
+      page = new_page else return true
+      page.lines.all(line => line.pieces.all(piece => if piece is :reference(id) {
+        facts.has(id)
+      } else {
+        true
+      }))
+    })
+
     checks.guard_rule("a page only refers to facts that exist", facts_exist)
+    proved require if before.is_valid() and checks.have_passed() { after.is_valid() }
+  }
+}
+
+// No page refers to a missing fact. This doesn't go through the index or `body.references`.
+pub spec fn State.is_valid(self) -> Bool {
+  every id: Text {
+    if @pages.row(id) is some(page) {
+      every fact_id: Text {
+        if body.refers_to(page.lines, fact_id) { @facts.row(fact_id) is not none }
+      }
+    }
+  }
+}
+
+pub proof fn new_state_is_valid() { claim State {}.is_valid() }
+
+// Showing a page looks up each reference in the catalog, and would panic if one weren't there.
+pub proof fn catalog_has_every_reference(db: State, known: Catalog, id: Text) {
+  require db.is_valid() and db.is_catalog(known)
+  claim if db.saved_page(id) is some(page) {
+    every line in page.lines { body.are_known(line.pieces, known) }
   }
 }
 
