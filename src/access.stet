@@ -23,6 +23,10 @@ pub spec fn State.differs_only_in_fact(self, before: State, id: Text) -> Bool {
   @facts.differs_only_at(before.facts, id) and identical(@pages, before.pages)
 }
 
+pub spec fn State.differs_only_in_page(self, before: State, id: Text) -> Bool {
+  @pages.differs_only_at(before.pages, id) and identical(@facts, before.facts)
+}
+
 pub spec fn State.is_used(self, fact_id: Text) -> Bool {
   any id: Text {
     @pages.row(id) is some(page) and body.refers_to(page.lines, fact_id)
@@ -92,6 +96,11 @@ pub fn State.check_owns_no_fact(self, _admin: Staff, person_id: Str) {
 
 // Every page with its id, in the order of their titles.
 pub fn State.all_pages(self, user: User) -> List<(Text, Page)> {
+  claim every (id, page) in result { @saved_page(id) == page }
+  claim every id: Text {
+    if @saved_page(id) is some(page) { result.has((id, page)) }
+  }
+
   facts = @catalog(user)
   var pages = @pages.all().to_list()
   text_order.sort_by(edit pages, ((_, page)) => body.title(page.lines, facts))

@@ -61,17 +61,40 @@ export query tally(user: User, db: State) -> Tally {
 
 // Lists either the copies to repair or the coincidences. Those that are out of date come first.
 export query list(user: User, db: State, scope: Scope, are_coincidences: Bool) -> Report {
-  facts = db.catalog(user)
-  pages = search(user, db, Finder(facts), scope)
-  var wanted = List<(Size, Found)>()
-  for index, searched in pages {
-    for found in searched.copies {
-      if scope is :fact(id) and found.fact_id != id { continue }
-      if found.is_coincidence == are_coincidences { wanted.push((index, found)) }
+  // Each is a copy in a saved page, so it's a value of its fact, typed as whole words or numbers.
+  claim if succeeds {
+    every entry in result.copies {
+      db.saved_page(entry.sighting.page_id) is some(page)
+        and any found: Found { entry.sighting.is_of(found, page, db.catalog(user)) }
     }
   }
 
-  wanted.sort_by(((_, found)) => not found.is_outdated)
+  claim if succeeds {
+    every entry in result.copies {
+      scope.has_page(entry.sighting.page_id)
+        and scope.has_fact(entry.sighting.fact_id)
+        and entry.sighting.is_coincidence == are_coincidences
+    }
+  }
+
+  // Unless it's full, it has every copy that the finder gives of those that were asked for.
+  claim if succeeds and result.copies.size < max_listed {
+    every id: Text {
+      if db.saved_page(id) is some(page) and scope.has_page(id) {
+        every found in Finder(db.catalog(user)).search(page.lines) {
+          if scope.has_fact(found.fact_id) and found.is_coincidence == are_coincidences {
+            any entry in result.copies {
+              entry.sighting.page_id == id and entry.sighting.points_to(found)
+            }
+          }
+        }
+      }
+    }
+  }
+
+  facts = db.catalog(user)
+  pages = search(user, db, Finder(facts), scope)
+  var wanted = wanted_copies(pages, scope, are_coincidences)
   unlisted = max(0, wanted.size - max_listed)
   wanted.truncate(max_listed)
   Report { copies: wanted.map(((index, found)) => listed(pages[index], found, facts)), unlisted }
@@ -79,6 +102,19 @@ export query list(user: User, db: State, scope: Scope, are_coincidences: Bool) -
 
 // Returns the version that it made, so that the writer can undo it.
 export mutation link(user: User, edit db: State, edit tx: Tx, seen: Seen<Sighting>) -> Edition {
+  // What's linked is a whole copy, with the place and the text that the writer saw.
+  claim if succeeds {
+    (old db).saved_page(seen.value.page_id) is some(before)
+      and db.saved_page(seen.value.page_id) is some(after)
+      and after.chapter == before.chapter
+      and any it: Found {
+        seen.value.is_of(it, before, (old db).catalog(user))
+          and repairs.is_linked(before.lines, after.lines, it)
+      }
+  }
+
+  claim db.differs_only_in_page(old db, seen.value.page_id)
+
   id = seen.value.page_id
   var page = db.page_to_change(user, id)
   found = find_again(seen, page, db.catalog(user))
@@ -94,6 +130,20 @@ export mutation set_coincidence(
   seen: Seen<Sighting>,
   is_coincidence: Bool,
 ) {
+  // The copy that the writer saw is marked, and the page's words and references are as they were.
+  claim if succeeds {
+    (old db).saved_page(seen.value.page_id) is some(before)
+      and db.saved_page(seen.value.page_id) is some(after)
+      and after == Page { ..before, lines: after.lines }
+      and body.are_worded_alike(before.lines, after.lines)
+      and any it: Found {
+        seen.value.is_of(it, before, (old db).catalog(user))
+          and repairs.is_marked(before.lines, after.lines, it, is_coincidence)
+      }
+  }
+
+  claim db.differs_only_in_page(old db, seen.value.page_id)
+
   id = seen.value.page_id
   var page = db.page_to_change(user, id)
   found = find_again(seen, page, db.catalog(user))
@@ -102,13 +152,64 @@ export mutation set_coincidence(
 }
 
 fn search(user: User, db: State, searcher: Finder, scope: Scope) -> List<SearchedPage> {
+  claim if succeeds {
+    every searched in result {
+      scope.has_page(searched.id)
+        and db.saved_page(searched.id) == searched.page
+        and searched.copies == searcher.search(searched.page.lines)
+    }
+  }
+
+  claim if succeeds {
+    every id: Text {
+      if db.saved_page(id) is not none and scope.has_page(id) {
+        any searched in result { searched.id == id }
+      }
+    }
+  }
+
   state.check_may_write(user)
   pages = if scope is :page(id) { [(copy id, db.page(user, id))] } else { db.all_pages(user) }
   pages.map(((id, page)) => SearchedPage { id, page, copies: searcher.search(page.lines) })
 }
 
+// Each comes with the index of its page.
+fn wanted_copies(
+  pages: [SearchedPage],
+  scope: Scope,
+  are_coincidences: Bool,
+) -> List<(Size, Found)> {
+  claim every (index, found) in result {
+    index < pages.size
+      and pages[index].copies.has(found)
+      and scope.has_fact(found.fact_id)
+      and found.is_coincidence == are_coincidences
+  }
+
+  claim every index, searched in pages {
+    every found in searched.copies {
+      if scope.has_fact(found.fact_id) and found.is_coincidence == are_coincidences {
+        result.has((index, found))
+      }
+    }
+  }
+
+  var wanted = List<(Size, Found)>()
+  for index, searched in pages {
+    for found in searched.copies {
+      if scope is :fact(id) and found.fact_id != id { continue }
+      if found.is_coincidence == are_coincidences { wanted.push((index, found)) }
+    }
+  }
+
+  wanted.sort_by(((_, found)) => not found.is_outdated)
+  wanted
+}
+
 // A sighting comes from the browser, so it only picks among the copies that the finder has found.
 fn find_again(seen: Seen<Sighting>, page: Page, facts: Catalog) -> Found {
+  claim if succeeds { seen.value.is_of(result, page, facts) }
+
   Sighting { page_id, fact_id, line, start, .. } = seen.value
   found = Finder(facts).search(page.lines).first_where(it => {
     it.line == line and it.in_line.start == start and it.fact_id == fact_id
@@ -119,6 +220,8 @@ fn find_again(seen: Seen<Sighting>, page: Page, facts: Catalog) -> Found {
 }
 
 fn listed(searched: SearchedPage, found: Found, facts: Catalog) -> ListedCopy {
+  claim result.sighting.page_id == searched.id and result.sighting.points_to(found)
+
   rivals = searched.copies.filter(it => {
     (it.line, it.in_line) == (found.line, found.in_line) and it != found and not it.is_coincidence
   })
@@ -134,6 +237,8 @@ fn listed(searched: SearchedPage, found: Found, facts: Catalog) -> ListedCopy {
 }
 
 fn sighting_of(page_id: Str, page: Page, found: Found, facts: Catalog) -> Sighting {
+  claim result.page_id == page_id and result.points_to(found)
+
   chars = page.lines[found.line].text(facts).char_list()
   Span { start, end } = found.in_line
   before = Span { start: max(0, start - context_characters), end: start }
@@ -150,4 +255,26 @@ fn sighting_of(page_id: Str, page: Page, found: Found, facts: Catalog) -> Sighti
     value: facts.fact(found.fact_id).value,
     is_coincidence: found.is_coincidence,
   }
+}
+
+// ## What the claims mean
+
+spec fn Sighting.is_of(self, found: Found, page: Page, facts: Catalog) -> Bool {
+  @points_to(found) and page.lines.get(found.line) is some(line) and found.is_copy_in(line, facts)
+}
+
+spec fn Sighting.points_to(self, found: Found) -> Bool {
+  @fact_id == found.fact_id
+    and @line == found.line
+    and @start == found.in_line.start
+    and @text == found.text
+    and @is_coincidence == found.is_coincidence
+}
+
+spec fn Scope.has_page(self, page_id: Text) -> Bool {
+  if self is :page(id) { id == page_id } else { true }
+}
+
+spec fn Scope.has_fact(self, fact_id: Text) -> Bool {
+  if self is :fact(id) { id == fact_id } else { true }
 }
