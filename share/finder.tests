@@ -144,6 +144,7 @@ test "it lists what the model does, as coincidences are marked and taken back" (
   phrases: [List<Phrase>; 2],
   presses: List<u8>,
 ) {
+  set_time_limit(2m)
   known = Catalog(List.filled_by(facts.size, id => KnownFact {
     id: "{id}",
     name: "Fact {id}",
