@@ -127,10 +127,14 @@ pub fn State.count_pages_using(self, _user: User, fact_id: Str) -> Int {
 
 // The newest comes first, and is the page as it is now.
 pub fn State.all_versions(self, user: User, id: Str) -> List<Page> {
+  claim succeeds == (user.role >= Role.writer.rank() and @saved_page(id) is not none)
+
   [@page_to_change(user, id)] + @earlier_pages.all().under(id).reversed().values()
 }
 
 pub fn State.version(self, user: User, id: Str, revision: Int) -> Page? {
+  claim succeeds == (user.role >= Role.writer.rank() and @saved_page(id) is not none)
+
   page = @page_to_change(user, id)
   if page.revision == revision { page } else { @earlier_pages.get((id, revision)) }
 }

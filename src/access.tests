@@ -1,3 +1,4 @@
+import calls { Seen }
 import server/access_test { Customer }
 import server/request_search
 import server/scenarios { TestClient, anonymous }
@@ -8,7 +9,7 @@ import ./facts { add_fact, delete_fact }
 import ./history { go_back }
 import ./main { play }
 import ./pages { add_page, rewrite, Source }
-import ./people { invited }
+import ./people { id_of, invited }
 import ./sample
 import ./contents
 
@@ -82,9 +83,13 @@ fn set_up_users(name: Str) -> Customer {
   ((writer, _), (reader, _)) = (invited(name, :writer), invited("reader-{name}"))
   (leaver, leaver_id) = invited("left-{name}", :writer)
   admin.send(Server.people.set_disabled(leaver_id, true))
+  admin.send(Server.people.invite("Guest", "guest-{name}@example.com", :reader))
+  admin.send(Server.people.withdraw(id_of(admin, "guest-{name}")))
   _ = add_fact(writer, "Fee of {name}", "25")
   page = add_page(writer, "Parking for {name}", "25 bays at 25 for 25 hours")
-  dismiss(writer, sightings(writer)[0])
+  for _ in 0..2 { dismiss(writer, sightings(writer)[0]) }
+  dismissed = writer.send(Server.copies.list(:handbook, true)).copies
+  writer.send(Server.copies.set_coincidence(Seen.of(dismissed[0].sighting), false))
   repair(writer, sightings(writer)[0])
   go_back(writer, page, 1)
   delete_fact(writer, add_fact(writer, "Toll of {name}", "7"))
