@@ -8,6 +8,9 @@ import ./markup
 // Puts a reference in the copy's place. Only the copies that come after it have to be found again.
 pub fn link(edit lines: List<Line>, found: Found) {
   claim is_linked(old lines, lines, found)
+  claim every id: Text {
+    if body.refers_to(lines, id) { id == found.fact_id or body.refers_to(old lines, id) }
+  }
 
   edit pieces = lines[found.line].pieces
   :typed(typed) = pieces[found.piece] else panic("a copy is in typed text")
@@ -26,6 +29,8 @@ fn part_of(typed: Typed, part: Span) -> List<Piece> {
   } else {
     0 <= part.start <= part.end <= text.size and symbols(result) == text[part.start..part.end]
   }
+
+  claim every piece in result { piece is :typed(_) }
 
   if part.start == part.end { return [] }
   inside = typed.coincidences.filter(it => part.start <= it.span.start and it.span.end <= part.end)

@@ -208,7 +208,9 @@ fn wanted_copies(
 
 // A sighting comes from the browser, so it only picks among the copies that the finder has found.
 fn find_again(seen: Seen<Sighting>, page: Page, facts: Catalog) -> Found {
-  claim if succeeds { seen.value.is_of(result, page, facts) }
+  claim if succeeds {
+    seen.value.is_of(result, page, facts) and facts.facts.has(result.fact_id)
+  }
 
   Sighting { page_id, fact_id, line, start, .. } = seen.value
   found = Finder(facts).search(page.lines).first_where(it => {

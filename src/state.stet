@@ -56,7 +56,14 @@ pub PageIndexes is store.Indexes<Text, Page> {
       @fact.has(id) == ((old @fact).has(id) or body.refers_to(page.lines, id))
     }
 
-    for fact_id in body.references(page.lines) { @fact.add(fact_id) }
+    fact_ids = body.references(page.lines)
+    for done, fact_id in fact_ids {
+      invariant every id: Text {
+        @fact.has(id) == ((old @fact).has(id) or fact_ids[..done].has(id))
+      }
+
+      @fact.add(fact_id)
+    }
   }
 }
 
