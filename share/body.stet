@@ -114,12 +114,8 @@ pub fn Line.piece_spans(self, facts: Catalog) -> List<Span> {
   var spans = List<Span>()
   for done, piece in @pieces {
     invariant spans.size == done
-    invariant every i, span in spans {
-      span.start == @start_of(i, facts) and span.end == @start_of(i + 1, facts)
-    }
 
     start = spans.last()?.end else 0
-    proof utf8_chars_size(piece.as_read(facts))
     spans.push(Span { start, end: start + piece.text(facts).char_count() })
   }
 
@@ -151,10 +147,6 @@ pub proof fn piece_is_in_place(line: Line, piece: Int, facts: Catalog) {
   chars_are_the_pieces(line.pieces, facts)
   chars_are_the_pieces(before, facts)
   prove line.pieces == before + [line.pieces[piece]] + after
-  prove chars
-    == chars_of(before, facts)
-      + utf8_chars(line.pieces[piece].as_read(facts))
-      + chars_of(after, facts)
 }
 
 spec fn chars_of(pieces: [Piece], facts: Catalog) -> [Int] {
@@ -179,9 +171,7 @@ pub fn Span.text_in(self, chars: [Char]) -> Text {
   claim 0 <= @start <= @end <= chars.size and utf8_chars(result) == codes(chars)[@start..@end]
 
   var text = ""
-  for done, char in chars[@start..@end] {
-    invariant utf8_chars(text) == codes(chars)[@start..@start + done]
-
+  for char in chars[@start..@end] {
     proof utf8_push(text, Int(u32(char)))
     text.push_char(char)
   }

@@ -34,15 +34,7 @@ pub fn Finder.search(self, lines: [Line]) -> List<Found> {
   claim every index, line in lines { misses_none(result, index, line, @facts) }
 
   var copies = List<Found>()
-  for index, line in lines {
-    invariant every found in copies {
-      found.line < index and found.is_copy_in(lines[found.line], @facts)
-    }
-
-    invariant every earlier in 0..index { misses_none(copies, earlier, lines[earlier], @facts) }
-
-    copies.append(@search_line(index, line))
-  }
+  for index, line in lines { copies.append(@search_line(index, line)) }
 
   copies
 }
@@ -60,7 +52,6 @@ fn Finder.search_line(self, index: Size, line: Line) -> List<Found> {
   var copies = List<Found>()
   for done, hit in hits {
     invariant every found in copies { found.line == index and found.is_copy_in(line, @facts) }
-    invariant every found in copies { 0 <= found.in_line.start < found.in_line.end }
     invariant every earlier in hits[..done] {
       if is_typed(earlier, line, @facts) {
         any found in copies { found.is_at(earlier) }
@@ -68,9 +59,6 @@ fn Finder.search_line(self, index: Size, line: Line) -> List<Found> {
     }
 
     found = @copy_at(hit, index, line, chars, piece_spans) else continue
-    prove is_value(hit, line, @facts)
-    prove found.is_whole_in(line, @facts)
-    prove found.is_copy_in(line, @facts)
     copies.push(found)
   }
 
@@ -102,9 +90,7 @@ fn Finder.copy_at(
     body.pieces_are_in_order(line, @facts, other + 1, piece)
   }
 
-  prove every other in piece + 1..line.pieces.size { hit.start < line.start_of(other, @facts) } by {
-    body.pieces_are_in_order(line, @facts, piece + 1, other)
-  }
+  prove every other in piece + 1..line.pieces.size { hit.start < line.start_of(other, @facts) }
 
   :typed(typed) = line.pieces[piece] else return none
   if hit.end > piece_spans[piece].end { return none }
@@ -144,7 +130,6 @@ fn without_overlaps(copies: [Found]) -> List<Found> {
   var last_by_fact = Map<Text, Size>()
   sorted = copies.sorted_by(it => (it.in_line.start, -it.in_line.end))
   for done, found in sorted {
-    invariant every listed in kept { copies.has(listed) }
     invariant every listed in kept {
       every later in sorted[done..] { listed.in_line.start <= later.in_line.start }
     }

@@ -113,18 +113,10 @@ fn add_matches(edit matches: List<Match>, patterns: [Pattern], line: [Word], fir
       == ((old matches).has(found) or any pattern in patterns { found.is_at(line, first, pattern) })
   }
 
-  for done, pattern in patterns {
-    invariant every found: Match {
-      matches.has(found)
-        == ((old matches).has(found)
-          or any earlier in patterns[..done] { found.is_at(line, first, earlier) })
-    }
-
+  for pattern in patterns {
     last = last_word_of(pattern, line, first) else continue
     Pattern { fact_id, is_former, .. } = pattern
-    hit = Match { start: line[first].start, end: line[last].end, fact_id, is_former }
-    prove every found: Match { found.is_at(line, first, pattern) == (found == hit) }
-    matches.push(hit)
+    matches.push(Match { start: line[first].start, end: line[last].end, fact_id, is_former })
   }
 }
 
@@ -157,7 +149,6 @@ fn last_word_of(pattern: Pattern, line: [Word], first: Size) -> Int? {
 
   var next: Int = first
   for done, key in pattern.keys {
-    invariant first + done <= next and (done == 0 or next <= line.size)
     invariant every last: Int {
       spells(line, first, last, pattern.keys) == spells(line, next, last, pattern.keys[done..])
     }

@@ -60,7 +60,6 @@ fn typed_runs(text: Str, copies: [Found], facts: Catalog) -> List<Run> {
   chars = text.char_list()
   var runs = List<Run>(), done = 0
   for found in copies {
-    invariant 0 <= done <= chars.size and is_utf8(on_screen(runs))
     invariant utf8_chars(on_screen(runs)) == utf8_chars(text)[..done]
 
     // These words are already marked, for another fact.
@@ -86,11 +85,8 @@ fn push_run(edit runs: List<Run>, take run: Run) {
   claim is_utf8(on_screen(runs))
   claim utf8_chars(on_screen(runs)) == utf8_chars(on_screen(old runs)) + utf8_chars(run.on_screen())
 
-  spec joined = on_screen(runs) + run.on_screen()
   proof utf8_join(on_screen(runs), run.on_screen())
-  proof utf8_chars_join(on_screen(runs), run.on_screen())
   runs.push(run)
-  prove on_screen(runs) == joined
 }
 
 // ## What the claims mean by showing a page

@@ -14,7 +14,6 @@ pub fn link(edit lines: List<Line>, found: Found) {
 
   edit pieces = lines[found.line].pieces
   :typed(typed) = pieces[found.piece] else panic("a copy is in typed text")
-  proof utf8_chars_size(typed.text)
   before = part_of(typed, Span { start: 0, end: found.in_piece.start })
   after = part_of(typed, Span { start: found.in_piece.end, end: typed.text.char_count() })
   reference = Piece.reference(found.fact_id)
@@ -58,11 +57,8 @@ pub fn keep_coincidences(saved: [Line], take edited: List<Line>, facts: Catalog)
   // A title is written just as a paragraph is, so the style has to be compared too.
   old_texts = saved.map(line => (line.style, markup.write_line(line, facts)))
   new_texts = edited.map(line => (line.style, markup.write_line(line, facts)))
-  spec typed = edited
   var lines = edited
   for change in diff.items(old_texts, new_texts) {
-    invariant body.are_worded_alike(lines, typed)
-
     :same(old_index, new_index) = change else continue
     if saved[old_index].is_worded_like(lines[new_index]) { lines[new_index] = saved[old_index] }
   }

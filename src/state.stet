@@ -56,14 +56,15 @@ pub PageIndexes is store.Indexes<Text, Page> {
       @fact.has(id) == ((old @fact).has(id) or body.refers_to(page.lines, id))
     }
 
-    fact_ids = body.references(page.lines)
-    for done, fact_id in fact_ids {
-      invariant every id: Text {
-        @fact.has(id) == ((old @fact).has(id) or fact_ids[..done].has(id))
-      }
+    spec var added = List<Text>()
+    for fact_id in body.references(page.lines) {
+      invariant every id: Text { @fact.has(id) == ((old @fact).has(id) or added.has(id)) }
 
+      spec added = added + [fact_id]
       @fact.add(fact_id)
     }
+
+    prove added == body.references(page.lines)
   }
 }
 
