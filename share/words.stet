@@ -15,6 +15,11 @@ pub fn split(chars: [Char]) -> List<Word> {
     every earlier in 0..later { result[earlier].end <= word.start }
   }
 
+  // No word runs on past a space.
+  claim every word in result {
+    every at in word.start..word.end { not chars[at].is_space() }
+  }
+
   // Only spaces are left out.
   claim every at, char in chars {
     char.is_space() or any word in result { word.start <= at < word.end }
@@ -26,7 +31,12 @@ pub fn split(chars: [Char]) -> List<Word> {
       chars[at].is_space() or any word in words { word.start <= at < word.end }
     }
 
-    invariant start == end - 1 or (end <= chars.size and not chars[start].is_space())
+    invariant every word in words {
+      word.end <= chars.size and every at in word.start..word.end { not chars[at].is_space() }
+    }
+
+    invariant start == end - 1
+      or (end <= chars.size and every at in start..end { not chars[at].is_space() })
 
     if is_joined(chars, end) { continue }
     if not chars[start].is_space() {
@@ -90,8 +100,20 @@ fn is_letter_or_digit(char: Char) -> Bool {
 fn char_at(chars: [Char], at: Int) -> Char { chars.get(at) else ' ' }
 
 fn key_of(chars: [Char]) -> Text {
+  // So two different numbers never count as the same.
+  claim if chars.all(char => char is '0'..='9' | '.' | ',') {
+    result.bytes == chars.map(char => u8.wrap(u32(char)))
+  }
+
   var key = ""
-  for char in chars { key.push_char(unicode.fold_char(plain(char))) }
+  for done, char in chars {
+    invariant if chars.all(it => it is '0'..='9' | '.' | ',') {
+      key.bytes == chars[..done].map(it => u8.wrap(u32(it)))
+    }
+
+    key.push_char(unicode.fold_char(plain(char)))
+  }
+
   unicode.nfc(key)
 }
 
