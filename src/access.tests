@@ -5,7 +5,7 @@ import server/scenarios { TestClient, anonymous }
 import server/two_worlds
 import ./account { signed_in }
 import ./copies { dismiss, repair, sightings }
-import ./facts { add_fact, delete_fact }
+import ./facts { add_fact, delete_fact, rename_fact }
 import ./history { go_back }
 import ./main { play }
 import ./pages { add_page, rewrite, Source }
@@ -85,7 +85,7 @@ fn set_up_users(name: Str) -> Customer {
   admin.send(Server.people.set_disabled(leaver_id, true))
   admin.send(Server.people.invite("Guest", "guest-{name}@example.com", :reader))
   admin.send(Server.people.withdraw(id_of(admin, "guest-{name}")))
-  _ = add_fact(writer, "Fee of {name}", "25")
+  rename_fact(writer, add_fact(writer, "Charge of {name}", "25"), "Fee of {name}")
   page = add_page(writer, "Parking for {name}", "25 bays at 25 for 25 hours")
   for _ in 0..2 { dismiss(writer, sightings(writer)[0]) }
   dismissed = writer.send(Server.copies.list(:handbook, true)).copies

@@ -115,6 +115,29 @@ test "of two people who change a value at once, one is refused" {
   })
 }
 
+test "if one fact is added just as another is given the same name, only one gets it" {
+  play(() => {
+    (admin, (ann, ann_id)) = (signed_in("admin"), invited("ann", :writer))
+    toll = add_fact(admin, "Toll", "7")
+    seen = sheet_of(admin, toll).details
+    simulate(only: [], () => {
+      replies = tasks.map_index(2, i => match i {
+        0 => ann.post_call(
+          Server.facts.add(Details { name: "Fee", note: "", owner_id: ann_id }, "25")
+        )
+        else => admin.post_call(Server.facts.set_details(toll, Edit.of(seen, Details {
+          ..seen,
+          name: "FEE",
+        })))
+      })
+
+      expect replies.map(reply => reply.status() / 100).sorted() == [2, 4]
+    })
+
+    expect admin.send(Server.facts.list()).count(fact => fact.name.lower_ascii() == "fee") == 1
+  })
+}
+
 test "a change that's sent again after the server is killed is made once" {
   play(() => {
     admin = signed_in("admin")
