@@ -9,19 +9,30 @@ Open http://127.0.0.1:8081, sign in, and press "Load a sample handbook" to try i
 NOTES.md has the rules, and what was decided where SPEC.md is silent.
 
 ## What's proved and what's tested
-**Proved for every mutation,** trusting Stet's store and sign-in:
-- Only a fact's owner or an admin changes or deletes it.
-- Only a writer or an admin adds a fact, or adds, changes or deletes a page.
-- A fact isn't deleted while a page refers to it.
-- When a fact's value changes, it keeps the old one and all those before.
+The numbers are those of the rules in NOTES.md. The proofs trust Stet's store and sign-in, and say nothing of a call that panics.
 
-**Proved of one function:**
-- The check of who may change a fact always lets in its owner and the admins. That their change is then saved is only tested.
-- The matcher never begins or ends a match between two English letters or digits, or beside the point or comma inside a number. So 25 isn't found in 250 or 25.50. That it finds every real copy, how it treats other alphabets, and the code that feeds it lines and lists its matches are only tested.
+**Proved for every mutation,** including any that's added later (src/state.stet):
+- Only a fact's owner or an admin changes or deletes it (2).
+- Only a writer or an admin adds a fact, or adds, changes or deletes a page (3).
+- A fact isn't deleted while a page refers to it, and no page is left referring to a missing fact (4).
+- When a fact's value changes, it keeps the old one and all those before (6).
+- A page's words, references, styles and chapter only change in a new version, and the one before is saved (9).
+- A fact's owner is in the handbook's list of people (10). That this list follows the accounts is only tested.
 
-**Checked on every change,** which is refused if they fail: a page refers only to facts that exist, a fact's owner has an account, and no two facts share a name.
+**Proved of particular queries and mutations:**
 
-**Only tested:** that readers see present values, that a repair changes nothing but its copy, how long a coincidence lasts, who can see what, people acting at once, and every screen.
+| Rule | What's proved | Where that stops, and tests take over |
+|-|-|-|
+| 2 | An owner or an admin is only refused a new value if the old one has changed since they saw it. Otherwise what they typed, trimmed, becomes the value. They can delete any fact that no page refers to, if it's still as they saw it. Neither touches another fact or a page. | That a trimmed value is still a valid one. That a new name or owner is saved. |
+| 5 | Whoever opens a page is sent its title and every line that isn't blank, in order, with the typed words and each fact's present value. | Drawing that, following a change on an open screen, and the values in search results and lists of facts. |
+| 7 | Each listed copy is in a saved page, was typed by hand, and spells a present or former value of its fact. Wherever a value is typed, the finder gives that copy or one that hides it, by the rules on overlaps in NOTES.md. A list of under 200 has all of those that were asked for. | "Spells" means that the code cuts both into the same words. That's proved to drop only spaces, and to keep different numbers distinct. Which signs join a word, which letters count as the same, and which of a value's dashes are optional are only tested. So are the list's order, counts, quotations and out-of-date labels, and that it leaves out a hidden copy. |
+| 8 | No copy that's listed, repaired or marked begins or ends between two English letters or digits, or beside the point or comma inside a number, even where typed text meets a reference. So 25 isn't found in 250 or 25.50. | Other alphabets, apostrophes, times and minus signs. |
+| 9 | A repair turns the copy with the place, text and fact that the writer sent into a reference to that fact. Every other character, reference, style and page stays as it was. Marking a coincidence, or taking it back, changes that one mark and nothing else on the page. | That a fair repair or mark is accepted, and one from an out-of-date screen is refused. That a repair leaves other coincidences on their words, and how long those last through edits. |
+| 12 | The two functions that give out earlier versions let in only writers and admins. | That no other reply gives away what a version said. |
+
+**Checked at run time:** the store refuses a change that gives two facts one name (10). Rows that another release saved are checked at the start for missing facts and owners.
+
+**Only tested:** who can see what (1, 11 and 12), turning the editor's text into a page and back, people acting at once, and every screen. The finder and the whole server are each compared with a plain model on generated inputs, in share/finder.tests and src/main.tests.
 
 The finder searches afresh each time that it's asked. For 300 pages of 6 KB and 300 facts, that took 0.15 s (test/large_handbook.py). A handbook ten times that size would want a cache.
 
