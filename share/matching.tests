@@ -20,6 +20,16 @@ test "25 is found beside a space, a sign or the end of a sentence" {
   expect found("25", each("20-25", "25/day", "“25”", "'25'", "€\u{a0}25", "fee - 25")) == ["25"]
 }
 
+test "a number keeps its sign, its point and its fraction, wherever it stands" {
+  expect found("25", each("“-25”", "[-25]", "x=-25", `".25"`, "25½")).is_empty()
+  expect found("¥25", "¥-25").is_empty() and found("२५", "२५,०००").is_empty()
+}
+
+test "a signed number is found in quotes, and a price at the end of a range" {
+  expect found("-18°C", "Set it to “-18°C”.") == ["-18°C"]
+  expect found("25€", "20€-25€") == ["25€"]
+}
+
 test "a name is found whole, in any capitals" {
   expect found("Ann", "Anna, Joann, ANN and Ann’s desk") == ["ANN", "Ann"]
   expect found("Don", "Don't").is_empty() and found("Shea", "O'Shea").is_empty()
