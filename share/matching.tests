@@ -88,3 +88,60 @@ test "any value is found when it stands by itself" (value: Text) {
   if value.is_blank() { return }
   expect not found(value, "It is {value} today.").is_empty()
 }
+
+// ## Whole numbers
+
+table Script | twenty_five: Str | point: Str | comma: Str {
+  latin      | "25"             | "."        | ","
+  arabic     | "٢٥"             | "٫"        | "٬"
+  devanagari | "२५"             | "."        | ","
+  full_width | "２５"           | "．"       | ","
+}
+
+// No two of these are the same number, though each has 25 in it.
+fn numbers_in(script: Script) -> List<Text> {
+  (n, point, comma) = (script.twenty_five, script.point, script.comma)
+  unsigned: List<Text> = [
+    "{n}",
+    "{n}{n}",
+    "{point}{n}",
+    "{n}{point}{n}",
+    "{n}{comma}{n}",
+    "{n}½",
+    "{n}⅓",
+  ]
+  unsigned + unsigned.map(number => "-{number}")
+}
+
+const surroundings: List<(Text, Text)> = [
+  ("", ""),
+  ("It's ", "."),
+  ("(", ")"),
+  ("[", "]"),
+  ("Type “", "”"),
+  (`("`, `")`),
+  ("'", "'"),
+  ("«", "»"),
+  ("„", "“"),
+  ("x=", ""),
+  ("≤", "°C"),
+  ("US$", ""),
+  ("¥", ""),
+  ("₹", ""),
+]
+
+test "a number is found just where all of it is written" (script: Script) {
+  for (before, after) in surroundings {
+    for written in numbers_in(script) {
+      text = "{before}{written}{after}"
+      expect numbers_in(script).flat_map(value => found(value, text)) == [written]
+    }
+  }
+}
+
+test "a dash that follows something isn't a minus sign" (script: Script) {
+  n = script.twenty_five
+  for first in ["7", "7%", "7€", "7 €", "7₽", "(desk)", `"desk"`, `"Call."`, "„desk“", "Tel:"] {
+    expect found(n, "{first}-{n}") == [n]
+  }
+}
