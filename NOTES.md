@@ -26,7 +26,8 @@
 **Matching**
 - Capitals, the amount of space, and the kind of dash or quote make no difference. Accents do.
 - A dash between a value's words is optional, so 555-0142 finds 555 0142. Other signs have to match, so it doesn't find 555.0142, and $25 doesn't find $25.00.
-- 25.50, 1,025, 10:25, -25 and 25th are each one word, so 25 isn't in them. It is in $25, 25% and 20-25.
+- 25.50, 1,025, 10:25, -25, 25½ and 25th are each one word, in any script's digits, so 25 isn't in them. It is in $25, 25% and 20-25.
+- A dash before a digit is a minus sign after a space, an opening bracket or quote, a currency or a sign such as =. It isn't in 20€-25€.
 - Ann is in "Ann's", but Don isn't in "don't". In a language written without spaces, a run of letters is one word.
 - A copy that's inside a longer one, as 25 is in "Room 25", is only listed if the longer is marked as a coincidence.
 - Of two overlapping copies of one fact, only the first is listed. If that's marked as a coincidence, the second is listed too, unless it's all inside the first.

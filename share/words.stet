@@ -72,12 +72,14 @@ fn is_joined(chars: [Char], at: Int) -> Bool {
   0 < at < chars.size and is_in_word(chars, at - 1) and is_in_word(chars, at)
 }
 
+// A number can have signs in it, as 25.50, $.25, 1,025, 10:25 and -25 do.
 fn is_in_word(chars: [Char], at: Size) -> Bool {
   (before, after) = (char_at(chars, at - 1), char_at(chars, at + 1))
   match plain(char_at(chars, at)) {
-    '.' => after.is_digit() and (before.is_digit() or may_precede_number(before))  // 25.50 and $.25
-    ',' | ':' => before.is_digit() and after.is_digit()  // 1,025 and 10:25
-    '-' => may_precede_number(before) and after.is_digit()  // -25
+    '.' => is_digit(after)
+      and (is_digit(before) or plain(before) == '-' or may_begin_number(chars, at))
+    ',' | ':' => is_digit(before) and is_digit(after)
+    '-' => is_minus(chars, at)
     '\'' =>
       is_letter_or_digit(before) and is_letter_or_digit(after) and not is_possessive(chars, at)
     else => is_letter_or_digit(char_at(chars, at))
@@ -90,10 +92,39 @@ fn is_possessive(chars: [Char], apostrophe: Size) -> Bool {
     and not is_letter_or_digit(char_at(chars, apostrophe + 2))
 }
 
-fn may_precede_number(char: Char) -> Bool { char.is_space() or char is '(' | '$' | '£' | '€' }
+fn is_minus(chars: [Char], dash: Size) -> Bool {
+  first_digit = if plain(char_at(chars, dash + 1)) == '.' { dash + 2 } else { dash + 1 }
+  is_digit(char_at(chars, first_digit))
+    and may_begin_number(chars, dash)
+    and not follows_price(chars, dash)
+}
+
+// Whether a dash or a point here leads into a number, and doesn't just come after something else.
+fn may_begin_number(chars: [Char], at: Size) -> Bool {
+  before = char_at(chars, at - 1)
+
+  // Languages differ on which quotes open and which close, so that's told by what a quote follows.
+  opener = if is_quote(before) { char_at(chars, at - 2) } else { before }
+  opener.is_space()
+    or unicode.category(opener) is :open_punctuation | :currency_symbol | :math_symbol
+}
+
+fn is_quote(char: Char) -> Bool {
+  char is '"' | '\'' or unicode.category(char) is :initial_punctuation | :final_punctuation
+}
+
+// The dash in 20€-25€, or in 20 €-25 €, makes a range.
+fn follows_price(chars: [Char], at: Size) -> Bool {
+  last_digit = if char_at(chars, at - 2).is_space() { at - 3 } else { at - 2 }
+  unicode.category(char_at(chars, at - 1)) is :currency_symbol
+    and is_digit(char_at(chars, last_digit))
+}
+
+fn is_digit(char: Char) -> Bool { char is '0'..='9' or unicode.is_digit(char) }
 
 fn is_letter_or_digit(char: Char) -> Bool {
-  char is '0'..='9' | 'a'..='z' | 'A'..='Z' | '_' or unicode.is_word_char(char)
+  char is '0'..='9' | 'a'..='z' | 'A'..='Z' | '_' | '¼'..='¾' | '⅐'..='⅞'
+    or unicode.is_word_char(char)
 }
 
 // Beyond its ends, a text is taken to be blank.
@@ -118,9 +149,13 @@ fn key_of(chars: [Char]) -> Text {
 }
 
 // Text that's pasted from a word processor has its dashes and quotes in place of a keyboard's.
+// Arabic and full-width digits have their own decimal points, and Arabic its own mark for
+// thousands.
 table plain(char: Char) -> Char {
   '\u{2010}'..='\u{2014}' or '\u{2212}' => '-'
   '‘' or '’'                            => '\''
   '“' or '”'                            => '"'
+  '\u{66b}' or '．'                     => '.'
+  '\u{66c}'                             => ','
   else                                  => char
 }
