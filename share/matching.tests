@@ -43,6 +43,12 @@ test "a phone number is found with dashes or spaces" {
   expect found(each("555-0142", "555 0142"), text) == ["555-0142", "555 0142", "555–0142"]
 }
 
+test "an invisible character neither hides a copy nor cuts a word in two" {
+  expect found("\u{202d}555-0142\u{202c}", "Call 555-0142.") == ["555-0142"]
+  expect found("Whitfield", "Ask Whit\u{ad}field.") == ["Whit\u{ad}field"]
+  expect found("25", "25\u{200b}0").is_empty() and found("Ann", "Ann\u{ad}a").is_empty()
+}
+
 test "a value's own signs have to be there" {
   expect found("$25", "25, €25, $250, $25.50, $-25 or $ 25") == ["$ 25"]
   expect found("-5", "5, 9-5 or −5") == ["−5"]

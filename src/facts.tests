@@ -79,6 +79,14 @@ test "a name is taken, whatever its capitals and spaces" {
   })
 }
 
+test "a name is taken, whatever invisible characters are pasted with it" {
+  play(() => {
+    admin = signed_in("admin")
+    _ = add_fact(admin, "Front desk", "100")
+    expect add_fact(admin, "Front desk\u{200b}", "200") fails e and e.field == "name"
+  })
+}
+
 test "a fact can't be given to a stranger or to someone who has left" {
   play(() => {
     (admin, (_, bo_id)) = (signed_in("admin"), invited("bo"))
