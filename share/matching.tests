@@ -95,6 +95,35 @@ test "any value is found when it stands by itself" (value: Text) {
   expect not found(value, "It is {value} today.").is_empty()
 }
 
+const invisibles: List<Char> = [
+  '\u{ad}', '\u{200b}', '\u{200e}', '\u{202c}', '\u{fe0f}', '\u{feff}',
+]
+
+// Each of `places` puts an invisible character somewhere in the text.
+pub fn with_invisibles(text: Str, places: [u8]) -> Text {
+  var chars = text.char_list()
+  for place in places {
+    chars.insert(Int(place) % (chars.size + 1), invisibles[Int(place) % invisibles.size])
+  }
+
+  chars.map(char => "{char}").join("")
+}
+
+fn without_invisibles(text: Str) -> Text {
+  text.char_list().filter(char => not invisibles.has(char)).map(char => "{char}").join("")
+}
+
+test "values and texts that look the same have the same copies" (
+  in_value: List<u8>,
+  in_text: List<u8>,
+) {
+  text = "Ann’s, Anna, Don't, Don: 25, 250, 25.50, -25, “-25”, $25, 555 0142 or 555-0142."
+  for value in ["Ann", "Don", "25", "25.50", "-25", "$25", "555-0142"] {
+    copies = found(with_invisibles(value, in_value), with_invisibles(text, in_text))
+    expect copies.map(it => without_invisibles(it)) == found(value, text)
+  }
+}
+
 // ## Whole numbers
 
 table Script | twenty_five: Str | point: Str | comma: Str {

@@ -15,6 +15,10 @@ pub fn is_one_line(text: Str, max_characters: Int) -> Bool {
   not text.is_blank() and not text.has_controls() and text.char_count() <= max_characters
 }
 
+// Pasted text often has characters that a screen doesn't show, such as soft hyphens and direction
+// marks.
+pub fn is_visible(char: Char) -> Bool { not unicode.is_default_ignorable(char) }
+
 // Removes the spaces that a screen wouldn't show: those at the ends, and all but one of a run.
 pub fn tidy(name: Str) -> Text { unicode.words(name).join(" ") }
 

@@ -1,3 +1,5 @@
+import ./matching { with_invisibles }
+
 test "a name that's accepted is still one once it's tidied" (typed: Text) {
   if FactName.of(typed) is some(name) { expect FactName.of(tidy(name)) is not none }
 }
@@ -16,4 +18,8 @@ test "a value that's accepted is still one once it's trimmed" (typed: Text) {
       expect FactValue.of(unicode.trim(value)) is not none
     }
   }
+}
+
+test "names that look the same are the same" (places: List<u8>) {
+  expect name_key(with_invisibles(" Zoe\u{308}'s  desk ", places)) == name_key("Zoë's desk")
 }

@@ -1,6 +1,7 @@
 // Splits text into whole words, whole numbers and single signs. The finder only ever compares
 // these, which is why it can't find 25 inside 250.
 import unicode
+import ./texts { is_visible }
 
 // `start` and `end` count characters. Words that count as the same have the same `key`.
 pub data Word { start: Size, end: Size, key: Text }
@@ -49,9 +50,16 @@ pub fn split(chars: [Char]) -> List<Word> {
   words
 }
 
-// What the claims promise about the place before `chars[at]`. It isn't between two of the English
-// letters or digits, as in 250, or beside the point or comma in a number such as 25.50 or 1,025.
+// What the claims promise about the place before `chars[at]`, in the text as a reader sees it.
 pub spec fn is_edge(chars: [Char], at: Int) -> Bool {
+  0 <= at <= chars.size and is_break(visible(chars), visible(chars[..at]).size)
+}
+
+spec fn visible(chars: [Char]) -> [Char] { chars.filter(char => is_visible(char)) }
+
+// It isn't between two of the English letters or digits, as in 250, or beside the point or comma in
+// a number such as 25.50 or 1,025.
+spec fn is_break(chars: [Char], at: Int) -> Bool {
   not (is_alphanumeric(chars.get(at - 1)) and is_alphanumeric(chars.get(at)))
     and not is_decimal_mark(chars, at)
     and not is_decimal_mark(chars, at - 1)
@@ -67,7 +75,7 @@ spec fn is_decimal_mark(chars: [Char], at: Int) -> Bool {
 
 // Whether the characters on both sides of the place before `chars[at]` are in one word.
 fn is_joined(chars: [Char], at: Int) -> Bool {
-  claim if not result { is_edge(chars, at) }
+  claim if not result { is_break(chars, at) }
 
   0 < at < chars.size and is_in_word(chars, at - 1) and is_in_word(chars, at)
 }
