@@ -24,7 +24,7 @@
 
 ## Other rules
 **Matching**
-- Capitals, the amount of space, and the kind of dash or quote make no difference. Accents do.
+- Capitals, the amount of space, invisible characters such as a soft hyphen, and the kind of dash or quote make no difference. Accents do.
 - A dash between a value's words is optional, so 555-0142 finds 555 0142. Other signs have to match, so it doesn't find 555.0142, and $25 doesn't find $25.00.
 - 25.50, 1,025, 10:25, -25, 25½ and 25th are each one word, in any script's digits, so 25 isn't in them. It is in $25, 25% and 20-25.
 - A dash before a digit is a minus sign after a space, an opening bracket or quote, a currency or a sign such as =. It isn't in 20€-25€.
@@ -44,7 +44,7 @@
 - Deleting a page deletes its history.
 
 **Facts and people**
-- Names that differ only in capitals or spaces are the same. Pages follow a fact that's renamed.
+- Names that differ only in capitals, spaces or invisible characters are the same. Pages follow a fact that's renamed.
 - Everyone who is signed in can see a fact's former values.
 - Someone who is disabled keeps their facts until an admin hands them on, and can't be given more. An invitation can't be withdrawn from someone who owns a fact.
 - The sample can only be loaded into a handbook with no pages or facts.

@@ -1,3 +1,5 @@
+import unicode
+
 fn matches_of(value: Str, text: Str) -> List<Match> {
   Matcher([KnownFact { id: "f", name: "Fact", value }]).find(text.char_list())
 }
@@ -91,8 +93,8 @@ test "it finds 25 just where a plain search does" (scraps: List<Scrap>) {
 }
 
 test "any value is found when it stands by itself" (value: Text) {
-  if value.is_blank() { return }
-  expect not found(value, "It is {value} today.").is_empty()
+  shows_nothing = value.char_list().all(it => it.is_space() or unicode.is_default_ignorable(it))
+  expect found(value, "It is {value} today.").is_empty() == shows_nothing
 }
 
 const invisibles: List<Char> = [

@@ -23,4 +23,15 @@ pub fn is_visible(char: Char) -> Bool { not unicode.is_default_ignorable(char) }
 pub fn tidy(name: Str) -> Text { unicode.words(name).join(" ") }
 
 // Two names are the same if they have the same key.
+pub fn visible_key(name: Str) -> Text {
+  var seen = ""
+  for char in name.chars {
+    if is_visible(char) { seen.push_char(char) }
+  }
+
+  name_key(seen)
+}
+
+// What a fact is looked up by. It keeps invisible characters, since two saved names may differ only
+// in those, and the store wouldn't open if they shared a key.
 pub fn name_key(name: Str) -> Text { unicode.name_key(tidy(name)) }

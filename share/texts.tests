@@ -21,5 +21,5 @@ test "a value that's accepted is still one once it's trimmed" (typed: Text) {
 }
 
 test "names that look the same are the same" (places: List<u8>) {
-  expect name_key(with_invisibles(" Zoe\u{308}'s  desk ", places)) == name_key("Zoë's desk")
+  expect visible_key(with_invisibles(" Zoe\u{308}'s  desk ", places)) == visible_key("Zoë's desk")
 }

@@ -6,9 +6,52 @@ import ./texts { is_visible }
 // `start` and `end` count characters. Words that count as the same have the same `key`.
 pub data Word { start: Size, end: Size, key: Text }
 
+// Invisible characters are passed over, so they neither end a word nor change it.
 pub fn split(chars: [Char]) -> List<Word> {
   claim every word in result {
     word.start < word.end <= chars.size and is_edge(chars, word.start) and is_edge(chars, word.end)
+  }
+
+  claim every later, word in result {
+    every earlier in 0..later { result[earlier].end <= word.start }
+  }
+
+  // They're just the words of the text that a reader sees, each in its place.
+  spec as_seen = split_visible(visible(chars))
+  claim result.size == as_seen.size and every i, word in result {
+    word.key == as_seen[i].key
+      and visible(chars[..word.start]).size == as_seen[i].start
+      and visible(chars[..word.end]).size == as_seen[i].end
+  }
+
+  places = visible_places(chars)
+  split_visible(chars.filter(char => is_visible(char)))
+    .map(word => Word { start: places[word.start], end: places[word.end - 1] + 1, key: word.key })
+}
+
+fn visible_places(chars: [Char]) -> List<Size> {
+  claim result.size == visible(chars).size
+  claim every i, at in result {
+    at < chars.size and visible(chars[..at]).size == i and visible(chars[..at + 1]).size == i + 1
+  }
+
+  claim every later, at in result {
+    every earlier in 0..later { result[earlier] < at }
+  }
+
+  var places = List<Size>()
+  for at, char in chars {
+    if is_visible(char) { places.push(at) }
+  }
+
+  places
+}
+
+fn split_visible(chars: [Char]) -> List<Word> {
+  claim every word in result {
+    word.start < word.end <= chars.size
+      and is_break(chars, word.start)
+      and is_break(chars, word.end)
   }
 
   claim every word in result { word.key == key_of(chars[word.start..word.end]) }
@@ -75,7 +118,11 @@ spec fn is_decimal_mark(chars: [Char], at: Int) -> Bool {
 
 // Whether the characters on both sides of the place before `chars[at]` are in one word.
 fn is_joined(chars: [Char], at: Int) -> Bool {
-  claim if not result { is_break(chars, at) }
+  claim if result {
+    0 < at < chars.size and not chars[at - 1].is_space() and not chars[at].is_space()
+  } else {
+    is_break(chars, at)
+  }
 
   0 < at < chars.size and is_in_word(chars, at - 1) and is_in_word(chars, at)
 }

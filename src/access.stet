@@ -65,11 +65,6 @@ pub fn State.fact(self, _user: User, id: Str) -> Fact {
   @facts.get(id) else fail calls.not_found("There's no such fact. It may have been deleted.")
 }
 
-pub fn State.fact_id_named(self, _user: User, name: Str) -> Text? {
-  (id, _) = try @facts.find(it => it.name, texts.name_key(name))
-  id
-}
-
 pub fn State.fact_to_change(self, user: User, id: Str) -> Fact {
   // The rules would all hold if nobody could change a fact, so this claims exactly who is let in.
   claim succeeds

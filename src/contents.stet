@@ -5,6 +5,7 @@ import extra/text_order
 import server/backend { User }
 import ../share/body
 import ../share/catalog { Catalog }
+import ../share/texts
 import ./state { Page, State }
 
 const excerpt_width = 140
@@ -22,7 +23,7 @@ export query shelves(user: User, db: State, search: Search) -> List<Shelf> {
   for (id, page) in db.all_pages(user) {
     if not has_words(page, words, facts) { continue }
     edit shelf =
-      by_chapter.get_or_insert(unicode.name_key(page.chapter), Shelf { chapter: page.chapter })
+      by_chapter.get_or_insert(texts.visible_key(page.chapter), Shelf { chapter: page.chapter })
     shelf.entries.push(Entry {
       id,
       title: body.title(page.lines, facts),

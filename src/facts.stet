@@ -191,7 +191,9 @@ fn details_of(fact: Fact) -> Details {
 }
 
 fn check_name_is_free(user: User, db: State, id: Str, name: Str) {
-  if db.fact_id_named(user, name) is some(holder) and holder != id {
+  wanted = texts.visible_key(name)
+  if db.all_facts(user)
+      .any((other, fact) => other != id and texts.visible_key(fact.name) == wanted) {
     fail calls.invalid("Another fact already has that name.", field: "name")
   }
 }

@@ -62,7 +62,7 @@ pub data Supplies { facts: List<KnownFact>, chapters: List<Text>, saved_lines: L
 export query supplies(user: User, db: State, page_id: Text?) -> Supplies {
   state.check_may_write(user)
   chapters =
-    Map.of(db.all_pages(user), ((_, page)) => (texts.name_key(page.chapter), Text(page.chapter)))
+    Map.of(db.all_pages(user), ((_, page)) => (texts.visible_key(page.chapter), Text(page.chapter)))
   Supplies {
     facts: db.catalog(user).facts.values().sorted_by(fact => text_order.sort_key(fact.name)),
     chapters: chapters.values().sorted(),
