@@ -40,6 +40,11 @@ test "a name is found whole, in any capitals" {
   expect found("Priya Nair", "Priya  Nair, Priya Nairn, PriyaNair") == ["Priya  Nair"]
 }
 
+test "a letter is found in capitals, even where those are two letters" {
+  expect found("Hauptstraße 5", "HAUPTSTRASSE 5") == ["HAUPTSTRASSE 5"]
+  expect found("Whitfield", "Whit\u{fb01}eld") == ["Whit\u{fb01}eld"]
+}
+
 test "a phone number is found with dashes or spaces" {
   text = "555-0142, 555 0142, 555–0142, 555-01423 or 1555-0142"
   expect found(each("555-0142", "555 0142"), text) == ["555-0142", "555 0142", "555–0142"]
