@@ -197,10 +197,10 @@ fn key_of(chars: [Char]) -> Text {
       key.bytes == chars[..done].map(it => u8.wrap(u32(it)))
     }
 
-    key.push_char(unicode.fold_char(plain(char)))
+    key.push_char(plain(char))
   }
 
-  unicode.nfc(key)
+  unicode.nfc(unicode.fold_full(key))
 }
 
 // Text that's pasted from a word processor has its dashes and quotes in place of a keyboard's.
