@@ -36,6 +36,11 @@ test "a coincidence outlasts edits to other lines, but not to its own" {
   expect marks(keep_coincidences(saved, lines_of("Hall\n25 dollars"), office())) == [false]
 }
 
+test "a coincidence doesn't pass to another line that has the same words" {
+  saved = with_mark("# Seats\n25\n# Fee\n25", 0)
+  expect marks(keep_coincidences(saved, lines_of("# Daily fee\n25"), office())) == [false]
+}
+
 test "a title isn't taken for a paragraph that has the same words" {
   as_title = markup.parse_page("Parking", "", office()).lines
   as_paragraph = markup.parse_page("Cars", "Parking", office()).lines
