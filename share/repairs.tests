@@ -156,3 +156,32 @@ test "marking a coincidence, or taking it back, changes nothing else" (
     expect placed_marks(lines) == expected.sorted()
   }
 }
+
+// Every section says 25, under a heading of its own. An edit sorts them by `new_place`.
+data Section { is_marked: Bool, is_in_both: Bool, is_renamed: Bool, new_place: u8 }
+
+// An edit either adds sections or removes them, since to swap one for another is to rename it.
+test "after an edit, a copy is only a coincidence if a writer marked that one" (
+  sections: List<Section>,
+  is_adding: Bool,
+  is_reordered: Bool,
+) {
+  all = List.filled_by(sections.size, id => id)
+  before = all.filter(id => sections[id].is_in_both or not is_adding)
+  var after = all.filter(id => sections[id].is_in_both or is_adding)
+  if is_reordered { after.sort_by(id => sections[id].new_place) }
+
+  var saved = before.flat_map(id => lines_of("# Part{id}\n\n25"))
+  for i, found in copies_in(saved) {
+    set_coincidence(edit saved, found, sections[before[i]].is_marked)
+  }
+
+  edited = after.flat_map(
+    id => lines_of("# {if sections[id].is_renamed { "Item" } else { "Part" }}{id}\n\n25")
+  )
+  for i, is_marked in marks(keep_coincidences(saved, edited, office())) {
+    section = sections[after[i]]
+    was_marked = section.is_marked and section.is_in_both
+    expect is_marked == was_marked or (was_marked and (section.is_renamed or is_reordered))
+  }
+}
