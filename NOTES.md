@@ -5,7 +5,7 @@
 - **Who may read?** Only people whom an admin has invited, since a handbook holds door codes.
 - **Who may rename, hand over or delete a fact?** The spec only names who changes its value. The same people do these.
 - **Does a page "use" a fact if it only has a hand-typed copy?** Taken as no. Only a live reference stops a deletion.
-- **How long does a coincidence last?** Until its line of the page is reworded or moved, since the words may then mean the fact after all.
+- **How long does a coincidence last?** Until its line of the page is reworded or moved, since the words may then mean the fact after all. If the page has that line twice, a change to the line above ends it too, since that's what tells the two apart.
 - **Should readers be warned of an out-of-date copy?** Taken as no, since it may be a coincidence. Only writers see the marks and the finder.
 
 ## Rules that always hold

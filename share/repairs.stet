@@ -1,6 +1,6 @@
 // What a writer can do about a copy. Each function takes one that was just found in these lines.
 import diff
-import ./body { Coincidence, Line, Piece, Span, Typed }
+import ./body { Coincidence, Line, Piece, Span, Style, Typed }
 import ./catalog { Catalog }
 import ./finder { Found }
 import ./markup
@@ -54,16 +54,50 @@ pub fn keep_coincidences(saved: [Line], take edited: List<Line>, facts: Catalog)
   // What's saved is what the writer typed, whichever lines are matched up.
   claim body.are_worded_alike(result, edited)
 
-  // A title is written just as a paragraph is, so the style has to be compared too.
-  old_texts = saved.map(line => (line.style, markup.write_line(line, facts)))
-  new_texts = edited.map(line => (line.style, markup.write_line(line, facts)))
+  (old_sources, new_sources) = (sources_of(saved, facts), sources_of(edited, facts))
+  var numbering = Numbering { repeated: Set.of(repeats_in(old_sources) + repeats_in(new_sources)) }
+  old_numbers = numbering.number(old_sources)
+  new_numbers = numbering.number(new_sources)
   var lines = edited
-  for change in diff.items(old_texts, new_texts) {
+  for change in diff.items(old_numbers, new_numbers) {
     :same(old_index, new_index) = change else continue
     if saved[old_index].is_worded_like(lines[new_index]) { lines[new_index] = saved[old_index] }
   }
 
   lines
+}
+
+// A title is written just as a paragraph is, so the style has to be compared too.
+data LineSource { style: Style, text: Text }
+
+fn sources_of(lines: [Line], facts: Catalog) -> List<LineSource> {
+  lines.map(line => LineSource { style: line.style, text: markup.write_line(line, facts) })
+}
+
+fn repeats_in(sources: [LineSource]) -> List<LineSource> {
+  var seen = Set<LineSource>(), repeats = List<LineSource>()
+  for source in sources {
+    if not seen.add(source) { repeats.push(source) }
+  }
+
+  repeats
+}
+
+// Gives a line the same number before and after an edit. If either version has its words twice,
+// they don't say which line it is, so it's also known by the number of the line above it.
+type Numbering { repeated: Set<LineSource>, numbers: Map<(Int?, LineSource), Int> = Map() }
+
+fn Numbering.number(edit self, sources: [LineSource]) -> List<Int> {
+  var numbered = List<Int>(), above: Int? = none
+  for source in sources {
+    context = if @repeated.has(source) { above } else { none }
+    unused = @numbers.size
+    number = @numbers.get_or_insert((context, source), unused)
+    numbered.push(number)
+    if not source.text.is_blank() { above = number }
+  }
+
+  numbered
 }
 
 // ## What the claims mean by a repair
