@@ -180,6 +180,20 @@ test "one press turns an old value into a live reference, even if the reply is l
   })
 }
 
+test "a writer's own repair doesn't stop their next press in the same sentence" with test_tabs {
+  play(() => {
+    admin = signed_in("admin")
+    change_value(admin, add_fact(admin, "Fee", "$20"), "$25")
+    page = add_page(admin, "Parking", "Cars pay $20, and vans $20.")
+    tab = admin.open_tab("/finder")
+    for _ in 0..2 {
+      tab.click(css(".copies li:first-child button", text: "Use the fact"))
+    }
+
+    expect text_of(admin, page) == `Cars pay {{Fee}}, and vans {{Fee}}.`
+  })
+}
+
 test "a coincidence leaves the list, and can be put back" with test_tabs {
   play(() => {
     admin = signed_in("admin")
