@@ -194,6 +194,37 @@ test "a writer's own repair doesn't stop their next press in the same sentence" 
   })
 }
 
+data Press { row: u8, is_repair: Bool, is_undone: Bool }
+
+test "one press settles each copy, in any order" (presses: [Press; 4]) with test_tabs {
+  set_time_limit(2m)
+  play(() => {
+    admin = signed_in("admin")
+    change_value(admin, add_fact(admin, "Fee", "20"), "25")
+    page = add_page(admin, "Parking", "# For 20\nPay 20, 25 or 20.\nJust 20\nJust 20")
+    tab = admin.open_tab("/pages/{page}")
+    var left = 6
+    for press in presses {
+      label = if press.is_repair { "Use the fact" } else { "Coincidence" }
+      tab.click(css(".copies li:nth-child({Int(press.row) % left + 1}) button", text: label))
+      if press.is_repair and press.is_undone { tab.click("Undo") } else { left -= 1 }
+      expect tab.count(css(".quote")) == left
+    }
+  })
+}
+
+test "a press is stopped if someone else has just changed the copy's words" with test_tabs {
+  play(() => {
+    admin = signed_in("admin")
+    (_, page) = (add_fact(admin, "Fee", "25"), add_page(admin, "Parking", "Pay 25."))
+    tab = invited("ann", :writer).0.open_tab("/finder")
+    rewrite(admin, page, "Bay 25.")
+    expect becomes_true(15s, () => tab.texts(css(".quote")) == ["Bay 25."])
+    tab.click("Use the fact")
+    expect text_of(admin, page) == "Bay 25."
+  })
+}
+
 test "a coincidence leaves the list, and can be put back" with test_tabs {
   play(() => {
     admin = signed_in("admin")
