@@ -9,9 +9,13 @@ import ../../src/pages { Edition }
 // What a row is headed with, which is whichever the screen around it doesn't already say.
 pub type Caption = page | fact
 
+// How many repairs this writer has made to each page. One can change how the page's other copies
+// are quoted, so their rows start over, or they'd take that for someone else's change.
+var own_repairs = Map<Text, Int>()
+
 pub view CopyList(listed: [ListedCopy], caption: Caption) {
   <ul class="copies" tabindex="-1">
-    for entry in listed { <CopyRow entry={entry} caption={caption}/> }
+    for entry in listed { <CopyRow key={@own_repairs.get(entry.sighting.page_id) else 0} entry={entry} caption={caption}/> }
   </ul>
 }
 
@@ -64,6 +68,7 @@ view CopyRow(entry: ListedCopy, caption: Caption) {
           class="small"
           on.click={
             edition = await Server.copies.link(@decision.seen)
+            @own_repairs.get_or_insert(edition.id, 0) += 1
             @last_repair = Repair {
               message: "“{entry.page_title}” now uses {entry.fact_name}.",
               edition,
