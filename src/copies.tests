@@ -108,6 +108,17 @@ test "a repair from a screen that's out of date is refused" {
   })
 }
 
+test "a late repair doesn't land on another line that has the same words" {
+  play(() => {
+    admin = signed_in("admin")
+    (_, page) = (add_fact(admin, "Fee", "25"), add_page(admin, "Hall", "Fee:\n25\nSeats:\n25"))
+    seen = copy sightings(admin)[0]
+    rewrite(admin, page, "Seats:\n25\nFee:\n25")
+    expect repair(admin, seen) fails e and e.code == "changed_elsewhere"
+    expect dismiss(admin, seen) fails e and e.code == "changed_elsewhere"
+  })
+}
+
 test "writers who repair one page at once lose nothing, and link no copy twice" {
   play(() => {
     writers = [signed_in("admin"), invited("ann", :writer).0, invited("bo", :writer).0]
