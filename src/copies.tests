@@ -1,6 +1,7 @@
 import tasks
 import test_tabs { css }
 import server/scenarios { TestClient, becomes_true, kill, start, wait }
+import ../share/finder { lines_of, office }
 import ./account { signed_in }
 import ./facts { add_fact, change_value, delete_fact }
 import ./main { play }
@@ -117,6 +118,46 @@ test "a late repair doesn't land on another line that has the same words" {
     expect repair(admin, seen) fails e and e.code == "changed_elsewhere"
     expect dismiss(admin, seen) fails e and e.code == "changed_elsewhere"
   })
+}
+
+// An edit sorts a page's rows by `new_place`.
+data Row { wording: Wording, is_in_both: Bool, new_place: u8 }
+
+// The last two only differ further from their copy than it's quoted.
+table Wording | start: Str | is_long: Bool {
+  pay         | "Pay"      | false
+  bay         | "Bay"      | false
+  cars        | "Cars"     | true
+  vans        | "Vans"     | true
+}
+
+fn page_of(rows: [Row], revision: Int) -> Page {
+  lines = rows.flat_map(row => {
+    lines_of("{row.wording.start}{" and".repeat(if row.wording.is_long { 30 } else { 0 })} 25")
+  })
+
+  Page { chapter: "Office", lines, revision, editor_id: "ann", edited_at: Moment.epoch() }
+}
+
+// An edit either adds rows or removes them, since to swap one for its twin is no edit.
+test "a press from before an edit only ever settles the copy that was seen" (
+  rows: List<Row>,
+  is_adding: Bool,
+) {
+  all = List.filled_by(rows.size, id => id)
+  before = all.filter(id => rows[id].is_in_both or not is_adding)
+  after = all.filter(id => rows[id].is_in_both or is_adding).sorted_by(id => rows[id].new_place)
+  (saved, edited) = (page_of(before.map(id => rows[id]), 1), page_of(after.map(id => rows[id]), 2))
+  for found in Finder(office()).search(saved.lines) {
+    (id, seen) = (before[found.line], Seen.of(sighting_of("page", saved, found, office())))
+    expect find_again(seen, saved, office()) == found
+    if after.get(found.line) != id {
+      expect find_again(seen, edited, office()) fails _
+    } else if not rows[id].wording.is_long
+        and rows.count(row => row.wording == rows[id].wording) == 1 {
+      expect find_again(seen, edited, office()) == found
+    }
+  }
 }
 
 test "writers who repair one page at once lose nothing, and link no copy twice" {
