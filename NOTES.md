@@ -39,6 +39,7 @@
 - Each line is a paragraph. A page that names a fact which doesn't exist can't be saved.
 - A page has up to 20,000 characters and a title up to 200, as typed in the editor.
 - A repair is an edit. It can be undone at once, or later from the history, which keeps 100 earlier versions.
+- A repair or a mark is refused if its copy has moved or reads differently since it was shown. If another line of the page has the same words, any edit of the page since then refuses it.
 - Restoring a version brings back its coincidences, on the lines that this changes.
 - An earlier version doesn't keep a fact from being deleted, and can't be restored once a fact that it uses has gone.
 - Deleting a page deletes its history.

@@ -26,6 +26,10 @@ pub data Sighting {
   after: Text,
   value: Text,
   is_coincidence: Bool,
+
+  // The page's, if another of its lines has the same words, since an edit could swap the two.
+  // Otherwise it's none, so that writers can repair one page together.
+  revision: Int?,
 }
 
 // `rivals` names any other facts that the same words could be.
@@ -245,6 +249,8 @@ fn sighting_of(page_id: Str, page: Page, found: Found, facts: Catalog) -> Sighti
   Span { start, end } = found.in_line
   before = Span { start: max(0, start - context_characters), end: start }
   after = Span { start: end, end: min(chars.size, end + context_characters) }
+  quoted = Span { start: before.start, end: after.end }.text_in(chars)
+  has_twin = page.lines.count(line => line.text(facts).contains(quoted)) > 1
   Sighting {
     page_id,
     fact_id: found.fact_id,
@@ -256,6 +262,7 @@ fn sighting_of(page_id: Str, page: Page, found: Found, facts: Catalog) -> Sighti
     after: after.text_in(chars) + (if after.end < chars.size { "…" } else { "" }),
     value: facts.fact(found.fact_id).value,
     is_coincidence: found.is_coincidence,
+    revision: if has_twin { page.revision } else { none },
   }
 }
 
