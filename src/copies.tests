@@ -187,6 +187,14 @@ test "a long list is cut short, but says so, and keeps what's out of date" {
   })
 }
 
+test "a long heading is cut short where it's quoted" {
+  play(() => {
+    admin = signed_in("admin")
+    _ = (add_fact(admin, "Fee", "25"), add_page(admin, "Parking", "# {"é".repeat(9000)}\n25"))
+    expect sightings(admin)[0].heading == "é".repeat(70) + "…"
+  })
+}
+
 // ## Through the page
 
 test "the finder counts and quotes each copy, under its fact" with test_tabs {
