@@ -11,6 +11,11 @@ pub type FactNote = Text where it.char_count() <= 300, "Keep the note to 300 cha
 pub type Title = Text where not it.is_blank() and not it.has_controls(), "Enter a title."
 pub type Chapter = Text where is_one_line(it, 40), "Enter a chapter of up to 40 characters."
 
+pub const context_characters = 70
+
+// Some of the text around a copy, and perhaps an ellipsis. A list repeats this for each copy.
+pub type Context = Text where it.char_count() <= context_characters + 1
+
 pub fn is_one_line(text: Str, max_characters: Int) -> Bool {
   not text.is_blank() and not text.has_controls() and text.char_count() <= max_characters
 }

@@ -6,11 +6,11 @@ import ../share/body { Span }
 import ../share/catalog { Catalog }
 import ../share/finder { Finder, Found }
 import ../share/repairs
+import ../share/texts { Context, context_characters }
 import ./pages { Edition }
 import ./state { Page, State }
 
 const max_listed = 200
-const context_characters = 70
 
 pub type Scope = handbook | page(id: Text) | fact(id: Text)
 
@@ -20,10 +20,10 @@ pub data Sighting {
   fact_id: Text,
   line: Int,
   start: Int,
-  heading: Text?,
-  before: Text,
+  heading: Context?,
+  before: Context,
   text: Text,
-  after: Text,
+  after: Context,
   value: Text,
   is_coincidence: Bool,
 

@@ -64,6 +64,15 @@ def check():
     assert len(timed("contents/shelves", search="receipts")[0]["entries"]) == PAGES
 
 
+def check_longest_heading():
+    """Its references make it 760,000 characters long, and a full list of copies is under it."""
+    details = {"name": "a", "note": "", "owner_id": call("account/me")["id"]}
+    call("facts/add", details=details, value="x" * 200)
+    add_page("A heading", "# " + "{{a}}" * 3800 + "\n$2" * 200)
+    report = timed("copies/list", scope="handbook", are_coincidences=False)
+    assert [copy["page_title"] for copy in report["copies"]] == ["A heading"] * 200
+
+
 settings = os.environ | {"ADMIN_EMAIL": "admin@example.com", "ADMIN_PASSWORD": "a-password"}
 server = subprocess.Popen([os.environ["PROGRAM"]], env=settings, stderr=open("log", "w"))
 try:
@@ -71,6 +80,7 @@ try:
     call("account/sign_in", email="admin@example.com", password="a-password")
     fill()
     check()
+    check_longest_heading()
 finally:
     server.terminate()
     server.wait()

@@ -15,7 +15,13 @@ var own_repairs = Map<Text, Int>()
 
 pub view CopyList(listed: [ListedCopy], caption: Caption) {
   <ul class="copies" tabindex="-1">
-    for entry in listed { <CopyRow key={@own_repairs.get(entry.sighting.page_id) else 0} entry={entry} caption={caption}/> }
+    for entry in listed {
+      <CopyRow
+        key={@own_repairs.get(entry.sighting.page_id) else 0}
+        entry={entry}
+        caption={caption}
+      />
+    }
   </ul>
 }
 
