@@ -256,7 +256,7 @@ fn sighting_of(page_id: Str, page: Page, found: Found, facts: Catalog) -> Sighti
     fact_id: found.fact_id,
     line: found.line,
     start,
-    heading: page.lines[..found.line].last_where(it => it.style == :heading)?.text(facts),
+    heading: heading_over(found, page, facts),
     before: (if before.start > 0 { "…" } else { "" }) + before.text_in(chars),
     text: found.text,
     after: after.text_in(chars) + (if after.end < chars.size { "…" } else { "" }),
@@ -264,6 +264,12 @@ fn sighting_of(page_id: Str, page: Page, found: Found, facts: Catalog) -> Sighti
     is_coincidence: found.is_coincidence,
     revision: if has_twin { page.revision } else { none },
   }
+}
+
+fn heading_over(found: Found, page: Page, facts: Catalog) -> Context? {
+  whole = (try page.lines[..found.line].last_where(it => it.style == :heading)).text(facts)
+  start = whole.first_chars(context_characters)
+  Context(start + (if start.size < whole.size { "…" } else { "" }))
 }
 
 // ## What the claims mean
