@@ -162,6 +162,14 @@ test "a page has headings, lists and callouts, and a writer can delete it" with 
   })
 }
 
+test "a line that begins with a number is shown with that number" with test_tabs {
+  play(() => {
+    admin = signed_in("admin")
+    tab = admin.open_tab("/pages/{add_page(admin, "Closed", "24. December\n31. December")}")
+    expect tab.attribute(css(".prose ol:last-child"), "start") == "31"
+  })
+}
+
 test "a writer drops facts into a new page, by typing @ and with the button" with test_tabs {
   play(() => {
     (ann, _) = invited("ann", :writer)
