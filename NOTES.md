@@ -37,6 +37,7 @@
 
 **Pages**
 - Each line is a paragraph. A page that names a fact which doesn't exist can't be saved.
+- A step is shown with the number that was typed, except that a run of steps which all begin with "1." counts up.
 - A page has up to 20,000 characters and a title up to 200, as typed in the editor.
 - A repair is an edit. It can be undone at once, or later from the history, which keeps 100 earlier versions.
 - A repair or a mark is refused if its copy has moved or reads differently since it was shown. If another line of the page has the same words, any edit of the page since then refuses it.

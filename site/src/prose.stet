@@ -24,10 +24,8 @@ pub view Prose(lines: [ShownLine]) {
 // The items of a list share a block, and any other line has its own.
 fn blocks(lines: [ShownLine]) -> List<List<ShownLine>> {
   var grouped = List<List<ShownLine>>()
-  for i, line in lines {
-    goes_on =
-      (lines.get(i - 1)?.style, line.style) is (some(:bullet), :bullet) | (some(:step(_)), :step(_))
-    if goes_on and edit grouped.last() is some(block) {
+  for line in lines {
+    if edit grouped.last() is some(block) and goes_on(block, line) {
       block.push(line)
     } else {
       grouped.push([line])
@@ -35,6 +33,17 @@ fn blocks(lines: [ShownLine]) -> List<List<ShownLine>> {
   }
 
   grouped
+}
+
+// A browser numbers a list's steps itself, so a step that's out of turn has to start another list.
+// A writer can still begin every step with "1.", and have them counted.
+fn goes_on(block: [ShownLine], line: ShownLine) -> Bool {
+  match (block[0].style, line.style) {
+    (:bullet, :bullet) => true
+    (_, :step(1)) => block.last()?.style == line.style
+    (:step(first), :step(number)) => number == first + block.size
+    else => false
+  }
 }
 
 view Items(lines: [ShownLine]) {
