@@ -332,3 +332,15 @@ test "copies are marked in a page and its preview for a writer, but not for a re
     expect tab.texts(css(".preview mark.outdated")) == ["20"]
   })
 }
+
+test "the keyboard can find out which fact the preview's underlined words are" with test_tabs {
+  play(() => {
+    admin = signed_in("admin")
+    change_value(admin, add_fact(admin, "Fee", "20"), "25")
+    tab = admin.open_tab("/pages/new")
+    tab.type("Text", "Pay 20.")
+    tab.press_in(css(".preview mark"), "right")
+    expect tab.is_focused(css(".preview mark"))
+    expect tab.attribute(css(".preview mark"), "data-tip") == "A former value of Fee"
+  })
+}
