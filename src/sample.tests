@@ -20,3 +20,17 @@ test "an admin loads the sample, but only once, and a writer can't" with scenari
     expect tab.texts(css(".stats dd")) == ["4", "4", "6", "0"]
   })
 }
+
+test "whatever has a tooltip can take the keyboard's focus" with scenarios, test_tabs {
+  play(() => {
+    admin = signed_in("admin")
+    admin.send(Server.sample.load())
+    page = copy admin.send(Server.contents.shelves(""))[0].entries[0].id
+    tab = admin.open_tab("/")
+    paths: List<Text> = ["/", "/facts", "/finder", "/people", "/pages/{page}", "/pages/{page}/edit"]
+    for path in paths {
+      tab.visit(path)
+      expect tab.count(css("[data-tip]:not(a):not(button):not([tabindex='0'])")) == 0
+    }
+  })
+}
