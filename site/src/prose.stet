@@ -69,7 +69,7 @@ view Runs(runs: [Run]) {
 view HandTyped(mention: Mention) {
   live kind = if mention.is_outdated { "A former value" } else { "A hand-typed copy" }
 
-  <mark class.outdated={mention.is_outdated} data-tip="{@kind} of {mention.fact_name}">
+  <mark tabindex="0" class.outdated={mention.is_outdated} data-tip="{@kind} of {mention.fact_name}">
     {mention.text}
   </mark>
 }
