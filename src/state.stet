@@ -170,6 +170,23 @@ pub State is saved_state.Stored {
     kept_edits = tx.keeps_rule("a page's wording only changes in a new version", edits_are_versions)
     proved require kept_edits
 
+    // The rule above would still let a later change rewrite or erase the version that was saved.
+    history_stays = earlier_pages.all_changes(before.earlier_pages, (place, _, new_version) => {
+      (id, revision) = place
+      match new_version {
+        some(version) => before.pages.get(id) == version and version.revision == revision
+        none => if pages.get(id) is some(page) {
+          revision < page.revision - kept_versions
+        } else {
+          true
+        }
+      }
+    })
+
+    kept_history =
+      tx.keeps_rule("an earlier version stays as it was until it's too old", history_stays)
+    proved require kept_history
+
     // So no mutation ever trips the invariant on references, which would give its caller a 500.
     if not tx.skips_proof {
       proved require if before.is_valid() { after.is_valid() }

@@ -2,13 +2,14 @@
 // would notice if a rule were weakened or removed.
 
 // Returns whether the rules allow this edit to a handbook in which Ann owns two facts. A page uses
-// "fee", and none uses "spare".
+// "fee" and has one earlier version, and none uses "spare".
 fn is_allowed(user_id: Str, role: Role, make_edit: fn(edit State)) -> Bool {
   var before = State {}
   for id in ["ann", "bo"] { before.names.insert(id, id) }
   before.put_fact("fee", fact_of("ann", "Fee"))
   before.put_fact("spare", fact_of("ann", "Spare"))
   before.add_page("parking", page_using("fee"))
+  revise_parking(edit before, page_using("fee"))
   var after = copy before, tx = saved_state.fake_tx(user_id, Moment.epoch(), role.rank())
   make_edit(edit after)
   saved_state.run_rules(before, after, edit tx)
@@ -99,7 +100,7 @@ test "a page only refers to facts that exist" {
 }
 
 test "a page's wording only changes in a new version, which keeps the one before" {
-  var page = page_using("fee")
+  var page = Page { ..page_using("fee"), revision: 2 }
   match each(0..6) {
     0 => page.chapter = "Travel"
     1 => page.lines[0].pieces[0] = :reference("spare")
@@ -111,6 +112,16 @@ test "a page's wording only changes in a new version, which keeps the one before
 
   expect not is_allowed("ann", :admin, db => db.put_page("parking", page))
   expect is_allowed("ann", :admin, db => revise_parking(edit db, page))
+}
+
+test "an earlier version can't be erased, rewritten or made up" {
+  expect not is_allowed("ann", :admin, db => db.earlier_pages.remove(("parking", 1)))
+  forged = Page { ..page_using("spare"), revision: each(0, 1, 2) }
+  expect not is_allowed(
+    "ann",
+    :admin,
+    db => db.earlier_pages.put(("parking", forged.revision), forged),
+  )
 }
 
 test "a page's earlier versions are removed with it" {
