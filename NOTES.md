@@ -7,6 +7,10 @@
 - **Does a page "use" a fact if it only has a hand-typed copy?** Taken as no. Only a live reference stops a deletion.
 - **How long does a coincidence last?** Until its line of the page is reworded or moved, since the words may then mean the fact after all. If the page has that line twice, a change to the line above ends it too, since that's what tells the two apart.
 - **Should readers be warned of an out-of-date copy?** Taken as no, since it may be a coincidence. Only writers see the marks and the finder.
+- **Should the finder list a value that's run together with something else?** Taken as no, so it misses 25 in "25,26,27", "25kg" and "fee —25", Ann in "d'Ann", and -18 in "-20/-18". Listing those would also list 25 in the price 25,50.
+- **Is 25 whole in "25 000", "25²" and "1/25"?** Taken as yes, since those could be a phone number, a footnote or a list. Likewise help@example.com is listed in it.help@example.com.
+- **Should there be a limit on how often a value changes, or on a page's references?** There's none, so a colleague can stop the finder on purpose. A page of 4,000 references did, to a fact whose 21 values were rows of one sign, and editing either would undo that. Tens of thousands of former values would slow it for as long as their fact exists.
+- **May two people have the same name?** Taken as yes, and anyone can change their own. So someone could pose as a colleague in the list of possible owners. The alternative is that only an admin sets names.
 
 ## Rules that always hold
 1. Nobody who isn't signed in sees a page or a fact.
@@ -17,14 +21,14 @@
 6. A fact never forgets a value that it has had.
 7. The finder lists hand-typed copies of each fact's present and former values.
 8. A copy is whole words or numbers: 25 is never found in 250.
-9. A repair changes the copy that the writer saw, and nothing else on the page. Marking a coincidence changes no word or reference, and whatever does change those saves a version.
+9. A repair changes the copy that the writer saw, and nothing else on the page. Marking a coincidence changes no word or reference, and whatever does change those saves a version. A saved version is never rewritten.
 10. No two facts have the same name, and every fact's owner has an account.
 11. Only an admin can invite people, give roles or see email addresses.
 12. Only a writer or an admin can see a page's earlier versions.
 
 ## Other rules
 **Matching**
-- Capitals, the amount of space, invisible characters such as a soft hyphen, and the kind of dash or quote make no difference. Accents do.
+- Capitals, the amount of space, invisible characters such as a soft hyphen, and the kind of dash or quote make no difference. Accents do, and so do Turkish's own capitals: Işık doesn't find IŞIK.
 - A dash between a value's words is optional, so 555-0142 finds 555 0142. Other signs have to match, so it doesn't find 555.0142, and $25 doesn't find $25.00.
 - 25.50, 1,025, 10:25, -25, 25½ and 25th are each one word, in any script's digits, so 25 isn't in them. It is in $25, 25% and 20-25.
 - A dash before a digit is a minus sign after a space, an opening bracket or quote, a currency or a sign such as =. It isn't in 20€-25€.
@@ -38,7 +42,7 @@
 **Pages**
 - Each line is a paragraph. A page that names a fact which doesn't exist can't be saved.
 - A step is shown with the number that was typed, except that a run of steps which all begin with "1." counts up.
-- A page has up to 20,000 characters and a title up to 200, as typed in the editor.
+- A page has up to 20,000 characters and a title up to 200, as typed in the editor. A repair or a fact's new name can take it past that, and its next edit then has to shorten it.
 - A repair is an edit. It can be undone at once, or later from the history, which keeps 100 earlier versions.
 - A repair or a mark is refused if its copy has moved or reads differently since it was shown. If another line of the page has the same words, any edit of the page since then refuses it.
 - Restoring a version brings back its coincidences, on the lines that this changes.

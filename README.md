@@ -17,6 +17,7 @@ The numbers are those of the rules in NOTES.md. The proofs trust Stet's store an
 - A fact isn't deleted while a page refers to it, and no page is left referring to a missing fact (4).
 - When a fact's value changes, it keeps the old one and all those before (6).
 - A page's words, references, styles and chapter only change in a new version, and the one before is saved (9).
+- An earlier version is only ever saved from the page as it stood, and only goes with its page or once it's over 100 versions old (9).
 - A fact's owner is in the handbook's list of people (10). That this list follows the accounts is only tested.
 
 **Proved of particular queries and mutations:**
@@ -25,8 +26,8 @@ The numbers are those of the rules in NOTES.md. The proofs trust Stet's store an
 |-|-|-|
 | 2 | An owner or an admin is only refused a new value if the old one has changed since they saw it. Otherwise what they typed, trimmed, becomes the value. They can delete any fact that no page refers to, if it's still as they saw it. Neither touches another fact or a page. | That a trimmed value is still a valid one. That a new name or owner is saved. |
 | 5 | Whoever opens a page is sent its title and every line that isn't blank, in order, with the typed words and each fact's present value. | Drawing that, following a change on an open screen, and the values in search results and lists of facts. |
-| 7 | Each listed copy is in a saved page, was typed by hand, and spells a present or former value of its fact. Wherever a value is typed, the finder gives that copy or one that hides it, by the rules on overlaps in NOTES.md. A list of under 200 has all of those that were asked for. | "Spells" means that the code cuts both into the same words. That's proved to drop only spaces, and to keep different numbers distinct. Which signs join a word, which letters count as the same, and which of a value's dashes are optional are only tested. So are the list's order, counts, quotations and out-of-date labels, and that it leaves out a hidden copy. |
-| 8 | No copy that's listed, repaired or marked begins or ends between two English letters or digits, or beside the point or comma inside a number, even where typed text meets a reference. So 25 isn't found in 250 or 25.50. | Other alphabets, apostrophes, times and minus signs. |
+| 7 | Each listed copy is in a saved page, was typed by hand, and spells a present or former value of its fact. Wherever a value is typed, the finder gives that copy or one that hides it, by the rules on overlaps in NOTES.md. A list of under 200 has all of those that were asked for. | "Spells" means that the code cuts both into the same words. That's proved to drop only spaces and invisible characters, and to keep different numbers distinct. Which signs join a word, which letters count as the same, and which of a value's dashes are optional are only tested. So are the list's order, counts, quotations and out-of-date labels, and that it leaves out a hidden copy. |
+| 8 | No copy that's listed, repaired or marked begins or ends between two English letters or digits, or beside the point or comma inside a number, even where typed text meets a reference or has an invisible character in it. So 25 isn't found in 250 or 25.50. | Other alphabets, apostrophes, times, fractions and minus signs, and which characters are invisible. |
 | 9 | A repair turns the copy with the place, text and fact that the writer sent into a reference to that fact. Every other character, reference, style and page stays as it was. Marking a coincidence, or taking it back, changes that one mark and nothing else on the page. | That a fair repair or mark is accepted, and one from an out-of-date screen is refused. That a repair leaves other coincidences on their words, and how long those last through edits. |
 | 12 | The two functions that give out earlier versions let in only writers and admins. | That no other reply gives away what a version said. |
 
@@ -34,7 +35,7 @@ The numbers are those of the rules in NOTES.md. The proofs trust Stet's store an
 
 **Only tested:** who can see what (1, 11 and 12), turning the editor's text into a page and back, people acting at once, and every screen. The finder and the whole server are each compared with a plain model on generated inputs, in share/finder.tests and src/main.tests.
 
-The finder searches afresh each time that it's asked. For 300 pages of 6 KB and 300 facts, that took 0.15 s (test/large_handbook.py). A handbook ten times that size would want a cache.
+The finder searches afresh each time that it's asked. For 300 pages of 6 KB and 300 facts, that took under 0.2 s (test/large_handbook.py). With ten times the pages it took 1.4 s, which would want a cache.
 
 ## Reading the code
 - share/ has the plain functions that the server and the editor's preview both use. Start at body.stet, and go on through markup, words, matching, finder and repairs.
