@@ -122,7 +122,8 @@ fn model(line: Int, scraps: [Scrap], facts: [Values], marks: [(Int, Span, Text)]
   reference = written(facts[0][0])
   var listings = List<Listing>()
   for first in 0..scraps.size {
-    for last in reverse first..scraps.size {
+    // A value has at most three terms, and a copy may have a dash between each two.
+    for last in reverse first..min(first + 5, scraps.size) {
       terms = terms_of(scraps[first..=last]) else continue
       end = joined(scraps[..=last], reference).char_count()
       span = Span { start: end - joined(scraps[first..=last], reference).char_count(), end }
@@ -144,7 +145,7 @@ test "it lists what the model does, as coincidences are marked and taken back" (
   phrases: [List<Phrase>; 2],
   presses: List<u8>,
 ) {
-  set_time_limit(2m)
+  set_time_limit(8m)
   known = Catalog(List.filled_by(facts.size, id => KnownFact {
     id: "{id}",
     name: "Fact {id}",

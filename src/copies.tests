@@ -144,6 +144,7 @@ test "a press from before an edit only ever settles the copy that was seen" (
   rows: List<Row>,
   is_adding: Bool,
 ) {
+  set_time_limit(2m)
   all = List.filled_by(rows.size, id => id)
   before = all.filter(id => rows[id].is_in_both or not is_adding)
   after = all.filter(id => rows[id].is_in_both or is_adding).sorted_by(id => rows[id].new_place)
