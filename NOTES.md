@@ -1,16 +1,7 @@
 # Notes
 
 ## Open questions about the spec
-- **Is everyone a writer?** Taken as no. A person is a reader, a writer or an admin, and any of them can own a fact. The receptionist can keep the front desk number without writing pages.
-- **Who may read?** Only people whom an admin has invited, since a handbook holds door codes.
-- **Who may rename, hand over or delete a fact?** The spec only names who changes its value. The same people do these.
-- **Does a page "use" a fact if it only has a hand-typed copy?** Taken as no. Only a live reference stops a deletion.
-- **How long does a coincidence last?** Until its line of the page is reworded or moved, since the words may then mean the fact after all. If the page has that line twice, a change to the line above ends it too, since that's what tells the two apart.
-- **Should readers be warned of an out-of-date copy?** Taken as no, since it may be a coincidence. Only writers see the marks and the finder.
-- **Should the finder list a value that's run together with something else?** Taken as no, so it misses 25 in "25,26,27", "25kg" and "fee —25", Ann in "d'Ann", and -18 in "-20/-18". Listing those would also list 25 in the price 25,50.
-- **Is 25 whole in "25 000", "25²" and "1/25"?** Taken as yes, since those could be a phone number, a footnote or a list. Likewise help@example.com is listed in it.help@example.com.
-- **Should there be a limit on how often a value changes, or on a page's references?** There's none, so a colleague can stop the finder on purpose. A page of 4,000 references did, to a fact whose 21 values were rows of one sign, and editing either would undo that. Tens of thousands of former values would slow it for as long as their fact exists.
-- **May two people have the same name?** Taken as yes, and anyone can change their own. So someone could pose as a colleague in the list of possible owners. The alternative is that only an admin sets names.
+None.
 
 ## Rules that always hold
 1. Nobody who isn't signed in sees a page or a fact.
@@ -27,6 +18,17 @@
 12. Only a writer or an admin can see a page's earlier versions.
 
 ## Other rules
+**Decided by the owner**
+- A person is a reader, a writer or an admin, and any of them can own a fact. The receptionist can keep the front desk number without writing pages.
+- Only people whom an admin has invited may read, since a handbook holds door codes.
+- The people who may change a fact's value are also those who may rename it, hand it over or delete it.
+- A page only uses a fact by a live reference, so a hand-typed copy doesn't stop a deletion.
+- A coincidence lasts until its line of the page is reworded or moved, since the words may then mean the fact after all. If the page has that line twice, a change to the line above ends it too, since that's what tells the two apart.
+- Readers aren't warned of an out-of-date copy, since it may be a coincidence. Only writers see the marks and the finder.
+- The finder doesn't list a value that's run together with something else, so it misses 25 in "25,26,27", "25kg" and "fee —25", Ann in "d'Ann", and -18 in "-20/-18". Listing those would also list 25 in the price 25,50.
+- 25 is whole in "25 000" with an ordinary space, in "25²" and in "1/25", since those could be a phone number, a footnote or a list.
+- There's no limit on how often a value changes, though tens of thousands of former values would slow the finder for as long as their fact exists.
+
 **Matching**
 - Capitals, the amount of space, invisible characters such as a soft hyphen, and the kind of dash or quote make no difference. Accents do, and so do Turkish's own capitals: Işık doesn't find IŞIK.
 - A dash between a value's words is optional, so 555-0142 finds 555 0142. Other signs have to match, so it doesn't find 555.0142, and $25 doesn't find $25.00.
