@@ -187,3 +187,17 @@ test "a dash that follows something isn't a minus sign" (script: Script) {
     expect found(n, "{first}-{n}") == [n]
   }
 }
+
+// ## Whole email addresses
+
+test "an address isn't found in a longer one" {
+  text = "it.help@example.com, it-help@example.com, it+help@example.com, help@example.com.au"
+  expect found("help@example.com", text).is_empty()
+}
+
+test "an address is found before a full stop or a long dash, and a domain is found in it" {
+  text = "Write to help@example.com. Or (HELP@example.com), mailto:help@example.com, or "
+    + "help@example.com—we reply."
+  expect found("help@example.com", text).size == 4
+  expect found("example.com", "help@example.com or www.example.com.au").size == 2
+}

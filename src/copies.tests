@@ -345,3 +345,24 @@ test "the keyboard can find out which fact the preview's underlined words are" w
     expect tab.attribute(css(".preview mark"), "data-tip") == "A former value of Fee"
   })
 }
+
+test "a repair is offered for an old email address, but not for one that only contains it"
+    with test_tabs {
+  play(() => {
+    admin = signed_in("admin")
+    change_value(admin, add_fact(admin, "Help", "help@example.com"), "desk@example.com")
+    others = "it.help@example.com, it-help@example.com, it+help@example.com, help@example.com.au"
+    tab = admin.open_tab("/pages/{add_page(admin, "Others", others)}")
+    expect tab.texts(css(".prose p")) == [others] and tab.count(css("mark")) == 0
+    tab.click("Edit")
+    expect tab.texts(css(".preview .prose p")) == [others] and tab.count(css("mark")) == 0
+    expect sightings(admin).is_empty()
+
+    rest = "Or (HELP@example.com), mailto:help@example.com, or help@example.com—we reply."
+    page = add_page(admin, "Ours", "Write to help@example.com. {rest}")
+    expect admin.send(Server.copies.tally()) == Tally { outdated: 4, pages: 1 }
+    repair(admin, sightings(admin)[0])
+    expect invited("bo").0.open_tab("/pages/{page}").texts(css(".prose p"))
+      == ["Write to desk@example.com. {rest}"]
+  })
+}
