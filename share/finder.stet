@@ -180,10 +180,12 @@ pub spec fn Found.is_typed_in(self, line: Line, facts: Catalog) -> Bool {
       == typed.coincidences.has(Coincidence { fact_id: @fact_id, span: @in_piece })
 }
 
-// It isn't part of a longer word or number, in the line as a reader sees it.
+// It isn't part of a longer word, number or email address, in the line as a reader sees it.
 pub spec fn Found.is_whole_in(self, line: Line, facts: Catalog) -> Bool {
   chars = line.text(facts).char_list()
-  words.is_edge(chars, @in_line.start) and words.is_edge(chars, @in_line.end)
+  words.is_edge(chars, @in_line.start)
+    and words.is_edge(chars, @in_line.end)
+    and not words.is_part_of_address(chars, @in_line.start, @in_line.end)
 }
 
 // A former value is always out of date, and the present one only if it's typed as a former one was.

@@ -69,9 +69,11 @@ fn patterns_of(fact: KnownFact) -> List<Pattern> {
 
 // The matches may overlap.
 pub fn Matcher.find(self, chars: [Char]) -> List<Match> {
-  // A value is never found as part of a longer word or number.
+  // A value is never found as part of a longer word, number or email address.
   claim every found in result {
-    words.is_edge(chars, found.start) and words.is_edge(chars, found.end)
+    words.is_edge(chars, found.start)
+      and words.is_edge(chars, found.end)
+      and not words.is_part_of_address(chars, found.start, found.end)
   }
 
   claim every found in result { found.start < found.end <= chars.size }

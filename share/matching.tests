@@ -201,3 +201,41 @@ test "an address is found before a full stop or a long dash, and a domain is fou
   expect found("help@example.com", text).size == 4
   expect found("example.com", "help@example.com or www.example.com.au").size == 2
 }
+
+table Sign     | source: Str | joins: Bool {
+  dot          | "."         | true
+  plus         | "+"         | true
+  hyphen       | "-"         | true
+  fancy_hyphen | "\u{2011}"  | false
+  en_dash      | "–"         | false
+  em_dash      | "—"         | false
+  two_hyphens  | "--"        | false
+  full_stop    | ". "        | false
+  colon        | ":"         | false
+}
+
+table Beyond | source: Str | is_letter_or_digit: Bool {
+  letter     | "it"        | true
+  digit      | "7"         | true
+  cyrillic   | "рф"        | true
+  accented   | "e\u{301}"  | true
+  bracket    | "("         | false
+  space      | " "         | false
+  nothing    | ""          | false
+}
+
+data Side { sign: Sign, beyond: Beyond }
+
+test "a value is missed just where it has an @ and its text runs on" (
+  before: Side,
+  after: Side,
+  places: List<u8>,
+) {
+  runs_on = [before, after].any(side => side.sign.joins and side.beyond.is_letter_or_digit)
+  for value in ["help@example.com", "it-help+2@example.com", "@desk", "example.com"] {
+    text =
+      "{before.beyond.source}{before.sign.source}{value}{after.sign.source}{after.beyond.source}"
+    copies = found(value, with_invisibles(text, places)).map(it => without_invisibles(it))
+    expect if runs_on and value.has('@') { copies.is_empty() } else { copies == [value] }
+  }
+}

@@ -116,6 +116,21 @@ spec fn is_decimal_mark(chars: [Char], at: Int) -> Bool {
     and chars.get(at + 1) is some('0'..='9')
 }
 
+// Whether the text from `start` to `end` has an @ in it, and runs on at either end as a reader sees
+// it, as help@example.com does in it.help@example.com.
+pub spec fn is_part_of_address(chars: [Char], start: Int, end: Int) -> Bool {
+  0 <= start <= end <= chars.size
+    and chars[start..end].has('@')
+    and (runs_on(visible(chars), visible(chars[..start]).size - 1, -1)
+      or runs_on(visible(chars), visible(chars[..end]).size, 1))
+}
+
+spec fn runs_on(chars: [Char], sign: Int, direction: Int) -> Bool {
+  chars.get(sign) is some('.' | '+' | '-')
+    and chars.get(sign + direction) is some(beyond)
+    and unicode.is_word_char(beyond)
+}
+
 // Whether the characters on both sides of the place before `chars[at]` are in one word.
 fn is_joined(chars: [Char], at: Int) -> Bool {
   claim if result {
