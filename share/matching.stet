@@ -84,6 +84,16 @@ pub fn Matcher.find(self, chars: [Char]) -> List<Match> {
   }
 
   line = words.split(chars)
+  prove every last, _ in line {
+    every first in 0..=last {
+      if words.is_part_of_address(chars, line[first].start, line[last].end) {
+        words.is_fragment(line, first, last)
+      }
+    }
+  } by {
+    words.parts_are_fragments(chars, first, last)
+  }
+
   var matches = List<Match>()
   for first, word in line {
     invariant every found: Match {
@@ -117,6 +127,7 @@ fn add_matches(edit matches: List<Match>, patterns: [Pattern], line: [Word], fir
 
   for pattern in patterns {
     last = last_word_of(pattern, line, first) else continue
+    if words.is_fragment(line, first, last) { continue }
     Pattern { fact_id, is_former, .. } = pattern
     matches.push(Match { start: line[first].start, end: line[last].end, fact_id, is_former })
   }
@@ -199,7 +210,9 @@ spec fn Match.is_at(self, line: [Word], first: Size, pattern: Pattern) -> Bool {
     and @start == line[first].start
     and pattern.keys.first() == line[first].key
     and any last in first..line.size {
-      @end == line[last].end and spells(line, first, last, pattern.keys)
+      @end == line[last].end
+        and spells(line, first, last, pattern.keys)
+        and not words.is_fragment(line, first, last)
     }
 }
 

@@ -4,7 +4,19 @@ import unicode
 import ./texts { is_visible }
 
 // `start` and `end` count characters. Words that count as the same have the same `key`.
-pub data Word { start: Size, end: Size, key: Text }
+pub data Word { start: Size, end: Size, key: Text, before: Tie, after: Tie }
+
+// What a word may be part of, going by the sign on one side of it. The words of an address aren't
+// joined into one, since example.com has to be found in help@example.com.
+pub type Tie = loose | address
+
+// Whether the words from `first` to `last` are only part of an email address.
+pub fn is_fragment(line: [Word], first: Int, last: Int) -> Bool {
+  require 0 <= first <= last < line.size
+
+  (line[first].before == :address or line[last].after == :address)
+    and any i in first..=last { line[i].key == "@" }
+}
 
 // Invisible characters are passed over, so they neither end a word nor change it.
 pub fn split(chars: [Char]) -> List<Word> {
@@ -20,13 +32,14 @@ pub fn split(chars: [Char]) -> List<Word> {
   spec as_seen = split_visible(visible(chars))
   claim result.size == as_seen.size and every i, word in result {
     word.key == as_seen[i].key
+      and (word.before, word.after) == (as_seen[i].before, as_seen[i].after)
       and visible(chars[..word.start]).size == as_seen[i].start
       and visible(chars[..word.end]).size == as_seen[i].end
   }
 
   places = visible_places(chars)
   split_visible(chars.filter(char => is_visible(char)))
-    .map(word => Word { start: places[word.start], end: places[word.end - 1] + 1, key: word.key })
+    .map(word => Word { ..word, start: places[word.start], end: places[word.end - 1] + 1 })
 }
 
 fn visible_places(chars: [Char]) -> List<Size> {
@@ -55,6 +68,11 @@ fn split_visible(chars: [Char]) -> List<Word> {
   }
 
   claim every word in result { word.key == key_of(chars[word.start..word.end]) }
+  claim every word in result {
+    word.before == tie_across(chars, word.start - 1, -1)
+      and word.after == tie_across(chars, word.end, 1)
+  }
+
   claim every later, word in result {
     every earlier in 0..later { result[earlier].end <= word.start }
   }
@@ -62,6 +80,12 @@ fn split_visible(chars: [Char]) -> List<Word> {
   // No word runs on past a space.
   claim every word in result {
     every at in word.start..word.end { not chars[at].is_space() }
+  }
+
+  claim every word in result {
+    every at in word.start..word.end {
+      if chars[at] == '@' { word.key == "@" }
+    }
   }
 
   // Only spaces are left out.
@@ -80,11 +104,18 @@ fn split_visible(chars: [Char]) -> List<Word> {
     }
 
     invariant start == end - 1
-      or (end <= chars.size and every at in start..end { not chars[at].is_space() })
+      or (end <= chars.size
+        and every at in start..end { not chars[at].is_space() and chars[at] != '@' })
 
     if is_joined(chars, end) { continue }
     if not chars[start].is_space() {
-      words.push(Word { start, end, key: key_of(chars[start..end]) })
+      words.push(Word {
+        start,
+        end,
+        key: key_of(chars[start..end]),
+        before: tie_across(chars, start - 1, -1),
+        after: tie_across(chars, end, 1),
+      })
     }
 
     start = end
@@ -116,25 +147,69 @@ spec fn is_decimal_mark(chars: [Char], at: Int) -> Bool {
     and chars.get(at + 1) is some('0'..='9')
 }
 
-// Whether the text from `start` to `end` has an @ in it, and runs on at either end as a reader sees
-// it, as help@example.com does in it.help@example.com.
+// Whether the text from `start` to `end` is cut from a longer address, as help@example.com is from
+// it.help@example.com.
 pub spec fn is_part_of_address(chars: [Char], start: Int, end: Int) -> Bool {
-  0 <= start <= end <= chars.size
-    and chars[start..end].has('@')
-    and (runs_on(visible(chars), visible(chars[..start]).size - 1, -1)
-      or runs_on(visible(chars), visible(chars[..end]).size, 1))
+  runs_on(chars, start, end) and chars[start..end].has('@')
 }
 
-spec fn runs_on(chars: [Char], sign: Int, direction: Int) -> Bool {
+spec fn runs_on(chars: [Char], start: Int, end: Int) -> Bool {
+  0 <= start <= end <= chars.size
+    and (leads_on(visible(chars), visible(chars[..start]).size - 1, -1)
+      or leads_on(visible(chars), visible(chars[..end]).size, 1))
+}
+
+spec fn leads_on(chars: [Char], sign: Int, direction: Int) -> Bool {
   chars.get(sign) is some('.' | '+' | '-')
     and chars.get(sign + direction) is some(beyond)
     and unicode.is_word_char(beyond)
 }
 
+pub proof fn parts_are_fragments(chars: [Char], first: Int, last: Int) {
+  spec line = split(chars)
+
+  require 0 <= first <= last < line.size
+
+  claim if is_part_of_address(chars, line[first].start, line[last].end) {
+    is_fragment(line, first, last)
+  }
+
+  // Nothing else is taken for one, or the finder would miss a copy.
+  claim if is_fragment(line, first, last) {
+    runs_on(chars, line[first].start, line[last].end)
+      and any word in line[first..=last] { word.key == "@" }
+  }
+
+  (start, end) = (line[first].start, line[last].end)
+  if chars[start..end].find('@') is some(offset) {
+    at = start + offset
+    (seen, place) = (visible(chars), visible(chars[..at]).size)
+    prove chars == chars[..at] + ['@'] + chars[at + 1..]
+    prove seen.get(place) == '@'
+    prove visible(chars[..start]).size <= place < visible(chars[..end]).size
+    as_seen = split_visible(seen)
+    prove any i, word in as_seen {
+      word.start <= place < word.end and first <= i <= last and word.key == "@"
+    }
+  }
+}
+
+// `direction` is -1 for the sign before a word, and 1 for the sign after it.
+fn tie_across(chars: [Char], sign: Int, direction: Int) -> Tie {
+  match char_at(chars, sign) {
+    '.' | '+' | '-' if unicode.is_word_char(char_at(chars, sign + direction)) => :address
+    else => :loose
+  }
+}
+
 // Whether the characters on both sides of the place before `chars[at]` are in one word.
 fn is_joined(chars: [Char], at: Int) -> Bool {
   claim if result {
-    0 < at < chars.size and not chars[at - 1].is_space() and not chars[at].is_space()
+    0 < at < chars.size
+      and not chars[at - 1].is_space()
+      and not chars[at].is_space()
+      and chars[at - 1] != '@'
+      and chars[at] != '@'
   } else {
     is_break(chars, at)
   }
@@ -201,14 +276,14 @@ fn is_letter_or_digit(char: Char) -> Bool {
 fn char_at(chars: [Char], at: Int) -> Char { chars.get(at) else ' ' }
 
 fn key_of(chars: [Char]) -> Text {
-  // So two different numbers never count as the same.
-  claim if chars.all(char => char is '0'..='9' | '.' | ',') {
+  // So two different numbers never count as the same, and an @ is known by its key.
+  claim if chars.all(char => char is '0'..='9' | '.' | ',' | '@') {
     result.bytes == chars.map(char => u8.wrap(u32(char)))
   }
 
   var key = ""
   for done, char in chars {
-    invariant if chars.all(it => it is '0'..='9' | '.' | ',') {
+    invariant if chars.all(it => it is '0'..='9' | '.' | ',' | '@') {
       key.bytes == chars[..done].map(it => u8.wrap(u32(it)))
     }
 
