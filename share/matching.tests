@@ -188,6 +188,22 @@ test "a dash that follows something isn't a minus sign" (script: Script) {
   }
 }
 
+const narrow_spaces: List<Text> = ["\u{202f}", "\u{2009}"]
+
+test "250 isn't found in a number that has a narrow space between its thousands" {
+  for gap in narrow_spaces {
+    expect found("250", "1{gap}250 €").is_empty() and found("250", "250{gap}000").is_empty()
+    for text in ["250{gap}€", "250{gap}2026", "1 250 €"] { expect found("250", text) == ["250"] }
+  }
+}
+
+test "a number is found whole, whichever spaces are between its thousands" {
+  for gap in narrow_spaces {
+    expect found("1 250 €", "1{gap}250{gap}€") == ["1{gap}250{gap}€"]
+    expect found("1{gap}250 €", "1 250 €") == ["1 250 €"]
+  }
+}
+
 // ## Whole email addresses
 
 test "an address isn't found in a longer one" {
