@@ -73,6 +73,7 @@ pub fn Matcher.find(self, chars: [Char]) -> List<Match> {
   claim every found in result {
     words.is_edge(chars, found.start)
       and words.is_edge(chars, found.end)
+      and not words.is_part_of_number(chars, found.start, found.end)
       and not words.is_part_of_address(chars, found.start, found.end)
   }
 

@@ -204,6 +204,41 @@ test "a number is found whole, whichever spaces are between its thousands" {
   }
 }
 
+table Gap  | source: Str        | is_narrow: Bool {
+  narrow   | "\u{202f}"         | true
+  thin     | "\u{2009}"         | true
+  ordinary | " "                | false
+  no_break | "\u{a0}"           | false
+  doubled  | "\u{202f}\u{202f}" | false
+}
+
+type DigitCount = Int where 2 <= it <= 4
+data Group { gap: Gap, digits: DigitCount }
+
+test "a run of digit groups is found unless a narrow space ties it to more" (
+  groups: [Group; 4],
+  script: Script,
+  gap_in_value: Gap,
+  places: List<u8>,
+) {
+  digits = groups.map(group => script.twenty_five.first_chars(1).repeat(group.digits))
+  var text = "x"
+  for i, group in groups { text.add("{group.gap.source}{digits[i]}") }
+
+  // The first group follows a letter, and nothing follows the last.
+  is_tied = [false] + groups[1..].map(group => group.gap.is_narrow and group.digits == 3) + [false]
+  for size in 1..=4 {
+    starts = List.filled_by(5 - size, at => at)
+    for first in starts {
+      wanted = digits[first..first + size]
+      expect found(wanted.join(gap_in_value.source), with_invisibles(text, places)).size
+        == starts.count(
+          at => digits[at..at + size] == wanted and not is_tied[at] and not is_tied[at + size]
+        )
+    }
+  }
+}
+
 // ## Whole email addresses
 
 test "an address isn't found in a longer one" {

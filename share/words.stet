@@ -147,6 +147,25 @@ spec fn is_decimal_mark(chars: [Char], at: Int) -> Bool {
     and chars.get(at + 1) is some('0'..='9')
 }
 
+// Whether the text from `start` to `end` is cut from a longer number, at a narrow space between its
+// thousands.
+pub spec fn is_part_of_number(chars: [Char], start: Int, end: Int) -> Bool {
+  0 <= start <= end <= chars.size
+    and (is_space_in_number(visible(chars), visible(chars[..start]).size - 1)
+      or is_space_in_number(visible(chars), visible(chars[..end]).size))
+}
+
+spec fn is_space_in_number(chars: [Char], at: Int) -> Bool {
+  has_digit_at(chars, at - 1)
+    and chars.get(at) is some('\u{202f}' | '\u{2009}')
+    and not has_digit_at(chars, at + 4)
+    and every place in at + 1..=at + 3 { has_digit_at(chars, place) }
+}
+
+spec fn has_digit_at(chars: [Char], at: Int) -> Bool {
+  chars.get(at) is some(char) and (char is '0'..='9' or unicode.is_digit(char))
+}
+
 // Whether the text from `start` to `end` is cut from a longer address, as help@example.com is from
 // it.help@example.com.
 pub spec fn is_part_of_address(chars: [Char], start: Int, end: Int) -> Bool {
