@@ -11,7 +11,7 @@ None.
 5. A reader always sees the present value of each fact that a page refers to.
 6. A fact never forgets a value that it has had.
 7. The finder lists hand-typed copies of each fact's present and former values.
-8. A copy is whole words or numbers: 25 is never found in 250. Nor is it ever part of a longer email address.
+8. A copy is whole words or numbers: 25 is never found in 250. Nor is it ever part of a longer number or email address.
 9. A repair changes the copy that the writer saw, and nothing else on the page. Marking a coincidence changes no word or reference, and whatever does change those saves a version. A saved version is never rewritten.
 10. No two facts have the same name, and every fact's owner has an account.
 11. Only an admin can invite people, give roles or see email addresses.
@@ -33,6 +33,7 @@ None.
 - Capitals, the amount of space, invisible characters such as a soft hyphen, and the kind of dash or quote make no difference. Accents do, and so do Turkish's own capitals: Işık doesn't find IŞIK.
 - A dash between a value's words is optional, so 555-0142 finds 555 0142. Other signs have to match, so it doesn't find 555.0142, and $25 doesn't find $25.00.
 - 25.50, 1,025, 10:25, -25, 25½ and 25th are each one word, in any script's digits, so 25 isn't in them. It is in $25, 25% and 20-25.
+- A narrow no-break space (U+202F) or a thin space (U+2009) is inside a number if it has a digit before it and exactly three after it. No copy begins or ends there, but the whole number is found with any kind of space.
 - A dash before a digit is a minus sign after a space, an opening bracket or quote, a currency or a sign such as =. It isn't in 20€-25€.
 - Text isn't a copy of a value that has an @ if it runs on at either end, by a dot, a plus sign or a keyboard's hyphen with a letter or digit straight beyond that. So help@example.com isn't in it.help@example.com, though example.com is. No other kind of dash counts.
 - Ann is in "Ann's", but Don isn't in "don't". In a language written without spaces, a run of letters is one word.

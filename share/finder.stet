@@ -185,8 +185,7 @@ pub spec fn Found.is_whole_in(self, line: Line, facts: Catalog) -> Bool {
   chars = line.text(facts).char_list()
   words.is_edge(chars, @in_line.start)
     and words.is_edge(chars, @in_line.end)
-    and not words.is_part_of_number(chars, @in_line.start, @in_line.end)
-    and not words.is_part_of_address(chars, @in_line.start, @in_line.end)
+    and not words.is_part_of_more(chars, @in_line.start, @in_line.end)
 }
 
 // A former value is always out of date, and the present one only if it's typed as a former one was.

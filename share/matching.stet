@@ -73,8 +73,7 @@ pub fn Matcher.find(self, chars: [Char]) -> List<Match> {
   claim every found in result {
     words.is_edge(chars, found.start)
       and words.is_edge(chars, found.end)
-      and not words.is_part_of_number(chars, found.start, found.end)
-      and not words.is_part_of_address(chars, found.start, found.end)
+      and not words.is_part_of_more(chars, found.start, found.end)
   }
 
   claim every found in result { found.start < found.end <= chars.size }
@@ -87,7 +86,7 @@ pub fn Matcher.find(self, chars: [Char]) -> List<Match> {
   line = words.split(chars)
   prove every last, _ in line {
     every first in 0..=last {
-      if words.is_part_of_address(chars, line[first].start, line[last].end) {
+      if words.is_part_of_more(chars, line[first].start, line[last].end) {
         words.is_fragment(line, first, last)
       }
     }

@@ -6,16 +6,17 @@ import ./texts { is_visible }
 // `start` and `end` count characters. Words that count as the same have the same `key`.
 pub data Word { start: Size, end: Size, key: Text, before: Tie, after: Tie }
 
-// What a word may be part of, going by the sign on one side of it. The words of an address aren't
-// joined into one, since example.com has to be found in help@example.com.
-pub type Tie = loose | address
+// What a word may be part of, going by the sign or space on one side of it. Such words aren't
+// joined into one, since example.com has to be found in help@example.com, and 1 250 with any kind
+// of space.
+pub type Tie = loose | number | address
 
-// Whether the words from `first` to `last` are only part of an email address.
+// Whether the words from `first` to `last` are only part of a number or of an email address.
 pub fn is_fragment(line: [Word], first: Int, last: Int) -> Bool {
   require 0 <= first <= last < line.size
 
-  (line[first].before == :address or line[last].after == :address)
-    and any i in first..=last { line[i].key == "@" }
+  ties = [line[first].before, line[last].after]
+  ties.has(:number) or (ties.has(:address) and any i in first..=last { line[i].key == "@" })
 }
 
 // Invisible characters are passed over, so they neither end a word nor change it.
@@ -69,8 +70,7 @@ fn split_visible(chars: [Char]) -> List<Word> {
 
   claim every word in result { word.key == key_of(chars[word.start..word.end]) }
   claim every word in result {
-    word.before == tie_across(chars, word.start - 1, -1)
-      and word.after == tie_across(chars, word.end, 1)
+    word.before.is_across(chars, word.start - 1, -1) and word.after.is_across(chars, word.end, 1)
   }
 
   claim every later, word in result {
@@ -147,78 +147,20 @@ spec fn is_decimal_mark(chars: [Char], at: Int) -> Bool {
     and chars.get(at + 1) is some('0'..='9')
 }
 
-// Whether the text from `start` to `end` is cut from a longer number, at a narrow space between its
-// thousands.
-pub spec fn is_part_of_number(chars: [Char], start: Int, end: Int) -> Bool {
-  0 <= start <= end <= chars.size
-    and (is_space_in_number(visible(chars), visible(chars[..start]).size - 1)
-      or is_space_in_number(visible(chars), visible(chars[..end]).size))
-}
-
-spec fn is_space_in_number(chars: [Char], at: Int) -> Bool {
-  has_digit_at(chars, at - 1)
-    and chars.get(at) is some('\u{202f}' | '\u{2009}')
-    and not has_digit_at(chars, at + 4)
-    and every place in at + 1..=at + 3 { has_digit_at(chars, place) }
-}
-
-spec fn has_digit_at(chars: [Char], at: Int) -> Bool {
-  chars.get(at) is some(char) and (char is '0'..='9' or unicode.is_digit(char))
-}
-
-// Whether the text from `start` to `end` is cut from a longer address, as help@example.com is from
-// it.help@example.com.
-pub spec fn is_part_of_address(chars: [Char], start: Int, end: Int) -> Bool {
-  runs_on(chars, start, end) and chars[start..end].has('@')
-}
-
-spec fn runs_on(chars: [Char], start: Int, end: Int) -> Bool {
-  0 <= start <= end <= chars.size
-    and (leads_on(visible(chars), visible(chars[..start]).size - 1, -1)
-      or leads_on(visible(chars), visible(chars[..end]).size, 1))
-}
-
-spec fn leads_on(chars: [Char], sign: Int, direction: Int) -> Bool {
-  chars.get(sign) is some('.' | '+' | '-')
-    and chars.get(sign + direction) is some(beyond)
-    and unicode.is_word_char(beyond)
-}
-
-pub proof fn parts_are_fragments(chars: [Char], first: Int, last: Int) {
-  spec line = split(chars)
-
-  require 0 <= first <= last < line.size
-
-  claim if is_part_of_address(chars, line[first].start, line[last].end) {
-    is_fragment(line, first, last)
-  }
-
-  // Nothing else is taken for one, or the finder would miss a copy.
-  claim if is_fragment(line, first, last) {
-    runs_on(chars, line[first].start, line[last].end)
-      and any word in line[first..=last] { word.key == "@" }
-  }
-
-  (start, end) = (line[first].start, line[last].end)
-  if chars[start..end].find('@') is some(offset) {
-    at = start + offset
-    (seen, place) = (visible(chars), visible(chars[..at]).size)
-    prove chars == chars[..at] + ['@'] + chars[at + 1..]
-    prove seen.get(place) == '@'
-    prove visible(chars[..start]).size <= place < visible(chars[..end]).size
-    as_seen = split_visible(seen)
-    prove any i, word in as_seen {
-      word.start <= place < word.end and first <= i <= last and word.key == "@"
-    }
-  }
-}
-
 // `direction` is -1 for the sign before a word, and 1 for the sign after it.
 fn tie_across(chars: [Char], sign: Int, direction: Int) -> Tie {
+  claim result.is_across(chars, sign, direction)
+
   match char_at(chars, sign) {
     '.' | '+' | '-' if unicode.is_word_char(char_at(chars, sign + direction)) => :address
+    '\u{202f}' | '\u{2009}' if is_between_thousands(chars, sign) => :number
     else => :loose
   }
+}
+
+fn is_between_thousands(chars: [Char], space: Int) -> Bool {
+  [-1, 1, 2, 3].all(offset => is_digit(char_at(chars, space + offset)))
+    and not is_digit(char_at(chars, space + 4))
 }
 
 // Whether the characters on both sides of the place before `chars[at]` are in one word.
@@ -322,4 +264,94 @@ table plain(char: Char) -> Char {
   '\u{66b}' or '．'                     => '.'
   '\u{66c}'                             => ','
   else                                  => char
+}
+
+// ## What the claims mean by part of a longer number or address
+
+// Whether the text from `start` to `end` is cut from something longer, even if it's whole words.
+pub spec fn is_part_of_more(chars: [Char], start: Int, end: Int) -> Bool {
+  opaque
+
+  is_part_of_number(chars, start, end) or is_part_of_address(chars, start, end)
+}
+
+// It begins or ends at a narrow space between a number's thousands.
+spec fn is_part_of_number(chars: [Char], start: Int, end: Int) -> Bool {
+  0 <= start <= end <= chars.size
+    and (is_space_in_number(visible(chars), visible(chars[..start]).size - 1)
+      or is_space_in_number(visible(chars), visible(chars[..end]).size))
+}
+
+spec fn is_space_in_number(chars: [Char], at: Int) -> Bool {
+  opaque
+
+  has_digit_at(chars, at - 1)
+    and chars.get(at) is some('\u{202f}' | '\u{2009}')
+    and not has_digit_at(chars, at + 4)
+    and every place in at + 1..=at + 3 { has_digit_at(chars, place) }
+}
+
+spec fn has_digit_at(chars: [Char], at: Int) -> Bool {
+  chars.get(at) is some(char) and (char is '0'..='9' or unicode.is_digit(char))
+}
+
+// It has an @ and runs on, as help@example.com does in it.help@example.com.
+spec fn is_part_of_address(chars: [Char], start: Int, end: Int) -> Bool {
+  runs_on(chars, start, end) and chars[start..end].has('@')
+}
+
+spec fn runs_on(chars: [Char], start: Int, end: Int) -> Bool {
+  0 <= start <= end <= chars.size
+    and (leads_on(visible(chars), visible(chars[..start]).size - 1, -1)
+      or leads_on(visible(chars), visible(chars[..end]).size, 1))
+}
+
+spec fn leads_on(chars: [Char], sign: Int, direction: Int) -> Bool {
+  chars.get(sign) is some('.' | '+' | '-')
+    and chars.get(sign + direction) is some(beyond)
+    and unicode.is_word_char(beyond)
+}
+
+spec fn Tie.is_across(self, chars: [Char], sign: Int, direction: Int) -> Bool {
+  (self == :number) == is_space_in_number(chars, sign)
+    and (self == :address) == leads_on(chars, sign, direction)
+}
+
+pub proof fn parts_are_fragments(chars: [Char], first: Int, last: Int) {
+  spec line = split(chars)
+
+  require 0 <= first <= last < line.size
+
+  spec start = line[first].start
+  spec end = line[last].end
+  claim if is_part_of_more(chars, start, end) { is_fragment(line, first, last) }
+
+  // Nothing else is taken for one, or the finder would miss a copy.
+  claim if is_fragment(line, first, last) {
+    is_part_of_number(chars, start, end)
+      or (runs_on(chars, start, end) and any i in first..=last { line[i].key == "@" })
+  }
+
+  if chars[start..end].find('@') is some(offset) {
+    at_sign_is_a_word(chars, first, last, start + offset)
+  }
+}
+
+proof fn at_sign_is_a_word(chars: [Char], first: Int, last: Int, at: Int) {
+  spec line = split(chars)
+
+  require 0 <= first <= last < line.size
+    and line[first].start <= at < line[last].end
+    and chars[at] == '@'
+
+  claim any i in first..=last { line[i].key == "@" }
+
+  (seen, place) = (visible(chars), visible(chars[..at]).size)
+  prove chars == chars[..at] + ['@'] + chars[at + 1..]
+  prove seen.get(place) == '@'
+  prove chars[..line[last].end] == chars[..at] + ['@'] + chars[at + 1..line[last].end]
+  prove visible(chars[..line[first].start]).size <= place < visible(chars[..line[last].end]).size
+  prove any i, word in split_visible(seen) {
+    word.start <= place < word.end and first <= i <= last and word.key == "@"
+  }
 }
