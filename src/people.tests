@@ -1,5 +1,6 @@
-import test_tabs { open_tab }
-import server/scenarios { TestClient, anonymous, checkpoint }
+import calls { Edit }
+import test_tabs { BrowserTab, css, open_tab }
+import server/scenarios { TestClient, anonymous, checkpoint, consistently, start }
 import ./account { mailed_code, signed_in }
 import ./main { play }
 import ./people
@@ -9,14 +10,15 @@ import ./roles { Role }
 // Returns someone whom the admin has invited, and their account's id.
 pub fn invited(name: Str, role: Role = :reader) -> (TestClient, Text) {
   (admin, since) = (signed_in("admin"), checkpoint())
-  admin.send(Server.people.invite(name, "{name}@example.com", role))
+  admin.send(Server.people.invite(name, "{name.lower_ascii()}@example.com", role))
   anonymous().send(Server.reset.set_password(mailed_code(name, since), "a-password"))
   (signed_in(name), id_of(admin, name))
 }
 
 pub fn id_of(admin: TestClient, name: Str) -> Text {
   everyone = admin.send(Server.people.list())
-  copy (everyone.first_where(it => it.email == "{name}@example.com") else panic("not listed")).id
+  copy (everyone.first_where(it => it.email == "{name.lower_ascii()}@example.com")
+    else panic("not listed")).id
 }
 
 test "an admin invites someone as a writer, demotes them, and disables them"
@@ -59,5 +61,89 @@ test "an admin can disable another, even the first, but not themselves" with sce
     ann.send(Server.people.set_disabled(id_of(ann, "admin"), true))
     expect first.send(Server.people.list()) fails e and e.kind is :signed_out
     expect ann.send(Server.people.set_disabled(ann_id, true)) fails e and e.kind is :forbidden
+  })
+}
+
+// ## Names
+
+const taken = "Someone else already has that name."
+
+fn rename(person: TestClient, name: UserName) {
+  _ = person.send(Server.account.set_name(Edit.of(person.send(Server.account.me()).name, name)))
+}
+
+fn all_names(admin: TestClient) -> List<Text> {
+  admin.send(Server.people.list()).map(person => person.name).sorted()
+}
+
+test "nobody can take or be given a colleague's name, even once they're disabled" with scenarios {
+  play(() => {
+    (admin, (_, wes_id), (rae, _)) = (signed_in("admin"), invited("Wes", :writer), invited("Rae"))
+    since = checkpoint()
+    if each(false, true) { admin.send(Server.people.set_disabled(wes_id, true)) }
+    for name in ["Wes", " wes ", "W\u{ad}es"] {
+      expect rename(rae, name) fails e and e.message == taken
+    }
+
+    inviting = Server.people.invite("WES", "new@example.com", :reader)
+    expect admin.send(inviting) fails e and e.message == taken
+    expect consistently(20s, () => since.outgoing_calls("MAIL new@example.com").is_empty())
+    expect all_names(admin) == ["Admin", "Rae", "Wes"]
+    rename(rae, "RAE")
+    expect all_names(admin) == ["Admin", "RAE", "Wes"]
+  })
+}
+
+test "an invitation can be sent again, and holds its name until it's withdrawn" with scenarios {
+  play(() => {
+    (admin, (rae, _)) = (signed_in("admin"), invited("Rae"))
+    for _ in 0..2 {
+      since = checkpoint()
+      admin.send(Server.people.invite("Kim", "kim@example.com", :reader))
+      _ = mailed_code("kim", since)
+    }
+
+    admin.send(Server.people.invite("Kim", "Kim@Example.com", :reader))
+    expect rename(rae, "Kim") fails e and e.message == taken
+    admin.send(Server.people.withdraw(id_of(admin, "kim")))
+    rename(rae, "Kim")
+    expect all_names(admin) == ["Admin", "Kim"]
+  })
+}
+
+test "an admin from the settings gets the first name that's free" with scenarios {
+  play(() => {
+    admin = signed_in("admin")
+    rename(invited("Rae").0, "admin  3")
+    for name in ["second", "third"] { start(["ADMIN_EMAIL={name}@example.com"]) }
+    rename(admin, "Ines")
+    start(["ADMIN_EMAIL=fourth@example.com"])
+    expect ["second", "third", "fourth"].map(
+      it => Text(signed_in(it).send(Server.account.me()).name)
+    ) == ["Admin 2", "Admin 4", "Admin"]
+  })
+}
+
+fn is_refused_at(tab: BrowserTab, label: Str) -> Bool {
+  message_id = tab.attribute(label, "aria-describedby") else return false
+  tab.texts(css("#{message_id}")) == [taken]
+}
+
+test "a name that's taken is refused beside its field" with scenarios, test_tabs {
+  play(() => {
+    (_, tab) = (invited("Wes"), signed_in("admin").open_tab("/account"))
+    tab.type("Your name", "Wes")
+    tab.click("Change name")
+    expect is_refused_at(tab, "Your name")
+    tab.type("Your name", "Ines")
+    tab.click("Change name")
+    expect not tab.is_visible(taken)
+
+    tab.click("People")
+    tab.click("Invite someone")
+    tab.type("Their name", "Ines")
+    tab.type("Their email", "ines@example.com")
+    tab.click("Invite")
+    expect is_refused_at(tab, "Their name")
   })
 }
