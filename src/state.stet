@@ -134,6 +134,16 @@ pub State is saved_state.Stored {
       tx.keeps_rule("only an admin can set someone else's name", only_own_name or by_admin)
     proved require kept_names
 
+    // This isn't an invariant, since a handbook that was saved with namesakes still has to start.
+    no_new_namesakes = names.all_changes(before.names, (id, old_name, new_name) => {
+      name = new_name else return true
+      (old_name is some(had) and texts.visible_key(had) == texts.visible_key(name))
+        or not after.is_anyone_else_called(id, name)
+    })
+
+    kept_apart = tx.keeps_rule("nobody gets a name that someone else has", no_new_namesakes)
+    proved require kept_apart
+
     only_own_facts =
       facts.all_old_rows(before.facts, fact => by_admin or fact.owner_id == tx.user_id)
     kept_owners = tx.keeps_rule("only its owner or an admin can change a fact", only_own_facts)
@@ -258,4 +268,15 @@ fn Fact.remembers(self, earlier: Fact) -> Bool {
 
 fn State.fact_owned_by(self, person_id: Str) -> Fact? {
   @facts.all().values().first_where(fact => fact.owner_id == person_id)
+}
+
+pub fn State.is_anyone_else_called(self, person_id: Str, name: Str) -> Bool {
+  claim result == any id: Text {
+    id != person_id
+      and @names.row(id) is some(theirs)
+      and texts.visible_key(theirs) == texts.visible_key(name)
+  }
+
+  wanted = texts.visible_key(name)
+  @names.all().to_map().any((id, theirs) => id != person_id and texts.visible_key(theirs) == wanted)
 }

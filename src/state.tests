@@ -55,6 +55,15 @@ test "only an admin can set someone else's name" {
   expect is_allowed("bo", :admin, db => db.names.put("ann", "Ann"))
 }
 
+test "nobody gets a name that someone else has" {
+  expect not is_allowed("bo", :admin, db => db.names.put(each("bo", "cy"), " ANN"))
+  expect not is_allowed("bo", :admin, db => {
+    for id in ["bo", "cy"] { db.names.put(id, "Cy") }
+  })
+
+  expect is_allowed("bo", :admin, db => db.names.put("cy", "Cy"))
+}
+
 test "only its owner or an admin can change a fact" {
   expect is_allowed("ann", :reader, raise_fee) and is_allowed("bo", :admin, raise_fee)
   expect not is_allowed("bo", :writer, raise_fee)
