@@ -16,6 +16,7 @@ None.
 10. No two facts have the same name, and every fact's owner has an account.
 11. Only an admin can invite people, give roles or see email addresses.
 12. Only a writer or an admin can see a page's earlier versions.
+13. Nobody can take or be given a name that someone else has, whether that person is active, invited or disabled.
 
 ## Other rules
 **Decided by the owner**
@@ -54,7 +55,9 @@ None.
 - Deleting a page deletes its history.
 
 **Facts and people**
-- Names that differ only in capitals, spaces or invisible characters are the same. Pages follow a fact that's renamed.
+- Names of facts or of people that differ only in capitals, spaces or invisible characters are the same. Pages follow a fact that's renamed.
+- An invitation can be sent again under its name, and withdrawing it frees the name. An admin from the server's settings gets the first free one of "Admin", "Admin 2" and so on.
+- Namesakes whom an earlier release saved keep their name, and can change its capitals as anyone can. One who takes another name can't go back while the other still has it.
 - Everyone who is signed in can see a fact's former values.
 - Someone who is disabled keeps their facts until an admin hands them on, and can't be given more. An invitation can't be withdrawn from someone who owns a fact.
 - The sample can only be loaded into a handbook with no pages or facts.

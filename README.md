@@ -10,6 +10,7 @@ NOTES.md has the rules, and what was decided where SPEC.md is silent.
 
 ## Limits
 - Only a narrow no-break space (U+202F) or a thin space (U+2009) joins a number's thousands. An ordinary space and a plain no-break space (U+00A0) separate numbers, since phone numbers use them. So 250 is still listed in "1 250" if that's typed with one of those.
+- Nobody can take a name that someone else has, but lookalike letters of other alphabets differ. So "Wes" with a Cyrillic е isn't taken for "Wes".
 
 ## What's proved and what's tested
 The numbers are those of the rules in NOTES.md. The proofs trust Stet's store and sign-in, and say nothing of a call that panics.
@@ -22,6 +23,7 @@ The numbers are those of the rules in NOTES.md. The proofs trust Stet's store an
 - A page's words, references, styles and chapter only change in a new version, and the one before is saved (9).
 - An earlier version is only ever saved from the page as it stood, and only goes with its page or once it's over 100 versions old (9).
 - A fact's owner is in the handbook's list of people (10). That this list follows the accounts is only tested.
+- Nobody gets a name that someone else in that list has (13). Which names count as the same, and that a free one is accepted, are only tested.
 
 **Proved of particular queries and mutations:**
 

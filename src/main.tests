@@ -1,24 +1,86 @@
 // Scenes run the real main on a simulated network, disk and clock.
+import server/members
 import server/scenarios { TestClient, kill, start }
+import server/store
 import ./account { signed_in }
 import ./copies { dismiss, repair, sightings }
 import ./facts { add_fact, change_value, delete_fact }
 import ./history { go_back }
 import ./pages { add_page, rewrite }
-import ./people { invited }
+import ./people { id_of, invited, rename }
 import ./contents
+import ./roles
 
-// Starts the server and runs a scene. Put any settings that the server needs here, as in "LIMIT=5".
-pub fn play(scene: fn()) {
-  settings: [Str] = [
+// Put any settings that the server needs here, as in "LIMIT=5".
+fn scene_settings() -> List<Text> {
+  [
     "ADMIN_EMAIL=admin@example.com",
     "ADMIN_PASSWORD=a-password",
     "SMTP={scenarios.mail_relay_address("smtp")}",
     "MAIL_FROM=app@example.com",
     "SITE_URL=https://app.example",
   ]
+}
 
-  scenarios.run(main, settings: settings, scene)
+// Starts the server and runs a scene.
+pub fn play(scene: fn()) { scenarios.run(main, settings: scene_settings(), scene) }
+
+// ## A handbook that an earlier release saved
+
+// This has no rules, so it can save namesakes as earlier releases could.
+type EarlierState { names: store.Table<Text, state.UserName> = store.Table() }
+
+EarlierState is store.Tables
+
+EarlierState is saved_state.Stored {
+  keeps_members = true
+  keeps_jobs = true
+
+  fn rules(_before: EarlierState, _after: EarlierState, edit _tx: saved_state.Tx) {}
+}
+
+fn save_namesakes() {
+  earlier = saved_state.Database<EarlierState>.new()
+  with saved_state.Store = earlier.open(state.store_options) {
+    emails: [Literal] = ["ADMIN_EMAIL", "SECOND_EMAIL"]
+    for email in emails {
+      members.add_admin_from_env_with(
+        email,
+        "ADMIN_PASSWORD",
+        earlier,
+        roles.Role.admin.rank(),
+        (draft, admin) => { draft.state.names.insert(admin.id, "Wes") },
+      )
+    }
+
+    earlier.close()
+  }
+}
+
+fn main_after_earlier_release() -> u8 {
+  save_namesakes() catch e { panic("{e}") }
+  main()
+}
+
+test "a handbook that was saved with namesakes still starts and works" with scenarios {
+  scenarios.run(
+    main_after_earlier_release,
+    settings: scene_settings() + ["SECOND_EMAIL=bo@example.com"],
+    () => {
+      (first, second) = (signed_in("admin"), signed_in("bo"))
+      (fee, toll) = (add_fact(first, "Fee", "25"), add_fact(second, "Toll", "7"))
+      first.send(Server.people.set_role(id_of(first, "bo"), :reader))
+      change_value(first, fee, "30")
+      change_value(second, toll, "8")
+      expect first.send(Server.facts.list()).map(it => "{it.owner}: {it.value}")
+        == ["Wes: 30", "Wes: 8"]
+
+      rename(first, "WES")
+      rename(second, "Wes B")
+      expect first.send(Server.facts.list()).map(it => it.owner) == ["WES", "Wes B"]
+      expect rename(second, "Wes") fails e and e.kind is :invalid
+    },
+  )
 }
 
 // ## Against a model

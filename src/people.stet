@@ -23,8 +23,22 @@ pub fn add_first_admin() {
     "ADMIN_PASSWORD",
     database,
     Role.admin.rank(),
-    (draft, admin) => { draft.state.names.insert(admin.id, "Admin") },
+    (draft, admin) => {
+      draft.state.names.insert(admin.id, free_admin_name(draft.state, admin.id))
+    },
   )
+}
+
+fn free_admin_name(db: State, admin_id: Str) -> UserName {
+  claim not db.is_anyone_else_called(admin_id, result)
+
+  var name = "Admin", number = 1
+  while db.is_anyone_else_called(admin_id, name) {
+    number += 1
+    name = "Admin {number}"
+  }
+
+  name
 }
 
 pub data Person {
@@ -65,6 +79,7 @@ Invitation is backend.Change {
   fn save(self, staff: Staff, edit db: State, edit tx: Tx) {
     member = password_reset.invite(edit tx, @email, members.as_staff(staff), database)
     members.set_role(edit tx, member.id, @role.rank(), members.as_staff(staff), database)
+    account.check_may_be_called(db, member.id, @name)
     db.names.put(member.id, @name)
   }
 }

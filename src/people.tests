@@ -1,6 +1,7 @@
 import calls { Edit }
+import tasks
 import test_tabs { BrowserTab, css, open_tab }
-import server/scenarios { TestClient, anonymous, checkpoint, consistently, start }
+import server/scenarios { TestClient, anonymous, checkpoint, consistently, start, start_build }
 import ./account { mailed_code, signed_in }
 import ./main { play }
 import ./people
@@ -68,7 +69,7 @@ test "an admin can disable another, even the first, but not themselves" with sce
 
 const taken = "Someone else already has that name."
 
-fn rename(person: TestClient, name: UserName) {
+pub fn rename(person: TestClient, name: UserName) {
   _ = person.send(Server.account.set_name(Edit.of(person.send(Server.account.me()).name, name)))
 }
 
@@ -124,9 +125,25 @@ test "an admin from the settings gets the first name that's free" with scenarios
   })
 }
 
+test "of several people who ask for one name at once, just one gets it" with scenarios {
+  play(() => {
+    (admin, (ann, _), (bo, _)) = (signed_in("admin"), invited("ann"), invited("bo"))
+    simulate(only: [], () => {
+      replies = tasks.map_index(3, i => match i {
+        0 => ann.post_call(Server.account.set_name(Edit.of("ann", "Kim")))
+        1 => bo.post_call(Server.account.set_name(Edit.of("bo", "Kim")))
+        else => admin.post_call(Server.people.invite("Kim", "kim@example.com", :reader))
+      })
+
+      expect replies.map(reply => reply.status() / 100).sorted() == [2, 4, 4]
+    })
+
+    expect all_names(admin).count(name => name == "Kim") == 1
+  })
+}
+
 fn is_refused_at(tab: BrowserTab, label: Str) -> Bool {
-  message_id = tab.attribute(label, "aria-describedby") else return false
-  tab.texts(css("#{message_id}")) == [taken]
+  tab.texts(css(".field-error")) == [taken] and tab.is_focused(label)
 }
 
 test "a name that's taken is refused beside its field" with scenarios, test_tabs {

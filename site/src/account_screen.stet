@@ -23,7 +23,10 @@ view NameForm(me: account.Me) {
     key={me.id}
     on.submit={await Server.account.set_name(form)}
   >
-    <Field label="Your name" value={edit @draft} required autocomplete="name"/>
+    // A draft of one text has no part called "name", so this tells a refusal where to go.
+    <fieldset name="name">
+      <Field label="Your name" value={edit @draft} required autocomplete="name"/>
+    </fieldset>
     <button>"Change name"</button>
   </form>
 }
