@@ -23,3 +23,13 @@ test "a value that's accepted is still one once it's trimmed" (typed: Text) {
 test "names that look the same are the same" (places: List<u8>) {
   expect visible_key(with_invisibles(" Zoe\u{308}'s  desk ", places)) == visible_key("Zoë's desk")
 }
+
+// A person's name may have these, though a fact's can't.
+test "a control character doesn't make another name" {
+  for code in 0..0xa0 {
+    name = "Wes{Char(code)}"
+    expect (visible_key(name) == visible_key("Wes")) == (code <= 0x20 or code >= 0x7f)
+  }
+
+  expect visible_key("Wes\tB") == visible_key("Wes B")
+}
