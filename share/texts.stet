@@ -31,7 +31,8 @@ pub fn tidy(name: Str) -> Text { unicode.words(name).join(" ") }
 pub fn visible_key(name: Str) -> Text {
   var seen = ""
   for char in name.chars {
-    if is_visible(char) { seen.push_char(char) }
+    is_unprinted = unicode.category(char) == :control and not char.is_space()
+    if is_visible(char) and not is_unprinted { seen.push_char(char) }
   }
 
   name_key(seen)
