@@ -1,0 +1,48 @@
+#!/usr/bin/env python3
+"""Gives the built server pages that are meant to stop the finder, one at a time. Only the built
+server has its real limits on memory and time."""
+import time
+
+from client import add_fact, add_page, call, server
+
+
+def promptly(export, **arguments):
+    start = time.monotonic()
+    result = call(export, **arguments)
+    assert time.monotonic() - start < 10, export
+    return result
+
+
+def listed(scope):
+    return promptly("copies/list", scope=scope, are_coincidences=False)
+
+
+def delete(page):
+    promptly("pages/delete", seen=promptly("pages/article", id=page)["edition"])
+
+
+def check(title, text):
+    start = time.monotonic()
+    phones, dense = add_page("Phones", "Call 555-0142."), add_page(title, text)
+
+    # The dense page is either counted or named.
+    tally, report = promptly("copies/tally"), listed("handbook")
+    assert tally["pages"] == 2 or report["unsearched"] == [{"id": dense, "title": title}]
+
+    [copy] = listed({"fact": desk})["copies"]
+    promptly("copies/link", seen=copy["sighting"])
+    assert call("pages/source", id=phones)["text"] == "Call {{Desk}}.\n"
+
+    promptly("pages/supplies", page_id=dense)
+    source = promptly("pages/source", id=dense)
+    promptly("pages/update", id=dense, change={"was": source, "now": source | {"title": "Edited"}})
+    delete(dense)
+    delete(phones)
+    print(f"{title}: {time.monotonic() - start:.3f} s")
+
+
+with server():
+    desk = add_fact("Desk", "555-0142")
+    add_fact("a", *("*" * n for n in range(1, 201)))
+    check("Asterisks", "*" * 20_000)
+    check("References", "{{a}}" * 4000)
