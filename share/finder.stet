@@ -33,6 +33,9 @@ pub fn Finder.search(self, lines: [Line]) -> List<Found> {
 
   claim every index, line in lines { misses_none(result, index, line, @facts) }
 
+  // However many facts and values there are, one page can't fill the server's memory with copies.
+  claim result.size <= 200_000
+
   var copies = List<Found>()
   for index, line in lines { copies.append(@search_line(index, line)) }
 

@@ -46,3 +46,17 @@ with server():
     add_fact("a", *("*" * n for n in range(1, 201)))
     check("Asterisks", "*" * 20_000)
     check("References", "{{a}}" * 4000)
+    check("Many lines, each of them cheap", ("*" * 199 + "\n") * 100)
+    check("Few matches, each of them long", ("*" + "\u2003" * 99) * 200)
+
+    add_fact("Nearly", *("%" * 190 + str(n) for n in range(500)))
+    check("Near misses", "%" * 19_000 + "0")
+
+    for n in range(200):
+        add_fact(f"Shared {n}", "!")
+    check("A value that many facts share", "!" * 20_000)
+    check("Fewer of that value", "!" * 490)
+
+    add_fact("Section", "§")
+    add_fact("w", "\U00010400" * 200)
+    check("Copies in one huge line", "{{w}}" * 3900 + "§" * 200)
