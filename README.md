@@ -43,7 +43,7 @@ The numbers are those of the rules in NOTES.md. The proofs trust Stet's store an
 The finder searches afresh each time that it's asked. For 300 pages of 6 KB and 300 facts, that took under 0.2 s (test/large_handbook.py). With ten times the pages it took 1.4 s, which would want a cache.
 
 ## Reading the code
-- share/ has the plain functions that the server and the editor's preview both use. Start at body.stet, and go on through markup, words, matching, finder and repairs.
+- share/ has the plain functions that the server and the editor's preview both use. Start at body.stet, and go on through markup, words, prefixes, matching, finder and repairs.
 - src/ is the server. state.stet has the saved data and its rules, and access.stet says who may see and do what. The handbook's tables are private to those two.
 - site/ is the page, which starts in site/src/app.stet.
 

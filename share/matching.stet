@@ -1,5 +1,6 @@
 // Looks for every value of every fact in a line of text, in one pass over its words.
 import ./catalog { KnownFact }
+import ./prefixes { Node, Prefixes }
 import ./words { Word }
 
 // `start` and `end` count characters.
@@ -7,36 +8,40 @@ pub data Match { start: Size, end: Size, fact_id: Text, is_former: Bool }
 
 data Pattern { keys: List<Text>, fact_id: Text, is_former: Bool }
 
+// The words up to `last` spell the path to `node`.
+data Beginning { node: Node, last: Int }
+
 pub type Matcher {
-  by_first_key: Map<Text, List<Pattern>>,
+  tree: Prefixes,
+  by_node: Map<Node, List<Pattern>>,
   pub readonly facts: ProofOnly<List<KnownFact>>,
 }
   claim every pattern: Pattern {
-    is_filed(@by_first_key, pattern) == any fact in @facts { pattern.is_of(fact) }
+    is_filed(@by_node, pattern) == any fact in @facts { pattern.is_of(fact) }
   }
-  claim every key, patterns in @by_first_key {
-    every pattern in patterns { pattern.keys.first() == key }
+  claim every node, patterns in @by_node {
+    node < @tree.paths.size and every pattern in patterns { pattern.keys == @tree.paths[node] }
   }
 
 pub fn Matcher.new(facts: [KnownFact]) -> Matcher {
   claim result.facts == facts
 
-  var by_first_key = Map<Text, List<Pattern>>()
+  var tree = Prefixes.new(), by_node = Map<Node, List<Pattern>>()
   patterns = facts.flat_map(patterns_of)
   prove every pattern: Pattern {
     patterns.has(pattern) == any fact in facts { pattern.is_of(fact) }
   }
 
   for done, pattern in patterns {
-    invariant every other: Pattern { is_filed(by_first_key, other) == patterns[..done].has(other) }
-    invariant every key, filed in by_first_key {
-      every other in filed { other.keys.first() == key }
+    invariant every other: Pattern { is_filed(by_node, other) == patterns[..done].has(other) }
+    invariant every node, filed in by_node {
+      node < tree.paths.size and every other in filed { other.keys == tree.paths[node] }
     }
 
-    by_first_key.get_or_insert(pattern.keys[0], []).push(pattern)
+    by_node.get_or_insert(tree.add(pattern.keys), []).push(pattern)
   }
 
-  Matcher { by_first_key, facts: proof_only(facts) }
+  Matcher { tree, by_node, facts: proof_only(facts) }
 }
 
 // A fact may have gone back to an old value, which then counts only as its present one.
@@ -95,19 +100,17 @@ pub fn Matcher.find(self, chars: [Char]) -> List<Match> {
   }
 
   var matches = List<Match>()
-  for first, word in line {
+  for first in 0..line.size {
     invariant every found: Match {
       matches.has(found) == any earlier in 0..first { @gives(found, line, earlier) }
     }
 
-    patterns = @by_first_key.get(word.key) else continue
-    add_matches(edit matches, patterns, line, first)
+    @add_matches(edit matches, line, first)
   }
 
   prove every found: Match {
-    matches.has(found) == any pattern: Pattern {
-      is_filed(@by_first_key, pattern) and found.is_in(line, pattern)
-    }
+    matches.has(found)
+      == any pattern: Pattern { is_filed(@by_node, pattern) and found.is_in(line, pattern) }
   }
 
   prove every found: Match {
@@ -117,19 +120,60 @@ pub fn Matcher.find(self, chars: [Char]) -> List<Match> {
   matches
 }
 
-fn add_matches(edit matches: List<Match>, patterns: [Pattern], line: [Word], first: Size) {
+fn Matcher.add_matches(self, edit matches: List<Match>, line: [Word], first: Size) {
   require first < line.size
-  proved require every pattern in patterns { pattern.keys.first() == line[first].key }
   claim every found: Match {
-    matches.has(found)
-      == ((old matches).has(found) or any pattern in patterns { found.is_at(line, first, pattern) })
+    matches.has(found) == ((old matches).has(found) or @gives(found, line, first))
   }
 
-  for pattern in patterns {
-    last = last_word_of(pattern, line, first) else continue
+  var beginnings = List<Beginning>()
+  follow(@tree, prefixes.root, line, first, edit beginnings)
+  prove every node, patterns in @by_node {
+    every pattern in patterns {
+      every last in first..line.size {
+        beginnings.has(Beginning { node, last })
+          == (pattern.keys.first() == line[first].key and spells(line, first, last, pattern.keys))
+      }
+    }
+  }
+
+  prove every found: Match {
+    @gives(found, line, first) == any it in beginnings { @gives_at(found, line, first, it) }
+  }
+
+  for done, beginning in beginnings {
+    invariant every found: Match {
+      matches.has(found)
+        == ((old matches).has(found)
+          or any it in beginnings[..done] { @gives_at(found, line, first, it) })
+    }
+
+    Beginning { node, last } = beginning
+    patterns = @by_node.get(node) else continue
     if words.is_fragment(line, first, last) { continue }
-    Pattern { fact_id, is_former, .. } = pattern
-    matches.push(Match { start: line[first].start, end: line[last].end, fact_id, is_former })
+    for pattern in patterns {
+      Pattern { fact_id, is_former, .. } = pattern
+      matches.push(Match { start: line[first].start, end: line[last].end, fact_id, is_former })
+    }
+  }
+}
+
+// Goes down from `parent` by the word `at`, and on for as long as the line spells part of a value.
+fn follow(tree: Prefixes, parent: Node, line: [Word], at: Int, edit beginnings: List<Beginning>) {
+  proved require parent < tree.paths.size
+  decreases line.size - at
+  claim every found: Beginning {
+    beginnings.has(found) == ((old beginnings).has(found) or found.is_below(tree, parent, line, at))
+  }
+
+  word = line.get(at) else return
+  node = tree.child(parent, word.key) else return
+  beginnings.push(Beginning { node, last: at })
+
+  // allow(deep-input): It goes no deeper than a value has words, which is at most 200.
+  follow(tree, node, line, at + 1, edit beginnings)
+  if at + 2 < line.size and is_dash(line[at + 1]) and not is_dash(line[at + 2]) {
+    follow(tree, node, line, at + 2, edit beginnings)
   }
 }
 
@@ -152,26 +196,6 @@ fn keys_of(value: Str) -> List<Text> {
   }
 
   keys
-}
-
-// Where the pattern ends, if the line has it from the word `first` on.
-fn last_word_of(pattern: Pattern, line: [Word], first: Size) -> Int? {
-  claim every last: Int { (result == last) == spells(line, first, last, pattern.keys) }
-  claim if result is some(last) { first + pattern.keys.size - 1 <= last }
-  claim if result is some(last) and not pattern.keys.is_empty() { last < line.size }
-
-  var next: Int = first
-  for done, key in pattern.keys {
-    invariant every last: Int {
-      spells(line, first, last, pattern.keys) == spells(line, next, last, pattern.keys[done..])
-    }
-
-    if key != "-" and is_dash(try line.get(next)) { next += 1 }
-    if (try line.get(next)).key != key { return none }
-    next += 1
-  }
-
-  next - 1
 }
 
 fn is_dash(word: Word) -> Bool { word.key == "-" }
@@ -218,6 +242,8 @@ spec fn Match.is_at(self, line: [Word], first: Size, pattern: Pattern) -> Bool {
 
 // Whether the words from `at` to `last` have just these keys, with at most a dash before each.
 spec fn spells(line: [Word], at: Int, last: Int, keys: [Text]) -> Bool {
+  claim if result { at + keys.size - 1 <= last }
+
   key = keys.first() else return at == last + 1
   if line.get(at)?.key == key { return spells(line, at + 1, last, keys[1..]) }
   line.get(at)?.key == "-"
@@ -225,13 +251,43 @@ spec fn spells(line: [Word], at: Int, last: Int, keys: [Text]) -> Bool {
     and spells(line, at + 2, last, keys[1..])
 }
 
-spec fn is_filed(by_first_key: Map<Text, List<Pattern>>, pattern: Pattern) -> Bool {
-  pattern.keys.first() is some(key) and by_first_key.get(key) is some(filed) and filed.has(pattern)
+// Its path is that of `parent`, then the word `at`, and then what the words after that spell.
+spec fn Beginning.is_below(self, tree: Prefixes, parent: Node, line: [Word], at: Int) -> Bool {
+  require parent < tree.paths.size
+
+  path = tree.paths.get(@node) else return false
+  depth = tree.paths[parent].size
+  depth < path.size
+    and path[..depth] == tree.paths[parent]
+    and line.get(at)?.key == path[depth]
+    and at <= @last < line.size
+    and spells(line, at + 1, @last, path[depth + 1..])
+}
+
+spec fn is_filed(by_node: Map<Node, List<Pattern>>, pattern: Pattern) -> Bool {
+  any _, filed in by_node { filed.has(pattern) }
 }
 
 spec fn Matcher.gives(self, found: Match, line: [Word], first: Size) -> Bool {
   require first < line.size
 
-  @by_first_key.get(line[first].key) is some(patterns)
-    and any pattern in patterns { found.is_at(line, first, pattern) }
+  any _, patterns in @by_node {
+    any pattern in patterns { found.is_at(line, first, pattern) }
+  }
+}
+
+spec fn Matcher.gives_at(
+  self,
+  found: Match,
+  line: [Word],
+  first: Size,
+  beginning: Beginning,
+) -> Bool {
+  first <= beginning.last < line.size
+    and not words.is_fragment(line, first, beginning.last)
+    and (found.start, found.end) == (line[first].start, line[beginning.last].end)
+    and @by_node.get(beginning.node) is some(patterns)
+    and any pattern in patterns {
+      pattern.fact_id == found.fact_id and pattern.is_former == found.is_former
+    }
 }

@@ -67,6 +67,12 @@ test "a value that a fact has gone back to isn't a former one" {
   expect Matcher([fact]).find("25 or 30".char_list()).map(it => it.is_former) == [false, true]
 }
 
+test "values that begin alike are each found" {
+  values: List<Text> = ["a", "a b", "a -", "a - - b", "a b c", "a c"]
+  matcher = Matcher(values.map(value => KnownFact { id: value, name: value, value }))
+  expect matcher.find("a - b c".char_list()).map(it => it.fact_id) == ["a", "a -", "a b", "a b c"]
+}
+
 table Scrap | source: Str {
   value     | "25"
   digit     | "0"
