@@ -1,7 +1,8 @@
 # Notes
 
 ## Open questions about the spec
-None.
+- **Should the finder's 200 rows be shared out among pages?** Taken as no, since the list's order stands. A page with over 200 copies can fill the list until they're settled. The other pages' copies are still counted, and listed beside their own pages.
+- **Should there be a limit on the whole handbook's copies too?** Taken as no, since the limit that was asked for is on one page. Eight pages that were built to be just within it, with 98,000 copies each, ran the finder out of memory. They can still be opened and deleted.
 
 ## Rules that always hold
 1. Nobody who isn't signed in sees a page or a fact.
@@ -10,13 +11,14 @@ None.
 4. A fact can't be deleted while a page uses it, and no page refers to a fact that doesn't exist.
 5. A reader always sees the present value of each fact that a page refers to.
 6. A fact never forgets a value that it has had.
-7. The finder lists hand-typed copies of each fact's present and former values.
+7. The finder lists hand-typed copies of each fact's present and former values, on each page that's within the limit in README.md.
 8. A copy is whole words or numbers: 25 is never found in 250. Nor is it ever part of a longer number or email address.
 9. A repair changes the copy that the writer saw, and nothing else on the page. Marking a coincidence changes no word or reference, and whatever does change those saves a version. A saved version is never rewritten.
 10. No two facts have the same name, and every fact's owner has an account.
 11. Only an admin can invite people, give roles or see email addresses.
 12. Only a writer or an admin can see a page's earlier versions.
 13. Nobody can take or be given a name that someone else has, whether that person is active, invited or disabled.
+14. No one page keeps the finder from listing the others' copies, and no page is skipped silently.
 
 ## Other rules
 **Decided by the owner**

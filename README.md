@@ -9,6 +9,7 @@ Open http://127.0.0.1:8081, sign in, and press "Load a sample handbook" to try i
 NOTES.md has the rules, and what was decided where SPEC.md is silent.
 
 ## Limits
+- The finder leaves out a page that takes over 200,000 steps to search. It takes a step for each word or sign that a reader sees, each time that one fits a value so far, for each match, and for each character of a copy. A full page of ordinary prose takes under a tenth of that, however often the values have changed. A page that's left out is named as not searched, with a link, on the finder's screen, on each fact's and on its own. It can still be read, edited and deleted.
 - Only a narrow no-break space (U+202F) or a thin space (U+2009) joins a number's thousands. An ordinary space and a plain no-break space (U+00A0) separate numbers, since phone numbers use them. So 250 is still listed in "1 250" if that's typed with one of those.
 - Nobody can take a name that someone else has, but lookalike letters of other alphabets differ. So "Wes" with a Cyrillic е isn't taken for "Wes".
 
@@ -31,10 +32,11 @@ The numbers are those of the rules in NOTES.md. The proofs trust Stet's store an
 |-|-|-|
 | 2 | An owner or an admin is only refused a new value if the old one has changed since they saw it. Otherwise what they typed, trimmed, becomes the value. They can delete any fact that no page refers to, if it's still as they saw it. Neither touches another fact or a page. | That a trimmed value is still a valid one. That a new name or owner is saved. |
 | 5 | Whoever opens a page is sent its title and every line that isn't blank, in order, with the typed words and each fact's present value. | Drawing that, following a change on an open screen, and the values in search results and lists of facts. |
-| 7 | Each listed copy is in a saved page, was typed by hand, and spells a present or former value of its fact. Wherever a value is typed, and isn't part of a longer number or email address, the finder gives that copy or one that hides it, by the rules on overlaps in NOTES.md. A list of under 200 has all of those that were asked for. | "Spells" means that the code cuts both into the same words. That's proved to drop only spaces and invisible characters, and to keep different numbers distinct. Which signs join a word, which letters count as the same, and which of a value's dashes are optional are only tested. So are the list's order, counts, quotations and out-of-date labels, and that it leaves out a hidden copy. |
+| 7 | Each listed copy is in a saved page, was typed by hand, and spells a present or former value of its fact. Wherever a value is typed on a page that's searched, and isn't part of a longer number or email address, the finder gives that copy or one that hides it, by the rules on overlaps in NOTES.md. A list of under 200 has all of those that were asked for. | "Spells" means that the code cuts both into the same words. That's proved to drop only spaces and invisible characters, and to keep different numbers distinct. Which signs join a word, which letters count as the same, and which of a value's dashes are optional are only tested. So are the list's order, counts, quotations and out-of-date labels, and that it leaves out a hidden copy. |
 | 8 | No copy that's listed, repaired or marked begins or ends between two English letters or digits, or beside the point, comma or narrow space inside a number, even where typed text meets a reference or has an invisible character in it. So 25 isn't found in 250 or 25.50. No copy that has an @ in it runs on, by a dot, a plus sign or a hyphen, into a letter or digit. | Other alphabets, apostrophes, times, fractions and minus signs, and which characters are invisible. |
 | 9 | A repair turns the copy with the place, text and fact that the writer sent into a reference to that fact. Every other character, reference, style and page stays as it was. Marking a coincidence, or taking it back, changes that one mark and nothing else on the page. | That a fair repair or mark is accepted, and one from an out-of-date screen is refused. That a repair leaves other coincidences on their words, and how long those last through edits. |
 | 12 | The two functions that give out earlier versions let in only writers and admins. | That no other reply gives away what a version said. |
+| 14 | The finder's list names just those pages that it was asked about and didn't search. No page gives it over 200,000 copies. | Which pages are within the limit, the time and memory that a page takes (test/dense_pages.py), and showing the names. |
 
 **Checked at run time:** the store refuses a change that gives two facts one name (10). Rows that another release saved are checked at the start for missing facts and owners.
 

@@ -1,6 +1,7 @@
 // Finds the hand-typed copies of facts in a page.
 import ./body { Coincidence, Line, Span }
 import ./catalog { Catalog }
+import ./effort { Effort, TooDense }
 import ./matching { Match, Matcher }
 import ./words
 
@@ -24,33 +25,45 @@ pub fn Finder.new(facts: Catalog) -> Finder {
   Finder { matcher: Matcher(facts.facts.values()), facts }
 }
 
-// In reading order, and including those that were marked as coincidences.
-pub fn Finder.search(self, lines: [Line]) -> List<Found> {
+// In reading order, and including those that were marked as coincidences. It's none if the page is
+// too dense to search, which the caller has to tell the writer.
+pub fn Finder.search(self, lines: [Line]) -> List<Found>? {
   // Each is a value of its fact, typed by hand as whole words or numbers.
-  claim every found in result {
-    found.line < lines.size and found.is_copy_in(lines[found.line], @facts)
+  claim if result is some(listed) {
+    every found in listed {
+      found.line < lines.size and found.is_copy_in(lines[found.line], @facts)
+    }
   }
 
-  claim every index, line in lines { misses_none(result, index, line, @facts) }
+  claim if result is some(listed) {
+    every index, line in lines { misses_none(listed, index, line, @facts) }
+  }
 
   // However many facts and values there are, one page can't fill the server's memory with copies.
-  claim result.size <= 200_000
+  claim if result is some(listed) { listed.size <= 200_000 }
 
-  var copies = List<Found>()
-  for index, line in lines { copies.append(@search_line(index, line)) }
+  var copies = List<Found>(), effort = Effort.new()
+  for index, line in lines {
+    in_line = @search_line(index, line, edit effort) catch TooDense(_) { return none }
+    copies.append(in_line)
+  }
 
   copies
 }
 
 // The line is searched as a reader sees it, since a reference may go on with a word that was begun
 // by hand.
-fn Finder.search_line(self, index: Size, line: Line) -> List<Found> {
-  claim every found in result { found.line == index and found.is_copy_in(line, @facts) }
-  claim misses_none(result, index, line, @facts)
+fn Finder.search_line(self, index: Size, line: Line, edit effort: Effort) -> List<Found> {
+  claim if succeeds {
+    every found in result { found.line == index and found.is_copy_in(line, @facts) }
+  }
+
+  claim if succeeds { misses_none(result, index, line, @facts) }
+  claim if succeeds { effort.steps >= old effort.steps + result.size }
 
   chars = line.text(@facts).char_list()
   piece_spans = line.piece_spans(@facts)
-  hits = @matcher.find(chars)
+  hits = @matcher.find(chars, edit effort)
   prove every hit: Match { hits.has(hit) == is_value(hit, line, @facts) }
   var copies = List<Found>()
   for done, hit in hits {
@@ -62,6 +75,7 @@ fn Finder.search_line(self, index: Size, line: Line) -> List<Found> {
     }
 
     found = @copy_at(hit, index, line, chars, piece_spans) else continue
+    effort.spend(hit.end - hit.start)
     copies.push(found)
   }
 
@@ -124,7 +138,7 @@ fn Finder.is_outdated(self, hit: Match, text: Str) -> Bool {
 // a coincidence. Nor are the same words listed twice for one fact.
 fn without_overlaps(copies: [Found]) -> List<Found> {
   proved require every found in copies { 0 <= found.in_line.start < found.in_line.end }
-  claim every found in result { copies.has(found) }
+  claim result.size <= copies.size and every found in result { copies.has(found) }
   claim every found in copies {
     any listed in result { listed.covers(found.in_line, found.fact_id) }
   }

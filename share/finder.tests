@@ -13,7 +13,11 @@ pub fn office() -> Catalog {
 }
 
 pub fn lines_of(source: Str) -> List<Line> { markup.parse(source, office()).lines }
-pub fn copies_in(lines: [Line]) -> List<Found> { Finder(office()).search(lines) }
+pub fn copies_in(lines: [Line]) -> List<Found> { searched(lines, office()) }
+
+fn searched(lines: [Line], facts: Catalog) -> List<Found> {
+  Finder(facts).search(lines) else panic("the page was left out")
+}
 
 fn listed(source: Str) -> List<Text> {
   copies_in(lines_of(source))
@@ -45,11 +49,31 @@ test "a value that has changed only in its capitals is out of date" {
 
 test "a coincidence doesn't hide a copy of the same fact that goes on past it" {
   boss = KnownFact { id: "boss", name: "Boss", value: "Ann Lee", former_values: ["Mary Ann"] }
-  searcher = Finder(Catalog([boss]))
+  facts = Catalog([boss])
   var lines = lines_of("Tell Mary Ann Lee is away.")
-  expect searcher.search(lines).map(it => it.text) == ["Mary Ann"]
-  repairs.set_coincidence(edit lines, searcher.search(lines)[0], true)
-  expect searcher.search(lines).map(it => it.text) == ["Mary Ann", "Ann Lee"]
+  expect searched(lines, facts).map(it => it.text) == ["Mary Ann"]
+  repairs.set_coincidence(edit lines, searched(lines, facts)[0], true)
+  expect searched(lines, facts).map(it => it.text) == ["Mary Ann", "Ann Lee"]
+}
+
+// ## The limit on a page
+
+test "a page is searched in 200,000 steps, and left out at one more" {
+  facts = Catalog(List.filled_by(9, id => KnownFact { id: "{id}", name: "{id}", value: "*" }))
+
+  // Each asterisk is a word, fits a value, and gives nine matches and nine copies of one character.
+  source = "{"*".repeat(100)}\n".repeat(100)
+  expect searched(lines_of(source), facts).size == 90_000
+  expect Finder(facts).search(lines_of(source + "more")) is none
+}
+
+test "a full page of prose is far from the limit, however often a value has changed" {
+  prices = List.filled_by(5000, n => "the price of ${n}")
+  searcher =
+    Finder(Catalog([KnownFact { id: "f", name: "Fee", value: "free", former_values: prices }]))
+  var effort = Effort.new()
+  line = copy lines_of("Ask at the front desk, and pay the price of $25. ".repeat(408))[0]
+  expect searcher.search_line(0, line, edit effort).size == 408 and effort.steps < 20_000
 }
 
 // ## Against a model
@@ -159,7 +183,7 @@ test "it lists what the model does, as coincidences are marked and taken back" (
   for press in presses + [0] {
     var expected = List<Listing>()
     for line, scraps in page { expected.append(model(line, scraps, facts, marks)) }
-    copies = Finder(known).search(lines)
+    copies = searched(lines, known)
     expect expected == copies.map(it => Listing {
       line: it.line,
       span: it.in_line,

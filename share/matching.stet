@@ -1,5 +1,6 @@
 // Looks for every value of every fact in a line of text, in one pass over its words.
 import ./catalog { KnownFact }
+import ./effort { Effort, TooDense, max_steps }
 import ./prefixes { Node, Prefixes }
 import ./words { Word }
 
@@ -73,22 +74,34 @@ fn patterns_of(fact: KnownFact) -> List<Pattern> {
 }
 
 // The matches may overlap.
-pub fn Matcher.find(self, chars: [Char]) -> List<Match> {
+pub fn Matcher.find(self, chars: [Char], edit effort: Effort) -> List<Match> {
   // A value is never found as part of a longer word, number or email address.
-  claim every found in result {
-    words.is_edge(chars, found.start)
-      and words.is_edge(chars, found.end)
-      and not words.is_part_of_more(chars, found.start, found.end)
+  claim if succeeds {
+    every found in result {
+      words.is_edge(chars, found.start)
+        and words.is_edge(chars, found.end)
+        and not words.is_part_of_more(chars, found.start, found.end)
+    }
   }
 
-  claim every found in result { found.start < found.end <= chars.size }
+  claim if succeeds {
+    every found in result { found.start < found.end <= chars.size }
+  }
 
   // It finds every value of every fact, and nothing else.
-  claim every found: Match {
-    result.has(found) == any fact in @facts { found.is_of(fact, words.split(chars)) }
+  claim if succeeds {
+    every found: Match {
+      result.has(found) == any fact in @facts { found.is_of(fact, words.split(chars)) }
+    }
   }
 
+  claim if succeeds { effort.steps >= old effort.steps }
+
+  // References can make a line so long that its words wouldn't fit in memory.
+  if chars.size > max_steps and words.count(chars) > max_steps { fail TooDense {} }
+
   line = words.split(chars)
+  effort.spend(line.size)
   prove every last, _ in line {
     every first in 0..=last {
       if words.is_part_of_more(chars, line[first].start, line[last].end) {
@@ -105,7 +118,7 @@ pub fn Matcher.find(self, chars: [Char]) -> List<Match> {
       matches.has(found) == any earlier in 0..first { @gives(found, line, earlier) }
     }
 
-    @add_matches(edit matches, line, first)
+    @add_matches(edit matches, line, first, edit effort)
   }
 
   prove every found: Match {
@@ -120,14 +133,24 @@ pub fn Matcher.find(self, chars: [Char]) -> List<Match> {
   matches
 }
 
-fn Matcher.add_matches(self, edit matches: List<Match>, line: [Word], first: Size) {
+fn Matcher.add_matches(
+  self,
+  edit matches: List<Match>,
+  line: [Word],
+  first: Size,
+  edit effort: Effort,
+) {
   require first < line.size
-  claim every found: Match {
-    matches.has(found) == ((old matches).has(found) or @gives(found, line, first))
+  claim if succeeds {
+    every found: Match {
+      matches.has(found) == ((old matches).has(found) or @gives(found, line, first))
+    }
   }
 
+  claim if succeeds { effort.steps >= old effort.steps }
+
   var beginnings = List<Beginning>()
-  follow(@tree, prefixes.root, line, first, edit beginnings)
+  follow(@tree, prefixes.root, line, first, edit beginnings, edit effort)
   prove every node, patterns in @by_node {
     every pattern in patterns {
       every last in first..line.size {
@@ -151,6 +174,7 @@ fn Matcher.add_matches(self, edit matches: List<Match>, line: [Word], first: Siz
     Beginning { node, last } = beginning
     patterns = @by_node.get(node) else continue
     if words.is_fragment(line, first, last) { continue }
+    effort.spend(patterns.size)
     for pattern in patterns {
       Pattern { fact_id, is_former, .. } = pattern
       matches.push(Match { start: line[first].start, end: line[last].end, fact_id, is_former })
@@ -159,21 +183,34 @@ fn Matcher.add_matches(self, edit matches: List<Match>, line: [Word], first: Siz
 }
 
 // Goes down from `parent` by the word `at`, and on for as long as the line spells part of a value.
-fn follow(tree: Prefixes, parent: Node, line: [Word], at: Int, edit beginnings: List<Beginning>) {
+fn follow(
+  tree: Prefixes,
+  parent: Node,
+  line: [Word],
+  at: Int,
+  edit beginnings: List<Beginning>,
+  edit effort: Effort,
+) {
   proved require parent < tree.paths.size
   decreases line.size - at
-  claim every found: Beginning {
-    beginnings.has(found) == ((old beginnings).has(found) or found.is_below(tree, parent, line, at))
+  claim if succeeds {
+    every found: Beginning {
+      beginnings.has(found)
+        == ((old beginnings).has(found) or found.is_below(tree, parent, line, at))
+    }
   }
+
+  claim if succeeds { effort.steps >= old effort.steps }
 
   word = line.get(at) else return
   node = tree.child(parent, word.key) else return
+  effort.spend(1)
   beginnings.push(Beginning { node, last: at })
 
   // allow(deep-input): It goes no deeper than a value has words, which is at most 200.
-  follow(tree, node, line, at + 1, edit beginnings)
+  follow(tree, node, line, at + 1, edit beginnings, edit effort)
   if at + 2 < line.size and is_dash(line[at + 1]) and not is_dash(line[at + 2]) {
-    follow(tree, node, line, at + 2, edit beginnings)
+    follow(tree, node, line, at + 2, edit beginnings, edit effort)
   }
 }
 

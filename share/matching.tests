@@ -1,7 +1,12 @@
 import unicode
 
+fn matches_in(text: Str, facts: [KnownFact]) -> List<Match> {
+  var effort = Effort.new()
+  Matcher(facts).find(text.char_list(), edit effort) catch _ { panic("the text was left out") }
+}
+
 fn matches_of(value: Str, text: Str) -> List<Match> {
-  Matcher([KnownFact { id: "f", name: "Fact", value }]).find(text.char_list())
+  matches_in(text, [KnownFact { id: "f", name: "Fact", value }])
 }
 
 // The parts of `text` that are found as `value`.
@@ -64,13 +69,13 @@ test "a value's own signs have to be there" {
 
 test "a value that a fact has gone back to isn't a former one" {
   fact = KnownFact { id: "f", name: "Fee", value: "25", former_values: ["25", "30", "30"] }
-  expect Matcher([fact]).find("25 or 30".char_list()).map(it => it.is_former) == [false, true]
+  expect matches_in("25 or 30", [fact]).map(it => it.is_former) == [false, true]
 }
 
 test "values that begin alike are each found" {
   values: List<Text> = ["a", "a b", "a -", "a - - b", "a b c", "a c"]
-  matcher = Matcher(values.map(value => KnownFact { id: value, name: value, value }))
-  expect matcher.find("a - b c".char_list()).map(it => it.fact_id) == ["a", "a -", "a b", "a b c"]
+  facts = values.map(value => KnownFact { id: value, name: value, value })
+  expect matches_in("a - b c", facts).map(it => it.fact_id) == ["a", "a -", "a b", "a b c"]
 }
 
 table Scrap | source: Str {
@@ -103,7 +108,8 @@ test "it finds 25 just where a plain search does" (scraps: List<Scrap>) {
   expect matches_of("25", text).map(it => Int(it.start)) == expected
 }
 
-test "any value is found when it stands by itself" (value: Text) {
+test "any value is found when it stands by itself" (typed: Text) {
+  value = typed.first_chars(200)  // A fact can't have a longer one.
   shows_nothing = value.char_list().all(it => it.is_space() or unicode.is_default_ignorable(it))
   expect found(value, "It is {value} today.").is_empty() == shows_nothing
 }
@@ -135,6 +141,11 @@ test "values and texts that look the same have the same copies" (
     copies = found(with_invisibles(value, in_value), with_invisibles(text, in_text))
     expect copies.map(it => without_invisibles(it)) == found(value, text)
   }
+}
+
+test "words are counted as they're split" (scraps: List<Scrap>, places: List<u8>) {
+  chars = with_invisibles(scraps.map(scrap => Text(scrap.source)).join(""), places).char_list()
+  expect words.count(chars) == words.split(chars).size
 }
 
 // ## Whole numbers

@@ -43,6 +43,17 @@ pub fn split(chars: [Char]) -> List<Word> {
     .map(word => Word { ..word, start: places[word.start], end: places[word.end - 1] + 1 })
 }
 
+// How many words `split` would give.
+pub fn count(chars: [Char]) -> Int {
+  seen = chars.filter(char => is_visible(char))
+  var total = 0
+  for at, char in seen {
+    if not char.is_space() and not is_joined(seen, at) { total += 1 }
+  }
+
+  total
+}
+
 fn visible_places(chars: [Char]) -> List<Size> {
   claim result.size == visible(chars).size
   claim every i, at in result {

@@ -45,14 +45,18 @@ pub data ListedCopy {
 // Only `coincidences` counts the copies that were marked as those.
 pub data Tally { outdated: Int = 0, current: Int = 0, pages: Int = 0, coincidences: Int = 0 }
 
+// A page that's too dense to search.
+pub data UnsearchedPage { key id: Text, title: Text }
+
 // `unlisted` is how many more there are than fit in the list.
-pub data Report { copies: List<ListedCopy>, unlisted: Int }
+pub data Report { copies: List<ListedCopy>, unlisted: Int, unsearched: List<UnsearchedPage> }
 
 data SearchedPage { id: Text, page: Page, copies: List<Found> }
+data Search { pages: List<SearchedPage> = [], unsearched: List<UnsearchedPage> = [] }
 
 export query tally(user: User, db: State) -> Tally {
   var total = Tally {}
-  for searched in search(user, db, Finder(db.catalog(user)), :handbook) {
+  for searched in search(user, db, Finder(db.catalog(user)), :handbook).pages {
     open = searched.copies.filter(it => not it.is_coincidence)
     total.outdated += open.count(it => it.is_outdated)
     total.current += open.count(it => not it.is_outdated)
@@ -84,8 +88,10 @@ export query list(user: User, db: State, scope: Scope, are_coincidences: Bool) -
   // Unless it's full, it has every copy that the finder gives of those that were asked for.
   claim if succeeds and result.copies.size < max_listed {
     every id: Text {
-      if db.saved_page(id) is some(page) and scope.has_page(id) {
-        every found in Finder(db.catalog(user)).search(page.lines) {
+      if db.saved_page(id) is some(page)
+          and scope.has_page(id)
+          and Finder(db.catalog(user)).search(page.lines) is some(copies) {
+        every found in copies {
           if scope.has_fact(found.fact_id) and found.is_coincidence == are_coincidences {
             any entry in result.copies {
               entry.sighting.page_id == id and entry.sighting.points_to(found)
@@ -96,12 +102,26 @@ export query list(user: User, db: State, scope: Scope, are_coincidences: Bool) -
     }
   }
 
+  // No page is skipped silently.
+  claim if succeeds {
+    every id: Text {
+      if db.saved_page(id) is some(page) and scope.has_page(id) {
+        (Finder(db.catalog(user)).search(page.lines) is none)
+          == any named in result.unsearched { named.id == id }
+      }
+    }
+  }
+
   facts = db.catalog(user)
-  pages = search(user, db, Finder(facts), scope)
+  Search { pages, unsearched } = search(user, db, Finder(facts), scope)
   var wanted = wanted_copies(pages, scope, are_coincidences)
   unlisted = max(0, wanted.size - max_listed)
   wanted.truncate(max_listed)
-  Report { copies: wanted.map(((index, found)) => listed(pages[index], found, facts)), unlisted }
+  Report {
+    copies: wanted.map(((index, found)) => listed(pages[index], found, facts)),
+    unlisted,
+    unsearched,
+  }
 }
 
 // Returns the version that it made, so that the writer can undo it.
@@ -155,26 +175,41 @@ export mutation set_coincidence(
   db.put_page(id, page)
 }
 
-fn search(user: User, db: State, searcher: Finder, scope: Scope) -> List<SearchedPage> {
+fn search(user: User, db: State, searcher: Finder, scope: Scope) -> Search {
   claim if succeeds {
-    every searched in result {
+    every searched in result.pages {
       scope.has_page(searched.id)
         and db.saved_page(searched.id) == searched.page
-        and searched.copies == searcher.search(searched.page.lines)
+        and searcher.search(searched.page.lines) == searched.copies
+    }
+  }
+
+  claim if succeeds {
+    every named in result.unsearched {
+      db.saved_page(named.id) is some(page) and searcher.search(page.lines) is none
     }
   }
 
   claim if succeeds {
     every id: Text {
-      if db.saved_page(id) is not none and scope.has_page(id) {
-        any searched in result { searched.id == id }
-      }
+      if db.saved_page(id) is not none and scope.has_page(id) { result.has(id) }
     }
   }
 
   state.check_may_write(user)
   pages = if scope is :page(id) { [(copy id, db.page(user, id))] } else { db.all_pages(user) }
-  pages.map(((id, page)) => SearchedPage { id, page, copies: searcher.search(page.lines) })
+  var outcome = Search {}
+  for (id, page) in pages {
+    match searcher.search(page.lines) {
+      some(copies) => outcome.pages.push(SearchedPage { id, page, copies })
+      none => outcome.unsearched.push(UnsearchedPage {
+        id,
+        title: body.title(page.lines, searcher.facts),
+      })
+    }
+  }
+
+  outcome
 }
 
 // Each comes with the index of its page.
@@ -217,7 +252,9 @@ fn find_again(seen: Seen<Sighting>, page: Page, facts: Catalog) -> Found {
   }
 
   Sighting { page_id, fact_id, line, start, .. } = seen.value
-  found = Finder(facts).search(page.lines).first_where(it => {
+  copies = Finder(facts).search(page.lines)
+    else fail calls.invalid("That page is now too dense to search.")
+  found = copies.first_where(it => {
     it.line == line and it.in_line.start == start and it.fact_id == fact_id
   }) else fail calls.invalid("That copy has just been repaired, or its page has been edited.")
 
@@ -284,6 +321,11 @@ spec fn Sighting.points_to(self, found: Found) -> Bool {
     and @start == found.in_line.start
     and @text == found.text
     and @is_coincidence == found.is_coincidence
+}
+
+spec fn Search.has(self, page_id: Text) -> Bool {
+  (any searched in @pages { searched.id == page_id })
+    or any named in @unsearched { named.id == page_id }
 }
 
 spec fn Scope.has_page(self, page_id: Text) -> Bool {

@@ -1,7 +1,7 @@
 import tasks
 import test_tabs { css }
 import server/scenarios { TestClient, becomes_true, kill, start, wait }
-import ../share/finder { lines_of, office }
+import ../share/finder { copies_in, lines_of, office }
 import ./account { signed_in }
 import ./facts { add_fact, change_value, delete_fact }
 import ./main { play }
@@ -149,7 +149,7 @@ test "a press from before an edit only ever settles the copy that was seen" (
   before = all.filter(id => rows[id].is_in_both or not is_adding)
   after = all.filter(id => rows[id].is_in_both or is_adding).sorted_by(id => rows[id].new_place)
   (saved, edited) = (page_of(before.map(id => rows[id]), 1), page_of(after.map(id => rows[id]), 2))
-  for found in Finder(office()).search(saved.lines) {
+  for found in copies_in(saved.lines) {
     (id, seen) = (before[found.line], Seen.of(sighting_of("page", saved, found, office())))
     expect find_again(seen, saved, office()) == found
     if after.get(found.line) != id {
@@ -364,5 +364,43 @@ test "a repair is offered for an old email address, but not for one that only co
     repair(admin, sightings(admin)[0])
     expect invited("bo").0.open_tab("/pages/{page}").texts(css(".prose p"))
       == ["Write to desk@example.com. {rest}"]
+  })
+}
+
+test "a page that's too dense is named wherever it's left out, and can be edited or deleted"
+    with test_tabs {
+  set_time_limit(3m)
+  play(() => {
+    admin = signed_in("admin")
+    (desk, stars) = (add_fact(admin, "Desk", "555-0142"), add_fact(admin, "a", "*"))
+    for size in 2..=20 { change_value(admin, stars, "*".repeat(size)) }
+    phones = add_page(admin, "Phones", "Call 555-0142.")
+    _ = add_page(admin, "Stars", "*".repeat(6000))
+
+    tab = invited("ann", :writer).0.open_tab("/finder")
+    expect tab.texts(css(".unsearched a")) == ["Stars"]
+      and tab.texts(css(".stats dd")) == ["0", "1", "1", "0"]
+    tab.click("Use the fact")
+    expect text_of(admin, phones) == `Call {{Desk}}.`
+    expect tab.texts(css(".empty")) == ["There are none on the pages that were searched."]
+
+    tab.visit("/facts/{desk}")
+    tab.click("Stars")
+    expect tab.texts(css(".prose p")) == ["*".repeat(6000)]
+      and tab.has_text(css(".unsearched"), "was not searched")
+    if each(true, false) {
+      tab.click("Edit")
+      expect tab.has_text(css(".preview .alert"), "too dense")
+      tab.type("Text", "*")
+      expect tab.count(css(".preview .alert")) == 0
+      tab.click("Save page")
+      expect tab.texts(css(".quote")) == ["*"]
+    } else {
+      tab.click("Delete")
+      tab.click("Delete page")
+    }
+
+    tab.visit("/finder")
+    expect tab.count(css(".unsearched")) == 0
   })
 }

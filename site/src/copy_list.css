@@ -10,3 +10,4 @@
 .where a { color: inherit; font-weight: 600; text-decoration: none }
 .where a:hover { text-decoration: underline }
 .where .badge { height: auto; white-space: normal }
+.unsearched { overflow-wrap: anywhere }

@@ -2,7 +2,7 @@
 import calls { Seen }
 import icons { Icon }
 import widgets/toasts
-import ../../src/copies { ListedCopy, Scope }
+import ../../src/copies { ListedCopy, Scope, UnsearchedPage }
 import ../../src/history
 import ../../src/pages { Edition }
 
@@ -29,6 +29,7 @@ pub view CopyList(listed: [ListedCopy], caption: Caption) {
 pub view CopiesToRepair(scope: Scope, caption: Caption) {
   live report = Server.copies.list(scope, false)
 
+  if @report is some(report) { <Unsearched pages={report.unsearched}/> }
   if @report is some(report) and not report.copies.is_empty() {
     <div class="card stack">
       <h2>
@@ -43,6 +44,17 @@ pub view CopiesToRepair(scope: Scope, caption: Caption) {
 pub view Unlisted(count: Int) {
   if count > 0 {
     <p class="muted">"{count.with_commas()} more will be listed as these are settled."</p>
+  }
+}
+
+pub view Unsearched(pages: [UnsearchedPage]) {
+  for page in pages {
+    <div class="alert warning unsearched">
+      <p>
+        <a href="/pages/{page.id}">{page.title}</a>
+        " was not searched, since it's too dense with facts' values. Try splitting it up."
+      </p>
+    </div>
   }
 }
 

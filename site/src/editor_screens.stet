@@ -101,16 +101,21 @@ view Preview(title: Str, text: Str, supplies: Supplies) {
   live parsed = markup.parse_page(title, text, @searcher.facts)
   live lines = repairs.keep_coincidences(supplies.saved_lines, @parsed.lines, @searcher.facts)
   live copies = @searcher.search(@lines)
-  live shown = reading.show(@lines, @searcher.facts, @copies)
+  live shown = reading.show(@lines, @searcher.facts, @copies else [])
 
   <div class="card stack preview" role="region" aria-label="Preview">
     <small class="muted">"Preview"</small>
     if @parsed.unknown_names.first() is some(name) {
       <p class="alert warning">"There's no fact called “{name}”."</p>
     }
+    if @copies is none {
+      <p class="alert warning">
+        "This page is too dense with facts' values to be searched for copies."
+      </p>
+    }
     <PageTitle lines={@shown}/>
     <Prose lines={@shown}/>
-    if @copies.any(found => not found.is_coincidence) {
+    if @copies is some(copies) and copies.any(found => not found.is_coincidence) {
       <small class="muted">
         "The underlined words look like facts. Insert the fact instead, and they'll stay right."
       </small>

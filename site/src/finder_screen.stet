@@ -1,7 +1,7 @@
 // Every hand-typed copy in the handbook, by fact.
 import widgets/tabs
 import ../../src/copies { ListedCopy, Tally }
-import ./copy_list { CopyList, Unlisted }
+import ./copy_list { CopyList, Unlisted, Unsearched }
 import ./layout { Shell }
 
 table Pile     | label: Str     | if_empty: Str {
@@ -21,6 +21,7 @@ view FinderScreen(edit pile: Pile = :to_repair) at "/finder" in Shell {
     </hgroup>
   </header>
   <Figures tally={@tally}/>
+  <Unsearched pages={@report.unsearched}/>
   <tabs.Tabs
     id="piles"
     aria-label="Copies"
@@ -32,7 +33,15 @@ view FinderScreen(edit pile: Pile = :to_repair) at "/finder" in Shell {
   </tabs.Tabs>
   <tabs.Panel id="piles" class="stack">
     for fact_id, group in by_fact(@report.copies) key fact_id { <FactGroup listed={group}/> }
-    if @report.copies.is_empty() { <p class="empty">{@pile.if_empty}</p> }
+    if @report.copies.is_empty() {
+      <p class="empty">
+        if @report.unsearched.is_empty() {
+          {@pile.if_empty}
+        } else {
+          "There are none on the pages that were searched."
+        }
+      </p>
+    }
     <Unlisted count={@report.unlisted}/>
   </tabs.Panel>
 }
