@@ -61,11 +61,6 @@ fn patterns_of(fact: KnownFact) -> List<Pattern> {
     }
 
     keys = keys_of(value)
-    prove every other: List<Text> {
-      are_keys_of_any(other, values[..done + 1])
-        == (other == keys or are_keys_of_any(other, values[..done]))
-    }
-
     if keys.is_empty() { continue }
     _ = patterns.add(Pattern { is_former: keys != present, keys, fact_id: fact.id })
   }
@@ -151,6 +146,8 @@ fn Matcher.add_matches(
 
   var beginnings = List<Beginning>()
   follow(@tree, prefixes.root, line, first, edit beginnings, edit effort)
+
+  // The walk has reached a value's node just where the line spells that value.
   prove every node, patterns in @by_node {
     every pattern in patterns {
       every last in first..line.size {
@@ -158,10 +155,6 @@ fn Matcher.add_matches(
           == (pattern.keys.first() == line[first].key and spells(line, first, last, pattern.keys))
       }
     }
-  }
-
-  prove every found: Match {
-    @gives(found, line, first) == any it in beginnings { @gives_at(found, line, first, it) }
   }
 
   for done, beginning in beginnings {

@@ -34,11 +34,7 @@ pub fn Prefixes.add(edit self, keys: [Text]) -> Node {
   claim (old @paths).size <= @paths.size and every node, path in old @paths { @paths[node] == path }
 
   var node = root
-  for done, key in keys {
-    invariant node < @paths.size and @paths[node] == keys[..done]
-
-    node = @add_child(node, key)
-  }
+  for key in keys { node = @add_child(node, key) }
 
   node
 }

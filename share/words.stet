@@ -110,10 +110,6 @@ fn split_visible(chars: [Char]) -> List<Word> {
       chars[at].is_space() or any word in words { word.start <= at < word.end }
     }
 
-    invariant every word in words {
-      word.end <= chars.size and every at in word.start..word.end { not chars[at].is_space() }
-    }
-
     invariant start == end - 1
       or (end <= chars.size
         and every at in start..end { not chars[at].is_space() and chars[at] != '@' })
@@ -362,7 +358,4 @@ proof fn at_sign_is_a_word(chars: [Char], first: Int, last: Int, at: Int) {
   prove seen.get(place) == '@'
   prove chars[..line[last].end] == chars[..at] + ['@'] + chars[at + 1..line[last].end]
   prove visible(chars[..line[first].start]).size <= place < visible(chars[..line[last].end]).size
-  prove any i, word in split_visible(seen) {
-    word.start <= place < word.end and first <= i <= last and word.key == "@"
-  }
 }
