@@ -1,17 +1,17 @@
 # Notes
 
 ## Open questions about the spec
-- **Should the finder's 200 rows be shared out among pages?** Taken as no, since the list's order stands. A page with over 200 copies can fill the list until they're settled. The other pages' copies are still counted, and listed beside their own pages.
-- **Should there be a limit on the whole handbook's copies too?** Taken as no, since the limit that was asked for is on one page. Eight pages that were built to be just within it, with 98,000 copies each, ran the finder out of memory. They can still be opened and deleted.
+- **May a spelling repeat one of its fact's other values?** Taken as no, since an exact repeat of any of a fact's values is refused. So once "Dana" has become "Dana Whitfield", it can't be made a spelling of that. If a spelling becomes a former value later, words typed exactly so are out of date, where they're matched as text.
+- **Is $25 in "-$25" or "US$25" the same price?** Taken as yes, since text finds it there, and a repair leaves the dash or the letters in place.
 
 ## Rules that always hold
 1. Nobody who isn't signed in sees a page or a fact.
-2. Only a fact's owner or an admin can change it, hand it over or delete it.
+2. Only a fact's owner or an admin can change it, hand it over or delete it. Its kind, its spellings and its earlier values are part of it.
 3. Only a writer or an admin can add a fact, or add, change or delete a page. That includes repairing a copy and marking a coincidence.
 4. A fact can't be deleted while a page uses it, and no page refers to a fact that doesn't exist.
 5. A reader always sees the present value of each fact that a page refers to.
-6. A fact never forgets a value that it has had.
-7. The finder lists hand-typed copies of each fact's present and former values, on each page that's within the limit in README.md.
+6. A fact never forgets a value that it has had, including an earlier value that it was given.
+7. The finder lists hand-typed copies of each fact's present and former values, and of their spellings, on each page that's within the limit in README.md.
 8. A copy is whole words or numbers: 25 is never found in 250. Nor is it ever part of a longer number or email address.
 9. A repair changes the copy that the writer saw, and nothing else on the page. Marking a coincidence changes no word or reference, and whatever does change those saves a version. A saved version is never rewritten.
 10. No two facts have the same name, and every fact's owner has an account.
@@ -19,6 +19,8 @@
 12. Only a writer or an admin can see a page's earlier versions.
 13. Nobody can take or be given a name that someone else has, whether that person is active, invited or disabled.
 14. No one page keeps the finder from listing the others' copies, and no page is skipped silently.
+15. A phone number or a price is never matched to different digits, a different amount or another currency sign. Repairing a phone number never leaves half a pair of brackets.
+16. Changing a kind or a spelling, or adding an earlier value, changes no page and loses no value.
 
 ## Other rules
 **Decided by the owner**
@@ -31,10 +33,12 @@
 - The finder doesn't list a value that's run together with something else, so it misses 25 in "25,26,27", "25kg" and "fee —25", Ann in "d'Ann", and -18 in "-20/-18". Listing those would also list 25 in the price 25,50.
 - 25 is whole in "25 000" with an ordinary space, in "25²" and in "1/25", since those could be a phone number, a footnote or a list.
 - There's no limit on how often a value changes, though tens of thousands of former values would slow the finder for as long as their fact exists.
+- The finder's 200 rows aren't shared out among pages, so one page can fill the list until its copies are settled. The other pages' copies are still counted, and listed beside their own pages.
+- The finder's limit is on one page, and there's none on the whole handbook.
 
 **Matching**
 - Capitals, the amount of space, invisible characters such as a soft hyphen, and the kind of dash or quote make no difference. Accents do, and so do Turkish's own capitals: Işık doesn't find IŞIK.
-- A dash between a value's words is optional, so 555-0142 finds 555 0142. Other signs have to match, so it doesn't find 555.0142, and $25 doesn't find $25.00.
+- A dash between a value's words is optional, so 555-0142 finds 555 0142. Other signs have to match, so as text it doesn't find 555.0142, and $25 doesn't find $25.00.
 - 25.50, 1,025, 10:25, -25, 25½ and 25th are each one word, in any script's digits, so 25 isn't in them. It is in $25, 25% and 20-25.
 - A narrow no-break space (U+202F) or a thin space (U+2009) is inside a number if it has a digit before it and exactly three after it. No copy begins or ends there, but the whole number is found with any kind of space.
 - A dash before a digit is a minus sign after a space, an opening bracket or quote, a currency or a sign such as =. It isn't in 20€-25€.
@@ -45,6 +49,24 @@
 - Words that match two facts are listed under both, and a coincidence is marked for one fact at a time.
 - Titles can use facts, and are searched. Chapter names can't and aren't, and nor is the number of a step in a list.
 - The finder lists 200 copies at a time, with the out-of-date ones first.
+- Words that fit the present value or one of its spellings are right for now, even if they also fit a former one. But words typed exactly as a former value that's matched as text are out of date, unless they're exactly the present value too.
+- If a repair would change a copy's words, its row says what they'll become.
+- A quotation is cut at a space, or failing that beside a sign. It's only cut inside a word if it has neither.
+
+**Kinds**
+- A fact is text, a phone number or a price, and text unless someone chooses otherwise. README.md gives the forms of the last two.
+- The kind applies to all of a fact's values and spellings. One that doesn't fit it is matched as text, and the fact's screen says so.
+- A + straight before a phone number is part of it, so 415 555 0142 isn't in "+415 555 0142". It is in "+1 415 555 0142".
+- Brackets before a phone number only rule it out if they hold nothing but a number, so 555-0142 is in "(Room 12) 555-0142".
+- Brackets around a whole phone number aren't part of a copy, unless the value has them too.
+- A price isn't a copy if its sign touches other digits, or its amount another sign. So 25 € isn't in "25€50" or "$25 €30".
+- A dash beside a price's sign, or an ordinary space between its thousands, is only accepted where text would find the value. Such a dash isn't if it makes a range, so €25 isn't in "20 €-25 €".
+
+**Spellings and earlier values**
+- A value, present or former, has up to 20 spellings, each limited as a value is. They go out of date with it, and are right again if the fact returns to exactly that value. A new value starts with none.
+- An earlier value is a former value from before the handbook. Those come last in the history, in the order that they were added, and can't be removed. Adding one leaves the present value and its date alone.
+- A spelling or an earlier value is trimmed, and refused if it's exactly one of the fact's values. So is a spelling that its value already has.
+- A coincidence outlasts changes of kind and spelling. While its words aren't a copy, it's neither listed nor counted. It's a mark on just those words, so a longer or shorter copy that such a change brings out is listed afresh.
 
 **Pages**
 - Each line is a paragraph. A page that names a fact which doesn't exist can't be saved.
@@ -60,6 +82,6 @@
 - Names of facts or of people that differ only in capitals, spaces or invisible characters are the same. Pages follow a fact that's renamed.
 - An invitation can be sent again under its name, and withdrawing it frees the name. An admin from the server's settings gets the first free one of "Admin", "Admin 2" and so on.
 - Namesakes whom an earlier release saved keep their name, and can change its capitals as anyone can. One who takes another name can't go back while the other still has it.
-- Everyone who is signed in can see a fact's former values.
+- Everyone who is signed in can see a fact's kind, its former and earlier values, and their spellings.
 - Someone who is disabled keeps their facts until an admin hands them on, and can't be given more. An invitation can't be withdrawn from someone who owns a fact.
 - The sample can only be loaded into a handbook with no pages or facts.
