@@ -6,8 +6,9 @@ import ../share/body { Span }
 import ../share/catalog { Catalog }
 import ../share/finder { Finder, Found }
 import ../share/repairs
-import ../share/texts { Context, context_characters }
+import ../share/texts { Context }
 import ./pages { Edition }
+import ./quoting
 import ./state { Page, State }
 
 const max_listed = 200
@@ -284,8 +285,8 @@ fn sighting_of(page_id: Str, page: Page, found: Found, facts: Catalog) -> Sighti
 
   chars = page.lines[found.line].text(facts).char_list()
   Span { start, end } = found.in_line
-  before = Span { start: max(0, start - context_characters), end: start }
-  after = Span { start: end, end: min(chars.size, end + context_characters) }
+  before = Span { start: start - quoting.size_of_ending(chars[..start]), end: start }
+  after = Span { start: end, end: end + quoting.size_of_opening(chars[end..]) }
   quoted = Span { start: before.start, end: after.end }.text_in(chars)
   has_twin = page.lines.count(line => line.text(facts).contains(quoted)) > 1
   Sighting {
@@ -305,7 +306,7 @@ fn sighting_of(page_id: Str, page: Page, found: Found, facts: Catalog) -> Sighti
 
 fn heading_over(found: Found, page: Page, facts: Catalog) -> Context? {
   whole = (try page.lines[..found.line].last_where(it => it.style == :heading)).text(facts)
-  start = whole.first_chars(context_characters)
+  start = whole.first_chars(quoting.size_of_opening(whole.char_list()))
   Context(start + (if start.size < whole.size { "…" } else { "" }))
 }
 

@@ -196,6 +196,18 @@ test "a long heading is cut short where it's quoted" {
   })
 }
 
+test "a copy's sentence and its heading are cut between words" {
+  play(() => {
+    admin = signed_in("admin")
+    long = "Whoever has a bigger group than that can book the hall downstairs, which holds more"
+    _ = (add_fact(admin, "Fee", "25"), add_page(admin, "Hall", "# {long}\n{long} 25 {long}"))
+    seen = copy sightings(admin)[0]
+    expect seen.heading == "Whoever has a bigger group than that can book the hall downstairs,…"
+    expect seen.before == "…bigger group than that can book the hall downstairs, which holds more "
+    expect seen.after == " Whoever has a bigger group than that can book the hall downstairs,…"
+  })
+}
+
 // ## Through the page
 
 test "the finder counts and quotes each copy, under its fact" with test_tabs {
