@@ -236,6 +236,17 @@ test "the finder counts and quotes each copy, under its fact" with test_tabs {
   })
 }
 
+test "a row says what its words will become, if a repair would change them" with test_tabs {
+  play(() => {
+    admin = signed_in("admin")
+    change_value(admin, add_fact(admin, "Manager", "Bo"), "Ann Lee")
+    page = add_page(admin, "Keys", "Bo, Ann Lee or ANN LEE")
+    tab = admin.open_tab(each("/finder", "/pages/{page}"))
+    expect tab.texts(css(".where .badge")) == ["Now Ann Lee", "Will read Ann Lee"]
+    expect tab.count(css(".copies li:nth-child(2) .badge")) == 0
+  })
+}
+
 test "one press turns an old value into a live reference, even if the reply is lost"
     with test_tabs {
   play(() => {

@@ -138,6 +138,8 @@ view Where(entry: ListedCopy, caption: Caption) {
     }
     if entry.is_outdated and not @sighting.is_coincidence {
       <span class="badge danger">"Now {@sighting.value}"</span>
+    } else if @sighting.text != @sighting.value and not @sighting.is_coincidence {
+      <span class="badge">"Will read {@sighting.value}"</span>
     }
   </p>
 }
