@@ -38,7 +38,7 @@ pub spec fn State.is_catalog(self, known: Catalog) -> Bool {
   every id: Text {
     match (@facts.row(id), known.facts.get(id)) {
       (some(saved), some(fact)) => fact.value == saved.current.value
-        and fact.former_values == saved.former.map(wording => wording.value)
+        and fact.former_values == (saved.former + saved.earlier).map(wording => wording.value)
       (none, none) => true
       else => false
     }
@@ -57,7 +57,7 @@ pub fn State.catalog(self, user: User) -> Catalog {
     id,
     name: fact.name,
     value: fact.current.value,
-    former_values: fact.former.map(wording => wording.value),
+    former_values: (fact.former + fact.earlier).map(wording => wording.value),
   }))
 }
 

@@ -68,7 +68,10 @@ fn try_admin_calls(person: TestClient, their_id: Str) {
 }
 
 const for_visitors = "/_calls/account/sign_in /_calls/reset/* /_calls/session /_calls/sign_out"
-const for_owners = "/_calls/facts/set_value /_calls/facts/set_details /_calls/facts/delete"
+const for_owners = """
+  /_calls/facts/set_value /_calls/facts/set_details /_calls/facts/delete
+  /_calls/facts/add_earlier_value
+  """
 const for_readers = """
   {for_visitors} {for_owners} /_calls/account/* /_calls/facts/list /_calls/facts/sheet
   /_calls/facts/on_page /_calls/facts/possible_owners /_calls/pages/article /_calls/contents/*

@@ -24,7 +24,8 @@ pub ListedFact is fields.Fields
 // All that an owner can change about a fact, apart from its value.
 pub data Details { name: FactName, note: FactNote, owner_id: Text }
 
-pub data DatedValue { value: Text, set_by: Text, set_at: Moment }
+// If it's from before the handbook, `set_by` and `set_at` say who added it, and when.
+pub data DatedValue { value: Text, set_by: Text, set_at: Moment, is_earlier: Bool }
 
 // `history` has the newest value first, which is the present one.
 pub data FactSheet {
@@ -55,11 +56,7 @@ export query sheet(user: User, db: State, id: Text) -> FactSheet {
     fact: listed(user, db, id, fact),
     value: fact.current.value,
     details: details_of(fact),
-    history: ([fact.current] + fact.former.reversed()).map(wording => DatedValue {
-      value: wording.value,
-      set_by: account.name_of(db, wording.author_id),
-      set_at: wording.since,
-    }),
+    history: history_of(db, fact),
     may_change: state.may_change(user, fact),
   }
 }
@@ -146,6 +143,40 @@ export mutation set_details(
   details_of(changed)
 }
 
+export mutation add_earlier_value(
+  user: User,
+  edit db: State,
+  edit tx: Tx,
+  id: Text,
+  value: FactValue,
+) {
+  // The owner or an admin is only refused a value that the fact already has.
+  spec before = (old db).saved_fact(id)
+  spec wanted = unicode.trim(value)
+  claim succeeds
+    == (before is some(saved) and is_in_charge(user, saved) and not has_value(saved, wanted))
+
+  // It's added under their name, and the rest of the fact and of the handbook is as it was.
+  claim if succeeds and before is some(saved) {
+    db.saved_fact(id) is some(changed)
+      and identical(changed, Fact { ..saved, earlier: changed.earlier })
+      and changed.earlier.last() is some(added)
+      and changed.earlier == saved.earlier + [added]
+      and added.value == wanted
+      and added.author_id == user.id
+  }
+
+  claim db.differs_only_in_fact(old db, id)
+
+  var fact = db.fact_to_change(user, id)
+  typed = unicode.trim(value)
+  if fact.has_had(typed) { fail calls.invalid(already_a_value, field: "value") }
+  fact.earlier.push(Wording { value: typed, author_id: user.id, since: tx.now })
+  db.put_fact(id, fact)
+}
+
+const already_a_value = "That's already one of this fact's values."
+
 export mutation delete(user: User, edit db: State, seen: Seen<ListedFact>) {
   // The owner or an admin can always delete a fact that no page uses, if it's still as they saw it.
   spec fact_id = seen.value.id
@@ -173,6 +204,26 @@ export mutation delete(user: User, edit db: State, seen: Seen<ListedFact>) {
 // This doesn't call `may_change`, or a mistake there would change the claims too.
 spec fn is_in_charge(user: User, fact: Fact) -> Bool {
   fact.owner_id == user.id or user.role >= Role.admin.rank()
+}
+
+spec fn has_value(fact: Fact, value: Str) -> Bool {
+  fact.current.value == value
+    or (any wording in fact.former { wording.value == value })
+    or any wording in fact.earlier { wording.value == value }
+}
+
+fn history_of(db: State, fact: Fact) -> List<DatedValue> {
+  var history = List<DatedValue>()
+  for age, wording in fact.history() {
+    history.push(DatedValue {
+      value: wording.value,
+      set_by: account.name_of(db, wording.author_id),
+      set_at: wording.since,
+      is_earlier: age > fact.former.size,
+    })
+  }
+
+  history
 }
 
 fn listed(user: User, db: State, id: Str, fact: Fact) -> ListedFact {

@@ -3,6 +3,7 @@ import test_tabs { css }
 import server/scenarios { TestClient, anonymous, kill, start, wait }
 import ./account { signed_in }
 import ./main { play }
+import ./pages { add_page }
 import ./people { id_of, invited }
 
 with scenarios
@@ -25,6 +26,10 @@ pub fn rename_fact(person: TestClient, id: Str, name: FactName) {
 pub fn hand_over(person: TestClient, id: Str, owner_id: Str) {
   seen = sheet_of(person, id).details
   _ = person.send(Server.facts.set_details(id, Edit.of(seen, Details { ..seen, owner_id })))
+}
+
+pub fn add_earlier(person: TestClient, id: Str, value: FactValue) {
+  person.send(Server.facts.add_earlier_value(id, value))
 }
 
 pub fn delete_fact(person: TestClient, id: Str) {
@@ -196,6 +201,41 @@ test "a reader changes the fact that they own, and hands it over" with test_tabs
     tab.type("Owner", id_of(admin, "admin"))
     tab.click("Save")
     expect tab.is_visible("Owned by Admin") and not tab.is_visible("Change value")
+  })
+}
+
+test "an earlier value is shown last and looked for, and leaves the present one alone"
+    with test_tabs {
+  play(() => {
+    (admin, (rae, rae_id), (wes, _)) = (signed_in("admin"), invited("rae"), invited("wes", :writer))
+    desk = add_fact(admin, "Desk", "555-0120", owner: rae_id)
+    change_value(rae, desk, "555-0142")
+    page = add_page(wes, "Phones", `Call 555-0100 or {{Desk}}.`)
+    before = sheet_of(rae, desk).fact
+    wait(1h)
+
+    tab = rae.open_tab("/facts/{desk}")
+    tab.click("Add earlier value")
+    tab.type("Earlier value", "555-0120")
+    tab.click("Add value")
+    expect tab.is_visible("That's already one of this fact's values.")
+    tab.type("Earlier value", " 555-0100")
+    tab.click("Add value")
+    expect tab.texts(css(".values .value")) == ["555-0142", "555-0120", "555-0100"]
+    expect add_earlier(rae, desk, each("555-0100 ", "555-0142")) fails e and e.field == "value"
+    expect add_earlier(wes, desk, "555-0111") fails e and e.kind is :forbidden
+    add_earlier(admin, desk, "555-0111")
+
+    kill()
+    start([])
+    expect sheet_of(rae, desk).fact == before
+    theirs = wes.open_tab("/facts/{desk}")
+    expect theirs.texts(css(".values .value"))[2..] == ["555-0100", "555-0111"]
+    expect theirs.texts(css(".values small")).filter(it => not it.starts_with("Set by"))
+      == ["From before the handbook, added by rae", "From before the handbook, added by Admin"]
+    expect theirs.texts(css("mark.outdated")) == ["555-0100"]
+      and not theirs.is_visible("Add earlier value")
+    expect rae.open_tab("/pages/{page}").texts(css(".prose p")) == ["Call 555-0100 or 555-0142."]
   })
 }
 

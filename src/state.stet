@@ -26,7 +26,15 @@ pub data Fact {
   owner_id: Text,
   current: Wording,
   former: List<Wording> = [],  // oldest first
+
+  // Its values from before the handbook, in the order that they were added, which is their `since`.
+  earlier: List<Wording> = [],
 }
+
+// The newest comes first, and those from before the handbook come last.
+pub fn Fact.history(self) -> List<Wording> { [@current] + @former.reversed() + @earlier }
+
+pub fn Fact.has_had(self, value: Str) -> Bool { @history().any(it => it.value == value) }
 
 pub fn Fact.reword(edit self, take wording: Wording) {
   if wording.value != @current.value { @former.push(replace(edit @current, wording)) }
@@ -258,12 +266,13 @@ pub proof fn catalog_has_every_reference(db: State, known: Catalog, id: Text) {
   }
 }
 
-fn Fact.remembers(self, earlier: Fact) -> Bool {
-  if @current == earlier.current {
-    @former == earlier.former
-  } else {
-    @former == earlier.former + [earlier.current]
-  }
+fn Fact.remembers(self, before: Fact) -> Bool {
+  @earlier.starts_with(before.earlier)
+    and if @current == before.current {
+      @former == before.former
+    } else {
+      @former == before.former + [before.current]
+    }
 }
 
 fn State.fact_owned_by(self, person_id: Str) -> Fact? {

@@ -20,9 +20,16 @@ fn wording_of(value: FactValue) -> Wording {
   Wording { value, author_id: "ann", since: Moment.epoch() }
 }
 
-// It's 25, and used to be 20.
+// It's 25, and used to be 20. Before the handbook it was 15.
 fn fact_of(owner_id: Str, name: FactName) -> Fact {
-  Fact { name, note: "", owner_id, current: wording_of("25"), former: [wording_of("20")] }
+  Fact {
+    name,
+    note: "",
+    owner_id,
+    current: wording_of("25"),
+    former: [wording_of("20")],
+    earlier: [wording_of("15")],
+  }
 }
 
 fn page_using(fact_id: Str) -> Page {
@@ -81,6 +88,16 @@ test "a fact never forgets a value" {
   expect not is_allowed("ann", :admin, db => db.put_fact("fee", Fact { ..fee, former: [] }))
   overwritten = Fact { ..fee, current: wording_of("30") }
   expect not is_allowed("ann", :admin, db => db.put_fact("fee", overwritten))
+}
+
+test "a fact can be given an earlier value, and never forgets that either" {
+  fee = fact_of("ann", "Fee")
+  longer = Fact { ..fee, earlier: fee.earlier + [wording_of("5")] }
+  expect is_allowed("ann", :reader, db => db.put_fact("fee", longer))
+  expect not is_allowed("bo", :writer, db => db.put_fact("fee", longer))
+  expect not is_allowed("ann", :admin, db => db.put_fact("fee", Fact { ..fee, earlier: [] }))
+  replaced = Fact { ..fee, earlier: [wording_of("5")] }
+  expect not is_allowed("ann", :admin, db => db.put_fact("fee", replaced))
 }
 
 test "a fact's owner has an account" {

@@ -62,6 +62,25 @@ pub view ValueDialog(sheet: FactSheet, on.close) {
   </Dialog>
 }
 
+pub view EarlierValueDialog(sheet: FactSheet, on.close) {
+  <Dialog aria-label="Add an earlier value" on.close={on.close()}>
+    <hgroup>
+      <h2>"Add an earlier value"</h2>
+      <p>"What was “{sheet.fact.name}” before the handbook knew it?"</p>
+    </hgroup>
+    <form
+      on.submit={
+        await Server.facts.add_earlier_value(sheet.fact.id, form)
+        on.close()
+      }
+    >
+      <Field label="Earlier value" name="value" required autofocus autocomplete="off"/>
+      <p class="muted">"The finder will list its copies as out of date. It can't be removed."</p>
+      <DialogButtons accept="Add value" on.cancel={on.close()}/>
+    </form>
+  </Dialog>
+}
+
 pub view DetailsDialog(sheet: FactSheet, on.close) {
   live owners = Server.facts.possible_owners()
   var draft = Draft.of(sheet.details)

@@ -7,7 +7,7 @@ import ../../src/account
 import ../../src/contents { Entry }
 import ../../src/facts { DatedValue, FactSheet }
 import ./copy_list { CopiesToRepair }
-import ./fact_forms { DetailsDialog, ValueDialog }
+import ./fact_forms { DetailsDialog, EarlierValueDialog, ValueDialog }
 import ./layout { Shell }
 
 view FactScreen(id: Text) at "/facts/{id}" in Shell {
@@ -40,7 +40,7 @@ view FactScreen(id: Text) at "/facts/{id}" in Shell {
   </div>
 }
 
-type OpenDialog = value | details
+type OpenDialog = value | details | earlier_value
 
 view OwnerButtons(sheet: FactSheet) {
   live decision = calls.deciding_on(sheet.fact)
@@ -49,6 +49,7 @@ view OwnerButtons(sheet: FactSheet) {
   <div class="row">
     <button class="primary" on.click={@open = :value}>"Change value"</button>
     <button on.click={@open = :details}>"Edit details"</button>
+    <button on.click={@open = :earlier_value}>"Add earlier value"</button>
     <button
       class="ghost end"
       disabled={sheet.fact.page_count > 0}
@@ -69,6 +70,7 @@ view OwnerButtons(sheet: FactSheet) {
   </div>
   if @open == :value { <ValueDialog sheet={sheet} on.close={@open = none}/> }
   if @open == :details { <DetailsDialog sheet={sheet} on.close={@open = none}/> }
+  if @open == :earlier_value { <EarlierValueDialog sheet={sheet} on.close={@open = none}/> }
 }
 
 view Uses(entries: [Entry]) {
@@ -97,7 +99,11 @@ view History(history: [DatedValue]) {
         <li>
           <div>
             <span class="value">{entry.value}</span>
-            <small>"Set by {entry.set_by}, {locale.date_time(entry.set_at)}"</small>
+            if entry.is_earlier {
+              <small>"From before the handbook, added by {entry.set_by}"</small>
+            } else {
+              <small>"Set by {entry.set_by}, {locale.date_time(entry.set_at)}"</small>
+            }
           </div>
           if age == 0 {
             <span class="badge success">"Present"</span>
