@@ -1,7 +1,19 @@
 // The facts, as a page's text needs them.
 import ./texts
 
-pub data KnownFact { key id: Text, name: Text, value: Text, former_values: List<Text> = [] }
+pub data KnownFact {
+  key id: Text,
+  name: Text,
+  value: Text,
+  former_values: List<Text> = [],
+  spellings: List<Text> = [],  // of the present value
+  former_spellings: List<Text> = [],
+}
+
+// The ways of writing it that are right for now.
+pub fn KnownFact.present(self) -> List<Text> { [@value] + @spellings }
+
+pub fn KnownFact.former(self) -> List<Text> { @former_values + @former_spellings }
 
 pub type Catalog { pub readonly facts: Map<Text, KnownFact>, ids_by_name: Map<Text, Text> }
   claim every id, fact in @facts { fact.id == id }

@@ -19,9 +19,14 @@ fn searched(lines: [Line], facts: Catalog) -> List<Found> {
   Finder(facts).search(lines) else panic("the page was left out")
 }
 
-fn listed(source: Str) -> List<Text> {
-  copies_in(lines_of(source))
-    .map(it => "{it.text} {if it.is_outdated { "was" } else { "is" }} {it.fact_id}")
+fn described(copies: [Found]) -> List<Text> {
+  copies.map(it => "{it.text} {if it.is_outdated { "was" } else { "is" }} {it.fact_id}")
+}
+
+fn listed(source: Str) -> List<Text> { described(copies_in(lines_of(source))) }
+
+fn listed_for(fact: KnownFact, source: Str) -> List<Text> {
+  described(searched(lines_of(source), Catalog([fact])))
 }
 
 test "present and former values are found, for each fact that has had them" {
@@ -54,6 +59,21 @@ test "a coincidence doesn't hide a copy of the same fact that goes on past it" {
   expect searched(lines, facts).map(it => it.text) == ["Mary Ann"]
   repairs.set_coincidence(edit lines, searched(lines, facts)[0], true)
   expect searched(lines, facts).map(it => it.text) == ["Mary Ann", "Ann Lee"]
+}
+
+test "words that fit a present spelling are right for now, unless they're typed as a former value" {
+  boss = KnownFact {
+    id: "boss",
+    name: "Boss",
+    value: "Dana Jones",
+    spellings: ["Dana", "DJ"],
+    former_values: ["Dana Whitfield", "Dj"],
+    former_spellings: ["Ms Whitfield", "Dana", "dj"],
+  }
+
+  expect listed_for(boss, "Dana Whitfield, ms whitfield, Dana")
+    == ["Dana Whitfield was boss", "ms whitfield was boss", "Dana is boss"]
+  expect listed_for(boss, "DJ, dj, Dj") == ["DJ is boss", "dj is boss", "Dj was boss"]
 }
 
 // ## The limit on a page

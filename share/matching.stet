@@ -45,24 +45,24 @@ pub fn Matcher.new(facts: [KnownFact]) -> Matcher {
   Matcher { tree, by_node, facts: proof_only(facts) }
 }
 
-// A fact may have gone back to an old value, which then counts only as its present one.
+// Words that fit both a present and a former way of writing a fact count only as the present one.
 fn patterns_of(fact: KnownFact) -> List<Pattern> {
   claim every pattern: Pattern { result.has(pattern) == pattern.is_of(fact) }
 
-  (present, values) = (keys_of(fact.value), [fact.value] + fact.former_values)
+  (present, values) = (fact.present().map(value => keys_of(value)), fact.present() + fact.former())
   var patterns = Set<Pattern>()
   for done, value in values {
     invariant every pattern: Pattern {
       patterns.has(pattern)
         == (pattern.fact_id == fact.id
           and not pattern.keys.is_empty()
-          and pattern.is_former == (pattern.keys != present)
+          and pattern.is_former != present.has(pattern.keys)
           and are_keys_of_any(pattern.keys, values[..done]))
     }
 
     keys = keys_of(value)
     if keys.is_empty() { continue }
-    _ = patterns.add(Pattern { is_former: keys != present, keys, fact_id: fact.id })
+    _ = patterns.add(Pattern { is_former: not present.has(keys), keys, fact_id: fact.id })
   }
 
   patterns.into_list()
@@ -242,8 +242,8 @@ spec fn Pattern.is_of(self, fact: KnownFact) -> Bool {
 
   @fact_id == fact.id
     and not @keys.is_empty()
-    and @is_former == (@keys != keys_of(fact.value))
-    and are_keys_of_any(@keys, [fact.value] + fact.former_values)
+    and @is_former != are_keys_of_any(@keys, fact.present())
+    and are_keys_of_any(@keys, fact.present() + fact.former())
 }
 
 spec fn are_keys_of_any(keys: [Text], values: [Text]) -> Bool {

@@ -7,6 +7,12 @@ pub type FactName = Text
     "Enter a name of up to 60 characters, without curly braces."
 
 pub type FactValue = Text where is_one_line(it, 200), "Enter a value of up to 200 characters."
+
+pub const max_spellings = 20
+
+// The other ways of writing one value.
+pub type Spellings = List<FactValue> where it.size <= max_spellings
+
 pub type FactNote = Text where it.char_count() <= 300, "Keep the note to 300 characters."
 pub type Title = Text where not it.is_blank() and not it.has_controls(), "Enter a title."
 pub type Chapter = Text where is_one_line(it, 40), "Enter a chapter of up to 40 characters."

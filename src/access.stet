@@ -33,12 +33,14 @@ pub spec fn State.is_used(self, fact_id: Text) -> Bool {
   }
 }
 
-// Whether it has just the saved facts, with their present and former values.
+// Whether it has just the saved facts, with their present and former values and their spellings.
 pub spec fn State.is_catalog(self, known: Catalog) -> Bool {
   every id: Text {
     match (@facts.row(id), known.facts.get(id)) {
       (some(saved), some(fact)) => fact.value == saved.current.value
         and fact.former_values == (saved.former + saved.earlier).map(wording => wording.value)
+        and fact.spellings == saved.spellings_of(fact.value)
+        and fact.former_spellings == fact.former_values.flat_map(value => saved.spellings_of(value))
       (none, none) => true
       else => false
     }
@@ -53,12 +55,19 @@ pub fn State.all_facts(self, _user: User) -> Map<Text, Fact> { @facts.all().to_m
 pub fn State.catalog(self, user: User) -> Catalog {
   claim @is_catalog(result)
 
-  Catalog(@all_facts(user).map((id, fact) => KnownFact {
+  Catalog(@all_facts(user).map((id, fact) => fact.as_known(id)))
+}
+
+fn Fact.as_known(self, id: Str) -> KnownFact {
+  former_values = (@former + @earlier).map(wording => Text(wording.value))
+  KnownFact {
     id,
-    name: fact.name,
-    value: fact.current.value,
-    former_values: (fact.former + fact.earlier).map(wording => wording.value),
-  }))
+    name: @name,
+    value: @current.value,
+    spellings: @spellings_of(@current.value),
+    former_spellings: former_values.flat_map(value => @spellings_of(value)),
+    former_values,
+  }
 }
 
 pub fn State.fact(self, _user: User, id: Str) -> Fact {

@@ -5,7 +5,7 @@ import server/scenarios { TestClient, anonymous }
 import server/two_worlds
 import ./account { signed_in }
 import ./copies { dismiss, repair, sightings }
-import ./facts { add_fact, delete_fact, rename_fact }
+import ./facts { add_fact, give_spelling, delete_fact, drop_spelling, rename_fact }
 import ./history { go_back }
 import ./main { play }
 import ./pages { add_page, rewrite, Source }
@@ -70,7 +70,7 @@ fn try_admin_calls(person: TestClient, their_id: Str) {
 const for_visitors = "/_calls/account/sign_in /_calls/reset/* /_calls/session /_calls/sign_out"
 const for_owners = """
   /_calls/facts/set_value /_calls/facts/set_details /_calls/facts/delete
-  /_calls/facts/add_earlier_value
+  /_calls/facts/add_earlier_value /_calls/facts/add_spelling /_calls/facts/remove_spelling
   """
 const for_readers = """
   {for_visitors} {for_owners} /_calls/account/* /_calls/facts/list /_calls/facts/sheet
@@ -95,7 +95,10 @@ fn set_up_users(name: Str) -> Customer {
   writer.send(Server.copies.set_coincidence(Seen.of(dismissed[0].sighting), false))
   repair(writer, sightings(writer)[0])
   go_back(writer, page, 1)
-  delete_fact(writer, add_fact(writer, "Toll of {name}", "7"))
+  toll = add_fact(writer, "Toll of {name}", "7")
+  give_spelling(writer, toll, "7", "seven")
+  drop_spelling(writer, toll, "7", "seven")
+  delete_fact(writer, toll)
   Customer {
     people: [copy writer, copy reader],
     staff: [admin],

@@ -257,7 +257,10 @@ fn find_again(seen: Seen<Sighting>, page: Page, facts: Catalog) -> Found {
     else fail calls.invalid("That page is now too dense to search.")
   found = copies.first_where(it => {
     it.line == line and it.in_line.start == start and it.fact_id == fact_id
-  }) else fail calls.invalid("That copy has just been repaired, or its page has been edited.")
+  })
+    else fail calls.invalid(
+      "That copy has just been repaired, or its page or fact has been edited."
+    )
 
   seen.check_unchanged(sighting_of(page_id, page, found, facts))
   found

@@ -3,11 +3,12 @@ import test_tabs { css }
 import server/scenarios { TestClient, becomes_true, kill, start, wait }
 import ../share/finder { copies_in, lines_of, office }
 import ./account { signed_in }
-import ./facts { add_fact, change_value, delete_fact }
+import ./facts { add_fact, give_spelling, change_value, delete_fact, drop_spelling }
 import ./main { play }
 import ./pages { add_page, delete_page, rewrite, text_of }
 import ./people { invited }
 import ./contents
+import ./history
 
 with scenarios
 
@@ -208,6 +209,63 @@ test "a copy's sentence and its heading are cut between words" {
   })
 }
 
+const about_dana = "Ask Dana Whitfield. Ms Whitfield has keys, and Dana's desk is by the door."
+
+// Returns the ids of the fact and of a page that has three copies of it.
+fn add_dana(owner: TestClient) -> (Text, Text) {
+  manager = add_fact(owner, "Manager", "Dana Whitfield")
+  give_spelling(owner, manager, "Dana Whitfield", "Ms Whitfield")
+  give_spelling(owner, manager, "Dana Whitfield", "Dana")
+  (manager, add_page(owner, "Keys", about_dana))
+}
+
+// The copies that are out of date, and those that are right for now.
+pub fn by_date(writer: TestClient) -> (List<Text>, List<Text>) {
+  listed = writer.send(Server.copies.list(:handbook, false)).copies
+  (
+    listed.filter(it => it.is_outdated).map(it => it.sighting.text),
+    listed.filter(it => not it.is_outdated).map(it => it.sighting.text),
+  )
+}
+
+test "spellings go out of date with their value, and are right again if the fact returns to it" {
+  play(() => {
+    admin = signed_in("admin")
+    (manager, _) = add_dana(admin)
+    all: List<Text> = ["Dana Whitfield", "Ms Whitfield", "Dana"]
+    expect by_date(admin) == ([], all)
+    change_value(admin, manager, "Priya Nair")
+    expect by_date(admin) == (all, [])
+    change_value(admin, manager, "Dana Whitfield")
+    expect by_date(admin) == ([], all)
+    expect admin.send(Server.facts.sheet(manager)).history.map(it => it.spellings)
+      == [["Ms Whitfield", "Dana"], [], []]
+
+    change_value(admin, manager, "Dana Jones")
+    give_spelling(admin, manager, "Dana Jones", "Dana")
+    expect by_date(admin) == (["Dana Whitfield", "Ms Whitfield"], ["Dana"])
+  })
+}
+
+test "a coincidence outlasts its spelling, but a copy can't be repaired without it" {
+  play(() => {
+    (owner, (wes, _)) = (signed_in("admin"), invited("wes", :writer))
+    (manager, page) = add_dana(owner)
+    versions = wes.send(Server.history.timeline(page))
+    dismiss(wes, sightings(wes)[2])
+    drop_spelling(owner, manager, "Dana Whitfield", "Dana")
+    expect wes.send(Server.copies.tally()) == Tally { current: 2, pages: 1 }
+    expect wes.send(Server.copies.list(:handbook, true)).copies.is_empty()
+    give_spelling(owner, manager, "Dana Whitfield", "Dana")
+    expect wes.send(Server.copies.tally()) == Tally { current: 2, pages: 1, coincidences: 1 }
+
+    seen = copy sightings(wes)[1]
+    drop_spelling(owner, manager, "Dana Whitfield", "Ms Whitfield")
+    expect repair(wes, seen) fails e and e.kind is :invalid
+    expect text_of(wes, page) == about_dana and wes.send(Server.history.timeline(page)) == versions
+  })
+}
+
 // ## Through the page
 
 test "the finder counts and quotes each copy, under its fact" with test_tabs {
@@ -333,7 +391,7 @@ test "a writer whose repair is overtaken by an edit is told so" with test_tabs {
     tab.set_network(:late_request(2s))
     tab.click("Use the fact")
     rewrite(admin, page, "Pay 250.")
-    message = "That copy has just been repaired, or its page has been edited."
+    message = "That copy has just been repaired, or its page or fact has been edited."
     expect becomes_true(15s, () => tab.is_visible(message))
     expect text_of(admin, page) == "Pay 250."
   })

@@ -5,7 +5,7 @@ import unicode
 import extra/text_order
 import server/backend { Tx, User }
 import ../share/body
-import ../share/texts { FactName, FactNote, FactValue }
+import ../share/texts { FactName, FactNote, FactValue, max_spellings }
 import ./account
 import ./roles { Role }
 import ./state { database, Fact, State, Wording }
@@ -25,7 +25,14 @@ pub ListedFact is fields.Fields
 pub data Details { name: FactName, note: FactNote, owner_id: Text }
 
 // If it's from before the handbook, `set_by` and `set_at` say who added it, and when.
-pub data DatedValue { value: Text, set_by: Text, set_at: Moment, is_earlier: Bool }
+pub data DatedValue {
+  value: Text,
+  set_by: Text,
+  set_at: Moment,
+  is_earlier: Bool,
+  is_repeat: Bool,        // The fact has had this value again since.
+  spellings: List<Text>,  // A repeat leaves these to the later entry.
+}
 
 // `history` has the newest value first, which is the present one.
 pub data FactSheet {
@@ -175,6 +182,68 @@ export mutation add_earlier_value(
   db.put_fact(id, fact)
 }
 
+// It names the value that was shown, so a late call can't give the spelling to a newer one.
+export mutation add_spelling(
+  user: User,
+  edit db: State,
+  id: Text,
+  value: Text,
+  spelling: FactValue,
+) {
+  // The owner or an admin is only refused a repeat, or a spelling that there's no room for.
+  spec before = (old db).saved_fact(id)
+  spec wanted = unicode.trim(spelling)
+  claim succeeds
+    == (before is some(saved)
+      and is_in_charge(user, saved)
+      and has_value(saved, value)
+      and not has_value(saved, wanted)
+      and not saved.spellings_of(value).has(wanted)
+      and saved.spellings_of(value).size < 20)
+
+  claim if succeeds and before is some(saved) {
+    db.saved_fact(id) is some(changed)
+      and differs_only_in_spellings(changed, saved, value)
+      and changed.spellings_of(value) == saved.spellings_of(value) + [wanted]
+  }
+
+  claim db.differs_only_in_fact(old db, id)
+
+  var fact = db.fact_to_change(user, id)
+  if not fact.has_had(value) { fail calls.invalid("This fact has never had that value.") }
+  typed = FactValue(unicode.trim(spelling))
+  if fact.has_had(typed) { fail calls.invalid(already_a_value, field: "spelling") }
+  others = fact.spellings.get(value) else []
+  if others.has(typed) {
+    fail calls.invalid("This value already has that spelling.", field: "spelling")
+  }
+
+  if others.size == max_spellings {
+    fail calls.invalid("A value can have up to {max_spellings} spellings.", field: "spelling")
+  }
+
+  fact.spellings[value] = others + [typed]
+  db.put_fact(id, fact)
+}
+
+// It's no error if someone else has just removed it.
+export mutation remove_spelling(user: User, edit db: State, id: Text, value: Text, spelling: Text) {
+  spec before = (old db).saved_fact(id)
+  claim succeeds == (before is some(saved) and is_in_charge(user, saved))
+  claim if succeeds and before is some(saved) {
+    db.saved_fact(id) is some(changed)
+      and differs_only_in_spellings(changed, saved, value)
+      and changed.spellings_of(value) == saved.spellings_of(value).filter(it => it != spelling)
+  }
+
+  claim db.differs_only_in_fact(old db, id)
+
+  var fact = db.fact_to_change(user, id)
+  others = fact.spellings.get(value) else return
+  fact.spellings[value] = others.filter(it => it != spelling)
+  db.put_fact(id, fact)
+}
+
 const already_a_value = "That's already one of this fact's values."
 
 export mutation delete(user: User, edit db: State, seen: Seen<ListedFact>) {
@@ -212,14 +281,23 @@ spec fn has_value(fact: Fact, value: Str) -> Bool {
     or any wording in fact.earlier { wording.value == value }
 }
 
+spec fn differs_only_in_spellings(after: Fact, before: Fact, value: Text) -> Bool {
+  identical(after, Fact { ..before, spellings: after.spellings }) and every other: Text {
+    other == value or after.spellings_of(other) == before.spellings_of(other)
+  }
+}
+
 fn history_of(db: State, fact: Fact) -> List<DatedValue> {
-  var history = List<DatedValue>()
+  var history = List<DatedValue>(), shown = Set<Text>()
   for age, wording in fact.history() {
+    is_repeat = not shown.add(wording.value)
     history.push(DatedValue {
       value: wording.value,
       set_by: account.name_of(db, wording.author_id),
       set_at: wording.since,
       is_earlier: age > fact.former.size,
+      is_repeat,
+      spellings: if is_repeat { [] } else { fact.spellings_of(wording.value) },
     })
   }
 

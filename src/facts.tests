@@ -32,6 +32,14 @@ pub fn add_earlier(person: TestClient, id: Str, value: FactValue) {
   person.send(Server.facts.add_earlier_value(id, value))
 }
 
+pub fn give_spelling(person: TestClient, id: Str, value: Str, spelling: FactValue) {
+  person.send(Server.facts.add_spelling(id, value, spelling))
+}
+
+pub fn drop_spelling(person: TestClient, id: Str, value: Str, spelling: Str) {
+  person.send(Server.facts.remove_spelling(id, value, spelling))
+}
+
 pub fn delete_fact(person: TestClient, id: Str) {
   person.send(Server.facts.delete(Seen.of(sheet_of(person, id).fact)))
 }
@@ -161,6 +169,46 @@ test "a change that's sent again after the server is killed is made once" {
     start([])
     _ = same_call.send(Server.facts.set_value(fee, Edit.of("25", "30")))
     expect sheet_of(admin, fee).history.map(entry => entry.value) == ["30", "25"]
+  })
+}
+
+test "a value has up to 20 spellings, none of them a repeat, from its owner or an admin" {
+  play(() => {
+    (admin, (rae, rae_id), (wes, _)) = (signed_in("admin"), invited("rae"), invited("wes", :writer))
+    desk = add_fact(admin, "Desk", "555-0142", owner: rae_id)
+    add_earlier(rae, desk, "555-0100")
+    give_spelling(admin, desk, "555-0142", " x0 ")
+    for repeat in [FactValue("x0 "), "555-0142", "555-0100"] {
+      expect give_spelling(rae, desk, "555-0142", repeat) fails e and e.field == "spelling"
+    }
+
+    expect give_spelling(rae, desk, "555-0199", "x1") fails e and e.kind is :invalid
+    expect give_spelling(wes, desk, "555-0142", "x1") fails e and e.kind is :forbidden
+    expect drop_spelling(wes, desk, "555-0142", "x0") fails e and e.kind is :forbidden
+
+    for n in 1..20 { give_spelling(rae, desk, "555-0142", "x{n}") }
+    expect give_spelling(rae, desk, "555-0142", "x20") fails e and e.field == "spelling"
+    give_spelling(rae, desk, "555-0100", "x0")
+    for _ in 0..2 { drop_spelling(admin, desk, "555-0142", "x0") }
+    give_spelling(rae, desk, "555-0142", "x20")
+    kill()
+    start([])
+    expect sheet_of(wes, desk).history.map(it => it.spellings)
+      == [List.filled_by(20, n => "x{n + 1}"), ["x0"]]
+  })
+}
+
+test "of the spellings that are added at once, just as many are kept as there's room for" {
+  play(() => {
+    people = [invited("ann", :writer).0, signed_in("admin")]
+    fee = add_fact(people[0], "Fee", "25")
+    for n in 0..18 { give_spelling(people[0], fee, "25", "x{n}") }
+    replies = tasks.map_index(3, i => {
+      people[i % 2].post_call(Server.facts.add_spelling(fee, "25", "y{i}"))
+    })
+
+    expect replies.map(reply => reply.status() / 100).sorted() == [2, 2, 4]
+    expect sheet_of(people[0], fee).history[0].spellings.size == 20
   })
 }
 

@@ -10,7 +10,7 @@ import server/saved_state
 import server/store
 import ../share/body { Line }
 import ../share/catalog { Catalog, KnownFact }
-import ../share/texts { Chapter, FactName, FactNote, FactValue }
+import ../share/texts { Chapter, FactName, FactNote, FactValue, Spellings }
 import ./roles { Role }
 
 // A form shows the message that follows each `where`.
@@ -29,12 +29,19 @@ pub data Fact {
 
   // Its values from before the handbook, in the order that they were added, which is their `since`.
   earlier: List<Wording> = [],
+
+  // By value, so that a fact which returns to one has its spellings again.
+  spellings: Map<Text, Spellings> = Map(),
 }
 
 // The newest comes first, and those from before the handbook come last.
 pub fn Fact.history(self) -> List<Wording> { [@current] + @former.reversed() + @earlier }
 
 pub fn Fact.has_had(self, value: Str) -> Bool { @history().any(it => it.value == value) }
+
+pub fn Fact.spellings_of(self, value: Str) -> List<Text> {
+  (@spellings.get(value) else []).map(spelling => Text(spelling))
+}
 
 pub fn Fact.reword(edit self, take wording: Wording) {
   if wording.value != @current.value { @former.push(replace(edit @current, wording)) }
