@@ -287,6 +287,39 @@ test "an earlier value is shown last and looked for, and leaves the present one 
   })
 }
 
+test "an owner adds and removes spellings, and others only see them" with test_tabs {
+  play(() => {
+    ((rae, rae_id), (wes, _)) = (invited("rae"), invited("wes", :writer))
+    manager = add_fact(wes, "Manager", "Dana Whitfield", owner: rae_id)
+    tab = rae.open_tab("/facts/{manager}")
+    tab.click("Add a spelling of Dana Whitfield")
+    tab.type("Spelling", each(" ", "\u{a0}", "x".repeat(201)))
+    tab.click("Add spelling")
+    expect tab.is_visible("Enter a value of up to 200 characters.")
+    tab.type("Spelling", "Dana")
+    tab.click("Add spelling")
+
+    // The dialog keeps to the value that it was opened for.
+    tab.click("Add a spelling of Dana Whitfield")
+    change_value(rae, manager, "Priya Nair")
+    wait(5s)
+    tab.type("Spelling", "Dana")
+    tab.click("Add spelling")
+    expect tab.is_visible("This value already has that spelling.")
+    tab.type("Spelling", "Ms Whitfield")
+    tab.click("Add spelling")
+    expect tab.texts(css(".values li:nth-child(2) .spelling")) == ["Dana", "Ms Whitfield"]
+
+    change_value(rae, manager, "Dana Whitfield")
+    theirs = wes.open_tab("/facts/{manager}")
+    expect theirs.texts(css(".values li:first-child .spelling")) == ["Dana", "Ms Whitfield"]
+    expect theirs.count(css(".values button")) == 0
+    tab.reload()
+    tab.click("Remove the spelling Dana of Dana Whitfield")
+    expect tab.texts(css(".spelling")) == ["Ms Whitfield"]
+  })
+}
+
 test "a value that's being typed doesn't overwrite one that was saved meanwhile" with test_tabs {
   play(() => {
     (ann, _) = invited("ann", :writer)

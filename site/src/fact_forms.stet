@@ -81,6 +81,24 @@ pub view EarlierValueDialog(sheet: FactSheet, on.close) {
   </Dialog>
 }
 
+pub view SpellingDialog(fact_id: Text, value: Text, on.close) {
+  <Dialog aria-label="Add a spelling" on.close={on.close()}>
+    <hgroup>
+      <h2>"Add a spelling"</h2><p>"How else do people write “{value}”?"</p>
+    </hgroup>
+    <form
+      on.submit={
+        await Server.facts.add_spelling(fact_id, value, form)
+        on.close()
+      }
+    >
+      <Field label="Spelling" name="spelling" required autofocus autocomplete="off"/>
+      <p class="muted">"The finder will look for it too. It goes out of date with this value."</p>
+      <DialogButtons accept="Add spelling" on.cancel={on.close()}/>
+    </form>
+  </Dialog>
+}
+
 pub view DetailsDialog(sheet: FactSheet, on.close) {
   live owners = Server.facts.possible_owners()
   var draft = Draft.of(sheet.details)

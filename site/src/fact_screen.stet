@@ -1,5 +1,6 @@
 // One fact, with the pages that use it and the values that it has had.
 import calls
+import icons { Icon }
 import locale
 import router
 import widgets/dialog
@@ -7,7 +8,7 @@ import ../../src/account
 import ../../src/contents { Entry }
 import ../../src/facts { DatedValue, FactSheet }
 import ./copy_list { CopiesToRepair }
-import ./fact_forms { DetailsDialog, EarlierValueDialog, ValueDialog }
+import ./fact_forms { DetailsDialog, EarlierValueDialog, SpellingDialog, ValueDialog }
 import ./layout { Shell }
 
 view FactScreen(id: Text) at "/facts/{id}" in Shell {
@@ -36,7 +37,7 @@ view FactScreen(id: Text) at "/facts/{id}" in Shell {
   if @me.may_write { <CopiesToRepair scope={:fact(id)} caption={:page}/> }
   <div class="columns">
     <Uses entries={@uses}/>
-    <History history={@sheet.history}/>
+    <History sheet={@sheet}/>
   </div>
 }
 
@@ -91,11 +92,13 @@ view Uses(entries: [Entry]) {
   </section>
 }
 
-view History(history: [DatedValue]) {
+view History(sheet: FactSheet) {
+  var being_spelled: Text? = none
+
   <section>
     <h2>"Values it has had"</h2>
     <ul class="list values">
-      for age, entry in history key age {
+      for age, entry in sheet.history key age {
         <li>
           <div>
             <span class="value">{entry.value}</span>
@@ -103,6 +106,9 @@ view History(history: [DatedValue]) {
               <small>"From before the handbook, added by {entry.set_by}"</small>
             } else {
               <small>"Set by {entry.set_by}, {locale.date_time(entry.set_at)}"</small>
+            }
+            if not entry.is_repeat {
+              <Spellings sheet={sheet} entry={entry} on.add={@being_spelled = entry.value}/>
             }
           </div>
           if age == 0 {
@@ -114,4 +120,35 @@ view History(history: [DatedValue]) {
       }
     </ul>
   </section>
+  if @being_spelled is some(value) {
+    <SpellingDialog fact_id={sheet.fact.id} value={value} on.close={@being_spelled = none}/>
+  }
+}
+
+view Spellings(sheet: FactSheet, entry: DatedValue, on.add) {
+  if entry.spellings.is_empty() and not sheet.may_change { return }
+
+  <div class="row spellings">
+    if not entry.spellings.is_empty() { <span class="muted">"Also written"</span> }
+    for spelling in entry.spellings {
+      <span class="badge">
+        <span class="spelling">{spelling}</span>
+        if sheet.may_change {
+          <button
+            class="plain"
+            aria-label="Remove the spelling {spelling} of {entry.value}"
+            on.click={await Server.facts.remove_spelling(sheet.fact.id, entry.value, spelling)}
+          >
+            <Icon name={icons.x}/>
+          </button>
+        }
+      </span>
+    }
+    if sheet.may_change {
+      <button class="small ghost" aria-label="Add a spelling of {entry.value}" on.click={on.add()}>
+        <Icon name={icons.plus}/>
+        "Add a spelling"
+      </button>
+    }
+  </div>
 }
