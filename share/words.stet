@@ -264,7 +264,7 @@ fn key_of(chars: [Char]) -> Text {
 // Text that's pasted from a word processor has its dashes and quotes in place of a keyboard's.
 // Arabic and full-width digits have their own decimal points, and Arabic its own mark for
 // thousands.
-table plain(char: Char) -> Char {
+pub table plain(char: Char) -> Char {
   '\u{2010}'..='\u{2014}' or '\u{2212}' => '-'
   '‘' or '’'                            => '\''
   '“' or '”'                            => '"'
