@@ -1,9 +1,11 @@
 // The facts, as a page's text needs them.
+import ./numbers { Kind }
 import ./texts
 
 pub data KnownFact {
   key id: Text,
   name: Text,
+  kind: Kind = :text,
   value: Text,
   former_values: List<Text> = [],
   spellings: List<Text> = [],  // of the present value

@@ -65,6 +65,7 @@ fn Finder.search_line(self, index: Size, line: Line, edit effort: Effort) -> Lis
   piece_spans = line.piece_spans(@facts)
   hits = @matcher.find(chars, edit effort)
   prove every hit: Match { hits.has(hit) == is_value(hit, line, @facts) }
+  present = Set.of(hits.filter(hit => not hit.is_former))
   var copies = List<Found>()
   for done, hit in hits {
     invariant every found in copies { found.line == index and found.is_copy_in(line, @facts) }
@@ -74,7 +75,9 @@ fn Finder.search_line(self, index: Size, line: Line, edit effort: Effort) -> Lis
       }
     }
 
-    found = @copy_at(hit, index, line, chars, piece_spans) else continue
+    // Words that fit a present value count as that, whatever else they fit.
+    dated = Match { ..hit, is_former: not present.has(Match { ..hit, is_former: false }) }
+    found = @copy_at(dated, index, line, chars, piece_spans) else continue
     effort.spend(hit.end - hit.start)
     copies.push(found)
   }
@@ -131,7 +134,8 @@ fn Finder.copy_at(
 // The matcher ignores capitals, but a password that has changed only in those has still changed.
 fn Finder.is_outdated(self, hit: Match, text: Str) -> Bool {
   fact = @facts.fact(hit.fact_id)
-  hit.is_former or (text != fact.value and fact.former_values.has(text))
+  hit.is_former
+    or (text != fact.value and fact.former_values.has(text) and fact.kind.is_matched_as_text(text))
 }
 
 // Leaves out a copy that's part of a longer one, such as the 25 in "Room 25", unless the longer is
@@ -205,10 +209,15 @@ pub spec fn Found.is_whole_in(self, line: Line, facts: Catalog) -> Bool {
     and not words.is_part_of_more(chars, @in_line.start, @in_line.end)
 }
 
-// A former value is always out of date, and the present one only if it's typed as a former one was.
+// A former value is always out of date, and the present one only if it's typed as a former one
+// that's matched as text.
 spec fn Found.is_dated_by(self, hit: Match, facts: Catalog) -> Bool {
   fact = facts.facts.get(@fact_id) else return false
-  @is_outdated == (hit.is_former or (@text != fact.value and fact.former_values.has(@text)))
+  @is_outdated
+    == (hit.is_former
+      or (@text != fact.value
+        and fact.former_values.has(@text)
+        and fact.kind.number_in(@text) is none))
 }
 
 spec fn Found.is_at(self, hit: Match) -> Bool {

@@ -76,6 +76,35 @@ test "words that fit a present spelling are right for now, unless they're typed 
   expect listed_for(boss, "DJ, dj, Dj") == ["DJ is boss", "dj is boss", "Dj was boss"]
 }
 
+test "a price that's only been rewritten is still right, and one that doesn't fit is text" {
+  fee = KnownFact { id: "fee", name: "Fee", kind: :price, value: "$25.00", former_values: ["$25"] }
+  expect listed_for(fee, "$25") == ["$25 is fee"]
+
+  unset = KnownFact { ..fee, value: "TBD", former_values: ["$25", "$25.00", "Tbd"] }
+  expect listed_for(unset, "$25, tbd, Tbd") == ["$25 was fee", "tbd is fee", "Tbd was fee"]
+
+  wifi = KnownFact { id: "wifi", name: "Wi-Fi", value: "Blue-Heron", former_values: ["blue-heron"] }
+  expect listed_for(wifi, "blue-heron") == ["blue-heron was wifi"]
+}
+
+test "words that fit a present number and a former text, or the other way round, are right" {
+  (number, text) = (Text("$1\u{202f}250"), Text("$1 250"))
+  fee = KnownFact { id: "fee", name: "Fee", kind: :price, value: number, former_values: [text] }
+  swapped = KnownFact { ..fee, value: text, former_values: [number] }
+  for fact in [fee, swapped] {
+    expect listed_for(fact, "$ 1\u{202f}250") == ["$ 1\u{202f}250 is fee"]
+  }
+}
+
+test "a spelling with a country code is listed whole" {
+  desk = KnownFact { id: "desk", name: "Desk", kind: :phone, value: "415-555-0142" }
+  expect listed_for(desk, "+1-415-555-0142").is_empty()
+  expect listed_for(
+    KnownFact { ..desk, spellings: ["+1 415 555 0142"] },
+    "+1-415-555-0142, +1 415 555 0142",
+  ) == ["+1-415-555-0142 is desk", "+1 415 555 0142 is desk"]
+}
+
 // ## The limit on a page
 
 test "a page is searched in 200,000 steps, and left out at one more" {

@@ -1,6 +1,8 @@
-// Looks for every value of every fact in a line of text, in one pass over its words.
+// Looks for every value of every fact in a line of text. Those that are matched as text take one
+// pass over its words, and the rest are left to number_matching.stet.
 import ./catalog { KnownFact }
 import ./effort { Effort, TooDense, max_steps }
+import ./number_matching { NumberMatcher }
 import ./prefixes { Node, Prefixes }
 import ./words { Word }
 
@@ -15,6 +17,7 @@ data Beginning { node: Node, last: Int }
 pub type Matcher {
   tree: Prefixes,
   by_node: Map<Node, List<Pattern>>,
+  numbers: NumberMatcher,
   pub readonly facts: ProofOnly<List<KnownFact>>,
 }
   claim every pattern: Pattern {
@@ -42,14 +45,15 @@ pub fn Matcher.new(facts: [KnownFact]) -> Matcher {
     by_node.get_or_insert(tree.add(pattern.keys), []).push(pattern)
   }
 
-  Matcher { tree, by_node, facts: proof_only(facts) }
+  Matcher { tree, by_node, numbers: NumberMatcher(facts), facts: proof_only(facts) }
 }
 
 // Words that fit both a present and a former way of writing a fact count only as the present one.
 fn patterns_of(fact: KnownFact) -> List<Pattern> {
   claim every pattern: Pattern { result.has(pattern) == pattern.is_of(fact) }
 
-  (present, values) = (fact.present().map(value => keys_of(value)), fact.present() + fact.former())
+  present = texts_among(fact.present(), fact).map(value => keys_of(value))
+  values = texts_among(fact.present() + fact.former(), fact)
   var patterns = Set<Pattern>()
   for done, value in values {
     invariant every pattern: Pattern {
@@ -68,7 +72,11 @@ fn patterns_of(fact: KnownFact) -> List<Pattern> {
   patterns.into_list()
 }
 
-// The matches may overlap.
+fn texts_among(values: [Text], fact: KnownFact) -> List<Text> {
+  values.filter(value => fact.kind.is_matched_as_text(value))
+}
+
+// The matches may overlap, and the same words may match both a present and a former value.
 pub fn Matcher.find(self, chars: [Char], edit effort: Effort) -> List<Match> {
   // A value is never found as part of a longer word, number or email address.
   claim if succeeds {
@@ -125,6 +133,7 @@ pub fn Matcher.find(self, chars: [Char], edit effort: Effort) -> List<Match> {
     matches.has(found) == any fact in @facts { found.is_of(fact, line) }
   }
 
+  matches.append(@numbers.find(chars, line, edit effort))
   matches
 }
 
@@ -209,7 +218,7 @@ fn follow(
 
 // A single dash inside a value is optional, so that 555-0142 and 555 0142 find each other. It's
 // dropped here, and skipped in the text.
-fn keys_of(value: Str) -> List<Text> {
+pub fn keys_of(value: Str) -> List<Text> {
   // Nothing else is dropped.
   spec whole = words.split(value.char_list()).map(word => word.key)
   claim result.filter(key => key != "-") == whole.filter(key => key != "-")
@@ -242,8 +251,8 @@ spec fn Pattern.is_of(self, fact: KnownFact) -> Bool {
 
   @fact_id == fact.id
     and not @keys.is_empty()
-    and @is_former != are_keys_of_any(@keys, fact.present())
-    and are_keys_of_any(@keys, fact.present() + fact.former())
+    and @is_former != are_keys_of_any(@keys, texts_among(fact.present(), fact))
+    and are_keys_of_any(@keys, texts_among(fact.present() + fact.former(), fact))
 }
 
 spec fn are_keys_of_any(keys: [Text], values: [Text]) -> Bool {

@@ -1,6 +1,6 @@
 import unicode
 
-fn matches_in(text: Str, facts: [KnownFact]) -> List<Match> {
+pub fn matches_in(text: Str, facts: [KnownFact]) -> List<Match> {
   var effort = Effort.new()
   Matcher(facts).find(text.char_list(), edit effort) catch _ { panic("the text was left out") }
 }

@@ -1,7 +1,7 @@
 // Reads phone numbers and prices, however they're written. README.md gives their forms.
 import unicode
 import ./texts { is_visible }
-import ./words
+import ./words { Word }
 
 pub type Kind = text | phone | price
 
@@ -25,6 +25,8 @@ pub fn Kind.number_in(self, value: Str) -> Number? {
     else => none
   }
 }
+
+pub fn Kind.is_matched_as_text(self, value: Str) -> Bool { @number_in(value) is none }
 
 // All of the text has to be one number.
 pub fn read(chars: [Char]) -> Reading? {
@@ -98,6 +100,86 @@ fn check_thousands(whole: [Char]) -> Bool? {
   if first[0] == '0' and whole.size > 1 { return none }
   if groups.size > 1 and (first.size > 3 or groups[1..].any(it => it.size != 3)) { return none }
   whole.has(' ') or whole.count(char => not is_digit(char)) >= groups.size
+}
+
+// ## A number in a line
+
+// A point only begins a number if it's in the word, as it is in .50 and isn't in No.50.
+pub fn may_begin(chars: [Char], word: Word) -> Bool {
+  first = simple(chars[word.start])
+  first is '0'..='9' | '+' | '(' or is_currency(first) or (first == '.' and word.key != ".")
+}
+
+pub fn may_end(chars: [Char], word: Word) -> Bool {
+  last = simple(chars[word.end - 1])
+  last is '0'..='9' | ')' or is_currency(last)
+}
+
+// What's left of a text without the spaces and signs that may group digits.
+pub fn outline(chars: [Char]) -> List<Char> {
+  as_seen(chars).filter(char => not is_grouping(char))
+}
+
+// However it's written, it has one of these. A price can leave out its cents, or the 0 before them.
+pub fn Number.outlines(self) -> List<List<Char>> {
+  match self {
+    :phone(signs) => [signs]
+    :price(price) => {
+      var amounts: List<List<Char>> = [price.cents]
+      if price.cents.strip_suffix(['0', '0']) is some(whole) { amounts.push(whole) }
+      if price.cents.strip_prefix(['0']) is some(cents) { amounts.push(cents) }
+      amounts.map(it => if price.is_sign_first { [price.sign] + it } else { it + [price.sign] })
+    }
+  }
+}
+
+// Whether this number, written from `start` to `end`, isn't part of another that's beside it.
+pub fn Number.stands_alone(self, chars: [Char], start: Size, end: Size) -> Bool {
+  (before, after) = (chars[..start], chars[end..])
+  match self {
+    :phone(_) => last_two(before) is not (_, '+') | ('0'..='9', '.' | '-')
+      and first_two(after) is not ('.' | '-', '0'..='9')
+      and not ends_with_area_code(before)
+    :price(price) => {
+      // A dash by the sign may make a range, as in 20 €-25 €, so what's past a space counts too.
+      has_dash = as_seen(chars[start..end]).has('-')
+      previous = simple(before.last_where(char => is_neighbor(char, has_dash)) else ' ')
+      next = simple(after.first_where(char => is_neighbor(char, has_dash)) else ' ')
+      (by_sign, by_amount) = if price.is_sign_first { (previous, next) } else { (next, previous) }
+      not is_digit(by_sign) and not is_currency(by_amount)
+    }
+  }
+}
+
+fn is_neighbor(char: Char, skips_spaces: Bool) -> Bool {
+  is_visible(char) and not (skips_spaces and char.is_space())
+}
+
+// Beyond its ends, a text is taken to be blank.
+fn first_two(chars: [Char]) -> (Char, Char) {
+  at = chars.find_where(char => is_visible(char)) else return (' ', ' ')
+  (simple(chars[at]), simple(chars[at + 1..].first_where(char => is_visible(char)) else ' '))
+}
+
+fn last_two(chars: [Char]) -> (Char, Char) {
+  at = chars.find_last_where(char => is_visible(char)) else return (' ', ' ')
+  (simple(chars[..at].last_where(char => is_visible(char)) else ' '), simple(chars[at]))
+}
+
+// That's two or more digits in brackets, and then only a dot, or any spaces and dashes.
+fn ends_with_area_code(chars: [Char]) -> Bool {
+  close = find_last_but(chars, char => char is '.' | '-') else return false
+  if chars[close] != ')' { return false }
+  open = find_last_but(chars[..close], char => char is '0'..='9' | '+' | '.' | '-') else return false
+  gap = as_seen(chars[close + 1..])
+  chars[open] == '('
+    and as_seen(chars[open..close]).count(char => is_digit(char)) >= 2
+    and (gap.size == 1 or not gap.has('.'))
+}
+
+// Where the last character is that's neither a space nor one of those to skip.
+fn find_last_but(chars: [Char], is_skipped: fn(Char) -> Bool) -> Int? {
+  chars.find_last_where(char => is_neighbor(char, true) and not is_skipped(simple(char)))
 }
 
 // ## Characters

@@ -66,3 +66,11 @@ pub fn Prefixes.child(self, parent: Node, key: Text) -> Node? {
 
   @children.get((parent, key))
 }
+
+// This is none if no value goes on with those keys.
+pub fn Prefixes.descendant(self, ancestor: Node, keys: [Text]) -> Node? {
+  var node = ancestor
+  for key in keys { node = try @child(node, key) }
+
+  node
+}
