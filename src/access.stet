@@ -33,11 +33,12 @@ pub spec fn State.is_used(self, fact_id: Text) -> Bool {
   }
 }
 
-// Whether it has just the saved facts, with their present and former values and their spellings.
+// Whether it has just the saved facts, with their kinds, values and spellings.
 pub spec fn State.is_catalog(self, known: Catalog) -> Bool {
   every id: Text {
     match (@facts.row(id), known.facts.get(id)) {
       (some(saved), some(fact)) => fact.value == saved.current.value
+        and fact.kind == saved.kind
         and fact.former_values == (saved.former + saved.earlier).map(wording => wording.value)
         and fact.spellings == saved.spellings_of(fact.value)
         and fact.former_spellings == fact.former_values.flat_map(value => saved.spellings_of(value))
@@ -63,6 +64,7 @@ fn Fact.as_known(self, id: Str) -> KnownFact {
   KnownFact {
     id,
     name: @name,
+    kind: @kind,
     value: @current.value,
     spellings: @spellings_of(@current.value),
     former_spellings: former_values.flat_map(value => @spellings_of(value)),

@@ -3,7 +3,7 @@ import test_tabs { css }
 import server/scenarios { TestClient, becomes_true, kill, start, wait }
 import ../share/finder { copies_in, lines_of, office }
 import ./account { signed_in }
-import ./facts { add_fact, give_spelling, change_value, delete_fact, drop_spelling }
+import ./facts { add_fact, change_kind, give_spelling, change_value, delete_fact, drop_spelling }
 import ./main { play }
 import ./pages { add_page, delete_page, rewrite, text_of }
 import ./people { invited }
@@ -266,7 +266,76 @@ test "a coincidence outlasts its spelling, but a copy can't be repaired without 
   })
 }
 
+test "a coincidence outlasts changes of kind" {
+  play(() => {
+    admin = signed_in("admin")
+    desk = add_fact(admin, "Desk", "(415) 555-0142")
+    _ = add_page(admin, "Orders", "(415) 555-0142 or 4155550142")
+    dismiss(admin, sightings(admin)[0])
+    change_kind(admin, desk, :phone)
+    expect admin.send(Server.copies.tally()) == Tally { current: 1, pages: 1, coincidences: 1 }
+    dismiss(admin, sightings(admin)[0])
+    change_kind(admin, desk, each(:text, :price))
+    expect admin.send(Server.copies.tally()) == Tally { coincidences: 1 }
+    change_kind(admin, desk, :phone)
+    expect admin.send(Server.copies.tally()) == Tally { coincidences: 2 }
+  })
+}
+
 // ## Through the page
+
+test "a phone number is repaired in five spellings, and no bracket is left over" with test_tabs {
+  play(() => {
+    admin = signed_in("admin")
+    desk = add_fact(admin, "Desk", "(415) 555-0142")
+    change_value(admin, desk, "(415) 555-0199")
+    text = "Call 415-555-0142, 415.555.0142, 4155550142, (415)555-0142 or the desk (415 555 0142)."
+    page = add_page(admin, "Phones", text)
+    expect by_date(admin) == (["(415)555-0142"], [])
+    change_kind(admin, desk, :phone)
+    expect admin.send(Server.copies.tally()) == Tally { outdated: 5, pages: 1 }
+
+    tab = admin.open_tab("/pages/{page}")
+    for _ in 0..5 {
+      tab.click(css(".copies li:first-child button", text: "Use the fact"))
+    }
+
+    now = "(415) 555-0199"
+    expect invited("bo").0.open_tab("/pages/{page}").texts(css(".prose p"))
+      == ["Call {now}, {now}, {now}, {now} or the desk ({now})."]
+  })
+}
+
+test "the finder, its counts, the margin and the preview agree on a price's copies" with test_tabs {
+  play(() => {
+    admin = signed_in("admin")
+    rent = add_fact(admin, "Rent", "$1,200")
+    change_kind(admin, rent, :price)
+    change_value(admin, rent, "$1,250.50")
+    give_spelling(admin, rent, "$1,250.50", "the rent")
+    page = add_page(admin, "Rent", "$1200, $1,200.00 and $ 1,200, not $12.00\n$1250.50 is the rent")
+    outdated: List<Text> = ["$1200", "$1,200.00", "$ 1,200"]
+
+    tab = admin.open_tab("/finder")
+    expect tab.texts(css(".stats dd")) == ["3", "2", "1", "0"]
+    expect tab.texts(css(".where .badge"))[2..]
+      == ["Now $1,250.50", "Will read $1,250.50", "Will read $1,250.50"]
+
+    places: List<(Text, Text)> = [
+      ("/finder", ".quote"),
+      ("/facts/{rent}", ".quote"),
+      ("/pages/{page}", "aside"),
+      ("/pages/{page}", ".prose"),
+      ("/pages/{page}/edit", ".preview"),
+    ]
+
+    for (path, part) in places {
+      tab.visit(path)
+      expect tab.texts(css("{part} mark")) == outdated + ["$1250.50", "the rent"]
+      expect tab.texts(css("{part} mark.outdated")) == outdated
+    }
+  })
+}
 
 test "the finder counts and quotes each copy, under its fact" with test_tabs {
   play(() => {

@@ -5,6 +5,7 @@ import unicode
 import extra/text_order
 import server/backend { Tx, User }
 import ../share/body
+import ../share/numbers { Kind }
 import ../share/texts { FactName, FactNote, FactValue, max_spellings }
 import ./account
 import ./roles { Role }
@@ -21,8 +22,8 @@ pub data ListedFact {
 
 pub ListedFact is fields.Fields
 
-// All that an owner can change about a fact, apart from its value.
-pub data Details { name: FactName, note: FactNote, owner_id: Text }
+// All that an owner can change about a fact, apart from its values and their spellings.
+pub data Details { name: FactName, note: FactNote, owner_id: Text, kind: Kind = :text }
 
 // If it's from before the handbook, `set_by` and `set_at` say who added it, and when.
 pub data DatedValue {
@@ -97,6 +98,7 @@ export mutation add(
     name: texts.tidy(details.name),
     note: details.note,
     owner_id: details.owner_id,
+    kind: details.kind,
     current: Wording { value: unicode.trim(value), author_id: user.id, since: tx.now },
   })
 
@@ -141,11 +143,27 @@ export mutation set_details(
   id: Text,
   change: Edit<Details>,
 ) -> Details {
+  // The kind that was chosen is saved, and every value, spelling and page is as it was.
+  claim if succeeds {
+    (old db).saved_fact(id) is some(before)
+      and db.saved_fact(id) is some(after)
+      and change.over(details_of(before)) returns wanted
+      and identical(after, Fact {
+        ..before,
+        name: after.name,
+        note: wanted.note,
+        owner_id: wanted.owner_id,
+        kind: wanted.kind,
+      })
+  }
+
+  claim db.differs_only_in_fact(old db, id)
+
   saved = db.fact_to_change(user, id)
-  Details { name, note, owner_id } = change.over(details_of(saved))
+  Details { name, note, owner_id, kind } = change.over(details_of(saved))
   check_name_is_free(user, db, id, name)
   if owner_id != saved.owner_id { check_can_own(db, tx, owner_id) }
-  changed = Fact { ..saved, name: texts.tidy(name), note, owner_id }
+  changed = Fact { ..saved, name: texts.tidy(name), note, owner_id, kind }
   db.put_fact(id, changed)
   details_of(changed)
 }
@@ -316,7 +334,7 @@ fn listed(user: User, db: State, id: Str, fact: Fact) -> ListedFact {
 }
 
 fn details_of(fact: Fact) -> Details {
-  Details { name: fact.name, note: fact.note, owner_id: fact.owner_id }
+  Details { name: fact.name, note: fact.note, owner_id: fact.owner_id, kind: fact.kind }
 }
 
 fn check_name_is_free(user: User, db: State, id: Str, name: Str) {

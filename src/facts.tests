@@ -40,6 +40,11 @@ pub fn drop_spelling(person: TestClient, id: Str, value: Str, spelling: Str) {
   person.send(Server.facts.remove_spelling(id, value, spelling))
 }
 
+pub fn change_kind(person: TestClient, id: Str, kind: Kind) {
+  seen = sheet_of(person, id).details
+  _ = person.send(Server.facts.set_details(id, Edit.of(seen, Details { ..seen, kind })))
+}
+
 pub fn delete_fact(person: TestClient, id: Str) {
   person.send(Server.facts.delete(Seen.of(sheet_of(person, id).fact)))
 }
@@ -258,7 +263,8 @@ test "an earlier value is shown last and looked for, and leaves the present one 
     (admin, (rae, rae_id), (wes, _)) = (signed_in("admin"), invited("rae"), invited("wes", :writer))
     desk = add_fact(admin, "Desk", "555-0120", owner: rae_id)
     change_value(rae, desk, "555-0142")
-    page = add_page(wes, "Phones", `Call 555-0100 or {{Desk}}.`)
+    change_kind(rae, desk, :phone)
+    page = add_page(wes, "Phones", `Call 555.0100 or {{Desk}}.`)
     before = sheet_of(rae, desk).fact
     wait(1h)
 
@@ -281,9 +287,9 @@ test "an earlier value is shown last and looked for, and leaves the present one 
     expect theirs.texts(css(".values .value"))[2..] == ["555-0100", "555-0111"]
     expect theirs.texts(css(".values small")).filter(it => not it.starts_with("Set by"))
       == ["From before the handbook, added by rae", "From before the handbook, added by Admin"]
-    expect theirs.texts(css("mark.outdated")) == ["555-0100"]
+    expect theirs.texts(css("mark.outdated")) == ["555.0100"]
       and not theirs.is_visible("Add earlier value")
-    expect rae.open_tab("/pages/{page}").texts(css(".prose p")) == ["Call 555-0100 or 555-0142."]
+    expect rae.open_tab("/pages/{page}").texts(css(".prose p")) == ["Call 555.0100 or 555-0142."]
   })
 }
 
@@ -317,6 +323,40 @@ test "an owner adds and removes spellings, and others only see them" with test_t
     tab.reload()
     tab.click("Remove the spelling Dana of Dana Whitfield")
     expect tab.texts(css(".spelling")) == ["Ms Whitfield"]
+  })
+}
+
+test "a fact's kind is chosen and changed, and its screen says what's matched as text"
+    with test_tabs {
+  play(() => {
+    ((ann, _), (wes, _)) = (invited("ann", :writer), invited("wes", :writer))
+    tab = ann.open_tab("/facts")
+    tab.click("New fact")
+    expect tab.value("Kind") == "text"
+    tab.type("Fact name", "Fee")
+    tab.type("Value", "$25")
+    tab.type("Kind", "price")
+    tab.click("Add fact")
+    fee = copy ann.send(Server.facts.list())[0].id
+    change_value(ann, fee, "TBD")
+    for spelling in [FactValue("25 dollars"), "25$"] { give_spelling(ann, fee, "$25", spelling) }
+
+    theirs = wes.open_tab("/facts/{fee}")
+    expect theirs.texts(css(".kind")) == ["Price"] and not theirs.is_visible("Edit details")
+    expect theirs.texts(css(".misfit")) == [
+      "“TBD” doesn't fit the form of a price, so it's matched as text.",
+      "“25 dollars” doesn't fit the form of a price, so it's matched as text.",
+    ]
+
+    expect change_kind(wes, fee, :text) fails e and e.kind is :forbidden
+    change_kind(signed_in("admin"), fee, :phone)
+    tab.visit("/facts/{fee}")
+    expect tab.texts(css(".kind")) == ["Phone number"] and tab.count(css(".misfit")) == 4
+    tab.click("Edit details")
+    expect tab.value("Kind") == "phone"
+    tab.type("Kind", "text")
+    tab.click("Save")
+    expect tab.texts(css(".kind")) == ["Text"] and tab.count(css(".misfit")) == 0
   })
 }
 

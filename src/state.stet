@@ -10,6 +10,7 @@ import server/saved_state
 import server/store
 import ../share/body { Line }
 import ../share/catalog { Catalog, KnownFact }
+import ../share/numbers { Kind }
 import ../share/texts { Chapter, FactName, FactNote, FactValue, Spellings }
 import ./roles { Role }
 
@@ -32,6 +33,7 @@ pub data Fact {
 
   // By value, so that a fact which returns to one has its spellings again.
   spellings: Map<Text, Spellings> = Map(),
+  kind: Kind = :text,
 }
 
 // The newest comes first, and those from before the handbook come last.

@@ -2,6 +2,7 @@
 import editing { Draft }
 import widgets/dialog { Dialog }
 import widgets/toasts
+import ../../share/numbers { Kind }
 import ../../src/facts { FactSheet }
 import ./layout { DialogButtons, Field }
 
@@ -28,6 +29,7 @@ pub view NewFactDialog(my_id: Text, on.close) {
         autocomplete="off"
       />
       <Field label="Value" name="value" placeholder="555-0142" required autocomplete="off"/>
+      <KindField name="kind" value="text"/>
       if @owners is some(owners) {
         <label>
           "Owner"
@@ -105,7 +107,7 @@ pub view DetailsDialog(sheet: FactSheet, on.close) {
 
   <Dialog aria-label="Details" on.close={on.close()}>
     <hgroup>
-      <h2>"Rename or hand over"</h2><p>"Pages that use this fact follow a new name."</p>
+      <h2>"Edit details"</h2><p>"Pages that use this fact follow a new name."</p>
     </hgroup>
     <form
       edits={edit @draft}
@@ -116,6 +118,7 @@ pub view DetailsDialog(sheet: FactSheet, on.close) {
       }
     >
       <Field label="Fact name" value={edit @draft.name} required autocomplete="off"/>
+      <KindField value={edit @draft.kind}/>
       <label>
         "Owner"
         <select value={edit @draft.owner_id}>
@@ -130,4 +133,22 @@ pub view DetailsDialog(sheet: FactSheet, on.close) {
       <DialogButtons accept="Save" on.cancel={on.close()}/>
     </form>
   </Dialog>
+}
+
+pub table kind_label(kind: Kind) -> Str {
+  :text  => "Text"
+  :phone => "Phone number"
+  :price => "Price"
+}
+
+view KindField(...select) {
+  <div>
+    <label>
+      "Kind"
+      <select ...>
+        for kind in Kind.all { <option value={kind.name}>{kind_label(kind)}</option> }
+      </select>
+    </label>
+    <small class="muted">"A phone number or a price is found however it's written."</small>
+  </div>
 }

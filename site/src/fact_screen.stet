@@ -4,11 +4,12 @@ import icons { Icon }
 import locale
 import router
 import widgets/dialog
+import ../../share/numbers { Kind }
 import ../../src/account
 import ../../src/contents { Entry }
 import ../../src/facts { DatedValue, FactSheet }
 import ./copy_list { CopiesToRepair }
-import ./fact_forms { DetailsDialog, EarlierValueDialog, SpellingDialog, ValueDialog }
+import ./fact_forms { DetailsDialog, EarlierValueDialog, SpellingDialog, ValueDialog, kind_label }
 import ./layout { Shell }
 
 view FactScreen(id: Text) at "/facts/{id}" in Shell {
@@ -24,7 +25,10 @@ view FactScreen(id: Text) at "/facts/{id}" in Shell {
     </hgroup>
   </header>
   <div class="card stack fact-card">
-    <p class="present-value">{@sheet.value}</p>
+    <div class="row">
+      <p class="present-value">{@sheet.value}</p>
+      <span class="badge kind">{kind_label(@sheet.details.kind)}</span>
+    </div>
     if not @sheet.details.note.is_blank() { <p class="muted">{@sheet.details.note}</p> }
     if @sheet.may_change {
       <OwnerButtons sheet={@sheet}/>
@@ -109,6 +113,7 @@ view History(sheet: FactSheet) {
             }
             if not entry.is_repeat {
               <Spellings sheet={sheet} entry={entry} on.add={@being_spelled = entry.value}/>
+              <Misfits kind={sheet.details.kind} values={[entry.value] + entry.spellings}/>
             }
           </div>
           if age == 0 {
@@ -151,4 +156,12 @@ view Spellings(sheet: FactSheet, entry: DatedValue, on.add) {
       </button>
     }
   </div>
+}
+
+view Misfits(kind: Kind, values: [Text]) {
+  for value in values if kind != :text and kind.is_matched_as_text(value) {
+    <small class="misfit">
+      "“{value}” doesn't fit the form of a {kind_label(kind).lower_ascii()}, so it's matched as text."
+    </small>
+  }
 }
