@@ -2,24 +2,49 @@
 import calls
 import server/backend { Staff, Tx, User }
 import ../share/markup
+import ../share/numbers { Kind }
+import ../share/texts { Spellings }
 import ./facts { check_can_own }
 import ./state { Fact, Page, State, Wording }
 
 // `values` has the oldest first.
-data SampleFact { name: Text, values: List<Text>, note: Text = "" }
+data SampleFact {
+  name: Text,
+  kind: Kind = :text,
+  values: List<Text>,
+  earlier: List<Text> = [],
+  spellings: List<(Text, Spellings)> = [],  // by value
+  note: Text = "",
+}
 
 const sample_facts: List<SampleFact> = [
   SampleFact {
     name: "Front desk number",
+    kind: :phone,
     values: ["555-0100", "555-0142"],
+    earlier: ["555-0177"],
     note: "It's answered on weekdays.",
   },
-  SampleFact { name: "Office manager", values: ["Dana Whitfield", "Priya Nair"] },
+  SampleFact {
+    name: "Office manager",
+    values: ["Dana Whitfield", "Priya Nair"],
+    spellings: [("Dana Whitfield", ["Ms Whitfield"]), ("Priya Nair", ["Priya"])],
+  },
   SampleFact { name: "Office address", values: ["18 Harbor Street"] },
   SampleFact { name: "IT help address", values: ["help@example.com"] },
   SampleFact { name: "Guest Wi-Fi password", values: ["blue-heron-lake"] },
-  SampleFact { name: "Daily parking fee", values: ["$10", "$12"], note: "The garage sets this." },
-  SampleFact { name: "Daily meal allowance", values: ["$45", "$60"] },
+  SampleFact {
+    name: "Daily parking fee",
+    kind: :price,
+    values: ["$10", "$12"],
+    note: "The garage sets this.",
+  },
+  SampleFact {
+    name: "Daily meal allowance",
+    kind: :price,
+    values: ["$45", "$60"],
+    spellings: [("$45", ["45 dollars"])],
+  },
   SampleFact { name: "Vacation days", values: ["25"], note: "For a full year, full time." },
 ]
 
@@ -44,7 +69,20 @@ export mutation load(admin: Staff, edit db: State, edit tx: Tx) {
 }
 
 fn fact_from(sample: SampleFact, tx: Tx) -> Fact {
-  var former = sample.values.map(value => Wording { value, author_id: tx.user_id, since: tx.now })
+  var former = wordings_of(sample.values, tx)
   current = former.pop() else panic("a sample fact has a value")
-  Fact { name: sample.name, note: sample.note, owner_id: tx.user_id, current, former }
+  Fact {
+    name: sample.name,
+    note: sample.note,
+    owner_id: tx.user_id,
+    current,
+    former,
+    earlier: wordings_of(sample.earlier, tx),
+    spellings: Map.of(sample.spellings, entry => entry),
+    kind: sample.kind,
+  }
+}
+
+fn wordings_of(values: [Text], tx: Tx) -> List<Wording> {
+  values.map(value => Wording { value, author_id: tx.user_id, since: tx.now })
 }

@@ -17,7 +17,10 @@ test "an admin loads the sample, but only once, and a writer can't" with scenari
     expect admin.send(Server.contents.shelves(`{{`)).is_empty()
     expect admin.send(Server.sample.load()) fails e and e.kind is :invalid
     tab.visit("/finder")
-    expect tab.texts(css(".stats dd")) == ["4", "4", "6", "0"]
+    expect tab.texts(css(".stats dd")) == ["6", "5", "6", "0"]
+    expect tab.texts(css("mark.outdated")).sorted()
+      == ["$10", "45 dollars", "555 0177", "555.0100", "Dana Whitfield", "Ms Whitfield"]
+    expect tab.texts(css(".where .badge:not(.danger)")) == ["Will read $12", "Will read Priya Nair"]
   })
 }
 
