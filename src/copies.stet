@@ -309,7 +309,7 @@ fn sighting_of(page_id: Str, page: Page, found: Found, facts: Catalog) -> Sighti
 
 fn heading_over(found: Found, page: Page, facts: Catalog) -> Context? {
   whole = (try page.lines[..found.line].last_where(it => it.style == :heading)).text(facts)
-  start = whole.first_chars(quoting.size_of_opening(whole.char_list()))
+  start = quoting.opening(whole)
   Context(start + (if start.size < whole.size { "…" } else { "" }))
 }
 

@@ -17,6 +17,10 @@ pub fn size_of_opening(chars: [Char]) -> Int {
   first_word + cut
 }
 
+pub fn opening(text: Str) -> Text {
+  text.first_chars(size_of_opening(text.first_chars(context_characters + 1).char_list()))
+}
+
 pub fn size_of_ending(chars: [Char]) -> Int {
   claim 0 <= result <= min(chars.size, context_characters)
 

@@ -1,5 +1,3 @@
-fn opening(text: Str) -> Text { text.first_chars(size_of_opening(text.char_list())) }
-
 fn ending(text: Str) -> Text {
   text.trim_prefix(text.first_chars(text.char_count() - size_of_ending(text.char_list())))
 }
