@@ -2,9 +2,13 @@
 import server/members
 import server/scenarios { TestClient, kill, start }
 import server/store
+import ../share/body { Coincidence, Line, Span, Typed }
+import ../share/numbers { Kind }
 import ./account { signed_in }
-import ./copies { dismiss, repair, sightings }
-import ./facts { add_fact, change_value, delete_fact }
+import ./copies { by_date, dismiss, repair, sightings }
+import ./facts {
+  add_earlier, add_fact, change_kind, change_value, delete_fact, drop_spelling, give_spelling,
+}
 import ./history { go_back }
 import ./pages { add_page, rewrite }
 import ./people { id_of, invited, rename }
@@ -28,7 +32,19 @@ pub fn play(scene: fn()) { scenarios.run(main, settings: scene_settings(), scene
 // ## A handbook that an earlier release saved
 
 // This has no rules, so it can save namesakes as earlier releases could.
-type EarlierState { names: store.Table<Text, state.UserName> = store.Table() }
+type EarlierState {
+  names: store.Table<Text, state.UserName> = store.Table(),
+  facts: store.Table<Text, FactWithoutKind> = store.Table(),
+  pages: store.Table<Text, state.Page> = store.Table(),
+}
+
+data FactWithoutKind {
+  name: Text,
+  note: Text,
+  owner_id: Text,
+  current: state.Wording,
+  former: List<state.Wording> = [],
+}
 
 EarlierState is store.Tables
 
@@ -83,20 +99,86 @@ test "a handbook that was saved with namesakes still starts and works" with scen
   )
 }
 
+// A phone number that has changed, and a page on which the first copy is a coincidence.
+fn add_phones(edit saved: EarlierState, owner_id: Str) {
+  current = state.Wording { value: "555-0142", author_id: owner_id, since: Moment.epoch() }
+  former: List<state.Wording> = [state.Wording { ..current, value: "555-0100" }]
+  typed = Typed {
+    text: "555-0142, 555 0142, 555-0100, 555.0100",
+    coincidences: [Coincidence { fact_id: "desk", span: Span { start: 0, end: 8 } }],
+  }
+
+  saved.names.insert(owner_id, "Rae")
+  saved.facts.insert("desk", FactWithoutKind { name: "Desk", note: "", owner_id, current, former })
+  saved.pages.insert("phones", state.Page {
+    chapter: "Office",
+    lines: [Line { style: :title, pieces: [:typed(typed)] }],
+    editor_id: owner_id,
+    edited_at: Moment.epoch(),
+  })
+}
+
+fn save_without_kinds() {
+  earlier = saved_state.Database<EarlierState>.new()
+  with saved_state.Store = earlier.open(state.store_options) {
+    members.add_admin_from_env_with(
+      "ADMIN_EMAIL",
+      "ADMIN_PASSWORD",
+      earlier,
+      roles.Role.admin.rank(),
+      (draft, admin) => add_phones(edit draft.state, admin.id),
+    )
+
+    earlier.close()
+  }
+}
+
+fn main_after_release_without_kinds() -> u8 {
+  save_without_kinds() catch e { panic("{e}") }
+  main()
+}
+
+test "a fact that was saved with no kind is text, and has the same copies and coincidences"
+    with scenarios {
+  scenarios.run(main_after_release_without_kinds, settings: scene_settings(), () => {
+    admin = signed_in("admin")
+    expect admin.send(Server.facts.sheet("desk")).details.kind == :text
+    expect by_date(admin) == (["555-0100"], ["555 0142"])
+    expect admin.send(Server.copies.tally()).coincidences == 1
+    change_kind(admin, "desk", :phone)
+    expect by_date(admin) == (["555-0100", "555.0100"], ["555 0142"])
+  })
+}
+
 // ## Against a model
-// The model has two facts that a reader owns, and a page with one line of prices.
+// The model has two facts that a reader owns, and a page with one line of prices. Those have no
+// currency sign, so they're matched as text whatever the kind.
 
 type Name = fee | toll
 type Price = Int where 25 <= it <= 27
 type Term = typed(Price) | reference(Name)
 type Terms = List<Term> where 1 <= it.size <= 4
-type Action = set(Name, Price) | delete(Name) | write(Terms) | link(u8) | mark(u8) | undo | crash
+
+type Action =
+  | set(Name, Price)
+  | delete(Name)
+  | write(Terms)
+  | link(u8)
+  | mark(u8)
+  | undo
+  | crash
+  | spell(Name, value: u8, Price)
+  | unspell(u8)
+  | backdate(Name, Price)
+  | choose(Name, Kind)
+
 type Actions = List<Action> where it.size <= 16
 
 data Version { terms: List<Term>, marks: List<(Int, Name)> = [] }
 
 data Model {
-  values: Map<Name, List<Price>>,  // The last is the present one.
+  values: Map<Name, List<Price>>,              // The last is the present one.
+  spellings: List<(Name, Price, Price)> = [],  // each with its fact and its value
   page: Version,
   earlier: List<Version> = [],
 }
@@ -122,14 +204,20 @@ fn Model.reading(self) -> Text {
   prices.map(price => "{price}").join(" ")
 }
 
+fn Model.is_outdated(self, at: Int, name: Name) -> Bool {
+  :typed(price) = @page.terms[at] else panic("a copy is typed")
+  price != @value(name)
+    and (@values[name].has(price) or not @spellings.has((name, @value(name), price)))
+}
+
 // The place and the fact of each copy that's still to be settled.
 fn Model.open_copies(self) -> List<(Int, Name)> {
   var open = List<(Int, Name)>()
   for at, term in @page.terms {
     for name, prices in @values {
-      if term is :typed(price) and prices.has(price) and not @page.marks.has((at, name)) {
-        open.push((at, name))
-      }
+      :typed(price) = term else continue
+      is_copy = prices.any(value => value == price or @spellings.has((name, value, price)))
+      if is_copy and not @page.marks.has((at, name)) { open.push((at, name)) }
     }
   }
 
@@ -204,6 +292,29 @@ test "the handbook agrees with a plain model" (first: Terms, actions: Actions) w
             expect go_back(writer, page, revision) fails e and e.message.contains("been deleted")
           }
         }
+        :spell(name, pick, price) => {
+          values = model.values.get(name) else continue
+          (id, value) = (ids[Int(name)], values[Int(pick) % values.size])
+          if values.has(price) or model.spellings.has((name, value, price)) {
+            expect give_spelling(owner, id, "{value}", "{price}") fails e and e.field == "spelling"
+          } else {
+            give_spelling(owner, id, "{value}", "{price}")
+            model.spellings.push((name, value, price))
+          }
+        }
+        :unspell(pick) => if not model.spellings.is_empty() {
+          (name, value, price) = model.spellings.remove(Int(pick) % model.spellings.size)
+          if model.values.has(name) { drop_spelling(owner, ids[Int(name)], "{value}", "{price}") }
+        }
+        :backdate(name, price) => if (model.values.get(name) else continue).has(price) {
+          expect add_earlier(owner, ids[Int(name)], "{price}") fails e and e.field == "value"
+        } else {
+          add_earlier(owner, ids[Int(name)], "{price}")
+          model.values[name].insert(0, price)
+        }
+        :choose(name, kind) => if model.values.has(name) {
+          change_kind(owner, ids[Int(name)], kind)
+        }
         :crash => {
           kill()
           start([])
@@ -219,8 +330,11 @@ test "the handbook agrees with a plain model" (first: Terms, actions: Actions) w
       expect owner.send(Server.contents.shelves(""))[0].entries[0].excerpt == model.reading()
       expect owner.send(Server.facts.list()).map(fact => "{fact.name} {fact.value}").sorted()
         == model.values.map((name, _) => "{name.name} {model.value(name)}").sorted()
-      expect sightings(writer).map(it => (it.start, it.fact_id)).sorted()
-        == model.open_copies().map(((at, name)) => (3 * at, ids[Int(name)])).sorted()
+      listed = writer.send(Server.copies.list(:handbook, false)).copies
+      expect listed.map(it => (it.sighting.start, it.sighting.fact_id, it.is_outdated)).sorted()
+        == model.open_copies()
+          .map(((at, name)) => (3 * at, ids[Int(name)], model.is_outdated(at, name)))
+          .sorted()
     }
   })
 }
