@@ -35,13 +35,18 @@ def wait_for_server():
     raise SystemExit("The server didn't start.")
 
 
-def add_fact(name, first, *later):
+def add_fact(name, first, *later, kind="text"):
     """The fact has each of the values in turn."""
-    details = {"name": name, "note": "", "owner_id": call("account/me")["id"]}
+    details = {"name": name, "note": "", "owner_id": call("account/me")["id"], "kind": kind}
     fact_id = call("facts/add", details=details, value=first)
     for was, now in zip((first, *later), later):
         call("facts/set_value", id=fact_id, change={"was": was, "now": now})
     return fact_id
+
+
+def add_spellings(fact_id, value, spellings):
+    for spelling in spellings:
+        call("facts/add_spelling", id=fact_id, value=value, spelling=spelling)
 
 
 def add_page(title, text):

@@ -60,3 +60,14 @@ with server():
     add_fact("Section", "§")
     add_fact("w", "\U00010400" * 200)
     check("Copies in one huge line", "{{w}}" * 3900 + "§" * 200)
+
+    add_fact("Ones", "1" * 15, kind="phone")
+    check("Ones", "1 " * 10_000)
+    check("Brackets that open", "(" * 19_990 + "1" * 10)
+    check("Brackets that close", "1" * 15 + ")" * 19_985)
+    check("Area codes", "(11)111111111111111 " * 999 + "§")
+
+    add_fact("Long", *("111\u202f" * n + "€" for n in range(1, 50)), kind="price")
+    check("Thousands", "111 " * 4999 + "€")
+    add_fact("z", "1" + "\u200b" * 199)
+    check("One huge number", "(" * 500 + "{{z}}" * 3900)
