@@ -31,6 +31,7 @@ h1 { font-size: 1.875rem; overflow-wrap: anywhere }
 a.fact:hover { text-decoration: underline }
 .present-value { font: 600 2.25rem/1.2 var(--font-heading); color: var(--primary-text); overflow-wrap: anywhere }
 .values > li { align-items: start; overflow-wrap: anywhere }
+.values small { white-space: normal }
 .spellings { --gap: .35rem; margin-top: .35rem; font-size: .85rem }
 .spellings .badge { height: auto; min-height: 1.5rem; max-width: 100%; white-space: normal }
 .spellings .badge button { display: grid; flex: none; place-items: center; width: 1.5rem; height: 1.5rem; margin-inline-end: -.4rem }
