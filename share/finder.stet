@@ -184,7 +184,10 @@ pub spec fn Found.is_copy_in(self, line: Line, facts: Catalog) -> Bool {
   opaque
 
   @is_typed_in(line, facts) and @is_whole_in(line, facts) and any hit: Match {
-    @is_at(hit) and is_value(hit, line, facts) and @is_dated_by(hit, facts)
+    @is_at(hit)
+      and is_value(hit, line, facts)
+      and hit.is_former != is_value(Match { ..hit, is_former: false }, line, facts)
+      and @is_dated_by(hit, facts)
   }
 }
 
@@ -227,7 +230,8 @@ spec fn Found.is_at(self, hit: Match) -> Bool {
 spec fn is_value(hit: Match, line: Line, facts: Catalog) -> Bool {
   opaque
 
-  any fact in facts.facts.values() { hit.is_of(fact, words.split(line.text(facts).char_list())) }
+  chars = line.text(facts).char_list()
+  any fact in facts.facts.values() { hit.is_of(fact, chars, words.split(chars)) }
 }
 
 spec fn is_typed(hit: Match, line: Line, facts: Catalog) -> Bool {

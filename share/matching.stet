@@ -23,6 +23,7 @@ pub type Matcher {
   claim every pattern: Pattern {
     is_filed(@by_node, pattern) == any fact in @facts { pattern.is_of(fact) }
   }
+  claim @numbers.facts == @facts
   claim every node, patterns in @by_node {
     node < @tree.paths.size and every pattern in patterns { pattern.keys == @tree.paths[node] }
   }
@@ -52,19 +53,18 @@ pub fn Matcher.new(facts: [KnownFact]) -> Matcher {
 fn patterns_of(fact: KnownFact) -> List<Pattern> {
   claim every pattern: Pattern { result.has(pattern) == pattern.is_of(fact) }
 
-  present = texts_among(fact.present(), fact).map(value => keys_of(value))
-  values = texts_among(fact.present() + fact.former(), fact)
+  (present, former) = (keys_of_texts(fact.present(), fact), keys_of_texts(fact.former(), fact))
+  all = present + former
   var patterns = Set<Pattern>()
-  for done, value in values {
+  for done, keys in all {
     invariant every pattern: Pattern {
       patterns.has(pattern)
         == (pattern.fact_id == fact.id
           and not pattern.keys.is_empty()
           and pattern.is_former != present.has(pattern.keys)
-          and are_keys_of_any(pattern.keys, values[..done]))
+          and all[..done].has(pattern.keys))
     }
 
-    keys = keys_of(value)
     if keys.is_empty() { continue }
     _ = patterns.add(Pattern { is_former: not present.has(keys), keys, fact_id: fact.id })
   }
@@ -72,8 +72,10 @@ fn patterns_of(fact: KnownFact) -> List<Pattern> {
   patterns.into_list()
 }
 
-fn texts_among(values: [Text], fact: KnownFact) -> List<Text> {
-  values.filter(value => fact.kind.is_matched_as_text(value))
+fn keys_of_texts(values: [Text], fact: KnownFact) -> List<List<Text>> {
+  claim every keys: List<Text> { result.has(keys) == are_keys_of_any(keys, values, fact) }
+
+  values.filter(value => fact.kind.is_matched_as_text(value)).map(value => keys_of(value))
 }
 
 // The matches may overlap, and the same words may match both a present and a former value.
@@ -94,7 +96,7 @@ pub fn Matcher.find(self, chars: [Char], edit effort: Effort) -> List<Match> {
   // It finds every value of every fact, and nothing else.
   claim if succeeds {
     every found: Match {
-      result.has(found) == any fact in @facts { found.is_of(fact, words.split(chars)) }
+      result.has(found) == any fact in @facts { found.is_of(fact, chars, words.split(chars)) }
     }
   }
 
@@ -130,7 +132,7 @@ pub fn Matcher.find(self, chars: [Char], edit effort: Effort) -> List<Match> {
   }
 
   prove every found: Match {
-    matches.has(found) == any fact in @facts { found.is_of(fact, line) }
+    matches.has(found) == any fact in @facts { found.is_text_of(fact, line) }
   }
 
   matches.append(@numbers.find(chars, line, edit effort))
@@ -241,8 +243,26 @@ fn is_dash(word: Word) -> Bool { word.key == "-" }
 
 // ## What the claims mean by a match
 
-// Whether it's a run of the line's whole words that spells a value of this fact.
-pub spec fn Match.is_of(self, fact: KnownFact, line: [Word]) -> Bool {
+// `line` has the words of `chars`.
+pub spec fn Match.is_of(self, fact: KnownFact, chars: [Char], line: [Word]) -> Bool {
+  @is_text_of(fact, line) or number_matching.is_copy(self, fact, chars, line)
+}
+
+// A phone number or a price is never matched to different digits, a different amount or another
+// sign. Only a value that doesn't fit its fact's kind is matched as text.
+pub proof fn numbers_are_never_mistaken(found: Match, fact: KnownFact, chars: [Char]) {
+  require found.is_of(fact, chars, words.split(chars))
+  claim found.is_text_of(fact, words.split(chars))
+    or number_matching.says_the_same(found, fact, chars)
+
+  if not found.is_text_of(fact, words.split(chars)) {
+    number_matching.copies_say_the_same(found, fact, chars, words.split(chars))
+  }
+}
+
+// Whether it's a run of the line's whole words that spells one of the fact's values or spellings,
+// of those that are matched as text.
+spec fn Match.is_text_of(self, fact: KnownFact, line: [Word]) -> Bool {
   any pattern: Pattern { pattern.is_of(fact) and @is_in(line, pattern) }
 }
 
@@ -251,12 +271,14 @@ spec fn Pattern.is_of(self, fact: KnownFact) -> Bool {
 
   @fact_id == fact.id
     and not @keys.is_empty()
-    and @is_former != are_keys_of_any(@keys, texts_among(fact.present(), fact))
-    and are_keys_of_any(@keys, texts_among(fact.present() + fact.former(), fact))
+    and @is_former != are_keys_of_any(@keys, fact.present(), fact)
+    and (not @is_former or are_keys_of_any(@keys, fact.former(), fact))
 }
 
-spec fn are_keys_of_any(keys: [Text], values: [Text]) -> Bool {
-  any value in values { keys == keys_of(value) }
+spec fn are_keys_of_any(keys: [Text], values: [Text], fact: KnownFact) -> Bool {
+  any value in values {
+    fact.kind.number_in(value) is none and keys == keys_of(value)
+  }
 }
 
 spec fn Match.is_in(self, line: [Word], pattern: Pattern) -> Bool {

@@ -4,7 +4,7 @@ pub type Node = Size
 
 pub const root: Node = 0
 
-// `paths` has the keys of the words that lead from the root to each node.
+// `paths` has the keys, of words or characters, that lead from the root to each node.
 pub type Prefixes {
   children: Map<(Node, Text), Node> = Map(),
   pub readonly paths: ProofOnly<List<List<Text>>> = proof_only([[]]),
@@ -69,8 +69,21 @@ pub fn Prefixes.child(self, parent: Node, key: Text) -> Node? {
 
 // This is none if no value goes on with those keys.
 pub fn Prefixes.descendant(self, ancestor: Node, keys: [Text]) -> Node? {
+  proved require ancestor < @paths.size
+
+  spec path = @paths[ancestor] + keys
+  claim if result is some(node) {
+    node < @paths.size and @paths[node] == path
+  } else {
+    every other in @paths { not (path.size <= other.size and other[..path.size] == path) }
+  }
+
   var node = ancestor
-  for key in keys { node = try @child(node, key) }
+  for done, key in keys {
+    invariant node < @paths.size and @paths[node] == @paths[ancestor] + keys[..done]
+
+    node = try @child(node, key)
+  }
 
   node
 }

@@ -75,7 +75,9 @@ view OwnerButtons(sheet: FactSheet) {
   </div>
   if @open == :value { <ValueDialog sheet={sheet} on.close={@open = none}/> }
   if @open == :details { <DetailsDialog sheet={sheet} on.close={@open = none}/> }
-  if @open == :earlier_value { <EarlierValueDialog sheet={sheet} on.close={@open = none}/> }
+  if @open == :earlier_value {
+    <EarlierValueDialog sheet={sheet} on.close={@open = none}/>
+  }
 }
 
 view Uses(entries: [Entry]) {
