@@ -56,6 +56,7 @@
 **Kinds**
 - A fact is text, a phone number or a price, and text unless someone chooses otherwise. README.md gives the forms of the last two.
 - The kind applies to all of a fact's values and spellings. One that doesn't fit it is matched as text, and the fact's screen says so.
+- Their digits may be of any script, and are compared by what they stand for.
 - A + straight before a phone number is part of it, so 415 555 0142 isn't in "+415 555 0142". It is in "+1 415 555 0142".
 - Brackets before a phone number only rule it out if they hold nothing but a number, so 555-0142 is in "(Room 12) 555-0142".
 - Brackets around a whole phone number aren't part of a copy, unless the value has them too.
@@ -66,7 +67,7 @@
 - A value, present or former, has up to 20 spellings, each limited as a value is. They go out of date with it, and are right again if the fact returns to exactly that value. A new value starts with none.
 - An earlier value is a former value from before the handbook. Those come last in the history, in the order that they were added, and can't be removed. Adding one leaves the present value and its date alone.
 - A spelling or an earlier value is trimmed, and refused if it's exactly one of the fact's values. So is a spelling that its value already has.
-- A coincidence outlasts changes of kind and spelling. While its words aren't a copy, it's neither listed nor counted. It's a mark on just those words, so a longer or shorter copy that such a change brings out is listed afresh.
+- A coincidence outlasts changes of kind and spelling. While its words aren't a copy, it's neither listed nor counted. A copy of the same fact inside them is then a coincidence, and listing that again takes the mark back. A longer copy that such a change brings out is listed afresh.
 
 **Pages**
 - Each line is a paragraph. A page that names a fact which doesn't exist can't be saved.

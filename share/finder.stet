@@ -65,7 +65,7 @@ fn Finder.search_line(self, index: Size, line: Line, edit effort: Effort) -> Lis
   piece_spans = line.piece_spans(@facts)
   hits = @matcher.find(chars, edit effort)
   prove every hit: Match { hits.has(hit) == is_value(hit, line, @facts) }
-  present = Set.of(hits.filter(hit => not hit.is_former))
+  matched = Set.of(hits)
   var copies = List<Found>()
   for done, hit in hits {
     invariant every found in copies { found.line == index and found.is_copy_in(line, @facts) }
@@ -76,8 +76,8 @@ fn Finder.search_line(self, index: Size, line: Line, edit effort: Effort) -> Lis
     }
 
     // Words that fit a present value count as that, whatever else they fit.
-    dated = Match { ..hit, is_former: not present.has(Match { ..hit, is_former: false }) }
-    found = @copy_at(dated, index, line, chars, piece_spans) else continue
+    dated = Match { ..hit, is_former: not matched.has(Match { ..hit, is_former: false }) }
+    found = @copy_at(dated, index, line, chars, piece_spans, matched) else continue
     effort.spend(hit.end - hit.start)
     copies.push(found)
   }
@@ -93,14 +93,17 @@ fn Finder.copy_at(
   line: Line,
   chars: [Char],
   piece_spans: [Span],
+  matched: Set<Match>,
 ) -> Found? {
   proved require hit.start < hit.end and line.has_spans(piece_spans, @facts)
   proved require body.codes(chars) == utf8_chars(body.as_read(line.pieces, @facts))
+  proved require every other: Match { matched.has(other) == is_value(other, line, @facts) }
   claim if result is some(found) {
     found.line == index
       and found.is_at(hit)
       and found.is_typed_in(line, @facts)
       and found.is_dated_by(hit, @facts)
+      and found.is_settled_in(line, @facts)
   } else {
     not is_typed(hit, line, @facts)
   }
@@ -127,8 +130,25 @@ fn Finder.copy_at(
     text,
     fact_id: hit.fact_id,
     is_outdated: @is_outdated(hit, text),
-    is_coincidence: typed.coincidences.any(it => it.span == in_piece and it.fact_id == hit.fact_id),
+    is_coincidence: typed.coincidences.any(mark => {
+      mark.fact_id == hit.fact_id and settles(mark, in_piece, piece_spans[piece].start, matched)
+    }),
   }
+}
+
+// A coincidence hides the fact's shorter copies inside it. So if a change of kind or spelling means
+// that its own words are no longer matched, it passes to those. `offset` is where its piece starts.
+fn settles(mark: Coincidence, in_piece: Span, offset: Int, matched: Set<Match>) -> Bool {
+  claim result
+    == (mark.span == in_piece
+      or (mark.span.includes(in_piece)
+        and not any hit: Match { matched.has(hit) and is_under(mark, offset, hit) }))
+
+  if mark.span == in_piece { return true }
+  if not mark.span.includes(in_piece) { return false }
+  Span { start, end } = mark.span.moved(offset)
+  hit = Match { start, end, fact_id: mark.fact_id, is_former: false }
+  not matched.has(hit) and not matched.has(Match { ..hit, is_former: true })
 }
 
 // The matcher ignores capitals, but a password that has changed only in those has still changed.
@@ -183,15 +203,18 @@ fn Found.stands_for(self, later: Span) -> Bool {
 pub spec fn Found.is_copy_in(self, line: Line, facts: Catalog) -> Bool {
   opaque
 
-  @is_typed_in(line, facts) and @is_whole_in(line, facts) and any hit: Match {
-    @is_at(hit)
-      and is_value(hit, line, facts)
-      and hit.is_former != is_value(Match { ..hit, is_former: false }, line, facts)
-      and @is_dated_by(hit, facts)
-  }
+  @is_typed_in(line, facts)
+    and @is_settled_in(line, facts)
+    and @is_whole_in(line, facts)
+    and any hit: Match {
+      @is_at(hit)
+        and is_value(hit, line, facts)
+        and hit.is_former != is_value(Match { ..hit, is_former: false }, line, facts)
+        and @is_dated_by(hit, facts)
+    }
 }
 
-// Its text was typed just where it says, and it's a coincidence only if it was marked as one there.
+// Its text was typed just where it says.
 pub spec fn Found.is_typed_in(self, line: Line, facts: Catalog) -> Bool {
   some(:typed(typed)) = line.pieces.get(@piece) else return false
   (chars, offset) = (utf8_chars(typed.text), line.start_of(@piece, facts))
@@ -200,8 +223,24 @@ pub spec fn Found.is_typed_in(self, line: Line, facts: Catalog) -> Bool {
     and utf8_chars(@text) == chars[start..end]
     and @in_line.start == offset + start
     and @in_line.end == offset + end
-    and @is_coincidence
-      == typed.coincidences.has(Coincidence { fact_id: @fact_id, span: @in_piece })
+}
+
+// It's a coincidence just if it was marked as one, or is inside one whose words no longer match.
+spec fn Found.is_settled_in(self, line: Line, facts: Catalog) -> Bool {
+  some(:typed(typed)) = line.pieces.get(@piece) else return false
+  @is_coincidence == any mark in typed.coincidences {
+    mark.fact_id == @fact_id
+      and (mark.span == @in_piece
+        or (mark.span.includes(@in_piece) and not any hit: Match {
+          is_value(hit, line, facts) and is_under(mark, line.start_of(@piece, facts), hit)
+        }))
+  }
+}
+
+spec fn is_under(mark: Coincidence, offset: Int, hit: Match) -> Bool {
+  hit.fact_id == mark.fact_id
+    and hit.start == offset + mark.span.start
+    and hit.end == offset + mark.span.end
 }
 
 // It isn't part of a longer word, number or email address, in the line as a reader sees it.

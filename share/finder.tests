@@ -105,6 +105,26 @@ test "a spelling with a country code is listed whole" {
   ) == ["+1-415-555-0142 is desk", "+1 415 555 0142 is desk"]
 }
 
+test "a coincidence passes to a copy inside it if its own words stop being one" {
+  boss = KnownFact { id: "f", name: "Boss", value: "Dana Whitfield", spellings: ["Whitfield"] }
+  desk = KnownFact { id: "f", name: "Desk", value: "415-555-0142", spellings: ["555-0142"] }
+  (before, after) = each(
+    (KnownFact { ..boss, spellings: ["Ms Whitfield", "Whitfield"] }, copy boss),
+    (KnownFact { ..desk, kind: :phone }, copy desk),
+  )
+
+  var lines = lines_of(`{{Fee}}: Ms Whitfield, (415) 555-0142, Whitfield, 555-0142`)
+  (was, now) = (Catalog([before, office().fact("fee")]), Catalog([after, office().fact("fee")]))
+  repairs.set_coincidence(edit lines, searched(lines, was)[0], true)
+  expect searched(lines, now).map(it => it.is_coincidence) == [true, false]
+  expect searched(lines, now)[0].text == after.spellings[0]
+
+  repairs.set_coincidence(edit lines, searched(lines, now)[0], false)
+  for facts in [was, now] {
+    expect searched(lines, facts).map(it => it.is_coincidence) == [false, false]
+  }
+}
+
 // ## The limit on a page
 
 test "a page is searched in 200,000 steps, and left out at one more" {
@@ -245,6 +265,12 @@ test "it lists what the model does, as coincidences are marked and taken back" (
     found = copies[Int(press) % copies.size]
     repairs.set_coincidence(edit lines, found, not found.is_coincidence)
     mark = (Int(found.line), found.in_line, found.fact_id)
-    if found.is_coincidence { marks.retain(it => it != mark) } else { marks.push(mark) }
+    if found.is_coincidence {
+      marks.retain(((line, span, id)) => {
+        (line, id) != (mark.0, mark.2) or span.start > mark.1.start or span.end < mark.1.end
+      })
+    } else {
+      marks.push(mark)
+    }
   }
 }

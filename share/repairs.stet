@@ -43,8 +43,12 @@ pub fn set_coincidence(edit lines: List<Line>, found: Found, is_coincidence: Boo
 
   if edit lines[found.line].pieces[found.piece] is :typed(typed) {
     mark = Coincidence { fact_id: found.fact_id, span: found.in_piece }
-    typed.coincidences.retain(it => it != mark)
-    if is_coincidence { typed.coincidences.push(mark) }
+    if not is_coincidence {
+      // It may only be a coincidence by a mark on more words, which are no longer a copy.
+      typed.coincidences.retain(it => it.fact_id != mark.fact_id or not it.span.includes(mark.span))
+    } else if not typed.coincidences.has(mark) {
+      typed.coincidences.push(mark)
+    }
   }
 }
 
@@ -132,19 +136,25 @@ pub spec fn is_linked(before: [Line], after: [Line], found: Found) -> Bool {
         + symbols(line.pieces[found.piece + 1..])
 }
 
-// The copy has the mark that was asked for, and no other coincidence has come or gone.
+// The copy has been marked, or has lost the marks of its fact that were over it. No other
+// coincidence has come or gone.
 pub spec fn is_marked(before: [Line], after: [Line], found: Found, is_coincidence: Bool) -> Bool {
   own = Coincidence { fact_id: found.fact_id, span: found.in_piece }
   every i, line in before {
     every j, piece in line.pieces {
       if piece is :typed(typed) {
         after.get(i)?.pieces.get(j) is some(:typed(marked)) and every mark: Coincidence {
+          is_over = mark.fact_id == own.fact_id
+            and mark.span.start <= own.span.start
+            and own.span.end <= mark.span.end
           marked.coincidences.has(mark)
-            == if i == found.line and j == found.piece and mark == own {
-              is_coincidence
-            } else {
-              typed.coincidences.has(mark)
-            }
+            == if i == found.line
+                and j == found.piece
+                and (mark == own or (is_over and not is_coincidence)) {
+                  is_coincidence
+                } else {
+                  typed.coincidences.has(mark)
+                }
         }
       }
     }
