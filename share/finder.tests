@@ -1,5 +1,6 @@
 import ./catalog { KnownFact }
 import ./markup
+import ./numbers
 import ./repairs
 
 pub fn office() -> Catalog {
@@ -137,9 +138,11 @@ test "a page is searched in 200,000 steps, and left out at one more" {
 }
 
 test "a full page of prose is far from the limit, however often a value has changed" {
-  prices = List.filled_by(5000, n => "the price of ${n}")
-  searcher =
-    Finder(Catalog([KnownFact { id: "f", name: "Fee", value: "free", former_values: prices }]))
+  (kind, opening) = each((numbers.Kind.text, "the price of "), (numbers.Kind.price, ""))
+  prices = List.filled_by(5000, n => "{opening}${n}")
+  searcher = Finder(Catalog([
+    KnownFact { id: "f", name: "Fee", kind, value: "free", former_values: prices },
+  ]))
   var effort = Effort.new()
   line = copy lines_of("Ask at the front desk, and pay the price of $25. ".repeat(408))[0]
   expect searcher.search_line(0, line, edit effort).size == 408 and effort.steps < 20_000

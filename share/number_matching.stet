@@ -78,6 +78,7 @@ fn keys_between(chars: [Char], start: Size, end: Size) -> List<Text> {
   keys_of(outline)
 }
 
+// The claims can't build a text themselves, so they call this.
 fn key_of(char: Char) -> Text {
   claim never panics
 

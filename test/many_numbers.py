@@ -40,6 +40,9 @@ with server():
     add_page("Dotted", "\n".join(phone(n) + "." * 80 for n in range(200)))
     assert search() == (300, [])
 
+    add_page("Abroad", "\n".join(f"+1 {phone(n)}" for n in range(1000)))
+    assert search() == (400, [])
+
     add_fact("Ones", "1" * 15, kind="phone")
     add_page("Ones", "1 " * 10_000)
-    assert search() == (300, ["Ones"])
+    assert search() == (400, ["Ones"])
