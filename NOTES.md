@@ -51,7 +51,7 @@
 - The finder lists 200 copies at a time, with the out-of-date ones first.
 - Words that fit the present value or one of its spellings are right for now, even if they also fit a former one. But words typed exactly as a former value that's matched as text are out of date, unless they're exactly the present value too.
 - If a repair would change a copy's words, its row says what they'll become.
-- A quotation is cut at a space, or failing that beside a sign. It's only cut inside a word if it has neither.
+- A quotation is cut at a space, or failing that beside a sign. It's only cut inside a word if that's the only way to quote any.
 
 **Kinds**
 - A fact is text, a phone number or a price, and text unless someone chooses otherwise. README.md gives the forms of the last two.
