@@ -131,6 +131,7 @@ pub fn Matcher.find(self, chars: [Char], edit effort: Effort) -> List<Match> {
       == any pattern: Pattern { is_filed(@by_node, pattern) and found.is_in(line, pattern) }
   }
 
+  // So far, it has just the matches of the values that are matched as text.
   prove every found: Match {
     matches.has(found) == any fact in @facts { found.is_text_of(fact, line) }
   }

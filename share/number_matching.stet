@@ -57,7 +57,6 @@ fn add_outlines(edit outlines: Prefixes, number: Number) {
   all = number.outlines()
   for done, outline in all {
     invariant every added in all[..done] { outlines.paths.has(path_of(added)) }
-    invariant every path in old outlines.paths { outlines.paths.has(path) }
 
     _ = outlines.add(keys_of(outline))
   }
@@ -183,7 +182,6 @@ fn NumberMatcher.add_matches(
   start = line[first].start
   var node = prefixes.root, done = start
   for last in first..line.size {
-    invariant done == if last == first { start } else { line[last - 1].end }
     invariant node < @outlines.paths.size
       and @outlines.paths[node] == path_between(chars, start, done)
     invariant every found: Match {
@@ -196,7 +194,6 @@ fn NumberMatcher.add_matches(
     effort.spend(end - done)
     keys = keys_between(chars, done, end)
     proof path_grows(chars, start, done, end)
-    prove @outlines.paths[node] + keys == path_between(chars, start, end)
     node = @outlines.descendant(node, keys) else {
       prove every later in last..line.size {
         every found: Match { not @gives(found, chars, line, first, later) }
@@ -380,8 +377,6 @@ proof fn path_grows(chars: [Char], start: Int, middle: Int, end: Int) {
   require 0 <= start <= middle <= end <= chars.size
   claim path_between(chars, start, end)
     == path_between(chars, start, middle) + path_between(chars, middle, end)
-
-  prove chars[start..end] == chars[start..middle] + chars[middle..end]
 }
 
 proof fn nothing_is_past_a_dead_end(
@@ -403,11 +398,9 @@ proof fn nothing_is_past_a_dead_end(
 
   claim every found: Match { not matcher.gives(found, chars, line, first, later) }
 
-  path_grows(chars, start, line[last].end, line[later].end)
   outline = numbers.outline_of(chars[start..line[later].end])
   prove path_of(outline) == path_between(chars, start, line[later].end)
   prove not matcher.outlines.paths.has(path_of(outline))
-  prove every form, _ in matcher.by_form { not form.number.has_outline(outline) }
 }
 
 // Whether it has the same digits, or the same amount and sign, as a value or spelling of the fact.

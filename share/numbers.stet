@@ -99,8 +99,6 @@ fn price_in(seen: [Char]) -> Reading? {
 
   if not is_currency(sign) or not gap.all(char => is_space(char) or char == '-') { return none }
   (cents, has_loose_gaps) = try amount_in(amount)
-  prove seen == before + amount + after
-  prove seen == if from > 0 { [sign] + gap + amount } else { amount + gap + [sign] }
   proof amount_is_all_that_counts(before, amount, after)
   proof sign_is_all_that_is_left(seen, sign, gap, amount, from > 0)
   Reading {
@@ -121,8 +119,6 @@ fn amount_in(amount: [Char]) -> (List<Char>, Bool)? {
   }
 
   has_cents = amount is [.., '.' | ',', '0'..='9', _]
-  prove has_cents == marks_cents(amount, amount.size - 3)
-  prove has_cents == any at in 0..amount.size { marks_cents(amount, at) }
   has_loose_gaps = try check_thousands(if has_cents { amount[..amount.size - 3] } else { amount })
   written = amount.filter(char => is_digit(char))
   cents = if not has_cents {
@@ -320,8 +316,6 @@ spec fn value_of(digits: [Char]) -> Int {
 proof fn zeros_in_cents(digits: [Char]) {
   claim value_of(digits + ['0', '0']) == 100 * value_of(digits)
   claim value_of(['0'] + digits) == value_of(digits)
-
-  prove value_of(digits + ['0']) == 10 * value_of(digits)
 
   if digits.size > 0 { zeros_in_cents(digits[..digits.size - 1]) }
 }
