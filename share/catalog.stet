@@ -13,9 +13,20 @@ pub data KnownFact {
 }
 
 // The ways of writing it that are right for now.
-pub fn KnownFact.present(self) -> List<Text> { [@value] + @spellings }
+pub fn KnownFact.present(self) -> List<Text> {
+  claim result.has(@value) and every spelling in @spellings { result.has(spelling) }
+  claim every text in result { text == @value or @spellings.has(text) }
 
-pub fn KnownFact.former(self) -> List<Text> { @former_values + @former_spellings }
+  [@value] + @spellings
+}
+
+pub fn KnownFact.former(self) -> List<Text> {
+  claim every text: Text {
+    result.has(text) == (@former_values.has(text) or @former_spellings.has(text))
+  }
+
+  @former_values + @former_spellings
+}
 
 pub type Catalog { pub readonly facts: Map<Text, KnownFact>, ids_by_name: Map<Text, Text> }
   claim every id, fact in @facts { fact.id == id }
