@@ -200,7 +200,9 @@ fn search(user: User, db: State, searcher: Finder, scope: Scope) -> Search {
   state.check_may_write(user)
   pages = if scope is :page(id) { [(copy id, db.page(user, id))] } else { db.all_pages(user) }
   var outcome = Search {}
-  for (id, page) in pages {
+  for done, (id, page) in pages {
+    invariant every (earlier, _) in pages[..done] { outcome.has(earlier) }
+
     match searcher.search(page.lines) {
       some(copies) => outcome.pages.push(SearchedPage { id, page, copies })
       none => outcome.unsearched.push(UnsearchedPage {
