@@ -1,19 +1,19 @@
 # Notes
 
 ## Open questions about the spec
-- **May a spelling repeat one of its fact's other values?** Taken as no, since an exact repeat of any of a fact's values is refused. So once "Dana" has become "Dana Whitfield", it can't be made a spelling of that. If a spelling becomes a former value later, words typed exactly so are out of date, where they're matched as text.
-- **Is $25 in "-$25" or "US$25" the same price?** Taken as yes, since text finds it there, and a repair leaves the dash or the letters in place.
+- **Does "Repair N out of date" take in copies past the 200 rows that are listed?** Taken as yes, since the ticket doesn't name those among what it leaves alone. The button's number includes them, and that number is what the writer has seen of them under rule 9.
+- **Does a copy still "also match another fact" once it's marked as a coincidence for that other fact?** Taken as no, since a writer has then said which isn't meant, and its row stops saying "Also matches". So the button repairs it.
 
 ## Rules that always hold
 1. Nobody who isn't signed in sees a page or a fact.
 2. Only a fact's owner or an admin can change it, hand it over or delete it. Its kind, its spellings and its earlier values are part of it.
-3. Only a writer or an admin can add a fact, or add, change or delete a page. That includes repairing a copy and marking a coincidence.
+3. Only a writer or an admin can add a fact, or add, change or delete a page. That includes repairing a copy, repairing a fact's copies in one press, and marking a coincidence.
 4. A fact can't be deleted while a page uses it, and no page refers to a fact that doesn't exist.
 5. A reader always sees the present value of each fact that a page refers to.
 6. A fact never forgets a value that it has had, including an earlier value that it was given.
 7. The finder lists hand-typed copies of each fact's present and former values, and of their spellings, on each page that's within the limit in README.md.
 8. A copy is whole words or numbers: 25 is never found in 250. Nor is it ever part of a longer number or email address.
-9. A repair changes the copy that the writer saw, and nothing else on the page. Marking a coincidence changes no word or reference, and whatever does change those saves a version. A saved version is never rewritten.
+9. A repair changes the copy that the writer saw, or the copies that their button counted, and nothing else on the page. Marking a coincidence changes no word or reference, and whatever does change those saves a version. A saved version is never rewritten.
 10. No two facts have the same name, and every fact's owner has an account.
 11. Only an admin can invite people, give roles or see email addresses.
 12. Only a writer or an admin can see a page's earlier versions.
@@ -21,6 +21,8 @@
 14. No one page keeps the finder from listing the others' copies, and no page is skipped silently.
 15. A phone number or a price is never matched to different digits, a different amount or another currency sign. Repairing a phone number never leaves half a pair of brackets.
 16. Changing a kind or a spelling, or adding an earlier value, changes no page and loses no value.
+17. Repairing a fact's copies in one press never repairs a coincidence, or a copy that's right for now.
+18. One press gives a page one new version at most.
 
 ## Other rules
 **Decided by the owner**
@@ -35,6 +37,8 @@
 - There's no limit on how often a value changes, though tens of thousands of former values would slow the finder for as long as their fact exists.
 - The finder's 200 rows aren't shared out among pages, so one page can fill the list until its copies are settled. The other pages' copies are still counted, and listed beside their own pages.
 - The finder's limit is on one page, and there's none on the whole handbook.
+- A spelling can't repeat one of its fact's values. So once "Dana" has become "Dana Whitfield", it can't be made a spelling of that. If a spelling becomes a former value later, words typed exactly so are out of date, where they're matched as text.
+- $25 in "-$25" or "US$25" is the same price, and a repair leaves the dash or the letters in place.
 
 **Matching**
 - Capitals, the amount of space, invisible characters such as a soft hyphen, and the kind of dash or quote make no difference. Accents do, and so do Turkish's own capitals: Işık doesn't find IŞIK.
@@ -78,6 +82,12 @@
 - Restoring a version brings back its coincidences, on the lines that this changes.
 - An earlier version doesn't keep a fact from being deleted, and can't be restored once a fact that it uses has gone.
 - Deleting a page deletes its history.
+
+**Repairing a fact's copies in one press**
+- The button is above a fact's copies, on the finder and on the fact's own screen, if it would repair two or more. It doesn't ask first and has no Undo. A message then says how many copies it repaired, on how many pages.
+- It repairs the fact's out-of-date copies on every page that's searched. Each page that changes gets one version, under the writer's name.
+- It neither counts nor repairs a copy that shares any of its words with another fact's listed copy, or with a coincidence of its own fact. So if "Mary Ann" and "Ann Lee" are both listed in "Mary Ann Lee", they're left to their rows.
+- It repairs all that it counted, or nothing. It's refused if the fact's value or those copies have changed since it was shown, or a page that has one has been edited. The writer can then press again.
 
 **Facts and people**
 - Names of facts or of people that differ only in capitals, spaces or invisible characters are the same. Pages follow a fact that's renamed.
