@@ -14,6 +14,7 @@ NOTES.md has the rules, and what was decided where SPEC.md is silent.
 - **A phone number** has 7 to 15 digits and perhaps a leading +, grouped by spaces, dots, dashes or round brackets, or not at all. A copy has the same digits and +, however they're grouped. It isn't a copy if a dot or a dash with no space joins it to more digits, or if it follows two or more digits in brackets.
 - **Country codes aren't guessed.** 415-555-0142 isn't found in +1-415-555-0142 until it's given the spelling +1 415 555 0142.
 - **A price** is an amount with one currency sign before or after it. A point or a comma before the last two digits marks cents, and commas or narrow spaces may separate thousands. Other forms don't fit, such as $0.655, 1.200 €, $025 or US$25. A copy has the same amount, and the same sign on the same side.
+- Letters or a dash before a price's sign aren't read, so $25 is listed in "A$25" and "-$25".
 - A value or a spelling that doesn't fit its fact's kind is matched as text. Whatever the kind, a copy begins and ends where whole words do.
 - A value has up to 20 spellings, and each of those up to 200 characters, as a value does.
 - The finder leaves out a page that takes over 200,000 steps to search. It takes a step for each word or sign that a reader sees, each time that one fits a value so far, for each character that it compares with a phone number or a price, each time that it does, for each match, and for each character of a copy. A full page of ordinary prose takes under a tenth of that, however often the values have changed. A page that's left out is named as not searched, with a link, on the finder's screen, on each fact's and on its own. It can still be read, edited and deleted.

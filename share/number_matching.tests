@@ -36,6 +36,10 @@ test "a phone number is found beside other digits that nothing joins it to" {
   expect found(:phone, "555-0142", "Call 555.0142.") == ["555.0142"]
 }
 
+test "letters or a dash before a price's sign aren't read" {
+  expect found(:price, "$25", each("A$25", "US$25", "-$25")) == ["$25"]
+}
+
 test "a price is found with or without its cents and commas" {
   expect found(:price, "$1,200", "$1200, $1,200.00 and $ 1,200")
     == ["$1200", "$1,200.00", "$ 1,200"]
