@@ -1,4 +1,4 @@
-// What a writer can do about a copy. Each function takes one that was just found in these lines.
+// What a writer can do about a copy. Each function takes ones that were just found in these lines.
 import diff
 import ./body { Coincidence, Line, Piece, Span, Style, Typed }
 import ./catalog { Catalog }
@@ -14,14 +14,51 @@ pub fn link(edit lines: List<Line>, found: Found) {
 
   edit pieces = lines[found.line].pieces
   :typed(typed) = pieces[found.piece] else panic("a copy is in typed text")
-  before = part_of(typed, Span { start: 0, end: found.in_piece.start })
-  after = part_of(typed, Span { start: found.in_piece.end, end: typed.text.char_count() })
+  chars = typed.text.char_list()
+  before = part_of(typed, chars, Span { start: 0, end: found.in_piece.start })
+  after = part_of(typed, chars, Span { start: found.in_piece.end, end: chars.size })
   reference = Piece.reference(found.fact_id)
   pieces = pieces[..found.piece] + before + [reference] + after + pieces[found.piece + 1..]
 }
 
+// Links copies that are in reading order and don't overlap. It takes one pass, since a line can
+// have thousands, and `link` would rebuild it for each.
+pub fn link_all(edit lines: List<Line>, copies: [Found]) {
+  var by_piece = Map<(Int, Int), List<Found>>()
+  for found in copies {
+    by_piece.get_or_insert((found.line, found.piece), []).push(found)
+  }
+
+  for i, edit line in lines {
+    var pieces = List<Piece>()
+    for j, piece in line.pieces {
+      if piece is :typed(typed) and by_piece.get((i, j)) is some(inside) {
+        pieces.append(cut_around(typed, inside))
+      } else {
+        pieces.push(piece)
+      }
+    }
+
+    line.pieces = pieces
+  }
+}
+
+// The text, with a reference in the place of each of its copies.
+fn cut_around(typed: Typed, copies: [Found]) -> List<Piece> {
+  chars = typed.text.char_list()
+  var pieces = List<Piece>(), start = 0
+  for found in copies {
+    pieces.append(part_of(typed, chars, Span { start, end: found.in_piece.start }))
+    pieces.push(:reference(found.fact_id))
+    start = found.in_piece.end
+  }
+
+  pieces + part_of(typed, chars, Span { start, end: chars.size })
+}
+
 // That part of the text with its coincidences, as one piece, or as none if it's empty.
-fn part_of(typed: Typed, part: Span) -> List<Piece> {
+fn part_of(typed: Typed, chars: [Char], part: Span) -> List<Piece> {
+  proved require body.codes(chars) == utf8_chars(typed.text)
   spec text = characters(typed.text)
   claim if part.start == part.end {
     result.is_empty()
@@ -34,7 +71,7 @@ fn part_of(typed: Typed, part: Span) -> List<Piece> {
   if part.start == part.end { return [] }
   inside = typed.coincidences.filter(it => part.start <= it.span.start and it.span.end <= part.end)
   coincidences = inside.map(it => Coincidence { ..it, span: it.span.moved(-part.start) })
-  [:typed(Typed { text: part.text_in(typed.text.char_list()), coincidences })]
+  [:typed(Typed { text: part.text_in(chars), coincidences })]
 }
 
 pub fn set_coincidence(edit lines: List<Line>, found: Found, is_coincidence: Bool) {

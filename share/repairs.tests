@@ -16,6 +16,14 @@ test "linking a copy leaves its neighbors, and their marks, as they were" {
   expect marks(lines) == [true]
 }
 
+test "several copies are linked at once, around a reference and a coincidence" {
+  var lines = with_mark(`25 é 25, {{Seats}}, Zoë, 25 chairs, 25` + "\n# 25\nZoë", 3)
+  link_all(edit lines, copies_in(lines).filter(it => it.fact_id == "fee" and not it.is_coincidence))
+  expect markup.write(lines, office()).lines()
+    == [`{{Fee}} é {{Fee}}, {{Seats}}, Zoë, 25 chairs, {{Fee}}`, `# {{Fee}}`, "Zoë"]
+  expect marks(lines) == [false, true, false]
+}
+
 test "a coincidence is about one fact, and can be taken back" {
   var lines = with_mark("20", 0)
   expect marks(lines) == [true, false]
@@ -136,6 +144,20 @@ test "a repair puts the present value in the copy's place, and changes nothing e
         some((line, start + growth, end + growth, fact_id))
       }
     })
+  }
+}
+
+test "linking a fact's copies at once is the same as linking each, from the last to the first" (
+  scraps: List<Scrap>,
+  presses: List<u8>,
+) {
+  saved = marked_page(scraps, presses)
+  for fact_id, _ in office().facts {
+    copies = copies_in(saved).filter(it => it.fact_id == fact_id and not it.is_coincidence)
+    var at_once = copy saved, one_by_one = copy saved
+    link_all(edit at_once, copies)
+    for found in copies.reversed() { link(edit one_by_one, found) }
+    expect at_once == one_by_one
   }
 }
 
