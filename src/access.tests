@@ -4,8 +4,8 @@ import server/request_search
 import server/scenarios { TestClient, anonymous }
 import server/two_worlds
 import ./account { signed_in }
-import ./copies { dismiss, repair, sightings }
-import ./facts { add_fact, give_spelling, delete_fact, drop_spelling, rename_fact }
+import ./copies { batch_for, dismiss, repair, repair_all, sightings }
+import ./facts { add_earlier, add_fact, give_spelling, delete_fact, drop_spelling, rename_fact }
 import ./history { go_back }
 import ./main { play }
 import ./pages { add_page, rewrite, Source }
@@ -95,6 +95,11 @@ fn set_up_users(name: Str) -> Customer {
   writer.send(Server.copies.set_coincidence(Seen.of(dismissed[0].sighting), false))
   repair(writer, sightings(writer)[0])
   go_back(writer, page, 1)
+  fare = add_fact(writer, "Fare of {name}", "4{name}")
+  add_earlier(writer, fare, "3{name}")
+  fares = add_page(writer, "Fares for {name}", "3{name} out, 3{name} back")
+  _ = repair_all(writer, batch_for(writer, fare))
+  go_back(writer, fares, 1)
   toll = add_fact(writer, "Toll of {name}", "7")
   give_spelling(writer, toll, "7", "seven")
   drop_spelling(writer, toll, "7", "seven")

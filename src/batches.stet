@@ -1,5 +1,30 @@
 // Which copies can be repaired in one press, with no writer to look at each.
+import codec
+import sha256 { Sha256 }
+import ../share/catalog { KnownFact }
 import ../share/finder { Found }
+
+// The copies that a fact's button offers to repair. There may be too many to send, so `fingerprint`
+// stands for just where they are, and for the revisions of their pages.
+pub data Batch { key fact_id: Text, value: Text, count: Int, fingerprint: Text }
+
+// A page's repairable copies, of any fact.
+pub data Candidates { revision: Int, copies: List<Found> }
+
+// `by_page` is by the page's id.
+pub fn batch_of(fact: KnownFact, by_page: Map<Text, Candidates>) -> Batch {
+  var count = 0, hash = Sha256()
+  for page_id, candidates in by_page {
+    for found in candidates.copies {
+      if found.fact_id != fact.id { continue }
+      count += 1
+      hash.add("{page_id} {candidates.revision} {found.line} {found.piece} ")
+      hash.add("{found.in_piece.start} {found.in_piece.end}\n")
+    }
+  }
+
+  Batch { fact_id: fact.id, value: fact.value, count, fingerprint: codec.hex(hash.digest()) }
+}
 
 // Those of a page's copies that are out of date and can only mean their own fact, in reading order.
 pub fn repairable(copies: [Found]) -> List<Found> {

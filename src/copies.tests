@@ -8,7 +8,7 @@ import ./main { play }
 import ./pages { add_page, delete_page, rewrite, text_of }
 import ./people { invited }
 import ./contents
-import ./history
+import ./history { go_back }
 
 with scenarios
 
@@ -22,6 +22,15 @@ pub fn repair(writer: TestClient, sighting: Sighting) {
 
 pub fn dismiss(writer: TestClient, sighting: Sighting) {
   writer.send(Server.copies.set_coincidence(Seen.of(sighting), true))
+}
+
+pub fn batch_for(writer: TestClient, fact_id: Str) -> Batch {
+  offered = writer.send(Server.copies.list(:fact(fact_id), false)).batches
+  copy offered.first() else panic("no batch is offered")
+}
+
+pub fn repair_all(writer: TestClient, batch: Batch) -> Repaired {
+  writer.send(Server.copies.link_all(Seen.of(batch)))
 }
 
 test "copies of every value that a fact has had are listed, with the out-of-date ones first" {
@@ -279,6 +288,115 @@ test "a coincidence outlasts changes of kind" {
     expect admin.send(Server.copies.tally()) == Tally { coincidences: 1 }
     change_kind(admin, desk, :phone)
     expect admin.send(Server.copies.tally()) == Tally { coincidences: 2 }
+  })
+}
+
+// ## In one press
+
+// Returns the ids of a price that was $10 and is now $12, and of a page with three copies of it.
+pub fn add_parking(admin: TestClient, owner: Str? = none) -> (Text, Text) {
+  fee = add_fact(admin, "Fee", "$10", owner: owner)
+  change_kind(admin, fee, :price)
+  change_value(admin, fee, "$12")
+  (fee, add_page(admin, "Parking at $10", "Pay $10, or $10.00 by card. A lost ticket is $100."))
+}
+
+// Who saved each of a page's versions, with the newest first.
+pub fn editors_of(writer: TestClient, page: Str) -> List<Text> {
+  writer.send(Server.history.timeline(page)).versions.map(it => it.editor)
+}
+
+test "a batch is for writers, leaves its fact and other pages alone, and outlasts a restart" {
+  play(() => {
+    (admin, (rae, rae_id), (wes, _)) = (signed_in("admin"), invited("Rae"), invited("Wes", :writer))
+    (fee, page) = add_parking(admin, owner: rae_id)
+    other = add_page(admin, "Visitors", "They pay $12.")
+    (batch, before) = (batch_for(wes, fee), rae.send(Server.facts.sheet(fee)))
+    expect repair_all(rae, batch) fails e and e.kind is :forbidden
+    expect editors_of(wes, page) == ["Admin"]
+
+    wait(1h)
+    expect repair_all(wes, batch) == Repaired { copies: 3, page_ids: [page] }
+    kill()
+    start([])
+    expect wes.send(Server.pages.source(page)).title == `Parking at {{Fee}}`
+    expect text_of(wes, page) == `Pay {{Fee}}, or {{Fee}} by card. A lost ticket is $100.`
+    expect editors_of(wes, page) == ["Wes", "Admin"] and editors_of(wes, other) == ["Admin"]
+    after = rae.send(Server.facts.sheet(fee))
+    expect after.history == before.history and after.fact.changed == before.fact.changed
+  })
+}
+
+type Overtaken = reworded | another_page | new_value | marks_swapped | rival | repeated | deleted
+
+test "a batch from a screen that's out of date is refused, even if its count is still right" {
+  play(() => {
+    admin = signed_in("admin")
+    fee = add_fact(admin, "Fee", "25")
+    change_value(admin, fee, "30")
+    page = add_page(admin, "Hall", "It seats 25.\nPay 25.\nVans pay 25.")
+    dismiss(admin, sightings(admin)[0])
+    batch = batch_for(admin, fee)
+    match Overtaken.all[each(0..Overtaken.all.size)] {
+      :reworded => rewrite(admin, page, "It seats 25.\nBay 25.\nVans pay 25.")
+      :another_page => _ = add_page(admin, "Keys", "There are 25.")
+      :new_value => change_value(admin, fee, "35")
+      :marks_swapped => {
+        marked = copy admin.send(Server.copies.list(:handbook, true)).copies[0].sighting
+        dismiss(admin, sightings(admin)[0])
+        admin.send(Server.copies.set_coincidence(Seen.of(marked), false))
+      }
+      :rival => _ = add_fact(admin, "Seats", "25")
+      :repeated => {
+        _ = repair_all(admin, batch)
+        go_back(admin, page, 1)
+      }
+      :deleted => delete_fact(admin, fee)
+    }
+
+    expect repair_all(admin, batch) fails e and e.kind is :invalid | :not_found
+    expect admin.send(Server.contents.using(fee)).is_empty()
+  })
+}
+
+test "a batch isn't stopped by changes to pages and facts that it doesn't touch" {
+  play(() => {
+    admin = signed_in("admin")
+    (fee, _) = add_parking(admin)
+    (desk, other) = (add_fact(admin, "Desk", "7"), add_page(admin, "Visitors", "They pay $12."))
+    batch = batch_for(admin, fee)
+    rewrite(admin, other, "They pay $12 at desk 7.")
+    change_value(admin, desk, "8")
+    expect repair_all(admin, batch).copies == 3
+  })
+}
+
+test "of writers who press at once, only one repairs the page" {
+  play(() => {
+    writers = [signed_in("admin"), invited("ann", :writer).0, invited("bo", :writer).0]
+    (fee, page) = add_parking(writers[0])
+    batch = batch_for(writers[0], fee)
+    simulate(only: [], () => {
+      replies =
+        tasks.map_index(3, i => writers[i].post_call(Server.copies.link_all(Seen.of(batch))))
+      expect replies.map(reply => reply.status() / 100).sorted() == [2, 4, 4]
+    })
+
+    expect text_of(writers[0], page) == `Pay {{Fee}}, or {{Fee}} by card. A lost ticket is $100.`
+    expect editors_of(writers[0], page).size == 2
+  })
+}
+
+test "a batch takes in the copies that don't fit in the list" {
+  play(() => {
+    admin = signed_in("admin")
+    fee = add_fact(admin, "Fee", "20")
+    change_value(admin, fee, "25")
+    _ = (add_page(admin, "Cars", "20 ".repeat(205)), add_page(admin, "Vans", "20 or 25"))
+    offered = admin.send(Server.copies.list(:handbook, false)).batches
+    expect offered == [batch_for(admin, fee)] and offered[0].count == 206
+    expect repair_all(admin, offered[0]).copies == 206
+    expect admin.send(Server.copies.tally()) == Tally { current: 1, pages: 1 }
   })
 }
 
