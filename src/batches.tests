@@ -1,8 +1,19 @@
+import test_tabs { BrowserTab, css }
+import server/scenarios { TestClient, becomes_true, wait }
 import ../share/body { Line }
 import ../share/catalog { Catalog, KnownFact }
 import ../share/finder { Finder }
 import ../share/markup
 import ../share/repairs
+import ./account { signed_in }
+import ./copies { add_parking, editors_of }
+import ./facts { add_fact, change_kind, change_value, give_spelling }
+import ./history { go_back }
+import ./main { play }
+import ./pages { add_page, rewrite, text_of }
+import ./people { invited }
+import ./contents
+import ./sample
 
 fn facts() -> Catalog {
   Catalog([
@@ -88,5 +99,170 @@ test "a copy is repairable just if nothing else that's listed lays claim to its 
     }
 
     is_alone and found.is_outdated and not found.is_coincidence
+  })
+}
+
+// ## Through the page
+
+fn offers(tab: BrowserTab) -> List<Text> {
+  tab.texts(css("main button")).filter(label => label.starts_with("Repair"))
+}
+
+// The page's title and its lines.
+fn as_read(reader: TestClient, page: Str) -> List<Text> {
+  reader.open_tab("/pages/{page}").texts(css("h1, .prose p, .prose li, .prose blockquote"))
+}
+
+test "the sample's front desk number is repaired in one press" with scenarios, test_tabs {
+  play(() => {
+    (admin, (reader, _)) = (signed_in("admin"), invited("bo"))
+    admin.send(Server.sample.load())
+    ids = Map.of(admin.send(Server.facts.list()), fact => (fact.name, fact.id))
+    tab = admin.open_tab("/facts/{ids["Daily parking fee"]}")
+    expect offers(tab).is_empty()
+    tab.visit("/facts/{ids["Front desk number"]}")
+    expect offers(tab) == ["Repair 2 out of date"]
+    if each(true, false) {
+      tab.visit("/finder")
+      expect offers(tab) == ["Repair 2 out of date", "Repair 2 out of date"]
+      expect tab.texts(css(".fact-group:has(> .row > button) h2 a")) == ["Priya Nair", "555-0142"]
+      tab.click(css(".fact-group:has(a[href='/facts/{ids["Front desk number"]}']) > .row > button"))
+    } else {
+      tab.click("Repair 2 out of date")
+    }
+
+    expect tab.is_visible("Repaired 2 copies on 2 pages.") and not tab.is_visible("Undo")
+    tab.visit("/finder")
+    expect tab.texts(css(".stats dd"))[..2] == ["4", "5"]
+    expect tab.texts(css("mark:not(.outdated)")).has("555-0142")
+    uses = reader.send(Server.contents.using(ids["Front desk number"]))
+    expect uses.map(it => it.title) == ["Visitors", "Who to ask", "Your first day"]
+    expect as_read(reader, uses[1].id).has("Lost property: Ms Whitfield, on 555-0142")
+    expect as_read(reader, uses[2].id)
+      .has("Running late, or lost? Call the front desk on 555-0142.")
+  })
+}
+
+test "a page's three copies are repaired in one version, even if the reply is lost"
+    with scenarios, test_tabs {
+  play(() => {
+    (admin, (rae, rae_id), (wes, _)) = (signed_in("admin"), invited("Rae"), invited("Wes", :writer))
+    (fee, page) = add_parking(admin, owner: rae_id)
+    expect offers(rae.open_tab("/facts/{fee}")).is_empty()
+    expect offers(wes.open_tab("/pages/{page}")).is_empty()
+
+    tab = wes.open_tab("/facts/{fee}")
+    tab.set_network(each(:ok, :lost_reply(1)))
+    tab.click("Repair 3 out of date")
+    expect becomes_true(45s, () => tab.is_visible("Repaired 3 copies on 1 page."))
+    expect offers(tab).is_empty() and editors_of(wes, page) == ["Wes", "Admin"]
+    expect as_read(rae, page)
+      == ["Parking at $12", "Pay $12, or $12 by card. A lost ticket is $100."]
+
+    go_back(wes, page, 1)
+    expect becomes_true(15s, () => offers(tab) == ["Repair 3 out of date"])
+    expect tab.texts(css(".quote mark")) == ["$10", "$10", "$10.00"]
+  })
+}
+
+test "the button leaves a coincidence, and the list of those has no button"
+    with scenarios, test_tabs {
+  play(() => {
+    admin = signed_in("admin")
+    leave = add_fact(admin, "Leave", "25")
+    change_value(admin, leave, "30")
+    page = add_page(admin, "Leave", "Leave is 25 days. The room seats 25. Book all 25 by March.")
+    tab = admin.open_tab(each("/finder", "/facts/{leave}"))
+    tab.click(css(".copies li:nth-child(2) button", text: "Coincidence"))
+    expect offers(admin.open_tab("/finder?pile=coincidences")).is_empty()
+    tab.click("Repair 2 out of date")
+    expect as_read(invited("bo").0, page)[1]
+      == "Leave is 30 days. The room seats 25. Book all 30 by March."
+    tab.visit("/finder?pile=coincidences")
+    expect tab.texts(css("mark.dismissed")) == ["25"]
+  })
+}
+
+test "the button leaves words that match two facts to their rows" with scenarios, test_tabs {
+  play(() => {
+    admin = signed_in("admin")
+    (parking, lunch) = (add_fact(admin, "Parking", "$10"), add_fact(admin, "Lunch", "$10"))
+    for id in [parking, lunch] { change_kind(admin, id, :price) }
+    give_spelling(admin, parking, "$10", "ten dollars")
+    change_value(admin, parking, "$12")
+    page = add_page(admin, "Cash", "Bring $10. Parking is ten dollars, so keep ten dollars handy.")
+    tab = admin.open_tab("/finder")
+    tab.click("Repair 2 out of date")
+    expect as_read(invited("bo").0, page)[1] == "Bring $10. Parking is $12, so keep $12 handy."
+    expect tab.texts(css(".quote mark")) == ["$10", "$10"]
+    expect tab.texts(css(".finding small")) == ["Also matches Lunch.", "Also matches Parking."]
+  })
+}
+
+test "eighty copies on forty pages are repaired in one press" with scenarios, test_tabs {
+  set_time_limit(2m)
+  play(() => {
+    admin = signed_in("admin")
+    desk = add_fact(admin, "Desk", "555-0100")
+    change_kind(admin, desk, :phone)
+    change_value(admin, desk, "555-0142")
+    ids = List.filled_by(40, n => add_page(admin, "P{n}", "Call 555-0100.\nOr try 555.0100 later."))
+    tab = admin.open_tab("/facts/{desk}")
+    tab.click("Repair 80 out of date")
+    expect becomes_true(10s, () => tab.is_visible("Repaired 80 copies on 40 pages."))
+    expect tab.count(css(".uses li")) == 40 and ids.all(id => editors_of(admin, id).size == 2)
+  })
+}
+
+type OwnPress = batch | repair | undone_repair | coincidence
+
+test "a writer's own presses never stop their next, on a button or on a row"
+    with scenarios, test_tabs {
+  set_time_limit(2m)
+  play(() => {
+    admin = signed_in("admin")
+    change_value(admin, add_fact(admin, "Fee", "20"), "25")
+    change_value(admin, add_fact(admin, "Toll", "7"), "8")
+    page = add_page(admin, "Cars", "20, 20, 20 or 25, and 7 or 7")
+    tab = admin.open_tab("/finder")
+    first_row = ".fact-group:first-child li:first-child button"
+    press = OwnPress.all[each(0..OwnPress.all.size)]
+    match press {
+      :batch => {}
+      :repair | :undone_repair => tab.click(css(first_row, text: "Use the fact"))
+      :coincidence => tab.click(css(first_row, text: "Coincidence"))
+    }
+
+    if press == :undone_repair { tab.click("Undo") }
+    for _ in 0..2 { tab.click(css(".fact-group:first-child > .row > button")) }
+    tab.click("Use the fact")
+    first = if press == :coincidence { "20" } else { `{{Fee}}` }
+    expect text_of(admin, page) == first + `, {{Fee}}, {{Fee}} or {{Fee}}, and {{Toll}} or {{Toll}}`
+  })
+}
+
+test "a press is stopped once if someone else has just changed its copies"
+    with scenarios, test_tabs {
+  play(() => {
+    admin = signed_in("admin")
+    change_value(admin, add_fact(admin, "Fee", "20"), "25")
+    page = add_page(admin, "Parking", "Pay 20 or 20.")
+    tab = invited("ann", :writer).0.open_tab("/finder")
+    if each(true, false) {
+      rewrite(admin, page, "Bay 20 or 20.")
+      expect becomes_true(15s, () => tab.texts(css(".quote")).has("Bay 20 or 20."))
+      tab.click("Repair 2 out of date")
+    } else {
+      tab.set_network(:late_request(2s))
+      tab.click("Repair 2 out of date")
+      rewrite(admin, page, "Bay 20 or 20.")
+      expect becomes_true(15s, () => tab.screen().contains("nothing was repaired"))
+      tab.set_network(:ok)
+    }
+
+    wait(15s)
+    expect text_of(admin, page) == "Bay 20 or 20."
+    tab.click("Repair 2 out of date")
+    expect text_of(admin, page) == `Bay {{Fee}} or {{Fee}}.`
   })
 }

@@ -2,6 +2,7 @@
 import calls { Seen }
 import icons { Icon }
 import widgets/toasts
+import ../../src/batches { Batch }
 import ../../src/copies { ListedCopy, Scope, UnsearchedPage }
 import ../../src/history
 import ../../src/pages { Edition }
@@ -35,10 +36,34 @@ pub view CopiesToRepair(scope: Scope, caption: Caption) {
       <h2>
         {(report.copies.size + report.unlisted).with_noun("hand-typed copy", "hand-typed copies")}
       </h2>
+      for batch in report.batches { <RepairAll batch={batch}/> }
       <CopyList listed={report.copies} caption={caption}/>
       <Unlisted count={report.unlisted}/>
     </div>
   }
+}
+
+// It starts over as a row does, but after a repair to any page, since its copies may be anywhere.
+pub view RepairAll(batch: Batch) {
+  <RepairAllButton key={@own_repairs.values().sum()} batch={batch}/>
+}
+
+view RepairAllButton(batch: Batch) {
+  live decision = calls.deciding_on(batch)
+
+  <div class="row">
+    <button
+      on.click={
+        repaired = await Server.copies.link_all(@decision.seen)
+        for id in repaired.page_ids { @own_repairs.get_or_insert(id, 0) += 1 }
+        pages = repaired.page_ids.size.with_noun("page", "pages")
+        toasts.show("Repaired {repaired.copies.with_noun("copy", "copies")} on {pages}.", kind: :success)
+      }
+    >
+      <Icon name={icons.link}/>
+      "Repair {batch.count.with_commas()} out of date"
+    </button>
+  </div>
 }
 
 pub view Unlisted(count: Int) {

@@ -1,7 +1,8 @@
 // Every hand-typed copy in the handbook, by fact.
 import widgets/tabs
+import ../../src/batches { Batch }
 import ../../src/copies { ListedCopy, Tally }
-import ./copy_list { CopyList, Unlisted, Unsearched }
+import ./copy_list { CopyList, RepairAll, Unlisted, Unsearched }
 import ./layout { Shell }
 
 table Pile     | label: Str     | if_empty: Str {
@@ -32,7 +33,9 @@ view FinderScreen(edit pile: Pile = :to_repair) at "/finder" in Shell {
     view label(choice) { {choice.label} }
   </tabs.Tabs>
   <tabs.Panel id="piles" class="stack">
-    for fact_id, group in by_fact(@report.copies) key fact_id { <FactGroup listed={group}/> }
+    for fact_id, group in by_fact(@report.copies) key fact_id {
+      <FactGroup listed={group} batch={@report.batches.first_where(it => it.fact_id == fact_id)}/>
+    }
     if @report.copies.is_empty() {
       <p class="empty">
         if @report.unsearched.is_empty() {
@@ -61,13 +64,14 @@ view Figures(tally: Tally) {
   </dl>
 }
 
-view FactGroup(listed: [ListedCopy]) {
+view FactGroup(listed: [ListedCopy], batch: Batch?) {
   if listed.first() is some(first) {
     <div class="card stack fact-group">
       <h2 class="row">
         {first.fact_name}
         <a class="fact" href="/facts/{first.sighting.fact_id}">{first.sighting.value}</a>
       </h2>
+      if batch is some(offered) { <RepairAll batch={offered}/> }
       <CopyList listed={listed} caption={:page}/>
     </div>
   }
