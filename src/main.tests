@@ -5,7 +5,7 @@ import server/store
 import ../share/body { Coincidence, Line, Span, Typed }
 import ../share/numbers { Kind }
 import ./account { signed_in }
-import ./copies { by_date, dismiss, repair, sightings }
+import ./copies { batch_for, by_date, dismiss, editors_of, repair, repair_all, sightings }
 import ./facts {
   add_earlier, add_fact, change_kind, change_value, delete_fact, drop_spelling, give_spelling,
 }
@@ -164,6 +164,7 @@ type Action =
   | delete(Name)
   | write(Terms)
   | link(u8)
+  | link_all(Name)
   | mark(u8)
   | undo
   | crash
@@ -224,6 +225,24 @@ fn Model.open_copies(self) -> List<(Int, Name)> {
   open
 }
 
+// The places that the fact's button would repair. It has none unless there are two.
+fn Model.batch(self, name: Name) -> List<Int> {
+  open = @open_copies()
+  places = open.filter_map(((at, of)) => {
+    is_alone = open.count(((other, _)) => other == at) == 1
+    if of == name and is_alone and @is_outdated(at, name) { at } else { none }
+  })
+
+  if places.size < 2 { [] } else { places }
+}
+
+fn Model.link(edit self, places: [Int], name: Name) {
+  var linked = copy @page
+  for at in places { linked.terms[at] = :reference(name) }
+  linked.marks.retain(((marked, _)) => not places.has(marked))
+  @save(linked)
+}
+
 fn source_of(terms: [Term]) -> Text {
   parts = terms.map(term => match term {
     :typed(price) => "{price}"
@@ -274,14 +293,18 @@ test "the handbook agrees with a plain model" (first: Terms, actions: Actions) w
           seen = sighting_at(writer, at, ids[Int(name)])
           if action is :link(_) {
             repair(writer, seen)
-            var linked = copy model.page
-            linked.terms[at] = :reference(name)
-            linked.marks.retain(((marked, _)) => marked != at)
-            model.save(linked)
+            model.link([at], name)
           } else {
             dismiss(writer, seen)
             model.page.marks.push((at, name))
           }
+        }
+        :link_all(name) => {
+          places = model.batch(name)
+          if places.is_empty() { continue }
+          expect repair_all(writer, batch_for(writer, ids[Int(name)])).copies == places.size
+          model.link(places, name)
+          expect editors_of(writer, page).size == model.earlier.size + 1
         }
         :undo => {
           (revision, version) = (model.earlier.size, copy model.earlier.last() else continue)
@@ -330,8 +353,15 @@ test "the handbook agrees with a plain model" (first: Terms, actions: Actions) w
       expect owner.send(Server.contents.shelves(""))[0].entries[0].excerpt == model.reading()
       expect owner.send(Server.facts.list()).map(fact => "{fact.name} {fact.value}").sorted()
         == model.values.map((name, _) => "{name.name} {model.value(name)}").sorted()
-      listed = writer.send(Server.copies.list(:handbook, false)).copies
-      expect listed.map(it => (it.sighting.start, it.sighting.fact_id, it.is_outdated)).sorted()
+      report = writer.send(Server.copies.list(:handbook, false))
+      for name in Name.all {
+        offered = report.batches.first_where(it => it.fact_id == ids[Int(name)])
+        expect (offered?.count else 0) == model.batch(name).size
+      }
+
+      expect report.copies
+          .map(it => (it.sighting.start, it.sighting.fact_id, it.is_outdated))
+          .sorted()
         == model.open_copies()
           .map(((at, name)) => (3 * at, ids[Int(name)], model.is_outdated(at, name)))
           .sorted()
