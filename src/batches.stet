@@ -1,29 +1,35 @@
 // Which copies can be repaired in one press, with no writer to look at each.
 import codec
 import sha256 { Sha256 }
-import ../share/catalog { KnownFact }
+import ../share/catalog { Catalog }
 import ../share/finder { Found }
+import ./copies { SearchedPage }
 
 // The copies that a fact's button offers to repair. There may be too many to send, so `fingerprint`
 // stands for just where they are, and for the revisions of their pages.
 pub data Batch { key fact_id: Text, value: Text, count: Int, fingerprint: Text }
 
-// A page's repairable copies, of any fact.
-pub data Candidates { revision: Int, copies: List<Found> }
+data Running { count: Int = 0, hash: Sha256 }
 
-// `by_page` is by the page's id.
-pub fn batch_of(fact: KnownFact, by_page: Map<Text, Candidates>) -> Batch {
-  var count = 0, hash = Sha256()
-  for page_id, candidates in by_page {
-    for found in candidates.copies {
-      if found.fact_id != fact.id { continue }
-      count += 1
-      hash.add("{page_id} {candidates.revision} {found.line} {found.piece} ")
-      hash.add("{found.in_piece.start} {found.in_piece.end}\n")
+// A batch for each fact that has two or more copies to repair.
+pub fn offered(pages: [SearchedPage], facts: Catalog) -> List<Batch> {
+  var by_fact = Map<Text, Running>()
+  for searched in pages {
+    for found in repairable(searched.copies) {
+      edit running = by_fact.get_or_insert(found.fact_id, Running { hash: Sha256() })
+      running.count += 1
+      running.hash.add("{searched.id} {searched.page.revision} {found.line} {found.piece} ")
+      running.hash.add("{found.in_piece.start} {found.in_piece.end}\n")
     }
   }
 
-  Batch { fact_id: fact.id, value: fact.value, count, fingerprint: codec.hex(hash.digest()) }
+  by_fact.retain((_, running) => running.count >= 2)
+  by_fact.map((fact_id, running) => Batch {
+    fact_id,
+    value: facts.fact(fact_id).value,
+    count: running.count,
+    fingerprint: codec.hex(running.hash.digest()),
+  })
 }
 
 // Those of a page's copies that are out of date and can only mean their own fact, in reading order.

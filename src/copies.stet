@@ -7,7 +7,7 @@ import ../share/catalog { Catalog }
 import ../share/finder { Finder, Found }
 import ../share/repairs
 import ../share/texts { Context }
-import ./batches { Batch, Candidates }
+import ./batches { Batch }
 import ./pages { Edition }
 import ./quoting
 import ./state { Page, State }
@@ -60,7 +60,7 @@ pub data Report {
 
 pub data Repaired { copies: Int, page_ids: List<Text> }
 
-data SearchedPage { id: Text, page: Page, copies: List<Found> }
+pub data SearchedPage { id: Text, page: Page, copies: List<Found> }
 data Search { pages: List<SearchedPage> = [], unsearched: List<UnsearchedPage> = [] }
 
 export query tally(user: User, db: State) -> Tally {
@@ -126,11 +126,12 @@ export query list(user: User, db: State, scope: Scope, are_coincidences: Bool) -
   var wanted = wanted_copies(pages, scope, are_coincidences)
   unlisted = max(0, wanted.size - max_listed)
   wanted.truncate(max_listed)
+  offered = if are_coincidences or scope is :page(_) { [] } else { batches.offered(pages, facts) }
   Report {
     copies: wanted.map(((index, found)) => listed(pages[index], found, facts)),
     unlisted,
     unsearched,
-    batches: if are_coincidences or scope is :page(_) { [] } else { offers(wanted, pages, facts) },
+    batches: offered.filter(batch => wanted.any(((_, found)) => found.fact_id == batch.fact_id)),
   }
 }
 
@@ -160,26 +161,26 @@ export mutation link(user: User, edit db: State, edit tx: Tx, seen: Seen<Sightin
 // Repairs all the copies that a fact's button counted, or none.
 export mutation link_all(user: User, edit db: State, edit tx: Tx, seen: Seen<Batch>) -> Repaired {
   (fact_id, facts) = (seen.value.fact_id, db.catalog(user))
-  by_page = candidates_in(search(user, db, Finder(facts), :handbook).pages)
-  fact = facts.facts.get(fact_id) else fail calls.not_found("That fact has been deleted.")
-  seen.check_unchanged(
-    batches.batch_of(fact, by_page),
-    "This fact or its pages have just changed, so nothing was repaired. Check its copies again.",
-  )
+  pages = search(user, db, Finder(facts), :handbook).pages
+  batch = batches.offered(pages, facts).first_where(it => it.fact_id == fact_id)
+    else fail calls.invalid(batch_changed)
+  seen.check_unchanged(batch, batch_changed)
 
   var repaired = Repaired { copies: 0, page_ids: [] }
-  for id, candidates in by_page {
-    copies = candidates.copies.filter(it => it.fact_id == fact_id)
+  for searched in pages {
+    copies = batches.repairable(searched.copies).filter(it => it.fact_id == fact_id)
     if copies.is_empty() { continue }
-    var page = db.page_to_change(user, id)
+    var page = db.page_to_change(user, searched.id)
     repairs.link_all(edit page.lines, copies)
-    db.revise_page(tx, id, page)
+    db.revise_page(tx, searched.id, page)
     repaired.copies += copies.size
-    repaired.page_ids.push(id)
+    repaired.page_ids.push(searched.id)
   }
 
   repaired
 }
+
+const batch_changed = "This fact or its copies have just changed, so nothing was repaired."
 
 // This changes nothing that a reader sees, so it doesn't count as an edit of the page.
 export mutation set_coincidence(
@@ -279,26 +280,6 @@ fn wanted_copies(
 
   wanted.sort_by(((_, found)) => not found.is_outdated)
   wanted
-}
-
-// A batch for each listed fact that has two or more copies to repair.
-fn offers(wanted: [(Size, Found)], pages: [SearchedPage], facts: Catalog) -> List<Batch> {
-  outdated = wanted.filter_map(((_, found)) => if found.is_outdated { found.fact_id } else { none })
-  if outdated.is_empty() { return [] }
-  by_page = candidates_in(pages)
-  Set.of(outdated)
-    .into_list()
-    .map(id => batches.batch_of(facts.fact(id), by_page))
-    .filter(batch => batch.count >= 2)
-}
-
-fn candidates_in(pages: [SearchedPage]) -> Map<Text, Candidates> {
-  Map.of(pages, searched => {
-    (
-      searched.id,
-      Candidates { revision: searched.page.revision, copies: batches.repairable(searched.copies) },
-    )
-  })
 }
 
 // A sighting comes from the browser, so it only picks among the copies that the finder has found.

@@ -354,7 +354,7 @@ test "a batch from a screen that's out of date is refused, even if its count is 
       :deleted => delete_fact(admin, fee)
     }
 
-    expect repair_all(admin, batch) fails e and e.kind is :invalid | :not_found
+    expect repair_all(admin, batch) fails e and e.kind is :invalid
     expect admin.send(Server.contents.using(fee)).is_empty()
   })
 }
