@@ -1,0 +1,42 @@
+#!/usr/bin/env python3
+"""Has the built server repair many copies in one press, and prints how long that takes."""
+import time
+
+from client import add_fact, add_page, call, server, timed
+
+PROSE = "Before you book anything, please ask your manager, and keep each of the receipts.\n"
+
+
+def press(fact_id, pages, copies):
+    """Each of the pages has that many copies of the fact, and no other page has any."""
+    [batch] = timed("copies/list", scope={"fact": fact_id}, are_coincidences=False)["batches"]
+    start = time.monotonic()
+    repaired = timed("copies/link_all", seen=batch)
+    assert time.monotonic() - start < 10
+    assert batch["count"] == repaired["copies"] == copies * len(pages), repaired["copies"]
+    assert sorted(repaired["page_ids"]) == sorted(pages)
+    assert len(timed("contents/using", fact_id=fact_id)) == len(pages)
+    for page in pages:
+        assert len(call("history/timeline", id=page)["versions"]) == 2
+
+
+with server():
+    desk = add_fact("Desk", "555-0100", "555-0142", kind="phone")
+    text = "Call 555-0100.\nOr try 555.0100 later."
+    press(desk, [add_page(f"Phones {n}", text) for n in range(40)], 2)
+
+    fee = add_fact("Fee", "$10", "$12", kind="price")
+    press(fee, [add_page(f"Fees {n}", PROSE * 240 + "Pay $10.") for n in range(300)], 1)
+
+    # Every character is a copy, all in one line.
+    sign = add_fact("Sign", "§", "¶")
+    dense = [add_page(f"Signs {n}", "§" * 20_000) for n in range(5)]
+    press(sign, dense, 20_000)
+    assert call("pages/source", id=dense[0])["text"] == "{{Sign}}" * 20_000 + "\n"
+
+    # Every copy overlaps 199 others, so none can be repaired.
+    for n in range(200):
+        add_fact(f"Shared {n}", "!", f"value {n}")
+    add_page("Shared", "!" * 490)
+    report = timed("copies/list", scope="handbook", are_coincidences=False)
+    assert (report["unlisted"], report["batches"]) == (200 * 490 - 200, [])
