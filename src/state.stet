@@ -132,6 +132,9 @@ pub const store_options: saved_state.Options = saved_state.Options {
     // So that an admin who leaves can be removed by another.
     top_role: Role.admin.rank(),
   },
+
+  // One press can save two versions of every page. This fits as many as the finder can search.
+  max_change_bytes: 128 << 20,
 }
 
 pub State is saved_state.Stored {
