@@ -24,14 +24,22 @@ pub fn link(edit lines: List<Line>, found: Found) {
 // Links copies that are in reading order and don't overlap. It takes one pass, since a line can
 // have thousands, and `link` would rebuild it for each.
 pub fn link_all(edit lines: List<Line>, copies: [Found]) {
-  var by_piece = Map<(Int, Int), List<Found>>()
-  for found in copies {
-    by_piece.get_or_insert((found.line, found.piece), []).push(found)
+  claim are_linked(old lines, lines, copies)
+  claim every id: Text {
+    if body.refers_to(lines, id) {
+      copies.any(it => it.fact_id == id) or body.refers_to(old lines, id)
+    }
   }
 
+  by_piece = by_line_and_piece(copies)
+  spec saved = lines
   for i, edit line in lines {
+    invariant every k in 0..i { is_line_linked(saved[k], lines[k], k, copies) }
+
     var pieces = List<Piece>()
     for j, piece in line.pieces {
+      invariant symbols(pieces) == linked_symbols(saved[i].pieces[..j], i, copies)
+
       if piece is :typed(typed) and by_piece.get((i, j)) is some(inside) {
         pieces.append(cut_around(typed, inside))
       } else {
@@ -43,11 +51,43 @@ pub fn link_all(edit lines: List<Line>, copies: [Found]) {
   }
 }
 
+fn by_line_and_piece(copies: [Found]) -> Map<(Int, Int), List<Found>> {
+  claim every i: Int {
+    every j: Int { (result.get((i, j)) else []) == copies_at(copies, i, j) }
+  }
+
+  var groups = Map<(Int, Int), List<Found>>()
+  for found in copies {
+    groups.get_or_insert((found.line, found.piece), []).push(found)
+  }
+
+  groups
+}
+
 // The text, with a reference in the place of each of its copies.
 fn cut_around(typed: Typed, copies: [Found]) -> List<Piece> {
+  claim symbols(result) == with_references(characters(typed.text), copies)
+  claim every piece in result {
+    if piece is :reference(id) { copies.any(it => it.fact_id == id) }
+  }
+
   chars = typed.text.char_list()
+  if not copies.all(it => 0 <= it.in_piece.start < it.in_piece.end <= chars.size) {
+    panic("a copy is inside its text")
+  }
+
   var pieces = List<Piece>(), start = 0
-  for found in copies {
+  spec text = characters(typed.text)
+  for done, found in copies {
+    invariant start == (copies[..done].last()?.in_piece.end else 0)
+    invariant every end in start..=text.size {
+      symbols(pieces) + text[start..end] == with_references(text[..end], copies[..done])
+    }
+
+    invariant every piece in pieces {
+      if piece is :reference(id) { copies.any(it => it.fact_id == id) }
+    }
+
     pieces.append(part_of(typed, chars, Span { start, end: found.in_piece.start }))
     pieces.push(:reference(found.fact_id))
     start = found.in_piece.end
@@ -171,6 +211,40 @@ pub spec fn is_linked(before: [Line], after: [Line], found: Found) -> Bool {
         + [Symbol.reference(found.fact_id)]
         + text[end..]
         + symbols(line.pieces[found.piece + 1..])
+}
+
+// Each copy's characters have become a reference to its fact. Every other character, reference,
+// style and line is as it was.
+pub spec fn are_linked(before: [Line], after: [Line], copies: [Found]) -> Bool {
+  after.size == before.size
+    and every i, line in before { is_line_linked(line, after[i], i, copies) }
+}
+
+spec fn is_line_linked(before: Line, after: Line, index: Int, copies: [Found]) -> Bool {
+  after.style == before.style
+    and symbols(after.pieces) == linked_symbols(before.pieces, index, copies)
+}
+
+spec fn linked_symbols(pieces: [Piece], line: Int, copies: [Found]) -> [Symbol] {
+  last = pieces.last() else return []
+  linked_symbols(pieces[..pieces.size - 1], line, copies) + match last {
+    :typed(typed) =>
+      with_references(characters(typed.text), copies_at(copies, line, pieces.size - 1))
+    :reference(id) => [Symbol.reference(id)]
+  }
+}
+
+spec fn copies_at(copies: [Found], line: Int, piece: Int) -> [Found] {
+  copies.filter(it => it.line == line and it.piece == piece)
+}
+
+spec fn with_references(text: [Symbol], copies: [Found]) -> [Symbol] {
+  last = copies.last() else return text
+  Span { start, end } = last.in_piece
+  if not (0 <= start <= end <= text.size) { return [] }
+  with_references(text[..start], copies[..copies.size - 1])
+    + [Symbol.reference(last.fact_id)]
+    + text[end..]
 }
 
 // The copy has been marked, or has lost the marks of its fact that were over it. No other

@@ -27,6 +27,8 @@ pub spec fn State.differs_only_in_page(self, before: State, id: Text) -> Bool {
   @pages.differs_only_at(before.pages, id) and identical(@facts, before.facts)
 }
 
+pub spec fn State.has_same_facts(self, before: State) -> Bool { identical(@facts, before.facts) }
+
 pub spec fn State.is_used(self, fact_id: Text) -> Bool {
   any id: Text {
     @pages.row(id) is some(page) and body.refers_to(page.lines, fact_id)
@@ -105,6 +107,10 @@ pub fn State.all_pages(self, user: User) -> List<(Text, Page)> {
   claim every (id, page) in result { @saved_page(id) == page }
   claim every id: Text {
     if @saved_page(id) is some(page) { result.has((id, page)) }
+  }
+
+  claim every i, (id, _) in result {
+    every (earlier, _) in result[..i] { earlier != id }
   }
 
   facts = @catalog(user)

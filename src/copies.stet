@@ -10,6 +10,7 @@ import ../share/texts { Context }
 import ./batches { Batch }
 import ./pages { Edition }
 import ./quoting
+import ./roles { Role }
 import ./state { Page, State }
 
 const max_listed = 200
@@ -160,19 +161,55 @@ export mutation link(user: User, edit db: State, edit tx: Tx, seen: Seen<Sightin
 
 // Repairs all the copies that a fact's button counted, or none.
 export mutation link_all(user: User, edit db: State, edit tx: Tx, seen: Seen<Batch>) -> Repaired {
+  claim if succeeds {
+    user.role >= Role.writer.rank() and result.copies == seen.value.count
+  }
+
+  claim db.has_same_facts(old db)
+
+  // A page with copies to repair gets one version, which links just those. The rest get none.
+  claim if succeeds {
+    every id: Text {
+      is_pressed(
+        (old db).saved_page(id),
+        db.saved_page(id),
+        seen.value.fact_id,
+        (old db).catalog(user),
+        tx.user_id,
+      )
+    }
+  }
+
   (fact_id, facts) = (seen.value.fact_id, db.catalog(user))
   pages = search(user, db, Finder(facts), :handbook).pages
   batch = batches.offered(pages, facts).first_where(it => it.fact_id == fact_id)
     else fail calls.invalid(batch_changed)
   seen.check_unchanged(batch, batch_changed)
 
+  prove db.saved_fact(fact_id) is not none
   var repaired = Repaired { copies: 0, page_ids: [] }
-  for searched in pages {
+  for done, searched in pages {
+    invariant db.has_same_facts(old db)
+    invariant if (old db).is_valid() { db.is_valid() }
+    invariant repaired.copies == batches.count_in(pages[..done], fact_id)
+    invariant every id: Text {
+      if any earlier in pages[..done] { earlier.id == id } {
+        is_pressed((old db).saved_page(id), db.saved_page(id), fact_id, facts, tx.user_id)
+      } else {
+        db.saved_page(id) == (old db).saved_page(id)
+      }
+    }
+
     copies = batches.repairable(searched.copies).filter(it => it.fact_id == fact_id)
+    prove db.saved_page(searched.id) == searched.page
+    prove copies == batch_in(searched.page, fact_id, facts)
     if copies.is_empty() { continue }
+    spec previous = db
     var page = db.page_to_change(user, searched.id)
     repairs.link_all(edit page.lines, copies)
     db.revise_page(tx, searched.id, page)
+    prove db.differs_only_in_page(previous, searched.id)
+    prove is_pressed(searched.page, db.saved_page(searched.id), fact_id, facts, tx.user_id)
     repaired.copies += copies.size
     repaired.page_ids.push(searched.id)
   }
@@ -211,6 +248,7 @@ export mutation set_coincidence(
 }
 
 fn search(user: User, db: State, searcher: Finder, scope: Scope) -> Search {
+  claim if succeeds { user.role >= Role.writer.rank() }
   claim if succeeds {
     every searched in result.pages {
       scope.has_page(searched.id)
@@ -231,11 +269,24 @@ fn search(user: User, db: State, searcher: Finder, scope: Scope) -> Search {
     }
   }
 
+  claim if succeeds {
+    every i, a in result.pages {
+      every b in result.pages[..i] { a.id != b.id }
+    }
+  }
+
   state.check_may_write(user)
   pages = if scope is :page(id) { [(copy id, db.page(user, id))] } else { db.all_pages(user) }
   var outcome = Search {}
   for done, (id, page) in pages {
     invariant every (earlier, _) in pages[..done] { outcome.has(earlier) }
+    invariant every searched in outcome.pages {
+      every (later, _) in pages[done..] { searched.id != later }
+    }
+
+    invariant every i, a in outcome.pages {
+      every b in outcome.pages[..i] { a.id != b.id }
+    }
 
     match searcher.search(page.lines) {
       some(copies) => outcome.pages.push(SearchedPage { id, page, copies })
@@ -361,6 +412,21 @@ spec fn Sighting.points_to(self, found: Found) -> Bool {
     and @start == found.in_line.start
     and @text == found.text
     and @is_coincidence == found.is_coincidence
+}
+
+spec fn batch_in(page: Page, fact_id: Text, facts: Catalog) -> [Found] {
+  copies = Finder(facts).search(page.lines) else return []
+  batches.repairable(copies).filter(it => it.fact_id == fact_id)
+}
+
+spec fn is_pressed(was: Page?, now: Page?, fact_id: Text, facts: Catalog, editor_id: Text) -> Bool {
+  (some(before), some(after)) = (was, now) else return was == now
+  copies = batch_in(before, fact_id, facts)
+  if copies.is_empty() { return after == before }
+  after.revision == before.revision + 1
+    and after.editor_id == editor_id
+    and after.chapter == before.chapter
+    and repairs.are_linked(before.lines, after.lines, copies)
 }
 
 spec fn Search.has(self, page_id: Text) -> Bool {

@@ -57,7 +57,10 @@ view RepairAllButton(batch: Batch) {
         repaired = await Server.copies.link_all(@decision.seen)
         for id in repaired.page_ids { @own_repairs.get_or_insert(id, 0) += 1 }
         pages = repaired.page_ids.size.with_noun("page", "pages")
-        toasts.show("Repaired {repaired.copies.with_noun("copy", "copies")} on {pages}.", kind: :success)
+        toasts.show(
+          "Repaired {repaired.copies.with_noun("copy", "copies")} on {pages}.",
+          kind: :success,
+        )
       }
     >
       <Icon name={icons.link}/>
