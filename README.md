@@ -1,6 +1,6 @@
 # Facts Written Once
 
-An office handbook whose prices, names and phone numbers live in one place. A writer drops a fact into a page by typing `@`, or its name as `{{Front desk number}}`, and readers see its present value. The finder lists each place where a present or former value is still typed by hand. One press turns that into a live reference, or marks it as a coincidence.
+An office handbook whose prices, names and phone numbers live in one place. A writer drops a fact into a page by typing `@`, or its name as `{{Front desk number}}`, and readers see its present value. The finder lists each place where a present or former value is still typed by hand. One press turns that into a live reference, or marks it as a coincidence. If a fact has two or more copies that are out of date, a button above them repairs them all.
 
 A fact is text, a phone number or a price, and the last two are found however they're written. Its owner can also give any of its values other spellings, such as "Ms Whitfield", and add values that it had before the handbook began.
 
@@ -18,7 +18,7 @@ NOTES.md has the rules, and what was decided where SPEC.md is silent.
 - A value or a spelling that doesn't fit its fact's kind is matched as text. Whatever the kind, a copy begins and ends where whole words do.
 - A value has up to 20 spellings, and each of those up to 200 characters, as a value does.
 - The finder leaves out a page that takes over 200,000 steps to search. It takes a step for each word or sign that a reader sees, each time that one fits a value so far, for each character that it compares with a phone number or a price, each time that it does, for each match, and for each character of a copy. A full page of ordinary prose takes under a tenth of that, however often the values have changed. A page that's left out is named as not searched, with a link, on the finder's screen, on each fact's and on its own. It can still be read, edited and deleted.
-- That limit is on one page, so several pages near it can together exhaust the finder. Eight with 98,000 copies each ran it out of memory. They can still be opened and deleted.
+- That limit is on one page, so several pages near it can together exhaust the finder. Eight with 98,000 copies each ran it out of memory. They can still be opened and deleted. About 2,000 full pages of prose exhaust it too.
 - Only a narrow no-break space (U+202F) or a thin space (U+2009) joins a number's thousands. An ordinary space and a plain no-break space (U+00A0) separate numbers, since phone numbers use them. So 250 is still listed in "1 250" if that's typed with one of those.
 - Nobody can take a name that someone else has, but lookalike letters of other alphabets differ. So "Wes" with a Cyrillic е isn't taken for "Wes".
 
@@ -48,16 +48,17 @@ The numbers are those of the rules in NOTES.md. The proofs trust Stet's store an
 | 12 | The two functions that give out earlier versions let in only writers and admins. | That no other reply gives away what a version said. |
 | 14 | The finder's list names just those pages that it was asked about and didn't search. No page gives it over 200,000 copies. | Which pages are within the limit, the time and memory that a page takes (test/dense_pages.py), and showing the names. |
 | 15 | Unless it matches a value or spelling that doesn't fit the kind, a phone number's copy has just the digits and + of one of the fact's values or spellings, and only whole pairs of brackets. A price's has the same amount, and the same sign on the same side. | Which values fit, and which characters count as digits, points, currency signs or invisible. That the digits beside a copy aren't part of its number, beyond rule 8. |
+| 3, 9, 17, 18 | Only a writer or an admin can repair a fact's copies in one press. Of the copies that the finder gives, a press links just that fact's out-of-date ones, less its coincidences and any that overlap another listed copy, unless that's another fact's coincidence. So it takes no words from a listed copy that's right for now. It links as many as the button said. A page that has some gets exactly one version, under the writer's name, and keeps every other character, reference and style. No other page changes, and no fact does. | Where the button is shown, and the message. That a fair press is accepted, and one from an out-of-date screen is refused. That the page's coincidences stay on their words. |
 
 **Checked at run time:** the store refuses a change that gives two facts one name (10). Rows that another release saved are checked at the start for missing facts and owners.
 
 **Only tested:** who can see what (1, 11 and 12), turning the editor's text into a page and back, people acting at once, and every screen. The finder, its phone numbers and prices, and the whole server are each compared with a plain model on generated inputs, in share/finder.tests, share/number_matching.tests and src/main.tests.
 
-The finder searches afresh each time that it's asked. For 300 pages of 6 KB and 300 facts, that took under 0.2 s (test/large_handbook.py). With ten times the pages it took 1.4 s, which would want a cache. With 100 facts of each kind, five spellings each, and pages full of numbers, it took under 0.1 s (test/many_numbers.py).
+The finder searches afresh each time that it's asked. For 300 pages of 6 KB and 300 facts, that took under 0.2 s (test/large_handbook.py). With ten times the pages it took 1.4 s, which would want a cache. With 100 facts of each kind, five spellings each, and pages full of numbers, it took under 0.1 s (test/many_numbers.py). One press repaired 80 copies on 40 pages in under 0.1 s, and 100,000 on five pages in under 1 s (test/many_repairs.py). For 1,500 full pages it took 3 s, and other changes wait meanwhile (test/largest_press.py).
 
 ## Reading the code
 - share/ has the plain functions that the server and the editor's preview both use. Start at body.stet, and go on through markup, words, prefixes, matching, numbers, number_matching, finder and repairs.
-- src/ is the server. state.stet has the saved data and its rules, and access.stet says who may see and do what. The handbook's tables are private to those two.
+- src/ is the server. state.stet has the saved data and its rules, and access.stet says who may see and do what. The handbook's tables are private to those two. copies.stet has the finder's list and its repairs, and batches.stet chooses the copies that one press repairs.
 - site/ is the page, which starts in site/src/app.stet.
 
 The page uses Stet's look, data_table, diff_view, icons, dialog, toasts, tabs, menus, tooltips and combobox. These parts were left:
