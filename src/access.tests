@@ -4,12 +4,13 @@ import server/request_search
 import server/scenarios { TestClient, anonymous }
 import server/two_worlds
 import ./account { signed_in }
-import ./copies { batch_for, dismiss, repair, repair_all, sightings }
+import ./batches { Batch }
+import ./copies { add_parking, batch_for, dismiss, repair, repair_all, sightings }
 import ./facts { add_earlier, add_fact, give_spelling, delete_fact, drop_spelling, rename_fact }
 import ./history { go_back }
 import ./main { play }
 import ./pages { add_page, rewrite, Source }
-import ./people { id_of, invited }
+import ./people { id_of, invited, rename }
 import ./sample
 import ./contents
 
@@ -38,7 +39,9 @@ test "only an admin can tell what someone's email address is" with scenarios {
       () => admin.post_call(Server.people.invite("Ann", "amy@example.com", :reader)),
     )
 
-    try_admin_calls(bo, bo_id)
+    _ = repair_all(bo, batch_for(bo, add_parking(admin).0))
+    rename(bo, "Bo B")
+    try_other_calls(bo, bo_id)
   })
 }
 
@@ -55,15 +58,17 @@ test "a reader can't tell what an edit took out of a page" with scenarios {
     )
 
     rewrite(admin, admin.send(Server.contents.shelves(""))[0].entries[0].id, "Ask for the code.")
-    try_admin_calls(bo, bo_id)
+    try_other_calls(bo, bo_id)
   })
 }
 
 // `two_worlds` can't make these calls up by itself.
-fn try_admin_calls(person: TestClient, their_id: Str) {
+fn try_other_calls(person: TestClient, their_id: Str) {
+  guess = Batch { fact_id: "code", value: "1234", count: 2, fingerprint: "" }
   for outsider in [copy person, anonymous()] {
     _ = outsider.post_call(Server.people.withdraw(their_id))
     _ = outsider.post_call(Server.sample.load())
+    _ = outsider.post_call(Server.copies.link_all(Seen.of(guess)))
   }
 }
 
