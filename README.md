@@ -15,46 +15,70 @@ NOTES.md has the rules, and what was decided where SPEC.md is silent.
 - **Country codes aren't guessed.** 415-555-0142 isn't found in +1-415-555-0142 until it's given the spelling +1 415 555 0142.
 - **A price** is an amount with one currency sign before or after it. A point or a comma before the last two digits marks cents, and commas or narrow spaces may separate thousands. Other forms don't fit, such as $0.655, 1.200 €, $025 or US$25. A copy has the same amount, and the same sign on the same side.
 - Letters or a dash before a price's sign aren't read, so $25 is listed in "A$25" and "-$25".
+- A value with no @ is found inside an email address or a link, so Priya is listed in priya@example.com. The button repairs that too, unless it's first marked as a coincidence.
 - A value or a spelling that doesn't fit its fact's kind is matched as text. Whatever the kind, a copy begins and ends where whole words do.
 - A value has up to 20 spellings, and each of those up to 200 characters, as a value does.
 - The finder leaves out a page that takes over 200,000 steps to search. It takes a step for each word or sign that a reader sees, each time that one fits a value so far, for each character that it compares with a phone number or a price, each time that it does, for each match, and for each character of a copy. A full page of ordinary prose takes under a tenth of that, however often the values have changed. A page that's left out is named as not searched, with a link, on the finder's screen, on each fact's and on its own. It can still be read, edited and deleted.
-- That limit is on one page, so several pages near it can together exhaust the finder. Eight with 98,000 copies each ran it out of memory. They can still be opened and deleted. About 2,000 full pages of prose exhaust it too.
+- That limit is on one page, so several pages near it can together exhaust the finder. Eight with 98,000 copies each ran it out of memory. They can still be opened and deleted.
+- A large handbook runs out of memory too, and then the home screen, search, facts' screens and the editor fail along with the finder. That took about 2,000 full pages of English prose, 800 of Japanese, or 1,300 pages of 6 KB in short lines. REVIEWS.md lists it as a bug.
 - Only a narrow no-break space (U+202F) or a thin space (U+2009) joins a number's thousands. An ordinary space and a plain no-break space (U+00A0) separate numbers, since phone numbers use them. So 250 is still listed in "1 250" if that's typed with one of those.
 - Nobody can take a name that someone else has, but lookalike letters of other alphabets differ. So "Wes" with a Cyrillic е isn't taken for "Wes".
 
 ## What's proved and what's tested
-The numbers are those of the rules in NOTES.md. The proofs trust Stet's store and sign-in, and say nothing of a call that panics.
+The numbers are those of the rules in NOTES.md. The proofs trust Stet's store and sign-in, and say nothing of a call that panics or runs out of memory.
 
-**Proved for every mutation,** including any that's added later (src/state.stet):
-- Only a fact's owner or an admin changes or deletes it, which covers its kind, spellings and earlier values (2).
+**Proved for every change to the handbook,** even by code that's added later (src/state.stet):
+- Only a fact's owner or an admin changes or deletes it. That covers its kind, spellings and earlier values (2).
 - Only a writer or an admin adds a fact, or adds, changes or deletes a page (3).
-- A fact isn't deleted while a page refers to it, and no page is left referring to a missing fact (4).
-- When a fact's value changes, it keeps the old one and all those before. No earlier value is lost either (6).
+- A fact isn't deleted while a page uses it, and no page refers to a missing fact (4).
+- A fact keeps every value that it has had, and every earlier value that it was given (6).
 - A page's words, references, styles and chapter only change in a new version, and the one before is saved (9).
-- An earlier version is only ever saved from the page as it stood, and only goes with its page or once it's over 100 versions old (9).
+- A saved version is never rewritten. It only goes when its page does, or once it's over 100 versions old (9).
 - A fact's owner is in the handbook's list of people (10). That this list follows the accounts is only tested.
-- Nobody gets a name that someone else in that list has (13). Which names count as the same, and that a free one is accepted, are only tested.
+- Nobody gets a name that someone else in that list has (13). Which names count as the same is only tested.
 
-**Proved of particular queries and mutations:**
+**Proved of changing a fact** (2, 16):
+- A new value is saved as it was typed, less the spaces at its ends. An owner or an admin is only refused a valid one if the value has changed since they saw it.
+- They're only refused an earlier value that the fact already has. They're only refused a spelling that's a repeat, a 21st, or for a value that the fact never had.
+- Changing the kind, adding or removing a spelling, or adding an earlier value saves that change, and loses no value.
+- They can delete any fact that no page uses, if it's still as they saw it.
+- None of these changes another fact or a page.
 
-| Rule | What's proved | Where that stops, and tests take over |
-|-|-|-|
-| 2 | An owner or an admin is only refused a new value if the old one has changed since they saw it. Otherwise what they typed, trimmed, becomes the value. They can delete any fact that no page refers to, if it's still as they saw it. Neither touches another fact or a page. | That a trimmed value is still a valid one. That a new name is saved. |
-| 16 | Changing a fact's kind, adding or removing a spelling, or adding an earlier value saves just that, and touches no other value, fact or page. An owner or an admin is only refused an earlier value that the fact already has, or a spelling that's a repeat, a 21st, or for a value that the fact has never had. | That a new kind is accepted, and showing all of this on the fact's screen. |
-| 5 | Whoever opens a page is sent its title and every line that isn't blank, in order, with the typed words and each fact's present value. | Drawing that, following a change on an open screen, and the values in search results and lists of facts. |
-| 7 | Each listed copy is in a saved page, was typed by hand, and matches a present or former value of its fact, or a spelling of one. Wherever one of those is typed on a page that's searched, and isn't part of a longer number or email address, the finder gives that copy or one that hides it, by the rules on overlaps in NOTES.md. A list of under 200 has all of those that were asked for. | For text, "matches" means that the code cuts both into the same words. That's proved to drop only spaces and invisible characters, and to keep different numbers distinct. Which signs join a word, which letters count as the same, and which of a value's dashes are optional are only tested. For a phone number or a price, it means that the code reads both as the same number. Which forms it reads, what rules a copy out, and that it finds all the rest that text does are only tested. So are the list's order, counts, quotations and out-of-date labels, and that it leaves out a hidden copy. |
-| 8 | No copy that's listed, repaired or marked begins or ends between two English letters or digits, or beside the point, comma or narrow space inside a number, even where typed text meets a reference or has an invisible character in it. So 25 isn't found in 250 or 25.50. No copy that has an @ in it runs on, by a dot, a plus sign or a hyphen, into a letter or digit. | Other alphabets, apostrophes, times, fractions and minus signs, and which characters are invisible. |
-| 9 | A repair turns the copy with the place, text and fact that the writer sent into a reference to that fact. Every other character, reference, style and page stays as it was. Marking a coincidence adds that one mark, and taking it back removes just that fact's marks over the copy. Neither changes anything else on the page. | That a fair repair or mark is accepted, and one from an out-of-date screen is refused. That a repair leaves other coincidences on their words, and how long those last through edits and changes of kind or spelling. |
-| 12 | The two functions that give out earlier versions let in only writers and admins. | That no other reply gives away what a version said. |
-| 14 | The finder's list names just those pages that it was asked about and didn't search. No page gives it over 200,000 copies. | Which pages are within the limit, the time and memory that a page takes (test/dense_pages.py), and showing the names. |
-| 15 | Unless it matches a value or spelling that doesn't fit the kind, a phone number's copy has just the digits and + of one of the fact's values or spellings, and only whole pairs of brackets. A price's has the same amount, and the same sign on the same side. | Which values fit, and which characters count as digits, points, currency signs or invisible. That the digits beside a copy aren't part of its number, beyond rule 8. |
-| 3, 9, 17, 18 | Only a writer or an admin can repair a fact's copies in one press. Of the copies that the finder gives, a press links just that fact's out-of-date ones, less its coincidences and any that overlap another listed copy, unless that's another fact's coincidence. So it takes no words from a listed copy that's right for now. It links as many as the button said. A page that has some gets exactly one version, under the writer's name, and keeps every other character, reference and style. No other page changes, and no fact does. | Where the button is shown, and the message. That a fair press is accepted, and one from an out-of-date screen is refused. That the page's coincidences stay on their words. |
+**Proved of reading a page:**
+- Whoever opens a page is sent its title and every line that isn't blank, in order, with each fact's present value (5). The values in search results and lists of facts are only tested.
+- Only writers and admins can ask for a page's earlier versions (12). That no other reply gives one away is only tested.
 
-**Checked at run time:** the store refuses a change that gives two facts one name (10). Rows that another release saved are checked at the start for missing facts and owners.
+**Proved of the finder:**
+- Each listed copy was typed by hand in a saved page, and matches one of its fact's values or spellings (7).
+- On a page that's searched, each such match is found, unless a copy that overlaps it hides it, as NOTES.md describes. A list of under 200 rows has all that were found for it (7).
+- The list names every page that it left unsearched, and no page has over 200,000 copies (14). Which pages get searched, and that no one page stops the finder, are only tested.
+- A copy never begins or ends between two English letters or digits, or at the point, comma or narrow space inside a number. So 25 isn't found in 250 or 25.50 (8).
+- A copy with an @ in it is never part of a longer address, as help@example.com would be in it.help@example.com (8). A value with no @ isn't covered, and is found inside an address.
+- A phone number's copy has the same digits and +, and no half of a pair of brackets. A price's has the same amount, and the same sign on the same side (15). This doesn't cover a value or spelling that doesn't fit the kind, which is matched as text.
 
-**Only tested:** who can see what (1, 11 and 12), turning the editor's text into a page and back, people acting at once, and every screen. The finder, its phone numbers and prices, and the whole server are each compared with a plain model on generated inputs, in share/finder.tests, share/number_matching.tests and src/main.tests.
+Those proofs rely on how the code reads words and numbers. It's proved to drop only spaces and invisible characters when it cuts text into words, and never to take one number in the digits 0 to 9 for another. The rest is only tested: other alphabets, capitals, invisible characters, apostrophes, dashes, times and fractions, which forms count as a phone number or a price, and when the digits beside one rule it out.
 
-The finder searches afresh each time that it's asked. For 300 pages of 6 KB and 300 facts, that took under 0.2 s (test/large_handbook.py). With ten times the pages it took 1.4 s, which would want a cache. With 100 facts of each kind, five spellings each, and pages full of numbers, it took under 0.1 s (test/many_numbers.py). One press repaired 80 copies on 40 pages in under 0.1 s, and 100,000 on five pages in under 1 s (test/many_repairs.py). For 1,500 full pages it took 3 s, and other changes wait meanwhile (test/largest_press.py).
+**Proved of repairs:**
+- "Use the fact" turns the copy that the writer chose into a reference to its fact. Every other character, reference, style and page stays as it was (9).
+- Marking a coincidence adds that one mark. Taking it back removes only that fact's marks on the copy. Neither changes a word (9).
+- "Repair N out of date" repairs N copies, and only for a writer or an admin (3, 9).
+- It repairs all of that fact's out-of-date copies that the finder finds, except its coincidences and those that overlap another copy. An overlap with another fact's coincidence doesn't count (9, 17).
+- So it takes no words from a right-for-now copy that the finder lists, or from a listed coincidence of the same fact (17). One that's hidden by an overlapping copy isn't listed, and isn't protected.
+- Each page that it repairs gets exactly one version, under the writer's name, and keeps every other character, reference and style. No other page changes, and no fact does (9, 18).
+
+**Checked at run time:** the store refuses a change that gives two facts one name (10). What an earlier release saved is checked at the start for missing facts and owners.
+
+**Only tested:**
+- That a coincidence lasts, and stays on its words, through edits, repairs and changes of kind or spelling. Once it has ended, the button can repair those words. REVIEWS.md has a case where one ends too soon.
+- That a repair or a mark from an out-of-date screen is refused.
+- That a fair repair, mark, new kind or new name is accepted, and that a fact's new name is saved.
+- The order, counts, quotations and labels in the finder's list, and that it leaves out a hidden copy.
+- Who can see what (1 and 11), turning the editor's text into a page and back, and people acting at once.
+- Every screen, including where the button is shown, and following a change while a page is open.
+
+The finder, its phone numbers and prices, and the whole server are each compared with a plain model on generated inputs, in share/finder.tests, share/number_matching.tests and src/main.tests. test/dense_pages.py tries the pages that are hardest to search.
+
+The finder searches afresh each time that it's asked. For 300 pages of 6 KB in long paragraphs, and 300 facts, that took under 0.2 s (test/large_handbook.py). With ten times the pages it took 1.4 s, which would want a cache. With 100 facts of each kind, five spellings each, and pages full of numbers, it took under 0.1 s (test/many_numbers.py). One press repaired 80 copies on 40 pages in under 0.1 s, and 100,000 on five pages in under 1 s (test/many_repairs.py). For 1,500 full pages it took 3 s, and other changes wait meanwhile (test/largest_press.py).
 
 ## Reading the code
 - share/ has the plain functions that the server and the editor's preview both use. Start at body.stet, and go on through markup, words, prefixes, matching, numbers, number_matching, finder and repairs.
