@@ -51,9 +51,9 @@ The numbers are those of the rules in NOTES.md. The proofs trust Stet's store an
 **Proved of the finder:**
 - Each listed copy was typed by hand in a saved page, and matches one of its fact's values or spellings (7).
 - On a page that's searched, each such match is found, unless a copy that overlaps it hides it, as NOTES.md describes. A list of under 200 rows has all that were found for it (7).
-- The list names every page that it left unsearched, and no page has over 200,000 copies (14). Which pages get searched, and that no one page stops the finder, are only tested.
+- The list names every page that it left unsearched, and no page gives it over 200,000 copies (14). Which pages get searched, and that no one page stops the finder, are only tested.
 - A copy never begins or ends between two English letters or digits, or at the point, comma or narrow space inside a number. So 25 isn't found in 250 or 25.50 (8).
-- A copy with an @ in it is never part of a longer address, as help@example.com would be in it.help@example.com (8). A value with no @ isn't covered, and is found inside an address.
+- A copy with an @ in it never runs on, by a dot, a plus sign or a hyphen, into a letter or digit. So help@example.com isn't found in it.help@example.com (8). A value with no @ isn't covered, and is found inside an address.
 - A phone number's copy has the same digits and +, and no half of a pair of brackets. A price's has the same amount, and the same sign on the same side (15). This doesn't cover a value or spelling that doesn't fit the kind, which is matched as text.
 
 Those proofs rely on how the code reads words and numbers. It's proved to drop only spaces and invisible characters when it cuts text into words, and never to take one number in the digits 0 to 9 for another. The rest is only tested: other alphabets, capitals, invisible characters, apostrophes, dashes, times and fractions, which forms count as a phone number or a price, and when the digits beside one rule it out.
@@ -62,7 +62,7 @@ Those proofs rely on how the code reads words and numbers. It's proved to drop o
 - "Use the fact" turns the copy that the writer chose into a reference to its fact. Every other character, reference, style and page stays as it was (9).
 - Marking a coincidence adds that one mark. Taking it back removes only that fact's marks on the copy. Neither changes a word (9).
 - "Repair N out of date" repairs N copies, and only for a writer or an admin (3, 9).
-- It repairs all of that fact's out-of-date copies that the finder finds, except its coincidences and those that overlap another copy. An overlap with another fact's coincidence doesn't count (9, 17).
+- It repairs all of that fact's out-of-date copies that the finder finds, except its coincidences and those that overlap another listed copy. An overlap with another fact's coincidence doesn't count (9, 17).
 - So it takes no words from a right-for-now copy that the finder lists, or from a listed coincidence of the same fact (17). One that's hidden by an overlapping copy isn't listed, and isn't protected.
 - Each page that it repairs gets exactly one version, under the writer's name, and keeps every other character, reference and style. No other page changes, and no fact does (9, 18).
 
