@@ -44,3 +44,57 @@ Each of these was seen, and follows a gap that README.md or NOTES.md names. Most
 6. **Should it leave a copy whose sign or code the new value repeats?** From 25 to $30, "$25" becomes "$$30". From 415 555 0100 to +1 415 555 0142, "+1 415 555 0100" becomes "+1 +1 415 555 0142".
 7. **Should it leave a copy that differs in capitals?** From IT to Tech, "If it breaks" becomes "If Tech breaks".
 8. **Should these old phone numbers be listed?** The finder misses 555-0100 in "Hours (9-17) 555-0100" and in "555-0100x12", so they stay wrong unnoticed.
+
+## 2027-01-08, a second review, at a044ecb
+
+### What was tried
+This looked where the review above didn't, and leaves its findings as they are.
+
+On the built server: invitations that were repeated, disabled or withdrawn, a reset link for someone who's disabled, two admins demoting each other at once, ADMIN_EMAIL set to a member's address, a mail relay that's down across a restart or refuses one address, an upgrade from the release before kinds, 100 versions of full pages, edits of up to 3,000 lines around a coincidence, searching, and about 90 ways of writing numbers and addresses.
+
+In Chromium: the editor's caret, drafts and conflicts, saving offline or slowly, a page that's deleted or a writer who's demoted during an edit, dialogs while someone else changes the fact, Back after signing out, a page left open through a restart, 600 facts in the picker, Hebrew, and full pages in the editor and the history. Only what follows went wrong.
+
+### Bugs
+In the first two, Leave was 25 and is now 30, and another page says "Leave is 25 days." Both have the same effect as bug 2 above, but need no repeated line.
+
+**1. Deleting a page's last line can end a coincidence on the line before, and the button then rewrites it.**
+- Input: a page has the two lines "The room seats 25. " and "Book it a day ahead." The first ends with a space. Mark its 25 as a coincidence, and then delete the second line in the editor.
+- Right answer: it's still a coincidence, and there's no button. By NOTES.md, one lasts until its line is reworded or moved, and the writer didn't touch that line. Without the space, it does last.
+- What it did: the 25 is out of date again, with no warning, and "Repair 2 out of date" is offered. After the press, readers see "The room seats 30."
+
+**2. Swapping the lines on either side of a coincidence ends it, and the button then rewrites it.**
+- Input: mark the 25 below as a coincidence, and then swap the first bullet and the last.
+
+      - Open on weekdays.
+      - The room seats 25.
+      - Book it a day ahead.
+
+- Right answer: it's still a coincidence, by the same rule. Its line has the same words, and is still the second.
+- What it did: as in bug 1. After the press, readers see "The room seats 30."
+
+**3. A reader can take a name that's shown just as someone else's is.**
+- Input: Wes is a writer. One reader changes her name to "Wes" followed by U+2800, a blank Braille cell. Another changes hers to U+202E, which reverses the text, followed by "seW".
+- Right answer: both are refused, by rule 13, since a fact could be handed to the wrong Wes. NOTES.md says that invisible characters make no difference, and README.md only excepts the letters of other alphabets.
+- What it did: both were saved, and the People screen shows three people called Wes. It takes intent, and gains no more than the Cyrillic е that README.md admits to.
+
+### For the owner to decide
+Each of these was seen.
+
+1. **Should a coincidence outlast an edit that leaves its words alone?** Add a step above "2. It seats 25.", and renumber that to 3. The coincidence ends, and one press makes it "It seats 30." The same happens after adding a space to the end of its line, making the line a bullet, or moving a longer section from below it to above it.
+2. **Should a draft keep the fact that was picked for it?** A writer picks Door code, which is 1111, for a new page. Before she saves, it's renamed Front door code, and a new fact called Door code is added, with 9999. Her page saves with no warning, and readers see "Front door: 9999".
+3. **Should values be found in Chinese, Japanese and Korean sentences?** Nothing is listed for the old phone number 555-0100 in "電話は555-0100です", "请拨打555-0100" or "555-0100으로", or for the old name 田中 in "鍵は田中さんに聞いてください". That's how those languages are ordinarily written, so such copies stay wrong unnoticed.
+4. **Should the button leave a copy that's only part of a name, an amount or a link?** These add to question 5 above.
+
+   | The fact | The page | After one press |
+   |-|-|-|
+   | Text, Ann to Sam | Mary-Ann | Mary-Sam |
+   | Price, $10 to $12 | $10 million | $12 million |
+   | Phone, 020 7946 0958 to 020 7946 0111 | +44 (0)20 7946 0958 | +44 020 7946 0111, whose 0 mustn't be dialed |
+   | Text, example.com/help to example.com/support | example.com/help-desk | example.com/support-desk |
+
+5. **Should deleting a fact warn that earlier versions use it?** A writer blanks a page by mistake, and the owner of its fact, a reader, deletes that as unused. The page can't then be restored. Its history still has the text to copy, with "{{a deleted fact}}" in place of the name.
+6. **Should Ctrl+Z take back an inserted fact?** It doesn't. If a paragraph is selected, "Insert a fact" replaces it, and Ctrl+Z doesn't bring it back.
+7. **Should a click end an @ mention?** Type "@", click in another line and press Enter. The first fact in the list goes in at the @, and no line is broken at the caret.
+
+### Seen, but not counted
+Chromium stalled for over two minutes in about half of the runs that opened several full pages in quick succession. It was always on going from the history to the editor of a page that's "25, " 4,900 times. The time was spent in the browser's own code, that page alone didn't cause it, and prose never did.
