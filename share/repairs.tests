@@ -49,6 +49,16 @@ test "a coincidence doesn't pass to another line that has the same words" {
   expect marks(keep_coincidences(saved, lines_of("# Daily fee\n25"), office())) == [false]
 }
 
+fn office_in(city: Str) -> Text { "# {city}\nOpen on weekdays.\nThe room seats 25.\n" }
+
+test "twins keep their own coincidences when a line further up is changed" {
+  var saved = with_mark(office_in("London") + office_in("Paris"), 0)
+  is_paris_marked = each(true, false)
+  set_coincidence(edit saved, copies_in(saved)[1], is_paris_marked)
+  edited = lines_of(office_in("London office") + office_in("Paris"))
+  expect marks(keep_coincidences(saved, edited, office())) == [true, is_paris_marked]
+}
+
 test "a title isn't taken for a paragraph that has the same words" {
   as_title = markup.parse_page("Parking", "", office()).lines
   as_paragraph = markup.parse_page("Cars", "Parking", office()).lines

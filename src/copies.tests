@@ -602,6 +602,39 @@ test "copies are marked in a page and its preview for a writer, but not for a re
   })
 }
 
+const harmless_edits: List<(Text, Text)> = [
+  ("The room seats 25. \nBook it a day ahead.", "The room seats 25. "),
+  (
+    "- Open on weekdays.\n- The room seats 25.\n- Book it a day ahead.",
+    "- Book it a day ahead.\n- The room seats 25.\n- Open on weekdays.",
+  ),
+  ("1. Book it.\n2. It seats 25.", "1. Book it.\n2. Get the key.\n3. It seats 25."),
+  (
+    "It seats 25.\nBook it.\nGet the key.\nLock up.",
+    "Book it.\nGet the key.\nLock up.\n- It seats 25.",
+  ),
+]
+
+test "a coincidence lasts until its line is reworded, in the preview and in the finder"
+    with test_tabs {
+  play(() => {
+    admin = signed_in("admin")
+    change_value(admin, add_fact(admin, "Leave", "25"), "30")
+    (before, after) = harmless_edits[each(0..harmless_edits.size)]
+    page = add_page(admin, "Hall", before)
+    dismiss(admin, sightings(admin)[0])
+    tab = admin.open_tab("/pages/{page}/edit")
+    tab.type("Text", after)
+    expect tab.count(css(".preview mark")) == 0
+    tab.click("Save page")
+    expect text_of(admin, page) == after.trim_end()
+    expect admin.send(Server.copies.tally()) == Tally { coincidences: 1 }
+
+    rewrite(admin, page, "Leave is 25.")
+    expect admin.send(Server.copies.tally()) == Tally { outdated: 1, pages: 1 }
+  })
+}
+
 test "the keyboard can find out which fact the preview's underlined words are" with test_tabs {
   play(() => {
     admin = signed_in("admin")
