@@ -217,3 +217,73 @@ test "after an edit, a copy is only a coincidence if a writer marked that one" (
     expect is_marked == was_marked or (was_marked and (section.is_renamed or is_reordered))
   }
 }
+
+// ## Any edit
+// The model follows NOTES.md. It's given each line's words, apart from how the line is written.
+
+// There are so few that a page often has one twice. Each but the blank has one copy.
+table Sentence | source: Str {
+  seats        | "It seats 25."
+  chairs       | "25 chairs"
+  trailing     | `{{Seats}} or 25`
+  leading      | `25 for {{Seats}}`
+  vans         | "Vans pay 25"
+  blank        | ""
+}
+
+const markers: List<Text> = ["", "- ", "# ", "> ", "1. ", "12. "]
+const paddings: List<Text> = ["", " ", "\u{a0}\t"]
+
+data Row { sentence: Sentence, marker: u8, spaces: [u8; 3], is_marked: Bool }
+type Rows = List<Row> where it.size <= 7
+
+fn Row.source(self) -> Text {
+  if @sentence == :blank { return "" }
+  spaces = @spaces.map(pick => paddings[Int(pick) % paddings.size])
+  marker = markers[Int(@marker) % markers.size]
+  "{spaces[0]}{marker}{spaces[1]}{@sentence.source}{spaces[2]}"
+}
+
+fn page_of(rows: [Row]) -> List<Line> {
+  markup.parse_page("Hall", rows.map(row => row.source()).join("\n"), office()).lines
+}
+
+fn marked_page_of(rows: [Row]) -> List<Line> {
+  var lines = page_of(rows)
+  for found in copies_in(lines) {
+    set_coincidence(edit lines, found, rows[found.line - 1].is_marked)
+  }
+
+  lines
+}
+
+// What a line that isn't blank is known by: its words, and those above if it has a twin.
+fn names_of(rows: [Row], other_version: [Row]) -> List<(Sentence, Sentence?)> {
+  var names = List<(Sentence, Sentence?)>()
+  for row in rows {
+    if row.sentence == :blank { continue }
+    has_twin = [rows, other_version].any(all => all.count(it => it.sentence == row.sentence) > 1)
+    names.push((row.sentence, if has_twin { names.last()?.0 } else { none }))
+  }
+
+  names
+}
+
+test "a coincidence lasts while its line is known by the same words, and goes to no other" (
+  before: Rows,
+  after: Rows,
+) {
+  kept = keep_coincidences(marked_page_of(before), page_of(after), office())
+  (were, are) = (marks(marked_page_of(before)), marks(kept))
+  expect placed_marks(kept).size == are.count(is_marked => is_marked)
+
+  (old_names, new_names) = (names_of(before, after), names_of(after, before))
+  for name in new_names {
+    had = List.filled_by(were.size, i => i).filter(i => old_names[i] == name).map(i => were[i])
+    has = List.filled_by(are.size, i => i).filter(i => new_names[i] == name).map(i => are[i])
+
+    // One only ends if a line of that name has gone.
+    ended = had.count(is_marked => is_marked) - has.count(is_marked => is_marked)
+    expect 0 <= ended <= max(0, had.size - has.size)
+  }
+}
