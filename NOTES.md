@@ -23,6 +23,7 @@
 16. Changing a kind or a spelling, or adding an earlier value, changes no page and loses no value.
 17. Repairing a fact's copies in one press never repairs a coincidence, or a copy that's right for now.
 18. One press gives a page one new version at most.
+19. A coincidence lasts while its line keeps its words, as described below, and never passes to other words.
 
 ## Other rules
 **Decided by the owner**
@@ -30,7 +31,7 @@
 - Only people whom an admin has invited may read, since a handbook holds door codes.
 - The people who may change a fact's value are also those who may rename it, hand it over or delete it.
 - A page only uses a fact by a live reference, so a hand-typed copy doesn't stop a deletion.
-- A coincidence lasts until its line of the page is reworded or moved, since the words may then mean the fact after all. If the page has that line twice, a change to the line above ends it too, since that's what tells the two apart.
+- A coincidence ends when its line is reworded, since the words may then mean the fact after all. Moving the line, or changing the spaces at its ends, its step number or its style, isn't rewording it. If the page has that line twice, a change to the words of the line above ends it too, since that's what tells the two apart.
 - Readers aren't warned of an out-of-date copy, since it may be a coincidence. Only writers see the marks and the finder.
 - The finder doesn't list a value that's run together with something else, so it misses 25 in "25,26,27", "25kg" and "fee —25", Ann in "d'Ann", and -18 in "-20/-18". Listing those would also list 25 in the price 25,50.
 - 25 is whole in "25 000" with an ordinary space, in "25²" and in "1/25", since those could be a phone number, a footnote or a list.
@@ -74,6 +75,7 @@
 - A coincidence outlasts changes of kind and spelling. While its words aren't a copy, it's neither listed nor counted. A copy of the same fact inside them is then a coincidence, and listing that again takes the mark back. A longer copy that such a change brings out is listed afresh.
 
 **Pages**
+- For a coincidence, the title is a line like any other, and a blank line isn't a line above. A page has a line twice if it does before an edit or after it. Changing a space between a line's words is rewording it.
 - Each line is a paragraph. A page that names a fact which doesn't exist can't be saved.
 - A step is shown with the number that was typed, except that a run of steps which all begin with "1." counts up.
 - A page has up to 20,000 characters and a title up to 200, as typed in the editor. A repair or a fact's new name can take it past that, and its next edit then has to shorten it.

@@ -18,6 +18,7 @@ NOTES.md has the rules, and what was decided where SPEC.md is silent.
 - A value with no @ is found inside an email address or a link, so Priya is listed in priya@example.com. The button repairs that too, unless it's first marked as a coincidence.
 - A value or a spelling that doesn't fit its fact's kind is matched as text. Whatever the kind, a copy begins and ends where whole words do.
 - A value has up to 20 spellings, and each of those up to 200 characters, as a value does.
+- **A coincidence** lasts while its line keeps its words, wherever the line moves. If the page has that line twice, the line above has to keep its words too. Where that can't tell two apart, each goes with the unchanged lines next to it, those above first, and any that are left are taken in order.
 - The finder leaves out a page that takes over 200,000 steps to search. It takes a step for each word or sign that a reader sees, each time that one fits a value so far, for each character that it compares with a phone number or a price, each time that it does, for each match, and for each character of a copy. A full page of ordinary prose takes under a tenth of that, however often the values have changed. A page that's left out is named as not searched, with a link, on the finder's screen, on each fact's and on its own. It can still be read, edited and deleted.
 - That limit is on one page, so several pages near it can together exhaust the finder. Eight with 98,000 copies each ran it out of memory. They can still be opened and deleted.
 - A large handbook runs out of memory too, and then the home screen, search, facts' screens and the editor fail along with the finder. That took about 2,000 full pages of English prose, 800 of Japanese, or 1,300 pages of 6 KB in short lines. REVIEWS.md lists it as a bug.
@@ -69,7 +70,7 @@ Those proofs rely on how the code reads words and numbers. It's proved to drop o
 **Checked at run time:** the store refuses a change that gives two facts one name (10). What an earlier release saved is checked at the start for missing facts and owners.
 
 **Only tested:**
-- That a coincidence lasts, and stays on its words, through edits, repairs and changes of kind or spelling. Once it has ended, the button can repair those words. REVIEWS.md has a case where one ends too soon.
+- That a coincidence lasts, and stays on its words, through edits, repairs and changes of kind or spelling. Once it has ended, the button can repair those words.
 - That a repair or a mark from an out-of-date screen is refused.
 - That a fair repair, mark, new kind or new name is accepted, and that a fact's new name is saved.
 - The order, counts, quotations and labels in the finder's list, and that it leaves out a hidden copy.
@@ -81,7 +82,7 @@ The finder, its phone numbers and prices, and the whole server are each compared
 The finder searches afresh each time that it's asked. For 300 pages of 6 KB in long paragraphs, and 300 facts, that took under 0.2 s (test/large_handbook.py). With ten times the pages it took 1.4 s, which would want a cache. With 100 facts of each kind, five spellings each, and pages full of numbers, it took under 0.1 s (test/many_numbers.py). One press repaired 80 copies on 40 pages in under 0.1 s, and 100,000 on five pages in under 1 s (test/many_repairs.py). For 1,500 full pages it took 3 s, and other changes wait meanwhile (test/largest_press.py).
 
 ## Reading the code
-- share/ has the plain functions that the server and the editor's preview both use. Start at body.stet, and go on through markup, words, prefixes, matching, numbers, number_matching, finder and repairs.
+- share/ has the plain functions that the server and the editor's preview both use. Start at body.stet, and go on through markup, words, prefixes, matching, numbers, number_matching, finder, pairing and repairs.
 - src/ is the server. state.stet has the saved data and its rules, and access.stet says who may see and do what. The handbook's tables are private to those two. copies.stet has the finder's list and its repairs, and batches.stet chooses the copies that one press repairs.
 - site/ is the page, which starts in site/src/app.stet.
 

@@ -1,5 +1,6 @@
 // Turns the text that a writer edits into a page's body, and back. In that text {{Name}} is a
 // reference, and a line may begin with "# ", "- ", "1. " or "> ".
+import unicode
 import ./body { Line, Piece, Style, Typed }
 import ./catalog { Catalog }
 
@@ -42,6 +43,13 @@ pub fn write_line(line: Line, facts: Catalog) -> Text {
   }
 
   source
+}
+
+// The line as it's written, without the spaces at its ends, or a marker that comes after those.
+pub fn words_of(line: Line, facts: Catalog) -> Text {
+  source = write_line(line, facts)
+  (_, rest) = unicode.split_prefix_where(source, char => char.is_space())
+  unicode.trim(rest.trim_prefix(marker(style_of(rest))))
 }
 
 pub fn reference_to(name: Str) -> Text { `{{` + name + `}}` }

@@ -1,9 +1,9 @@
 // What a writer can do about a copy. Each function takes ones that were just found in these lines.
-import diff
-import ./body { Coincidence, Line, Piece, Span, Style, Typed }
+import ./body { Coincidence, Line, Piece, Span, Typed }
 import ./catalog { Catalog }
 import ./finder { Found }
 import ./markup
+import ./pairing
 
 // Puts a reference in the copy's place. Only the copies that come after it have to be found again.
 pub fn link(edit lines: List<Line>, found: Found) {
@@ -129,53 +129,86 @@ pub fn set_coincidence(edit lines: List<Line>, found: Found, is_coincidence: Boo
   }
 }
 
-// The text that a writer edits doesn't show coincidences. So each line that an edit has left alone
-// is taken from the saved page, which has them.
+// The text that a writer edits doesn't show coincidences. So each line whose words an edit has left
+// alone gets them from the saved page.
 pub fn keep_coincidences(saved: [Line], take edited: List<Line>, facts: Catalog) -> List<Line> {
   // What's saved is what the writer typed, whichever lines are matched up.
   claim body.are_worded_alike(result, edited)
 
-  (old_sources, new_sources) = (sources_of(saved, facts), sources_of(edited, facts))
-  var numbering = Numbering { repeated: Set.of(repeats_in(old_sources) + repeats_in(new_sources)) }
-  old_numbers = numbering.number(old_sources)
-  new_numbers = numbering.number(new_sources)
+  (before, after) = (wordings_of(saved, facts), wordings_of(edited, facts))
+  var numbering = Numbering { repeated: Set.of(repeats_in(before) + repeats_in(after)) }
+  old_numbers = numbering.number(before)
+  new_numbers = numbering.number(after)
   var lines = edited
-  for change in diff.items(old_numbers, new_numbers) {
-    :same(old_index, new_index) = change else continue
-    if saved[old_index].is_worded_like(lines[new_index]) { lines[new_index] = saved[old_index] }
+  for place, origin in pairing.origins(old_numbers, new_numbers) {
+    was = saved[before[origin else continue].line]
+    edit line = lines[after[place].line]
+    if was.is_worded_like(line) { line = was } else { add_coincidences(edit line, was, facts) }
   }
 
   lines
 }
 
-// A title is written just as a paragraph is, so the style has to be compared too.
-data LineSource { style: Style, text: Text }
+// The two lines have the same words, but another marker or other spaces around those.
+fn add_coincidences(edit line: Line, was: Line, facts: Catalog) {
+  claim (old line).is_worded_like(line)
 
-fn sources_of(lines: [Line], facts: Catalog) -> List<LineSource> {
-  lines.map(line => LineSource { style: line.style, text: markup.write_line(line, facts) })
+  (old_chars, new_chars) = (was.text(facts).char_list(), line.text(facts).char_list())
+  (old_spans, new_spans) = (was.piece_spans(facts), line.piece_spans(facts))
+  shift = end_of_words(new_chars) - end_of_words(old_chars)
+  for index, piece in was.pieces {
+    :typed(old_typed) = piece else continue
+    for mark in old_typed.coincidences {
+      from = mark.span.moved(old_spans[index].start)
+      to = from.moved(shift)
+      at = new_spans.find_where(span => span.includes(to)) else continue
+
+      // An indented step is a paragraph, so even its number can have been marked.
+      if to.text_in(new_chars) != from.text_in(old_chars) { continue }
+      moved = Coincidence { ..mark, span: to.moved(-new_spans[at].start) }
+      if edit line.pieces[at] is :typed(typed) and not typed.coincidences.has(moved) {
+        typed.coincidences.push(moved)
+      }
+    }
+  }
 }
 
-fn repeats_in(sources: [LineSource]) -> List<LineSource> {
-  var seen = Set<LineSource>(), repeats = List<LineSource>()
-  for source in sources {
-    if not seen.add(source) { repeats.push(source) }
+fn end_of_words(chars: [Char]) -> Int {
+  1 + (chars.find_last_where(char => not char.is_space()) else -1)
+}
+
+// The words of a line that isn't blank.
+data Wording { line: Size, words: Text }
+
+fn wordings_of(lines: [Line], facts: Catalog) -> List<Wording> {
+  var wordings = List<Wording>()
+  for index, line in lines {
+    words = markup.words_of(line, facts)
+    if not words.is_empty() { wordings.push(Wording { line: index, words }) }
+  }
+
+  wordings
+}
+
+fn repeats_in(wordings: [Wording]) -> List<Text> {
+  var seen = Set<Text>(), repeats = List<Text>()
+  for wording in wordings {
+    if not seen.add(wording.words) { repeats.push(wording.words) }
   }
 
   repeats
 }
 
 // Gives a line the same number before and after an edit. If either version has its words twice,
-// they don't say which line it is, so it's also known by the number of the line above it.
-type Numbering { repeated: Set<LineSource>, numbers: Map<(Int?, LineSource), Int> = Map() }
+// they don't say which line it is, so it's also known by the words of the line above it.
+type Numbering { repeated: Set<Text>, numbers: Map<(Text, Text), Int> = Map() }
 
-fn Numbering.number(edit self, sources: [LineSource]) -> List<Int> {
-  var numbered = List<Int>(), above: Int? = none
-  for source in sources {
-    context = if @repeated.has(source) { above } else { none }
+fn Numbering.number(edit self, wordings: [Wording]) -> List<Int> {
+  var numbered = List<Int>()
+  for i, wording in wordings {
+    above = if i > 0 and @repeated.has(wording.words) { wordings[i - 1].words } else { "" }
     unused = @numbers.size
-    number = @numbers.get_or_insert((context, source), unused)
-    numbered.push(number)
-    if not source.text.is_blank() { above = number }
+    numbered.push(@numbers.get_or_insert((above, wording.words), unused))
   }
 
   numbered

@@ -59,6 +59,37 @@ test "twins keep their own coincidences when a line further up is changed" {
   expect marks(keep_coincidences(saved, edited, office())) == [true, is_paris_marked]
 }
 
+fn offices_in(cities: Str) -> Text { cities.split(' ').list().map(it => office_in(it)).join("") }
+
+test "twins with the same line above stay with their own sections" {
+  saved = with_mark(offices_in("London Paris"), 0)
+  cases: List<(Text, List<Bool>)> = [
+    (offices_in("Paris"), [false]),
+    (offices_in("London"), [true]),
+    (offices_in("Paris London"), [false, true]),
+    (offices_in("Rome London Oslo Paris"), [false, true, false, false]),
+    (offices_in("Leeds Lyon"), [true, false]),
+    ("# London\nOpen on weekdays.\nLeave is 25.\n" + office_in("Paris"), [false, false]),
+  ]
+
+  for (text, expected) in cases {
+    expect marks(keep_coincidences(saved, lines_of(text), office())) == expected
+  }
+}
+
+test "twins that nothing tells apart are taken in order" {
+  saved = with_mark(offices_in("London Paris") + "Bye", 0)
+  edited = lines_of(office_in("Leeds") + "See you\n" + office_in("Lyon") + "So long")
+  expect marks(keep_coincidences(saved, edited, office())) == [true, false]
+}
+
+test "a coincidence on the number of an indented step stays on that number" {
+  saved = with_mark(" 25. Mai", 0)
+  expect marks(keep_coincidences(saved, lines_of("  25. Mai "), office())) == [true]
+  expect placed_marks(keep_coincidences(saved, lines_of(each(" 20. Mai", "25. Mai")), office()))
+    .is_empty()
+}
+
 test "a title isn't taken for a paragraph that has the same words" {
   as_title = markup.parse_page("Parking", "", office()).lines
   as_paragraph = markup.parse_page("Cars", "Parking", office()).lines
@@ -286,4 +317,27 @@ test "a coincidence lasts while its line is known by the same words, and goes to
     ended = had.count(is_marked => is_marked) - has.count(is_marked => is_marked)
     expect 0 <= ended <= max(0, had.size - has.size)
   }
+}
+
+test "rewording one line, or adding one, takes no coincidence to a twin" (rows: Rows, pick: u8) {
+  before = rows.filter(row => row.sentence != :blank)
+  if before.is_empty() { return }
+  (at, is_added) = (Int(pick) % before.size, each(true, false))
+  var edited = page_of(before), expected = before.map(row => row.is_marked)
+  fresh = copy lines_of("Leave is 25.")[0]
+  if is_added {
+    edited.insert(at + 1, fresh)
+    expected.insert(at, false)
+  } else {
+    edited[at + 1] = fresh
+    expected[at] = false
+  }
+
+  // The next line's coincidence ends too if it has a twin, since the line above it has changed.
+  if before.get(if is_added { at } else { at + 1 }) is some(next)
+      and before.count(row => row.sentence == next.sentence) > 1 {
+    expected[at + 1] = false
+  }
+
+  expect marks(keep_coincidences(marked_page_of(before), edited, office())) == expected
 }
