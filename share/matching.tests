@@ -270,6 +270,12 @@ test "an address is found before a full stop or a long dash, and a domain is fou
   expect found("example.com", "help@example.com or www.example.com.au").size == 2
 }
 
+test "a name isn't found before an address's @, though a domain is found after it" {
+  text = "priya@example.com, priya.nair@example.com or it+priya@example.com"
+  expect found("Priya", text).is_empty() and found("example.com", text).size == 3
+  expect found("Dana", "dana@example.com").is_empty()
+}
+
 table Sign     | source: Str | joins: Bool {
   dot          | "."         | true
   plus         | "+"         | true
