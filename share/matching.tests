@@ -1,4 +1,5 @@
 import unicode
+import ./numbers { Kind }
 
 pub fn matches_in(text: Str, facts: [KnownFact]) -> List<Match> {
   var effort = Effort.new()
@@ -311,5 +312,46 @@ test "a value is missed just where it has an @ and its text runs on" (
       "{before.beyond.source}{before.sign.source}{value}{after.sign.source}{after.beyond.source}"
     copies = found(value, with_invisibles(text, places)).map(it => without_invisibles(it))
     expect if runs_on and value.has('@') { copies.is_empty() } else { copies == [value] }
+  }
+}
+
+table Filler | source: Str | is_in_mailbox: Bool {
+  letter     | "é"         | true
+  digit      | "7"         | true
+  dot        | "."         | true
+  plus       | "+"         | true
+  hyphen     | "-"         | true
+  underscore | "_"         | true
+  space      | " "         | false
+  long_dash  | "—"         | false
+  colon      | ":"         | false
+}
+
+type Fillers = List<Filler> where it.size <= 4
+
+// A text with a # for its @ has no address, and the same words.
+test "an @ hides just the copies that have none, and run up to it in an address" (
+  fillers: Fillers,
+  domain: Beyond,
+  places: List<u8>,
+) {
+  between = fillers.map(filler => Text(filler.source)).join("")
+  is_address = fillers.all(filler => filler.is_in_mailbox) and domain.is_letter_or_digit
+  values: List<(Kind, Text)> = [
+    (:text, "Priya"),
+    (:text, "Ask Priya"),
+    (:text, "@priya"),
+    (:phone, "555-0142"),
+    (:price, "$25"),
+  ]
+
+  for (kind, value) in values {
+    facts = [KnownFact { id: "f", name: "Fact", kind, value }]
+    counts = ["@", "#"].map(sign => {
+      text = "{value}{between}{sign}{domain.source}.com/{value}"
+      matches_in(with_invisibles(text, places), facts).size
+    })
+
+    expect counts[0] == if is_address and not value.has('@') { 1 } else { counts[1] }
   }
 }

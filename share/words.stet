@@ -279,7 +279,9 @@ pub table plain(char: Char) -> Char {
 pub spec fn is_part_of_more(chars: [Char], start: Int, end: Int) -> Bool {
   opaque
 
-  is_part_of_number(chars, start, end) or is_part_of_address(chars, start, end)
+  is_part_of_number(chars, start, end)
+    or is_part_of_address(chars, start, end)
+    or is_part_of_mailbox(chars, start, end)
 }
 
 // It begins or ends at a narrow space between a number's thousands.
@@ -305,6 +307,23 @@ spec fn has_digit_at(chars: [Char], at: Int) -> Bool {
 // It has an @ and runs on, as help@example.com does in it.help@example.com.
 spec fn is_part_of_address(chars: [Char], start: Int, end: Int) -> Bool {
   runs_on(chars, start, end) and chars[start..end].has('@')
+}
+
+// It has no @, and comes before an address's, as priya does in priya.nair@example.com.
+spec fn is_part_of_mailbox(chars: [Char], start: Int, end: Int) -> Bool {
+  0 <= start <= end <= chars.size
+    and not chars[start..end].has('@')
+    and leads_to_at_sign(visible(chars), visible(chars[..end]).size)
+}
+
+spec fn leads_to_at_sign(chars: [Char], from: Int) -> Bool {
+  opaque
+
+  from >= 0 and any sign in from..chars.size - 1 {
+    chars[sign] == '@' and unicode.is_word_char(chars[sign + 1]) and every at in from..sign {
+      chars[at] is '.' | '+' | '-' | '_' or unicode.is_word_char(chars[at])
+    }
+  }
 }
 
 spec fn runs_on(chars: [Char], start: Int, end: Int) -> Bool {
