@@ -3,6 +3,7 @@
 ## Open questions about the spec
 - **Does "Repair N out of date" take in copies past the 200 rows that are listed?** Taken as yes, since the ticket doesn't name those among what it leaves alone. The button's number includes them, and that number is what the writer has seen of them under rule 9.
 - **Does a copy still "also match another fact" once it's marked as a coincidence for that other fact?** Taken as no, since a writer has then said which isn't meant, and its row stops saying "Also matches". So the button repairs it.
+- **Which @ is an email address's, in rule 8?** Taken as one with a letter or digit straight after it, so a domain needs no dot. Dana is found in "Dana@ noon", and not in "Dana@reception". Only a keyboard's hyphen counts, so she's found in "Dana—help@example.com".
 
 ## Rules that always hold
 1. Nobody who isn't signed in sees a page or a fact.
@@ -12,7 +13,7 @@
 5. A reader always sees the present value of each fact that a page refers to.
 6. A fact never forgets a value that it has had, including an earlier value that it was given.
 7. The finder lists hand-typed copies of each fact's present and former values, and of their spellings, on each page that's within the limit in README.md.
-8. A copy is whole words or numbers: 25 is never found in 250. Nor is it ever part of a longer number or email address.
+8. A copy is whole words or numbers: 25 is never found in 250. Nor is it ever part of a longer number, or of a longer email address if it has an @. Text with no @ isn't a copy if nothing but letters, digits, dots, plus signs, hyphens or underscores lies between its end and an email address's @. After the @ it can be one, since a domain can be a fact.
 9. A repair changes the copy that the writer saw, or the copies that their button counted, and nothing else on the page. Marking a coincidence changes no word or reference, and whatever does change those saves a version. A saved version is never rewritten.
 10. No two facts have the same name, and every fact's owner has an account.
 11. Only an admin can invite people, give roles or see email addresses.

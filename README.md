@@ -15,7 +15,7 @@ NOTES.md has the rules, and what was decided where SPEC.md is silent.
 - **Country codes aren't guessed.** 415-555-0142 isn't found in +1-415-555-0142 until it's given the spelling +1 415 555 0142.
 - **A price** is an amount with one currency sign before or after it. A point or a comma before the last two digits marks cents, and commas or narrow spaces may separate thousands. Other forms don't fit, such as $0.655, 1.200 €, $025 or US$25. A copy has the same amount, and the same sign on the same side.
 - Letters or a dash before a price's sign aren't read, so $25 is listed in "A$25" and "-$25".
-- A value with no @ is found inside an email address or a link, so Priya is listed in priya@example.com. The button repairs that too, unless it's first marked as a coincidence.
+- A value with no @ isn't found before an email address's @, so Priya isn't listed in priya.nair@example.com. It's found after the @, and inside a link.
 - A value or a spelling that doesn't fit its fact's kind is matched as text. Whatever the kind, a copy begins and ends where whole words do.
 - A value has up to 20 spellings, and each of those up to 200 characters, as a value does.
 - **A coincidence** lasts while its line keeps its words, wherever the line moves. If the page has that line twice, the line above has to keep its words too. Where that can't tell two apart, each goes with the unchanged lines next to it, those above first, and any that are left are taken in order.
@@ -54,7 +54,8 @@ The numbers are those of the rules in NOTES.md. The proofs trust Stet's store an
 - On a page that's searched, each such match is found, unless a copy that overlaps it hides it, as NOTES.md describes. A list of under 200 rows has all that were found for it (7).
 - The list names every page that it left unsearched, and no page gives it over 200,000 copies (14). Which pages get searched, and that no one page stops the finder, are only tested.
 - A copy never begins or ends between two English letters or digits, or at the point, comma or narrow space inside a number. So 25 isn't found in 250 or 25.50 (8).
-- A copy with an @ in it never runs on, by a dot, a plus sign or a hyphen, into a letter or digit. So help@example.com isn't found in it.help@example.com (8). A value with no @ isn't covered, and is found inside an address.
+- A copy with an @ in it never runs on, by a dot, a plus sign or a hyphen, into a letter or digit. So help@example.com isn't found in it.help@example.com (8).
+- A copy with no @ never runs up to an email address's @ by letters, digits, dots, plus signs, hyphens or underscores. So Priya isn't found in priya.nair@example.com (8).
 - A phone number's copy has the same digits and +, and no half of a pair of brackets. A price's has the same amount, and the same sign on the same side (15). This doesn't cover a value or spelling that doesn't fit the kind, which is matched as text.
 
 Those proofs rely on how the code reads words and numbers. It's proved to drop only spaces and invisible characters when it cuts text into words, and never to take one number in the digits 0 to 9 for another. The rest is only tested: other alphabets, capitals, invisible characters, apostrophes, dashes, times and fractions, which forms count as a phone number or a price, and when the digits beside one rule it out.

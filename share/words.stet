@@ -4,7 +4,15 @@ import unicode
 import ./texts { is_visible }
 
 // `start` and `end` count characters. Words that count as the same have the same `key`.
-pub data Word { start: Size, end: Size, key: Text, before: Tie, after: Tie }
+pub data Word {
+  start: Size,
+  end: Size,
+  key: Text,
+  before: Tie,
+  after: Tie,
+  is_at_sign: Bool,
+  is_in_mailbox: Bool,  // What follows it runs up to an email address's @.
+}
 
 // What a word may be part of, going by the sign or space on one side of it. Such words aren't
 // joined into one, since example.com has to be found in help@example.com, and 1 250 with any kind
@@ -16,7 +24,11 @@ pub fn is_fragment(line: [Word], first: Int, last: Int) -> Bool {
   require 0 <= first <= last < line.size
 
   ties = [line[first].before, line[last].after]
-  ties.has(:number) or (ties.has(:address) and any i in first..=last { line[i].key == "@" })
+  if ties.has(:number) { return true }
+  (runs_on, is_in_mailbox) = (ties.has(:address), line[last].is_in_mailbox)
+  if not runs_on and not is_in_mailbox { return false }
+  has_at_sign = any i in first..=last { line[i].is_at_sign }
+  if has_at_sign { runs_on } else { is_in_mailbox }
 }
 
 // Invisible characters are passed over, so they neither end a word nor change it.
@@ -34,9 +46,12 @@ pub fn split(chars: [Char]) -> List<Word> {
   claim result.size == as_seen.size and every i, word in result {
     word.key == as_seen[i].key
       and (word.before, word.after) == (as_seen[i].before, as_seen[i].after)
+      and (word.is_at_sign, word.is_in_mailbox) == (as_seen[i].is_at_sign, as_seen[i].is_in_mailbox)
       and visible(chars[..word.start]).size == as_seen[i].start
       and visible(chars[..word.end]).size == as_seen[i].end
   }
+
+  claim every word in result { word.is_at_sign == (chars[word.start] == '@') }
 
   places = visible_places(chars)
   split_visible(chars.filter(char => is_visible(char)))
@@ -60,6 +75,7 @@ fn visible_places(chars: [Char]) -> List<Size> {
     at < chars.size and visible(chars[..at]).size == i and visible(chars[..at + 1]).size == i + 1
   }
 
+  claim every i, at in result { chars[at] == visible(chars)[i] }
   claim every later, at in result {
     every earlier in 0..later { result[earlier] < at }
   }
@@ -95,8 +111,13 @@ fn split_visible(chars: [Char]) -> List<Word> {
 
   claim every word in result {
     every at in word.start..word.end {
-      if chars[at] == '@' { word.key == "@" }
+      if chars[at] == '@' { at == word.start }
     }
+  }
+
+  claim every word in result {
+    word.is_at_sign == (chars[word.start] == '@')
+      and word.is_in_mailbox == leads_to_at_sign(chars, word.end)
   }
 
   // Only spaces are left out.
@@ -104,6 +125,7 @@ fn split_visible(chars: [Char]) -> List<Word> {
     char.is_space() or any word in result { word.start <= at < word.end }
   }
 
+  mailboxes = mailbox_places(chars)
   var words = List<Word>(), start = 0
   for end in 1..chars.size + 1 {
     invariant every at in 0..start {
@@ -122,6 +144,8 @@ fn split_visible(chars: [Char]) -> List<Word> {
         key: key_of(chars[start..end]),
         before: tie_across(chars, start - 1, -1),
         after: tie_across(chars, end, 1),
+        is_at_sign: chars[start] == '@',
+        is_in_mailbox: mailboxes[end],
       })
     }
 
@@ -129,6 +153,24 @@ fn split_visible(chars: [Char]) -> List<Word> {
   }
 
   words
+}
+
+// Whether the text from each place on is the rest of an email address, from its @ or before. An @ is
+// an address's if a letter or digit comes straight after it.
+fn mailbox_places(chars: [Char]) -> List<Bool> {
+  claim result.size == chars.size + 1
+  claim every at, is_in_mailbox in result { is_in_mailbox == leads_to_at_sign(chars, at) }
+
+  var places = List.filled(chars.size + 1, false)
+  for at, char in reverse chars {
+    places[at] = if char == '@' {
+      unicode.is_word_char(char_at(chars, at + 1))
+    } else {
+      places[at + 1] and (char is '.' | '+' | '-' | '_' or unicode.is_word_char(char))
+    }
+  }
+
+  places
 }
 
 // What the claims promise about the place before `chars[at]`, in the text as a reader sees it.
@@ -244,14 +286,14 @@ fn is_letter_or_digit(char: Char) -> Bool {
 fn char_at(chars: [Char], at: Int) -> Char { chars.get(at) else ' ' }
 
 fn key_of(chars: [Char]) -> Text {
-  // So two different numbers never count as the same, and an @ is known by its key.
-  claim if chars.all(char => char is '0'..='9' | '.' | ',' | '@') {
+  // So two different numbers never count as the same.
+  claim if chars.all(char => char is '0'..='9' | '.' | ',') {
     result.bytes == chars.map(char => u8.wrap(u32(char)))
   }
 
   var key = ""
   for done, char in chars {
-    invariant if chars.all(it => it is '0'..='9' | '.' | ',' | '@') {
+    invariant if chars.all(it => it is '0'..='9' | '.' | ',') {
       key.bytes == chars[..done].map(it => u8.wrap(u32(it)))
     }
 
@@ -353,10 +395,7 @@ pub proof fn parts_are_fragments(chars: [Char], first: Int, last: Int) {
   claim if is_part_of_more(chars, start, end) { is_fragment(line, first, last) }
 
   // Nothing else is taken for one, or the finder would miss a copy.
-  claim if is_fragment(line, first, last) {
-    is_part_of_number(chars, start, end)
-      or (runs_on(chars, start, end) and any i in first..=last { line[i].key == "@" })
-  }
+  claim if is_fragment(line, first, last) { is_part_of_more(chars, start, end) }
 
   if chars[start..end].find('@') is some(offset) {
     at_sign_is_a_word(chars, first, last, start + offset)
@@ -370,7 +409,7 @@ proof fn at_sign_is_a_word(chars: [Char], first: Int, last: Int, at: Int) {
     and line[first].start <= at < line[last].end
     and chars[at] == '@'
 
-  claim any i in first..=last { line[i].key == "@" }
+  claim any i in first..=last { line[i].is_at_sign }
 
   (seen, place) = (visible(chars), visible(chars[..at]).size)
   prove chars == chars[..at] + ['@'] + chars[at + 1..]
