@@ -1,8 +1,6 @@
 # Notes
 
 ## Open questions about the spec
-- **Does "Repair N out of date" take in copies past the 200 rows that are listed?** Taken as yes, since the ticket doesn't name those among what it leaves alone. The button's number includes them, and that number is what the writer has seen of them under rule 9.
-- **Does a copy still "also match another fact" once it's marked as a coincidence for that other fact?** Taken as no, since a writer has then said which isn't meant, and its row stops saying "Also matches". So the button repairs it.
 - **Which @ is an email address's, in rule 8?** Taken as one with a letter or digit straight after it, so a domain needs no dot. Dana is found in "Dana@ noon", and not in "Dana@reception". Only a keyboard's hyphen counts, so she's found in "Dana—help@example.com".
 
 ## Rules that always hold
@@ -14,7 +12,7 @@
 6. A fact never forgets a value that it has had, including an earlier value that it was given.
 7. The finder lists hand-typed copies of each fact's present and former values, and of their spellings, on each page that's within the limit in README.md.
 8. A copy is whole words or numbers: 25 is never found in 250. Nor is it ever part of a longer number, or of a longer email address if it has an @. Text with no @ isn't a copy if nothing but letters, digits, dots, plus signs, hyphens or underscores lies between its end and an email address's @. After the @ it can be one, since a domain can be a fact.
-9. A repair changes the copy that the writer saw, or the copies that their button counted, and nothing else on the page. Marking a coincidence changes no word or reference, and whatever does change those saves a version. A saved version is never rewritten.
+9. A repair changes only copies that the writer saw, and nothing else on the page. Marking a coincidence changes no word or reference, and whatever does change those saves a version. A saved version is never rewritten.
 10. No two facts have the same name, and every fact's owner has an account.
 11. Only an admin can invite people, give roles or see email addresses.
 12. Only a writer or an admin can see a page's earlier versions.
@@ -41,6 +39,7 @@
 - The finder's limit is on one page, and there's none on the whole handbook.
 - A spelling can't repeat one of its fact's values. So once "Dana" has become "Dana Whitfield", it can't be made a spelling of that. If a spelling becomes a former value later, words typed exactly so are out of date, where they're matched as text.
 - $25 in "-$25" or "US$25" is the same price, and a repair leaves the dash or the letters in place.
+- A copy no longer "also matches" another fact once it's marked as a coincidence for that one, so the button repairs it.
 
 **Matching**
 - Capitals, the amount of space, invisible characters such as a soft hyphen, and the kind of dash or quote make no difference. Accents do, and so do Turkish's own capitals: Işık doesn't find IŞIK.
@@ -88,7 +87,7 @@
 
 **Repairing a fact's copies in one press**
 - The button is above a fact's copies, on the finder and on the fact's own screen, if it would repair two or more. It doesn't ask first and has no Undo. A message then says how many copies it repaired, on how many pages.
-- It repairs the fact's out-of-date copies on every page that's searched. Each page that changes gets one version, under the writer's name.
+- It counts and repairs only the out-of-date rows that are listed under it, and is then offered for the next. So on the finder, where facts share the 200 rows, it may count fewer than on the fact's screen. Each page that changes gets one version, under the writer's name.
 - It neither counts nor repairs a copy that shares any of its words with another fact's listed copy, or with a coincidence of its own fact. So if "Mary Ann" and "Ann Lee" are both listed in "Mary Ann Lee", they're left to their rows.
 - It repairs all that it counted, or nothing. It's refused if the fact's value or those copies have changed since it was shown, or a page that has one has been edited. The writer can then press again.
 

@@ -1,6 +1,6 @@
 # Facts Written Once
 
-An office handbook whose prices, names and phone numbers live in one place. A writer drops a fact into a page by typing `@`, or its name as `{{Front desk number}}`, and readers see its present value. The finder lists each place where a present or former value is still typed by hand. One press turns that into a live reference, or marks it as a coincidence. If a fact has two or more copies that are out of date, a button above them repairs them all.
+An office handbook whose prices, names and phone numbers live in one place. A writer drops a fact into a page by typing `@`, or its name as `{{Front desk number}}`, and readers see its present value. The finder lists each place where a present or former value is still typed by hand. One press turns that into a live reference, or marks it as a coincidence. If two or more of a fact's listed copies are out of date, a button above them repairs those.
 
 A fact is text, a phone number or a price, and the last two are found however they're written. Its owner can also give any of its values other spellings, such as "Ms Whitfield", and add values that it had before the handbook began.
 

@@ -169,6 +169,8 @@ pub fn Span.moved(self, distance: Int) -> Span {
 
 pub fn Span.includes(self, other: Span) -> Bool { @start <= other.start and other.end <= @end }
 
+pub fn Span.overlaps(self, other: Span) -> Bool { @start < other.end and other.start < @end }
+
 pub fn Span.text_in(self, chars: [Char]) -> Text {
   claim 0 <= @start <= @end <= chars.size and utf8_chars(result) == codes(chars)[@start..@end]
 

@@ -64,7 +64,7 @@ test "a reader can't tell what an edit took out of a page" with scenarios {
 
 // `two_worlds` can't make these calls up by itself.
 fn try_other_calls(person: TestClient, their_id: Str) {
-  guess = Batch { fact_id: "code", value: "1234", count: 2, fingerprint: "" }
+  guess = Batch { fact_id: "code", scope: :handbook, value: "1234", count: 2, fingerprint: "" }
   for outsider in [copy person, anonymous()] {
     _ = outsider.post_call(Server.people.withdraw(their_id))
     _ = outsider.post_call(Server.sample.load())

@@ -6,7 +6,7 @@ import ../share/finder { Finder }
 import ../share/markup
 import ../share/repairs
 import ./account { signed_in }
-import ./copies { add_parking, editors_of }
+import ./copies { Tally, add_parking, editors_of }
 import ./facts { add_fact, change_kind, change_value, give_spelling }
 import ./history { go_back }
 import ./main { play }
@@ -42,34 +42,36 @@ fn marked_page(source: Str, presses: [u8]) -> List<Line> {
   lines
 }
 
-fn chosen(source: Str, presses: [u8] = []) -> List<Text> {
+fn repairable(copies: [Found]) -> List<Found> { copies.filter(it => is_repairable(it, copies)) }
+
+fn picked(source: Str, presses: [u8] = []) -> List<Text> {
   repairable(copies_in(marked_page(source, presses))).map(it => "{it.text}: {it.fact_id}")
 }
 
 test "only what's out of date is repairable, and not a coincidence" {
-  expect chosen("25, 30, 25\nMary Ann or Bo", presses: [0]) == ["25: fee", "Mary Ann: boss"]
-  expect chosen("").is_empty()
+  expect picked("25, 30, 25\nMary Ann or Bo", presses: [0]) == ["25: fee", "Mary Ann: boss"]
+  expect picked("").is_empty()
 }
 
 test "words that match two facts are left, until a writer rules the other one out" {
-  expect chosen("20\n25") == ["25: fee"]
-  expect chosen("20", presses: [0]).is_empty()
-  expect chosen("20", presses: [1]) == ["20: fee"]
+  expect picked("20\n25") == ["25: fee"]
+  expect picked("20", presses: [0]).is_empty()
+  expect picked("20", presses: [1]) == ["20: fee"]
 }
 
 test "a copy inside a longer one is only repairable once that's a coincidence" {
-  expect chosen("Room 25") == ["Room 25: room"]
-  expect chosen("Room 25", presses: [0]) == ["25: fee"]
+  expect picked("Room 25") == ["Room 25: room"]
+  expect picked("Room 25", presses: [0]) == ["25: fee"]
 }
 
 test "a copy is left if a repair would take some of another fact's words" {
-  expect chosen("Ann Lee Road").is_empty()
-  expect chosen("Ann Lee Road", presses: [1]) == ["Ann Lee: boss"]
+  expect picked("Ann Lee Road").is_empty()
+  expect picked("Ann Lee Road", presses: [1]) == ["Ann Lee: boss"]
 }
 
 test "a copy is left if a repair would take some of its own fact's coincidence" {
-  expect chosen("Mary Ann Lee") == ["Mary Ann: boss"]
-  expect chosen("Mary Ann Lee", presses: [0]).is_empty()
+  expect picked("Mary Ann Lee") == ["Mary Ann: boss"]
+  expect picked("Mary Ann Lee", presses: [0]).is_empty()
 }
 
 table Scrap | source: Str {
@@ -211,6 +213,26 @@ test "eighty copies on forty pages are repaired in one press" with scenarios, te
     tab.click("Repair 80 out of date")
     expect becomes_true(10s, () => tab.is_visible("Repaired 80 copies on 40 pages."))
     expect tab.count(css(".uses li")) == 40 and ids.all(id => editors_of(admin, id).size == 2)
+  })
+}
+
+test "the button repairs the rows that are listed, and is then offered for the next"
+    with scenarios, test_tabs {
+  set_time_limit(3m)
+  play(() => {
+    admin = signed_in("admin")
+    leave = add_fact(admin, "Leave", "25")
+    change_value(admin, leave, "30")
+    ids = List.filled_by(150, n => add_page(admin, "P{n}", "25 and 25"))
+    tab = admin.open_tab(each("/finder", "/facts/{leave}"))
+    expect tab.count(css(".quote")) == 200
+    tab.click("Repair 200 out of date")
+    expect becomes_true(10s, () => tab.is_visible("Repaired 200 copies on 100 pages."))
+    expect tab.texts(css(".where a")) == List.filled_by(100, n => "P{100 + n / 2}")
+    expect text_of(admin, ids[99]) == `{{Leave}} and {{Leave}}`
+    tab.click("Repair 100 out of date")
+    expect becomes_true(10s, () => tab.count(css(".quote")) == 0)
+    expect admin.send(Server.copies.tally()) == Tally {}
   })
 }
 

@@ -51,7 +51,7 @@ pub data Tally { outdated: Int = 0, current: Int = 0, pages: Int = 0, coincidenc
 // A page that's too dense to search.
 pub data UnsearchedPage { key id: Text, title: Text }
 
-// `unlisted` is how many more there are than fit in the list. A batch takes those in too.
+// `unlisted` is how many more there are than fit in the list.
 pub data Report {
   copies: List<ListedCopy>,
   unlisted: Int,
@@ -61,20 +61,22 @@ pub data Report {
 
 pub data Repaired { copies: Int, page_ids: List<Text> }
 
-pub data SearchedPage { id: Text, page: Page, copies: List<Found> }
-data Search { pages: List<SearchedPage> = [], unsearched: List<UnsearchedPage> = [] }
+// A copy that has a place in a list. `revision` is its page's.
+pub data Row { page_id: Text, revision: Int, found: Found, rivals: List<Text>, is_repairable: Bool }
+
+// It counts every copy that was asked for in `total`, but only keeps those that could be listed.
+data Search {
+  tally: Tally = Tally {},
+  total: Int = 0,
+  outdated: List<Row> = [],
+  current: List<Row> = [],
+  unsearched: List<UnsearchedPage> = [],
+}
+
+fn Search.rows(self) -> List<Row> { (@outdated + @current).first_items(max_listed) }
 
 export query tally(user: User, db: State) -> Tally {
-  var total = Tally {}
-  for searched in search(user, db, Finder(db.catalog(user)), :handbook).pages {
-    open = searched.copies.filter(it => not it.is_coincidence)
-    total.outdated += open.count(it => it.is_outdated)
-    total.current += open.count(it => not it.is_outdated)
-    total.coincidences += searched.copies.size - open.size
-    if not open.is_empty() { total.pages += 1 }
-  }
-
-  total
+  search(user, db, Finder(db.catalog(user)), :handbook, false).tally
 }
 
 // Lists either the copies to repair or the coincidences. Those that are out of date come first.
@@ -123,16 +125,13 @@ export query list(user: User, db: State, scope: Scope, are_coincidences: Bool) -
   }
 
   facts = db.catalog(user)
-  Search { pages, unsearched } = search(user, db, Finder(facts), scope)
-  var wanted = wanted_copies(pages, scope, are_coincidences)
-  unlisted = max(0, wanted.size - max_listed)
-  wanted.truncate(max_listed)
-  offered = if are_coincidences or scope is :page(_) { [] } else { batches.offered(pages, facts) }
+  outcome = search(user, db, Finder(facts), scope, are_coincidences)
+  rows = outcome.rows()
   Report {
-    copies: wanted.map(((index, found)) => listed(pages[index], found, facts)),
-    unlisted,
-    unsearched,
-    batches: offered.filter(batch => wanted.any(((_, found)) => found.fact_id == batch.fact_id)),
+    copies: rows.map(row => listed(row, db.page(user, row.page_id), facts)),
+    unlisted: outcome.total - rows.size,
+    unsearched: outcome.unsearched,
+    batches: if scope is :page(_) { [] } else { batches.offered(rows, scope, facts) },
   }
 }
 
@@ -159,7 +158,7 @@ export mutation link(user: User, edit db: State, edit tx: Tx, seen: Seen<Sightin
   Edition { id, revision: db.page(user, id).revision }
 }
 
-// Repairs all the copies that a fact's button counted, or none.
+// Repairs all the rows that a fact's button counted, or none.
 export mutation link_all(user: User, edit db: State, edit tx: Tx, seen: Seen<Batch>) -> Repaired {
   claim if succeeds {
     user.role >= Role.writer.rank() and result.copies == seen.value.count
@@ -167,54 +166,39 @@ export mutation link_all(user: User, edit db: State, edit tx: Tx, seen: Seen<Bat
 
   claim db.has_same_facts(old db)
 
-  // A page with copies to repair gets one version, which links just those. The rest get none.
+  // A page with rows to repair gets one version, which links just those. The rest get none.
+  spec known = (old db).catalog(user)
   claim if succeeds {
-    every id: Text {
+    search(user, old db, Finder(known), seen.value.scope, false) returns shown and every id: Text {
       is_pressed(
         (old db).saved_page(id),
         db.saved_page(id),
-        seen.value.fact_id,
-        (old db).catalog(user),
+        copies_on(id, batches.chosen(shown.rows(), seen.value.fact_id)),
         tx.user_id,
       )
     }
   }
 
-  (fact_id, facts) = (seen.value.fact_id, db.catalog(user))
-  pages = search(user, db, Finder(facts), :handbook).pages
-  batch = batches.offered(pages, facts).first_where(it => it.fact_id == fact_id)
+  Batch { fact_id, scope, .. } = seen.value
+  facts = db.catalog(user)
+  rows = search(user, db, Finder(facts), scope, false).rows()
+  batch = batches.offered(rows, scope, facts).first_where(it => it.fact_id == fact_id)
     else fail calls.invalid(batch_changed)
   seen.check_unchanged(batch, batch_changed)
 
-  prove db.saved_fact(fact_id) is not none
-  var repaired = Repaired { copies: 0, page_ids: [] }
-  for done, searched in pages {
-    invariant db.has_same_facts(old db)
-    invariant if (old db).is_valid() { db.is_valid() }
-    invariant repaired.copies == batches.count_in(pages[..done], fact_id)
-    invariant every id: Text {
-      if any earlier in pages[..done] { earlier.id == id } {
-        is_pressed((old db).saved_page(id), db.saved_page(id), fact_id, facts, tx.user_id)
-      } else {
-        db.saved_page(id) == (old db).saved_page(id)
-      }
-    }
-
-    copies = batches.repairable(searched.copies).filter(it => it.fact_id == fact_id)
-    prove db.saved_page(searched.id) == searched.page
-    prove copies == batch_in(searched.page, fact_id, facts)
-    if copies.is_empty() { continue }
-    spec previous = db
-    var page = db.page_to_change(user, searched.id)
-    repairs.link_all(edit page.lines, copies)
-    db.revise_page(tx, searched.id, page)
-    prove db.differs_only_in_page(previous, searched.id)
-    prove is_pressed(searched.page, db.saved_page(searched.id), fact_id, facts, tx.user_id)
-    repaired.copies += copies.size
-    repaired.page_ids.push(searched.id)
+  chosen = batches.chosen(rows, fact_id)
+  page_ids = Set.of(chosen.map(row => copy row.page_id)).into_list()
+  for id in page_ids {
+    var page = db.page_to_change(user, id)
+    repairs.link_all(edit page.lines, copies_on(id, chosen))
+    db.revise_page(tx, id, page)
   }
 
-  repaired
+  Repaired { copies: chosen.size, page_ids }
+}
+
+fn copies_on(page_id: Text, rows: [Row]) -> List<Found> {
+  rows.filter(row => row.page_id == page_id).map(row => copy row.found)
 }
 
 const batch_changed = "This fact or its copies have just changed, so nothing was repaired."
@@ -247,90 +231,55 @@ export mutation set_coincidence(
   db.put_page(id, page)
 }
 
-fn search(user: User, db: State, searcher: Finder, scope: Scope) -> Search {
+fn search(user: User, db: State, searcher: Finder, scope: Scope, are_coincidences: Bool) -> Search {
   claim if succeeds { user.role >= Role.writer.rank() }
-  claim if succeeds {
-    every searched in result.pages {
-      scope.has_page(searched.id)
-        and db.saved_page(searched.id) == searched.page
-        and searcher.search(searched.page.lines) == searched.copies
-    }
-  }
-
-  claim if succeeds {
-    every named in result.unsearched {
-      db.saved_page(named.id) is some(page) and searcher.search(page.lines) is none
-    }
-  }
-
-  claim if succeeds {
-    every id: Text {
-      if db.saved_page(id) is not none and scope.has_page(id) { result.has(id) }
-    }
-  }
-
-  claim if succeeds {
-    every i, a in result.pages {
-      every b in result.pages[..i] { a.id != b.id }
-    }
-  }
 
   state.check_may_write(user)
   pages = if scope is :page(id) { [(copy id, db.page(user, id))] } else { db.all_pages(user) }
   var outcome = Search {}
-  for done, (id, page) in pages {
-    invariant every (earlier, _) in pages[..done] { outcome.has(earlier) }
-    invariant every searched in outcome.pages {
-      every (later, _) in pages[done..] { searched.id != later }
+  for (id, page) in pages {
+    copies = searcher.search(page.lines) else {
+      outcome.unsearched.push(UnsearchedPage { id, title: body.title(page.lines, searcher.facts) })
+      continue
     }
 
-    invariant every i, a in outcome.pages {
-      every b in outcome.pages[..i] { a.id != b.id }
-    }
-
-    match searcher.search(page.lines) {
-      some(copies) => outcome.pages.push(SearchedPage { id, page, copies })
-      none => outcome.unsearched.push(UnsearchedPage {
-        id,
-        title: body.title(page.lines, searcher.facts),
-      })
+    outcome.tally.add(copies)
+    for found in copies {
+      if not scope.has_fact(found.fact_id) or found.is_coincidence != are_coincidences { continue }
+      outcome.total += 1
+      edit kept = if found.is_outdated { outcome.outdated } else { outcome.current }
+      if kept.size < max_listed { kept.push(row_of(id, page, found, copies, searcher.facts)) }
     }
   }
 
   outcome
 }
 
-// Each comes with the index of its page.
-fn wanted_copies(
-  pages: [SearchedPage],
-  scope: Scope,
-  are_coincidences: Bool,
-) -> List<(Size, Found)> {
-  claim every (index, found) in result {
-    index < pages.size
-      and pages[index].copies.has(found)
-      and scope.has_fact(found.fact_id)
-      and found.is_coincidence == are_coincidences
-  }
+fn Scope.has_fact(self, fact_id: Text) -> Bool {
+  if self is :fact(id) { id == fact_id } else { true }
+}
 
-  claim every index, searched in pages {
-    every found in searched.copies {
-      if scope.has_fact(found.fact_id) and found.is_coincidence == are_coincidences {
-        result.has((index, found))
-      }
-    }
-  }
+// Adds one page's copies.
+fn Tally.add(edit self, copies: [Found]) {
+  coincidences = copies.count(it => it.is_coincidence)
+  @outdated += copies.count(it => not it.is_coincidence and it.is_outdated)
+  @current += copies.count(it => not it.is_coincidence and not it.is_outdated)
+  @coincidences += coincidences
+  if coincidences < copies.size { @pages += 1 }
+}
 
-  var wanted = List<(Size, Found)>()
-  for index, searched in pages {
-    for found in searched.copies {
-      if scope is :fact(id) and found.fact_id != id { continue }
-      if found.is_coincidence == are_coincidences { wanted.push((index, found)) }
-    }
-  }
+fn row_of(page_id: Str, page: Page, found: Found, copies: [Found], facts: Catalog) -> Row {
+  rivals = copies.filter(it => {
+    (it.line, it.in_line) == (found.line, found.in_line) and it != found and not it.is_coincidence
+  })
 
-  wanted.sort_by(((_, found)) => not found.is_outdated)
-  wanted
+  Row {
+    page_id,
+    revision: page.revision,
+    found,
+    rivals: rivals.map(it => facts.fact(it.fact_id).name),
+    is_repairable: batches.is_repairable(found, copies),
+  }
 }
 
 // A sighting comes from the browser, so it only picks among the copies that the finder has found.
@@ -353,20 +302,17 @@ fn find_again(seen: Seen<Sighting>, page: Page, facts: Catalog) -> Found {
   found
 }
 
-fn listed(searched: SearchedPage, found: Found, facts: Catalog) -> ListedCopy {
-  claim result.sighting.page_id == searched.id and result.sighting.points_to(found)
+fn listed(row: Row, page: Page, facts: Catalog) -> ListedCopy {
+  claim result.sighting.page_id == row.page_id and result.sighting.points_to(row.found)
 
-  rivals = searched.copies.filter(it => {
-    (it.line, it.in_line) == (found.line, found.in_line) and it != found and not it.is_coincidence
-  })
-
+  Row { page_id, found, rivals, .. } = row
   ListedCopy {
-    id: "{searched.id} {found.line} {found.in_line.start} {found.fact_id}",
-    sighting: sighting_of(searched.id, searched.page, found, facts),
-    page_title: body.title(searched.page.lines, facts),
+    id: "{page_id} {found.line} {found.in_line.start} {found.fact_id}",
+    sighting: sighting_of(page_id, page, found, facts),
+    page_title: body.title(page.lines, facts),
     fact_name: facts.fact(found.fact_id).name,
     is_outdated: found.is_outdated,
-    rivals: rivals.map(it => facts.fact(it.fact_id).name),
+    rivals,
   }
 }
 
@@ -414,30 +360,15 @@ spec fn Sighting.points_to(self, found: Found) -> Bool {
     and @is_coincidence == found.is_coincidence
 }
 
-spec fn batch_in(page: Page, fact_id: Text, facts: Catalog) -> [Found] {
-  copies = Finder(facts).search(page.lines) else return []
-  batches.repairable(copies).filter(it => it.fact_id == fact_id)
-}
-
-spec fn is_pressed(was: Page?, now: Page?, fact_id: Text, facts: Catalog, editor_id: Text) -> Bool {
-  (some(before), some(after)) = (was, now) else return was == now
-  copies = batch_in(before, fact_id, facts)
-  if copies.is_empty() { return after == before }
+spec fn is_pressed(was: Page?, now: Page?, copies: [Found], editor_id: Text) -> Bool {
+  if copies.is_empty() { return now == was }
+  (some(before), some(after)) = (was, now) else return false
   after.revision == before.revision + 1
     and after.editor_id == editor_id
     and after.chapter == before.chapter
     and repairs.are_linked(before.lines, after.lines, copies)
 }
 
-spec fn Search.has(self, page_id: Text) -> Bool {
-  (any searched in @pages { searched.id == page_id })
-    or any named in @unsearched { named.id == page_id }
-}
-
 spec fn Scope.has_page(self, page_id: Text) -> Bool {
   if self is :page(id) { id == page_id } else { true }
-}
-
-spec fn Scope.has_fact(self, fact_id: Text) -> Bool {
-  if self is :fact(id) { id == fact_id } else { true }
 }

@@ -131,7 +131,7 @@ test "a late repair doesn't land on another line that has the same words" {
 }
 
 // An edit sorts a page's rows by `new_place`.
-data Row { wording: Wording, is_in_both: Bool, new_place: u8 }
+data PageRow { wording: Wording, is_in_both: Bool, new_place: u8 }
 
 // The last two only differ further from their copy than it's quoted.
 table Wording | start: Str | is_long: Bool {
@@ -141,7 +141,7 @@ table Wording | start: Str | is_long: Bool {
   vans        | "Vans"     | true
 }
 
-fn page_of(rows: [Row], revision: Int) -> Page {
+fn page_of(rows: [PageRow], revision: Int) -> Page {
   lines = rows.flat_map(row => {
     lines_of("{row.wording.start}{" and".repeat(if row.wording.is_long { 30 } else { 0 })} 25")
   })
@@ -151,7 +151,7 @@ fn page_of(rows: [Row], revision: Int) -> Page {
 
 // An edit either adds rows or removes them, since to swap one for its twin is no edit.
 test "a press from before an edit only ever settles the copy that was seen" (
-  rows: List<Row>,
+  rows: List<PageRow>,
   is_adding: Bool,
 ) {
   set_time_limit(2m)
@@ -387,16 +387,19 @@ test "of writers who press at once, only one repairs the page" {
   })
 }
 
-test "a batch takes in the copies that don't fit in the list" {
+test "a batch only has the rows of its own list, where other facts' rows take up some places" {
   play(() => {
     admin = signed_in("admin")
-    fee = add_fact(admin, "Fee", "20")
+    (fee, toll) = (add_fact(admin, "Fee", "20"), add_fact(admin, "Toll", "7"))
     change_value(admin, fee, "25")
-    _ = (add_page(admin, "Cars", "20 ".repeat(205)), add_page(admin, "Vans", "20 or 25"))
+    change_value(admin, toll, "8")
+    _ = add_page(admin, "Bikes", "7, ".repeat(150))
+    (cars, vans) = (add_page(admin, "Cars", "20, ".repeat(205)), add_page(admin, "Vans", "20"))
     offered = admin.send(Server.copies.list(:handbook, false)).batches
-    expect offered == [batch_for(admin, fee)] and offered[0].count == 206
-    expect repair_all(admin, offered[0]).copies == 206
-    expect admin.send(Server.copies.tally()) == Tally { current: 1, pages: 1 }
+    expect offered.map(it => it.count) == [150, 50] and batch_for(admin, fee).count == 200
+    expect repair_all(admin, offered[1]) == Repaired { copies: 50, page_ids: [cars] }
+    expect text_of(admin, cars) == (`{{Fee}}, `.repeat(50) + "20, ".repeat(155)).trim_end()
+    expect text_of(admin, vans) == "20" and batch_for(admin, fee).count == 156
   })
 }
 

@@ -8,14 +8,15 @@ PROSE = "Before you book anything, please ask your manager, and keep each of the
 
 
 def press(fact_id, pages, copies):
-    """Each of the pages has that many copies of the fact, and no other page has any."""
+    """The list has that many copies of the fact on each of the pages, and none on any other."""
     [batch] = timed("copies/list", scope={"fact": fact_id}, are_coincidences=False)["batches"]
+    used = len(call("contents/using", fact_id=fact_id))
     start = time.monotonic()
     repaired = timed("copies/link_all", seen=batch)
     assert time.monotonic() - start < 10
     assert batch["count"] == repaired["copies"] == copies * len(pages), repaired["copies"]
     assert sorted(repaired["page_ids"]) == sorted(pages)
-    assert len(timed("contents/using", fact_id=fact_id)) == len(pages)
+    assert len(timed("contents/using", fact_id=fact_id)) == used + len(pages)
     for page in pages:
         assert len(call("history/timeline", id=page)["versions"]) == 2
 
@@ -26,13 +27,9 @@ with server():
     press(desk, [add_page(f"Phones {n}", text) for n in range(40)], 2)
 
     fee = add_fact("Fee", "$10", "$12", kind="price")
-    press(fee, [add_page(f"Fees {n}", PROSE * 240 + "Pay $10.") for n in range(300)], 1)
-
-    # Every character is a copy, all in one line.
-    sign = add_fact("Sign", "§", "¶")
-    dense = [add_page(f"Signs {n}", "§" * 20_000) for n in range(5)]
-    press(sign, dense, 20_000)
-    assert call("pages/source", id=dense[0])["text"] == "{{Sign}}" * 20_000 + "\n"
+    fees = [add_page(f"Fees {n}", PROSE * 240 + "Pay $10.") for n in range(300)]
+    press(fee, fees[:200], 1)
+    press(fee, fees[200:], 1)
 
     # Every copy overlaps 199 others, so none can be repaired.
     for n in range(200):
@@ -40,3 +37,9 @@ with server():
     add_page("Shared", "!" * 490)
     report = timed("copies/list", scope="handbook", are_coincidences=False)
     assert (report["unlisted"], report["batches"]) == (200 * 490 - 200, [])
+
+    # Every character is a copy, all in one line.
+    sign = add_fact("Sign", "§", "¶")
+    dense = [add_page(f"Signs {n}", "§" * 20_000) for n in range(5)]
+    press(sign, dense[:1], 200)
+    assert call("pages/source", id=dense[0])["text"] == "{{Sign}}" * 200 + "§" * 19_800 + "\n"
