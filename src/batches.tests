@@ -4,9 +4,10 @@ import ../share/body { Line }
 import ../share/catalog { Catalog, KnownFact }
 import ../share/finder { Finder }
 import ../share/markup
+import ../share/numbers { Kind }
 import ../share/repairs
 import ./account { signed_in }
-import ./copies { Tally, add_parking, editors_of }
+import ./copies { Tally, add_parking, editors_of, sightings }
 import ./facts { add_fact, change_kind, change_value, give_spelling }
 import ./history { go_back }
 import ./main { play }
@@ -198,6 +199,89 @@ test "the button leaves words that match two facts to their rows" with scenarios
     expect as_read(invited("bo").0, page)[1] == "Bring $10. Parking is $12, so keep $12 handy."
     expect tab.texts(css(".quote mark")) == ["$10", "$10"]
     expect tab.texts(css(".finding small")) == ["Also matches Lunch.", "Also matches Parking."]
+  })
+}
+
+test "the button leaves a name in a link to its row, and a name in an address isn't listed"
+    with scenarios, test_tabs {
+  play(() => {
+    admin = signed_in("admin")
+    manager = add_fact(admin, "Manager", "Priya Nair")
+    give_spelling(admin, manager, "Priya Nair", "Priya")
+    change_value(admin, manager, "Sam Ortiz")
+    kept: List<Text> = [
+      "priya@example.com",
+      "priya.nair@example.com",
+      "it+priya@example.com",
+      "https://wiki.example.com/priya-nair/keys",
+    ]
+
+    page = add_page(admin, "Keys", kept.join("\n") + "\nAsk Priya, or see Priya's desk.")
+    tab = admin.open_tab("/pages/{page}")
+    expect tab.texts(css(".prose mark")) == ["priya-nair", "Priya", "Priya"]
+    tab.visit("/finder")
+    expect tab.count(css(".quote")) == 3
+    tab.click("Repair 2 out of date")
+    expect as_read(invited("bo").0, page)[1..] == kept + ["Ask Sam Ortiz, or see Sam Ortiz's desk."]
+    expect tab.texts(css(".quote mark")) == ["priya-nair"]
+    _ = add_fact(admin, "Domain", "example.com")
+    expect sightings(admin).count(it => it.text == "example.com" and it.before.has('@')) == 3
+  })
+}
+
+// The button should leave the first line, and turn the second into `repaired`.
+data Spoilable { kind: Kind, was: Text, now: Text, first: Text, second: Text, repaired: Text }
+
+const spoilables: List<Spoilable> = [
+  Spoilable {
+    kind: :text,
+    was: "25",
+    now: "30",
+    first: "Closed on 2026-12-25",
+    second: "Leave is 25 days, so book all 25. 3 are fixed.",
+    repaired: "Leave is 30 days, so book all 30. 3 are fixed.",
+  },
+  Spoilable {
+    kind: :phone,
+    was: "020 7946 0142",
+    now: "020 7946 0199",
+    first: "+44 (0)20 7946 0142",
+    second: "Call 020 7946 0142 (or 02079460142).",
+    repaired: "Call 020 7946 0199 (or 020 7946 0199).",
+  },
+  Spoilable {
+    kind: :price,
+    was: "€25",
+    now: "€26",
+    first: "20 € 25 € 30 €",
+    second: `Pay €25, or "€25" by card.`,
+    repaired: `Pay €26, or "€26" by card.`,
+  },
+  Spoilable {
+    kind: :text,
+    was: "Acme",
+    now: "Acme Group",
+    first: "Write to help@acme.com",
+    second: "Acme pays. Ask Acme.",
+    repaired: "Acme Group pays. Ask Acme Group.",
+  },
+]
+
+test "the button leaves part of a date, a number or an address to its row"
+    with scenarios, test_tabs {
+  play(() => {
+    (admin, case) = (signed_in("admin"), spoilables[each(0..spoilables.size)])
+    fact = add_fact(admin, "Fact", case.was)
+    change_kind(admin, fact, case.kind)
+    change_value(admin, fact, case.now)
+    page = add_page(admin, "Notes", "{case.first}\n{case.second}")
+    tab = admin.open_tab("/facts/{fact}")
+    expect tab.count(css(".quote")) == 3
+    tab.click("Repair 2 out of date")
+    expect as_read(invited("bo").0, page)[1..] == [case.first, case.repaired]
+    expect tab.texts(css(".quote")) == [case.first]
+    tab.click("Use the fact")
+    expect text_of(admin, page).lines()[0].contains(`{{Fact}}`)
   })
 }
 
