@@ -105,6 +105,50 @@ test "a copy is repairable just if nothing else that's listed lays claim to its 
   })
 }
 
+// What a reader sees each of these as. A closing 's is only a letter if it's before the copy.
+type Look = letter | digit | space | sign | closing | nothing
+
+table Neighbor | source: Str  | look: Look {
+  letter       | "é"          | :letter
+  digit        | "7"          | :digit
+  arabic_digit | "٧"          | :digit
+  reference    | `{{Seats}}`  | :digit
+  named        | `{{Street}}` | :letter
+  space        | " "          | :space
+  no_break     | "\u{a0}"     | :space
+  slash        | "/"          | :sign
+  point        | "."          | :sign
+  dash         | "—"          | :sign
+  possessive   | "'s"         | :closing
+  curly        | "’S"         | :closing
+  invisible    | "\u{200b}"   | :nothing
+}
+
+type Neighbors = List<Neighbor> where it.size <= 4
+
+// They're given in order, starting from the copy.
+fn keep_apart(neighbors: [Neighbor], are_before: Bool) -> Bool {
+  var has_space = false, has_more = false
+  for neighbor in neighbors {
+    look = if neighbor.look == :closing and are_before { Look.letter } else { neighbor.look }
+    if look == :letter and not has_space { return false }
+    if look == :digit and not (has_space and has_more) { return false }
+    if look == :space { has_space = true } else if look != :nothing { has_more = true }
+  }
+
+  true
+}
+
+test "a copy is repairable just if it stands apart from other letters and digits" (
+  before: Neighbors,
+  after: Neighbors,
+) {
+  (left, right) = (before.reversed().map(it => Text(it.source)), after.map(it => Text(it.source)))
+  copies = copies_in(marked_page("- {left.join("")}Mary Ann{right.join("")}", []))
+  expect repairable(copies)
+    == if keep_apart(before, true) and keep_apart(after, false) { copies } else { [] }
+}
+
 // ## Through the page
 
 fn offers(tab: BrowserTab) -> List<Text> {
