@@ -23,6 +23,7 @@
 17. Repairing a fact's copies in one press never repairs a coincidence, or a copy that's right for now.
 18. One press gives a page one new version at most.
 19. A coincidence lasts while its line keeps its words, as described below, and never passes to other words.
+20. The button never counts or repairs a copy if, as a reader sees the line, no space parts it from some other letter or digit, or only spaces part it from a digit. A closing 's doesn't count. The copy stays listed, and its row can repair it.
 
 ## Other rules
 **Decided by the owner**

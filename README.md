@@ -18,6 +18,7 @@ NOTES.md has the rules, and what was decided where SPEC.md is silent.
 - A value with no @ isn't found before an email address's @, so Priya isn't listed in priya.nair@example.com. It's found after the @, and inside a link.
 - A value or a spelling that doesn't fit its fact's kind is matched as text. Whatever the kind, a copy begins and ends where whole words do.
 - A value has up to 20 spellings, and each of those up to 200 characters, as a value does.
+- **The button leaves a copy to its row** if, as a reader sees the line, no space parts it from some other letter or digit, or only spaces part it from a digit. A closing 's doesn't count. That spares links, dates and longer numbers, but it only goes by the characters: "$10/day" waits for its row, and "$10 million" doesn't.
 - **A coincidence** lasts while its line keeps its words, wherever the line moves. If the page has that line twice, the line above has to keep its words too. Where that can't tell two apart, each goes with the unchanged lines next to it, those above first, and any that are left are taken in order.
 - The finder leaves out a page that takes over 200,000 steps to search. It takes a step for each word or sign that a reader sees, each time that one fits a value so far, for each character that it compares with a phone number or a price, each time that it does, for each match, and for each character of a copy. A full page of ordinary prose takes under a tenth of that, however often the values have changed. A page that's left out is named as not searched, with a link, on the finder's screen, on each fact's and on its own. It can still be read, edited and deleted.
 - That limit is on one page, so several pages near it can together exhaust the finder. Eight with 98,000 copies each ran it out of memory. They can still be opened and deleted.

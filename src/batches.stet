@@ -1,8 +1,12 @@
 // Which copies can be repaired in one press, with no writer to look at each.
 import codec
 import sha256 { Sha256 }
+import unicode
+import ../share/body { Line, Span }
 import ../share/catalog { Catalog }
 import ../share/finder { Found }
+import ../share/texts { is_visible }
+import ../share/words
 import ./copies { Row, Scope }
 
 // The rows that a fact's button offers to repair, in the list for `scope`. `fingerprint` stands for
@@ -47,8 +51,11 @@ fn fingerprint(rows: [Row]) -> Text {
   codec.hex(hash.digest())
 }
 
-// Whether one of a page's copies is out of date, and can only mean its own fact.
-pub fn is_repairable(found: Found, copies: [Found]) -> Bool {
+// Whether one of a page's copies is out of date, and can only mean its own fact. It's in `line`.
+pub fn is_repairable(found: Found, copies: [Found], line: Line, facts: Catalog) -> Bool {
+  // No repair changes part of a link, a date or a longer number.
+  claim if result { is_set_apart(line.text(facts).char_list(), found.in_line) }
+
   // No repair takes any of the words of a copy that's right for now, or of its fact's coincidence.
   claim if result {
     every other in copies {
@@ -62,7 +69,32 @@ pub fn is_repairable(found: Found, copies: [Found]) -> Bool {
     }
   }
 
-  found.is_outdated and not found.is_coincidence and not copies.any(it => casts_doubt(it, found))
+  found.is_outdated
+    and not found.is_coincidence
+    and not copies.any(it => casts_doubt(it, found))
+    and not is_run_together(line.text(facts).char_list(), found.in_line)
+}
+
+// Whether it may be part of something longer, which only a writer can judge.
+fn is_run_together(chars: [Char], span: Span) -> Bool {
+  claim result != is_set_apart(chars, span)
+
+  before = chars[..span.start].filter(char => is_visible(char))
+  after = chars[span.end..].filter(char => is_visible(char))
+  start = 1 + (before.find_last_where(char => char.is_space()) else -1)
+  end = after.find_where(char => char.is_space()) else after.size
+  before[start..].any(char => unicode.is_word_char(char))
+    or (any at in 0..end {
+      unicode.is_word_char(after[at]) and not is_closing_s(after, at)
+    })
+    or unicode.is_digit(before.last_where(char => not char.is_space()) else ' ')
+    or unicode.is_digit(after.first_where(char => not char.is_space()) else ' ')
+}
+
+fn is_closing_s(chars: [Char], at: Int) -> Bool {
+  chars.get(at) is some('s' | 'S')
+    and words.plain(chars.get(at - 1) else ' ') == '\''
+    and not unicode.is_word_char(chars.get(at + 1) else ' ')
 }
 
 // Another fact's coincidence leaves no doubt, since a writer has ruled that out.
@@ -74,6 +106,21 @@ fn casts_doubt(other: Found, found: Found) -> Bool {
 }
 
 // ## What the claims mean
+
+// A space parts it from every other letter or digit but a closing 's, and more than spaces part it
+// from every digit.
+spec fn is_set_apart(chars: [Char], span: Span) -> Bool {
+  if not (0 <= span.start <= chars.size and 0 <= span.end <= chars.size) { return false }
+  before = chars[..span.start].filter(char => is_visible(char))
+  after = chars[span.end..].filter(char => is_visible(char))
+  (every at, char in before { is_parted(char, before[at + 1..]) })
+    and every at, char in after { is_closing_s(after, at) or is_parted(char, after[..at]) }
+}
+
+spec fn is_parted(char: Char, between: [Char]) -> Bool {
+  (not unicode.is_word_char(char) or any it in between { it.is_space() })
+    and (char.is_space() or not unicode.is_digit(char) or any it in between { not it.is_space() })
+}
 
 spec fn share_a_character(a: Found, b: Found) -> Bool {
   a.line == b.line

@@ -1,6 +1,5 @@
 import test_tabs { BrowserTab, css }
 import server/scenarios { TestClient, becomes_true, wait }
-import ../share/body { Line }
 import ../share/catalog { Catalog, KnownFact }
 import ../share/finder { Finder }
 import ../share/markup
@@ -43,10 +42,13 @@ fn marked_page(source: Str, presses: [u8]) -> List<Line> {
   lines
 }
 
-fn repairable(copies: [Found]) -> List<Found> { copies.filter(it => is_repairable(it, copies)) }
+fn repairable(lines: [Line]) -> List<Found> {
+  copies = copies_in(lines)
+  copies.filter(it => is_repairable(it, copies, lines[it.line], facts()))
+}
 
 fn picked(source: Str, presses: [u8] = []) -> List<Text> {
-  repairable(copies_in(marked_page(source, presses))).map(it => "{it.text}: {it.fact_id}")
+  repairable(marked_page(source, presses)).map(it => "{it.text}: {it.fact_id}")
 }
 
 test "only what's out of date is repairable, and not a coincidence" {
@@ -92,8 +94,9 @@ test "a copy is repairable just if nothing else that's listed lays claim to its 
   scraps: List<Scrap>,
   presses: List<u8>,
 ) {
-  copies = copies_in(marked_page(scraps.map(scrap => Text(scrap.source)).join(""), presses))
-  expect repairable(copies) == copies.filter(found => {
+  lines = marked_page(scraps.map(scrap => Text(scrap.source)).join(""), presses)
+  copies = copies_in(lines)
+  expect repairable(lines) == copies.filter(found => {
     var is_alone = true
     for at in found.in_line.start..found.in_line.end {
       here = copies.filter(it => it.line == found.line and it.in_line.start <= at < it.in_line.end)
@@ -101,7 +104,11 @@ test "a copy is repairable just if nothing else that's listed lays claim to its 
       if here.count(it => not it.is_coincidence) > 1 { is_alone = false }
     }
 
-    is_alone and found.is_outdated and not found.is_coincidence
+    // Each scrap ends with a space.
+    chars = lines[found.line].text(facts()).char_list()
+    is_by_digit =
+      [found.in_line.start - 2, found.in_line.end + 1].any(at => chars.get(at) is some('0'..='9'))
+    is_alone and not is_by_digit and found.is_outdated and not found.is_coincidence
   })
 }
 
@@ -144,9 +151,9 @@ test "a copy is repairable just if it stands apart from other letters and digits
   after: Neighbors,
 ) {
   (left, right) = (before.reversed().map(it => Text(it.source)), after.map(it => Text(it.source)))
-  copies = copies_in(marked_page("- {left.join("")}Mary Ann{right.join("")}", []))
-  expect repairable(copies)
-    == if keep_apart(before, true) and keep_apart(after, false) { copies } else { [] }
+  lines = marked_page("- {left.join("")}Mary Ann{right.join("")}", [])
+  expect repairable(lines)
+    == if keep_apart(before, true) and keep_apart(after, false) { copies_in(lines) } else { [] }
 }
 
 // ## Through the page

@@ -278,7 +278,7 @@ fn row_of(page_id: Str, page: Page, found: Found, copies: [Found], facts: Catalo
     revision: page.revision,
     found,
     rivals: rivals.map(it => facts.fact(it.fact_id).name),
-    is_repairable: batches.is_repairable(found, copies),
+    is_repairable: batches.is_repairable(found, copies, page.lines[found.line], facts),
   }
 }
 

@@ -202,7 +202,7 @@ fn Model.reading(self) -> Text {
     :reference(name) => @value(name)
   })
 
-  prices.map(price => "{price}").join(" ")
+  prices.map(price => "{price}").join("; ")
 }
 
 fn Model.is_outdated(self, at: Int, name: Name) -> Bool {
@@ -249,13 +249,13 @@ fn source_of(terms: [Term]) -> Text {
     :reference(name) => `{{` + name.name + `}}`
   })
 
-  parts.join(" ")
+  parts.join("; ")
 }
 
-// Each price takes three characters, with its space.
+// Each price takes four characters, with its semicolon and its space.
 fn sighting_at(writer: TestClient, at: Int, fact_id: Str) -> copies.Sighting {
   listed = sightings(writer)
-  listed.first_where(it => it.start == 3 * at and it.fact_id == fact_id) else panic("not listed")
+  listed.first_where(it => it.start == 4 * at and it.fact_id == fact_id) else panic("not listed")
 }
 
 test "the handbook agrees with a plain model" (first: Terms, actions: Actions) with scenarios {
@@ -363,7 +363,7 @@ test "the handbook agrees with a plain model" (first: Terms, actions: Actions) w
           .map(it => (it.sighting.start, it.sighting.fact_id, it.is_outdated))
           .sorted()
         == model.open_copies()
-          .map(((at, name)) => (3 * at, ids[Int(name)], model.is_outdated(at, name)))
+          .map(((at, name)) => (4 * at, ids[Int(name)], model.is_outdated(at, name)))
           .sorted()
     }
   })
