@@ -6,8 +6,8 @@ import ../share/markup
 import ../share/numbers { Kind }
 import ../share/repairs
 import ./account { signed_in }
-import ./copies { Tally, add_parking, editors_of, sightings }
-import ./facts { add_fact, change_kind, change_value, give_spelling }
+import ./copies { Tally, add_parking, dismiss, editors_of, sightings }
+import ./facts { add_fact, change_kind, change_value, drop_spelling, give_spelling }
 import ./history { go_back }
 import ./main { play }
 import ./pages { add_page, rewrite, text_of }
@@ -333,6 +333,43 @@ test "the button leaves part of a date, a number or an address to its row"
     expect tab.texts(css(".quote")) == [case.first]
     tab.click("Use the fact")
     expect text_of(admin, page).lines()[0].contains(`{{Fact}}`)
+  })
+}
+
+test "the button spares right-for-now words that a listed copy hides" with scenarios, test_tabs {
+  play(() => {
+    admin = signed_in("admin")
+    manager = add_fact(admin, "Manager", "Dana Whitfield")
+    give_spelling(admin, manager, "Dana Whitfield", "Ms Whitfield")
+    now = "Dana Whitfield Jones"
+    change_value(admin, manager, now)
+    for spelling in ["Whitfield Jones", "Dana"] { give_spelling(admin, manager, now, spelling) }
+    first = "Ms Whitfield Jones has the keys."
+    page = add_page(admin, "Keys", "{first} Ask Ms Whitfield, or write to Dana Whitfield.")
+    tab = admin.open_tab("/finder")
+    expect tab.count(css("mark.outdated")) == 3
+    tab.click("Repair 2 out of date")
+    expect as_read(invited("bo").0, page)[1] == "{first} Ask {now}, or write to {now}."
+    expect tab.texts(css("mark.outdated")) == ["Ms Whitfield"]
+  })
+}
+
+test "the button spares a coincidence that a longer copy hides" with scenarios, test_tabs {
+  play(() => {
+    admin = signed_in("admin")
+    leave = add_fact(admin, "Leave", "25")
+    change_value(admin, leave, "30")
+    page =
+      add_page(admin, "Hall", "The room seats 25 people\nLeave is 25 days. Book all 25 by March.")
+    dismiss(admin, sightings(admin)[0])
+    give_spelling(admin, leave, "25", "25 people")
+    tab = admin.open_tab("/finder")
+    expect tab.texts(css(".quote mark")) == ["25 people", "25", "25"]
+    tab.click("Repair 2 out of date")
+    expect as_read(invited("bo").0, page)[1..]
+      == ["The room seats 25 people", "Leave is 30 days. Book all 30 by March."]
+    drop_spelling(admin, leave, "25", "25 people")
+    expect admin.send(Server.copies.tally()) == Tally { coincidences: 1 }
   })
 }
 
