@@ -1,5 +1,6 @@
 import test_tabs { BrowserTab, css }
 import server/scenarios { TestClient, becomes_true, wait }
+import ../share/body { Coincidence }
 import ../share/catalog { Catalog, KnownFact }
 import ../share/finder { Finder }
 import ../share/markup
@@ -110,6 +111,92 @@ test "a copy is repairable just if nothing else that's listed lays claim to its 
       [found.in_line.start - 2, found.in_line.end + 1].any(at => chars.get(at) is some('0'..='9'))
     is_alone and not is_by_digit and found.is_outdated and not found.is_coincidence
   })
+}
+
+// With only three, values often overlap. A reference reads as the first.
+type Term = oak | elm | ash
+type Value = List<Term> where 1 <= it.size <= 3
+type Token = typed(Term) | former(fact: Bool) | present(fact: Bool) | reference
+type Tokens = List<Token> where it.size <= 6
+
+data Values { present: [Value; 2], former: [Value; 2] }
+
+// It may be on any words, since a spelling that was a copy can have been removed.
+data Mark { fact: Bool, first: u8, size: u8 }
+type Marks = List<Mark> where it.size <= 2
+
+fn spelled(value: [Term]) -> Text { value.map(term => Text(term.name)).join(" ") }
+
+// Each term takes four characters, with its space.
+fn span_of(first: Int, size: Int) -> Span { Span { start: 4 * first, end: 4 * (first + size) - 1 } }
+
+test "a copy is repairable just if it spoils no coincidence or right words, listed or not" (
+  values: [Values; 2],
+  tokens: Tokens,
+  marks: Marks,
+) {
+  set_time_limit(2m)
+  known = Catalog(List.filled_by(2, id => KnownFact {
+    id: "{id}",
+    name: "{id}",
+    value: spelled(values[id].present[0]),
+    spellings: [spelled(values[id].present[1])],
+    former_spellings: values[id].former.map(value => spelled(value)),
+  }))
+
+  // The marks are on the words before the first reference.
+  var terms = List<Term>(), source = "", typed_size = 0
+  for token in tokens {
+    said: List<Term> = match token {
+      :typed(term) => [term]
+      :former(fact) => values[Int(fact)].former[0]
+      :present(fact) => values[Int(fact)].present[1]
+      :reference => values[0].present[0]
+    }
+
+    terms.extend(said)
+    source.add(if token == :reference { `{{0}} ` } else { "{spelled(said)} " })
+    if not source.has('{') { typed_size = terms.size }
+  }
+
+  var lines = markup.parse(source, known).lines, placed = List<Coincidence>()
+  for mark in marks {
+    if typed_size == 0 { break }
+    first = Int(mark.first) % typed_size
+    span = span_of(first, min(1 + Int(mark.size) % 3, typed_size - first))
+    placed.push(Coincidence { fact_id: "{Int(mark.fact)}", span })
+  }
+
+  if edit lines.first() is some(line) and edit line.pieces[0] is :typed(typed) {
+    typed.coincidences = placed
+  }
+
+  var right = List<Span>()
+  for id, of in values {
+    for first in 0..terms.size {
+      for value in of.present {
+        span = span_of(first, value.size)
+        is_ruled_out = placed.any(mark => {
+          under = terms[mark.span.start / 4..=mark.span.end / 4]
+          is_copy = of.present.any(it => it == under) or of.former.any(it => it == under)
+          mark.fact_id == "{id}"
+            and (mark.span == span or (mark.span.includes(span) and not is_copy))
+        })
+
+        if terms[first..].starts_with(value) and not is_ruled_out { right.push(span) }
+      }
+    }
+  }
+
+  copies = Finder(known).search(lines) else panic("the page was left out")
+  for found in copies {
+    taken = List.filled_by(found.text.size, at => found.in_line.start + at)
+    spared = placed.filter(mark => mark.fact_id == found.fact_id).map(mark => mark.span)
+      + right.filter(span => not found.in_line.includes(span))
+      + copies.filter(it => it != found and not it.is_coincidence).map(it => it.in_line)
+    expect is_repairable(found, copies, lines[0], known)
+      == (found.is_outdated and not spared.any(it => taken.any(at => it.start <= at < it.end)))
+  }
 }
 
 // What a reader sees each of these as. A closing 's is only a letter if it's before the copy.
