@@ -20,7 +20,7 @@
 14. No one page keeps the finder from listing the others' copies, and no page is skipped silently.
 15. A phone number or a price is never matched to different digits, a different amount or another currency sign. Repairing a phone number never leaves half a pair of brackets.
 16. Changing a kind or a spelling, or adding an earlier value, changes no page and loses no value.
-17. Repairing a fact's copies in one press never repairs a coincidence, or a copy that's right for now.
+17. Repairing a fact's copies in one press never repairs a coincidence, or a copy that's right for now. Nor does it count or repair a copy that overlaps a coincidence of its own fact, or right-for-now words that reach beyond the copy, whether or not those are listed. That copy keeps its row.
 18. One press gives a page one new version at most.
 19. A coincidence lasts while its line keeps its words, as described below, and never passes to other words.
 20. The button never counts or repairs a copy if, as a reader sees the line, no space parts it from some other letter or digit, or only spaces part it from a digit. A closing 's doesn't count. The copy stays listed, and its row can repair it.
@@ -89,7 +89,8 @@
 **Repairing a fact's copies in one press**
 - The button is above a fact's copies, on the finder and on the fact's own screen, if it would repair two or more. It doesn't ask first and has no Undo. A message then says how many copies it repaired, on how many pages.
 - It counts and repairs only the out-of-date rows that are listed under it, and is then offered for the next. So on the finder, where facts share the 200 rows, it may count fewer than on the fact's screen. Each page that changes gets one version, under the writer's name.
-- It neither counts nor repairs a copy that shares any of its words with another fact's listed copy, or with a coincidence of its own fact. So if "Mary Ann" and "Ann Lee" are both listed in "Mary Ann Lee", they're left to their rows.
+- It neither counts nor repairs a copy that shares any of its words with another fact's listed copy. So if "Mary Ann" and "Ann Lee" are both listed in "Mary Ann Lee", they're left to their rows.
+- The right-for-now words that it spares may be any fact's, and may run on into a reference. Words that are a coincidence for their fact aren't right for now.
 - It repairs all that it counted, or nothing. It's refused if the fact's value or those copies have changed since it was shown, or a page that has one has been edited. The writer can then press again.
 
 **Facts and people**

@@ -14,6 +14,9 @@ pub data Found {
   fact_id: Text,
   is_outdated: Bool,
   is_coincidence: Bool,
+
+  // Right-for-now words of some fact overlap it and reach beyond it. They may not be listed.
+  cuts_right_words: Bool = false,
 }
 
 pub type Finder { pub readonly facts: Catalog, matcher: Matcher }
@@ -82,7 +85,37 @@ fn Finder.search_line(self, index: Size, line: Line, edit effort: Effort) -> Lis
     copies.push(found)
   }
 
-  without_overlaps(copies)
+  if copies.is_empty() { return copies }
+  is_inside = places_inside(right_for_now(hits, copies), chars.size)
+  var listed = without_overlaps(copies)
+  for edit found in listed {
+    found.cuts_right_words = is_inside[found.in_line.start] or is_inside[found.in_line.end]
+  }
+
+  listed
+}
+
+// The matches of present values and spellings, even those that a reference is part of. It leaves out
+// one whose copy is a coincidence, or is out of date all the same.
+fn right_for_now(hits: [Match], copies: [Found]) -> List<Match> {
+  ruled_out = Set.of(copies
+    .filter(it => it.is_outdated or it.is_coincidence)
+    .map(it => (it.in_line.start, it.in_line.end, copy it.fact_id)))
+  hits.filter(hit => not hit.is_former and not ruled_out.has((hit.start, hit.end, hit.fact_id)))
+}
+
+// For each place in a line of `size` characters, whether some match has characters on both sides.
+fn places_inside(hits: [Match], size: Size) -> List<Bool> {
+  var ends = List.filled(size + 1, 0)
+  for hit in hits { ends[hit.start] = max(ends[hit.start], hit.end) }
+
+  var is_inside = List<Bool>(), furthest = 0
+  for at, end in ends {
+    is_inside.push(at < furthest)
+    furthest = max(furthest, end)
+  }
+
+  is_inside
 }
 
 // A match is only a copy if all of it was typed.

@@ -71,8 +71,18 @@ pub fn is_repairable(found: Found, copies: [Found], line: Line, facts: Catalog) 
 
   found.is_outdated
     and not found.is_coincidence
+    and not found.cuts_right_words
+    and not overlaps_own_mark(found, line)
     and not copies.any(it => casts_doubt(it, found))
     and not is_run_together(line.text(facts).char_list(), found.in_line)
+}
+
+// A longer copy can hide a coincidence, so this goes by the marks and not by what's listed.
+fn overlaps_own_mark(found: Found, line: Line) -> Bool {
+  :typed(typed) = line.pieces[found.piece] else panic("a copy is in typed text")
+  typed.coincidences.any(
+    mark => mark.fact_id == found.fact_id and mark.span.overlaps(found.in_piece)
+  )
 }
 
 // Whether it may be part of something longer, which only a writer can judge.
