@@ -26,6 +26,13 @@ def timed(export, **arguments):
     return result
 
 
+def promptly(export, **arguments):
+    start = time.monotonic()
+    result = call(export, **arguments)
+    assert time.monotonic() - start < 10, export
+    return result
+
+
 def wait_for_server():
     for _ in range(300):
         try:
@@ -54,9 +61,10 @@ def add_page(title, text):
 
 
 @contextmanager
-def server():
-    """Runs the server for the length of a `with`, and signs in as its admin."""
-    settings = os.environ | {"ADMIN_EMAIL": "admin@example.com", "ADMIN_PASSWORD": "a-password"}
+def server(data="data"):
+    """Runs the server on that folder for the length of a `with`, and signs in as its admin."""
+    admin = {"ADMIN_EMAIL": "admin@example.com", "ADMIN_PASSWORD": "a-password"}
+    settings = os.environ | admin | {"DATA": data}
     process = subprocess.Popen([os.environ["PROGRAM"]], env=settings, stderr=open("log", "w"))
     try:
         wait_for_server()

@@ -3,14 +3,7 @@
 server has its real limits on memory and time."""
 import time
 
-from client import add_fact, add_page, call, server
-
-
-def promptly(export, **arguments):
-    start = time.monotonic()
-    result = call(export, **arguments)
-    assert time.monotonic() - start < 10, export
-    return result
+from client import add_fact, add_page, call, promptly, server
 
 
 def listed(scope):
