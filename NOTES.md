@@ -10,20 +10,21 @@
 4. A fact can't be deleted while a page uses it, and no page refers to a fact that doesn't exist.
 5. A reader always sees the present value of each fact that a page refers to.
 6. A fact never forgets a value that it has had, including an earlier value that it was given.
-7. The finder lists hand-typed copies of each fact's present and former values, and of their spellings, on each page that's within the limit in README.md.
+7. The finder lists hand-typed copies of each fact's present and former values, and of their spellings, on each page that's within the limit in README.md, if the handbook is.
 8. A copy is whole words or numbers: 25 is never found in 250. Nor is it ever part of a longer number, or of a longer email address if it has an @. Text with no @ isn't a copy if nothing but letters, digits, dots, plus signs, hyphens or underscores lies between its end and an email address's @. After the @ it can be one, since a domain can be a fact.
 9. A repair changes only copies that the writer saw, and nothing else on the page. Marking a coincidence changes no word or reference, and whatever does change those saves a version. A saved version is never rewritten.
 10. No two facts have the same name, and every fact's owner has an account.
 11. Only an admin can invite people, give roles or see email addresses.
 12. Only a writer or an admin can see a page's earlier versions.
 13. Nobody can take or be given a name that someone else has, whether that person is active, invited or disabled.
-14. No one page keeps the finder from listing the others' copies, and no page is skipped silently.
+14. No one page keeps the finder from listing the others' copies, unless together they're too large to search, and no page is skipped silently.
 15. A phone number or a price is never matched to different digits, a different amount or another currency sign. Repairing a phone number never leaves half a pair of brackets.
 16. Changing a kind or a spelling, or adding an earlier value, changes no page and loses no value.
 17. Repairing a fact's copies in one press never repairs a coincidence, or a copy that's right for now. Nor does it count or repair a copy that overlaps a coincidence of its own fact, or right-for-now words that reach beyond the copy, whether or not those are listed. That copy keeps its row.
 18. One press gives a page one new version at most.
 19. A coincidence lasts while its line keeps its words, as described below, and never passes to other words.
 20. The button never counts or repairs a copy if, as a reader sees the line, no space parts it from some other letter or digit, or only spaces part it from a digit. A closing 's doesn't count. The copy stays listed, and its row can repair it.
+21. In any handbook that the server can hold, people can list, read, edit and delete pages, and change facts.
 
 ## Other rules
 **Decided by the owner**
@@ -37,7 +38,7 @@
 - 25 is whole in "25 000" with an ordinary space, in "25²" and in "1/25", since those could be a phone number, a footnote or a list.
 - There's no limit on how often a value changes, though tens of thousands of former values would slow the finder for as long as their fact exists.
 - The finder's 200 rows aren't shared out among pages, so one page can fill the list until its copies are settled. The other pages' copies are still counted, and listed beside their own pages.
-- The finder's limit is on one page, and there's none on the whole handbook.
+- On a handbook that's too large to search, the finder and a search say so. README.md gives that limit, and the one on each page.
 - A spelling can't repeat one of its fact's values. So once "Dana" has become "Dana Whitfield", it can't be made a spelling of that. If a spelling becomes a former value later, words typed exactly so are out of date, where they're matched as text.
 - $25 in "-$25" or "US$25" is the same price, and a repair leaves the dash or the letters in place.
 - A copy no longer "also matches" another fact once it's marked as a coincidence for that one, so the button repairs it.
@@ -85,6 +86,7 @@
 - Restoring a version brings back its coincidences, on the lines that this changes.
 - An earlier version doesn't keep a fact from being deleted, and can't be restored once a fact that it uses has gone.
 - Deleting a page deletes its history.
+- In a handbook that's too large to search, a page's own copies are still listed beside it, and can be settled there.
 
 **Repairing a fact's copies in one press**
 - The button is above a fact's copies, on the finder and on the fact's own screen, if it would repair two or more. It doesn't ask first and has no Undo. A message then says how many copies it repaired, on how many pages.

@@ -21,8 +21,9 @@ NOTES.md has the rules, and what was decided where SPEC.md is silent.
 - **The button leaves a copy to its row** if, as a reader sees the line, no space parts it from some other letter or digit, or only spaces part it from a digit. A closing 's doesn't count. That spares links, dates and longer numbers, but it only goes by the characters: "$10/day" waits for its row, and "$10 million" doesn't.
 - **A coincidence** lasts while its line keeps its words, wherever the line moves. If the page has that line twice, the line above has to keep its words too. Where that can't tell two apart, each goes with the unchanged lines next to it, those above first, and any that are left are taken in order.
 - The finder leaves out a page that takes over 200,000 steps to search. It takes a step for each word or sign that a reader sees, each time that one fits a value so far, for each character that it compares with a phone number or a price, each time that it does, for each match, and for each character of a copy. A full page of ordinary prose takes under a tenth of that, however often the values have changed. A page that's left out is named as not searched, with a link, on the finder's screen, on each fact's and on its own. It can still be read, edited and deleted.
-- That limit is on one page, so several pages near it can together exhaust the finder. Eight with 98,000 copies each ran it out of memory. They can still be opened and deleted.
-- A large handbook runs out of memory too, and then the home screen, search, facts' screens and the editor fail along with the finder. That took about 2,000 full pages of English prose, 800 of Japanese, or 1,300 pages of 6 KB in short lines. REVIEWS.md lists it as a bug.
+- **A handbook is too large to search** past 120 MB of the text that readers see, counting 10 bytes more for each line and 1,000 for each page. The finder also stops past 20 million steps in all, where a page that's left out counts as 200,000. That's about 4,000 full pages of English prose, or 1,900 of Japanese. The finder and a search then say so, and the Finder link has no count. Everything else still works, including the copies beside each page.
+- A list has up to 20,000 pages. Past that the home screen shows them a part at a time, a fact's screen counts the rest of its uses, and the editor only suggests the chapters of the first part. A list cuts a title at 1,000 bytes, which only its references can take it past.
+- One press has to fit in a request's memory. On 200 pages of 10,000 lines each it doesn't, so it's refused, and those are left to their rows.
 - Only a narrow no-break space (U+202F) or a thin space (U+2009) joins a number's thousands. An ordinary space and a plain no-break space (U+00A0) separate numbers, since phone numbers use them. So 250 is still listed in "1 250" if that's typed with one of those.
 - Nobody can take a name that someone else has, but lookalike letters of other alphabets differ. So "Wes" with a Cyrillic е isn't taken for "Wes".
 

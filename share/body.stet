@@ -96,12 +96,34 @@ pub fn Piece.text(self, facts: Catalog) -> Text {
   }
 }
 
+// How many bytes its text has.
+pub fn Piece.size(self, facts: Catalog) -> Int {
+  match self {
+    :typed(typed) => typed.text.size
+    :reference(id) => facts.fact(id).value.size
+  }
+}
+
 // What the line says to a reader today.
 pub fn Line.text(self, facts: Catalog) -> Text {
   claim result == as_read(@pieces, facts)
 
   var text = ""
   for piece in @pieces { text.add(piece.text(facts)) }
+  text
+}
+
+// A line's references can make it megabytes long, and a list has a line from each of many pages.
+const max_opening_bytes = 1000
+
+// The start of what the line says, with an ellipsis if there's more.
+pub fn Line.opening(self, facts: Catalog) -> Text {
+  var text = ""
+  for piece in @pieces {
+    text.add(piece.text(facts))
+    if text.size > max_opening_bytes { return "{text.first_bytes(max_opening_bytes)}…" }
+  }
+
   text
 }
 

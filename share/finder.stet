@@ -1,7 +1,7 @@
 // Finds the hand-typed copies of facts in a page.
 import ./body { Coincidence, Line, Span }
 import ./catalog { Catalog }
-import ./effort { Effort, TooDense }
+import ./effort { Effort, TooDense, max_steps }
 import ./matching { Match, Matcher }
 import ./words
 
@@ -30,28 +30,36 @@ pub fn Finder.new(facts: Catalog) -> Finder {
 
 // In reading order, and including those that were marked as coincidences. It's none if the page is
 // too dense to search, which the caller has to tell the writer.
-pub fn Finder.search(self, lines: [Line]) -> List<Found>? {
+pub fn Finder.search(self, lines: [Line]) -> List<Found>? { @attempt(lines).copies }
+
+// What `search` gives, and how many steps it took.
+pub data Attempt { copies: List<Found>?, steps: Size }
+
+pub fn Finder.attempt(self, lines: [Line]) -> Attempt {
   // Each is a value of its fact, typed by hand as whole words or numbers.
-  claim if result is some(listed) {
+  claim if result.copies is some(listed) {
     every found in listed {
       found.line < lines.size and found.is_copy_in(lines[found.line], @facts)
     }
   }
 
-  claim if result is some(listed) {
+  claim if result.copies is some(listed) {
     every index, line in lines { misses_none(listed, index, line, @facts) }
   }
 
   // However many facts and values there are, one page can't fill the server's memory with copies.
-  claim if result is some(listed) { listed.size <= 200_000 }
+  claim if result.copies is some(listed) { listed.size <= 200_000 }
 
   var copies = List<Found>(), effort = Effort.new()
   for index, line in lines {
-    in_line = @search_line(index, line, edit effort) catch TooDense(_) { return none }
+    in_line = @search_line(index, line, edit effort) catch TooDense(_) {
+      return Attempt { copies: none, steps: max_steps }
+    }
+
     copies.append(in_line)
   }
 
-  copies
+  Attempt { copies, steps: effort.steps }
 }
 
 // The line is searched as a reader sees it, since a reference may go on with a word that was begun
@@ -95,12 +103,14 @@ fn Finder.search_line(self, index: Size, line: Line, edit effort: Effort) -> Lis
   listed
 }
 
-// The matches of present values and spellings, even those that a reference is part of. It leaves out
-// one whose copy is a coincidence, or is out of date all the same.
+// The matches of present values and spellings, even those that a reference is part of. It leaves
+// out one whose copy is a coincidence, or is out of date all the same.
 fn right_for_now(hits: [Match], copies: [Found]) -> List<Match> {
-  ruled_out = Set.of(copies
-    .filter(it => it.is_outdated or it.is_coincidence)
-    .map(it => (it.in_line.start, it.in_line.end, copy it.fact_id)))
+  ruled_out = Set.of(
+    copies
+      .filter(it => it.is_outdated or it.is_coincidence)
+      .map(it => (it.in_line.start, it.in_line.end, copy it.fact_id))
+  )
   hits.filter(hit => not hit.is_former and not ruled_out.has((hit.start, hit.end, hit.fact_id)))
 }
 

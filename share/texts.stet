@@ -17,6 +17,9 @@ pub type FactNote = Text where it.char_count() <= 300, "Keep the note to 300 cha
 pub type Title = Text where not it.is_blank() and not it.has_controls(), "Enter a title."
 pub type Chapter = Text where is_one_line(it, 40), "Enter a chapter of up to 40 characters."
 
+// The most pages that one list has.
+pub const max_listed_pages = 20_000
+
 pub const context_characters = 70
 
 // Some of the text around a copy, and perhaps an ellipsis. A list repeats this for each copy.

@@ -155,8 +155,8 @@ fn split_visible(chars: [Char]) -> List<Word> {
   words
 }
 
-// Whether the text from each place on is the rest of an email address, from its @ or before. An @ is
-// an address's if a letter or digit comes straight after it.
+// Whether the text from each place on is the rest of an email address, from its @ or before. An @
+// is an address's if a letter or digit comes straight after it.
 fn mailbox_places(chars: [Char]) -> List<Bool> {
   claim result.size == chars.size + 1
   claim every at, is_in_mailbox in result { is_in_mailbox == leads_to_at_sign(chars, at) }

@@ -101,22 +101,43 @@ pub fn State.check_owns_no_fact(self, _admin: Staff, person_id: Str) {
 }
 
 // ## Pages
+// A handbook may be far larger than a request's memory, so nothing here copies more than one page.
 
-// Every page with its id, in the order of their titles.
-pub fn State.all_pages(self, user: User) -> List<(Text, Page)> {
-  claim every (id, page) in result { @saved_page(id) == page }
-  claim every id: Text {
-    if @saved_page(id) is some(page) { result.has((id, page)) }
+// The ids of as many pages as a list has room for, in the order that they were added.
+pub fn State.page_ids(self, _user: User, after: Text?) -> List<Text> {
+  @pages.all().after(after).limit(max_listed_pages).keys()
+}
+
+pub fn State.page_ids_using(self, _user: User, fact_id: Str) -> List<Text> {
+  @pages.all_with_key(it => it.fact, fact_id).limit(max_listed_pages).keys()
+}
+
+// Every page's id, in the order that they were added. It fails if they're too much to search.
+pub fn State.searchable_page_ids(self, _user: User, facts: Catalog) -> List<Text> {
+  claim if succeeds {
+    every id: Text { result.has(id) == (@saved_page(id) is not none) }
   }
 
-  claim every i, (id, _) in result {
-    every (earlier, _) in result[..i] { earlier != id }
+  var size = 0
+  for row in @pages.all() {
+    size += row.read(page => search_limits.size_of(page.lines, facts))
+    if size > search_limits.max_size { fail search_limits.too_large() }
   }
 
-  facts = @catalog(user)
-  var pages = @pages.all().to_list()
-  text_order.sort_by(edit pages, ((_, page)) => body.title(page.lines, facts))
-  pages
+  @pages.all().keys()
+}
+
+pub fn State.by_title(self, user: User, take ids: List<Text>, facts: Catalog) -> List<Text> {
+  claim is_permutation(result, ids)
+
+  var sorted = ids
+  text_order.sort_by(edit sorted, id => @read_page(user, id, page => page.listed_title(facts)))
+  sorted
+}
+
+// Calls `f` on a page that's known to be there, without copying it.
+pub fn State.read_page<R: Owned>(self, _user: User, id: Str, f: fn(Page) -> R) -> R {
+  @pages.read(id, f) else panic("that page's id was just read")
 }
 
 pub fn State.page(self, _user: User, id: Str) -> Page {

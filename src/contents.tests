@@ -1,9 +1,9 @@
 import test_tabs { css }
-import server/scenarios { wait }
+import server/scenarios { becomes_true, wait }
 import ./account { signed_in }
 import ./facts { add_fact, change_value }
 import ./main { play }
-import ./pages { add_page }
+import ./pages { add_page, text_of }
 
 with scenarios
 
@@ -53,5 +53,57 @@ test "a fact's screen lists the pages that use it, and doesn't offer to delete i
     expect tab.texts(css(".uses a, .uses small"))
       == ["Parking", "It's 25.", "Visitors", "Pay 25, just 25."]
     expect tab.is_disabled("Delete")
+  })
+}
+
+test "a list goes on after the page that it's given, whether or not it's a search" {
+  play(() => {
+    admin = signed_in("admin")
+    titles: List<Text> = ["Trains", "Keys", "Hotels"]
+    ids = titles.map(title => add_page(admin, title, "Ask Ann."))
+    rest = admin.send(Server.contents.shelves(each("", "ann"), ids[0]))
+    expect rest[0].entries.map(it => it.title) == ["Hotels", "Keys"]
+  })
+}
+
+test "a list cuts a title that its references make very long, and its own page doesn't" {
+  play(() => {
+    admin = signed_in("admin")
+    _ = add_fact(admin, "a", "é".repeat(200))
+    page = add_page(admin, `{{a}}`.repeat(3), " \n" + `{{a}}`)
+    entry = copy admin.send(Server.contents.shelves(""))[0].entries[0]
+    expect entry.title == "é".repeat(500) + "…" and entry.excerpt == "é".repeat(139) + "…"
+    expect admin.send(Server.pages.article(page)).title == "é".repeat(600)
+  })
+}
+
+test "a handbook that's too large to search says so, and can still be read and changed"
+    with test_tabs {
+  set_time_limit(3m)
+  play(() => {
+    admin = signed_in("admin")
+    long = add_fact(admin, "a", "\u{10400}".repeat(200))
+    for n in 0..38 { _ = add_page(admin, "Long {n}", `{{a}}`.repeat(4000)) }
+    keys = add_page(admin, "Keys", "Ask Ann.")
+    message = "This handbook is too large to search. Its pages can still be read and edited."
+
+    tab = admin.open_tab("/")
+    expect tab.count(css(".shelf a")) == 39
+    tab.type("Search", "Ann")
+    wait(1s)
+    expect tab.is_visible(message)
+    tab.click("Keys")
+    tab.click("Edit")
+    tab.type("Text", "Ask Bo.")
+    tab.click("Save page")
+    expect tab.texts(css(".prose p")) == ["Ask Bo."]
+    tab.click("Finder")
+    expect tab.is_visible(message)
+    tab.visit("/facts/{long}")
+    expect tab.is_visible(message) and tab.count(css(".uses li")) == 38
+
+    change_value(admin, long, "Bo")
+    expect becomes_true(60s, () => tab.texts(css(".quote")) == ["Ask Bo."])
+    expect not tab.is_visible(message) and text_of(admin, keys) == "Ask Bo."
   })
 }

@@ -11,6 +11,7 @@ import ./batches { Batch }
 import ./pages { Edition }
 import ./quoting
 import ./roles { Role }
+import ./search_limits
 import ./state { Page, State }
 
 const max_listed = 200
@@ -235,11 +236,20 @@ fn search(user: User, db: State, searcher: Finder, scope: Scope, are_coincidence
   claim if succeeds { user.role >= Role.writer.rank() }
 
   state.check_may_write(user)
-  pages = if scope is :page(id) { [(copy id, db.page(user, id))] } else { db.all_pages(user) }
-  var outcome = Search {}
-  for (id, page) in pages {
-    copies = searcher.search(page.lines) else {
-      outcome.unsearched.push(UnsearchedPage { id, title: body.title(page.lines, searcher.facts) })
+  ids: List<Text> = if scope is :page(id) {
+    [id]
+  } else {
+    db.by_title(user, db.searchable_page_ids(user, searcher.facts), searcher.facts)
+  }
+
+  var outcome = Search {}, steps = 0
+  for id in ids {
+    page = db.page(user, id)
+    attempt = searcher.attempt(page.lines)
+    steps += attempt.steps
+    if steps > search_limits.max_steps { fail search_limits.too_large() }
+    copies = attempt.copies else {
+      outcome.unsearched.push(UnsearchedPage { id, title: page.listed_title(searcher.facts) })
       continue
     }
 

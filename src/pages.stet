@@ -63,10 +63,14 @@ pub data Supplies { facts: List<KnownFact>, chapters: List<Text>, saved_lines: L
 
 export query supplies(user: User, db: State, page_id: Text?) -> Supplies {
   state.check_may_write(user)
-  chapters =
-    Map.of(db.all_pages(user), ((_, page)) => (texts.visible_key(page.chapter), Text(page.chapter)))
+  facts = db.catalog(user)
+  chapters = Map.of(
+    db.by_title(user, db.page_ids(user, none), facts),
+    id => db.read_page(user, id, page => (texts.visible_key(page.chapter), Text(page.chapter))),
+  )
+
   Supplies {
-    facts: db.catalog(user).facts.values().sorted_by(fact => text_order.sort_key(fact.name)),
+    facts: facts.facts.values().sorted_by(fact => text_order.sort_key(fact.name)),
     chapters: chapters.values().sorted(),
     saved_lines: if page_id is some(id) { db.page(user, id).lines } else { [] },
   }

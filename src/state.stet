@@ -11,8 +11,9 @@ import server/store
 import ../share/body { Line }
 import ../share/catalog { Catalog, KnownFact }
 import ../share/numbers { Kind }
-import ../share/texts { Chapter, FactName, FactNote, FactValue, Spellings }
+import ../share/texts { Chapter, FactName, FactNote, FactValue, Spellings, max_listed_pages }
 import ./roles { Role }
+import ./search_limits
 
 // A form shows the message that follows each `where`.
 pub type UserName = Text
@@ -62,6 +63,8 @@ pub data Page {
   editor_id: Text,
   edited_at: Moment,
 }
+
+pub fn Page.listed_title(self, facts: Catalog) -> Text { @lines[0].opening(facts) }
 
 // A page is listed under each fact that it refers to.
 pub data PageIndexes { fact: store.Index<Text> }
@@ -133,7 +136,7 @@ pub const store_options: saved_state.Options = saved_state.Options {
     top_role: Role.admin.rank(),
   },
 
-  // One press can save two versions of every page. This fits as many as the finder can search.
+  // One press can save two versions each of 200 pages, which may be full of references.
   max_change_bytes: 128 << 20,
 }
 

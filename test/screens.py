@@ -8,8 +8,15 @@ from client import add_fact, add_page, call, promptly, server
 
 
 def titles(search=""):
-    shelves = promptly("contents/shelves", search=search)
-    return [entry["title"] for shelf in shelves for entry in shelf["entries"]]
+    """Goes through every part of the list."""
+    found, after = [], None
+    while shelves := promptly("contents/shelves", search=search, after=after):
+        entries = [entry for shelf in shelves for entry in shelf["entries"]]
+        found += [entry["title"] for entry in entries]
+        if len(entries) < 20_000:
+            break
+        after = max(entry["id"] for entry in entries)
+    return found
 
 
 def search_everything(pages, word):

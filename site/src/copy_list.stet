@@ -30,6 +30,9 @@ pub view CopyList(listed: [ListedCopy], caption: Caption) {
 pub view CopiesToRepair(scope: Scope, caption: Caption) {
   live report = Server.copies.list(scope, false)
 
+  if @report.failure is some(refusal) and refusal.kind is :invalid {
+    <p class="alert warning">{refusal.message}</p>
+  }
   if @report is some(report) { <Unsearched pages={report.unsearched}/> }
   if @report is some(report) and not report.copies.is_empty() {
     <div class="card stack">

@@ -5,6 +5,7 @@ import locale
 import router
 import widgets/dialog
 import ../../share/numbers { Kind }
+import ../../share/texts { max_listed_pages }
 import ../../src/account
 import ../../src/contents { Entry }
 import ../../src/facts { DatedValue, FactSheet }
@@ -40,7 +41,7 @@ view FactScreen(id: Text) at "/facts/{id}" in Shell {
   </div>
   if @me.may_write { <CopiesToRepair scope={:fact(id)} caption={:page}/> }
   <div class="columns">
-    <Uses entries={@uses}/>
+    <Uses entries={@uses} total={@sheet.fact.page_count}/>
     <History sheet={@sheet}/>
   </div>
 }
@@ -80,7 +81,7 @@ view OwnerButtons(sheet: FactSheet) {
   }
 }
 
-view Uses(entries: [Entry]) {
+view Uses(entries: [Entry], total: Int) {
   <section>
     <h2>"Pages that use it"</h2>
     if entries.is_empty() {
@@ -93,6 +94,9 @@ view Uses(entries: [Entry]) {
           </li>
         }
       </ul>
+      if entries.size == max_listed_pages and total > entries.size {
+        <p class="muted">"{(total - entries.size).with_commas()} newer pages use it too."</p>
+      }
       <small class="muted">"A fact can't be deleted while a page uses it."</small>
     }
   </section>
