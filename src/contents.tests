@@ -107,3 +107,26 @@ test "a handbook that's too large to search says so, and can still be read and c
     expect not tab.is_visible(message) and text_of(admin, keys) == "Ask Bo."
   })
 }
+
+test "a page and a value are saved at once while the finder is still searching" with test_tabs {
+  play(() => {
+    admin = signed_in("admin")
+    (fee, page) = (add_fact(admin, "Fee", "25"), add_page(admin, "Parking", "Pay 25."))
+    tab = admin.open_tab("/account")
+    tab.set_network(:late_request(5s), only: "/_calls/copies/")
+    if each(true, false) {
+      tab.visit("/pages/{page}/edit")
+      tab.type("Text", "Pay 25 or 25.")
+      tab.click("Save page")
+      expect text_of(admin, page) == "Pay 25 or 25."
+      expect becomes_true(20s, () => tab.texts(css("nav .count")) == ["2"])
+    } else {
+      tab.visit("/facts/{fee}")
+      tab.click("Change value")
+      tab.type("New value", "30")
+      tab.click("Save")
+      expect admin.send(Server.facts.sheet(fee)).value == "30"
+      expect becomes_true(20s, () => tab.texts(css(".where .badge")) == ["Now 30"])
+    }
+  })
+}
