@@ -15,6 +15,12 @@ pub fn check_may_write(user: User) {
 
 pub fn State.is_empty(self, _user: User) -> Bool { @facts.size() == 0 and @pages.size() == 0 }
 
+// This changes whenever a fact or a page does.
+pub fn State.edit_stamp(self, user: User) -> Text {
+  check_may_write(user)
+  "{@facts.watch_position()} {@pages.watch_position()}"
+}
+
 // Claims read the tables through these, which no code can call.
 pub spec fn State.saved_fact(self, id: Str) -> Fact? { @facts.row(id) }
 pub spec fn State.saved_page(self, id: Str) -> Page? { @pages.row(id) }

@@ -113,20 +113,23 @@ test "a page and a value are saved at once while the finder is still searching" 
     admin = signed_in("admin")
     (fee, page) = (add_fact(admin, "Fee", "25"), add_page(admin, "Parking", "Pay 25."))
     tab = admin.open_tab("/account")
-    tab.set_network(:late_request(5s), only: "/_calls/copies/")
     if each(true, false) {
+      tab.set_network(:late_request(5s), only: "copies/tally")
       tab.visit("/pages/{page}/edit")
       tab.type("Text", "Pay 25 or 25.")
       tab.click("Save page")
       expect text_of(admin, page) == "Pay 25 or 25."
-      expect becomes_true(20s, () => tab.texts(css("nav .count")) == ["2"])
+      wait(10s)
+      expect tab.texts(css("nav .count")) == ["2"]
     } else {
+      tab.set_network(:late_request(5s), only: "copies/list")
       tab.visit("/facts/{fee}")
       tab.click("Change value")
       tab.type("New value", "30")
       tab.click("Save")
       expect admin.send(Server.facts.sheet(fee)).value == "30"
-      expect becomes_true(20s, () => tab.texts(css(".where .badge")) == ["Now 30"])
+      wait(10s)
+      expect tab.texts(css(".where .badge")) == ["Now 30"]
     }
   })
 }

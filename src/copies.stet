@@ -80,6 +80,9 @@ export query tally(user: User, db: State) -> Tally {
   search(user, db, Finder(db.catalog(user)), :handbook, false).tally
 }
 
+// The tally can't have changed unless this has, and this is quick however large the handbook is.
+export query stamp(user: User, db: State) -> Text { db.edit_stamp(user) }
+
 // Lists either the copies to repair or the coincidences. Those that are out of date come first.
 export query list(user: User, db: State, scope: Scope, are_coincidences: Bool) -> Report {
   // Each is a copy in a saved page, so it's a value of its fact, typed as whole words or numbers.

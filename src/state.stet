@@ -92,8 +92,10 @@ pub PageIndexes is store.Indexes<Text, Page> {
 pub type State {
   // By user id. Show these to others, and not email addresses.
   pub names: store.Table<Text, UserName> = store.Table(),
-  facts: store.Table<Text, Fact, store.InMemory, FactIndexes> = store.Table(),  // by id
-  pages: store.Table<Text, Page, store.InMemory, PageIndexes> = store.Table(),  // by id
+
+  // By id. `max_history` has them count their edits.
+  facts: store.Table<Text, Fact, store.InMemory, FactIndexes> = store.Table.new(max_history: 1),
+  pages: store.Table<Text, Page, store.InMemory, PageIndexes> = store.Table.new(max_history: 1),
   earlier_pages: store.Table<(Text, Int), Page> = store.Table(),  // by id and revision
 }
 

@@ -27,8 +27,14 @@ pub view CopyList(listed: [ListedCopy], caption: Caption) {
 }
 
 // The copies on one page or of one fact, if there are any. Only a writer may ask for them.
-pub view CopiesToRepair(scope: Scope, caption: Caption) {
+pub view CopiesToRepair(scope: Scope, caption: Caption, on.load) {
   live report = Server.copies.list(scope, false)
+
+  task report_load {
+    run while @report is not none
+
+    on.load()
+  }
 
   if @report.failure is some(refusal) and refusal.kind is :invalid {
     <p class="alert warning">{refusal.message}</p>

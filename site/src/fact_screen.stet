@@ -17,6 +17,8 @@ view FactScreen(id: Text) at "/facts/{id}" in Shell {
   live me = await Server.account.me()
   live sheet = await Server.facts.sheet(id)
   live uses = await Server.contents.using(id)
+  var open: OpenDialog? = none
+  var are_copies_loaded = false
 
   <title>{@sheet.fact.name}</title>
   <header>
@@ -32,14 +34,18 @@ view FactScreen(id: Text) at "/facts/{id}" in Shell {
     </div>
     if not @sheet.details.note.is_blank() { <p class="muted">{@sheet.details.note}</p> }
     if @sheet.may_change {
-      <OwnerButtons sheet={@sheet}/>
+      <OwnerButtons sheet={@sheet} open={edit @open}/>
     } else {
       <small class="muted">
         "If this is wrong, ask {@sheet.fact.owner} or an admin to change it."
       </small>
     }
   </div>
-  if @me.may_write { <CopiesToRepair scope={:fact(id)} caption={:page}/> }
+
+  // A dialog's form can't be sent while a query is loading, and this one can take seconds.
+  if @me.may_write and (@open is none or @are_copies_loaded) {
+    <CopiesToRepair scope={:fact(id)} caption={:page} on.load={@are_copies_loaded = true}/>
+  }
   <div class="columns">
     <Uses entries={@uses} total={@sheet.fact.page_count}/>
     <History sheet={@sheet}/>
@@ -48,9 +54,8 @@ view FactScreen(id: Text) at "/facts/{id}" in Shell {
 
 type OpenDialog = value | details | earlier_value
 
-view OwnerButtons(sheet: FactSheet) {
+view OwnerButtons(sheet: FactSheet, edit open: OpenDialog?) {
   live decision = calls.deciding_on(sheet.fact)
-  var open: OpenDialog? = none
 
   <div class="row">
     <button class="primary" on.click={@open = :value}>"Change value"</button>

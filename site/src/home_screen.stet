@@ -47,7 +47,9 @@ view Parts(shelves: [Shelf], edit after: Text?) {
 
   if @is_full or @after is not none {
     <div class="alert row parts">
-      <p>"Pages are listed {max_listed_pages.with_commas()} at a time, with the oldest part first."</p>
+      <p>
+        "Pages are listed {max_listed_pages.with_commas()} at a time, with the oldest part first."
+      </p>
       <button disabled={@after is none} on.click={@after = none}>"First part"</button>
       <button disabled={not @is_full} on.click={@after = @ids.max()}>"Next part"</button>
     </div>

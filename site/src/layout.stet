@@ -7,7 +7,7 @@ import widgets/dialog
 import widgets/toasts
 import widgets/tooltips
 import ../../src/account
-import ../../src/copies
+import ../../src/copies { Tally }
 import ./sign_in { SignInAgain }
 
 // Goes around every screen.
@@ -89,8 +89,18 @@ view NavLink(area: Str, children: view(), ...a) {
   </a>
 }
 
+// A tally can take seconds. If it were a live query, no form could be sent until it had come, and
+// every save would wait for the next.
 view CopyCount() {
-  live tally = Server.copies.tally()
+  live stamp = Server.copies.stamp()
+  var tally: Tally? = none
+
+  task recount {
+    restart on @stamp
+
+    if @stamp is none { return }
+    @tally = some(await Server.copies.tally()) catch _ { none }
+  }
 
   if @tally is some(tally) and tally.pages > 0 {
     <span class="badge count" class.danger={tally.outdated > 0}>
