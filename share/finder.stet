@@ -47,6 +47,13 @@ pub fn Finder.attempt(self, lines: [Line]) -> Attempt {
     every index, line in lines { misses_none(listed, index, line, @facts) }
   }
 
+  // So the button can tell which copies it would spoil other words by repairing.
+  claim if result.copies is some(listed) {
+    every found in listed {
+      found.cuts_right_words or found.spares_right_words(lines[found.line], @facts)
+    }
+  }
+
   // However many facts and values there are, one page can't fill the server's memory with copies.
   claim if result.copies is some(listed) { listed.size <= 200_000 }
 
@@ -67,6 +74,12 @@ pub fn Finder.attempt(self, lines: [Line]) -> Attempt {
 fn Finder.search_line(self, index: Size, line: Line, edit effort: Effort) -> List<Found> {
   claim if succeeds {
     every found in result { found.line == index and found.is_copy_in(line, @facts) }
+  }
+
+  claim if succeeds {
+    every found in result {
+      found.cuts_right_words or found.spares_right_words(line, @facts)
+    }
   }
 
   claim if succeeds { misses_none(result, index, line, @facts) }
@@ -94,18 +107,58 @@ fn Finder.search_line(self, index: Size, line: Line, edit effort: Effort) -> Lis
   }
 
   if copies.is_empty() { return copies }
-  is_inside = places_inside(right_for_now(hits, copies), chars.size)
-  var listed = without_overlaps(copies)
-  for edit found in listed {
-    found.cuts_right_words = is_inside[found.in_line.start] or is_inside[found.in_line.end]
+  right = right_for_now(hits, copies)
+  prove every hit: Match {
+    if is_right_for_now(hit, line, @facts) { right.has(hit) }
   }
 
-  listed
+  spec unmarked = copies
+  note_cuts(edit copies, right, chars.size)
+  prove every i, found in copies { found.is_copy_in(line, @facts) } by {
+    unfold found.is_copy_in(line, @facts) 1
+    unfold unmarked[i].is_copy_in(line, @facts) 1
+  }
+
+  prove every found in copies {
+    found.cuts_right_words or found.spares_right_words(line, @facts)
+  }
+
+  prove every hit in hits {
+    if is_typed(hit, line, @facts) {
+      any found in copies { found.is_at(hit) }
+    }
+  }
+
+  without_overlaps(copies)
+}
+
+// `right` has the right-for-now words of a line that has `size` characters.
+fn note_cuts(edit copies: List<Found>, right: [Match], size: Size) {
+  claim copies.size == (old copies).size and every i, was in old copies {
+    copies[i] == Found { ..was, cuts_right_words: copies[i].cuts_right_words }
+  }
+
+  claim every found in copies {
+    found.cuts_right_words == any hit in right {
+      hit.start < found.in_line.start < hit.end or hit.start < found.in_line.end < hit.end
+    }
+  }
+
+  is_inside = places_inside(right, size)
+  for edit found in copies {
+    found.cuts_right_words = is_inside[found.in_line.start] or is_inside[found.in_line.end]
+  }
 }
 
 // The matches of present values and spellings, even those that a reference is part of. It leaves
 // out one whose copy is a coincidence, or is out of date all the same.
 fn right_for_now(hits: [Match], copies: [Found]) -> List<Match> {
+  claim every hit in hits {
+    result.has(hit) or hit.is_former or any found in copies {
+      found.is_at(hit) and (found.is_outdated or found.is_coincidence)
+    }
+  }
+
   ruled_out = Set.of(
     copies
       .filter(it => it.is_outdated or it.is_coincidence)
@@ -116,11 +169,32 @@ fn right_for_now(hits: [Match], copies: [Found]) -> List<Match> {
 
 // For each place in a line of `size` characters, whether some match has characters on both sides.
 fn places_inside(hits: [Match], size: Size) -> List<Bool> {
+  claim result.size == size + 1 and every at, is_inside in result {
+    is_inside == any hit in hits { hit.start < at < hit.end }
+  }
+
   var ends = List.filled(size + 1, 0)
-  for hit in hits { ends[hit.start] = max(ends[hit.start], hit.end) }
+  for done, hit in hits {
+    invariant ends.size == size + 1
+    invariant every earlier in hits[..done] {
+      earlier.start <= size and earlier.end <= ends[earlier.start]
+    }
+
+    invariant every start, end in ends {
+      end == 0 or any earlier in hits[..done] { earlier.start == start and earlier.end == end }
+    }
+
+    ends[hit.start] = max(ends[hit.start], hit.end)
+  }
 
   var is_inside = List<Bool>(), furthest = 0
   for at, end in ends {
+    invariant is_inside.size == at and every start in 0..at { ends[start] <= furthest }
+    invariant furthest == 0 or any start in 0..at { ends[start] == furthest }
+    invariant every place, was_inside in is_inside {
+      was_inside == any hit in hits { hit.start < place < hit.end }
+    }
+
     is_inside.push(at < furthest)
     furthest = max(furthest, end)
   }
@@ -277,6 +351,25 @@ spec fn Found.is_settled_in(self, line: Line, facts: Catalog) -> Bool {
         or (mark.span.includes(@in_piece) and not any hit: Match {
           is_value(hit, line, facts) and is_under(mark, line.start_of(@piece, facts), hit)
         }))
+  }
+}
+
+// Any right-for-now words that it overlaps are all inside it, whether or not they're listed.
+pub spec fn Found.spares_right_words(self, line: Line, facts: Catalog) -> Bool {
+  every hit: Match {
+    if is_right_for_now(hit, line, facts)
+        and hit.start < @in_line.end
+        and @in_line.start < hit.end {
+      @in_line.start <= hit.start and hit.end <= @in_line.end
+    }
+  }
+}
+
+spec fn is_right_for_now(hit: Match, line: Line, facts: Catalog) -> Bool {
+  is_value(hit, line, facts) and not hit.is_former and not any found: Found {
+    found.is_at(hit)
+      and found.is_copy_in(line, facts)
+      and (found.is_outdated or found.is_coincidence)
   }
 }
 

@@ -56,6 +56,15 @@ pub fn is_repairable(found: Found, copies: [Found], line: Line, facts: Catalog) 
   // No repair changes part of a link, a date or a longer number.
   claim if result { is_set_apart(line.text(facts).char_list(), found.in_line) }
 
+  // Nor does it take any words that are marked as a coincidence for its fact, listed or not.
+  claim if result {
+    line.pieces.get(found.piece) is some(:typed(typed)) and every mark in typed.coincidences {
+      mark.fact_id != found.fact_id
+        or mark.span.end <= found.in_piece.start
+        or found.in_piece.end <= mark.span.start
+    }
+  }
+
   // No repair takes any of the words of a copy that's right for now, or of its fact's coincidence.
   claim if result {
     every other in copies {
@@ -91,14 +100,26 @@ fn is_run_together(chars: [Char], span: Span) -> Bool {
 
   before = chars[..span.start].filter(char => is_visible(char))
   after = chars[span.end..].filter(char => is_visible(char))
-  start = 1 + (before.find_last_where(char => char.is_space()) else -1)
-  end = after.find_where(char => char.is_space()) else after.size
-  before[start..].any(char => unicode.is_word_char(char))
-    or (any at in 0..end {
-      unicode.is_word_char(after[at]) and not is_closing_s(after, at)
-    })
-    or unicode.is_digit(before.last_where(char => not char.is_space()) else ' ')
-    or unicode.is_digit(after.first_where(char => not char.is_space()) else ' ')
+  is_joined_before(before) or is_joined_after(after)
+}
+
+fn is_joined_before(seen: [Char]) -> Bool {
+  claim result != every at, char in seen { is_parted(char, seen[at + 1..]) }
+
+  start = 1 + (seen.find_last_where(char => char.is_space()) else -1)
+  seen[start..].any(char => unicode.is_word_char(char))
+    or (seen.last_where(char => not char.is_space()) is some(nearest) and unicode.is_digit(nearest))
+}
+
+fn is_joined_after(seen: [Char]) -> Bool {
+  claim result != every at, char in seen { is_closing_s(seen, at) or is_parted(char, seen[..at]) }
+
+  end = seen.find_where(char => char.is_space()) else seen.size
+  (any at in 0..end {
+    unicode.is_word_char(seen[at]) and not is_closing_s(seen, at)
+  })
+    or (seen.first_where(char => not char.is_space()) is some(nearest)
+      and unicode.is_digit(nearest))
 }
 
 fn is_closing_s(chars: [Char], at: Int) -> Bool {
