@@ -35,6 +35,18 @@ pub spec fn State.differs_only_in_page(self, before: State, id: Text) -> Bool {
 
 pub spec fn State.has_same_facts(self, before: State) -> Bool { identical(@facts, before.facts) }
 
+// The page's earlier versions are as they were, but for what one revision since `before` does.
+pub spec fn State.has_history_of(self, before: State, id: Text) -> Bool {
+  every revision: Int {
+    was = before.earlier_pages.row((id, revision))
+    @earlier_pages.row((id, revision)) == match before.pages.row(id) {
+      some(page) if @pages.row(id) != page and revision == page.revision => some(page)
+      some(page) if @pages.row(id) != page and revision == page.revision - kept_versions => none
+      else => was
+    }
+  }
+}
+
 pub spec fn State.is_used(self, fact_id: Text) -> Bool {
   any id: Text {
     @pages.row(id) is some(page) and body.refers_to(page.lines, fact_id)
@@ -134,7 +146,7 @@ pub fn State.searchable_page_ids(self, _user: User, facts: Catalog) -> List<Text
 }
 
 pub fn State.by_title(self, user: User, take ids: List<Text>, facts: Catalog) -> List<Text> {
-  claim is_permutation(result, ids)
+  claim every id: Text { result.has(id) == ids.has(id) }
 
   var sorted = ids
   text_order.sort_by(edit sorted, id => @read_page(user, id, page => page.listed_title(facts)))

@@ -53,6 +53,10 @@ fn fingerprint(rows: [Row]) -> Text {
 
 // Whether one of a page's copies is out of date, and can only mean its own fact. It's in `line`.
 pub fn is_repairable(found: Found, copies: [Found], line: Line, facts: Catalog) -> Bool {
+  claim if result {
+    found.is_outdated and not found.is_coincidence and not found.cuts_right_words
+  }
+
   // No repair changes part of a link, a date or a longer number.
   claim if result { is_set_apart(line.text(facts).char_list(), found.in_line) }
 

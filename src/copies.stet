@@ -74,7 +74,16 @@ data Search {
   unsearched: List<UnsearchedPage> = [],
 }
 
-fn Search.rows(self) -> List<Row> { (@outdated + @current).first_items(max_listed) }
+fn Search.rows(self) -> List<Row> {
+  claim every row in result { @has(row) }
+  claim if result.size < max_listed {
+    @outdated.size + @current.size < max_listed and every row: Row {
+      if @has(row) { result.has(row) }
+    }
+  }
+
+  (@outdated + @current).first_items(max_listed)
+}
 
 export query tally(user: User, db: State) -> Tally {
   search(user, db, Finder(db.catalog(user)), :handbook, false).tally
@@ -118,6 +127,20 @@ export query list(user: User, db: State, scope: Scope, are_coincidences: Bool) -
     }
   }
 
+  // Its rows are the ones that a press chooses from, and a button counts those that it would
+  // repair.
+  claim if succeeds {
+    search(user, db, Finder(db.catalog(user)), scope, are_coincidences) returns shown
+      and result.copies.size == shown.rows().size
+      and (every i, row in shown.rows() {
+        result.copies[i].sighting.page_id == row.page_id
+          and result.copies[i].sighting.points_to(row.found)
+      })
+      and every batch in result.batches {
+        batch.scope == scope and batch.count == batches.chosen(shown.rows(), batch.fact_id).size
+      }
+  }
+
   // No page is skipped silently.
   claim if succeeds {
     every id: Text {
@@ -131,8 +154,29 @@ export query list(user: User, db: State, scope: Scope, are_coincidences: Bool) -
   facts = db.catalog(user)
   outcome = search(user, db, Finder(facts), scope, are_coincidences)
   rows = outcome.rows()
+  var copies = List<ListedCopy>()
+  for done, row in rows {
+    invariant copies.size == done and every i, entry in copies {
+      entry.sighting.page_id == rows[i].page_id and entry.sighting.points_to(rows[i].found)
+    }
+
+    copies.push(listed(row, db.page(user, row.page_id), facts))
+  }
+
+  prove every row in rows {
+    any entry in copies {
+      entry.sighting.page_id == row.page_id and entry.sighting.points_to(row.found)
+    }
+  }
+
+  prove every id: Text {
+    if scope.has_page(id) {
+      outcome.covers(id, db, Finder(facts), scope, are_coincidences)
+    }
+  }
+
   Report {
-    copies: rows.map(row => listed(row, db.page(user, row.page_id), facts)),
+    copies,
     unlisted: outcome.total - rows.size,
     unsearched: outcome.unsearched,
     batches: if scope is :page(_) { [] } else { batches.offered(rows, scope, facts) },
@@ -169,6 +213,9 @@ export mutation link_all(user: User, edit db: State, edit tx: Tx, seen: Seen<Bat
   }
 
   claim db.has_same_facts(old db)
+  claim if succeeds {
+    every id: Text { db.has_history_of(old db, id) }
+  }
 
   // A page with rows to repair gets one version, which links just those. The rest get none.
   spec known = (old db).catalog(user)
@@ -183,6 +230,13 @@ export mutation link_all(user: User, edit db: State, edit tx: Tx, seen: Seen<Bat
     }
   }
 
+  claim if succeeds {
+    search(user, old db, Finder(known), seen.value.scope, false) returns shown
+      and every row in batches.chosen(shown.rows(), seen.value.fact_id) {
+        row.is_safe_in(old db, known)
+      }
+  }
+
   Batch { fact_id, scope, .. } = seen.value
   facts = db.catalog(user)
   rows = search(user, db, Finder(facts), scope, false).rows()
@@ -191,17 +245,64 @@ export mutation link_all(user: User, edit db: State, edit tx: Tx, seen: Seen<Bat
   seen.check_unchanged(batch, batch_changed)
 
   chosen = batches.chosen(rows, fact_id)
-  page_ids = Set.of(chosen.map(row => copy row.page_id)).into_list()
-  for id in page_ids {
-    var page = db.page_to_change(user, id)
-    repairs.link_all(edit page.lines, copies_on(id, chosen))
-    db.revise_page(tx, id, page)
+  prove every row in chosen { row.is_saved_in(db, Finder(facts)) }
+  prove every row in chosen { row.is_safe_in(db, facts) }
+  Repaired { copies: chosen.size, page_ids: link_rows(user, edit db, tx, chosen) }
+}
+
+// Returns the ids of the pages that it changed.
+fn link_rows(user: User, edit db: State, tx: Tx, rows: [Row]) -> List<Text> {
+  proved require every row in rows { db.saved_fact(row.found.fact_id) is not none }
+  claim db.has_same_facts(old db)
+  claim if (old db).is_valid() { db.is_valid() }
+  claim if succeeds {
+    every id: Text {
+      is_pressed((old db).saved_page(id), db.saved_page(id), copies_on(id, rows), tx.user_id)
+    }
   }
 
-  Repaired { copies: chosen.size, page_ids }
+  claim if succeeds {
+    every id: Text { db.has_history_of(old db, id) }
+  }
+
+  page_ids = Set.of(rows.map(row => copy row.page_id)).into_list()
+  prove every row in rows { page_ids.has(row.page_id) }
+  prove every id: Text { page_ids.has(id) != copies_on(id, rows).is_empty() }
+  for done, id in page_ids {
+    invariant db.has_same_facts(old db)
+    invariant if (old db).is_valid() { db.is_valid() }
+    invariant every other: Text { db.has_history_of(old db, other) }
+    invariant every other: Text {
+      if page_ids[..done].has(other) {
+        is_pressed(
+          (old db).saved_page(other),
+          db.saved_page(other),
+          copies_on(other, rows),
+          tx.user_id,
+        )
+      } else {
+        db.saved_page(other) == (old db).saved_page(other)
+      }
+    }
+
+    spec previous = db
+    copies = copies_on(id, rows)
+    prove every found in copies { db.saved_fact(found.fact_id) is not none }
+    var page = db.page_to_change(user, id)
+    repairs.link_all(edit page.lines, copies)
+    db.revise_page(tx, id, page)
+    prove db.differs_only_in_page(previous, id)
+    prove is_pressed(previous.saved_page(id), db.saved_page(id), copies, tx.user_id)
+  }
+
+  page_ids
 }
 
 fn copies_on(page_id: Text, rows: [Row]) -> List<Found> {
+  claim every found: Found {
+    result.has(found) == any row in rows { row.page_id == page_id and row.found == found }
+  }
+
   rows.filter(row => row.page_id == page_id).map(row => copy row.found)
 }
 
@@ -237,6 +338,12 @@ export mutation set_coincidence(
 
 fn search(user: User, db: State, searcher: Finder, scope: Scope, are_coincidences: Bool) -> Search {
   claim if succeeds { user.role >= Role.writer.rank() }
+  claim if succeeds { result.is_sound(db, searcher, scope, are_coincidences) }
+  claim if succeeds {
+    every id: Text {
+      if scope.has_page(id) { result.covers(id, db, searcher, scope, are_coincidences) }
+    }
+  }
 
   state.check_may_write(user)
   ids: List<Text> = if scope is :page(id) {
@@ -246,33 +353,76 @@ fn search(user: User, db: State, searcher: Finder, scope: Scope, are_coincidence
   }
 
   var outcome = Search {}, steps = 0
-  for id in ids {
+  for done, id in ids {
+    invariant outcome.is_sound(db, searcher, scope, are_coincidences)
+    invariant every earlier in ids[..done] {
+      outcome.covers(earlier, db, searcher, scope, are_coincidences)
+    }
+
     page = db.page(user, id)
     attempt = searcher.attempt(page.lines)
     steps += attempt.steps
     if steps > search_limits.max_steps { fail search_limits.too_large() }
-    copies = attempt.copies else {
-      outcome.unsearched.push(UnsearchedPage { id, title: page.listed_title(searcher.facts) })
-      continue
-    }
-
-    outcome.tally.add(copies)
-    for found in copies {
-      if not scope.has_fact(found.fact_id) or found.is_coincidence != are_coincidences { continue }
-      outcome.total += 1
-      edit kept = if found.is_outdated { outcome.outdated } else { outcome.current }
-      if kept.size < max_listed { kept.push(row_of(id, page, found, copies, searcher.facts)) }
+    match attempt.copies {
+      some(copies) => outcome.add(id, page, copies, searcher.facts, scope, are_coincidences)
+      none =>
+        outcome.unsearched.push(UnsearchedPage { id, title: page.listed_title(searcher.facts) })
     }
   }
 
   outcome
 }
 
-fn Scope.has_fact(self, fact_id: Text) -> Bool {
-  if self is :fact(id) { id == fact_id } else { true }
+// Adds one page's copies.
+fn Search.add(
+  edit self,
+  id: Text,
+  page: Page,
+  copies: [Found],
+  facts: Catalog,
+  scope: Scope,
+  are_coincidences: Bool,
+) {
+  claim @unsearched == old @unsearched and @extends(old self)
+  claim every row: Row {
+    if @has(row) and not (old self).has(row) {
+      row.page_id == id
+        and row.is_among(copies, page, facts)
+        and scope.wants(row.found, are_coincidences)
+    }
+  }
+
+  claim every found in copies {
+    if scope.wants(found, are_coincidences) { @lists(id, found) }
+  }
+
+  @tally.add(copies)
+  for done, found in copies {
+    invariant @unsearched == old @unsearched and @extends(old self)
+    invariant every row: Row {
+      if @has(row) and not (old self).has(row) {
+        row.page_id == id
+          and row.is_among(copies, page, facts)
+          and scope.wants(row.found, are_coincidences)
+      }
+    }
+
+    invariant every earlier in copies[..done] {
+      if scope.wants(earlier, are_coincidences) { @lists(id, earlier) }
+    }
+
+    if not scope.wants(found, are_coincidences) { continue }
+    @total += 1
+    edit kept = if found.is_outdated { @outdated } else { @current }
+    if kept.size < max_listed { kept.push(row_of(id, page, found, copies, facts)) }
+  }
 }
 
-// Adds one page's copies.
+fn Scope.wants(self, found: Found, are_coincidences: Bool) -> Bool {
+  found.is_coincidence == are_coincidences
+    and if self is :fact(id) { id == found.fact_id } else { true }
+}
+
 fn Tally.add(edit self, copies: [Found]) {
   coincidences = copies.count(it => it.is_coincidence)
   @outdated += copies.count(it => not it.is_coincidence and it.is_outdated)
@@ -282,6 +432,9 @@ fn Tally.add(edit self, copies: [Found]) {
 }
 
 fn row_of(page_id: Str, page: Page, found: Found, copies: [Found], facts: Catalog) -> Row {
+  claim result.page_id == page_id and result.found == found
+  claim if copies.has(found) { result.is_among(copies, page, facts) }
+
   rivals = copies.filter(it => {
     (it.line, it.in_line) == (found.line, found.in_line) and it != found and not it.is_coincidence
   })
@@ -373,6 +526,80 @@ spec fn Sighting.points_to(self, found: Found) -> Bool {
     and @is_coincidence == found.is_coincidence
 }
 
+spec fn Search.has(self, row: Row) -> Bool { @outdated.has(row) or @current.has(row) }
+
+spec fn Search.extends(self, earlier: Search) -> Bool {
+  @outdated.size >= earlier.outdated.size
+    and @current.size >= earlier.current.size
+    and every row: Row {
+      if earlier.has(row) { @has(row) }
+    }
+}
+
+// The copy has a row, or else there are enough to fill a list.
+spec fn Search.lists(self, page_id: Text, found: Found) -> Bool {
+  @outdated.size + @current.size >= max_listed
+    or any row: Row { @has(row) and row.page_id == page_id and row.found == found }
+}
+
+spec fn Row.is_among(self, copies: [Found], page: Page, facts: Catalog) -> Bool {
+  copies.has(@found)
+    and page.lines.get(@found.line) is some(line)
+    and @is_repairable == batches.is_repairable(@found, copies, line, facts)
+}
+
+spec fn Row.is_saved_in(self, db: State, searcher: Finder) -> Bool {
+  db.saved_page(@page_id) is some(page)
+    and searcher.search(page.lines) is some(copies)
+    and @is_among(copies, page, searcher.facts)
+}
+
+// Each row is a copy that was asked for, and each page that's named is too dense to search.
+spec fn Search.is_sound(
+  self,
+  db: State,
+  searcher: Finder,
+  scope: Scope,
+  are_coincidences: Bool,
+) -> Bool {
+  (every row: Row {
+    if @has(row) {
+      row.is_saved_in(db, searcher)
+        and scope.has_page(row.page_id)
+        and scope.wants(row.found, are_coincidences)
+    }
+  })
+    and every named in @unsearched {
+      db.saved_page(named.id) is some(page) and searcher.search(page.lines) is none
+    }
+}
+
+// The page is named, or else each of its copies that was asked for is listed.
+spec fn Search.covers(
+  self,
+  id: Text,
+  db: State,
+  searcher: Finder,
+  scope: Scope,
+  are_coincidences: Bool,
+) -> Bool {
+  page = db.saved_page(id) else return true
+  copies = searcher.search(page.lines) else return any named in @unsearched { named.id == id }
+  every found in copies {
+    if scope.wants(found, are_coincidences) { @lists(id, found) }
+  }
+}
+
+// What the button leaves to a writer, in the page as it was.
+spec fn Row.is_safe_in(self, db: State, facts: Catalog) -> Bool {
+  db.saved_page(@page_id) is some(page)
+    and page.lines.get(@found.line) is some(line)
+    and @found.is_copy_in(line, facts)
+    and @found.spares_right_words(line, facts)
+    and Finder(facts).search(page.lines) is some(copies)
+    and batches.is_repairable(@found, copies, line, facts)
+}
+
 spec fn is_pressed(was: Page?, now: Page?, copies: [Found], editor_id: Text) -> Bool {
   if copies.is_empty() { return now == was }
   (some(before), some(after)) = (was, now) else return false
@@ -384,4 +611,8 @@ spec fn is_pressed(was: Page?, now: Page?, copies: [Found], editor_id: Text) -> 
 
 spec fn Scope.has_page(self, page_id: Text) -> Bool {
   if self is :page(id) { id == page_id } else { true }
+}
+
+spec fn Scope.has_fact(self, fact_id: Text) -> Bool {
+  if self is :fact(id) { id == fact_id } else { true }
 }
