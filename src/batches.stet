@@ -51,14 +51,15 @@ fn fingerprint(rows: [Row]) -> Text {
   codec.hex(hash.digest())
 }
 
-// Whether one of a page's copies is out of date, and can only mean its own fact. It's in `line`.
-pub fn is_repairable(found: Found, copies: [Found], line: Line, facts: Catalog) -> Bool {
+// Whether one of a page's copies is out of date, and can only mean its own fact. It's in `line`,
+// which a reader sees as `chars`.
+pub fn is_repairable(found: Found, copies: [Found], line: Line, chars: [Char]) -> Bool {
   claim if result {
     found.is_outdated and not found.is_coincidence and not found.cuts_right_words
   }
 
   // No repair changes part of a link, a date or a longer number.
-  claim if result { is_set_apart(line.text(facts).char_list(), found.in_line) }
+  claim if result { is_set_apart(chars, found.in_line) }
 
   // Nor does it take any words that are marked as a coincidence for its fact, listed or not.
   claim if result {
@@ -87,7 +88,7 @@ pub fn is_repairable(found: Found, copies: [Found], line: Line, facts: Catalog) 
     and not found.cuts_right_words
     and not overlaps_own_mark(found, line)
     and not copies.any(it => casts_doubt(it, found))
-    and not is_run_together(line.text(facts).char_list(), found.in_line)
+    and not is_run_together(chars, found.in_line)
 }
 
 // A longer copy can hide a coincidence, so this goes by the marks and not by what's listed.
@@ -102,35 +103,35 @@ fn overlaps_own_mark(found: Found, line: Line) -> Bool {
 fn is_run_together(chars: [Char], span: Span) -> Bool {
   claim result != is_set_apart(chars, span)
 
-  before = chars[..span.start].filter(char => is_visible(char))
-  after = chars[span.end..].filter(char => is_visible(char))
-  is_joined_before(before) or is_joined_after(after)
+  is_joined_before(chars[..span.start]) or is_joined_after(chars[span.end..])
 }
 
-fn is_joined_before(seen: [Char]) -> Bool {
-  claim result != every at, char in seen { is_parted(char, seen[at + 1..]) }
+fn is_joined_before(chars: [Char]) -> Bool {
+  claim result != every at, char in chars { is_parted(char, chars[at + 1..]) }
 
-  start = 1 + (seen.find_last_where(char => char.is_space()) else -1)
-  seen[start..].any(char => unicode.is_word_char(char))
-    or (seen.last_where(char => not char.is_space()) is some(nearest) and unicode.is_digit(nearest))
+  start = 1 + (chars.find_last_where(char => char.is_space()) else -1)
+  chars[start..].any(char => is_letter_or_digit(char))
+    or (chars.last_where(char => has_ink(char)) is some(nearest) and unicode.is_digit(nearest))
 }
 
-fn is_joined_after(seen: [Char]) -> Bool {
-  claim result != every at, char in seen { is_closing_s(seen, at) or is_parted(char, seen[..at]) }
+fn is_joined_after(chars: [Char]) -> Bool {
+  claim result
+    != every at, char in chars { is_closing_s(chars, at) or is_parted(char, chars[..at]) }
 
-  end = seen.find_where(char => char.is_space()) else seen.size
+  end = chars.find_where(char => char.is_space()) else chars.size
   (any at in 0..end {
-    unicode.is_word_char(seen[at]) and not is_closing_s(seen, at)
-  })
-    or (seen.first_where(char => not char.is_space()) is some(nearest)
-      and unicode.is_digit(nearest))
+    is_letter_or_digit(chars[at]) and not is_closing_s(chars, at)
+  }) or (chars.first_where(char => has_ink(char)) is some(nearest) and unicode.is_digit(nearest))
 }
 
-fn is_closing_s(chars: [Char], at: Int) -> Bool {
+fn is_closing_s(chars: [Char], at: Size) -> Bool {
   chars.get(at) is some('s' | 'S')
-    and words.plain(chars.get(at - 1) else ' ') == '\''
-    and not unicode.is_word_char(chars.get(at + 1) else ' ')
+    and words.plain(chars[..at].last_where(char => is_visible(char)) else ' ') == '\''
+    and not is_letter_or_digit(chars[at + 1..].first_where(char => is_visible(char)) else ' ')
 }
+
+fn is_letter_or_digit(char: Char) -> Bool { is_visible(char) and unicode.is_word_char(char) }
+fn has_ink(char: Char) -> Bool { is_visible(char) and not char.is_space() }
 
 // Another fact's coincidence leaves no doubt, since a writer has ruled that out.
 fn casts_doubt(other: Found, found: Found) -> Bool {
@@ -146,15 +147,17 @@ fn casts_doubt(other: Found, found: Found) -> Bool {
 // from every digit.
 spec fn is_set_apart(chars: [Char], span: Span) -> Bool {
   if not (0 <= span.start <= chars.size and 0 <= span.end <= chars.size) { return false }
-  before = chars[..span.start].filter(char => is_visible(char))
-  after = chars[span.end..].filter(char => is_visible(char))
+  (before, after) = (chars[..span.start], chars[span.end..])
   (every at, char in before { is_parted(char, before[at + 1..]) })
     and every at, char in after { is_closing_s(after, at) or is_parted(char, after[..at]) }
 }
 
 spec fn is_parted(char: Char, between: [Char]) -> Bool {
+  if not is_visible(char) { return true }
   (not unicode.is_word_char(char) or any it in between { it.is_space() })
-    and (char.is_space() or not unicode.is_digit(char) or any it in between { not it.is_space() })
+    and (char.is_space()
+      or not unicode.is_digit(char)
+      or any it in between { is_visible(it) and not it.is_space() })
 }
 
 spec fn share_a_character(a: Found, b: Found) -> Bool {

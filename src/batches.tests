@@ -45,7 +45,9 @@ fn marked_page(source: Str, presses: [u8]) -> List<Line> {
 
 fn repairable(lines: [Line]) -> List<Found> {
   copies = copies_in(lines)
-  copies.filter(it => is_repairable(it, copies, lines[it.line], facts()))
+  copies.filter(it => {
+    is_repairable(it, copies, lines[it.line], lines[it.line].text(facts()).char_list())
+  })
 }
 
 fn picked(source: Str, presses: [u8] = []) -> List<Text> {
@@ -194,7 +196,7 @@ test "a copy is repairable just if it spoils no coincidence or right words, list
     spared = placed.filter(mark => mark.fact_id == found.fact_id).map(mark => mark.span)
       + right.filter(span => not found.in_line.includes(span))
       + copies.filter(it => it != found and not it.is_coincidence).map(it => it.in_line)
-    expect is_repairable(found, copies, lines[0], known)
+    expect is_repairable(found, copies, lines[0], lines[0].text(known).char_list())
       == (found.is_outdated and not spared.any(it => taken.any(at => it.start <= at < it.end)))
   }
 }

@@ -397,7 +397,14 @@ fn Search.add(
   }
 
   @tally.add(copies)
+
+  // A line's references can make it megabytes long, so its rows share one reading of it.
+  var readings = Map<Size, List<Char>>()
   for done, found in copies {
+    invariant every line, chars in readings {
+      line < page.lines.size and chars == page.lines[line].text(facts).char_list()
+    }
+
     invariant @unsearched == old @unsearched and @extends(old self)
     invariant every row: Row {
       if @has(row) and not (old self).has(row) {
@@ -414,7 +421,16 @@ fn Search.add(
     if not scope.wants(found, are_coincidences) { continue }
     @total += 1
     edit kept = if found.is_outdated { @outdated } else { @current }
-    if kept.size < max_listed { kept.push(row_of(id, page, found, copies, facts)) }
+    if kept.size >= max_listed { continue }
+    line = page.lines[found.line]
+    if not readings.has(found.line) { readings[found.line] = line.text(facts).char_list() }
+    kept.push(Row {
+      page_id: id,
+      revision: page.revision,
+      found,
+      rivals: rivals_of(found, copies, facts),
+      is_repairable: batches.is_repairable(found, copies, line, readings[found.line]),
+    })
   }
 }
 
@@ -431,21 +447,12 @@ fn Tally.add(edit self, copies: [Found]) {
   if coincidences < copies.size { @pages += 1 }
 }
 
-fn row_of(page_id: Str, page: Page, found: Found, copies: [Found], facts: Catalog) -> Row {
-  claim result.page_id == page_id and result.found == found
-  claim if copies.has(found) { result.is_among(copies, page, facts) }
-
+fn rivals_of(found: Found, copies: [Found], facts: Catalog) -> List<Text> {
   rivals = copies.filter(it => {
     (it.line, it.in_line) == (found.line, found.in_line) and it != found and not it.is_coincidence
   })
 
-  Row {
-    page_id,
-    revision: page.revision,
-    found,
-    rivals: rivals.map(it => facts.fact(it.fact_id).name),
-    is_repairable: batches.is_repairable(found, copies, page.lines[found.line], facts),
-  }
+  rivals.map(it => facts.fact(it.fact_id).name)
 }
 
 // A sighting comes from the browser, so it only picks among the copies that the finder has found.
@@ -545,7 +552,7 @@ spec fn Search.lists(self, page_id: Text, found: Found) -> Bool {
 spec fn Row.is_among(self, copies: [Found], page: Page, facts: Catalog) -> Bool {
   copies.has(@found)
     and page.lines.get(@found.line) is some(line)
-    and @is_repairable == batches.is_repairable(@found, copies, line, facts)
+    and @is_repairable == batches.is_repairable(@found, copies, line, line.text(facts).char_list())
 }
 
 spec fn Row.is_saved_in(self, db: State, searcher: Finder) -> Bool {
@@ -597,7 +604,7 @@ spec fn Row.is_safe_in(self, db: State, facts: Catalog) -> Bool {
     and @found.is_copy_in(line, facts)
     and @found.spares_right_words(line, facts)
     and Finder(facts).search(page.lines) is some(copies)
-    and batches.is_repairable(@found, copies, line, facts)
+    and batches.is_repairable(@found, copies, line, line.text(facts).char_list())
 }
 
 spec fn is_pressed(was: Page?, now: Page?, copies: [Found], editor_id: Text) -> Bool {

@@ -54,6 +54,9 @@ with server():
     add_fact("w", "\U00010400" * 200)
     check("Copies in one huge line", "{{w}}" * 3900 + "§" * 200)
 
+    add_fact("Pilcrow", "¶", "paragraph")
+    check("Old copies in one huge line", "{{w}}" * 3900 + " ¶" * 200)
+
     add_fact("Ones", "1" * 15, kind="phone")
     check("Ones", "1 " * 10_000)
     check("Brackets that open", "(" * 19_990 + "1" * 10)
