@@ -12,16 +12,16 @@
 6. A fact never forgets a value that it has had, including an earlier value that it was given.
 7. The finder lists hand-typed copies of each fact's present and former values, and of their spellings, on each page that's within the limit in README.md, if the handbook is.
 8. A copy is whole words or numbers: 25 is never found in 250. Nor is it ever part of a longer number, or of a longer email address if it has an @. Text with no @ isn't a copy if nothing but letters, digits, dots, plus signs, hyphens or underscores lies between its end and an email address's @. After the @ it can be one, since a domain can be a fact.
-9. A repair changes only copies that the writer saw, and nothing else on the page. Marking a coincidence changes no word or reference, and whatever does change those saves a version. A saved version is never rewritten.
+9. A repair changes the copy that the writer saw, and nothing else on the page. Marking a coincidence changes no word or reference, and whatever does change those saves a version. A saved version is never rewritten.
 10. No two facts have the same name, and every fact's owner has an account.
 11. Only an admin can invite people, give roles or see email addresses.
 12. Only a writer or an admin can see a page's earlier versions.
 13. Nobody can take or be given a name that someone else has, whether that person is active, invited or disabled.
-14. No one page keeps the finder from listing the others' copies, unless together they're too large to search, and no page is skipped silently.
+14. No one page keeps the finder from listing the others' copies, unless together they're too large to search. No page is skipped silently.
 15. A phone number or a price is never matched to different digits, a different amount or another currency sign. Repairing a phone number never leaves half a pair of brackets.
 16. Changing a kind or a spelling, or adding an earlier value, changes no page and loses no value.
 17. Repairing a fact's copies in one press never repairs a coincidence, or a copy that's right for now. Nor does it count or repair a copy that overlaps a coincidence of its own fact, or right-for-now words that reach beyond the copy, whether or not those are listed. That copy keeps its row.
-18. One press gives a page one new version at most.
+18. One press repairs only rows that are listed under its button, and gives a page one new version at most.
 19. A coincidence lasts while its line keeps its words, as described below, and never passes to other words.
 20. The button never counts or repairs a copy if, as a reader sees the line, no space parts it from some other letter or digit, or only spaces part it from a digit. A closing 's doesn't count. The copy stays listed, and its row can repair it.
 21. In any handbook that the server can hold, people can list, read, edit and delete pages, and change facts.

@@ -21,11 +21,14 @@ NOTES.md has the rules, and what was decided where SPEC.md is silent.
 - **The button leaves a copy to its row** if, as a reader sees the line, no space parts it from some other letter or digit, or only spaces part it from a digit. A closing 's doesn't count. That spares links, dates and longer numbers, but it only goes by the characters: "$10/day" waits for its row, and "$10 million" doesn't.
 - **A coincidence** lasts while its line keeps its words, wherever the line moves. If the page has that line twice, the line above has to keep its words too. Where that can't tell two apart, each goes with the unchanged lines next to it, those above first, and any that are left are taken in order.
 - The finder leaves out a page that takes over 200,000 steps to search. It takes a step for each word or sign that a reader sees, each time that one fits a value so far, for each character that it compares with a phone number or a price, each time that it does, for each match, and for each character of a copy. A full page of ordinary prose takes under a tenth of that, however often the values have changed. A page that's left out is named as not searched, with a link, on the finder's screen, on each fact's and on its own. It can still be read, edited and deleted.
-- **A handbook is too large to search** past 120 MB of the text that readers see, counting 10 bytes more for each line and 1,000 for each page. The finder also stops past 20 million steps in all, where a page that's left out counts as 200,000. That's about 4,000 full pages of English prose, or 1,900 of Japanese. The finder and a search then say so, and the Finder link has no count. Everything else still works, including the copies beside each page.
+- **A handbook is too large to search** past 120 MB of the text that readers see, counting 10 bytes more for each line and 1,000 for each page. The finder also stops past 20 million steps in all, where a page that's left out counts as 200,000. That's about 4,000 full pages of English prose, or 1,900 of Japanese. Past either limit the finder says so, and its link has no count. A search says so past the first. Everything else still works, including the copies beside each page.
 - A list has up to 20,000 pages. Past that the home screen shows them a part at a time, a fact's screen counts the rest of its uses, and the editor only suggests the chapters of the first part. A list cuts a title at 1,000 bytes, which only its references can take it past.
+- Most calls read every fact and former value, and there's no limit on how many of those there are.
 - One press has to fit in a request's memory. On 200 pages of 10,000 lines each it doesn't, so it's refused, and those are left to their rows.
 - Only a narrow no-break space (U+202F) or a thin space (U+2009) joins a number's thousands. An ordinary space and a plain no-break space (U+00A0) separate numbers, since phone numbers use them. So 250 is still listed in "1 250" if that's typed with one of those.
-- Nobody can take a name that someone else has, but lookalike letters of other alphabets differ. So "Wes" with a Cyrillic е isn't taken for "Wes".
+- Nobody can take a name that someone else has, but lookalike letters of other alphabets differ. So "Wes" with a Cyrillic е isn't taken for "Wes". Nor is a name that's disguised by a blank character, such as an empty Braille cell, or by one that reverses the text.
+- A draft names its facts. If one is renamed and another takes its name before the page is saved, the page gets the other fact, with no warning.
+- Values aren't found inside ordinary Chinese, Japanese or Korean sentences, since they run together with the letters beside them. So 555-0100 isn't listed in "電話は555-0100です".
 
 ## What's proved and what's tested
 The numbers are those of the rules in NOTES.md. The proofs trust Stet's store and sign-in, and say nothing of a call that panics or runs out of memory.
@@ -54,7 +57,7 @@ The numbers are those of the rules in NOTES.md. The proofs trust Stet's store an
 **Proved of the finder:**
 - Each listed copy was typed by hand in a saved page, and matches one of its fact's values or spellings (7).
 - On a page that's searched, each such match is found, unless a copy that overlaps it hides it, as NOTES.md describes. A list of under 200 rows has all that were found for it (7).
-- The list names every page that it left unsearched, and no page gives it over 200,000 copies (14). Which pages get searched, and that no one page stops the finder, are only tested.
+- The list names every page that it left unsearched, and no page gives it over 200,000 copies (14). Which pages get searched, which handbooks are too large, and that no one page stops the finder, are only tested.
 - A copy never begins or ends between two English letters or digits, or at the point, comma or narrow space inside a number. So 25 isn't found in 250 or 25.50 (8).
 - A copy with an @ in it never runs on, by a dot, a plus sign or a hyphen, into a letter or digit. So help@example.com isn't found in it.help@example.com (8).
 - A copy with no @ never runs up to an email address's @ by letters, digits, dots, plus signs, hyphens or underscores. So Priya isn't found in priya.nair@example.com (8).
@@ -66,27 +69,48 @@ Those proofs rely on how the code reads words and numbers. It's proved to drop o
 - "Use the fact" turns the copy that the writer chose into a reference to its fact. Every other character, reference, style and page stays as it was (9).
 - Marking a coincidence adds that one mark. Taking it back removes only that fact's marks on the copy. Neither changes a word (9).
 - "Repair N out of date" repairs N copies, and only for a writer or an admin (3, 9).
-- It repairs all of that fact's out-of-date copies that the finder finds, except its coincidences and those that overlap another listed copy. An overlap with another fact's coincidence doesn't count (9, 17).
-- So it takes no words from a right-for-now copy that the finder lists, or from a listed coincidence of the same fact (17). One that's hidden by an overlapping copy isn't listed, and isn't protected.
+- Each is an out-of-date row of its fact, in its list as that is at the press, and isn't a coincidence (17, 18). That the list is still the one that the writer saw is only tested.
+- None of them overlaps a coincidence of its own fact, or right-for-now words that reach beyond it, whether or not those are listed. Nor does any overlap a listed copy that's right for now (17).
+- A space parts each from every other letter or digit, and more than spaces part it from every digit (20). Which s is a closing 's is only tested.
 - Each page that it repairs gets exactly one version, under the writer's name, and keeps every other character, reference and style. No other page changes, and no fact does (9, 18).
+
+**Proved of editing a page:** keeping its coincidences changes none of the words that the writer typed.
 
 **Checked at run time:** the store refuses a change that gives two facts one name (10). What an earlier release saved is checked at the start for missing facts and owners.
 
 **Only tested:**
-- That a coincidence lasts, and stays on its words, through edits, repairs and changes of kind or spelling. Once it has ended, the button can repair those words.
+- That a coincidence lasts, and stays on its words, through edits, repairs and changes of kind or spelling (19). Once it has ended, the button can repair those words.
+- That the button leaves a copy which overlaps another fact's out-of-date one, and that it takes every row that no rule leaves.
+- That a large handbook can still be listed, read and changed (21).
 - That a repair or a mark from an out-of-date screen is refused.
 - That a fair repair, mark, new kind or new name is accepted, and that a fact's new name is saved.
 - The order, counts, quotations and labels in the finder's list, and that it leaves out a hidden copy.
 - Who can see what (1 and 11), turning the editor's text into a page and back, and people acting at once.
 - Every screen, including where the button is shown, and following a change while a page is open.
 
-The finder, its phone numbers and prices, and the whole server are each compared with a plain model on generated inputs, in share/finder.tests, share/number_matching.tests and src/main.tests. test/dense_pages.py tries the pages that are hardest to search.
+The finder, its phone numbers and prices, coincidences through an edit, the button's choice and the whole server are each compared with a plain model on generated inputs, in share/finder.tests, share/number_matching.tests, share/repairs.tests, src/batches.tests and src/main.tests. test/dense_pages.py tries the pages that are hardest to search.
 
-The finder searches afresh each time that it's asked. For 300 pages of 6 KB in long paragraphs, and 300 facts, that took under 0.2 s (test/large_handbook.py). With ten times the pages it took 1.4 s, which would want a cache. With 100 facts of each kind, five spellings each, and pages full of numbers, it took under 0.1 s (test/many_numbers.py). One press repaired 80 copies on 40 pages in under 0.1 s, and 100,000 on five pages in under 1 s (test/many_repairs.py). For 1,500 full pages it took 3 s, and other changes wait meanwhile (test/largest_press.py).
+## How large a handbook can be
+The finder and a search read every page each time that they're asked. These times are the built server's, on eight cores.
+
+| Handbook | List the pages | Search | Finder |
+|-|-|-|-|
+| 300 pages of 6 KB, and 300 facts (test/large_handbook.py) | under 0.1 s | under 0.1 s | 0.1 s |
+| 1,300 pages of 6 KB in short lines (test/full_handbooks.py) | under 0.1 s | 0.1 s | 0.8 s |
+| 120 pages of 19,999 blank lines (the same) | under 0.1 s | 0.1 s | 0.2 s |
+| 1,500 full pages of Japanese prose, 89 MB (the same) | under 0.1 s | 1.2 s | 2.3 s |
+| 1,900 of those, 113 MB | under 0.1 s | 1.5 s | 2.7 s |
+| 4,000 full pages of English prose, 79 MB | under 0.1 s | 0.2 s | 4.8 s |
+| 30,000 of those, 590 MB | 0.1 s a part | too large | too large |
+| 95,000 pages of one line | 0.1 s a part | under 0.5 s | under 0.5 s |
+
+On the last two, pages could still be added, read, edited and deleted, and a fact's value changed. Chromium takes about 4 s to draw a list of 20,000 pages. test/oversized_handbooks.py and test/many_pages.py make a handbook too large in each way that its pages can grow. On a much slower machine, the server may end a search that's near the limits after ten seconds, with only "Something went wrong".
+
+With 100 facts of each kind, five spellings each, and pages full of numbers, the finder took under 0.1 s (test/many_numbers.py). One press searches the handbook again, and other changes wait meanwhile. It repaired 80 copies on 40 pages in under 0.1 s (test/many_repairs.py), and 200 full pages out of 1,500 in 2.2 s (test/largest_press.py).
 
 ## Reading the code
 - share/ has the plain functions that the server and the editor's preview both use. Start at body.stet, and go on through markup, words, prefixes, matching, numbers, number_matching, finder, pairing and repairs.
-- src/ is the server. state.stet has the saved data and its rules, and access.stet says who may see and do what. The handbook's tables are private to those two. copies.stet has the finder's list and its repairs, and batches.stet chooses the copies that one press repairs.
+- src/ is the server. state.stet has the saved data and its rules, and access.stet says who may see and do what. The handbook's tables are private to those two. copies.stet has the finder's list and its repairs, and batches.stet chooses the rows that one press repairs. search_limits.stet says which handbooks are too large to search.
 - site/ is the page, which starts in site/src/app.stet.
 
 The page uses Stet's look, data_table, diff_view, icons, dialog, toasts, tabs, menus, tooltips and combobox. These parts were left:
