@@ -70,8 +70,9 @@ Those proofs rely on how the code reads words and numbers. It's proved to drop o
 - Marking a coincidence adds that one mark. Taking it back removes only that fact's marks on the copy. Neither changes a word (9).
 - "Repair N out of date" repairs N copies, and only for a writer or an admin (3, 9).
 - Each is an out-of-date row of its fact, in its list as that is at the press, and isn't a coincidence (17, 18). That the list is still the one that the writer saw is only tested.
-- None of them overlaps a coincidence of its own fact, or right-for-now words that reach beyond it, whether or not those are listed. Nor does any overlap a listed copy that's right for now (17).
+- None of them overlaps a coincidence of its own fact, or right-for-now words that reach beyond it, whether or not those are listed. Nor does any overlap another listed copy, unless that's a coincidence for another fact (17).
 - A space parts each from every other letter or digit, and more than spaces part it from every digit (20). Which s is a closing 's is only tested.
+- It repairs every other out-of-date row of its fact in that list, unless one of the row's ends is inside a present value or spelling.
 - Each page that it repairs gets exactly one version, under the writer's name, and keeps every other character, reference and style. No other page changes, and no fact does (9, 18).
 
 **Proved of editing a page:** keeping its coincidences changes none of the words that the writer typed.
@@ -80,7 +81,7 @@ Those proofs rely on how the code reads words and numbers. It's proved to drop o
 
 **Only tested:**
 - That a coincidence lasts, and stays on its words, through edits, repairs and changes of kind or spelling (19). Once it has ended, the button can repair those words.
-- That the button leaves a copy which overlaps another fact's out-of-date one, and that it takes every row that no rule leaves.
+- That present words which are a coincidence for another fact don't hold the button back.
 - That a large handbook can still be listed, read and changed (21).
 - That a repair or a mark from an out-of-date screen is refused.
 - That a fair repair, mark, new kind or new name is accepted, and that a fact's new name is saved.

@@ -49,9 +49,7 @@ pub fn Finder.attempt(self, lines: [Line]) -> Attempt {
 
   // So the button can tell which copies it would spoil other words by repairing.
   claim if result.copies is some(listed) {
-    every found in listed {
-      found.cuts_right_words or found.spares_right_words(lines[found.line], @facts)
-    }
+    every found in listed { found.has_cuts_noted(lines[found.line], @facts) }
   }
 
   // However many facts and values there are, one page can't fill the server's memory with copies.
@@ -77,9 +75,7 @@ fn Finder.search_line(self, index: Size, line: Line, edit effort: Effort) -> Lis
   }
 
   claim if succeeds {
-    every found in result {
-      found.cuts_right_words or found.spares_right_words(line, @facts)
-    }
+    every found in result { found.has_cuts_noted(line, @facts) }
   }
 
   claim if succeeds { misses_none(result, index, line, @facts) }
@@ -119,9 +115,7 @@ fn Finder.search_line(self, index: Size, line: Line, edit effort: Effort) -> Lis
     unfold unmarked[i].is_copy_in(line, @facts) 1
   }
 
-  prove every found in copies {
-    found.cuts_right_words or found.spares_right_words(line, @facts)
-  }
+  prove every found in copies { found.has_cuts_noted(line, @facts) }
 
   prove every hit in hits {
     if is_typed(hit, line, @facts) {
@@ -351,6 +345,16 @@ spec fn Found.is_settled_in(self, line: Line, facts: Catalog) -> Bool {
         or (mark.span.includes(@in_piece) and not any hit: Match {
           is_value(hit, line, facts) and is_under(mark, line.start_of(@piece, facts), hit)
         }))
+  }
+}
+
+// It's only said to cut right words if one of its ends is inside a present value or spelling.
+spec fn Found.has_cuts_noted(self, line: Line, facts: Catalog) -> Bool {
+  if not @cuts_right_words { return @spares_right_words(line, facts) }
+  any hit: Match {
+    is_value(hit, line, facts)
+      and not hit.is_former
+      and (hit.start < @in_line.start < hit.end or hit.start < @in_line.end < hit.end)
   }
 }
 

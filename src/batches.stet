@@ -54,21 +54,13 @@ fn fingerprint(rows: [Row]) -> Text {
 // Whether one of a page's copies is out of date, and can only mean its own fact. It's in `line`,
 // which a reader sees as `chars`.
 pub fn is_repairable(found: Found, copies: [Found], line: Line, chars: [Char]) -> Bool {
-  claim if result {
-    found.is_outdated and not found.is_coincidence and not found.cuts_right_words
-  }
-
-  // No repair changes part of a link, a date or a longer number.
-  claim if result { is_set_apart(chars, found.in_line) }
-
-  // Nor does it take any words that are marked as a coincidence for its fact, listed or not.
-  claim if result {
-    line.pieces.get(found.piece) is some(:typed(typed)) and every mark in typed.coincidences {
-      mark.fact_id != found.fact_id
-        or mark.span.end <= found.in_piece.start
-        or found.in_piece.end <= mark.span.start
-    }
-  }
+  claim result
+    == (found.is_outdated
+      and not found.is_coincidence
+      and not found.cuts_right_words
+      and is_clear_of_own_marks(found, line)
+      and is_set_apart(chars, found.in_line)
+      and not any other in copies { is_rival(other, found) })
 
   // No repair takes any of the words of a copy that's right for now, or of its fact's coincidence.
   claim if result {
@@ -158,6 +150,21 @@ spec fn is_parted(char: Char, between: [Char]) -> Bool {
     and (char.is_space()
       or not unicode.is_digit(char)
       or any it in between { is_visible(it) and not it.is_space() })
+}
+
+spec fn is_clear_of_own_marks(found: Found, line: Line) -> Bool {
+  line.pieces.get(found.piece) is some(:typed(typed)) and every mark in typed.coincidences {
+    mark.fact_id != found.fact_id
+      or mark.span.end <= found.in_piece.start
+      or found.in_piece.end <= mark.span.start
+  }
+}
+
+spec fn is_rival(other: Found, found: Found) -> Bool {
+  other != found
+    and other.line == found.line
+    and not (other.in_line.end <= found.in_line.start or found.in_line.end <= other.in_line.start)
+    and not (other.is_coincidence and other.fact_id != found.fact_id)
 }
 
 spec fn share_a_character(a: Found, b: Found) -> Bool {
