@@ -260,6 +260,18 @@ fn sighting_at(writer: TestClient, at: Int, fact_id: Str) -> copies.Sighting {
 
 test "the handbook agrees with a plain model" (first: Terms, actions: Actions) with scenarios {
   set_time_limit(2m)
+  compare_with_model(first, actions)
+}
+
+// Generated actions seldom bring out the button, since both facts begin with the same value.
+test "the handbook agrees with the model through a press and its undoing" with scenarios {
+  compare_with_model(
+    [:typed(25), :typed(26), :typed(25), :typed(25)],
+    [:delete(:toll), :set(:fee, 26), :mark(0), :link_all(:fee), :crash, :undo, :link_all(:fee)],
+  )
+}
+
+fn compare_with_model(first: Terms, actions: Actions) {
   play(() => {
     (writer, (owner, owner_id)) = (signed_in("admin"), invited("bo"))
     ids = Name.all.map(name => add_fact(writer, name.name, "25", owner: owner_id))
