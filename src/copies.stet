@@ -597,7 +597,7 @@ spec fn Search.covers(
   }
 }
 
-// What the button leaves to a writer, in the page as it was.
+// It's a copy in a saved page, and none of those that the button has to leave to a writer.
 spec fn Row.is_safe_in(self, db: State, facts: Catalog) -> Bool {
   db.saved_page(@page_id) is some(page)
     and page.lines.get(@found.line) is some(line)
