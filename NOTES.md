@@ -1,8 +1,5 @@
 # Notes
 
-## Open questions about the spec
-- **Which @ is an email address's, in rule 8?** Taken as one with a letter or digit straight after it, so a domain needs no dot. Dana is found in "Dana@ noon", and not in "Dana@reception". Only a keyboard's hyphen counts, so she's found in "Dana—help@example.com".
-
 ## Rules that always hold
 1. Nobody who isn't signed in sees a page or a fact.
 2. Only a fact's owner or an admin can change it, hand it over or delete it. Its kind, its spellings and its earlier values are part of it.
@@ -50,6 +47,7 @@
 - A narrow no-break space (U+202F) or a thin space (U+2009) is inside a number if it has a digit before it and exactly three after it. No copy begins or ends there, but the whole number is found with any kind of space.
 - A dash before a digit is a minus sign after a space, an opening bracket or quote, a currency or a sign such as =. It isn't in 20€-25€.
 - Text isn't a copy of a value that has an @ if it runs on at either end, by a dot, a plus sign or a keyboard's hyphen with a letter or digit straight beyond that. So help@example.com isn't in it.help@example.com, though example.com is. No other kind of dash counts.
+- An email address's @ has a letter or digit straight after it, so a domain needs no dot. Dana is found in "Dana@ noon", and not in "Dana@reception". Only a keyboard's hyphen leads up to one, so she's found in "Dana—help@example.com".
 - Ann is in "Ann's", but Don isn't in "don't". In a language written without spaces, a run of letters is one word.
 - A copy that's inside a longer one, as 25 is in "Room 25", is only listed if the longer is marked as a coincidence.
 - Of two overlapping copies of one fact, only the first is listed. If that's marked as a coincidence, the second is listed too, unless it's all inside the first.
