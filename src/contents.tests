@@ -1,6 +1,7 @@
 import test_tabs { css }
 import server/scenarios { becomes_true, wait }
 import ./account { signed_in }
+import ./copies { sightings }
 import ./facts { add_fact, change_value }
 import ./main { play }
 import ./pages { add_page, text_of }
@@ -40,6 +41,18 @@ test "a search needs all of its words, and finds a fact's present value" with te
   })
 }
 
+test "a search reads a chapter's name, and the finder doesn't" {
+  play(() => {
+    admin = signed_in("admin")
+    _ = add_fact(admin, "Fee", "25")
+    _ = add_page(admin, "Keys", "Ask Ann.", chapter: "Floor 25")
+    _ = add_page(admin, "Lunch", "Ask Ann.", chapter: "Food")
+    shelves = admin.send(Server.contents.shelves("floor ann"))
+    expect shelves.flat_map(shelf => shelf.entries.map(it => copy it.title)) == ["Keys"]
+    expect sightings(admin).is_empty()
+  })
+}
+
 test "a fact's screen lists the pages that use it, and doesn't offer to delete it" with test_tabs {
   play(() => {
     admin = signed_in("admin")
@@ -63,6 +76,20 @@ test "a list goes on after the page that it's given, whether or not it's a searc
     ids = titles.map(title => add_page(admin, title, "Ask Ann."))
     rest = admin.send(Server.contents.shelves(each("", "ann"), ids[0]))
     expect rest[0].entries.map(it => it.title) == ["Hotels", "Keys"]
+  })
+}
+
+test "the home screen goes back from a later part, by its button or by a search" with test_tabs {
+  play(() => {
+    admin = signed_in("admin")
+    titles: List<Text> = ["Trains", "Keys", "Hotels"]
+    ids = titles.map(title => add_page(admin, title, "Ask Ann."))
+    tab = admin.open_tab("/?after={ids[0]}")
+    expect tab.texts(css(".shelf a")) == ["Hotels", "Keys"] and tab.is_disabled("Next part")
+    if each(true, false) { tab.click("First part") } else { tab.type("Search", "ann") }
+    wait(1s)
+    expect tab.texts(css(".shelf a")) == ["Hotels", "Keys", "Trains"]
+    expect not tab.is_visible("First part") and not tab.is_visible("Next part")
   })
 }
 

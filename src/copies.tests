@@ -5,7 +5,7 @@ import ../share/finder { copies_in, lines_of, office }
 import ./account { signed_in }
 import ./facts { add_fact, change_kind, give_spelling, change_value, delete_fact, drop_spelling }
 import ./main { play }
-import ./pages { add_page, delete_page, rewrite, text_of }
+import ./pages { add_page, delete_page, retitle, rewrite, text_of }
 import ./people { invited }
 import ./contents
 import ./history { go_back }
@@ -76,6 +76,19 @@ test "a coincidence outlasts an edit, a new value and a restart, and hides no ot
     kill()
     start([])
     expect sightings(admin).map(it => it.after) == [" dollars"]
+  })
+}
+
+test "a coincidence in a title lasts until the title is reworded" {
+  play(() => {
+    admin = signed_in("admin")
+    change_value(admin, add_fact(admin, "Leave", "25"), "30")
+    page = add_page(admin, "Room 25", "Book it.")
+    dismiss(admin, sightings(admin)[0])
+    rewrite(admin, page, "Book it a day ahead.")
+    expect admin.send(Server.copies.tally()) == Tally { coincidences: 1 }
+    retitle(admin, page, "Hall 25")
+    expect by_date(admin) == (["25"], [])
   })
 }
 
@@ -484,6 +497,19 @@ test "the finder counts and quotes each copy, under its fact" with test_tabs {
   })
 }
 
+test "the Finder link's count follows other people's changes" with test_tabs {
+  play(() => {
+    admin = signed_in("admin")
+    (_, page) = (add_fact(admin, "Fee", "25"), add_page(admin, "Parking", "25 or 25"))
+    tab = invited("Wes", :writer).0.open_tab("/account")
+    expect tab.texts(css("nav .count")) == ["2"]
+    dismiss(admin, sightings(admin)[0])
+    expect becomes_true(15s, () => tab.texts(css("nav .count")) == ["1"])
+    delete_page(admin, page)
+    expect becomes_true(15s, () => tab.count(css("nav .count")) == 0)
+  })
+}
+
 test "a row says what its words will become, if a repair would change them" with test_tabs {
   play(() => {
     admin = signed_in("admin")
@@ -668,6 +694,16 @@ test "a repair is offered for an old email address, but not for one that only co
     repair(admin, sightings(admin)[0])
     expect invited("bo").0.open_tab("/pages/{page}").texts(css(".prose p"))
       == ["Write to desk@example.com. {rest}"]
+  })
+}
+
+test "an @ only hides the name before it if a letter or digit comes straight after" {
+  play(() => {
+    admin = signed_in("admin")
+    _ = add_fact(admin, "Manager", "Dana")
+    lines: List<Text> = ["Dana@reception", "Dana@ noon", "Dana—help@example.com", "Dana @reception"]
+    _ = add_page(admin, "Notes", lines.join("\n"))
+    expect sightings(admin).map(it => it.text + it.after) == lines[1..]
   })
 }
 

@@ -1,10 +1,11 @@
+import calls { Edit }
 import test_tabs { css }
 import server/scenarios { TestClient, wait }
 import ./account { signed_in }
-import ./copies { dismiss, sightings }
+import ./copies { Tally, by_date, dismiss, sightings }
 import ./facts { add_fact, change_value, delete_fact }
 import ./main { play }
-import ./pages { add_page, rewrite }
+import ./pages { Source, add_page, rewrite }
 import ./people { invited }
 
 with scenarios
@@ -88,6 +89,31 @@ test "restoring keeps a newer coincidence on a line that it doesn't change" {
     dismiss(admin, sightings(admin)[0])
     go_back(admin, page, 1)
     expect sightings(admin).is_empty()
+  })
+}
+
+test "restoring brings back a version's chapter and its coincidence" with test_tabs {
+  play(() => {
+    admin = signed_in("admin")
+    change_value(admin, add_fact(admin, "Leave", "25"), "30")
+    page = add_page(admin, "Hall", "It seats 25.", chapter: "Rooms")
+    dismiss(admin, sightings(admin)[0])
+    seen = admin.send(Server.pages.source(page))
+    moved = Source { ..seen, chapter: "Leave", text: "Leave is 25." }
+    _ = admin.send(Server.pages.update(page, Edit.of(seen, moved)))
+    expect by_date(admin) == (["25"], [])
+
+    tab = admin.open_tab("/pages/{page}")
+    tab.click("History")
+    expect tab.has_text(css(".changes"), "Chapter: Rooms")
+      and tab.texts(css(".changes del"))[0] == "Rooms"
+      and tab.texts(css(".changes ins"))[0] == "Leave"
+
+    tab.click("Version 1")
+    tab.click("Restore this version")
+    restored = admin.send(Server.pages.article(page))
+    expect restored.edition.revision == 3 and restored.chapter == "Rooms"
+    expect admin.send(Server.copies.tally()) == Tally { coincidences: 1 }
   })
 }
 

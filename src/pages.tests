@@ -2,6 +2,7 @@ import tasks
 import test_tabs { css }
 import server/scenarios { TestClient, becomes_true, wait }
 import ./account { signed_in }
+import ./copies { repair, sightings }
 import ./facts { add_fact, change_value, delete_fact, rename_fact }
 import ./main { play }
 import ./people { invited }
@@ -16,6 +17,11 @@ pub fn add_page(writer: TestClient, title: Title, text: Str, chapter: Chapter = 
 pub fn rewrite(writer: TestClient, id: Str, text: Str) {
   seen = writer.send(Server.pages.source(id))
   _ = writer.send(Server.pages.update(id, Edit.of(seen, Source { ..seen, text })))
+}
+
+pub fn retitle(writer: TestClient, id: Str, title: Title) {
+  seen = writer.send(Server.pages.source(id))
+  _ = writer.send(Server.pages.update(id, Edit.of(seen, Source { ..seen, title })))
 }
 
 pub fn text_of(writer: TestClient, id: Str) -> Text {
@@ -44,6 +50,22 @@ test "a page is refused if it names an unknown fact, or is too long" {
     expect add_page(admin, "é".repeat(201), "") fails e and e.field == "title"
     page = add_page(admin, "Parking", "é".repeat(20_000))
     expect rewrite(admin, page, "é".repeat(20_001)) fails e and e.message.contains("20,000")
+  })
+}
+
+test "a repair can take a page past its limit, and the next edit has to shorten it" {
+  play(() => {
+    admin = signed_in("admin")
+    (_, page) =
+      (add_fact(admin, "Leave", "25"), add_page(admin, "Long", "a".repeat(19_997) + " 25"))
+    repair(admin, sightings(admin)[0])
+    expect text_of(admin, page).char_count() == 20_007
+    expect retitle(admin, page, "Longer") fails e
+      and e.message == "A page can have up to 20,000 characters. Split this one in two."
+
+    shortened = "a".repeat(19_990) + ` {{Leave}}`
+    rewrite(admin, page, shortened)
+    expect text_of(admin, page) == shortened
   })
 }
 

@@ -2,7 +2,8 @@ import calls { Edit }
 import tasks
 import test_tabs { BrowserTab, css, open_tab }
 import server/scenarios { TestClient, anonymous, checkpoint, consistently, start, start_build }
-import ./account { mailed_code, signed_in }
+import ./account { mailed_code, sign_in_by_form, signed_in }
+import ./facts { add_fact }
 import ./main { play }
 import ./people
 import ./reset
@@ -42,6 +43,29 @@ test "an admin invites someone as a writer, demotes them, and disables them"
     office.click("Change ann@example.com")
     office.click("Disable")
     expect ann.send(Server.people.list()) fails e and e.kind is :signed_out
+  })
+}
+
+test "someone who is enabled again has their password, their role and their facts"
+    with scenarios, test_tabs {
+  play(() => {
+    (admin, (wes, _)) = (signed_in("admin"), invited("Wes", :writer))
+    fee = add_fact(wes, "Fee", "25")
+    (office, home) = (admin.open_tab("/people"), open_tab("/", browser: "Wes's"))
+    office.click("Change wes@example.com")
+    office.click("Disable")
+    sign_in_by_form(home, "wes", "a-password")
+    expect home.is_visible("That account has been disabled.")
+
+    office.click("Change wes@example.com")
+    office.click("Enable")
+    sign_in_by_form(home, "wes", "a-password")
+    expect home.texts(css(".whoami small")) == ["writer"]
+    home.visit("/facts/{fee}")
+    home.click("Change value")
+    home.type("New value", "30")
+    home.click("Save")
+    expect admin.send(Server.facts.sheet(fee)).value == "30"
   })
 }
 
