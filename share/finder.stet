@@ -1,7 +1,7 @@
 // Finds the hand-typed copies of facts in a page.
 import ./body { Coincidence, Line, Span }
 import ./catalog { Catalog }
-import ./effort { Effort, TooDense, max_steps }
+import ./effort { Effort, TooDense, max_page_steps }
 import ./matching { Match, Matcher }
 import ./words
 
@@ -58,7 +58,7 @@ pub fn Finder.attempt(self, lines: [Line]) -> Attempt {
   var copies = List<Found>(), effort = Effort.new()
   for index, line in lines {
     in_line = @search_line(index, line, edit effort) catch TooDense(_) {
-      return Attempt { copies: none, steps: max_steps }
+      return Attempt { copies: none, steps: max_page_steps }
     }
 
     copies.append(in_line)

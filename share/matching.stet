@@ -1,7 +1,7 @@
 // Looks for every value of every fact in a line of text. Those that are matched as text take one
 // pass over its words, and the rest are left to number_matching.stet.
 import ./catalog { KnownFact }
-import ./effort { Effort, TooDense, max_steps }
+import ./effort { Effort, TooDense, max_page_steps }
 import ./number_matching { NumberMatcher }
 import ./prefixes { Node, Prefixes }
 import ./words { Word }
@@ -103,7 +103,7 @@ pub fn Matcher.find(self, chars: [Char], edit effort: Effort) -> List<Match> {
   claim if succeeds { effort.steps >= old effort.steps }
 
   // References can make a line so long that its words wouldn't fit in memory.
-  if chars.size > max_steps and words.count(chars) > max_steps { fail TooDense {} }
+  if chars.size > max_page_steps and words.count(chars) > max_page_steps { fail TooDense {} }
 
   line = words.split(chars)
   effort.spend(line.size)

@@ -58,27 +58,27 @@ fn add_outlines(edit outlines: Prefixes, number: Number) {
   for done, outline in all {
     invariant every added in all[..done] { outlines.paths.has(path_of(added)) }
 
-    _ = outlines.add(keys_of(outline))
+    _ = outlines.add(outline_keys(outline))
   }
 }
 
-fn keys_of(outline: [Char]) -> List<Text> {
+fn outline_keys(outline: [Char]) -> List<Text> {
   claim result == path_of(outline)
 
-  outline.map(char => key_of(char))
+  outline.map(char => char_key(char))
 }
 
-fn keys_between(chars: [Char], start: Size, end: Size) -> List<Text> {
+fn outline_keys_between(chars: [Char], start: Size, end: Size) -> List<Text> {
   require start <= end <= chars.size
   claim result == path_between(chars, start, end)
 
   outline = numbers.outline(chars[start..end])
   proof same_path(outline, numbers.outline_of(chars[start..end]))
-  keys_of(outline)
+  outline_keys(outline)
 }
 
 // The claims can't build a text themselves, so they call this.
-fn key_of(char: Char) -> Text {
+fn char_key(char: Char) -> Text {
   claim never panics
 
   "{char}"
@@ -192,7 +192,7 @@ fn NumberMatcher.add_matches(
 
     end = line[last].end
     effort.spend(end - done)
-    keys = keys_between(chars, done, end)
+    keys = outline_keys_between(chars, done, end)
     proof path_grows(chars, start, done, end)
     node = @outlines.descendant(node, keys) else {
       prove every later in last..line.size {
@@ -331,7 +331,7 @@ spec fn is_filed(by_form: Map<Form, List<Pattern>>, pattern: Pattern) -> Bool {
   by_form.get(pattern.form) is some(filed) and filed.has(pattern)
 }
 
-spec fn path_of(outline: [Char]) -> [Text] { outline.map(char => key_of(char)) }
+spec fn path_of(outline: [Char]) -> [Text] { outline.map(char => char_key(char)) }
 
 spec fn path_between(chars: [Char], start: Int, end: Int) -> [Text] {
   require 0 <= start <= end <= chars.size

@@ -1,6 +1,6 @@
 // Reads phone numbers and prices, however they're written. README.md gives their forms.
 import unicode
-import ./texts { is_visible }
+import ./texts { is_narrow_space, is_visible, narrow_no_break_space }
 import ./words { Word }
 
 pub type Kind = text | phone | price
@@ -237,18 +237,16 @@ fn as_seen(chars: [Char]) -> List<Char> {
   chars.filter(char => is_visible(char)).map(char => simple(char))
 }
 
-const narrow_space = '\u{202f}'
-
 fn simple(char: Char) -> Char {
   if is_digit(char) { return char }
   if unicode.digit_value(char) is some(value) { return Char(u8(value) + '0') }
-  if char is '\u{202f}' | '\u{2009}' { return narrow_space }
+  if is_narrow_space(char) { return narrow_no_break_space }
   if char.is_space() { ' ' } else { words.plain(char) }
 }
 
 // These four take what `simple` gives.
 fn is_digit(char: Char) -> Bool { char is '0'..='9' }
-fn is_space(char: Char) -> Bool { char == ' ' or char == narrow_space }
+fn is_space(char: Char) -> Bool { char == ' ' or char == narrow_no_break_space }
 fn is_grouping(char: Char) -> Bool { is_space(char) or char is '.' | ',' | '-' | '(' | ')' }
 
 fn is_currency(char: Char) -> Bool {

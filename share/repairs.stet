@@ -135,7 +135,7 @@ pub fn keep_coincidences(saved: [Line], take edited: List<Line>, facts: Catalog)
   // What's saved is what the writer typed, whichever lines are matched up.
   claim body.are_worded_alike(result, edited)
 
-  (before, after) = (wordings_of(saved, facts), wordings_of(edited, facts))
+  (before, after) = (words_by_line(saved, facts), words_by_line(edited, facts))
   var numbering = Numbering { repeated: Set.of(repeats_in(before) + repeats_in(after)) }
   old_numbers = numbering.number(before)
   new_numbers = numbering.number(after)
@@ -178,19 +178,19 @@ fn end_of_words(chars: [Char]) -> Int {
 }
 
 // The words of a line that isn't blank.
-data Wording { line: Size, words: Text }
+data LineWords { line: Size, words: Text }
 
-fn wordings_of(lines: [Line], facts: Catalog) -> List<Wording> {
-  var wordings = List<Wording>()
+fn words_by_line(lines: [Line], facts: Catalog) -> List<LineWords> {
+  var wordings = List<LineWords>()
   for index, line in lines {
     words = markup.words_of(line, facts)
-    if not words.is_empty() { wordings.push(Wording { line: index, words }) }
+    if not words.is_empty() { wordings.push(LineWords { line: index, words }) }
   }
 
   wordings
 }
 
-fn repeats_in(wordings: [Wording]) -> List<Text> {
+fn repeats_in(wordings: [LineWords]) -> List<Text> {
   var seen = Set<Text>(), repeats = List<Text>()
   for wording in wordings {
     if not seen.add(wording.words) { repeats.push(wording.words) }
@@ -203,7 +203,7 @@ fn repeats_in(wordings: [Wording]) -> List<Text> {
 // they don't say which line it is, so it's also known by the words of the line above it.
 type Numbering { repeated: Set<Text>, numbers: Map<(Text, Text), Int> = Map() }
 
-fn Numbering.number(edit self, wordings: [Wording]) -> List<Int> {
+fn Numbering.number(edit self, wordings: [LineWords]) -> List<Int> {
   var numbered = List<Int>()
   for i, wording in wordings {
     above = if i > 0 and @repeated.has(wording.words) { wordings[i - 1].words } else { "" }

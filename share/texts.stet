@@ -33,6 +33,12 @@ pub fn is_one_line(text: Str, max_characters: Int) -> Bool {
 // marks.
 pub fn is_visible(char: Char) -> Bool { not unicode.is_default_ignorable(char) }
 
+pub const narrow_no_break_space = '\u{202f}'
+const thin_space = '\u{2009}'
+
+// Only these two can be between a number's thousands, since phone numbers use the wider spaces.
+pub fn is_narrow_space(char: Char) -> Bool { char == narrow_no_break_space or char == thin_space }
+
 // Removes the spaces that a screen wouldn't show: those at the ends, and all but one of a run.
 pub fn tidy(name: Str) -> Text { unicode.words(name).join(" ") }
 

@@ -1,7 +1,7 @@
 // Splits text into whole words, whole numbers and single signs. The finder only ever compares
 // these, which is why it can't find 25 inside 250.
 import unicode
-import ./texts { is_visible }
+import ./texts { is_narrow_space, is_visible }
 
 // `start` and `end` count characters. Words that count as the same have the same `key`.
 pub data Word {
@@ -200,9 +200,10 @@ spec fn is_decimal_mark(chars: [Char], at: Int) -> Bool {
 fn tie_across(chars: [Char], sign: Int, direction: Int) -> Tie {
   claim result.is_across(chars, sign, direction)
 
-  match char_at(chars, sign) {
+  char = char_at(chars, sign)
+  match char {
     '.' | '+' | '-' if unicode.is_word_char(char_at(chars, sign + direction)) => :address
-    '\u{202f}' | '\u{2009}' if is_between_thousands(chars, sign) => :number
+    _ if is_narrow_space(char) and is_between_thousands(chars, sign) => :number
     else => :loose
   }
 }
@@ -235,16 +236,14 @@ fn is_in_word(chars: [Char], at: Size) -> Bool {
       and (is_digit(before) or plain(before) == '-' or may_begin_number(chars, at))
     ',' | ':' => is_digit(before) and is_digit(after)
     '-' => is_minus(chars, at)
-    '\'' =>
-      is_letter_or_digit(before) and is_letter_or_digit(after) and not is_possessive(chars, at)
-    else => is_letter_or_digit(char_at(chars, at))
+    '\'' => makes_words(before) and makes_words(after) and not is_possessive(chars, at)
+    else => makes_words(char_at(chars, at))
   }
 }
 
 // "Ann's" has the name Ann in it, though "O'Neil" doesn't have Neil.
 fn is_possessive(chars: [Char], apostrophe: Size) -> Bool {
-  char_at(chars, apostrophe + 1) is 's' | 'S'
-    and not is_letter_or_digit(char_at(chars, apostrophe + 2))
+  char_at(chars, apostrophe + 1) is 's' | 'S' and not makes_words(char_at(chars, apostrophe + 2))
 }
 
 fn is_minus(chars: [Char], dash: Size) -> Bool {
@@ -277,7 +276,8 @@ fn follows_price(chars: [Char], at: Size) -> Bool {
 
 fn is_digit(char: Char) -> Bool { char is '0'..='9' or unicode.is_digit(char) }
 
-fn is_letter_or_digit(char: Char) -> Bool {
+// A letter or a digit, and also an underscore or a fraction, so that 25 isn't in room_25 or 25½.
+fn makes_words(char: Char) -> Bool {
   char is '0'..='9' | 'a'..='z' | 'A'..='Z' | '_' | '¼'..='¾' | '⅐'..='⅞'
     or unicode.is_word_char(char)
 }

@@ -139,7 +139,7 @@ pub fn State.searchable_page_ids(self, _user: User, facts: Catalog) -> List<Text
   var size = 0
   for row in @pages.all() {
     size += row.read(page => search_limits.size_of(page.lines, facts))
-    if size > search_limits.max_size { fail search_limits.too_large() }
+    if size > search_limits.max_handbook_size { fail search_limits.too_large() }
   }
 
   @pages.all().keys()

@@ -102,7 +102,7 @@ fn is_joined_before(chars: [Char]) -> Bool {
   claim result != every at, char in chars { is_parted(char, chars[at + 1..]) }
 
   start = 1 + (chars.find_last_where(char => char.is_space()) else -1)
-  chars[start..].any(char => is_letter_or_digit(char))
+  chars[start..].any(char => is_seen_letter_or_digit(char))
     or (chars.last_where(char => has_ink(char)) is some(nearest) and unicode.is_digit(nearest))
 }
 
@@ -112,17 +112,20 @@ fn is_joined_after(chars: [Char]) -> Bool {
 
   end = chars.find_where(char => char.is_space()) else chars.size
   (any at in 0..end {
-    is_letter_or_digit(chars[at]) and not is_closing_s(chars, at)
+    is_seen_letter_or_digit(chars[at]) and not is_closing_s(chars, at)
   }) or (chars.first_where(char => has_ink(char)) is some(nearest) and unicode.is_digit(nearest))
 }
 
 fn is_closing_s(chars: [Char], at: Size) -> Bool {
   chars.get(at) is some('s' | 'S')
     and words.plain(chars[..at].last_where(char => is_visible(char)) else ' ') == '\''
-    and not is_letter_or_digit(chars[at + 1..].first_where(char => is_visible(char)) else ' ')
+    and not is_seen_letter_or_digit(chars[at + 1..].first_where(char => is_visible(char)) else ' ')
 }
 
-fn is_letter_or_digit(char: Char) -> Bool { is_visible(char) and unicode.is_word_char(char) }
+// This isn't `words.makes_words`. The button's rule only names letters and digits, and its line
+// still has the invisible characters, some of which Unicode counts as parts of words.
+fn is_seen_letter_or_digit(char: Char) -> Bool { is_visible(char) and unicode.is_word_char(char) }
+
 fn has_ink(char: Char) -> Bool { is_visible(char) and not char.is_space() }
 
 // Another fact's coincidence leaves no doubt, since a writer has ruled that out.

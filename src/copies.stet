@@ -66,7 +66,7 @@ pub data Repaired { copies: Int, page_ids: List<Text> }
 pub data Row { page_id: Text, revision: Int, found: Found, rivals: List<Text>, is_repairable: Bool }
 
 // It counts every copy that was asked for in `total`, but only keeps those that could be listed.
-data Search {
+data Survey {
   tally: Tally = Tally {},
   total: Int = 0,
   outdated: List<Row> = [],
@@ -74,7 +74,7 @@ data Search {
   unsearched: List<UnsearchedPage> = [],
 }
 
-fn Search.rows(self) -> List<Row> {
+fn Survey.rows(self) -> List<Row> {
   claim every row in result { @has(row) }
   claim if result.size < max_listed {
     @outdated.size + @current.size < max_listed and every row: Row {
@@ -336,7 +336,7 @@ export mutation set_coincidence(
   db.put_page(id, page)
 }
 
-fn search(user: User, db: State, searcher: Finder, scope: Scope, are_coincidences: Bool) -> Search {
+fn search(user: User, db: State, searcher: Finder, scope: Scope, are_coincidences: Bool) -> Survey {
   claim if succeeds { user.role >= Role.writer.rank() }
   claim if succeeds { result.is_sound(db, searcher, scope, are_coincidences) }
   claim if succeeds {
@@ -352,7 +352,7 @@ fn search(user: User, db: State, searcher: Finder, scope: Scope, are_coincidence
     db.by_title(user, db.searchable_page_ids(user, searcher.facts), searcher.facts)
   }
 
-  var outcome = Search {}, steps = 0
+  var outcome = Survey {}, steps = 0
   for done, id in ids {
     invariant outcome.is_sound(db, searcher, scope, are_coincidences)
     invariant every earlier in ids[..done] {
@@ -362,7 +362,7 @@ fn search(user: User, db: State, searcher: Finder, scope: Scope, are_coincidence
     page = db.page(user, id)
     attempt = searcher.attempt(page.lines)
     steps += attempt.steps
-    if steps > search_limits.max_steps { fail search_limits.too_large() }
+    if steps > search_limits.max_handbook_steps { fail search_limits.too_large() }
     match attempt.copies {
       some(copies) => outcome.add(id, page, copies, searcher.facts, scope, are_coincidences)
       none =>
@@ -374,7 +374,7 @@ fn search(user: User, db: State, searcher: Finder, scope: Scope, are_coincidence
 }
 
 // Adds one page's copies.
-fn Search.add(
+fn Survey.add(
   edit self,
   id: Text,
   page: Page,
@@ -533,9 +533,9 @@ spec fn Sighting.points_to(self, found: Found) -> Bool {
     and @is_coincidence == found.is_coincidence
 }
 
-spec fn Search.has(self, row: Row) -> Bool { @outdated.has(row) or @current.has(row) }
+spec fn Survey.has(self, row: Row) -> Bool { @outdated.has(row) or @current.has(row) }
 
-spec fn Search.extends(self, earlier: Search) -> Bool {
+spec fn Survey.extends(self, earlier: Survey) -> Bool {
   @outdated.size >= earlier.outdated.size
     and @current.size >= earlier.current.size
     and every row: Row {
@@ -544,7 +544,7 @@ spec fn Search.extends(self, earlier: Search) -> Bool {
 }
 
 // The copy has a row, or else there are enough to fill a list.
-spec fn Search.lists(self, page_id: Text, found: Found) -> Bool {
+spec fn Survey.lists(self, page_id: Text, found: Found) -> Bool {
   @outdated.size + @current.size >= max_listed
     or any row: Row { @has(row) and row.page_id == page_id and row.found == found }
 }
@@ -562,7 +562,7 @@ spec fn Row.is_saved_in(self, db: State, searcher: Finder) -> Bool {
 }
 
 // Each row is a copy that was asked for, and each page that's named is too dense to search.
-spec fn Search.is_sound(
+spec fn Survey.is_sound(
   self,
   db: State,
   searcher: Finder,
@@ -582,7 +582,7 @@ spec fn Search.is_sound(
 }
 
 // The page is named, or else each of its copies that was asked for is listed.
-spec fn Search.covers(
+spec fn Survey.covers(
   self,
   id: Text,
   db: State,

@@ -144,10 +144,10 @@ test "a late repair doesn't land on another line that has the same words" {
 }
 
 // An edit sorts a page's rows by `new_place`.
-data PageRow { wording: Wording, is_in_both: Bool, new_place: u8 }
+data PageRow { opening: Opening, is_in_both: Bool, new_place: u8 }
 
 // The last two only differ further from their copy than it's quoted.
-table Wording | start: Str | is_long: Bool {
+table Opening | start: Str | is_long: Bool {
   pay         | "Pay"      | false
   bay         | "Bay"      | false
   cars        | "Cars"     | true
@@ -156,7 +156,7 @@ table Wording | start: Str | is_long: Bool {
 
 fn page_of(rows: [PageRow], revision: Int) -> Page {
   lines = rows.flat_map(row => {
-    lines_of("{row.wording.start}{" and".repeat(if row.wording.is_long { 30 } else { 0 })} 25")
+    lines_of("{row.opening.start}{" and".repeat(if row.opening.is_long { 30 } else { 0 })} 25")
   })
 
   Page { chapter: "Office", lines, revision, editor_id: "ann", edited_at: Moment.epoch() }
@@ -177,8 +177,8 @@ test "a press from before an edit only ever settles the copy that was seen" (
     expect find_again(seen, saved, office()) == found
     if after.get(found.line) != id {
       expect find_again(seen, edited, office()) fails _
-    } else if not rows[id].wording.is_long
-        and rows.count(row => row.wording == rows[id].wording) == 1 {
+    } else if not rows[id].opening.is_long
+        and rows.count(row => row.opening == rows[id].opening) == 1 {
       expect find_again(seen, edited, office()) == found
     }
   }

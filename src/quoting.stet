@@ -1,6 +1,6 @@
 // How much of the text around a copy the finder quotes.
 import unicode
-import ../share/texts { context_characters }
+import ../share/texts { context_characters, is_narrow_space }
 
 // How many characters to quote from the start of a text. It's cut between words if that leaves any.
 pub fn size_of_opening(chars: [Char]) -> Int {
@@ -28,4 +28,4 @@ pub fn size_of_ending(chars: [Char]) -> Int {
 }
 
 // A narrow space may be inside a number.
-fn is_plain_space(char: Char) -> Bool { char.is_space() and char is not '\u{202f}' | '\u{2009}' }
+fn is_plain_space(char: Char) -> Bool { char.is_space() and not is_narrow_space(char) }

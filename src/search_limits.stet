@@ -4,10 +4,8 @@ import calls { CallError }
 import ../share/body { Line }
 import ../share/catalog { Catalog }
 
-pub const max_size = 120_000_000
-
-// This is for all the pages together. share/effort.stet limits the steps on each.
-pub const max_steps = 20_000_000
+pub const max_handbook_size = 120_000_000
+pub const max_handbook_steps = 20_000_000
 
 // The bytes of text that a reader sees, and more for the page and its lines, which are work even if
 // they're blank.
