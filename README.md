@@ -89,7 +89,7 @@ Those proofs rely on how the code reads words and numbers. It's proved to drop o
 - Who can see what (1 and 11), turning the editor's text into a page and back, and people acting at once.
 - Every screen, including where the button is shown, and following a change while a page is open.
 
-The finder, its phone numbers and prices, coincidences through an edit, the button's choice and the whole server are each compared with a plain model on generated inputs, in share/finder.tests, share/number_matching.tests, share/repairs.tests, src/batches.tests and src/main.tests. test/dense_pages.py tries the pages that are hardest to search.
+The finder, its phone numbers and prices, coincidences through an edit, the button's choice and the whole server are each compared with a plain model on generated inputs, in share/finder.tests, share/number_matching.tests, share/coincidences.tests, src/batches.tests and src/main.tests. test/dense_pages.py tries the pages that are hardest to search.
 
 ## How large a handbook can be
 The finder and a search read every page each time that they're asked. These times are the built server's, on eight cores.
@@ -110,7 +110,7 @@ On the last two, pages could still be added, read, edited and deleted, and a fac
 With 100 facts of each kind, five spellings each, and pages full of numbers, the finder took under 0.1 s (test/many_numbers.py). One press searches the handbook again, and other changes wait meanwhile. It repaired 80 copies on 40 pages in under 0.1 s (test/many_repairs.py), and 200 full pages out of 1,500 in 2.2 s (test/largest_press.py).
 
 ## Reading the code
-- share/ has the plain functions that the server and the editor's preview both use. Start at body.stet, and go on through markup, words, prefixes, matching, numbers, number_matching, finder, pairing and repairs.
+- share/ has the plain functions that the server and the editor's preview both use. Start at body.stet, and go on through markup, words, prefixes, matching, numbers, number_matching, finder, repairs and coincidences.
 - src/ is the server. state.stet has the saved data and its rules, and access.stet says who may see and do what. The handbook's tables are private to those two. copies.stet has the finder's list and its repairs, and batches.stet chooses the rows that one press repairs. search_limits.stet says which handbooks are too large to search.
 - site/ is the page, which starts in site/src/app.stet.
 

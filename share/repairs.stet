@@ -1,9 +1,6 @@
 // What a writer can do about a copy. Each function takes ones that were just found in these lines.
 import ./body { Coincidence, Line, Piece, Span, Typed }
-import ./catalog { Catalog }
 import ./finder { Found }
-import ./markup
-import ./pairing
 
 // Puts a reference in the copy's place. Only the copies that come after it have to be found again.
 pub fn link(edit lines: List<Line>, found: Found) {
@@ -127,91 +124,6 @@ pub fn set_coincidence(edit lines: List<Line>, found: Found, is_coincidence: Boo
       typed.coincidences.push(mark)
     }
   }
-}
-
-// The text that a writer edits doesn't show coincidences. So each line whose words an edit has left
-// alone gets them from the saved page.
-pub fn keep_coincidences(saved: [Line], take edited: List<Line>, facts: Catalog) -> List<Line> {
-  // What's saved is what the writer typed, whichever lines are matched up.
-  claim body.are_worded_alike(result, edited)
-
-  (before, after) = (words_by_line(saved, facts), words_by_line(edited, facts))
-  var numbering = Numbering { repeated: Set.of(repeats_in(before) + repeats_in(after)) }
-  old_numbers = numbering.number(before)
-  new_numbers = numbering.number(after)
-  var lines = edited
-  for place, origin in pairing.origins(old_numbers, new_numbers) {
-    was = saved[before[origin else continue].line]
-    edit line = lines[after[place].line]
-    if was.is_worded_like(line) { line = was } else { add_coincidences(edit line, was, facts) }
-  }
-
-  lines
-}
-
-// The two lines have the same words, but another marker or other spaces around those.
-fn add_coincidences(edit line: Line, was: Line, facts: Catalog) {
-  claim (old line).is_worded_like(line)
-
-  (old_chars, new_chars) = (was.text(facts).char_list(), line.text(facts).char_list())
-  (old_spans, new_spans) = (was.piece_spans(facts), line.piece_spans(facts))
-  shift = end_of_words(new_chars) - end_of_words(old_chars)
-  for index, piece in was.pieces {
-    :typed(old_typed) = piece else continue
-    for mark in old_typed.coincidences {
-      from = mark.span.moved(old_spans[index].start)
-      to = from.moved(shift)
-      at = new_spans.find_where(span => span.includes(to)) else continue
-
-      // An indented step is a paragraph, so even its number can have been marked.
-      if to.text_in(new_chars) != from.text_in(old_chars) { continue }
-      moved = Coincidence { ..mark, span: to.moved(-new_spans[at].start) }
-      if edit line.pieces[at] is :typed(typed) and not typed.coincidences.has(moved) {
-        typed.coincidences.push(moved)
-      }
-    }
-  }
-}
-
-fn end_of_words(chars: [Char]) -> Int {
-  1 + (chars.find_last_where(char => not char.is_space()) else -1)
-}
-
-// The words of a line that isn't blank.
-data LineWords { line: Size, words: Text }
-
-fn words_by_line(lines: [Line], facts: Catalog) -> List<LineWords> {
-  var wordings = List<LineWords>()
-  for index, line in lines {
-    words = markup.words_of(line, facts)
-    if not words.is_empty() { wordings.push(LineWords { line: index, words }) }
-  }
-
-  wordings
-}
-
-fn repeats_in(wordings: [LineWords]) -> List<Text> {
-  var seen = Set<Text>(), repeats = List<Text>()
-  for wording in wordings {
-    if not seen.add(wording.words) { repeats.push(wording.words) }
-  }
-
-  repeats
-}
-
-// Gives a line the same number before and after an edit. If either version has its words twice,
-// they don't say which line it is, so it's also known by the words of the line above it.
-type Numbering { repeated: Set<Text>, numbers: Map<(Text, Text), Int> = Map() }
-
-fn Numbering.number(edit self, wordings: [LineWords]) -> List<Int> {
-  var numbered = List<Int>()
-  for i, wording in wordings {
-    above = if i > 0 and @repeated.has(wording.words) { wordings[i - 1].words } else { "" }
-    unused = @numbers.size
-    numbered.push(@numbers.get_or_insert((above, wording.words), unused))
-  }
-
-  numbered
 }
 
 // ## What the claims mean by a repair

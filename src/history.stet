@@ -3,8 +3,8 @@ import calls { Seen }
 import server/backend { Tx, User }
 import ../share/body
 import ../share/catalog { Catalog, KnownFact }
+import ../share/coincidences { keep_coincidences }
 import ../share/markup
-import ../share/repairs
 import ./account
 import ./pages { Edition }
 import ./state { Page, State }
@@ -61,7 +61,7 @@ export mutation restore(
     fail calls.invalid("That version can't be restored, since it uses a fact that's been deleted.")
   }
 
-  lines = repairs.keep_coincidences(page.lines, version.lines, facts)
+  lines = keep_coincidences(page.lines, version.lines, facts)
   db.revise_page(tx, id, Page { ..page, chapter: version.chapter, lines })
 }
 

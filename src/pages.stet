@@ -4,10 +4,10 @@ import extra/text_order
 import server/backend { Tx, User }
 import ../share/body { Line }
 import ../share/catalog { Catalog, KnownFact }
+import ../share/coincidences { keep_coincidences }
 import ../share/finder { Finder }
 import ../share/markup
 import ../share/reading { ShownLine }
-import ../share/repairs
 import ../share/texts { Chapter, Title }
 import ./account
 import ./state { Page, State }
@@ -101,7 +101,7 @@ export mutation update(
   edited = Page {
     ..saved,
     chapter: texts.tidy(typed.chapter),
-    lines: repairs.keep_coincidences(saved.lines, parse(typed, facts), facts),
+    lines: keep_coincidences(saved.lines, parse(typed, facts), facts),
   }
 
   if edited != saved { db.revise_page(tx, id, edited) }

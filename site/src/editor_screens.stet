@@ -3,10 +3,10 @@ import drafts
 import editing { Draft }
 import router
 import ../../share/catalog { Catalog }
+import ../../share/coincidences { keep_coincidences }
 import ../../share/finder { Finder }
 import ../../share/markup
 import ../../share/reading
-import ../../share/repairs
 import ../../src/pages { Source, Supplies }
 import ./layout { Field, Shell }
 import ./prose { PageTitle, Prose }
@@ -99,7 +99,7 @@ view PageFields(edit source: Draft<Source>, supplies: Supplies) {
 view Preview(title: Str, text: Str, supplies: Supplies) {
   live searcher = Finder(Catalog(supplies.facts))
   live parsed = markup.parse_page(title, text, @searcher.facts)
-  live lines = repairs.keep_coincidences(supplies.saved_lines, @parsed.lines, @searcher.facts)
+  live lines = keep_coincidences(supplies.saved_lines, @parsed.lines, @searcher.facts)
   live copies = @searcher.search(@lines)
   live shown = reading.show(@lines, @searcher.facts, @copies else [])
 
