@@ -10,13 +10,10 @@ import ../share/texts { Context }
 import ./batches { Batch }
 import ./pages { Edition }
 import ./quoting
+import ./repairable { is_repairable }
 import ./roles { Role }
-import ./search_limits
 import ./state { Page, State }
-
-const max_listed = 200
-
-pub type Scope = handbook | page(id: Text) | fact(id: Text)
+import ./survey { Request, Row, Scope, Tally, UnsearchedPage, max_listed, search }
 
 // A copy as a writer saw it when they decided. `value` is what a reference would show in its place.
 pub data Sighting {
@@ -46,12 +43,6 @@ pub data ListedCopy {
   rivals: List<Text>,
 }
 
-// Only `coincidences` counts the copies that were marked as those.
-pub data Tally { outdated: Int = 0, current: Int = 0, pages: Int = 0, coincidences: Int = 0 }
-
-// A page that's too dense to search.
-pub data UnsearchedPage { key id: Text, title: Text }
-
 // `unlisted` is how many more there are than fit in the list.
 pub data Report {
   copies: List<ListedCopy>,
@@ -62,31 +53,8 @@ pub data Report {
 
 pub data Repaired { copies: Int, page_ids: List<Text> }
 
-// A copy that has a place in a list. `revision` is its page's.
-pub data Row { page_id: Text, revision: Int, found: Found, rivals: List<Text>, is_repairable: Bool }
-
-// It counts every copy that was asked for in `total`, but only keeps those that could be listed.
-data Survey {
-  tally: Tally = Tally {},
-  total: Int = 0,
-  outdated: List<Row> = [],
-  current: List<Row> = [],
-  unsearched: List<UnsearchedPage> = [],
-}
-
-fn Survey.rows(self) -> List<Row> {
-  claim every row in result { @has(row) }
-  claim if result.size < max_listed {
-    @outdated.size + @current.size < max_listed and every row: Row {
-      if @has(row) { result.has(row) }
-    }
-  }
-
-  (@outdated + @current).first_items(max_listed)
-}
-
 export query tally(user: User, db: State) -> Tally {
-  search(user, db, Finder(db.catalog(user)), :handbook, false).tally
+  search(user, db, Finder(db.catalog(user)), Request.to_repair(:handbook)).tally
 }
 
 // The tally can't have changed unless this has, and this is quick however large the handbook is.
@@ -130,7 +98,7 @@ export query list(user: User, db: State, scope: Scope, are_coincidences: Bool) -
   // Its rows are the ones that a press chooses from, and a button counts those that it would
   // repair.
   claim if succeeds {
-    search(user, db, Finder(db.catalog(user)), scope, are_coincidences) returns shown
+    search(user, db, Finder(db.catalog(user)), Request { scope, are_coincidences }) returns shown
       and result.copies.size == shown.rows().size
       and (every i, row in shown.rows() {
         result.copies[i].sighting.page_id == row.page_id
@@ -151,8 +119,8 @@ export query list(user: User, db: State, scope: Scope, are_coincidences: Bool) -
     }
   }
 
-  facts = db.catalog(user)
-  outcome = search(user, db, Finder(facts), scope, are_coincidences)
+  (facts, request) = (db.catalog(user), Request { scope, are_coincidences })
+  outcome = search(user, db, Finder(facts), request)
   rows = outcome.rows()
   var copies = List<ListedCopy>()
   for done, row in rows {
@@ -170,9 +138,7 @@ export query list(user: User, db: State, scope: Scope, are_coincidences: Bool) -
   }
 
   prove every id: Text {
-    if scope.has_page(id) {
-      outcome.covers(id, db, Finder(facts), scope, are_coincidences)
-    }
+    if scope.has_page(id) { outcome.covers(id, db, Finder(facts), request) }
   }
 
   Report {
@@ -219,8 +185,9 @@ export mutation link_all(user: User, edit db: State, edit tx: Tx, seen: Seen<Bat
 
   // A page with rows to repair gets one version, which links just those. The rest get none.
   spec known = (old db).catalog(user)
+  spec request = Request.to_repair(seen.value.scope)
   claim if succeeds {
-    search(user, old db, Finder(known), seen.value.scope, false) returns shown and every id: Text {
+    search(user, old db, Finder(known), request) returns shown and every id: Text {
       is_pressed(
         (old db).saved_page(id),
         db.saved_page(id),
@@ -231,22 +198,22 @@ export mutation link_all(user: User, edit db: State, edit tx: Tx, seen: Seen<Bat
   }
 
   claim if succeeds {
-    search(user, old db, Finder(known), seen.value.scope, false) returns shown
+    search(user, old db, Finder(known), request) returns shown
       and every row in batches.chosen(shown.rows(), seen.value.fact_id) {
-        row.is_safe_in(old db, known)
+        is_safe_to_repair(row, old db, known)
       }
   }
 
   Batch { fact_id, scope, .. } = seen.value
   facts = db.catalog(user)
-  rows = search(user, db, Finder(facts), scope, false).rows()
+  rows = search(user, db, Finder(facts), Request.to_repair(scope)).rows()
   batch = batches.offered(rows, scope, facts).first_where(it => it.fact_id == fact_id)
     else fail calls.invalid(batch_changed)
   seen.check_unchanged(batch, batch_changed)
 
   chosen = batches.chosen(rows, fact_id)
   prove every row in chosen { row.is_saved_in(db, Finder(facts)) }
-  prove every row in chosen { row.is_safe_in(db, facts) }
+  prove every row in chosen { is_safe_to_repair(row, db, facts) }
   Repaired { copies: chosen.size, page_ids: link_rows(user, edit db, tx, chosen) }
 }
 
@@ -336,125 +303,6 @@ export mutation set_coincidence(
   db.put_page(id, page)
 }
 
-fn search(user: User, db: State, searcher: Finder, scope: Scope, are_coincidences: Bool) -> Survey {
-  claim if succeeds { user.role >= Role.writer.rank() }
-  claim if succeeds { result.is_sound(db, searcher, scope, are_coincidences) }
-  claim if succeeds {
-    every id: Text {
-      if scope.has_page(id) { result.covers(id, db, searcher, scope, are_coincidences) }
-    }
-  }
-
-  state.check_may_write(user)
-  ids: List<Text> = if scope is :page(id) {
-    [id]
-  } else {
-    db.by_title(user, db.searchable_page_ids(user, searcher.facts), searcher.facts)
-  }
-
-  var outcome = Survey {}, steps = 0
-  for done, id in ids {
-    invariant outcome.is_sound(db, searcher, scope, are_coincidences)
-    invariant every earlier in ids[..done] {
-      outcome.covers(earlier, db, searcher, scope, are_coincidences)
-    }
-
-    page = db.page(user, id)
-    attempt = searcher.attempt(page.lines)
-    steps += attempt.steps
-    if steps > search_limits.max_handbook_steps { fail search_limits.too_large() }
-    match attempt.copies {
-      some(copies) => outcome.add(id, page, copies, searcher.facts, scope, are_coincidences)
-      none =>
-        outcome.unsearched.push(UnsearchedPage { id, title: page.listed_title(searcher.facts) })
-    }
-  }
-
-  outcome
-}
-
-// Adds one page's copies.
-fn Survey.add(
-  edit self,
-  id: Text,
-  page: Page,
-  copies: [Found],
-  facts: Catalog,
-  scope: Scope,
-  are_coincidences: Bool,
-) {
-  claim @unsearched == old @unsearched and @extends(old self)
-  claim every row: Row {
-    if @has(row) and not (old self).has(row) {
-      row.page_id == id
-        and row.is_among(copies, page, facts)
-        and scope.wants(row.found, are_coincidences)
-    }
-  }
-
-  claim every found in copies {
-    if scope.wants(found, are_coincidences) { @lists(id, found) }
-  }
-
-  @tally.add(copies)
-
-  // A line's references can make it megabytes long, so its rows share one reading of it.
-  var readings = Map<Size, List<Char>>()
-  for done, found in copies {
-    invariant every line, chars in readings {
-      line < page.lines.size and chars == page.lines[line].text(facts).char_list()
-    }
-
-    invariant @unsearched == old @unsearched and @extends(old self)
-    invariant every row: Row {
-      if @has(row) and not (old self).has(row) {
-        row.page_id == id
-          and row.is_among(copies, page, facts)
-          and scope.wants(row.found, are_coincidences)
-      }
-    }
-
-    invariant every earlier in copies[..done] {
-      if scope.wants(earlier, are_coincidences) { @lists(id, earlier) }
-    }
-
-    if not scope.wants(found, are_coincidences) { continue }
-    @total += 1
-    edit kept = if found.is_outdated { @outdated } else { @current }
-    if kept.size >= max_listed { continue }
-    line = page.lines[found.line]
-    if not readings.has(found.line) { readings[found.line] = line.text(facts).char_list() }
-    kept.push(Row {
-      page_id: id,
-      revision: page.revision,
-      found,
-      rivals: rivals_of(found, copies, facts),
-      is_repairable: batches.is_repairable(found, copies, line, readings[found.line]),
-    })
-  }
-}
-
-fn Scope.wants(self, found: Found, are_coincidences: Bool) -> Bool {
-  found.is_coincidence == are_coincidences
-    and if self is :fact(id) { id == found.fact_id } else { true }
-}
-
-fn Tally.add(edit self, copies: [Found]) {
-  coincidences = copies.count(it => it.is_coincidence)
-  @outdated += copies.count(it => not it.is_coincidence and it.is_outdated)
-  @current += copies.count(it => not it.is_coincidence and not it.is_outdated)
-  @coincidences += coincidences
-  if coincidences < copies.size { @pages += 1 }
-}
-
-fn rivals_of(found: Found, copies: [Found], facts: Catalog) -> List<Text> {
-  rivals = copies.filter(it => {
-    (it.line, it.in_line) == (found.line, found.in_line) and it != found and not it.is_coincidence
-  })
-
-  rivals.map(it => facts.fact(it.fact_id).name)
-}
-
 // A sighting comes from the browser, so it only picks among the copies that the finder has found.
 fn find_again(seen: Seen<Sighting>, page: Page, facts: Catalog) -> Found {
   claim if succeeds {
@@ -533,78 +381,14 @@ spec fn Sighting.points_to(self, found: Found) -> Bool {
     and @is_coincidence == found.is_coincidence
 }
 
-spec fn Survey.has(self, row: Row) -> Bool { @outdated.has(row) or @current.has(row) }
-
-spec fn Survey.extends(self, earlier: Survey) -> Bool {
-  @outdated.size >= earlier.outdated.size
-    and @current.size >= earlier.current.size
-    and every row: Row {
-      if earlier.has(row) { @has(row) }
-    }
-}
-
-// The copy has a row, or else there are enough to fill a list.
-spec fn Survey.lists(self, page_id: Text, found: Found) -> Bool {
-  @outdated.size + @current.size >= max_listed
-    or any row: Row { @has(row) and row.page_id == page_id and row.found == found }
-}
-
-spec fn Row.is_among(self, copies: [Found], page: Page, facts: Catalog) -> Bool {
-  copies.has(@found)
-    and page.lines.get(@found.line) is some(line)
-    and @is_repairable == batches.is_repairable(@found, copies, line, line.text(facts).char_list())
-}
-
-spec fn Row.is_saved_in(self, db: State, searcher: Finder) -> Bool {
-  db.saved_page(@page_id) is some(page)
-    and searcher.search(page.lines) is some(copies)
-    and @is_among(copies, page, searcher.facts)
-}
-
-// Each row is a copy that was asked for, and each page that's named is too dense to search.
-spec fn Survey.is_sound(
-  self,
-  db: State,
-  searcher: Finder,
-  scope: Scope,
-  are_coincidences: Bool,
-) -> Bool {
-  (every row: Row {
-    if @has(row) {
-      row.is_saved_in(db, searcher)
-        and scope.has_page(row.page_id)
-        and scope.wants(row.found, are_coincidences)
-    }
-  })
-    and every named in @unsearched {
-      db.saved_page(named.id) is some(page) and searcher.search(page.lines) is none
-    }
-}
-
-// The page is named, or else each of its copies that was asked for is listed.
-spec fn Survey.covers(
-  self,
-  id: Text,
-  db: State,
-  searcher: Finder,
-  scope: Scope,
-  are_coincidences: Bool,
-) -> Bool {
-  page = db.saved_page(id) else return true
-  copies = searcher.search(page.lines) else return any named in @unsearched { named.id == id }
-  every found in copies {
-    if scope.wants(found, are_coincidences) { @lists(id, found) }
-  }
-}
-
 // It's a copy in a saved page, and none of those that the button has to leave to a writer.
-spec fn Row.is_safe_in(self, db: State, facts: Catalog) -> Bool {
-  db.saved_page(@page_id) is some(page)
-    and page.lines.get(@found.line) is some(line)
-    and @found.is_copy_in(line, facts)
-    and @found.spares_right_words(line, facts)
+spec fn is_safe_to_repair(row: Row, db: State, facts: Catalog) -> Bool {
+  db.saved_page(row.page_id) is some(page)
+    and page.lines.get(row.found.line) is some(line)
+    and row.found.is_copy_in(line, facts)
+    and row.found.spares_right_words(line, facts)
     and Finder(facts).search(page.lines) is some(copies)
-    and batches.is_repairable(@found, copies, line, line.text(facts).char_list())
+    and is_repairable(row.found, copies, line, line.text(facts).char_list())
 }
 
 spec fn is_pressed(was: Page?, now: Page?, copies: [Found], editor_id: Text) -> Bool {
@@ -614,12 +398,4 @@ spec fn is_pressed(was: Page?, now: Page?, copies: [Found], editor_id: Text) -> 
     and after.editor_id == editor_id
     and after.chapter == before.chapter
     and repairs.are_linked(before.lines, after.lines, copies)
-}
-
-spec fn Scope.has_page(self, page_id: Text) -> Bool {
-  if self is :page(id) { id == page_id } else { true }
-}
-
-spec fn Scope.has_fact(self, fact_id: Text) -> Bool {
-  if self is :fact(id) { id == fact_id } else { true }
 }

@@ -2,11 +2,12 @@ import calls { Edit }
 import test_tabs { css }
 import server/scenarios { TestClient, wait }
 import ./account { signed_in }
-import ./copies { Tally, by_date, dismiss, sightings }
+import ./copies { by_date, dismiss, sightings }
 import ./facts { add_fact, change_value, delete_fact }
 import ./main { play }
 import ./pages { Source, add_page, rewrite }
 import ./people { invited }
+import ./survey { Tally }
 
 with scenarios
 

@@ -3,9 +3,10 @@ import calls { Seen }
 import icons { Icon }
 import widgets/toasts
 import ../../src/batches { Batch }
-import ../../src/copies { ListedCopy, Scope, UnsearchedPage }
+import ../../src/copies { ListedCopy }
 import ../../src/history
 import ../../src/pages { Edition }
+import ../../src/survey { Scope, UnsearchedPage }
 
 // What a row is headed with, which is whichever the screen around it doesn't already say.
 pub type Caption = page | fact
@@ -28,7 +29,7 @@ pub view CopyList(listed: [ListedCopy], caption: Caption) {
 
 // The copies on one page or of one fact, if there are any. Only a writer may ask for them.
 pub view CopiesToRepair(scope: Scope, caption: Caption, on.load) {
-  live report = Server.copies.list(scope, false)
+  live report = Server.copies.list(scope, are_coincidences: false)
 
   task report_load {
     run while @report is not none

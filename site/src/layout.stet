@@ -7,7 +7,8 @@ import widgets/dialog
 import widgets/toasts
 import widgets/tooltips
 import ../../src/account
-import ../../src/copies { Tally }
+import ../../src/copies
+import ../../src/survey { Tally }
 import ./sign_in { SignInAgain }
 
 // Goes around every screen.
