@@ -10,6 +10,7 @@ import ./facts {
   add_earlier, add_fact, change_kind, change_value, delete_fact, drop_spelling, give_spelling,
 }
 import ./history { go_back }
+import ./listing { Sighting }
 import ./pages { add_page, rewrite }
 import ./people { id_of, invited, rename }
 import ./contents
@@ -253,7 +254,7 @@ fn source_of(terms: [Term]) -> Text {
 }
 
 // Each price takes four characters, with its semicolon and its space.
-fn sighting_at(writer: TestClient, at: Int, fact_id: Str) -> copies.Sighting {
+fn sighting_at(writer: TestClient, at: Int, fact_id: Str) -> Sighting {
   listed = sightings(writer)
   listed.first_where(it => it.start == 4 * at and it.fact_id == fact_id) else panic("not listed")
 }

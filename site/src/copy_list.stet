@@ -3,8 +3,9 @@ import calls { Seen }
 import icons { Icon }
 import widgets/toasts
 import ../../src/batches { Batch }
-import ../../src/copies { ListedCopy }
+import ../../src/copies
 import ../../src/history
+import ../../src/listing { ListedCopy }
 import ../../src/pages { Edition }
 import ../../src/survey { Scope, UnsearchedPage }
 

@@ -1,7 +1,8 @@
 // Every hand-typed copy in the handbook, by fact.
 import widgets/tabs
 import ../../src/batches { Batch }
-import ../../src/copies { ListedCopy }
+import ../../src/copies
+import ../../src/listing { ListedCopy }
 import ../../src/survey { Tally }
 import ./copy_list { CopyList, RepairAll, Unlisted, Unsearched }
 import ./layout { Shell }
