@@ -4,8 +4,7 @@ import server/request_search
 import server/scenarios { TestClient, anonymous }
 import server/two_worlds
 import ./account { signed_in }
-import ./batches { Batch }
-import ./copies { add_parking, batch_for, dismiss, repair, repair_all, sightings }
+import ./copies { Batch, add_parking, batch_for, dismiss, repair, repair_all, sightings }
 import ./facts { add_earlier, add_fact, give_spelling, delete_fact, drop_spelling, rename_fact }
 import ./history { go_back }
 import ./main { play }

@@ -2,8 +2,7 @@
 import calls { Seen }
 import icons { Icon }
 import widgets/toasts
-import ../../src/batches { Batch }
-import ../../src/copies
+import ../../src/copies { Batch }
 import ../../src/history
 import ../../src/listing { ListedCopy }
 import ../../src/pages { Edition }

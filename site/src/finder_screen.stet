@@ -1,7 +1,6 @@
 // Every hand-typed copy in the handbook, by fact.
 import widgets/tabs
-import ../../src/batches { Batch }
-import ../../src/copies
+import ../../src/copies { Batch }
 import ../../src/listing { ListedCopy }
 import ../../src/survey { Tally }
 import ./copy_list { CopyList, RepairAll, Unlisted, Unsearched }
