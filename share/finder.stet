@@ -14,9 +14,19 @@ pub data Found {
   fact_id: Text,
   is_outdated: Bool,
   is_coincidence: Bool,
+}
 
-  // Right-for-now words of some fact overlap it and reach beyond it. They may not be listed.
-  cuts_right_words: Bool = false,
+// What's found in one line. Some words that are right for now aren't among its copies, since an
+// overlap hides them or they run into a reference.
+data LineFindings { copies: List<Found> = [], right_for_now: List<Span> = [] }
+
+// What's found in a page.
+pub data Findings {
+  // In reading order, and including those that were marked as coincidences.
+  copies: List<Found> = [],
+
+  // By line, for the lines that have copies.
+  right_for_now: Map<Size, List<Span>> = Map(),
 }
 
 pub type Finder { pub readonly facts: Catalog, matcher: Matcher }
@@ -28,58 +38,62 @@ pub fn Finder.new(facts: Catalog) -> Finder {
   Finder { matcher: Matcher(facts.facts.values()), facts }
 }
 
-// In reading order, and including those that were marked as coincidences. It's none if the page is
-// too dense to search, which the caller has to tell the writer.
-pub fn Finder.search(self, lines: [Line]) -> List<Found>? { @attempt(lines).copies }
+// It's none if the page is too dense to search, which the caller has to tell the writer.
+pub fn Finder.search(self, lines: [Line]) -> Findings? { @attempt(lines).findings }
 
 // What `search` gives, and how many steps it took.
-pub data Attempt { copies: List<Found>?, steps: Size }
+pub data Attempt { findings: Findings?, steps: Size }
 
 pub fn Finder.attempt(self, lines: [Line]) -> Attempt {
   // Each is a value of its fact, typed by hand as whole words or numbers.
-  claim if result.copies is some(listed) {
-    every found in listed {
+  claim if result.findings is some(findings) {
+    every found in findings.copies {
       found.line < lines.size and found.is_copy_in(lines[found.line], @facts)
     }
   }
 
-  claim if result.copies is some(listed) {
-    every index, line in lines { misses_none(listed, index, line, @facts) }
+  claim if result.findings is some(findings) {
+    every index, line in lines { misses_none(findings.copies, index, line, @facts) }
   }
 
-  // So the button can tell which copies it would spoil other words by repairing.
-  claim if result.copies is some(listed) {
-    every found in listed { found.has_cuts_noted(lines[found.line], @facts) }
+  claim if result.findings is some(findings) {
+    every found in findings.copies {
+      findings.right_for_now.get(found.line) is some(spans)
+        and are_right_for_now(spans, lines[found.line], @facts)
+    }
   }
 
   // However many facts and values there are, one page can't fill the server's memory with copies.
-  claim if result.copies is some(listed) { listed.size <= 200_000 }
+  claim if result.findings is some(findings) { findings.copies.size <= 200_000 }
 
-  var copies = List<Found>(), effort = Effort.new()
+  var findings = Findings {}, effort = Effort.new()
   for index, line in lines {
     in_line = @search_line(index, line, edit effort) catch TooDense(_) {
-      return Attempt { copies: none, steps: max_page_steps }
+      return Attempt { findings: none, steps: max_page_steps }
     }
 
-    copies.append(in_line)
+    LineFindings { copies, right_for_now } = take in_line
+    if copies.is_empty() { continue }
+    findings.copies.append(copies)
+    findings.right_for_now[index] = right_for_now
   }
 
-  Attempt { copies, steps: effort.steps }
+  Attempt { findings, steps: effort.steps }
 }
 
 // The line is searched as a reader sees it, since a reference may go on with a word that was begun
 // by hand.
-fn Finder.search_line(self, index: Size, line: Line, edit effort: Effort) -> List<Found> {
+fn Finder.search_line(self, index: Size, line: Line, edit effort: Effort) -> LineFindings {
   claim if succeeds {
-    every found in result { found.line == index and found.is_copy_in(line, @facts) }
+    every found in result.copies { found.line == index and found.is_copy_in(line, @facts) }
   }
 
-  claim if succeeds {
-    every found in result { found.has_cuts_noted(line, @facts) }
+  claim if succeeds { misses_none(result.copies, index, line, @facts) }
+  claim if succeeds and not result.copies.is_empty() {
+    are_right_for_now(result.right_for_now, line, @facts)
   }
 
-  claim if succeeds { misses_none(result, index, line, @facts) }
-  claim if succeeds { effort.steps >= old effort.steps + result.size }
+  claim if succeeds { effort.steps >= old effort.steps + result.copies.size }
 
   chars = line.text(@facts).char_list()
   piece_spans = line.piece_spans(@facts)
@@ -102,55 +116,24 @@ fn Finder.search_line(self, index: Size, line: Line, edit effort: Effort) -> Lis
     copies.push(found)
   }
 
-  if copies.is_empty() { return copies }
-  right = right_for_now(hits, copies)
-  prove every hit: Match {
-    if is_right_for_now(hit, line, @facts) { right.has(hit) }
-  }
-
-  spec unmarked = copies
-  note_cuts(edit copies, right, chars.size)
-  prove every i, found in copies { found.is_copy_in(line, @facts) } by {
-    unfold found.is_copy_in(line, @facts) 1
-    unfold unmarked[i].is_copy_in(line, @facts) 1
-  }
-
-  prove every found in copies { found.has_cuts_noted(line, @facts) }
-
-  prove every hit in hits {
-    if is_typed(hit, line, @facts) {
-      any found in copies { found.is_at(hit) }
-    }
-  }
-
-  without_overlaps(copies)
-}
-
-// `right` has the right-for-now words of a line that has `size` characters.
-fn note_cuts(edit copies: List<Found>, right: [Match], size: Size) {
-  claim copies.size == (old copies).size and every i, was in old copies {
-    copies[i] == Found { ..was, cuts_right_words: copies[i].cuts_right_words }
-  }
-
-  claim every found in copies {
-    found.cuts_right_words == any hit in right {
-      hit.start < found.in_line.start < hit.end or hit.start < found.in_line.end < hit.end
-    }
-  }
-
-  is_inside = places_inside(right, size)
-  for edit found in copies {
-    found.cuts_right_words = is_inside[found.in_line.start] or is_inside[found.in_line.end]
+  if copies.is_empty() { return LineFindings {} }
+  LineFindings {
+    copies: without_overlaps(copies),
+    right_for_now: spans_right_for_now(hits, copies),
   }
 }
 
-// The matches of present values and spellings, even those that a reference is part of. It leaves
-// out one whose copy is a coincidence, or is out of date all the same.
-fn right_for_now(hits: [Match], copies: [Found]) -> List<Match> {
+// Where the matches of present values and spellings are. It leaves out one whose copy is a
+// coincidence, or is out of date all the same.
+fn spans_right_for_now(hits: [Match], copies: [Found]) -> List<Span> {
   claim every hit in hits {
-    result.has(hit) or hit.is_former or any found in copies {
+    result.has(hit.span()) or hit.is_former or any found in copies {
       found.is_at(hit) and (found.is_outdated or found.is_coincidence)
     }
+  }
+
+  claim every span in result {
+    any hit in hits { not hit.is_former and hit.span() == span }
   }
 
   ruled_out = Set.of(
@@ -158,42 +141,9 @@ fn right_for_now(hits: [Match], copies: [Found]) -> List<Match> {
       .filter(it => it.is_outdated or it.is_coincidence)
       .map(it => (it.in_line.start, it.in_line.end, copy it.fact_id))
   )
-  hits.filter(hit => not hit.is_former and not ruled_out.has((hit.start, hit.end, hit.fact_id)))
-}
-
-// For each place in a line of `size` characters, whether some match has characters on both sides.
-fn places_inside(hits: [Match], size: Size) -> List<Bool> {
-  claim result.size == size + 1 and every at, is_inside in result {
-    is_inside == any hit in hits { hit.start < at < hit.end }
-  }
-
-  var ends = List.filled(size + 1, 0)
-  for done, hit in hits {
-    invariant ends.size == size + 1
-    invariant every earlier in hits[..done] {
-      earlier.start <= size and earlier.end <= ends[earlier.start]
-    }
-
-    invariant every start, end in ends {
-      end == 0 or any earlier in hits[..done] { earlier.start == start and earlier.end == end }
-    }
-
-    ends[hit.start] = max(ends[hit.start], hit.end)
-  }
-
-  var is_inside = List<Bool>(), furthest = 0
-  for at, end in ends {
-    invariant is_inside.size == at and every start in 0..at { ends[start] <= furthest }
-    invariant furthest == 0 or any start in 0..at { ends[start] == furthest }
-    invariant every place, was_inside in is_inside {
-      was_inside == any hit in hits { hit.start < place < hit.end }
-    }
-
-    is_inside.push(at < furthest)
-    furthest = max(furthest, end)
-  }
-
-  is_inside
+  hits
+    .filter(hit => not hit.is_former and not ruled_out.has((hit.start, hit.end, hit.fact_id)))
+    .map(hit => hit.span())
 }
 
 // A match is only a copy if all of it was typed.
@@ -230,7 +180,7 @@ fn Finder.copy_at(
   if hit.end > piece_spans[piece].end { return none }
 
   proof body.piece_is_in_place(line, piece, @facts)
-  in_line = Span { start: hit.start, end: hit.end }
+  in_line = hit.span()
   in_piece = in_line.moved(-piece_spans[piece].start)
   text = in_line.text_in(chars)
   Found {
@@ -348,28 +298,22 @@ spec fn Found.is_settled_in(self, line: Line, facts: Catalog) -> Bool {
   }
 }
 
-// It's only said to cut right words if one of its ends is inside a present value or spelling.
-spec fn Found.has_cuts_noted(self, line: Line, facts: Catalog) -> Bool {
-  if not @cuts_right_words { return @spares_right_words(line, facts) }
-  any hit: Match {
-    is_value(hit, line, facts)
-      and not hit.is_former
-      and (hit.start < @in_line.start < hit.end or hit.start < @in_line.end < hit.end)
-  }
-}
-
-// Any right-for-now words that it overlaps are all inside it, whether or not they're listed.
-pub spec fn Found.spares_right_words(self, line: Line, facts: Catalog) -> Bool {
-  every hit: Match {
-    if is_right_for_now(hit, line, facts)
-        and hit.start < @in_line.end
-        and @in_line.start < hit.end {
-      @in_line.start <= hit.start and hit.end <= @in_line.end
+// They include all the line's words that are right for now, and each is a present value or
+// spelling.
+pub spec fn are_right_for_now(spans: [Span], line: Line, facts: Catalog) -> Bool {
+  (every hit: Match {
+    if is_right_for_now(hit, line, facts) { spans.has(Span { start: hit.start, end: hit.end }) }
+  })
+    and every span in spans {
+      any hit: Match {
+        is_value(hit, line, facts)
+          and not hit.is_former
+          and span == Span { start: hit.start, end: hit.end }
+      }
     }
-  }
 }
 
-spec fn is_right_for_now(hit: Match, line: Line, facts: Catalog) -> Bool {
+pub spec fn is_right_for_now(hit: Match, line: Line, facts: Catalog) -> Bool {
   is_value(hit, line, facts) and not hit.is_former and not any found: Found {
     found.is_at(hit)
       and found.is_copy_in(line, facts)

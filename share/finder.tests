@@ -17,7 +17,7 @@ pub fn lines_of(source: Str) -> List<Line> { markup.parse(source, office()).line
 pub fn copies_in(lines: [Line]) -> List<Found> { searched(lines, office()) }
 
 fn searched(lines: [Line], facts: Catalog) -> List<Found> {
-  Finder(facts).search(lines) else panic("the page was left out")
+  Finder(facts).search(lines)?.copies else panic("the page was left out")
 }
 
 fn described(copies: [Found]) -> List<Text> {
@@ -145,7 +145,7 @@ test "a full page of prose is far from the limit, however often a value has chan
   ]))
   var effort = Effort.new()
   line = copy lines_of("Ask at the front desk, and pay the price of $25. ".repeat(408))[0]
-  expect searcher.search_line(0, line, edit effort).size == 408 and effort.steps < 20_000
+  expect searcher.search_line(0, line, edit effort).copies.size == 408 and effort.steps < 20_000
 }
 
 // ## Against a model

@@ -1,5 +1,6 @@
 // Looks for every value of every fact in a line of text. Those that are matched as text take one
 // pass over its words, and the rest are left to number_matching.stet.
+import ./body { Span }
 import ./catalog { KnownFact }
 import ./effort { Effort, TooDense, max_page_steps }
 import ./number_matching { NumberMatcher }
@@ -8,6 +9,8 @@ import ./words { Word }
 
 // `start` and `end` count characters.
 pub data Match { start: Size, end: Size, fact_id: Text, is_former: Bool }
+
+pub fn Match.span(self) -> Span { Span { start: @start, end: @end } }
 
 data Pattern { keys: List<Text>, fact_id: Text, is_former: Bool }
 

@@ -87,7 +87,12 @@ export mutation link_all(user: User, edit db: State, edit tx: Tx, seen: Seen<Bat
 
   own = chosen(rows, fact_id)
   prove every row in own { row.is_saved_in(db, Finder(facts)) }
-  prove every row in own { is_safe_to_repair(row, db, facts) }
+  prove every row in own { is_safe_to_repair(row, db, facts) } by {
+    if db.saved_page(row.page_id) is some(page) {
+      repairable.no_right_words_are_cut(row.found, page.lines, Finder(facts))
+    }
+  }
+
   Repaired { copies: own.size, page_ids: link_rows(user, edit db, tx, own) }
 }
 
@@ -156,9 +161,16 @@ spec fn is_safe_to_repair(row: Row, db: State, facts: Catalog) -> Bool {
   db.saved_page(row.page_id) is some(page)
     and page.lines.get(row.found.line) is some(line)
     and row.found.is_copy_in(line, facts)
-    and row.found.spares_right_words(line, facts)
-    and Finder(facts).search(page.lines) is some(copies)
-    and is_repairable(row.found, copies, line, line.text(facts).char_list())
+    and repairable.spares_words_right_for_now(row.found, line, facts)
+    and Finder(facts).search(page.lines) is some(findings)
+    and findings.right_for_now.get(row.found.line) is some(spans)
+    and repairable.is_beyond_doubt(
+      row.found,
+      findings.copies,
+      line,
+      line.text(facts).char_list(),
+      spans,
+    )
 }
 
 spec fn is_pressed(was: Page?, now: Page?, copies: [Found], editor_id: Text) -> Bool {

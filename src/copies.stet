@@ -12,7 +12,7 @@ import ../share/finder { Finder, Found }
 import ../share/repairs
 import ./listing { ListedCopy, Sighting, find_again, listed }
 import ./pages { Edition }
-import ./repairable { is_repairable }
+import ./repairable
 import ./roles { Role }
 import ./state { Page, State }
 import ./survey { Request, Row, Scope, Tally, UnsearchedPage, max_listed, search }
@@ -55,8 +55,8 @@ export query list(user: User, db: State, scope: Scope, are_coincidences: Bool) -
     every id: Text {
       if db.saved_page(id) is some(page)
           and scope.has_page(id)
-          and Finder(db.catalog(user)).search(page.lines) is some(copies) {
-        every found in copies {
+          and Finder(db.catalog(user)).search(page.lines) is some(findings) {
+        every found in findings.copies {
           if scope.has_fact(found.fact_id) and found.is_coincidence == are_coincidences {
             any entry in result.copies {
               entry.sighting.page_id == id and entry.sighting.points_to(found)

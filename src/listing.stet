@@ -87,9 +87,9 @@ pub fn find_again(seen: Seen<Sighting>, page: Page, facts: Catalog) -> Found {
   }
 
   Sighting { page_id, fact_id, line, start, .. } = seen.value
-  copies = Finder(facts).search(page.lines)
+  findings = Finder(facts).search(page.lines)
     else fail calls.invalid("That page is now too dense to search.")
-  found = copies.first_where(it => {
+  found = findings.copies.first_where(it => {
     it.line == line and it.in_line.start == start and it.fact_id == fact_id
   })
     else fail calls.invalid(

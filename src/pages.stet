@@ -42,7 +42,7 @@ export query article(user: User, db: State, id: Text) -> Article {
   (page, facts) = (db.page(user, id), db.catalog(user))
 
   // A page that's too dense to search has no marks, and `copies.list` tells its margin why.
-  copies = if state.may_write(user) { Finder(facts).search(page.lines) else [] } else { [] }
+  copies = if state.may_write(user) { Finder(facts).search(page.lines)?.copies else [] } else { [] }
   Article {
     edition: Edition { id, revision: page.revision },
     title: body.title(page.lines, facts),

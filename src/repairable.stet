@@ -1,40 +1,81 @@
 // Which copies a fact's button may repair, with no writer to look at each.
 import unicode
 import ../share/body { Line, Span }
-import ../share/finder { Found }
+import ../share/catalog { Catalog }
+import ../share/finder { Finder, Found }
+import ../share/matching { Match }
 import ../share/texts { is_visible }
 import ../share/words
 
-// Whether one of a page's copies is out of date, and can only mean its own fact. It's in `line`,
-// which a reader sees as `chars`.
-pub fn is_repairable(found: Found, copies: [Found], line: Line, chars: [Char]) -> Bool {
-  claim result
-    == (found.is_outdated
-      and not found.is_coincidence
-      and not found.cuts_right_words
-      and is_clear_of_own_marks(found, line)
-      and is_set_apart(chars, found.in_line)
-      and not any other in copies { is_rival(other, found) })
-
-  // No repair takes any of the words of a copy that's right for now, or of its fact's coincidence.
-  claim if result {
-    every other in copies {
-      is_kept = if other.is_coincidence {
-        other.fact_id == found.fact_id
-      } else {
-        not other.is_outdated
-      }
-
-      if is_kept { other != found and not share_a_character(found, other) }
-    }
+// The line that a copy is in, as a reader sees it. Its references can make it megabytes long, so
+// this is worked out once for all its copies.
+pub type Surroundings {
+  pub readonly chars: List<Char>,
+  pub readonly right_for_now: ProofOnly<List<Span>>,
+  is_inside: List<Bool>,  // By place, whether it's inside some words that are right for now.
+}
+  claim every at, is_inside in @is_inside {
+    is_inside == any span in @right_for_now { span.start < at < span.end }
   }
+
+pub fn Surroundings.new(line: Line, right_for_now: [Span], facts: Catalog) -> Surroundings {
+  claim result.chars == line.text(facts).char_list() and result.right_for_now == right_for_now
+
+  chars = line.text(facts).char_list()
+  is_inside = places_inside(right_for_now, chars.size)
+  Surroundings { chars, right_for_now: proof_only(right_for_now), is_inside }
+}
+
+// Whether one of a page's copies is out of date, and can only mean its own fact. It's in `line`.
+pub fn is_repairable(found: Found, copies: [Found], line: Line, around: Surroundings) -> Bool {
+  claim result == is_beyond_doubt(found, copies, line, around.chars, around.right_for_now)
 
   found.is_outdated
     and not found.is_coincidence
-    and not found.cuts_right_words
+    and not cuts_right_for_now(found.in_line, around)
     and not overlaps_own_mark(found, line)
     and not copies.any(it => casts_doubt(it, found))
-    and not is_run_together(chars, found.in_line)
+    and not is_run_together(around.chars, found.in_line)
+}
+
+// Whether a repair would take just part of some words that are right for now, listed or not.
+fn cuts_right_for_now(span: Span, around: Surroundings) -> Bool {
+  around.is_inside[span.start] or around.is_inside[span.end]
+}
+
+// For each place in a line of `size` characters, whether some span has characters on both sides.
+fn places_inside(spans: [Span], size: Size) -> List<Bool> {
+  claim result.size == size + 1 and every at, is_inside in result {
+    is_inside == any span in spans { span.start < at < span.end }
+  }
+
+  var ends = List.filled(size + 1, 0)
+  for done, span in spans {
+    invariant ends.size == size + 1
+    invariant every earlier in spans[..done] {
+      0 <= earlier.start <= size and earlier.end <= ends[earlier.start]
+    }
+
+    invariant every start, end in ends {
+      end == 0 or any earlier in spans[..done] { earlier.start == start and earlier.end == end }
+    }
+
+    ends[span.start] = max(ends[span.start], span.end)
+  }
+
+  var is_inside = List<Bool>(), furthest = 0
+  for at, end in ends {
+    invariant is_inside.size == at and every start in 0..at { ends[start] <= furthest }
+    invariant furthest == 0 or any start in 0..at { ends[start] == furthest }
+    invariant every place, was_inside in is_inside {
+      was_inside == any span in spans { span.start < place < span.end }
+    }
+
+    is_inside.push(at < furthest)
+    furthest = max(furthest, end)
+  }
+
+  is_inside
 }
 
 // A longer copy can hide a coincidence, so this goes by the marks and not by what's listed.
@@ -92,6 +133,23 @@ fn casts_doubt(other: Found, found: Found) -> Bool {
 
 // ## What the claims mean
 
+// A reader sees `line` as `chars`.
+pub spec fn is_beyond_doubt(
+  found: Found,
+  copies: [Found],
+  line: Line,
+  chars: [Char],
+  right_for_now: [Span],
+) -> Bool {
+  Span { start, end } = found.in_line
+  found.is_outdated
+    and not found.is_coincidence
+    and not (any it in right_for_now { it.start < start < it.end or it.start < end < it.end })
+    and is_clear_of_own_marks(found, line)
+    and is_set_apart(chars, found.in_line)
+    and not any other in copies { is_rival(other, found) }
+}
+
 // A space parts it from every other letter or digit but a closing 's, and more than spaces part it
 // from every digit.
 spec fn is_set_apart(chars: [Char], span: Span) -> Bool {
@@ -124,7 +182,21 @@ spec fn is_rival(other: Found, found: Found) -> Bool {
     and not (other.is_coincidence and other.fact_id != found.fact_id)
 }
 
-spec fn share_a_character(a: Found, b: Found) -> Bool {
-  a.line == b.line
-    and any at in a.in_line.start..a.in_line.end { b.in_line.start <= at < b.in_line.end }
+// Any right-for-now words that it overlaps are all inside it, whether or not they're listed.
+pub spec fn spares_words_right_for_now(found: Found, line: Line, facts: Catalog) -> Bool {
+  Span { start, end } = found.in_line
+  every hit: Match {
+    if finder.is_right_for_now(hit, line, facts) and hit.start < end and start < hit.end {
+      start <= hit.start and hit.end <= end
+    }
+  }
+}
+
+pub proof fn no_right_words_are_cut(found: Found, lines: [Line], searcher: Finder) {
+  require searcher.search(lines) is some(findings)
+    and findings.copies.has(found)
+    and lines.get(found.line) is some(line)
+    and findings.right_for_now.get(found.line) is some(spans)
+    and is_beyond_doubt(found, findings.copies, line, line.text(searcher.facts).char_list(), spans)
+  claim spares_words_right_for_now(found, lines[found.line], searcher.facts)
 }

@@ -1,5 +1,5 @@
 import ../share/body { Coincidence }
-import ../share/catalog { Catalog, KnownFact }
+import ../share/catalog { KnownFact }
 import ../share/finder { Finder }
 import ../share/markup
 import ../share/repairs
@@ -15,7 +15,7 @@ fn facts() -> Catalog {
 }
 
 fn copies_in(lines: [Line]) -> List<Found> {
-  Finder(facts()).search(lines) else panic("the page was left out")
+  Finder(facts()).search(lines)?.copies else panic("the page was left out")
 }
 
 // Each press marks one of the listed copies as a coincidence.
@@ -31,15 +31,17 @@ fn marked_page(source: Str, presses: [u8]) -> List<Line> {
   lines
 }
 
-fn repairable(lines: [Line]) -> List<Found> {
-  copies = copies_in(lines)
-  copies.filter(it => {
-    is_repairable(it, copies, lines[it.line], lines[it.line].text(facts()).char_list())
+fn repairable(lines: [Line], known: Catalog) -> List<Found> {
+  findings = Finder(known).search(lines) else panic("the page was left out")
+  findings.copies.filter(found => {
+    line = lines[found.line]
+    around = Surroundings(line, findings.right_for_now[found.line], known)
+    is_repairable(found, findings.copies, line, around)
   })
 }
 
 fn picked(source: Str, presses: [u8] = []) -> List<Text> {
-  repairable(marked_page(source, presses)).map(it => "{it.text}: {it.fact_id}")
+  repairable(marked_page(source, presses), facts()).map(it => "{it.text}: {it.fact_id}")
 }
 
 test "only what's out of date is repairable, and not a coincidence" {
@@ -87,7 +89,7 @@ test "a copy is repairable just if nothing else that's listed lays claim to its 
 ) {
   lines = marked_page(scraps.map(scrap => Text(scrap.source)).join(""), presses)
   copies = copies_in(lines)
-  expect repairable(lines) == copies.filter(found => {
+  expect repairable(lines, facts()) == copies.filter(found => {
     var is_alone = true
     for at in found.in_line.start..found.in_line.end {
       here = copies.filter(it => it.line == found.line and it.in_line.start <= at < it.in_line.end)
@@ -178,15 +180,14 @@ test "a copy is repairable just if it spoils no coincidence or right words, list
     }
   }
 
-  copies = Finder(known).search(lines) else panic("the page was left out")
-  for found in copies {
+  copies = Finder(known).search(lines)?.copies else panic("the page was left out")
+  expect repairable(lines, known) == copies.filter(found => {
     taken = List.filled_by(found.text.size, at => found.in_line.start + at)
     spared = placed.filter(mark => mark.fact_id == found.fact_id).map(mark => mark.span)
       + right.filter(span => not found.in_line.includes(span))
       + copies.filter(it => it != found and not it.is_coincidence).map(it => it.in_line)
-    expect is_repairable(found, copies, lines[0], lines[0].text(known).char_list())
-      == (found.is_outdated and not spared.any(it => taken.any(at => it.start <= at < it.end)))
-  }
+    found.is_outdated and not spared.any(it => taken.any(at => it.start <= at < it.end))
+  })
 }
 
 // What a reader sees each of these as. A closing 's is only a letter if it's before the copy.
@@ -229,6 +230,6 @@ test "a copy is repairable just if it stands apart from other letters and digits
 ) {
   (left, right) = (before.reversed().map(it => Text(it.source)), after.map(it => Text(it.source)))
   lines = marked_page("- {left.join("")}Mary Ann{right.join("")}", [])
-  expect repairable(lines)
+  expect repairable(lines, facts())
     == if keep_apart(before, true) and keep_apart(after, false) { copies_in(lines) } else { [] }
 }

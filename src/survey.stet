@@ -1,8 +1,8 @@
 // Searches the handbook, and keeps the copies that a list has room for.
 import server/backend { User }
 import ../share/catalog { Catalog }
-import ../share/finder { Finder, Found }
-import ./repairable { is_repairable }
+import ../share/finder { Finder, Findings, Found }
+import ./repairable { Surroundings, is_repairable }
 import ./roles { Role }
 import ./search_limits
 import ./state { Page, State }
@@ -75,8 +75,8 @@ pub fn search(user: User, db: State, searcher: Finder, request: Request) -> Surv
     attempt = searcher.attempt(page.lines)
     steps += attempt.steps
     if steps > search_limits.max_handbook_steps { fail search_limits.too_large() }
-    match attempt.copies {
-      some(copies) => outcome.add(id, page, copies, searcher.facts, request)
+    match attempt.findings {
+      some(findings) => outcome.add(id, page, findings, searcher.facts, request)
       none =>
         outcome.unsearched.push(UnsearchedPage { id, title: page.listed_title(searcher.facts) })
     }
@@ -86,31 +86,40 @@ pub fn search(user: User, db: State, searcher: Finder, request: Request) -> Surv
 }
 
 // Adds one page's copies.
-fn Survey.add(edit self, id: Text, page: Page, copies: [Found], facts: Catalog, request: Request) {
+fn Survey.add(
+  edit self,
+  id: Text,
+  page: Page,
+  findings: Findings,
+  facts: Catalog,
+  request: Request,
+) {
   claim @unsearched == old @unsearched and @extends(old self)
   claim every row: Row {
     if @has(row) and not (old self).has(row) {
-      row.page_id == id and row.is_among(copies, page, facts) and request.wants(row.found)
+      row.page_id == id and row.is_among(findings, page, facts) and request.wants(row.found)
     }
   }
 
-  claim every found in copies {
+  claim every found in findings.copies {
     if request.wants(found) { @lists(id, found) }
   }
 
+  copies = findings.copies
   @tally.add(copies)
 
-  // A line's references can make it megabytes long, so its rows share one reading of it.
-  var readings = Map<Size, List<Char>>()
+  var by_line = Map<Size, Surroundings>()
   for done, found in copies {
-    invariant every line, chars in readings {
-      line < page.lines.size and chars == page.lines[line].text(facts).char_list()
+    invariant every index, around in by_line {
+      index < page.lines.size
+        and around.chars == page.lines[index].text(facts).char_list()
+        and findings.right_for_now.get(index) == around.right_for_now
     }
 
     invariant @unsearched == old @unsearched and @extends(old self)
     invariant every row: Row {
       if @has(row) and not (old self).has(row) {
-        row.page_id == id and row.is_among(copies, page, facts) and request.wants(row.found)
+        row.page_id == id and row.is_among(findings, page, facts) and request.wants(row.found)
       }
     }
 
@@ -123,13 +132,16 @@ fn Survey.add(edit self, id: Text, page: Page, copies: [Found], facts: Catalog, 
     edit kept = if found.is_outdated { @outdated } else { @current }
     if kept.size >= max_listed { continue }
     line = page.lines[found.line]
-    if not readings.has(found.line) { readings[found.line] = line.text(facts).char_list() }
+    if not by_line.has(found.line) {
+      by_line[found.line] = Surroundings(line, findings.right_for_now[found.line], facts)
+    }
+
     kept.push(Row {
       page_id: id,
       revision: page.revision,
       found,
       rivals: rivals_of(found, copies, facts),
-      is_repairable: is_repairable(found, copies, line, readings[found.line]),
+      is_repairable: is_repairable(found, copies, line, by_line[found.line]),
     })
   }
 }
@@ -176,16 +188,23 @@ spec fn Survey.lists(self, page_id: Text, found: Found) -> Bool {
     or any row: Row { @has(row) and row.page_id == page_id and row.found == found }
 }
 
-spec fn Row.is_among(self, copies: [Found], page: Page, facts: Catalog) -> Bool {
-  copies.has(@found)
+spec fn Row.is_among(self, findings: Findings, page: Page, facts: Catalog) -> Bool {
+  findings.copies.has(@found)
     and page.lines.get(@found.line) is some(line)
-    and @is_repairable == is_repairable(@found, copies, line, line.text(facts).char_list())
+    and findings.right_for_now.get(@found.line) is some(spans)
+    and @is_repairable == repairable.is_beyond_doubt(
+      @found,
+      findings.copies,
+      line,
+      line.text(facts).char_list(),
+      spans,
+    )
 }
 
 pub spec fn Row.is_saved_in(self, db: State, searcher: Finder) -> Bool {
   db.saved_page(@page_id) is some(page)
-    and searcher.search(page.lines) is some(copies)
-    and @is_among(copies, page, searcher.facts)
+    and searcher.search(page.lines) is some(findings)
+    and @is_among(findings, page, searcher.facts)
 }
 
 // Each row is a copy that was asked for, and each page that's named is too dense to search.
@@ -205,8 +224,8 @@ spec fn Survey.is_sound(self, db: State, searcher: Finder, request: Request) -> 
 // The page is named, or else each of its copies that was asked for is listed.
 pub spec fn Survey.covers(self, id: Text, db: State, searcher: Finder, request: Request) -> Bool {
   page = db.saved_page(id) else return true
-  copies = searcher.search(page.lines) else return any named in @unsearched { named.id == id }
-  every found in copies {
+  findings = searcher.search(page.lines) else return any named in @unsearched { named.id == id }
+  every found in findings.copies {
     if request.wants(found) { @lists(id, found) }
   }
 }

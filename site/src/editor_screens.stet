@@ -100,7 +100,7 @@ view Preview(title: Str, text: Str, supplies: Supplies) {
   live searcher = Finder(Catalog(supplies.facts))
   live parsed = markup.parse_page(title, text, @searcher.facts)
   live lines = keep_coincidences(supplies.saved_lines, @parsed.lines, @searcher.facts)
-  live copies = @searcher.search(@lines)
+  live copies = @searcher.search(@lines)?.copies
   live shown = reading.show(@lines, @searcher.facts, @copies else [])
 
   <div class="card stack preview" role="region" aria-label="Preview">
