@@ -95,7 +95,7 @@ fn set_up_users(name: Str) -> Customer {
   rename_fact(writer, add_fact(writer, "Charge of {name}", "25"), "Fee of {name}")
   page = add_page(writer, "Parking for {name}", "25 bays at 25 for 25 hours")
   for _ in 0..2 { dismiss(writer, sightings(writer)[0]) }
-  dismissed = writer.send(Server.copies.list(:handbook, true)).copies
+  dismissed = writer.send(Server.copies.list(:handbook, are_coincidences: true)).copies
   writer.send(Server.copies.set_coincidence(Seen.of(dismissed[0].sighting), false))
   repair(writer, sightings(writer)[0])
   go_back(writer, page, 1)

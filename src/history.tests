@@ -16,6 +16,11 @@ pub fn go_back(writer: TestClient, id: Str, revision: Int) {
   writer.send(Server.history.restore(seen, revision))
 }
 
+// Who saved each of a page's versions, with the newest first.
+pub fn editors_of(writer: TestClient, page: Str) -> List<Text> {
+  writer.send(Server.history.timeline(page)).versions.map(it => it.editor)
+}
+
 test "a writer sees what an edit changed, and restores the version before it" with test_tabs {
   play(() => {
     (admin, (ann, _)) = (signed_in("admin"), invited("ann", :writer))

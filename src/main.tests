@@ -5,11 +5,11 @@ import server/store
 import ../share/body { Coincidence, Line, Span, Typed }
 import ../share/numbers { Kind }
 import ./account { signed_in }
-import ./copies { batch_for, by_date, dismiss, editors_of, repair, repair_all, sightings }
+import ./copies { batch_for, by_date, dismiss, repair, repair_all, sightings }
 import ./facts {
   add_earlier, add_fact, change_kind, change_value, delete_fact, drop_spelling, give_spelling,
 }
-import ./history { go_back }
+import ./history { editors_of, go_back }
 import ./listing { Sighting }
 import ./pages { add_page, rewrite }
 import ./people { id_of, invited, rename }
@@ -366,7 +366,7 @@ fn compare_with_model(first: Terms, actions: Actions) {
       expect owner.send(Server.contents.shelves(""))[0].entries[0].excerpt == model.reading()
       expect owner.send(Server.facts.list()).map(fact => "{fact.name} {fact.value}").sorted()
         == model.values.map((name, _) => "{name.name} {model.value(name)}").sorted()
-      report = writer.send(Server.copies.list(:handbook, false))
+      report = writer.send(Server.copies.list(:handbook, are_coincidences: false))
       for name in Name.all {
         offered = report.batches.first_where(it => it.fact_id == ids[Int(name)])
         expect (offered?.count else 0) == model.batch(name).size
