@@ -16,7 +16,7 @@ pub fn office() -> Catalog {
 pub fn lines_of(source: Str) -> List<Line> { markup.parse(source, office()).lines }
 pub fn copies_in(lines: [Line]) -> List<Found> { searched(lines, office()) }
 
-fn searched(lines: [Line], facts: Catalog) -> List<Found> {
+pub fn searched(lines: [Line], facts: Catalog) -> List<Found> {
   Finder(facts).search(lines)?.copies else panic("the page was left out")
 }
 

@@ -1,20 +1,21 @@
 import unicode
 import ./numbers { Kind }
 
-pub fn matches_in(text: Str, facts: [KnownFact]) -> List<Match> {
+fn matches_in(text: Str, facts: [KnownFact]) -> List<Match> {
   var effort = Effort.new()
   Matcher(facts).find(text.char_list(), edit effort) catch _ { panic("the text was left out") }
 }
 
-fn matches_of(value: Str, text: Str) -> List<Match> {
-  matches_in(text, [KnownFact { id: "f", name: "Fact", value }])
+pub fn matches_of(kind: Kind, value: Str, text: Str) -> List<Match> {
+  matches_in(text, [KnownFact { id: "f", name: "Fact", kind, value }])
 }
 
 // The parts of `text` that are found as `value`.
-fn found(value: Str, text: Str) -> List<Text> {
-  matches_of(value, text)
-    .map(it => Text(text.first_chars(it.end).trim_prefix(text.first_chars(it.start))))
+pub fn found_as(kind: Kind, value: Str, text: Str) -> List<Text> {
+  matches_of(kind, value, text).map(it => it.span().text_in(text.char_list()))
 }
+
+fn found(value: Str, text: Str) -> List<Text> { found_as(:text, value, text) }
 
 test "25 isn't found in a longer number or word" {
   expect found("25", each("250", "125", "025", "25.50", "3.25", "25,000", "1,25", "$.25"))
@@ -106,7 +107,7 @@ test "it finds 25 just where a plain search does" (scraps: List<Scrap>) {
     if is_whole_25_at(text, at) { expected.push(at) }
   }
 
-  expect matches_of("25", text).map(it => Int(it.start)) == expected
+  expect matches_of(:text, "25", text).map(it => Int(it.start)) == expected
 }
 
 test "any value is found when it stands by itself" (typed: Text) {
@@ -346,10 +347,9 @@ test "an @ hides just the copies that have none, and run up to it in an address"
   ]
 
   for (kind, value) in values {
-    facts = [KnownFact { id: "f", name: "Fact", kind, value }]
     counts = ["@", "#"].map(sign => {
       text = "{value}{between}{sign}{domain.source}.com/{value}"
-      matches_in(with_invisibles(text, places), facts).size
+      matches_of(kind, value, with_invisibles(text, places)).size
     })
 
     expect counts[0] == if is_address and not value.has('@') { 1 } else { counts[1] }

@@ -1,4 +1,5 @@
-import ./finder { copies_in, lines_of, office }
+import ./catalog { Catalog }
+import ./finder { copies_in, lines_of, office, searched }
 import ./markup
 
 pub fn marks(lines: [Line]) -> List<Bool> { copies_in(lines).map(it => it.is_coincidence) }
@@ -49,11 +50,13 @@ table Scrap | source: Str {
   bullet    | "\n- "
 }
 
+fn source_of(scraps: [Scrap]) -> Text { scraps.map(scrap => Text(scrap.source)).join("") }
+
 // Each press marks one of the listed copies as a coincidence.
-fn marked_page(scraps: [Scrap], presses: [u8]) -> List<Line> {
-  var lines = lines_of(scraps.map(scrap => Text(scrap.source)).join(""))
+pub fn marked_page(source: Str, presses: [u8], facts: Catalog) -> List<Line> {
+  var lines = markup.parse(source, facts).lines
   for press in presses {
-    copies = copies_in(lines)
+    copies = searched(lines, facts)
     if not copies.is_empty() {
       set_coincidence(edit lines, copies[Int(press) % copies.size], true)
     }
@@ -95,7 +98,7 @@ test "a repair puts the present value in the copy's place, and changes nothing e
   scraps: List<Scrap>,
   presses: List<u8>,
 ) {
-  saved = marked_page(scraps, presses)
+  saved = marked_page(source_of(scraps), presses, office())
   for found in copies_in(saved) {
     var lines = copy saved
     link(edit lines, found)
@@ -131,7 +134,7 @@ test "linking a fact's copies at once is the same as linking each, from the last
   scraps: List<Scrap>,
   presses: List<u8>,
 ) {
-  saved = marked_page(scraps, presses)
+  saved = marked_page(source_of(scraps), presses, office())
   for fact_id, _ in office().facts {
     copies = copies_in(saved).filter(it => it.fact_id == fact_id and not it.is_coincidence)
     var at_once = copy saved, one_by_one = copy saved
@@ -146,11 +149,11 @@ test "marking a coincidence, or taking it back, changes nothing else" (
   presses: List<u8>,
   is_coincidence: Bool,
 ) {
-  saved = marked_page(scraps, presses)
+  saved = marked_page(source_of(scraps), presses, office())
   for found in copies_in(saved) {
     var lines = copy saved
     set_coincidence(edit lines, found, is_coincidence)
-    expect without_marks(lines) == marked_page(scraps, [])
+    expect without_marks(lines) == lines_of(source_of(scraps))
 
     mark = (Int(found.line), found.in_line.start, found.in_line.end, found.fact_id)
     var expected = placed_marks(saved).filter(it => it != mark)

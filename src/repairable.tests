@@ -1,8 +1,8 @@
 import ../share/body { Coincidence }
 import ../share/catalog { KnownFact }
-import ../share/finder { Finder }
+import ../share/finder { searched }
 import ../share/markup
-import ../share/repairs
+import ../share/repairs { marked_page }
 
 fn facts() -> Catalog {
   Catalog([
@@ -12,23 +12,6 @@ fn facts() -> Catalog {
     KnownFact { id: "boss", name: "Boss", value: "Bo", former_values: ["Mary Ann", "Ann Lee"] },
     KnownFact { id: "street", name: "Street", value: "Lee Road" },
   ])
-}
-
-fn copies_in(lines: [Line]) -> List<Found> {
-  Finder(facts()).search(lines)?.copies else panic("the page was left out")
-}
-
-// Each press marks one of the listed copies as a coincidence.
-fn marked_page(source: Str, presses: [u8]) -> List<Line> {
-  var lines = markup.parse(source, facts()).lines
-  for press in presses {
-    copies = copies_in(lines)
-    if not copies.is_empty() {
-      repairs.set_coincidence(edit lines, copies[Int(press) % copies.size], true)
-    }
-  }
-
-  lines
 }
 
 fn repairable(lines: [Line], known: Catalog) -> List<Found> {
@@ -41,7 +24,7 @@ fn repairable(lines: [Line], known: Catalog) -> List<Found> {
 }
 
 fn picked(source: Str, presses: [u8] = []) -> List<Text> {
-  repairable(marked_page(source, presses), facts()).map(it => "{it.text}: {it.fact_id}")
+  repairable(marked_page(source, presses, facts()), facts()).map(it => "{it.text}: {it.fact_id}")
 }
 
 test "only what's out of date is repairable, and not a coincidence" {
@@ -87,8 +70,8 @@ test "a copy is repairable just if nothing else that's listed lays claim to its 
   scraps: List<Scrap>,
   presses: List<u8>,
 ) {
-  lines = marked_page(scraps.map(scrap => Text(scrap.source)).join(""), presses)
-  copies = copies_in(lines)
+  lines = marked_page(scraps.map(scrap => Text(scrap.source)).join(""), presses, facts())
+  copies = searched(lines, facts())
   expect repairable(lines, facts()) == copies.filter(found => {
     var is_alone = true
     for at in found.in_line.start..found.in_line.end {
@@ -180,7 +163,7 @@ test "a copy is repairable just if it spoils no coincidence or right words, list
     }
   }
 
-  copies = Finder(known).search(lines)?.copies else panic("the page was left out")
+  copies = searched(lines, known)
   expect repairable(lines, known) == copies.filter(found => {
     taken = List.filled_by(found.text.size, at => found.in_line.start + at)
     spared = placed.filter(mark => mark.fact_id == found.fact_id).map(mark => mark.span)
@@ -229,7 +212,11 @@ test "a copy is repairable just if it stands apart from other letters and digits
   after: Neighbors,
 ) {
   (left, right) = (before.reversed().map(it => Text(it.source)), after.map(it => Text(it.source)))
-  lines = marked_page("- {left.join("")}Mary Ann{right.join("")}", [])
+  lines = markup.parse("- {left.join("")}Mary Ann{right.join("")}", facts()).lines
   expect repairable(lines, facts())
-    == if keep_apart(before, true) and keep_apart(after, false) { copies_in(lines) } else { [] }
+    == if keep_apart(before, true) and keep_apart(after, false) {
+      searched(lines, facts())
+    } else {
+      []
+    }
 }
