@@ -89,7 +89,7 @@ Those proofs rely on how the code reads words and numbers. It's proved to drop o
 - Who can see what (1 and 11), turning the editor's text into a page and back, and people acting at once.
 - Every screen, including where the button is shown, and following a change while a page is open.
 
-The finder, its phone numbers and prices, coincidences through an edit, the button's choice and the whole server are each compared with a plain model on generated inputs, in share/finder.tests, share/number_matching.tests, share/coincidences.tests, src/repairable.tests and src/main.tests. test/dense_pages.py tries the pages that are hardest to search.
+The finder, its phone numbers and prices, coincidences through an edit, the button's choice and the whole server are each compared with a plain model on generated inputs, in share/finder.tests, share/number_matching.tests, share/coincidences.tests, src/repairable.tests and src/model.tests. test/dense_pages.py tries the pages that are hardest to search.
 
 ## How large a handbook can be
 The finder and a search read every page each time that they're asked. These times are the built server's, on eight cores.
