@@ -89,15 +89,15 @@ Those proofs rely on how the code reads words and numbers. It's proved to drop o
 - Who can see what (1 and 11), turning the editor's text into a page and back, and people acting at once.
 - Every screen, including where the button is shown, and following a change while a page is open.
 
-The finder, its phone numbers and prices, coincidences through an edit, the button's choice and the whole server are each compared with a plain model on generated inputs, in share/finder.tests, share/number_matching.tests, share/coincidences.tests, src/repairable.tests and src/model.tests. test/dense_pages.py tries the pages that are hardest to search.
+The finder, its phone numbers and prices, coincidences through an edit, the button's choice and the whole server are each compared with a plain model on generated inputs, in share/finder.tests, share/number_matching.tests, share/coincidences.tests, src/repairable.tests and src/model.tests. test/finder_on_dense_pages.py tries the pages that are hardest to search.
 
 ## How large a handbook can be
 The finder and a search read every page each time that they're asked. These times are the built server's, on eight cores.
 
 | Handbook | List the pages | Search | Finder |
 |-|-|-|-|
-| 300 pages of 6 KB, and 300 facts (test/large_handbook.py) | under 0.1 s | under 0.1 s | 0.1 s |
-| 1,300 pages of 6 KB in short lines (test/full_handbooks.py) | under 0.1 s | 0.1 s | 0.8 s |
+| 300 pages of 6 KB, and 300 facts (test/finder_counts.py) | under 0.1 s | under 0.1 s | 0.1 s |
+| 1,300 pages of 6 KB in short lines (test/screens_within_search_limits.py) | under 0.1 s | 0.1 s | 0.8 s |
 | 120 pages of 19,999 blank lines (the same) | under 0.1 s | 0.1 s | 0.2 s |
 | 1,500 full pages of Japanese prose, 89 MB (the same) | under 0.1 s | 1.2 s | 2.3 s |
 | 1,900 of those, 113 MB | under 0.1 s | 1.5 s | 2.7 s |
@@ -105,9 +105,9 @@ The finder and a search read every page each time that they're asked. These time
 | 30,000 of those, 590 MB | 0.1 s a part | too large | too large |
 | 95,000 pages of one line | 0.1 s a part | under 0.5 s | under 0.5 s |
 
-On the last two, pages could still be added, read, edited and deleted, and a fact's value changed. Chromium takes about 4 s to draw a list of 20,000 pages. test/oversized_handbooks.py and test/many_pages.py make a handbook too large in each way that its pages can grow. On a much slower machine, the server may end a search that's near the limits after ten seconds, with only "Something went wrong".
+On the last two, pages could still be added, read, edited and deleted, and a fact's value changed. Chromium takes about 4 s to draw a list of 20,000 pages. test/screens_past_search_limits.py and test/screens_past_list_limit.py make a handbook too large in each way that its pages can grow. On a much slower machine, the server may end a search that's near the limits after ten seconds, with only "Something went wrong".
 
-With 100 facts of each kind, five spellings each, and pages full of numbers, the finder took under 0.1 s (test/many_numbers.py). One press searches the handbook again, and other changes wait meanwhile. It repaired 80 copies on 40 pages in under 0.1 s (test/many_repairs.py), and 200 full pages out of 1,500 in 2.2 s (test/largest_press.py).
+With 100 facts of each kind, five spellings each, and pages full of numbers, the finder took under 0.1 s (test/finder_on_numbers.py). One press searches the handbook again, and other changes wait meanwhile. It repaired 80 copies on 40 pages in under 0.1 s (test/press_many_copies.py), and 200 full pages out of 1,500 in 2.2 s (test/press_largest_change.py).
 
 ## Reading the code
 - share/ has the plain functions that the server and the editor's preview both use. Start at body.stet, and go on through markup, words, prefixes, matching, numbers, number_matching, finder, repairs and coincidences.

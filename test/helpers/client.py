@@ -8,6 +8,7 @@ from contextlib import contextmanager
 from urllib.request import HTTPCookieProcessor, Request, build_opener
 
 URL = os.environ["URL"]
+PROSE = "Before you book anything, please ask your manager, and keep each of the receipts."
 
 browser = build_opener(HTTPCookieProcessor())
 
@@ -19,18 +20,21 @@ def call(export, **arguments):
         return json.loads(reply.read() or "null")
 
 
-def timed(export, **arguments):
+@contextmanager
+def within_ten_seconds(label):
+    """Prints how long a `with` took, and fails if that's too long, even if its call was refused."""
     start = time.monotonic()
-    result = call(export, **arguments)
-    print(f"{export}: {time.monotonic() - start:.3f} s")
-    return result
+    try:
+        yield
+    finally:
+        seconds = time.monotonic() - start
+        print(f"{label}: {seconds:.3f} s")
+        assert seconds < 10, label
 
 
 def promptly(export, **arguments):
-    start = time.monotonic()
-    result = call(export, **arguments)
-    assert time.monotonic() - start < 10, export
-    return result
+    with within_ten_seconds(export):
+        return call(export, **arguments)
 
 
 def wait_for_server():

@@ -1,9 +1,7 @@
 #!/usr/bin/env python3
 """Gives the built server 100 facts of each kind, each with five spellings, and pages that are full
 of numbers. It prints how long the finder takes."""
-import time
-
-from client import add_fact, add_page, add_spellings, server, timed
+from helpers.client import add_fact, add_page, add_spellings, call, server, within_ten_seconds
 
 
 def phone(n):
@@ -26,10 +24,9 @@ def fill():
 
 def search():
     """Returns how many copies there are, and the pages that weren't searched."""
-    start = time.monotonic()
-    tally = timed("copies/tally")
-    report = timed("copies/list", scope="handbook", are_coincidences=False)
-    assert time.monotonic() - start < 10
+    with within_ten_seconds("the finder's screen"):
+        tally = call("copies/tally")
+        report = call("copies/list", scope="handbook", are_coincidences=False)
     return tally["current"], [page["title"] for page in report["unsearched"]]
 
 

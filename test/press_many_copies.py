@@ -1,22 +1,16 @@
 #!/usr/bin/env python3
 """Has the built server repair many copies in one press, and prints how long that takes."""
-import time
-
-from client import add_fact, add_page, call, server, timed
-
-PROSE = "Before you book anything, please ask your manager, and keep each of the receipts.\n"
+from helpers.client import PROSE, add_fact, add_page, call, promptly, server
 
 
 def press(fact_id, pages, copies):
     """The list has that many copies of the fact on each of the pages, and none on any other."""
-    [batch] = timed("copies/list", scope={"fact": fact_id}, are_coincidences=False)["batches"]
+    [batch] = promptly("copies/list", scope={"fact": fact_id}, are_coincidences=False)["batches"]
     used = len(call("contents/using", fact_id=fact_id))
-    start = time.monotonic()
-    repaired = timed("copies/link_all", seen=batch)
-    assert time.monotonic() - start < 10
+    repaired = promptly("copies/link_all", seen=batch)
     assert batch["count"] == repaired["copies"] == copies * len(pages), repaired["copies"]
     assert sorted(repaired["page_ids"]) == sorted(pages)
-    assert len(timed("contents/using", fact_id=fact_id)) == used + len(pages)
+    assert len(promptly("contents/using", fact_id=fact_id)) == used + len(pages)
     for page in pages:
         assert len(call("history/timeline", id=page)["versions"]) == 2
 
@@ -27,7 +21,7 @@ with server():
     press(desk, [add_page(f"Phones {n}", text) for n in range(40)], 2)
 
     fee = add_fact("Fee", "$10", "$12", kind="price")
-    fees = [add_page(f"Fees {n}", PROSE * 240 + "Pay $10.") for n in range(300)]
+    fees = [add_page(f"Fees {n}", f"{PROSE}\n" * 240 + "Pay $10.") for n in range(300)]
     press(fee, fees[:200], 1)
     press(fee, fees[200:], 1)
 
@@ -35,7 +29,7 @@ with server():
     for n in range(200):
         add_fact(f"Shared {n}", "!", f"value {n}")
     add_page("Shared", "!" * 490)
-    report = timed("copies/list", scope="handbook", are_coincidences=False)
+    report = promptly("copies/list", scope="handbook", are_coincidences=False)
     assert (report["unlisted"], report["batches"]) == (200 * 490 - 200, [])
 
     # Every character is a copy, all in one line.

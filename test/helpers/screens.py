@@ -1,10 +1,9 @@
-"""Makes the calls that each screen makes, and expects each to answer within ten seconds."""
+"""What the screens_ scripts use to make each screen's calls, which have to answer promptly."""
 import json
-import time
 from concurrent.futures import ThreadPoolExecutor
 from urllib.error import HTTPError
 
-from client import add_fact, add_page, call, promptly, server
+from helpers.client import add_fact, add_page, call, promptly, server
 
 
 def titles(search=""):
@@ -48,17 +47,16 @@ def write_and_change(fact_id, text):
 
 
 def answers_or_says_why(export, **arguments):
-    start = time.monotonic()
     try:
         promptly(export, **arguments)
     except HTTPError as refusal:
         assert refusal.code == 400 and "too large" in json.load(refusal)["message"], refusal
-    assert time.monotonic() - start < 10, export
 
 
 def check_oversized(name, pages, title, text):
     """Fills a server with that page. The finder and a search may say that it's too large, but every
     other screen has to work."""
+    print(f"# {name}")
     with server(data=name), ThreadPoolExecutor(8) as writers:
         long = add_fact("a", "\U00010400" * 200)
         add_fact("z", "1" + "\u200b" * 199)
@@ -67,10 +65,8 @@ def check_oversized(name, pages, title, text):
             add_fact(f"Shared {n}", "!")
         list(writers.map(lambda _: add_page(title, text), range(pages)))
 
-        start = time.monotonic()
         assert len(titles()) == pages
         answers_or_says_why("contents/shelves", search="x")
         answers_or_says_why("copies/tally")
         answers_or_says_why("copies/list", scope="handbook", are_coincidences=False)
         write_and_change(long, text)
-        print(f"{name}: {time.monotonic() - start:.3f} s for all the calls")

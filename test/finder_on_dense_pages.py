@@ -1,9 +1,7 @@
 #!/usr/bin/env python3
 """Gives the built server pages that are meant to stop the finder, one at a time. Only the built
 server has its real limits on memory and time."""
-import time
-
-from client import add_fact, add_page, call, promptly, server
+from helpers.client import add_fact, add_page, call, promptly, server
 
 
 def listed(scope):
@@ -15,7 +13,7 @@ def delete(page):
 
 
 def check(title, text):
-    start = time.monotonic()
+    print(f"# {title}")
     phones, dense = add_page("Phones", "Call 555-0142."), add_page(title, text)
 
     # The dense page is either counted or named.
@@ -31,7 +29,6 @@ def check(title, text):
     promptly("pages/update", id=dense, change={"was": source, "now": source | {"title": "Edited"}})
     delete(dense)
     delete(phones)
-    print(f"{title}: {time.monotonic() - start:.3f} s")
 
 
 with server():

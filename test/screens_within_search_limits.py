@@ -1,9 +1,8 @@
 #!/usr/bin/env python3
-"""Fills the built server with each of three large handbooks, on which every screen has to work."""
-import time
-
-from client import add_fact, add_page, promptly, server
-from screens import search_everything, titles, write_and_change
+"""Fills the built server with each of three handbooks that are large, but not too large to search.
+Every screen has to work, including the finder and a search."""
+from helpers.client import add_fact, add_page, promptly, server
+from helpers.screens import search_everything, titles, write_and_change
 
 JAPANESE = "出張の前に、上司に相談してください。領収書はすべて保管し、月末までに経理部へ提出します。" * 3 + "\n"
 HANDBOOKS = [
@@ -13,14 +12,13 @@ HANDBOOKS = [
 ]
 
 for name, pages, text, word in HANDBOOKS:
+    print(f"# {name}")
     with server(data=name):
         desk = add_fact("Desk", "555-0142")
         for n in range(pages):
             add_page(f"Page {n}", text)
 
-        start = time.monotonic()
         assert titles() == [f"Page {n}" for n in range(pages)]
         search_everything(pages, word)
         promptly("copies/list", scope={"fact": desk}, are_coincidences=False)
         write_and_change(desk, text)
-        print(f"{name}: {time.monotonic() - start:.3f} s for all the calls")

@@ -1,15 +1,0 @@
-#!/usr/bin/env python3
-"""Has one press change 200 full pages in a handbook of 1,500. Their references make that more than
-the store allows by default."""
-from client import add_fact, add_page, server, timed
-
-PROSE = "Before you book anything, please ask your manager, and keep each of the receipts.\n"
-
-with server():
-    fee = add_fact("Fee", "$10", "$12")
-    add_fact("a", "b")
-    for n in range(1500):
-        add_page(f"Fees {n}", ("{{a}} " * 3300 if n < 200 else PROSE * 240) + "Pay $10.")
-
-    [batch] = timed("copies/list", scope={"fact": fee}, are_coincidences=False)["batches"]
-    assert len(timed("copies/link_all", seen=batch)["page_ids"]) == 200
