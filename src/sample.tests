@@ -24,6 +24,34 @@ test "an admin loads the sample, but only once, and a writer can't" with scenari
   })
 }
 
+test "README.md's example runs as shown" with scenarios, test_tabs {
+  play(() => {
+    tab = signed_in("admin").open_tab("/")
+    tab.click("Load a sample handbook")
+    tab.click("Your first day")
+    expect tab.has_text(css(".prose"), "Call the front desk on 555.0100.")
+
+    tab.click("Facts")
+    tab.click("Front desk number")
+    expect tab.texts(css(".quote mark.outdated")) == ["555 0177", "555.0100"]
+    expect tab.texts(css(".quote mark:not(.outdated)")) == ["555-0142"]
+    tab.click("Repair 2 out of date")
+    expect tab.is_visible("Repaired 2 copies on 2 pages.")
+
+    tab.click("Change value")
+    tab.type("New value", "555-0199")
+    tab.click("Save")
+    tab.click("Your first day")
+    expect tab.has_text(css(".prose"), "Call the front desk on 555-0199.")
+
+    tab.click("Pages")
+    tab.click("Time off")
+    expect tab.texts(css(".prose mark.outdated")) == ["555-0142"]
+    tab.click("Use the fact")
+    expect tab.has_text(css(".prose"), "call 555-0199 and the front desk")
+  })
+}
+
 test "whatever has a tooltip can take the keyboard's focus" with scenarios, test_tabs {
   play(() => {
     admin = signed_in("admin")
